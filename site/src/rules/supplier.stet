@@ -1,0 +1,54 @@
+// A supplier, and the route that it offers to a destination.
+import json { Json }
+import ./deal { Deal }
+import ./rates { RateList, longest_prefix }
+import ./units { Name, Prefix, Price, Quality }
+
+// `hue` picks the supplier's color, which it keeps when others come and go.
+pub data Supplier { name: Name, hue: u8 = 0, quality: Quality, deal: Deal, rates: RateList }
+pub Supplier is Json
+
+// `prefix` is the line of the supplier's list that gives the price.
+pub data Route { prefix: Prefix, price: Price, quality: Quality }
+
+pub fn Supplier.has_rate_for(self, number: Prefix) -> Bool {
+  claim result == (any prefix, _ in @rates { number.starts_with(prefix) })
+
+  longest_prefix(@rates, number) is not none
+}
+
+pub fn Supplier.route_to(self, number: Prefix) -> Route? {
+  claim (result is not none) == @has_rate_for(number)
+  claim if result is some(route) {
+    number.starts_with(route.prefix)
+      and @rates.get(route.prefix) is some(rate)
+      and route.price == rate.price
+      and route.quality == (rate.quality else @quality)
+  }
+
+  claim if result is some(route) {
+    every prefix, _ in @rates {
+      if number.starts_with(prefix) { prefix.size <= route.prefix.size }
+    }
+  }
+
+  prefix = try longest_prefix(@rates, number)
+  rate = @rates.get(prefix) else panic("the prefix came from this list")
+  Route { prefix, price: rate.price, quality: rate.quality else @quality }
+}
+
+// The positions of the suppliers that have a route. Of two at one price, the better comes first.
+pub fn cheapest_first(routes: [Route?]) -> List<Size> {
+  claim every at in result { at < routes.size and routes[at] is not none }
+  claim every at in 0..routes.size {
+    if routes[at] is not none { result.has(at) }
+  }
+
+  var order = List<Size>()
+  for at, route in routes {
+    if route is not none { order.push(at) }
+  }
+
+  order.sort_by(at => routes[at].map(route => (route.price.units, -route.quality)) else (0, 0))
+  order
+}
