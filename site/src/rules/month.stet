@@ -1,0 +1,169 @@
+// A month's suppliers, traffic and plan. Other files can change one only through the functions
+// here, each of which has to keep the claims on its type.
+import json { Json }
+import ./split { Split, spread }
+import ./supplier { Route, Supplier, cheapest_first }
+import ./units { Minutes, Name, Prefix }
+
+// What the manager knows about a destination. `sent` has the minutes that each supplier has carried
+// so far, and `forecast` is how many are still to come.
+pub data Traffic { name: Name, code: Prefix, sent: Split, forecast: Minutes }
+
+pub data Destination { traffic: Traffic, planned: Split }
+
+pub type Month {
+  pub readonly suppliers: List<Supplier>,
+  pub readonly destinations: List<Destination>,
+}
+  claim every it in @destinations {
+    it.traffic.sent.size == @suppliers.size and it.planned.size == @suppliers.size
+  }
+  // The remaining whole minutes are all assigned.
+  claim every it in @destinations { it.planned.sum() == it.traffic.forecast }
+  // A supplier with no rate for a destination has none of its traffic.
+  claim every it in @destinations {
+    every at in 0..@suppliers.size {
+      @suppliers[at].has_rate_for(it.traffic.code)
+        or (it.planned[at] == 0 and it.traffic.sent[at] == 0)
+    }
+  }
+
+pub Traffic is Json
+pub Destination is Json
+
+pub type Refusal =
+  | code_taken(by: Name)
+  | no_route(destination: Name)
+  | already_sent(supplier: Name, destination: Name)
+
+// Makes a month that has no traffic yet.
+pub fn Month.new(take suppliers: List<Supplier> = []) -> Month {
+  Month { suppliers, destinations: [] }
+}
+
+pub fn routes_to(suppliers: [Supplier], code: Prefix) -> List<Route?> {
+  suppliers.map(supplier => supplier.route_to(code))
+}
+
+// Whether this assigns all of a destination's remaining minutes, and only to suppliers with a rate.
+pub fn Month.allows(self, traffic: Traffic, planned: [Minutes]) -> Bool {
+  planned.size == @suppliers.size
+    and planned.sum() == traffic.forecast
+    and unrated(@suppliers, traffic.code, planned) is none
+}
+
+// Finds a supplier that has some of these minutes, and no rate for them.
+fn unrated(suppliers: [Supplier], code: Prefix, minutes: [Minutes]) -> Size? {
+  require minutes.size == suppliers.size
+  claim if result is some(at) { at < suppliers.size }
+  claim (result is none)
+    == (every at in 0..suppliers.size { minutes[at] == 0 or suppliers[at].has_rate_for(code) })
+
+  for at, supplier in suppliers {
+    if minutes[at] > 0 and not supplier.has_rate_for(code) { return at }
+  }
+
+  none
+}
+
+// Changes where one destination's remaining minutes go, and nothing else.
+pub fn Month.assign(edit self, at: Size, take planned: Split) {
+  require at < @destinations.size and @allows(@destinations[at].traffic, planned)
+  claim identical(@suppliers, old @suppliers)
+  claim @destinations == old @destinations.with_item_at(at, Destination {
+    traffic: old @destinations[at].traffic,
+    planned,
+  })
+
+  @destinations[at].planned = planned
+}
+
+// Plans a destination's forecast, as near to `wanted` as the suppliers' rates allow. The cheapest
+// makes up any difference, since minutes on a dearer route were put there on purpose.
+fn fitted(suppliers: [Supplier], take traffic: Traffic, wanted: [Minutes]) -> Destination {
+  require traffic.sent.size == suppliers.size and wanted.size == suppliers.size
+  claim if succeeds {
+    result.traffic == traffic
+      and result.planned.size == suppliers.size
+      and result.planned.sum() == traffic.forecast
+      and unrated(suppliers, traffic.code, result.planned) is none
+      and unrated(suppliers, traffic.code, traffic.sent) is none
+  }
+
+  if unrated(suppliers, traffic.code, traffic.sent) is some(at) {
+    fail Refusal.already_sent(suppliers[at].name, traffic.name)
+  }
+
+  order = cheapest_first(routes_to(suppliers, traffic.code))
+  if order.is_empty() and traffic.forecast > 0 { fail Refusal.no_route(traffic.name) }
+  planned = spread(traffic.forecast, wanted, order)
+  Destination { traffic, planned }
+}
+
+fn Month.check_code_is_free(self, code: Prefix, except: Size?) {
+  for at, other in @destinations {
+    if other.traffic.code == code and except != at { fail Refusal.code_taken(other.traffic.name) }
+  }
+}
+
+// A new destination's traffic starts on its cheapest route.
+pub fn Month.add_destination(edit self, take traffic: Traffic) {
+  require traffic.sent.size == @suppliers.size
+  claim if fails { identical(self, old self) }
+  claim if succeeds { @traffic() == old @traffic() + [traffic] }
+
+  @check_code_is_free(traffic.code, none)
+  @destinations.push(fitted(@suppliers, traffic, List.filled(@suppliers.size, 0)))
+}
+
+// Records new figures for a destination. Nothing else changes the minutes that have been sent.
+pub fn Month.update_destination(edit self, at: Size, take traffic: Traffic) {
+  require at < @destinations.size and traffic.sent.size == @suppliers.size
+  claim if fails { identical(self, old self) }
+  claim if succeeds { @traffic() == old @traffic().with_item_at(at, traffic) }
+
+  @check_code_is_free(traffic.code, at)
+  @destinations[at] = fitted(@suppliers, traffic, @destinations[at].planned)
+}
+
+// Minutes that have been sent are still owed for, so their destination has to stay.
+pub fn Month.remove_destination(edit self, at: Size) {
+  require at < @destinations.size
+  claim succeeds == old @destinations[at].traffic.sent.all(minutes => minutes == 0)
+  claim @destinations == if succeeds { old @destinations.without(at) } else { old @destinations }
+
+  traffic = @destinations[at].traffic
+  if traffic.sent.find_where(minutes => minutes > 0) is some(carrier) {
+    fail Refusal.already_sent(@suppliers[carrier].name, traffic.name)
+  }
+
+  @destinations.remove(at)
+}
+
+spec fn Month.traffic(self) -> [Traffic] { @destinations.map(it => it.traffic) }
+
+pub data SavedMonth { suppliers: List<Supplier>, destinations: List<Destination> }
+pub SavedMonth is Json
+
+// A saved month may have been edited by hand, so it's loaded only if it keeps the rules.
+pub Month is StandIn {
+  fn stand_in(self) -> SavedMonth {
+    SavedMonth { suppliers: @suppliers, destinations: @destinations }
+  }
+
+  fn from_stand_in(take saved: SavedMonth) -> Month? {
+    claim if result is some(month) { month.stand_in() == saved }
+
+    var month = Month(saved.suppliers)
+    for destination in saved.destinations {
+      traffic = destination.traffic
+      if traffic.sent.size != month.suppliers.size { return none }
+      if unrated(month.suppliers, traffic.code, traffic.sent) is not none { return none }
+      if not month.allows(traffic, destination.planned) { return none }
+      month.check_code_is_free(traffic.code, none) catch _ { return none }
+      month.destinations.push(destination)
+    }
+
+    month
+  }
+}
