@@ -1,6 +1,7 @@
 // A month's suppliers, traffic and plan. Other files can change one only through the functions
 // here, each of which has to keep the claims on its type.
 import json { Json }
+import unicode
 import ./split { Split, spread }
 import ./supplier { Route, Supplier, cheapest_first }
 import ./units { Minutes, Name, Prefix }
@@ -33,6 +34,7 @@ pub Destination is Json
 
 pub type Refusal =
   | code_taken(by: Name)
+  | name_taken(Name)
   | no_route(destination: Name)
   | already_sent(supplier: Name, destination: Name)
 
@@ -138,6 +140,78 @@ pub fn Month.remove_destination(edit self, at: Size) {
   }
 
   @destinations.remove(at)
+}
+
+fn Month.check_name_is_free(self, name: Name, except: Size?) {
+  for at, other in @suppliers {
+    if unicode.name_key(other.name) == unicode.name_key(name) and except != at {
+      fail Refusal.name_taken(other.name)
+    }
+  }
+}
+
+// A new supplier comes last, and starts with no traffic.
+pub fn Month.add_supplier(edit self, take supplier: Supplier) {
+  claim if fails { identical(self, old self) }
+  claim if succeeds { @suppliers == old @suppliers + [supplier] }
+  claim if succeeds { @destinations == (old @destinations).map(with_new_supplier) }
+
+  @check_name_is_free(supplier.name, none)
+  @destinations = @destinations.map(with_new_supplier)
+  @suppliers.push(supplier)
+}
+
+fn with_new_supplier(destination: Destination) -> Destination {
+  claim result.traffic.sent == destination.traffic.sent + [0]
+
+  var widened = destination
+  widened.traffic.sent.push(0)
+  widened.planned.push(0)
+  widened
+}
+
+// Changes a supplier's rates or its deal. Planned minutes that lose their rate go to the cheapest
+// other route. The change is refused if there's none, or if sent minutes would lose theirs.
+pub fn Month.update_supplier(edit self, at: Size, take supplier: Supplier) {
+  require at < @suppliers.size
+  claim if fails { identical(self, old self) }
+  claim if succeeds { @suppliers == old @suppliers.with_item_at(at, supplier) }
+  claim @traffic() == old @traffic()
+
+  @check_name_is_free(supplier.name, at)
+  var suppliers = copy @suppliers
+  suppliers[at] = supplier
+  var destinations = List<Destination>()
+  for it in @destinations { destinations.push(fitted(suppliers, it.traffic, it.planned)) }
+  self = Month { suppliers, destinations }
+}
+
+// A supplier that has carried minutes still has a bill to send, so it has to stay.
+pub fn Month.remove_supplier(edit self, at: Size) {
+  require at < @suppliers.size
+  claim if fails { identical(self, old self) }
+  claim if succeeds { @suppliers == old @suppliers.without(at) }
+  claim if succeeds {
+    every traffic in old @traffic() { traffic.sent[at] == 0 }
+  }
+
+  claim if succeeds {
+    @destinations.size == old @destinations.size and every place, it in old @destinations {
+      @destinations[place].traffic.sent == it.traffic.sent.without(at)
+    }
+  }
+
+  var suppliers = copy @suppliers
+  leaving = suppliers.remove(at)
+  var destinations = List<Destination>()
+  for destination in @destinations {
+    var traffic = destination.traffic, wanted = copy destination.planned
+    if traffic.sent.remove(at) > 0 { fail Refusal.already_sent(leaving.name, traffic.name) }
+    wanted.remove(at)
+    destinations.push(fitted(suppliers, traffic, wanted))
+  }
+
+  self = Month { suppliers, destinations }
 }
 
 spec fn Month.traffic(self) -> [Traffic] { @destinations.map(it => it.traffic) }

@@ -1,4 +1,4 @@
-import ./fixtures { small_month }
+import ./fixtures { small_month, supplier }
 
 fn Month.plan(self) -> List<Split> { @destinations.map(it => it.planned) }
 
@@ -59,4 +59,41 @@ test "a saved month that breaks a rule isn't loaded" {
   for broken in ["[0,0,499]", "[1,0,499]", "[0,500]", "[0,-1,501]"] {
     expect json.try_decode<Month>(saved.replace("[0,0,500]", broken)) is none
   }
+}
+
+test "a new supplier takes no traffic, however cheap it is" {
+  var month = small_month()
+  month.add_supplier(supplier("Damson", 50, [("3", 0.001), ("4", 0.001)]))
+  expect month.plan() == [[1000, 0, 0, 0], [0, 0, 500, 0]]
+  expect month.add_supplier(supplier("ASH", 50, [])) fails :name_taken("Ash")
+}
+
+test "planned minutes that lose their rate go to the cheapest other route" {
+  var month = small_month()
+  month.assign(0, [100, 200, 700])
+  month.update_supplier(2, supplier("Cedar", 90, [("33", 0.20)]))
+  expect month.plan() == [[800, 200, 0], [0, 0, 500]]
+}
+
+test "a change of price leaves the plan as it is" {
+  var month = small_month()
+  month.assign(0, [100, 200, 700])
+  month.update_supplier(0, supplier("Ash", 60, [("44", 9), ("33", 0.01)]))
+  expect month.plan() == [[100, 200, 700], [0, 0, 500]]
+}
+
+test "a rate that minutes were sent at, or the last one for a forecast, has to stay" {
+  var month = small_month()
+  expect month.update_supplier(0, supplier("Ash", 60, [])) fails :already_sent("Ash", "UK mobile")
+  month.add_destination(Traffic { name: "Germany", code: "49", sent: [0, 0, 0], forecast: 5 })
+  expect month.update_supplier(2, supplier("Cedar", 90, [("33", 0.2)])) fails :no_route("Germany")
+}
+
+test "a supplier can be removed only if it has carried nothing" {
+  var month = small_month()
+  month.add_supplier(supplier("Damson", 50, [("3", 0.001), ("4", 0.001)]))
+  month.assign(1, [0, 0, 100, 400])
+  expect month.remove_supplier(1) fails :already_sent("Birch", "UK mobile")
+  month.remove_supplier(3)
+  expect month == small_month()
 }
