@@ -1,0 +1,134 @@
+// How the month will end if the plan is followed. An Outlook has already looked up its rates, so
+// it's quick to ask what a different split would cost.
+import ./deal { Bill, Deal, Load }
+import ./month { Month, Traffic, routes_to }
+import ./split { Split }
+import ./supplier { Route }
+import ./units { FineUsd, Minutes, Name, Usd }
+
+// A supplier without its rate list, which may be long.
+pub data Account { name: Name, hue: u8, deal: Deal }
+
+// A destination, with each supplier's route to it.
+pub data Lane { traffic: Traffic, routes: List<Route?>, planned: Split }
+
+pub fn Lane.price(self, supplier: Size) -> FineUsd {
+  if @routes[supplier] is some(route) { route.price } else { 0 }
+}
+
+fn Lane.minutes(self, supplier: Size) -> Int { @traffic.sent[supplier] + @planned[supplier] }
+
+pub type Outlook {
+  pub readonly accounts: List<Account>,
+  pub readonly lanes: List<Lane>,
+  pub readonly loads: List<Load>,
+}
+  claim @loads.size == @accounts.size
+  claim every lane in @lanes {
+    lane.routes.size == @accounts.size
+      and lane.traffic.sent.size == @accounts.size
+      and lane.planned.size == @accounts.size
+  }
+  // A supplier is billed for each minute that's sent or planned, once, at its route's price.
+  claim every at in 0..@loads.size { is_load_of(@loads[at], @lanes, at) }
+
+spec fn is_load_of(load: Load, lanes: [Lane], supplier: Size) -> Bool {
+  load.minutes == lanes.sum(lane => lane.minutes(supplier))
+    and load.cost.units == lanes.sum(lane => lane.price(supplier).units * lane.minutes(supplier))
+}
+
+pub fn Outlook.of(month: Month) -> Outlook {
+  claim result.accounts.map(it => it.deal) == month.suppliers.map(it => it.deal)
+  claim result.lanes.size == month.destinations.size
+  claim every at, it in month.destinations {
+    result.lanes[at].traffic == it.traffic
+      and result.lanes[at].planned == it.planned
+      and result.lanes[at].routes == month.suppliers.map(each => each.route_to(it.traffic.code))
+  }
+
+  accounts = month.suppliers.map(it => Account { name: it.name, hue: it.hue, deal: it.deal })
+  lanes = month.destinations.map(it => Lane {
+    traffic: it.traffic,
+    routes: routes_to(month.suppliers, it.traffic.code),
+    planned: it.planned,
+  })
+
+  loads = List.filled_by(accounts.size, at => add_up(lanes, at))
+  Outlook { accounts, lanes, loads }
+}
+
+fn add_up(lanes: [Lane], supplier: Size) -> Load {
+  claim is_load_of(result, lanes, supplier)
+
+  Load {
+    minutes: lanes.sum(lane => lane.minutes(supplier)),
+    cost: FineUsd.units(lanes.sum(lane => lane.price(supplier).units * lane.minutes(supplier))),
+  }
+}
+
+// What each supplier would carry if one destination were split in another way.
+pub fn Outlook.loads_if(self, at: Size, planned: Split) -> List<Load> {
+  require at < @lanes.size and planned.size == @accounts.size
+  claim result.size == @accounts.size
+  claim every supplier in 0..result.size {
+    is_load_of(result[supplier], @lanes.with_item_at(at, Lane { ..@lanes[at], planned }), supplier)
+  }
+
+  lane = @lanes[at]
+  List.filled_by(@loads.size, supplier => {
+    gain = planned[supplier] - lane.planned[supplier]
+    Load {
+      minutes: @loads[supplier].minutes + gain,
+      cost: @loads[supplier].cost + lane.price(supplier) * gain,
+    }
+  })
+}
+
+pub fn Outlook.replan(edit self, at: Size, take planned: Split) {
+  require at < @lanes.size and planned.size == @accounts.size
+
+  @loads = @loads_if(at, planned)
+  @lanes[at].planned = planned
+}
+
+pub fn Outlook.bill(self, supplier: Size) -> Bill {
+  @accounts[supplier].deal.bill(@loads[supplier])
+}
+
+// All of the suppliers' bills for these loads, added together.
+pub fn Outlook.sum_of_bills(self, loads: [Load]) -> Bill {
+  var sum = Bill { calls: 0, discount: 0, penalty: 0 }
+  for at, account in @accounts {
+    bill = account.deal.bill(loads[at])
+    sum.calls += bill.calls
+    sum.discount += bill.discount
+    sum.penalty += bill.penalty
+  }
+
+  sum
+}
+
+pub fn Outlook.total(self) -> Usd { @sum_of_bills(@loads).total() }
+
+pub fn Outlook.total_if(self, at: Size, planned: Split) -> Usd {
+  @sum_of_bills(@loads_if(at, planned)).total()
+}
+
+pub fn Outlook.sent_with(self, supplier: Size) -> Int {
+  @lanes.sum(lane => lane.traffic.sent[supplier])
+}
+
+pub fn Outlook.remaining(self) -> Int { @lanes.sum(lane => lane.traffic.forecast) }
+
+// The average quality of the minutes that are still to come, if there are any.
+pub fn Outlook.quality(self) -> F64? {
+  if @remaining() == 0 { return none }
+  F64(@lanes.sum(lane => lane.quality_points())) / F64(@remaining())
+}
+
+fn Lane.quality_points(self) -> Int {
+  var points = 0
+  for at, minutes in @planned { points += minutes * (@routes[at]?.quality else 0) }
+
+  points
+}
