@@ -1,0 +1,21 @@
+// How figures are written on the page.
+import ./rules/units { FineUsd, Usd }
+
+pub fn money(amount: Usd) -> Text {
+  cents = amount.units.abs()
+  sign = if amount < 0 { "−" } else { "" }
+  "{sign}${(cents / 100).with_commas()}.{(cents % 100).zero_pad(2)}"
+}
+
+// A price has four decimal places, unless it needs the fifth.
+pub fn price(amount: FineUsd) -> Text {
+  digits = "{amount}"
+  "${digits.strip_suffix("0") else digits}"
+}
+
+pub fn minutes(count: Int) -> Text { "{count.with_commas()} min" }
+
+expect money(1234.5) == "$1,234.50"
+expect money(-0.07) == "−$0.07"
+expect price(0.012) == "$0.0120"
+expect price(0.00125) == "$0.00125"
