@@ -1,9 +1,10 @@
-// A small month for the tests, whose figures are easy to work out by hand.
-import ./deal { Deal, Discount, Promise }
-import ./month { Month, Traffic }
-import ./rates { Rate }
-import ./supplier { Supplier }
-import ./units { Name, Prefix, Price, Quality }
+// Months for the tests: a small one that is easy to work out by hand, and generated ones.
+import ./deal { Deal, Discount, Promise, Tenths }
+import ./month { Month, Traffic, routes_to }
+import ./rates { Rate, RateList }
+import ./split { Split, spread }
+import ./supplier { Supplier, cheapest_first }
+import ./units { FineUsd, Name, Prefix, Price, Quality, Usd }
 
 pub fn supplier(
   name: Name,
@@ -37,4 +38,60 @@ pub fn small_month() -> Month {
 
   month.add_destination(Traffic { name: "France", code: "33", sent: [0, 0, 900], forecast: 500 })
   month
+}
+
+type Few = Int where 0 <= it <= 6
+type Several = Int where 0 <= it <= 20
+
+// The makings of a generated month. It has three suppliers and up to three destinations, and so few
+// minutes that a test can try every way of assigning them.
+pub data Sketch { deals: [DealSketch; 3], destinations: [DestinationSketch; 3] }
+
+pub data DealSketch {
+  promised: Several?,
+  fee: Several,
+  per_minute: Few,
+  discount_at: Several?,
+  tenths: Few,
+}
+
+pub data DestinationSketch { forecast: Few, cells: [CellSketch; 3] }
+
+// A cell whose price is 0 has no rate. The others cost whole dollars, so nothing is rounded.
+pub data CellSketch { price: Few, quality: Few, sent: Few, wanted: Few }
+
+pub fn Sketch.month(self) -> Month {
+  var month = Month(List.filled_by(3, at => @supplier(at)))
+  for place, destination in @destinations {
+    order = cheapest_first(routes_to(month.suppliers, "{place + 1}"))
+    if order.is_empty() { continue }
+    sent: Split = destination.cells.map(cell => if cell.price == 0 { 0 } else { cell.sent })
+    wanted: Split = destination.cells.map(cell => cell.wanted)
+    forecast = destination.forecast
+    month.add_destination(Traffic { name: "Land {place}", code: "{place + 1}", sent, forecast })
+    month.assign(month.destinations.size - 1, spread(forecast, wanted, order))
+  }
+
+  month
+}
+
+fn Sketch.supplier(self, at: Size) -> Supplier {
+  var rates = RateList()
+  for place, destination in @destinations {
+    cell = destination.cells[at]
+    if cell.price > 0 {
+      rates["{place + 1}"] = Rate { price: FineUsd(cell.price), quality: cell.quality * 15 }
+    }
+  }
+
+  terms = @deals[at]
+  promise = terms.promised.map(minutes => Promise {
+    minutes,
+    fee: Usd(terms.fee),
+    per_minute: FineUsd(terms.per_minute),
+  })
+
+  discount =
+    terms.discount_at.map(minutes => Discount { minutes, percent: Tenths(terms.tenths * 10) })
+  Supplier { name: "Supplier {at}", quality: 50, deal: Deal { promise, discount }, rates }
 }
