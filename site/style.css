@@ -62,3 +62,5 @@ body { background: var(--paper); font-variant-numeric: tabular-nums; }
   margin: 0 auto;
   padding: 0 1.5rem 3rem;
 }
+
+.panel { padding: 0.9rem 1.15rem; border: 1px solid var(--border); border-radius: 14px; background: var(--card); }

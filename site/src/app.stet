@@ -1,6 +1,9 @@
 // A page for steering the rest of a month's international calls among suppliers.
 import icons { Icon }
+import widgets/toasts
+import widgets/tooltips
 import ./views/bills { Bills }
+import ./views/destinations { Destinations }
 
 view Page() {
   <header class="top-bar">
@@ -8,5 +11,8 @@ view Page() {
   </header>
   <main class="workspace">
     <Bills/>
+    <Destinations/>
   </main>
+  <toasts.ToastList/>
+  <tooltips.Tooltips/>
 }

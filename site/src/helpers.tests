@@ -13,3 +13,27 @@ pub fn open_month(month: Month = small_month()) -> BrowserTab {
 }
 
 pub fn total(tab: BrowserTab) -> Text { tab.texts(css(".grand-total")).join("|") }
+
+// The minutes that the page shows for each supplier with a slider for this destination.
+pub fn shares(tab: BrowserTab, destination: Str, suppliers: [Str]) -> List<Text> {
+  suppliers.map(name => tab.value("Minutes for {destination} via {name}"))
+}
+
+pub fn uk_shares(tab: BrowserTab) -> List<Text> {
+  shares(tab, "UK mobile", ["Ash", "Birch", "Cedar"])
+}
+
+pub fn enter(tab: BrowserTab, field: Str, text: Str) {
+  tab.type(field, text)
+  tab.press("enter")
+}
+
+// One property of an element's own style.
+pub fn style(tab: BrowserTab, selector: Str, property: Str) -> Text? {
+  declared = try tab.attribute(css(selector), "style")
+  for part in declared.split(';') {
+    if part.trim().strip_prefix("{property}: ") is some(value) { return value }
+  }
+
+  none
+}

@@ -7,6 +7,12 @@ pub fn money(amount: Usd) -> Text {
   "{sign}${(cents / 100).with_commas()}.{(cents % 100).zero_pad(2)}"
 }
 
+// Finishes a sentence about what a move does to the total.
+pub fn change(difference: Usd) -> Text {
+  if difference < 0 { return "saves {money(-difference)}" }
+  if difference > 0 { "costs {money(difference)} more" } else { "costs the same" }
+}
+
 // A price has four decimal places, unless it needs the fifth.
 pub fn price(amount: FineUsd) -> Text {
   digits = "{amount}"

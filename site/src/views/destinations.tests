@@ -1,0 +1,42 @@
+import test_tabs { css }
+import ../helpers { enter, open_month, total, uk_shares }
+import ../rules/fixtures { small_month }
+import ../rules/month { Traffic }
+
+with test_tabs
+
+test "each route shows the price of its longest prefix" {
+  tab = open_month()
+  expect tab.texts(css(".route small:first-of-type"))
+    == ["$0.1000 by +447", "$0.1200 by +44", "$0.1300 by +4", "$0.2500 by +33", "$0.2000 by +33"]
+  expect tab.texts(css(".unrated")) == ["No rate from Ash"]
+  expect tab.count(css("input[type=range]")) == 5
+}
+
+test "typed minutes come from the cheapest other supplier, and are saved" {
+  tab = open_month()
+  enter(tab, "Minutes for UK mobile via Birch", "600")
+  tab.reload()
+  expect uk_shares(tab) == ["400", "600", "0"]
+  expect tab.texts(css(".amount small")) == ["40%", "60%", "0%", "0%", "100%"]
+  expect total(tab) == "$460.00"
+  expect tab.texts(css(".volume"))
+    == ["200 sent + 400 planned", "400 sent + 600 planned", "900 sent + 500 planned"]
+}
+
+test "minutes that aren't whole, or aren't there to give, are turned down" {
+  tab = open_month()
+  enter(tab, "Minutes for UK mobile via Birch", each("1001", "2.5", "-1", ""))
+  expect tab.is_visible("Enter whole minutes from 0 to 1,000.")
+  expect uk_shares(tab) == ["1,000", "0", "0"]
+}
+
+test "a destination with one route, or nothing to come, has no slider" {
+  var month = small_month()
+  month.add_destination(Traffic { name: "Germany", code: "49", sent: [0, 0, 0], forecast: 70 })
+  month.add_destination(Traffic { name: "Austria", code: "43", sent: [0, 0, 5], forecast: 0 })
+  tab = open_month(month: month)
+  expect tab.texts(css(".fixed"))
+    == ["The only route, so it carries all 70 min.", "Nothing is left to send."]
+  expect tab.texts(css(".unrated"))[1] == "No rate from Ash or Birch"
+}

@@ -1,0 +1,42 @@
+import test_tabs { css }
+import ../helpers { enter, open_month, style, total, uk_shares }
+
+with test_tabs
+
+const birch = "UK mobile via Birch"
+const birch_row = `[aria-label="UK mobile"] .share:nth-of-type(2)`
+
+test "the bills follow a slider while it moves" {
+  tab = open_month()
+  tab.type(birch, "599")
+  expect (uk_shares(tab), total(tab)) == (["401", "599", "0"], "$490.03")
+  tab.type(birch, "600")
+  expect (uk_shares(tab), total(tab)) == (["400", "600", "0"], "$460.00")
+}
+
+test "every slider marks its cliffs, and they move with the other destinations" {
+  tab = open_month()
+  expect tab.texts(css(".cliff")) == ["Birch", "Birch", "Cedar"]
+  expect style(tab, "{birch_row} .cliff", "--at") == "60%"
+  enter(tab, "Minutes for France via Birch", "250")
+  expect style(tab, "{birch_row} .cliff", "--at") == "35%"
+}
+
+test "a flag says what it's worth, and goes to the good side of its cliff" {
+  tab = open_month()
+  flag = "UK mobile via Ash: The promise to Birch is kept up to 400 min"
+  expect tab.attribute(flag, "data-tip")
+    == "The promise to Birch is kept up to 400 min. Going there saves $48.00."
+  tab.click(flag)
+  expect (uk_shares(tab), total(tab)) == (["400", "600", "0"], "$460.00")
+}
+
+test "the graph draws the total at each position" {
+  // The totals are $508, $490.03, $460 and $468, on a scale that runs down from $508 to $460.
+  tab = open_month()
+  expect tab.attribute(css("{birch_row} polyline"), "points") == "0,0 59.9,37.44 60,100 100,83.33"
+  tab.type(birch, "1000")
+  expect style(tab, "{birch_row} .here", "left") == "100%"
+  expect style(tab, "{birch_row} .here", "top") == "83.33%"
+  expect style(tab, "{birch_row} .lower", "--level") == "83.33%"
+}
