@@ -4,11 +4,11 @@ import widgets/toasts
 import ../desk
 import ../rules/outlook { Outlook }
 import ../rules/slider { Slider }
+import ../rules/stops { lowest }
 import ../rules/supplier { Route }
 import ../rules/units { Minutes }
 import ../typed { read_minutes }
-import ../words { minutes, price }
-import ./scale { percent_of }
+import ../words { minutes, money, price }
 import ./track { Track }
 
 pub view Destinations() {
@@ -20,17 +20,25 @@ pub view Destinations() {
 }
 
 view Card(outlook: Outlook, at: Size) {
+  // The supplier that the sliders trade with first. It's kept by name, since positions can change.
+  var partner_name = ""
+  live partner = outlook.accounts.find_where(account => account.name == @partner_name)
+
   lane = outlook.lanes.get(at) else return
-  unrated = names_without_rate(outlook, at)
+  rated = supplier_names(outlook, at, true)
+  unrated = supplier_names(outlook, at, false)
 
   <article class="panel destination" aria-label={lane.traffic.name}>
     <header>
       <h3>"{lane.traffic.name} " <span class="code">"+{lane.traffic.code}"</span></h3>
       <p class="muted">"{minutes(lane.traffic.forecast)} to come"</p>
+      if rated.size > 2 and lane.traffic.forecast > 0 {
+        <PartnerChoice destination={lane.traffic.name} names={rated} chosen={edit @partner_name}/>
+      }
     </header>
     for supplier, offer in lane.routes key supplier {
       route = offer else continue
-      <Share outlook={outlook} lane={at} supplier={supplier} route={route}/>
+      <Share outlook={outlook} lane={at} supplier={supplier} route={route} partner={@partner}/>
     }
     if not unrated.is_empty() {
       <p class="unrated muted">"No rate from {locale.list(unrated, :disjunction)}"</p>
@@ -38,16 +46,30 @@ view Card(outlook: Outlook, at: Size) {
   </article>
 }
 
-fn names_without_rate(outlook: Outlook, lane: Size) -> List<Text> {
+view PartnerChoice(destination: Str, names: [Text], edit chosen: Text) {
+  <label class="partner">
+    "Trade with"
+    <select
+      aria-label="Supplier to trade with for {destination}"
+      value={if names.has(@chosen) { @chosen } else { "" }}
+      on.change={@chosen = value}
+    >
+      <option value="">"the cheapest other"</option>
+      for name in names { <option value={name}>{name}</option> }
+    </select>
+  </label>
+}
+
+fn supplier_names(outlook: Outlook, lane: Size, has_rate: Bool) -> List<Text> {
   var names = List<Text>()
   for at, route in outlook.lanes[lane].routes {
-    if route is none { names.push(outlook.accounts[at].name) }
+    if (route is not none) == has_rate { names.push(outlook.accounts[at].name) }
   }
 
   names
 }
 
-view Share(outlook: Outlook, lane: Size, supplier: Size, route: Route) {
+view Share(outlook: Outlook, lane: Size, supplier: Size, route: Route, partner: Size?) {
   account = outlook.accounts.get(supplier) else return
   it = outlook.lanes.get(lane) else return
   planned = it.planned[supplier]
@@ -59,11 +81,11 @@ view Share(outlook: Outlook, lane: Size, supplier: Size, route: Route) {
       <small>"{price(route.price)} by +{route.prefix}"</small>
       <small>"Quality {route.quality}"</small>
     </div>
-    if desk.slider_for(lane, supplier, none) is some(slider) {
+    if desk.slider_for(lane, supplier, partner) is some(slider) {
       <Track outlook={outlook} slider={slider} planned={planned} label={label}/>
       <div class="amount">
         <MinutesField slider={slider} planned={planned} label={label}/>
-        <small>"{percent_of(planned, slider.span).to_fixed(0)}%"</small>
+        <Saving outlook={outlook} slider={slider} planned={planned} label={label}/>
       </div>
     } else if planned > 0 {
       <p class="fixed muted">"The only route, so it carries all {minutes(planned)}."</p>
@@ -89,4 +111,21 @@ view MinutesField(slider: Slider, planned: Minutes, label: Str) {
     value={planned.with_commas()}
     on.change={enter(value)}
   />
+}
+
+// Offers the slider's lowest point, if that's below the present total.
+view Saving(outlook: Outlook, slider: Slider, planned: Minutes, label: Str) {
+  best = lowest(slider.curve(outlook), planned) else return
+  saving = outlook.total() - best.total
+
+  if saving > 0 {
+    <button
+      class="plain saving"
+      aria-label="{label}: save {money(saving)}"
+      data-tip="Go to this slider's lowest total, at {minutes(best.minutes)}"
+      on.click={desk.assign(slider.lane, slider.split_at(best.minutes))}
+    >
+      "Save {money(saving)}"
+    </button>
+  }
 }

@@ -18,7 +18,6 @@ test "typed minutes come from the cheapest other supplier, and are saved" {
   enter(tab, "Minutes for UK mobile via Birch", "600")
   tab.reload()
   expect uk_shares(tab) == ["400", "600", "0"]
-  expect tab.texts(css(".amount small")) == ["40%", "60%", "0%", "0%", "100%"]
   expect total(tab) == "$460.00"
   expect tab.texts(css(".volume"))
     == ["200 sent + 400 planned", "400 sent + 600 planned", "900 sent + 500 planned"]
@@ -39,4 +38,19 @@ test "a destination with one route, or nothing to come, has no slider" {
   expect tab.texts(css(".fixed"))
     == ["The only route, so it carries all 70 min.", "Nothing is left to send."]
   expect tab.texts(css(".unrated"))[1] == "No rate from Ash or Birch"
+}
+
+test "a chosen supplier trades in place of the cheapest" {
+  tab = open_month()
+  tab.type("Supplier to trade with for UK mobile", "Cedar")
+  enter(tab, "Minutes for UK mobile via Ash", "900")
+  expect uk_shares(tab) == ["900", "0", "100"]
+}
+
+test "a slider offers its lowest total, and stops offering once it's there" {
+  tab = open_month()
+  expect tab.texts(css(".saving")) == ["Save $48.00", "Save $48.00", "Save $55.60"]
+  tab.click("UK mobile via Cedar: save $55.60")
+  expect (uk_shares(tab), total(tab)) == (["900", "0", "100"], "$452.40")
+  expect not tab.texts(css(".saving")).has("Save $55.60")
 }

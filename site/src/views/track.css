@@ -1,5 +1,5 @@
 /* From the top, a track has a row for flags, the graph, and the rail that the thumb runs on. */
-.track { position: relative; height: 72px; --thumb: 18px; }
+.track { position: relative; height: 72px; --thumb: 16px; }
 
 .graph { position: absolute; inset: 21px 0 20px; }
 .graph svg { position: absolute; width: 100%; height: 100%; overflow: visible; }
@@ -14,13 +14,18 @@ polyline {
   vector-effect: non-scaling-stroke;
 }
 
-.here { position: absolute; width: 7px; height: 7px; margin: -3.5px; border-radius: 50%; background: var(--foreground); }
+.here {
+  position: absolute;
+  left: var(--filled);
+  width: 6px;
+  height: 6px;
+  margin: -3px;
+  border-radius: 50%;
+  background: var(--foreground);
+}
 
-.rail { position: absolute; inset: auto 0 6px; height: 6px; border-radius: 3px; background: var(--track); }
-.rail div { height: 100%; border-radius: inherit; background: var(--tint); }
-
-/* The browser's own slider lies over the drawing. It overhangs by half a thumb at each end, so that
-   the middle of the thumb lines up with the graph. */
+/* The browser's own slider lies unseen over the drawing. It overhangs by half a thumb at each end,
+   so that its values line up with the graph. */
 input {
   position: absolute;
   inset: 0 calc(var(--thumb) / -2);
@@ -28,29 +33,27 @@ input {
   max-width: none;
   height: 100%;
   margin: 0;
-  padding: calc(72px - var(--thumb)) 0 0;
-  appearance: none;
-  background: none;
-  outline: none;
-  cursor: pointer;
+  padding: 0;
+  opacity: 0;
+  cursor: ew-resize;
   touch-action: pan-y;
 }
 
-input::-webkit-slider-runnable-track { height: var(--thumb); background: none; }
-input::-moz-range-track { background: none; }
-
-input::-webkit-slider-thumb {
-  appearance: none;
-  width: var(--thumb);
-  height: var(--thumb);
-  margin: 0;
-  border: 3px solid var(--tint);
-  border-radius: 50%;
-  background: var(--card);
-  cursor: grab;
+.rail {
+  position: absolute;
+  inset: auto 0 5px;
+  height: 6px;
+  border-radius: 3px;
+  background: linear-gradient(to right, var(--tint) var(--filled), var(--track) 0);
+  pointer-events: none;
 }
 
-input::-moz-range-thumb {
+.rail::after {
+  content: "";
+  position: absolute;
+  top: 50%;
+  left: var(--filled);
+  translate: -50% -50%;
   box-sizing: border-box;
   width: var(--thumb);
   height: var(--thumb);
@@ -59,8 +62,8 @@ input::-moz-range-thumb {
   background: var(--card);
 }
 
-input:focus-visible::-webkit-slider-thumb { box-shadow: 0 0 0 2px var(--card), 0 0 0 4px var(--ring); }
-input:focus-visible::-moz-range-thumb { box-shadow: 0 0 0 2px var(--card), 0 0 0 4px var(--ring); }
+input:hover + .rail::after { box-shadow: 0 0 0 4px color-mix(in srgb, var(--tint) 22%, transparent); }
+input:focus-visible + .rail::after { outline: 2px solid var(--ring); outline-offset: 2px; }
 
 .cliff { position: absolute; inset: 0; pointer-events: none; }
 

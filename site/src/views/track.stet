@@ -2,18 +2,35 @@
 import ../desk
 import ../rules/outlook { Outlook }
 import ../rules/slider { Cliff, Point, Slider }
+import ../rules/stops { snapped, stepped }
 import ../rules/units { Minutes, Usd }
 import ../words { minutes, change }
 import ./bills { GoalIcon }
 import ./scale { percent_along, percent_of }
 
 pub view Track(outlook: Outlook, slider: Slider, planned: Minutes, label: Str) {
+  var is_pressed = false
   live cliffs = slider.cliffs(outlook)
   live curve = slider.curve(outlook)
 
-  <div class="track">
-    <Graph curve={@curve} span={slider.span} planned={planned} now={outlook.total()}/>
-    <div class="rail"><div style.width="{percent_of(planned, slider.span)}%"></div></div>
+  fn move_to(position: Minutes) {
+    desk.hold(slider, if @is_pressed { snapped(position, slider.span, @cliffs) } else { position })
+  }
+
+  // The browser sends no change for a drag that's interrupted, or that ends where it began.
+  fn let_go() {
+    @is_pressed = false
+    desk.let_go()
+  }
+
+  fn press(key: KeyEvent) {
+    distance = distance_for(key, slider.span) else return
+    key.prevent_default()
+    desk.assign(slider.lane, slider.split_at(stepped(planned, distance, slider.span, @cliffs)))
+  }
+
+  <div class="track" style.--filled="{percent_of(planned, slider.span)}%">
+    <Graph curve={@curve} span={slider.span} now={outlook.total()}/>
     <input
       type="range"
       aria-label={label}
@@ -21,9 +38,15 @@ pub view Track(outlook: Outlook, slider: Slider, planned: Minutes, label: Str) {
       min="0"
       max={slider.span}
       value={planned}
-      on.input={desk.hold(slider, value)}
-      on.change={desk.let_go()}
+      on.input={move_to(value)}
+      on.keydown={press(event)}
+      on.pointerdown={@is_pressed = true}
+      on.pointerup={let_go()}
+      on.pointercancel={let_go()}
+      on.change={let_go()}
+      on.blur={let_go()}
     />
+    <div class="rail"></div>
     for at, cliff in @cliffs key (cliff.supplier, cliff.goal) {
       <Flag
         outlook={outlook}
@@ -36,8 +59,20 @@ pub view Track(outlook: Outlook, slider: Slider, planned: Minutes, label: Str) {
   </div>
 }
 
+// The browser would move a minute at a time, which is too slow for a slider of half a million.
+fn distance_for(key: KeyEvent, span: Minutes) -> Int? {
+  step = if key.shift { 1 } else { max(span / 100, 1) }
+  match key.key {
+    "ArrowRight" | "ArrowUp" => step
+    "ArrowLeft" | "ArrowDown" => -step
+    "PageUp" => span
+    "PageDown" => -span
+    else => none
+  }
+}
+
 // The graph is green where the total would be lower than it is now, and red where it's higher.
-view Graph(curve: [Point], span: Minutes, planned: Minutes, now: Usd) {
+view Graph(curve: [Point], span: Minutes, now: Usd) {
   level = height_of(now, curve)
   line = curve.map(it => "{percent_of(it.minutes, span)},{height_of(it.total, curve)}").join(" ")
   area = "0,{level} {line} 100,{level}"
@@ -50,7 +85,7 @@ view Graph(curve: [Point], span: Minutes, planned: Minutes, now: Usd) {
       <polygon points={area}/>
     </svg>
     <svg viewBox="0 0 100 100" preserveAspectRatio="none"><polyline points={line}/></svg>
-    <div class="here" style.left="{percent_of(planned, span)}%" style.top="{level}%"></div>
+    <div class="here" style.top="{level}%"></div>
   </div>
 }
 

@@ -1,5 +1,7 @@
-import test_tabs { css }
+import json
+import test_tabs { BrowserTab, css }
 import ../helpers { enter, open_month, style, total, uk_shares }
+import ../rules/month { Month }
 
 with test_tabs
 
@@ -36,7 +38,56 @@ test "the graph draws the total at each position" {
   tab = open_month()
   expect tab.attribute(css("{birch_row} polyline"), "points") == "0,0 59.9,37.44 60,100 100,83.33"
   tab.type(birch, "1000")
-  expect style(tab, "{birch_row} .here", "left") == "100%"
+  expect style(tab, "{birch_row} .track", "--filled") == "100%"
   expect style(tab, "{birch_row} .here", "top") == "83.33%"
   expect style(tab, "{birch_row} .lower", "--level") == "83.33%"
+}
+
+fn point_along(tab: BrowserTab, slider: Str, fraction: F64) {
+  box = tab.bounding_box(slider)
+  tab.point_at(slider, 8.0 + (box.width - 16.0) * fraction, box.height - 8.0)
+}
+
+test "a drag snaps to a cliff, and is saved when it's let go" {
+  tab = open_month()
+  point_along(tab, birch, 0.0)
+  tab.pointer_down()
+  point_along(tab, birch, 0.593)
+  expect uk_shares(tab) == ["400", "600", "0"]
+  tab.pointer_up()
+  tab.reload()
+  expect uk_shares(tab) == ["400", "600", "0"]
+}
+
+test "a drag that empties the others gives their minutes back when it returns" {
+  tab = open_month()
+  enter(tab, "Minutes for UK mobile via Cedar", "100")
+  point_along(tab, birch, 0.0)
+  tab.pointer_down()
+  point_along(tab, birch, 1.0)
+  expect uk_shares(tab) == ["0", "1,000", "0"]
+  point_along(tab, birch, 0.0)
+  tab.pointer_up()
+  expect uk_shares(tab) == ["900", "0", "100"]
+}
+
+test "the keys move by a hundredth, by a minute, or to the next cliff" {
+  tab = open_month()
+  tab.press_in(birch, "right")
+  tab.press_in(birch, "shift+right")
+  expect uk_shares(tab) == ["989", "11", "0"]
+  tab.press_in(birch, "PageUp")
+  expect uk_shares(tab) == ["400", "600", "0"]
+  tab.press_in(birch, "PageUp")
+  tab.press_in(birch, "left")
+  expect uk_shares(tab) == ["10", "990", "0"]
+}
+
+test "another tab's change takes a slider out of the hand" {
+  tab = open_month()
+  point_along(tab, birch, 0.5)
+  tab.pointer_down()
+  tab.store(:local, "month", json.encode(Month()))
+  tab.pointer_up()
+  expect total(tab) == "$0.00"
 }
