@@ -64,3 +64,4 @@ body { background: var(--paper); font-variant-numeric: tabular-nums; }
 }
 
 .panel { padding: 0.9rem 1.15rem; border: 1px solid var(--border); border-radius: 14px; background: var(--card); }
+.panel h2 { margin: 0; font-size: 1rem; }

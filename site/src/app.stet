@@ -4,6 +4,7 @@ import widgets/toasts
 import widgets/tooltips
 import ./views/bills { Bills }
 import ./views/destinations { Destinations }
+import ./views/suggestions { Suggestions }
 
 view Page() {
   <header class="top-bar">
@@ -11,7 +12,10 @@ view Page() {
   </header>
   <main class="workspace">
     <Bills/>
-    <Destinations/>
+    <div>
+      <Suggestions/>
+      <Destinations/>
+    </div>
   </main>
   <toasts.ToastList/>
   <tooltips.Tooltips/>

@@ -1,0 +1,42 @@
+import ./fixtures { Sketch, small_month }
+
+test "the advice is to earn the discount, and to keep the promise" {
+  expect dearer_routes(Outlook.of(small_month())).map(it => (it.move, it.saving)) == [
+    (Move { lane: 0, from: 0, to: 2, minutes: 100 }, 55.60),
+    (Move { lane: 0, from: 0, to: 1, minutes: 600 }, 48.00),
+  ]
+}
+
+// Tries every number of minutes from every cheaper supplier.
+fn largest_saving(outlook: Outlook, to: Size) -> Usd {
+  var largest: Usd = 0
+  for at, lane in outlook.lanes {
+    route = lane.routes[to] else continue
+    for from, available in lane.planned {
+      if (lane.routes[from] else continue).price >= route.price { continue }
+      for minutes in 0..=available {
+        var planned = copy lane.planned
+        planned[from] -= minutes
+        planned[to] += minutes
+        largest = max(largest, outlook.total() - outlook.total_if(at, planned))
+      }
+    }
+  }
+
+  largest
+}
+
+test "no move to a dearer route beats the advice, which can be followed" (sketch: Sketch) {
+  month = sketch.month()
+  outlook = Outlook.of(month)
+  found = dearer_routes(outlook)
+  for to in 0..3 {
+    expect (found.first_where(it => it.move.to == to)?.saving else 0) == largest_saving(outlook, to)
+  }
+
+  for advice in found {
+    var followed = copy month
+    followed.assign(advice.move.lane, advice.planned)
+    expect Outlook.of(followed).total() == outlook.total() - advice.saving
+  }
+}
