@@ -4,7 +4,7 @@ import ./month { Month, Traffic, routes_to }
 import ./rates { Rate, RateList }
 import ./split { Split, spread }
 import ./supplier { Supplier, cheapest_first }
-import ./units { FineUsd, Name, Prefix, Price, Quality, Usd }
+import ./units { FineUsd, Minutes, Name, Prefix, Price, Quality, Usd }
 
 pub fn supplier(
   name: Name,
@@ -94,4 +94,27 @@ fn Sketch.supplier(self, at: Size) -> Supplier {
   discount =
     terms.discount_at.map(minutes => Discount { minutes, percent: Tenths(terms.tenths * 10) })
   Supplier { name: "Supplier {at}", quality: 50, deal: Deal { promise, discount }, rates }
+}
+
+// Every way to assign some destinations' minutes. Each is given as its forecast, and whether each
+// supplier has a route to it.
+pub fn every_plan(destinations: [(Minutes, List<Bool>)]) -> List<List<Split>> {
+  var plans: List<List<Split>> = [[]]
+  for (forecast, has_route) in destinations {
+    splits = every_split(forecast, has_route)
+    plans = plans.flat_map(plan => splits.map(split => plan + [split]))
+  }
+
+  plans
+}
+
+fn every_split(total: Minutes, has_route: [Bool]) -> List<Split> {
+  if has_route.is_empty() { return if total == 0 { [[]] } else { [] } }
+  var splits = List<Split>()
+  for first in 0..=if has_route[0] { total } else { 0 } {
+    head: Split = [first]
+    for rest in every_split(total - first, has_route[1..]) { splits.push(head + rest) }
+  }
+
+  splits
 }
