@@ -2,8 +2,8 @@
 // it's quick to ask what a different split would cost.
 import ./deal { Bill, Deal, Load }
 import ./month { Month, Traffic, routes_to }
-import ./split { Split }
-import ./supplier { Route }
+import ./split { Split, spread }
+import ./supplier { Route, cheapest_first }
 import ./units { FineUsd, Minutes, Name, Usd }
 
 // A supplier without its rate list, which may be long.
@@ -91,6 +91,26 @@ pub fn Outlook.replan(edit self, at: Size, take planned: Split) {
   @lanes[at].planned = planned
 }
 
+// The same month with another plan, which has a split for each destination.
+pub fn Outlook.with_plan(self, plan: [Split]) -> Outlook {
+  require plan.size == @lanes.size
+
+  var changed = self
+  for at, planned in plan { changed.replan(at, planned) }
+
+  changed
+}
+
+pub fn Outlook.plan(self) -> List<Split> { @lanes.map(lane => lane.planned) }
+
+// The plan that goes by the rate lists alone, and gives each destination to its cheapest route.
+pub fn Outlook.plan_by_rates(self) -> List<Split> {
+  @lanes.map(lane => {
+    nothing: Split = List.filled(lane.routes.size, 0)
+    spread(lane.traffic.forecast, nothing, cheapest_first(lane.routes))
+  })
+}
+
 pub fn Outlook.bill(self, supplier: Size) -> Bill {
   @accounts[supplier].deal.bill(@loads[supplier])
 }
@@ -123,8 +143,11 @@ pub fn Outlook.remaining(self) -> Int { @lanes.sum(lane => lane.traffic.forecast
 // The average quality of the minutes that are still to come, if there are any.
 pub fn Outlook.quality(self) -> F64? {
   if @remaining() == 0 { return none }
-  F64(@lanes.sum(lane => lane.quality_points())) / F64(@remaining())
+  F64(@quality_points()) / F64(@remaining())
 }
+
+// The quality of each planned minute, added up.
+pub fn Outlook.quality_points(self) -> Int { @lanes.sum(lane => lane.quality_points()) }
 
 fn Lane.quality_points(self) -> Int {
   var points = 0

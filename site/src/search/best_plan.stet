@@ -1,0 +1,80 @@
+// Searches for the best plan for the whole month, by branch and bound.
+//
+// It first plans as if every supplier gave its best terms, whatever its volume. If that plan leans
+// on terms that it doesn't earn, it tries holding that supplier to each of its stretches in turn.
+import ../rules/outlook { Outlook }
+import ../rules/split { Split }
+import ./terms { Stretch, Terms, any_volume, best_terms, stretches, terms_at }
+import ./transport { Demand, cheapest_within }
+
+// `is_exhaustive` is false if the search ran out of tries before it had ruled out every other plan.
+pub data Found { plan: List<Split>, is_exhaustive: Bool }
+
+type Search {
+  quality_worth: Int,
+  tries_left: Int,
+  best: Found,
+  best_score: i128 = i128.max_value(),
+}
+
+// `quality_worth` is what a point of quality is worth on one minute, in the units of Terms. With 0,
+// this finds the cheapest plan.
+pub fn best_plan(outlook: Outlook, quality_worth: Int, tries: Int) -> Found {
+  best = Found { plan: outlook.plan(), is_exhaustive: true }
+  var search = Search { quality_worth, tries_left: tries, best }
+  search.explore(outlook, outlook.accounts.map(it => Stretch {
+    bounds: any_volume,
+    terms: best_terms(it.deal),
+  }))
+
+  search.best
+}
+
+fn Search.explore(edit self, outlook: Outlook, assumed: [Stretch]) {
+  if @tries_left == 0 {
+    @best.is_exhaustive = false
+    return
+  }
+
+  @tries_left -= 1
+  demands = demands_under(outlook, assumed, @quality_worth)
+  plan = cheapest_within(demands, assumed.map(it => it.bounds)) else return
+  trial = outlook.with_plan(plan)
+  hoped = score(trial, assumed, @quality_worth)
+  if hoped >= @best_score { return }
+
+  // These are the amounts by which each real bill is more than was assumed.
+  surprises = List.filled_by(assumed.size, at => surprise(trial, at, assumed[at].terms))
+  real = hoped + surprises.sum()
+  if real < @best_score { (@best.plan, @best_score) = (plan, real) }
+  if real == hoped { return }
+
+  worst = surprises.find(surprises.max() else 0) else panic("some bill was a surprise")
+  for stretch in stretches(outlook.accounts[worst].deal, outlook.sent_with(worst)) {
+    narrowed = List.filled_by(assumed.size, at => if at == worst { stretch } else { assumed[at] })
+    @explore(outlook, narrowed)
+  }
+}
+
+fn demands_under(outlook: Outlook, assumed: [Stretch], quality_worth: Int) -> List<Demand> {
+  outlook.lanes.map(lane => Demand {
+    minutes: lane.traffic.forecast,
+    costs: List.filled_by(assumed.size, at => {
+      route = try lane.routes[at]
+      assumed[at].terms.minute_cost(route.price) - quality_worth * route.quality
+    }),
+  })
+}
+
+// A lower score is better.
+fn score(trial: Outlook, assumed: [Stretch], quality_worth: Int) -> i128 {
+  var sum = -i128(quality_worth) * trial.quality_points()
+  for at, load in trial.loads { sum += assumed[at].terms.cost(load) }
+
+  sum
+}
+
+fn surprise(trial: Outlook, supplier: Size, assumed: Terms) -> i128 {
+  load = trial.loads[supplier]
+  terms_at(trial.accounts[supplier].deal, load.minutes).cost(load) - assumed.cost(load)
+}

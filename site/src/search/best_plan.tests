@@ -1,0 +1,36 @@
+import ../rules/fixtures { Sketch, every_plan, small_month }
+import ../rules/month { Month }
+import ./terms { units_per_cent }
+
+test "the cheapest plan keeps the promise and earns the discount" {
+  // Cedar's discounted price of $0.104 is still above Ash's, so it gets no more than it needs.
+  found = best_plan(Outlook.of(small_month()), 0, 100)
+  expect found == Found { plan: [[300, 600, 100], [0, 0, 500]], is_exhaustive: true }
+}
+
+test "a search that runs out of tries says so" {
+  expect not best_plan(Outlook.of(small_month()), 0, 2).is_exhaustive
+}
+
+test "an empty month has an empty plan" {
+  expect best_plan(Outlook.of(Month()), 0, 100) == Found { plan: [], is_exhaustive: true }
+}
+
+type Cents = Int where 0 <= it <= 20
+
+test "no plan is better than the one that's found" (sketch: Sketch, worth: Cents) {
+  set_time_limit(120s)
+  outlook = Outlook.of(sketch.month())
+  plans = every_plan(
+    outlook.lanes.map(lane => (lane.traffic.forecast, lane.routes.map(it => it is not none)))
+  )
+  found = best_plan(outlook, worth * units_per_cent, 1000)
+  expect found.is_exhaustive and plans.has(found.plan)
+  expect cents_less_quality(outlook, found.plan, worth)
+    == plans.map(plan => cents_less_quality(outlook, plan, worth)).min()
+}
+
+fn cents_less_quality(outlook: Outlook, plan: [Split], worth: Cents) -> Int {
+  trial = outlook.with_plan(plan)
+  trial.total().units - worth * trial.quality_points()
+}
