@@ -65,3 +65,5 @@ body { background: var(--paper); font-variant-numeric: tabular-nums; }
 
 .panel { padding: 0.9rem 1.15rem; border: 1px solid var(--border); border-radius: 14px; background: var(--card); }
 .panel h2 { margin: 0; font-size: 1rem; }
+
+.guidance { display: grid; grid-template-columns: minmax(0, 4fr) minmax(0, 3fr); gap: 1rem; margin-bottom: 1rem; }

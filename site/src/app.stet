@@ -5,6 +5,7 @@ import widgets/tooltips
 import ./views/bills { Bills }
 import ./views/destinations { Destinations }
 import ./views/suggestions { Suggestions }
+import ./views/trade_off { TradeOff }
 
 view Page() {
   <header class="top-bar">
@@ -13,7 +14,7 @@ view Page() {
   <main class="workspace">
     <Bills/>
     <div>
-      <Suggestions/>
+      <div class="guidance"><Suggestions/><TradeOff/></div>
       <Destinations/>
     </div>
   </main>

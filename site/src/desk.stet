@@ -53,3 +53,7 @@ pub fn let_go() {
   Grip { slider, minutes } = @grip.take() else return
   assign(slider.lane, slider.split_at(minutes))
 }
+
+pub fn assign_all(plan: [Split]) {
+  change(it => for lane, planned in plan { it.assign(lane, planned) })
+}

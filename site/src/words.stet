@@ -7,6 +7,11 @@ pub fn money(amount: Usd) -> Text {
   "{sign}${(cents / 100).with_commas()}.{(cents % 100).zero_pad(2)}"
 }
 
+// Whole dollars, for the axis of a chart.
+pub fn rough_money(dollars: F64) -> Text {
+  "${dollars.round().to_int_clamped(0, Int.max_value()).with_commas()}"
+}
+
 // Finishes a sentence about what a move does to the total.
 pub fn change(difference: Usd) -> Text {
   if difference < 0 { return "saves {money(-difference)}" }

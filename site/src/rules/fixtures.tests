@@ -109,7 +109,10 @@ pub fn every_plan(destinations: [(Minutes, List<Bool>)]) -> List<List<Split>> {
 }
 
 fn every_split(total: Minutes, has_route: [Bool]) -> List<Split> {
-  if has_route.is_empty() { return if total == 0 { [[]] } else { [] } }
+  if has_route.is_empty() {
+    return if total == 0 { [[]] } else { [] }
+  }
+
   var splits = List<Split>()
   for first in 0..=if has_route[0] { total } else { 0 } {
     head: Split = [first]
