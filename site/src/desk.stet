@@ -1,7 +1,8 @@
 // The month that's being worked on, which is saved in the browser, and the slider that's in hand.
 import storage
+import extra/undo
 import ./example { example_month }
-import ./rules/month { Month, Refusal }
+import ./rules/month { Month }
 import ./rules/outlook { Outlook }
 import ./rules/slider { Slider }
 import ./rules/split { Split }
@@ -12,13 +13,25 @@ data Grip { slider: Slider, minutes: Minutes }
 
 var grip: Grip? = none
 
-live store = storage.slot("month", example_month(), on.outside_change: @grip = none)
+// Each step is a whole month, rate lists and all, so there's a limit on how many are kept.
+var history = undo.History<Month>.new(max_steps: 100)
+
+live store = storage.slot("month", example_month(), on.outside_change: start_afresh())
 
 pub live month = @store.value
 
 // `settled` is the month as it's saved, and `outlook` also follows the slider that's in hand.
 pub live settled = Outlook.of(@month)
 pub live outlook = with_grip(@settled, @grip)
+
+pub live can_undo = @history.can_undo()
+pub live can_redo = @history.can_redo()
+
+// Another tab has changed the month, and going back from here would erase its work.
+fn start_afresh() {
+  @grip = none
+  @history.clear()
+}
 
 fn with_grip(take shown: Outlook, held: Grip?) -> Outlook {
   if held is some(it) { shown.replan(it.slider.lane, it.slider.split_at(it.minutes)) }
@@ -30,7 +43,21 @@ pub fn change<E>(make_change: fn(edit Month) fails E) fails E {
   @grip = none
   var changed = copy @month
   make_change(edit changed)
-  if changed != @month { @store.set(changed) }
+  if changed == @month { return }
+  @history.record(@month)
+  @store.set(changed)
+}
+
+pub fn undo_change() {
+  let_go()
+  var earlier = copy @month
+  if @history.undo(edit earlier) { @store.set(earlier) }
+}
+
+pub fn redo_change() {
+  let_go()
+  var later = copy @month
+  if @history.redo(edit later) { @store.set(later) }
 }
 
 pub fn assign(lane: Size, planned: Split) { change(it => it.assign(lane, planned)) }

@@ -37,3 +37,9 @@ pub fn style(tab: BrowserTab, selector: Str, property: Str) -> Text? {
 
   none
 }
+
+// Puts the pointer on a slider's rail, which is inset by half a thumb at each end.
+pub fn point_along(tab: BrowserTab, slider: Str, fraction: F64) {
+  box = tab.bounding_box(slider)
+  tab.point_at(slider, 8.0 + (box.width - 16.0) * fraction, box.height - 8.0)
+}

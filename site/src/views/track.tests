@@ -1,6 +1,6 @@
 import json
-import test_tabs { BrowserTab, css }
-import ../helpers { enter, open_month, style, total, uk_shares }
+import test_tabs { css }
+import ../helpers { enter, open_month, point_along, style, total, uk_shares }
 import ../rules/month { Month }
 
 with test_tabs
@@ -8,7 +8,7 @@ with test_tabs
 const birch = "UK mobile via Birch"
 const birch_row = `[aria-label="UK mobile"] .share:nth-of-type(2)`
 
-test "the bills follow a slider while it moves" {
+test "the bills follow a slider" {
   tab = open_month()
   tab.type(birch, "599")
   expect (uk_shares(tab), total(tab)) == (["401", "599", "0"], "$490.03")
@@ -41,11 +41,6 @@ test "the graph draws the total at each position" {
   expect style(tab, "{birch_row} .track", "--filled") == "100%"
   expect style(tab, "{birch_row} .here", "top") == "83.33%"
   expect style(tab, "{birch_row} .lower", "--level") == "83.33%"
-}
-
-fn point_along(tab: BrowserTab, slider: Str, fraction: F64) {
-  box = tab.bounding_box(slider)
-  tab.point_at(slider, 8.0 + (box.width - 16.0) * fraction, box.height - 8.0)
 }
 
 test "a drag snaps to a cliff, and is saved when it's let go" {

@@ -1,0 +1,44 @@
+import test_tabs { open_tab }
+import ../helpers { enter, open_month, point_along, total, uk_shares }
+
+with test_tabs
+
+test "changes are undone and redone one at a time" {
+  tab = open_month()
+  expect tab.is_disabled("Undo") and tab.is_disabled("Redo")
+  tab.click("Save $48.00 with Birch")
+  tab.click("Save $55.60 with Cedar")
+  tab.click("Undo")
+  expect total(tab) == "$460.00"
+  tab.press("ctrl+z")
+  expect total(tab) == "$508.00" and tab.is_disabled("Undo")
+  tab.press("ctrl+shift+z")
+  tab.reload()
+  expect total(tab) == "$460.00"
+}
+
+test "a slide is one step, even if it's undone before it's let go" {
+  tab = open_month()
+  point_along(tab, "UK mobile via Birch", 0.1)
+  tab.pointer_down()
+  for fraction in [0.3, 0.6] { point_along(tab, "UK mobile via Birch", fraction) }
+
+  expect total(tab) == "$460.00"
+  tab.press("ctrl+z")
+  expect uk_shares(tab) == ["1,000", "0", "0"] and tab.is_disabled("Undo")
+}
+
+test "an entry that changes nothing isn't a step" {
+  tab = open_month()
+  enter(tab, "Minutes for UK mobile via Ash", "1000")
+  expect tab.is_disabled("Undo")
+}
+
+test "two tabs share the month, and neither can undo over the other's work" {
+  first = open_month()
+  second = open_tab("/")
+  first.click("Save $48.00 with Birch")
+  second.click("Save $55.60 with Cedar")
+  expect total(first) == "$404.40" and total(second) == "$404.40"
+  expect first.is_disabled("Undo") and second.is_enabled("Undo")
+}
