@@ -67,3 +67,15 @@ body { background: var(--paper); font-variant-numeric: tabular-nums; }
 .panel h2 { margin: 0; font-size: 1rem; }
 
 .guidance { display: grid; grid-template-columns: minmax(0, 4fr) minmax(0, 3fr); gap: 1rem; margin-bottom: 1rem; }
+
+.top-bar [role="tablist"] { margin: 0; border: 0; box-shadow: none; }
+.screen { min-width: 0; margin: 0; padding: 0; }
+
+.screen-head { display: flex; flex-wrap: wrap; align-items: center; gap: 0.6rem; }
+.screen-head hgroup { flex: 1 1 18rem; margin: 0; }
+.screen-head hgroup p { margin: 0.1rem 0 0; color: var(--muted-foreground); font-size: 0.85rem; }
+
+.form-dialog { width: min(42rem, 100vw - 2rem); }
+.form-dialog form { max-width: none; }
+.fields { display: grid; grid-template-columns: repeat(auto-fit, minmax(8.5rem, 1fr)); align-items: start; gap: 0.75rem; }
+.fields input { width: 100%; min-width: 0; }

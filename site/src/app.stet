@@ -1,6 +1,7 @@
 // A page for steering the rest of a month's international calls among suppliers.
 import icons { Icon }
 import widgets/shortcuts
+import widgets/tabs
 import widgets/toasts
 import widgets/tooltips
 import ./views/bills { Bills }
@@ -8,6 +9,14 @@ import ./views/destinations { Destinations }
 import ./views/suggestions { Suggestions }
 import ./views/toolbar { Toolbar }
 import ./views/trade_off { TradeOff }
+import ./views/traffic { TrafficScreen }
+
+table Screen | label: Str {
+  plan       | "Plan"
+  traffic    | "Traffic"
+}
+
+var screen = Screen.plan
 
 view Page() {
   var listener = shortcuts.Listener()
@@ -19,16 +28,32 @@ view Page() {
   >
     <header class="top-bar">
       <h1><Icon name={icons.phone_outgoing}/>"Call Minutes " <span>"and Commitments"</span></h1>
+      <tabs.Tabs
+        id="screens"
+        aria-label="Screens"
+        items={Screen.all}
+        selected={@screen}
+        on.select={@screen = value}
+      >
+        view label(screen) { {screen.label} }
+      </tabs.Tabs>
       <Toolbar/>
     </header>
     <main class="workspace">
       <Bills/>
-      <div>
-        <div class="guidance"><Suggestions/><TradeOff/></div>
-        <Destinations/>
-      </div>
+      <tabs.Panel id="screens" class="screen">
+        match @screen {
+          :plan => <PlanScreen/>
+          :traffic => <TrafficScreen/>
+        }
+      </tabs.Panel>
     </main>
     <toasts.ToastList/>
     <tooltips.Tooltips/>
   </div>
+}
+
+view PlanScreen() {
+  <div class="guidance"><Suggestions/><TradeOff/></div>
+  <Destinations/>
 }

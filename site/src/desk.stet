@@ -2,11 +2,13 @@
 import storage
 import extra/undo
 import ./example { example_month }
-import ./rules/month { Month }
+import ./forms/typed { Problem }
+import ./rules/month { Month, Refusal }
 import ./rules/outlook { Outlook }
 import ./rules/slider { Slider }
 import ./rules/split { Split }
 import ./rules/units { Minutes }
+import ./words { explain }
 
 // A slider that's being moved. The page shows its effect at once, and saves it when it's let go.
 data Grip { slider: Slider, minutes: Minutes }
@@ -46,6 +48,18 @@ pub fn change<E>(make_change: fn(edit Month) fails E) fails E {
   if changed == @month { return }
   @history.record(@month)
   @store.set(changed)
+}
+
+// Makes a change that may be turned down, and returns the reason if it is.
+pub fn attempt(make_change: fn(edit Month) fails Problem | Refusal) -> Text? {
+  change(make_change) catch failure {
+    return match failure {
+      Problem(problem) => problem.message
+      Refusal(refusal) => explain(refusal)
+    }
+  }
+
+  none
 }
 
 pub fn undo_change() {

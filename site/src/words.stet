@@ -1,4 +1,5 @@
-// How figures are written on the page.
+// How figures and refusals are written on the page.
+import ./rules/month { Refusal }
 import ./rules/units { FineUsd, Usd }
 
 pub fn money(amount: Usd) -> Text {
@@ -25,6 +26,19 @@ pub fn price(amount: FineUsd) -> Text {
 }
 
 pub fn minutes(count: Int) -> Text { "{count.with_commas()} min" }
+
+pub fn explain(refusal: Refusal) -> Text {
+  match refusal {
+    :code_taken(by) => "{by} already has that prefix."
+    :name_taken(name) => "There's already a supplier called {name}."
+    :no_route(destination) =>
+      "No supplier would have a rate for {destination}, which has minutes still to come."
+    :sent_without_rate(supplier, destination) =>
+      "{supplier} needs a rate for {destination}, to price the minutes already sent."
+    :already_sent(supplier, destination) =>
+      "{supplier} has already carried minutes to {destination}, and those stay on its bill."
+  }
+}
 
 expect money(1234.5) == "$1,234.50"
 expect money(-0.07) == "−$0.07"

@@ -36,6 +36,7 @@ pub type Refusal =
   | code_taken(by: Name)
   | name_taken(Name)
   | no_route(destination: Name)
+  | sent_without_rate(supplier: Name, destination: Name)
   | already_sent(supplier: Name, destination: Name)
 
 // Makes a month that has no traffic yet.
@@ -93,13 +94,17 @@ fn fitted(suppliers: [Supplier], take traffic: Traffic, wanted: [Minutes]) -> De
   }
 
   if unrated(suppliers, traffic.code, traffic.sent) is some(at) {
-    fail Refusal.already_sent(suppliers[at].name, traffic.name)
+    fail Refusal.sent_without_rate(suppliers[at].name, traffic.name)
   }
 
   order = cheapest_first(routes_to(suppliers, traffic.code))
   if order.is_empty() and traffic.forecast > 0 { fail Refusal.no_route(traffic.name) }
   planned = spread(traffic.forecast, wanted, order)
   Destination { traffic, planned }
+}
+
+pub fn Month.find_destination(self, code: Str) -> Size? {
+  @destinations.find_where(it => it.traffic.code == code)
 }
 
 fn Month.check_code_is_free(self, code: Prefix, except: Size?) {

@@ -33,7 +33,7 @@ test "traffic that can't be priced is refused" {
     ..peru,
     code: "331",
     sent: [5, 0, 0],
-  }) fails :already_sent("Ash", "Peru")
+  }) fails :sent_without_rate("Ash", "Peru")
 
   month.add_destination(Traffic { ..peru, forecast: 0 })
 }
@@ -84,7 +84,10 @@ test "a change of price leaves the plan as it is" {
 
 test "a rate that minutes were sent at, or the last one for a forecast, has to stay" {
   var month = small_month()
-  expect month.update_supplier(0, supplier("Ash", 60, [])) fails :already_sent("Ash", "UK mobile")
+  expect month.update_supplier(0, supplier("Ash", 60, [])) fails :sent_without_rate(
+    "Ash",
+    "UK mobile",
+  )
   month.add_destination(Traffic { name: "Germany", code: "49", sent: [0, 0, 0], forecast: 5 })
   expect month.update_supplier(2, supplier("Cedar", 90, [("33", 0.2)])) fails :no_route("Germany")
 }

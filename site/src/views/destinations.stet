@@ -7,7 +7,7 @@ import ../rules/slider { Slider }
 import ../rules/stops { lowest }
 import ../rules/supplier { Route }
 import ../rules/units { Minutes }
-import ../typed { read_minutes }
+import ../forms/typed { read_minutes }
 import ../words { minutes, money, price }
 import ./track { Track }
 

@@ -1,0 +1,60 @@
+// A destination's figures while they're being typed.
+import ../rules/month { Month, Traffic }
+import ../rules/split { Split }
+import ../rules/units { Prefix }
+import ./typed { Problem, minutes_in, name_in, prefix_in }
+
+pub data SentField { supplier: Text, minutes: Text }
+
+// `editing` is the code of the destination that's being changed, or none for a new one.
+pub data TrafficForm {
+  editing: Prefix? = none,
+  name: Text = "",
+  code: Text = "",
+  forecast: Text = "",
+  sent: List<SentField>,
+}
+
+pub fn TrafficForm.blank(month: Month) -> TrafficForm {
+  TrafficForm { sent: month.suppliers.map(it => SentField { supplier: it.name, minutes: "" }) }
+}
+
+pub fn TrafficForm.of(month: Month, traffic: Traffic) -> TrafficForm {
+  TrafficForm {
+    editing: traffic.code,
+    name: traffic.name,
+    code: traffic.code,
+    forecast: traffic.forecast.with_commas(),
+    sent: List.filled_by(traffic.sent.size, at => SentField {
+      supplier: month.suppliers[at].name,
+      minutes: if traffic.sent[at] == 0 { "" } else { traffic.sent[at].with_commas() },
+    }),
+  }
+}
+
+pub fn TrafficForm.save(self, edit month: Month) {
+  if @sent.map(it => it.supplier) != month.suppliers.map(it => Text(it.name)) {
+    fail Problem {
+      message: "The suppliers were changed in another tab. Close this and start again.",
+    }
+  }
+
+  traffic = @read()
+  code = @editing else return month.add_destination(traffic)
+  at = month.find_destination(code)
+    else fail Problem { message: "This destination was removed in another tab." }
+  month.update_destination(at, traffic)
+}
+
+fn TrafficForm.read(self) -> Traffic {
+  name = name_in(@name)
+  code = prefix_in(@code)
+  forecast = minutes_in(@forecast, "The minutes still to come")
+  sent: Split = @sent.map(it => if it.minutes.is_blank() {
+    0
+  } else {
+    minutes_in(it.minutes, "The minutes sent with {it.supplier}")
+  })
+
+  Traffic { name, code, sent, forecast }
+}

@@ -1,0 +1,104 @@
+import json
+import test_tabs { BrowserTab, css, role }
+import ../helpers { open_month, shares, total }
+import ../rules/month { Month }
+
+with test_tabs
+
+fn open_traffic() -> BrowserTab {
+  tab = open_month()
+  tab.click("Traffic")
+  tab
+}
+
+fn fill_in(tab: BrowserTab, name: Str, code: Str, forecast: Str) {
+  tab.click("Add destination")
+  tab.type("Name", name)
+  tab.type("Dialing prefix", code)
+  tab.type("Minutes still to come", forecast)
+}
+
+test "the table lists what's sent and what's to come" {
+  expect open_traffic().texts(css("tbody td")).filter(text => text != "") == [
+    "UK mobile", "+447", "200", "400", "0", "1,000",
+    "France", "+33", "no rate", "0", "900", "500",
+  ]
+}
+
+test "a new destination is priced as it's typed, and starts on its cheapest route" {
+  tab = open_traffic()
+  fill_in(tab, "London", "+44 20", "2,000")
+  expect tab.texts(css(".match")) == ["$0.0100 by +44", "$0.1200 by +44", "$0.1300 by +4"]
+  tab.type("Sent with Cedar", "10")
+  tab.click("Save")
+  expect total(tab) == "$529.30"
+  tab.click("Plan")
+  expect shares(tab, "London", ["Ash", "Birch", "Cedar"]) == ["2,000", "0", "0"]
+}
+
+test "new figures for a destination change its bills" {
+  tab = open_traffic()
+  tab.click("Edit UK mobile")
+  expect tab.value("Sent with Birch") == "400"
+  tab.type("Sent with Birch", "1000")
+  tab.type("Minutes still to come", "400")
+  tab.click("Save")
+  expect tab.texts(css(".bill strong")) == ["$60.00", "$120.00", "$280.00"]
+}
+
+test "a mistake is explained, and keeps the form open" {
+  (name, code, forecast, message) = each(
+    (" ", "51", "5", "Enter a name."),
+    ("Peru", "051", "5", "A prefix must be 1 to 15 digits, starting with the country's code."),
+    (
+      "Peru",
+      "51",
+      "2.5",
+      "The minutes still to come must be a whole number from 0 to 100,000,000.",
+    ),
+    ("Peru", "51", "5", "No supplier would have a rate for Peru, which has minutes still to come."),
+    ("Peru", "33", "5", "France already has that prefix."),
+  )
+  tab = open_traffic()
+  fill_in(tab, name, code, forecast)
+  tab.click("Save")
+  expect tab.texts(css("dialog .alert")) == [message]
+  expect tab.value("Dialing prefix") == code and total(tab) == "$508.00"
+}
+
+test "minutes can't have been sent with a supplier that has no rate" {
+  tab = open_traffic()
+  tab.click("Edit France")
+  tab.type("Sent with Ash", "1")
+  tab.click("Save")
+  expect tab.is_visible("Ash needs a rate for France, to price the minutes already sent.")
+}
+
+test "a form that's canceled changes nothing, and starts afresh" {
+  tab = open_traffic()
+  fill_in(tab, "London", "4420", "5")
+  tab.click("Cancel")
+  tab.click("Add destination")
+  expect tab.value("Name") == "" and total(tab) == "$508.00"
+}
+
+test "a destination can be removed unless minutes have gone there" {
+  tab = open_traffic()
+  fill_in(tab, "London", "4420", "100")
+  tab.click("Save")
+  tab.click("Remove France")
+  expect total(tab) == "$509.00"
+  expect tab.is_visible(
+    "France can't be removed. Cedar has already carried minutes to France, and those stay on its bill."
+  )
+  tab.click("Remove London")
+  expect total(tab) == "$508.00"
+}
+
+test "a form isn't saved into a month that another tab has replaced" {
+  tab = open_traffic()
+  tab.click("Edit France")
+  tab.store(:local, "month", json.encode(Month()))
+  tab.click("Save")
+  expect tab.is_visible("The suppliers were changed in another tab. Close this and start again.")
+}

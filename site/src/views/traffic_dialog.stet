@@ -1,0 +1,60 @@
+// The form for a destination's minutes sent and its forecast.
+import ../desk
+import ../forms/traffic_form { TrafficForm }
+import ../forms/typed { read_prefix }
+import ../rules/supplier { Supplier }
+import ../words { price }
+import ./form_dialog { FormDialog }
+
+pub view TrafficDialog(start: TrafficForm, on.close) {
+  var entry = start
+  var problem: Text? = none
+
+  fn save() {
+    entered = copy @entry
+    @problem = desk.attempt(month => entered.save(edit month))
+    if @problem is none { on.close() }
+  }
+
+  <FormDialog
+    title={if start.editing is none { "Add a destination" } else { "Edit {start.name}" }}
+    problem={@problem}
+    on.save={save()}
+    on.close={on.close()}
+  >
+    <div class="fields">
+      <label>"Name" <input autofocus placeholder="Peru mobile" value={edit @entry.name}/></label>
+      <label>
+        "Dialing prefix" <input inputmode="tel" placeholder="519" value={edit @entry.code}/>
+      </label>
+      <label>
+        "Minutes still to come" <input inputmode="numeric" value={edit @entry.forecast}/>
+      </label>
+    </div>
+    <fieldset>
+      <legend>"Minutes sent so far"</legend>
+      <div class="fields">
+        for at, field in @entry.sent key at {
+          <label>
+            {field.supplier}
+            <input
+              inputmode="numeric"
+              aria-label="Sent with {field.supplier}"
+              placeholder="0"
+              value={edit @entry.sent[at].minutes}
+            />
+            if desk.month.suppliers.get(at) is some(supplier) {
+              <small class="match">{match_for(supplier, @entry.code)}</small>
+            }
+          </label>
+        }
+      </div>
+    </fieldset>
+  </FormDialog>
+}
+
+fn match_for(supplier: Supplier, typed_code: Str) -> Text {
+  code = read_prefix(typed_code) else return "Enter a prefix to see its rate"
+  route = supplier.route_to(code) else return "No rate"
+  "{price(route.price)} by +{route.prefix}"
+}
