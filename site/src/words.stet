@@ -20,10 +20,12 @@ pub fn change(difference: Usd) -> Text {
 }
 
 // A price has four decimal places, unless it needs the fifth.
-pub fn price(amount: FineUsd) -> Text {
+pub fn price_digits(amount: FineUsd) -> Text {
   digits = "{amount}"
-  "${digits.strip_suffix("0") else digits}"
+  digits.strip_suffix("0") else digits
 }
+
+pub fn price(amount: FineUsd) -> Text { "${price_digits(amount)}" }
 
 pub fn minutes(count: Int) -> Text { "{count.with_commas()} min" }
 

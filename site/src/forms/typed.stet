@@ -1,6 +1,7 @@
 // Reads figures as people type them. Anything that could mean two things is refused.
 import unicode
-import ../rules/units { Minutes, Name, Prefix }
+import ../rules/deal { Fee, Percent, Tenths }
+import ../rules/units { FineUsd, Minutes, Name, Prefix, Price, Quality, Usd }
 
 // What's wrong with an entry, as a sentence for the person who made it.
 pub data Problem { message: Text }
@@ -27,6 +28,50 @@ pub fn read_prefix(text: Str) -> Prefix? {
   if digits.starts_with("0") { none } else { Prefix.of(digits) }
 }
 
+// Tidies a number such as "$1,250.500" to "1250.5".
+fn plain_decimal(text: Str) -> Text? {
+  trimmed = text.trim()
+  (whole, fraction) = (trimmed.strip_prefix("$") else trimmed).cut('.')
+  var places = fraction else ""
+  while places.strip_suffix("0") is some(shorter) { places = shorter }
+
+  digits = if whole.is_empty() and fraction is some(given) and given != "" { "0" } else { whole }
+  ungrouped = try without_grouping(digits)
+  if places.is_empty() { ungrouped } else { "{ungrouped}.{places}" }
+}
+
+pub fn read_price(text: Str) -> Price? { Price.of(try FineUsd.read(try plain_decimal(text))) }
+
+fn read_fee(text: Str) -> Fee? { Fee.of(try Usd.read(try plain_decimal(text))) }
+
+fn read_percent(text: Str) -> Percent? {
+  number = text.trim().strip_suffix("%") else text
+  Percent.of(try Tenths.read(try plain_decimal(number)))
+}
+
+fn read_quality(text: Str) -> Quality? { Quality.of(try text.trim().to_int()) }
+
+pub fn price_in(text: Str, field: Str) -> Price {
+  read_price(text) else fail Problem {
+    message: "{field} must be from 0 to 100 dollars, with up to five places after a decimal point.",
+  }
+}
+
+pub fn fee_in(text: Str) -> Fee {
+  read_fee(text)
+    else fail Problem { message: "The fee must be from 0 to 100,000,000 dollars, in whole cents." }
+}
+
+pub fn percent_in(text: Str) -> Percent {
+  read_percent(text) else fail Problem {
+    message: "The discount must be from 0 to 100%, with at most one decimal place.",
+  }
+}
+
+pub fn quality_in(text: Str) -> Quality {
+  read_quality(text) else fail Problem { message: "Quality must be a whole number from 0 to 100." }
+}
+
 pub fn minutes_in(text: Str, field: Str) -> Minutes {
   read_minutes(text)
     else fail Problem { message: "{field} must be a whole number from 0 to 100,000,000." }
@@ -42,16 +87,4 @@ pub fn name_in(text: Str) -> Name {
   name = unicode.trim(text)
   if name.is_empty() { fail Problem { message: "Enter a name." } }
   Name.of(name) else fail Problem { message: "That name is too long." }
-}
-
-expect read_minutes(" 1,200,000 ") == 1_200_000
-expect read_minutes("45000") == 45_000
-
-test "minutes have to be whole, and in range" {
-  expect read_minutes(each("", "1.5", "1,5", "0,500", ",500", "-1", "100000001", "many")) is none
-}
-
-test "a prefix is read however it's spaced, but only if it's international" {
-  expect read_prefix(each("447", "+44 7", " 0044-7 ")) == "447"
-  expect read_prefix(each("", "+", "07700", "44x", "1234567890123456")) is none
 }

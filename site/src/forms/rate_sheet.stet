@@ -1,0 +1,89 @@
+// A rate list as text, which is typed, pasted from a spreadsheet or read from a supplier's file.
+//
+// Each line has a prefix, a price and perhaps a quality. If the first line names the columns, they
+// may be in any order, and others are ignored.
+import csv
+import ../rules/rates { Rate, RateList }
+import ../words { price_digits }
+import ./typed { Problem, prefix_in, price_in, quality_in }
+
+data Columns { prefix: Size = 0, price: Size = 1, quality: Size? = 2, count: Size = 3 }
+
+pub fn read_rates(text: Str) -> RateList {
+  separator = csv.guess_separator(text)
+  var reader = csv.reader(csv.repair(text, separator), separator)
+  var rates = RateList(), columns: Columns? = none
+  {
+    while reader.next() {
+      if reader.row.all(cell => cell.is_blank()) { continue }
+      if columns is none and named_columns(reader.row) is some(named) {
+        columns = named
+      } else {
+        add_rate(edit rates, cells_of(reader.row), columns else Columns {})
+      }
+    }
+  } catch failure {
+    message = match failure {
+      Problem(problem) => "Line {reader.line} of the rates: {problem.message}"
+      csv.ParseError(error) =>
+        "Line {error.line} of the rates can't be read. Check its quotation marks."
+    }
+
+    fail Problem { message }
+  }
+
+  rates
+}
+
+fn named_columns(row: [Text]) -> Columns? {
+  names = row.map(cell => cell.trim().lower_ascii())
+  Columns {
+    prefix: try names.find_where(
+      name => name is "prefix" | "code" | "dial code" | "dialing prefix"
+    ),
+    price: try names.find_where(name => name is "price" | "rate"),
+    quality: names.find_where(name => name == "quality"),
+    count: row.size,
+  }
+}
+
+// A line that has no separator is split at its spaces.
+fn cells_of(row: [Text]) -> List<Text> {
+  if row.size == 1 { row[0].words().list().map(word => Text(word)) } else { row }
+}
+
+fn add_rate(edit rates: RateList, cells: [Text], columns: Columns) {
+  if cells.size <= max(columns.prefix, columns.price) or cells.size > columns.count {
+    fail Problem {
+      message: "It needs a prefix, a price and perhaps a quality, as in 447, 0.0125, 80.",
+    }
+  }
+
+  prefix = prefix_in(cells[columns.prefix])
+  if rates.has(prefix) { fail Problem { message: "+{prefix} is listed twice." } }
+  rates[prefix] = rate_in(cells, columns)
+}
+
+fn rate_in(cells: [Text], columns: Columns) -> Rate {
+  price = price_in(cells[columns.price], "A price")
+  score = cells.get(columns.quality else cells.size) else ""
+  if score.is_blank() { return Rate { price } }
+
+  // Otherwise a decimal comma, as in "44,0,12", would be read as a free route of quality 12.
+  if not cells[columns.price].has('.') {
+    fail Problem { message: "Write the price with a decimal point, as in 0.0125." }
+  }
+
+  Rate { price, quality: quality_in(score) }
+}
+
+pub fn write_rates(rates: RateList) -> Text {
+  var text = ""
+  for prefix, rate in rates {
+    text.add("{prefix}, {price_digits(rate.price)}")
+    if rate.quality is some(score) { text.add(", {score}") }
+    text.add("\n")
+  }
+
+  text
+}

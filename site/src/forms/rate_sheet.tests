@@ -1,0 +1,45 @@
+import ../rules/units { Price, Quality }
+
+test "rates are read with any common separator, and with blank lines" {
+  text = each(
+    "44, 0.004\n\n447, 0.0125, 80\n",
+    "+44\t$0.004\t\r\n+44 7\t0.0125\t80\r\n\t\t\r\n",
+    "44;0.004\n  \n447;.0125;80",
+    "44 0.004\n447  0.0125 80",
+  )
+  expect write_rates(read_rates(text)) == "44, 0.0040\n447, 0.0125, 80\n"
+}
+
+test "a supplier's file is read by the names of its columns" {
+  text =
+    "Destination,Rate,Code,Effective\n\"Korea, South\",0.02,82,2027-01-01\nPeru,1,51,2027-01-01\n"
+  expect write_rates(read_rates(text)) == "82, 0.0200\n51, 1.0000\n"
+}
+
+test "a line that can't be trusted is refused, by its number" {
+  (line, reason) = each(
+    ("447", "It needs a prefix, a price and perhaps a quality, as in 447, 0.0125, 80."),
+    ("447, 0.1, 80, 9", "It needs a prefix, a price and perhaps a quality, as in 447, 0.0125, 80."),
+    ("+44, 0.2", "+44 is listed twice."),
+    ("447,0,12", "Write the price with a decimal point, as in 0.0125."),
+    ("447, 0.1, 101", "Quality must be a whole number from 0 to 100."),
+    (
+      "447, free",
+      "A price must be from 0 to 100 dollars, with up to five places after a decimal point.",
+    ),
+  )
+  expect read_rates("44, 0.1\n\n{line}\n") fails Problem {
+    message: "Line 3 of the rates: {reason}",
+  }
+}
+
+test "a list that's written reads back the same" (lines: List<(u16, Price, Quality?)>) {
+  var rates = RateList()
+  for (code, price, quality) in lines { rates["1{code}"] = Rate { price, quality } }
+
+  expect read_rates(write_rates(rates)) == rates
+}
+
+test "any text is either read or explained" (text: Text) {
+  _ = read_rates(text) catch problem { expect problem.message.starts_with("Line ") }
+}

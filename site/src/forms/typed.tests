@@ -1,0 +1,20 @@
+expect read_minutes(" 1,200,000 ") == 1_200_000
+expect read_minutes("45000") == 45_000
+
+test "minutes have to be whole, and in range" {
+  expect read_minutes(each("", "1.5", "1,5", "0,500", ",500", "-1", "100000001", "many")) is none
+}
+
+test "a prefix is read however it's spaced, but only if it's international" {
+  expect read_prefix(each("447", "+44 7", " 0044-7 ")) == "447"
+  expect read_prefix(each("", "+", "07700", "44x", "1234567890123456")) is none
+}
+
+test "a price is read exactly, or not at all" {
+  expect read_price(each("0.0125", ".0125", " $0.012500 ")) == 0.0125
+  expect read_price(each("", ".", "0,012", "0.000001", "-0.01", "100.1", "1.2.3")) is none
+}
+
+expect read_fee("$2,500.50") == 2500.50
+expect read_percent("4.5 %") == 4.5
+expect read_percent("4.25") is none
