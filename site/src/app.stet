@@ -7,6 +7,7 @@ import widgets/tooltips
 import ./views/bills { Bills }
 import ./views/destinations { Destinations }
 import ./views/suggestions { Suggestions }
+import ./views/suppliers { SuppliersScreen }
 import ./views/toolbar { Toolbar }
 import ./views/trade_off { TradeOff }
 import ./views/traffic { TrafficScreen }
@@ -14,6 +15,7 @@ import ./views/traffic { TrafficScreen }
 table Screen | label: Str {
   plan       | "Plan"
   traffic    | "Traffic"
+  suppliers  | "Suppliers"
 }
 
 var screen = Screen.plan
@@ -45,6 +47,7 @@ view Page() {
         match @screen {
           :plan => <PlanScreen/>
           :traffic => <TrafficScreen/>
+          :suppliers => <SuppliersScreen/>
         }
       </tabs.Panel>
     </main>

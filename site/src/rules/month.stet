@@ -147,6 +147,10 @@ pub fn Month.remove_destination(edit self, at: Size) {
   @destinations.remove(at)
 }
 
+pub fn Month.find_supplier(self, name: Str) -> Size? {
+  @suppliers.find_where(it => it.name == name)
+}
+
 fn Month.check_name_is_free(self, name: Name, except: Size?) {
   for at, other in @suppliers {
     if unicode.name_key(other.name) == unicode.name_key(name) and except != at {

@@ -1,0 +1,90 @@
+// A supplier's deal and rates while they're being typed.
+import ../rules/deal { Deal, Discount, Promise }
+import ../rules/month { Month }
+import ../rules/supplier { Supplier }
+import ../words { price_digits }
+import ./rate_sheet { read_rates, write_rates }
+import ./typed { Problem, fee_in, minutes_in, name_in, percent_in, price_in, quality_in }
+
+// The style sheet has this many tints.
+const hue_count: u8 = 8
+
+// `editing` is the name of the supplier that's being changed, or none for a new one. A promise or a
+// discount whose fields are all blank isn't part of the deal.
+pub data SupplierForm {
+  editing: Text? = none,
+  name: Text = "",
+  quality: Text = "80",
+  promised: Text = "",
+  fee: Text = "",
+  per_minute: Text = "",
+  discount_at: Text = "",
+  percent: Text = "",
+  rates: Text = "",
+}
+
+pub fn SupplierForm.of(supplier: Supplier) -> SupplierForm {
+  Deal { promise, discount } = supplier.deal
+  SupplierForm {
+    editing: supplier.name,
+    name: supplier.name,
+    quality: "{supplier.quality}",
+    promised: promise.map(it => it.minutes.with_commas()) else "",
+    fee: promise.map(it => "{it.fee}") else "",
+    per_minute: promise.map(it => price_digits(it.per_minute)) else "",
+    discount_at: discount.map(it => it.minutes.with_commas()) else "",
+    percent: discount.map(it => "{it.percent}") else "",
+    rates: write_rates(supplier.rates),
+  }
+}
+
+pub fn SupplierForm.save(self, edit month: Month) {
+  name = @editing else return month.add_supplier(@read(least_used_hue(month.suppliers)))
+  at = month.find_supplier(name)
+    else fail Problem { message: "This supplier was renamed or removed in another tab." }
+  month.update_supplier(at, @read(month.suppliers[at].hue))
+}
+
+fn least_used_hue(suppliers: [Supplier]) -> u8 {
+  hues = List.filled_by(hue_count, at => u8(at))
+  hues.min_by(hue => suppliers.count(it => it.hue == hue)) else panic("there are hues")
+}
+
+fn SupplierForm.read(self, hue: u8) -> Supplier {
+  Supplier {
+    name: name_in(@name),
+    hue,
+    quality: quality_in(@quality),
+    deal: Deal { promise: @read_promise(), discount: @read_discount() },
+    rates: read_rates(@rates),
+  }
+}
+
+fn SupplierForm.read_promise(self) -> Promise? {
+  has_penalty = not (@fee.is_blank() and @per_minute.is_blank())
+  if @promised.is_blank() and not has_penalty { return none }
+  minutes = minutes_in(@promised, "The minutes promised")
+  if not has_penalty {
+    fail Problem {
+      message: "Give the promise a flat fee, a penalty for each minute short, or both.",
+    }
+  }
+
+  Promise {
+    minutes,
+    fee: if @fee.is_blank() { 0 } else { fee_in(@fee) },
+    per_minute: if @per_minute.is_blank() {
+      0
+    } else {
+      price_in(@per_minute, "The penalty for each minute")
+    },
+  }
+}
+
+fn SupplierForm.read_discount(self) -> Discount? {
+  if @discount_at.is_blank() and @percent.is_blank() { return none }
+  Discount {
+    minutes: minutes_in(@discount_at, "The minutes that earn the discount"),
+    percent: percent_in(@percent),
+  }
+}

@@ -1,0 +1,87 @@
+// The form for a supplier's deal and rate list.
+import uploads
+import ../desk
+import ../forms/supplier_form { SupplierForm }
+import ./form_dialog { FormDialog }
+
+pub view SupplierDialog(start: SupplierForm, on.close) {
+  var entry = start
+  var problem: Text? = none
+
+  fn save() {
+    entered = copy @entry
+    @problem = desk.attempt(month => entered.save(edit month))
+    if @problem is none { on.close() }
+  }
+
+  action load_rates(file: File) {
+    restart if running
+
+    if await Files.read_text(file) is some(text) {
+      (@entry.rates, @problem) = (text, none)
+    } else {
+      @problem = "That file isn't text. Save the rates as CSV in UTF-8, and try again."
+    }
+  }
+
+  <FormDialog
+    title={if start.editing is none { "Add a supplier" } else { "Edit {start.name}" }}
+    problem={@problem}
+    on.save={save()}
+    on.close={on.close()}
+  >
+    <div class="fields">
+      <label>"Name" <input autofocus value={edit @entry.name}/></label>
+      <label>
+        "Usual quality, 0 to 100" <input inputmode="numeric" value={edit @entry.quality}/>
+      </label>
+    </div>
+    <DealFields entry={edit @entry}/>
+    <label>
+      "Rates"
+      <textarea
+        aria-label="Rates"
+        spellcheck="false"
+        placeholder="44, 0.0040\n447, 0.0125, 85"
+        value={edit @entry.rates}
+      ></textarea>
+    </label>
+    <div class="rates-help">
+      <small class="muted">
+        "One to a line: a prefix, dollars a minute, and its quality if that's not the usual. You can paste from a spreadsheet."
+      </small>
+      <uploads.FileButton
+        class="small"
+        accept=".csv,.tsv,.txt"
+        multiple={false}
+        on.files={for file in value { load_rates(file) }}
+      >
+        "Load a CSV file"
+      </uploads.FileButton>
+    </div>
+  </FormDialog>
+}
+
+view DealFields(edit entry: SupplierForm) {
+  <fieldset>
+    <legend>"Volume promise " <span class="muted">"(optional)"</span></legend>
+    <div class="fields">
+      <label>"Minutes promised" <input inputmode="numeric" value={edit @entry.promised}/></label>
+      <label>"Flat fee if short, $" <input inputmode="decimal" value={edit @entry.fee}/></label>
+      <label>
+        "Each minute short, $" <input inputmode="decimal" value={edit @entry.per_minute}/>
+      </label>
+    </div>
+  </fieldset>
+  <fieldset>
+    <legend>"Volume discount " <span class="muted">"(optional)"</span></legend>
+    <div class="fields">
+      <label>
+        "Minutes that earn it" <input inputmode="numeric" value={edit @entry.discount_at}/>
+      </label>
+      <label>
+        "Percent off all calls" <input inputmode="decimal" value={edit @entry.percent}/>
+      </label>
+    </div>
+  </fieldset>
+}

@@ -1,0 +1,93 @@
+import test_tabs { BrowserTab, css }
+import ../helpers { enter, open_month, shares, total }
+
+with test_tabs
+
+fn open_suppliers() -> BrowserTab {
+  tab = open_month()
+  tab.click("Suppliers")
+  tab
+}
+
+fn add_damson(tab: BrowserTab) {
+  tab.click("Add supplier")
+  tab.type("Name", "Damson")
+  tab.type("Minutes promised", "200")
+  tab.type("Flat fee if short, $", "7.50")
+  tab.type("Each minute short, $", "0.01")
+  tab.type("Minutes that earn it", "400")
+  tab.type("Percent off all calls", "2.5")
+  tab.type("Rates", "3, 0.5\n33, 0.10, 40")
+  tab.click("Save")
+}
+
+test "each supplier's deal is put into words" {
+  expect open_suppliers().texts(css(".supplier p")) == [
+    "2 rates, usually of quality 60",
+    "No promise or discount.",
+    "2 rates, usually of quality 80",
+    "Promised 1,000 min. Missing that costs $30.00, plus $0.0500 for each minute short.",
+    "2 rates, usually of quality 90",
+    "20% off all calls, once the month reaches 1,500 min.",
+  ]
+}
+
+test "a new supplier's promise, discount and rates all reach the bill" {
+  tab = open_suppliers()
+  add_damson(tab)
+  expect tab.texts(css(".bill strong")).last() == "$9.50"
+  tab.click("Plan")
+  enter(tab, "Minutes for France via Damson", "400")
+  expect tab.texts(css(".bill strong")).last() == "$39.00"
+}
+
+test "a longer prefix reprices the traffic that it matches" {
+  tab = open_suppliers()
+  tab.click("Edit Birch")
+  expect tab.value("Rates") == "44, 0.1200\n33, 0.2500\n"
+  tab.type("Rates", "44, 0.12\n33, 0.25\n447, 0.02")
+  tab.click("Save")
+  expect total(tab) == "$468.00"
+}
+
+test "a supplier that loses a rate loses that planned traffic" {
+  tab = open_month()
+  enter(tab, "Minutes for UK mobile via Cedar", "300")
+  tab.click("Suppliers")
+  tab.click("Edit Cedar")
+  tab.type("Rates", "33, 0.20")
+  tab.click("Save")
+  tab.click("Plan")
+  expect shares(tab, "UK mobile", ["Ash", "Birch"]) == ["1,000", "0"]
+  expect tab.is_visible("No rate from Cedar")
+}
+
+test "a list that drops the rate for sent minutes is refused, and stays in the form" {
+  tab = open_suppliers()
+  tab.click("Edit Cedar")
+  tab.type("Rates", "4, 0.13")
+  tab.click("Save")
+  expect tab.is_visible("Cedar needs a rate for France, to price the minutes already sent.")
+  expect tab.value("Rates") == "4, 0.13" and total(tab) == "$508.00"
+}
+
+test "rates can be loaded from a file" {
+  tab = open_suppliers()
+  tab.click("Edit Ash")
+  tab.add_file("ash.csv", "text/csv", "Name,Code,Rate\nUK,44,0.05\n".bytes)
+  tab.type(css("dialog input[type=file]"), "ash.csv")
+  tab.click("Save")
+  expect total(tab) == "$448.00"
+}
+
+test "a supplier can be removed unless it has carried minutes" {
+  tab = open_suppliers()
+  add_damson(tab)
+  tab.click("Remove Ash")
+  expect tab.is_visible(
+    "Ash can't be removed. Ash has already carried minutes to UK mobile, and those stay on its bill."
+  )
+  tab.click("Remove Damson")
+  expect tab.texts(css(".supplier h3")) == ["Ash", "Birch", "Cedar"]
+  expect total(tab) == "$508.00"
+}
