@@ -6,6 +6,7 @@ import widgets/toasts
 import widgets/tooltips
 import ./views/bills { Bills }
 import ./views/destinations { Destinations }
+import ./views/rate_table { RateTable }
 import ./views/suggestions { Suggestions }
 import ./views/suppliers { SuppliersScreen }
 import ./views/toolbar { Toolbar }
@@ -47,7 +48,7 @@ view Page() {
         match @screen {
           :plan => <PlanScreen/>
           :traffic => <TrafficScreen/>
-          :suppliers => <SuppliersScreen/>
+          :suppliers => <div class="stack"><SuppliersScreen/><RateTable/></div>
         }
       </tabs.Panel>
     </main>

@@ -80,8 +80,9 @@ fn northlight() -> Supplier {
 
 fn kestrel() -> Supplier {
   var rates = listed([
-    ("234", 0.0910), ("23480", 0.0848), ("254", 0.1620), ("44", 0.0035), ("447", 0.0146),
-    ("4474", 0.0112), ("49", 0.0249), ("55", 0.0171), ("63", 0.1045), ("91", 0.0111),
+    ("234", 0.0910), ("23480", 0.0848), ("254", 0.1620), ("25473", 0.1980), ("44", 0.0035),
+    ("447", 0.0146), ("4474", 0.0112), ("49", 0.0249), ("55", 0.0171), ("63", 0.1045),
+    ("91", 0.0111),
   ])
   rate_quality(edit rates, [("23480", 70), ("4474", 82)])
   discount = Discount { minutes: 1_500_000, percent: 4 }

@@ -1,7 +1,9 @@
 // A card for each destination, with a row for each supplier that can carry it.
+import icons { Icon }
 import locale
 import widgets/toasts
 import ../desk
+import ../rules/breakouts { Breakout, breakouts }
 import ../rules/outlook { Outlook }
 import ../rules/slider { Slider }
 import ../rules/stops { lowest }
@@ -12,14 +14,16 @@ import ../words { minutes, money, price }
 import ./track { Track }
 
 pub view Destinations() {
+  live finer = breakouts(desk.month)
+
   <section class="destinations" aria-label="Remaining traffic">
     for at, lane in desk.settled.lanes key lane.traffic.code {
-      <Card outlook={desk.outlook} at={at}/>
+      <Card outlook={desk.outlook} at={at} finer={@finer.get(lane.traffic.code) else []}/>
     }
   </section>
 }
 
-view Card(outlook: Outlook, at: Size) {
+view Card(outlook: Outlook, at: Size, finer: [Breakout]) {
   // The supplier that the sliders trade with first. It's kept by name, since positions can change.
   var partner_name = ""
   live partner = outlook.accounts.find_where(account => account.name == @partner_name)
@@ -43,7 +47,22 @@ view Card(outlook: Outlook, at: Size) {
     if not unrated.is_empty() {
       <p class="unrated muted">"No rate from {locale.list(unrated, :disjunction)}"</p>
     }
+    <BreakoutNote finer={finer}/>
   </article>
+}
+
+view BreakoutNote(finer: [Breakout]) {
+  first = finer.first() else return
+  others = (finer.size - 1).with_noun("other longer prefix", "other longer prefixes")
+
+  <p class="breakout warning">
+    <Icon name={icons.triangle_alert}/>
+    <span>
+      "{first.supplier} charges {price(first.price)} for +{first.prefix}"
+      if finer.size > 1 { ", and there are different prices for {others}" }
+      ". If calls go there, enter them as a destination of their own."
+    </span>
+  </p>
 }
 
 view PartnerChoice(destination: Str, names: [Text], edit chosen: Text) {

@@ -2,6 +2,7 @@ import test_tabs { css }
 import ../helpers { enter, open_month, total, uk_shares }
 import ../rules/fixtures { small_month }
 import ../rules/month { Traffic }
+import ../rules/rates { Rate }
 
 with test_tabs
 
@@ -53,4 +54,14 @@ test "a slider offers its lowest total, and stops offering once it's there" {
   tab.click("UK mobile via Cedar: save $55.60")
   expect (uk_shares(tab), total(tab)) == (["900", "0", "100"], "$452.40")
   expect not tab.texts(css(".saving")).has("Save $55.60")
+}
+
+test "a destination warns of a longer prefix inside it that has another price" {
+  var month = small_month()
+  var cedar = copy month.suppliers[2]
+  cedar.rates["336"] = Rate { price: 0.4 }
+  month.update_supplier(2, cedar)
+  expect open_month(month: month).texts(css(`[aria-label="France"] .breakout`)) == [
+    "Cedar charges $0.4000 for +336. If calls go there, enter them as a destination of their own.",
+  ]
 }
