@@ -2,6 +2,7 @@
 import icons { Icon }
 import widgets/shortcuts
 import ../desk
+import ./month_menu { MonthMenu }
 
 pub type Command = undo | redo
 
@@ -37,5 +38,6 @@ pub view Toolbar() {
     >
       <Icon name={icons.redo_2}/>
     </button>
+    <MonthMenu/>
   </div>
 }

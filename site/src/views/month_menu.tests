@@ -1,0 +1,56 @@
+import json
+import test_tabs { BrowserTab, css, open_tab }
+import ../helpers { enter, open_month, total }
+import ../rules/fixtures { small_month }
+
+with test_tabs
+
+fn choose(tab: BrowserTab, item: Str) {
+  tab.click("Month")
+  tab.click(item)
+}
+
+fn open_backup(tab: BrowserTab, text: Str) {
+  choose(tab, "Open a backup…")
+  tab.add_file("month.json", "application/json", text.bytes)
+  tab.type(css("dialog input[type=file]"), "month.json")
+}
+
+test "the plan is downloaded with a row for each route in use" {
+  tab = open_month()
+  enter(tab, "Minutes for UK mobile via Birch", "625")
+  choose(tab, "Download the plan as CSV")
+  expect tab.downloads()[0].text().lines()[1..] == [
+    "UK mobile,447,Ash,375,37.50,447,0.1000",
+    "UK mobile,447,Birch,625,62.50,44,0.1200",
+    "France,33,Cedar,500,100.00,33,0.2000",
+  ]
+}
+
+test "a backup opens in another browser" {
+  tab = open_month()
+  tab.click("Save $48.00 with Birch")
+  choose(tab, "Save a backup")
+  other = open_tab("/", browser: "laptop")
+  open_backup(other, tab.downloads()[0].text())
+  expect total(other) == "$460.00"
+}
+
+test "a backup that breaks a rule is refused" {
+  tab = open_month()
+  open_backup(tab, each("[]", json.encode(small_month()).replace("[0,0,500]", "[500,0,0]")))
+  expect tab.is_visible("That isn't a backup from this page, or it has been damaged.")
+  expect total(tab) == "$508.00"
+}
+
+test "a month of one's own is replaced only after a yes, and that can be undone" {
+  tab = open_month()
+  choose(tab, "Start an empty month…")
+  tab.click("Cancel")
+  expect total(tab) == "$508.00"
+  choose(tab, "Start an empty month…")
+  tab.click("Replace")
+  expect total(tab) == "$0.00"
+  tab.click("Undo")
+  expect total(tab) == "$508.00"
+}
