@@ -66,7 +66,6 @@ body { background: var(--paper); font-variant-numeric: tabular-nums; }
 .panel { padding: 0.9rem 1.15rem; border: 1px solid var(--border); border-radius: 14px; background: var(--card); }
 .panel h2 { margin: 0; font-size: 1rem; }
 
-.guidance { display: grid; grid-template-columns: minmax(0, 4fr) minmax(0, 3fr); gap: 1rem; margin-bottom: 1rem; }
 
 .top-bar [role="tablist"] { margin: 0; border: 0; box-shadow: none; }
 .screen { min-width: 0; margin: 0; padding: 0; }
@@ -79,3 +78,4 @@ body { background: var(--paper); font-variant-numeric: tabular-nums; }
 .form-dialog form { max-width: none; }
 .fields { display: grid; grid-template-columns: repeat(auto-fit, minmax(8.5rem, 1fr)); align-items: start; gap: 0.75rem; }
 .fields input { width: 100%; min-width: 0; }
+.workspace > .alert { grid-column: 1 / -1; margin: 0; }

@@ -5,22 +5,14 @@ import widgets/shortcuts
 import widgets/tabs
 import widgets/toasts
 import widgets/tooltips
+import ./desk
+import ./screen { Screen }
 import ./views/bills { Bills }
-import ./views/destinations { Destinations }
+import ./views/plan { PlanScreen }
 import ./views/rate_table { RateTable }
-import ./views/suggestions { Suggestions }
 import ./views/suppliers { SuppliersScreen }
 import ./views/toolbar { Toolbar }
-import ./views/trade_off { TradeOff }
 import ./views/traffic { TrafficScreen }
-
-table Screen | label: Str {
-  plan       | "Plan"
-  traffic    | "Traffic"
-  suppliers  | "Suppliers"
-}
-
-var screen = Screen.plan
 
 view Page() {
   var listener = shortcuts.Listener()
@@ -36,17 +28,22 @@ view Page() {
         id="screens"
         aria-label="Screens"
         items={Screen.all}
-        selected={@screen}
-        on.select={@screen = value}
+        selected={screen.current}
+        on.select={screen.show(value)}
       >
-        view label(screen) { {screen.label} }
+        view label(choice) { {choice.label} }
       </tabs.Tabs>
       <Toolbar/>
     </header>
     <main class="workspace">
+      if desk.is_unreadable {
+        <p class="alert warning" role="alert">
+          "The month that was saved in this browser couldn't be read, so this is the example."
+        </p>
+      }
       <Bills/>
       <tabs.Panel id="screens" class="screen">
-        match @screen {
+        match screen.current {
           :plan => <PlanScreen/>
           :traffic => <TrafficScreen/>
           :suppliers => <div class="stack"><SuppliersScreen/><RateTable/></div>
@@ -57,9 +54,4 @@ view Page() {
     <toasts.ToastList/>
     <tooltips.Tooltips/>
   </div>
-}
-
-view PlanScreen() {
-  <div class="guidance"><Suggestions/><TradeOff/></div>
-  <Destinations/>
 }

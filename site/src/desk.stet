@@ -21,6 +21,7 @@ var history = undo.History<Month>.new(max_steps: 100)
 live store = storage.slot("month", example_month(), on.outside_change: start_afresh())
 
 pub live month = @store.value
+pub live is_unreadable = @store.is_unreadable
 
 // `settled` is the month as it's saved, and `outlook` also follows the slider that's in hand.
 pub live settled = Outlook.of(@month)

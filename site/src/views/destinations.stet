@@ -1,26 +1,82 @@
 // A card for each destination, with a row for each supplier that can carry it.
 import icons { Icon }
 import locale
-import widgets/toasts
+import text_search
+import extra/data_table/pagination { Pagination }
 import ../desk
+import ../forms/typed { read_prefix }
 import ../rules/breakouts { Breakout, breakouts }
-import ../rules/outlook { Outlook }
-import ../rules/slider { Slider }
-import ../rules/stops { lowest }
-import ../rules/supplier { Route }
-import ../rules/units { Minutes }
-import ../forms/typed { read_minutes }
-import ../words { minutes, money, price }
-import ./track { Track }
+import ../rules/month { Traffic }
+import ../rules/outlook { Lane, Outlook }
+import ../rules/units { Prefix }
+import ../words { minutes, price }
+import ./bills { GoalIcon }
+import ./share { Share }
+
+// Every slider on the screen is redrawn as one moves, so a long list is shown a page at a time.
+const page_size = 12
 
 pub view Destinations() {
+  var search = ""
+  var chosen_page = 1
   live finer = breakouts(desk.month)
+  live found = matching(desk.settled.lanes, @search)
+  live page_count = max(@found.size.ceil_div(page_size), 1)
+  live page = min(@chosen_page, @page_count)
+  live shown = @found[(@page - 1) * page_size..min(@page * page_size, @found.size)]
 
-  <section class="destinations" aria-label="Remaining traffic">
-    for at, lane in desk.settled.lanes key lane.traffic.code {
-      <Card outlook={desk.outlook} at={at} finer={@finer.get(lane.traffic.code) else []}/>
+  fn turn_to(number: Int) {
+    @chosen_page = number
+    Window.scroll_to("remaining")
+  }
+
+  <section id="remaining" aria-label="Remaining traffic">
+    <header class="list-head">
+      <Legend/>
+      <input
+        type="search"
+        aria-label="Find a destination"
+        placeholder="Find a destination"
+        value={edit @search}
+        on.input={@chosen_page = 1}
+      />
+    </header>
+    if @shown.is_empty() { <p class="empty">"No destination matches that."</p> }
+    for (at, code) in @shown key code {
+      <Card outlook={desk.outlook} at={at} finer={@finer.get(code) else []}/>
+    }
+    if @page_count > 1 {
+      <Pagination page={@page} page_count={@page_count} on.change={turn_to(value)}/>
     }
   </section>
+}
+
+// The position and code of each destination that has this in its name, or begins with these digits.
+fn matching(lanes: [Lane], search: Str) -> List<(Size, Prefix)> {
+  digits = read_prefix(search)
+  var found = List<(Size, Prefix)>()
+  for at, lane in lanes {
+    Traffic { name, code, .. } = lane.traffic
+    if text_search.contains(name, search.trim())
+        or (digits is some(start) and code.starts_with(start)) {
+      found.push((at, code))
+    }
+  }
+
+  found
+}
+
+view Legend() {
+  <div>
+    <h2>"Slide the remaining minutes"</h2>
+    <p class="legend">
+      <span>"The line above each slider is the month's total."</span>
+      <span><i class="swatch lower"></i>"Lower than now"</span>
+      <span><i class="swatch higher"></i>"Higher"</span>
+      <span><GoalIcon goal={:promise}/>"Promise cliff"</span>
+      <span><GoalIcon goal={:discount}/>"Discount cliff"</span>
+    </p>
+  </div>
 }
 
 view Card(outlook: Outlook, at: Size, finer: [Breakout]) {
@@ -86,65 +142,4 @@ fn supplier_names(outlook: Outlook, lane: Size, has_rate: Bool) -> List<Text> {
   }
 
   names
-}
-
-view Share(outlook: Outlook, lane: Size, supplier: Size, route: Route, partner: Size?) {
-  account = outlook.accounts.get(supplier) else return
-  it = outlook.lanes.get(lane) else return
-  planned = it.planned[supplier]
-  label = "{it.traffic.name} via {account.name}"
-
-  <div class="share tint-{account.hue}">
-    <div class="route">
-      <strong class="named">{account.name}</strong>
-      <small>"{price(route.price)} by +{route.prefix}"</small>
-      <small>"Quality {route.quality}"</small>
-    </div>
-    if desk.slider_for(lane, supplier, partner) is some(slider) {
-      <Track outlook={outlook} slider={slider} planned={planned} label={label}/>
-      <div class="amount">
-        <MinutesField slider={slider} planned={planned} label={label}/>
-        <Saving outlook={outlook} slider={slider} planned={planned} label={label}/>
-      </div>
-    } else if planned > 0 {
-      <p class="fixed muted">"The only route, so it carries all {minutes(planned)}."</p>
-    } else {
-      <p class="fixed muted">"Nothing is left to send."</p>
-    }
-  </div>
-}
-
-view MinutesField(slider: Slider, planned: Minutes, label: Str) {
-  fn enter(typed: Str) {
-    count = read_minutes(typed)
-    if count is some(wanted) and wanted <= slider.span {
-      desk.assign(slider.lane, slider.split_at(wanted))
-    } else {
-      toasts.show("Enter whole minutes from 0 to {slider.span.with_commas()}.", kind: :warning)
-    }
-  }
-
-  <input
-    inputmode="numeric"
-    aria-label="Minutes for {label}"
-    value={planned.with_commas()}
-    on.change={enter(value)}
-  />
-}
-
-// Offers the slider's lowest point, if that's below the present total.
-view Saving(outlook: Outlook, slider: Slider, planned: Minutes, label: Str) {
-  best = lowest(slider.curve(outlook), planned) else return
-  saving = outlook.total() - best.total
-
-  if saving > 0 {
-    <button
-      class="plain saving"
-      aria-label="{label}: save {money(saving)}"
-      data-tip="Go to this slider's lowest total, at {minutes(best.minutes)}"
-      on.click={desk.assign(slider.lane, slider.split_at(best.minutes))}
-    >
-      "Save {money(saving)}"
-    </button>
-  }
 }

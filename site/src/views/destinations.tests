@@ -65,3 +65,20 @@ test "a destination warns of a longer prefix inside it that has another price" {
     "Cedar charges $0.4000 for +336. If calls go there, enter them as a destination of their own.",
   ]
 }
+
+test "a long list is in pages" {
+  var month = small_month()
+  for code in 4400..4411 {
+    month.add_destination(Traffic {
+      name: "Area {code}",
+      code: "{code}",
+      sent: [0, 0, 0],
+      forecast: 9,
+    })
+  }
+
+  tab = open_month(month: month)
+  expect tab.count(css(".destination")) == 12
+  tab.click(css("nav button", text: "2"))
+  expect tab.texts(css(".destination h3")) == ["Area 4410 +4410"]
+}
