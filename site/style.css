@@ -4,6 +4,7 @@
 
 :root {
   --font-size: 15px;
+  --bar-height: 3.75rem;
   --ink: light-dark(#12263a, #1b3149);
   --paper: light-dark(#f2f4f7, #0c1117);
   --track: light-dark(#e6eaef, #28323e);
@@ -13,7 +14,8 @@
   --bad: light-dark(#bb3324, #ff9284);
 }
 
-body { background: var(--paper); font-variant-numeric: tabular-nums; }
+html { background: var(--paper); scroll-padding-top: 5.5rem; }
+body { background: none; font-variant-numeric: tabular-nums; }
 
 .good { color: var(--good); }
 .bad { color: var(--bad); }
@@ -40,18 +42,36 @@ body { background: var(--paper); font-variant-numeric: tabular-nums; }
   background: var(--tint);
 }
 
+.panel {
+  --background: var(--card);
+  padding: 0.9rem 1.15rem;
+  border: 1px solid var(--border);
+  border-radius: 14px;
+  background: var(--card);
+}
+
+.panel h2 { margin: 0; font-size: 1rem; }
+
+/* The frame */
+
 .top-bar {
+  position: sticky;
+  top: 0;
+  z-index: 3;
   display: flex;
   align-items: center;
-  gap: 0.5rem 2rem;
+  gap: 0 2rem;
+  min-height: var(--bar-height);
   max-width: 92rem;
   margin: 0 auto;
-  padding: 0.7rem 1.5rem;
+  padding: 0 1.5rem;
+  background: var(--paper);
 }
 
 .top-bar h1 { display: flex; align-items: center; gap: 0.3em; margin: 0; font-size: 1.1rem; white-space: nowrap; }
 .top-bar h1 svg { margin-right: 0.25em; color: var(--primary-text); }
 .top-bar h1 span { font-weight: 400; color: var(--muted-foreground); }
+.top-bar [role="tablist"] { margin: 0; border: 0; box-shadow: none; }
 
 .workspace {
   display: grid;
@@ -63,19 +83,24 @@ body { background: var(--paper); font-variant-numeric: tabular-nums; }
   padding: 0 1.5rem 3rem;
 }
 
-.panel { padding: 0.9rem 1.15rem; border: 1px solid var(--border); border-radius: 14px; background: var(--card); }
-.panel h2 { margin: 0; font-size: 1rem; }
-
-
-.top-bar [role="tablist"] { margin: 0; border: 0; box-shadow: none; }
+.workspace > .alert { grid-column: 1 / -1; margin: 0; }
 .screen { min-width: 0; margin: 0; padding: 0; }
 
 .screen-head { display: flex; flex-wrap: wrap; align-items: center; gap: 0.6rem; }
 .screen-head hgroup { flex: 1 1 18rem; margin: 0; }
 .screen-head hgroup p { margin: 0.1rem 0 0; color: var(--muted-foreground); font-size: 0.85rem; }
 
+@media (width < 860px) {
+  .top-bar { position: static; flex-wrap: wrap; gap: 0 0.75rem; padding: 0.6rem 0.75rem 0.3rem; }
+  .top-bar h1 { flex-basis: 100%; }
+  .workspace { display: flex; flex-direction: column; align-items: stretch; gap: 0.75rem; padding-inline: 0.75rem; }
+}
+
+/* Forms */
+
 .form-dialog { width: min(42rem, 100vw - 2rem); }
 .form-dialog form { max-width: none; }
+.form-dialog legend { font-weight: 600; }
+
 .fields { display: grid; grid-template-columns: repeat(auto-fit, minmax(8.5rem, 1fr)); align-items: start; gap: 0.75rem; }
 .fields input { width: 100%; min-width: 0; }
-.workspace > .alert { grid-column: 1 / -1; margin: 0; }

@@ -91,6 +91,8 @@ pub fn hold(slider: Slider, minutes: Minutes) {
   @grip = Grip { slider, minutes }
 }
 
+pub fn put_back() { @grip = none }
+
 pub fn let_go() {
   Grip { slider, minutes } = @grip.take() else return
   assign(slider.lane, slider.split_at(minutes))

@@ -4,8 +4,9 @@ import test_tabs { BrowserTab, css, open_blank_tab }
 import ./rules/fixtures { small_month }
 import ./rules/month { Month }
 
-pub fn open_month(month: Month = small_month()) -> BrowserTab {
+pub fn open_month(month: Month = small_month(), has_touch: Bool = false) -> BrowserTab {
   tab = open_blank_tab()
+  if has_touch { tab.add_touch_screen() }
   tab.visit("/")
   tab.store(:local, "month", json.encode(month))
   tab.reload()

@@ -1,4 +1,11 @@
+/* The bills stay in view while the sliders scroll past. */
 .bills {
+  position: sticky;
+  top: var(--bar-height);
+  display: flex;
+  flex-direction: column;
+  max-height: calc(100dvh - var(--bar-height) - 0.75rem);
+  overflow: hidden;
   background: var(--card);
   border: 1px solid var(--border);
   border-radius: 14px;
@@ -6,7 +13,6 @@
 
 .total {
   padding: 1rem 1.15rem;
-  border-radius: 13px 13px 0 0;
   background: var(--ink);
   color: #f4f7fa;
   --good: #6fe3ad;
@@ -20,6 +26,7 @@
 .total dt { color: #b4c2d1; font-weight: 400; }
 .total dd { margin: 0; font-weight: 600; }
 
+.by-supplier { overflow-y: auto; scrollbar-width: thin; }
 .bill { display: grid; gap: 0.3rem; padding: 0.75rem 1.15rem; }
 .bill + .bill { border-top: 1px solid var(--border); }
 .bill header { display: flex; justify-content: space-between; align-items: baseline; gap: 1rem; }
@@ -44,3 +51,18 @@
 }
 
 .gauge .notch { inset-block: -4px; width: 2px; margin-left: -1px; background: var(--foreground); }
+
+/* On a narrow screen only the total stays in view, and the suppliers' bills are a row to swipe. */
+@media (width < 860px) {
+  .bills { display: contents; }
+  .total { position: sticky; top: 0; z-index: 3; margin-inline: -0.75rem; padding: 0.5rem 0.9rem; }
+  .total h2 { float: left; margin-top: 0.55rem; }
+  .grand-total { margin-bottom: 0.1rem; font-size: 1.5rem; text-align: right; }
+  .total dl { display: flex; justify-content: space-between; font-size: 0.78rem; }
+  .total dl div { display: block; line-height: 1.3; }
+  .detail { display: none; }
+
+  .by-supplier { display: flex; gap: 0.6rem; overflow-x: auto; }
+  .by-supplier:empty { display: none; }
+  .bill { flex: 0 0 18.5rem; align-content: start; border: 1px solid var(--border); border-radius: 14px; background: var(--card); }
+}

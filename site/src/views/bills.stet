@@ -9,7 +9,9 @@ import ./scale { percent_of }
 pub view Bills() {
   <aside class="bills" aria-label="Projected bills">
     <Total outlook={desk.outlook}/>
-    for at in 0..desk.outlook.accounts.size { <SupplierBill outlook={desk.outlook} at={at}/> }
+    <div class="by-supplier">
+      for at in 0..desk.outlook.accounts.size { <SupplierBill outlook={desk.outlook} at={at}/> }
+    </div>
   </aside>
 }
 
@@ -24,7 +26,7 @@ view Total(outlook: Outlook) {
       <div><dt>"Penalties"</dt><dd class.bad={@sum.penalty > 0}>{money(@sum.penalty)}</dd></div>
       <div><dt>"Discounts"</dt><dd class.good={@sum.discount > 0}>{money(-@sum.discount)}</dd></div>
       <div>
-        <dt>"Quality of the calls to come"</dt>
+        <dt>"Quality" <span class="detail">" of the calls to come"</span></dt>
         <dd>
           if outlook.quality() is some(score) { {score.to_fixed(1)} } else { "–" }
         </dd>

@@ -20,3 +20,7 @@
 .unrated, .breakout { padding: 0.5rem 0 0.25rem; border-top: 1px solid var(--track); }
 .breakout { display: flex; gap: 0.45rem; }
 .breakout :global(svg) { flex: none; margin-top: 0.25em; }
+
+@media (width < 640px) {
+  .list-head input { width: 100%; }
+}

@@ -17,3 +17,9 @@
 
 .saving { justify-self: end; width: auto; min-height: 0; padding: 0; color: var(--good); font-size: 0.8rem; font-weight: 600; white-space: nowrap; }
 .saving:hover { text-decoration: underline; }
+
+@media (width < 640px) {
+  .share { grid-template-columns: minmax(0, 1fr) 7.5rem; padding-block: 0.6rem; }
+  .share > :global(.track), .fixed { order: 1; grid-column: 1 / -1; }
+  .share > :global(.track) { margin-inline: 8px; }
+}

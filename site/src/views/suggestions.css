@@ -18,3 +18,7 @@ p { margin: 0; overflow-wrap: anywhere; }
 
 .settled { display: grid; justify-items: center; gap: 0.5rem; padding: 2.5rem 1rem 1.5rem; text-align: center; }
 .settled :global(svg) { width: 2rem; height: 2rem; color: var(--good); }
+
+@media (width < 640px) {
+  li { flex-direction: column; align-items: start; gap: 0.5rem; }
+}

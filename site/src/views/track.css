@@ -25,7 +25,7 @@ polyline {
 }
 
 /* The browser's own slider lies unseen over the drawing. It overhangs by half a thumb at each end,
-   so that its values line up with the graph. */
+   so that its values line up with the graph, and is padded so that its thumb is on the rail. */
 input {
   position: absolute;
   inset: 0 calc(var(--thumb) / -2);
@@ -33,7 +33,7 @@ input {
   max-width: none;
   height: 100%;
   margin: 0;
-  padding: 0;
+  padding: 52px 0 0;
   opacity: 0;
   cursor: ew-resize;
   touch-action: pan-y;
@@ -86,7 +86,7 @@ input:focus-visible + .rail::after { outline: 2px solid var(--ring); outline-off
   align-items: center;
   gap: 0.25em;
   width: auto;
-  max-width: 24%;
+  max-width: max(24%, 6rem);
   height: 18px;
   min-height: 0;
   padding: 0 0.45em;

@@ -11,16 +11,23 @@ import ./scale { percent_along, percent_of }
 pub view Track(outlook: Outlook, slider: Slider, planned: Minutes, label: Str) {
   var is_pressed = false
   live cliffs = slider.cliffs(outlook)
+  live levels = levels_of(@cliffs, slider.span)
   live curve = slider.curve(outlook)
 
   fn move_to(position: Minutes) {
     desk.hold(slider, if @is_pressed { snapped(position, slider.span, @cliffs) } else { position })
   }
 
-  // The browser sends no change for a drag that's interrupted, or that ends where it began.
+  // The browser sends no change for a drag that ends where it began, so other events end one too.
   fn let_go() {
     @is_pressed = false
     desk.let_go()
+  }
+
+  // A touch is canceled when it turns out to be a scroll, which shouldn't change the plan.
+  fn cancel() {
+    @is_pressed = false
+    desk.put_back()
   }
 
   fn press(key: KeyEvent) {
@@ -42,19 +49,13 @@ pub view Track(outlook: Outlook, slider: Slider, planned: Minutes, label: Str) {
       on.keydown={press(event)}
       on.pointerdown={@is_pressed = true}
       on.pointerup={let_go()}
-      on.pointercancel={let_go()}
+      on.pointercancel={cancel()}
       on.change={let_go()}
       on.blur={let_go()}
     />
     <div class="rail"></div>
     for at, cliff in @cliffs key (cliff.supplier, cliff.goal) {
-      <Flag
-        outlook={outlook}
-        slider={slider}
-        cliff={cliff}
-        level={level_of(@cliffs, at, slider.span)}
-        label={label}
-      />
+      <Flag outlook={outlook} slider={slider} cliff={cliff} level={@levels[at]} label={label}/>
     }
   </div>
 }
@@ -98,8 +99,18 @@ fn height_of(total: Usd, curve: [Point]) -> F64 {
 }
 
 // Flags that are close together hang at different levels, so that each can be read and pressed.
-fn level_of(cliffs: [Cliff], at: Size, span: Minutes) -> Int {
-  cliffs[..at].count(earlier => (cliffs[at].minutes - earlier.minutes) * 4 < span)
+// Three levels fit above the rail. If all are crowded, a flag takes the one with the most room.
+fn levels_of(cliffs: [Cliff], span: Minutes) -> List<Int> {
+  var last_at: [Int; 3] = [-span; 3]
+  var levels = List<Int>()
+  for cliff in cliffs {
+    clear = last_at.find_where(at => (cliff.minutes - at) * 3 >= span)
+    level = clear else last_at.find(last_at.min() else 0) else 0
+    last_at[level] = cliff.minutes
+    levels.push(level)
+  }
+
+  levels
 }
 
 view Flag(outlook: Outlook, slider: Slider, cliff: Cliff, level: Int, label: Str) {

@@ -86,3 +86,20 @@ test "another tab's change takes a slider out of the hand" {
   tab.pointer_up()
   expect total(tab) == "$0.00"
 }
+
+test "a touch that's canceled leaves the plan as it was" {
+  tab = open_month(has_touch: true)
+  box = tab.bounding_box(birch)
+  tab.finger_down(birch, 8.0, box.height - 8.0)
+  for x in [40.0, 120.0, 240.0] { tab.finger_move(birch, x, box.height - 8.0) }
+
+  expect uk_shares(tab) != ["1,000", "0", "0"]
+  tab.cancel_touch()
+  expect uk_shares(tab) == ["1,000", "0", "0"] and tab.is_disabled("Undo")
+}
+
+test "flags that would overlap hang at different levels" {
+  places: List<Minutes> = [0, 20, 40, 41, 42, 100]
+  cliffs = places.map(at => Cliff { supplier: 0, goal: :promise, minutes: at, missed_at: at + 1 })
+  expect levels_of(cliffs, 100) == [0, 1, 0, 2, 1, 0]
+}

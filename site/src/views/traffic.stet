@@ -28,9 +28,7 @@ pub view TrafficScreen() {
     <header class="screen-head">
       <hgroup>
         <h2>"Traffic"</h2>
-        <p>
-          "The minutes that each supplier has carried so far, and the forecast for the rest of the month."
-        </p>
+        <p>"The minutes sent so far, and the forecast for the rest of the month."</p>
       </hgroup>
       <data_table.Search table={@table} label="Search destinations"/>
       <button
@@ -89,14 +87,14 @@ view Cell(lane: Lane, field: Str, on.edit, on.remove) {
     "name" => <strong>{traffic.name}</strong>
     "code" => "+{traffic.code}"
     "forecast" => <strong>{traffic.forecast.with_commas()}</strong>
-    "actions" => {
+    "actions" => <div class="row-buttons">
       <button class="ghost icon small" aria-label="Edit {traffic.name}" on.click={on.edit()}>
         <Icon name={icons.pencil}/>
       </button>
       <button class="ghost icon small" aria-label="Remove {traffic.name}" on.click={on.remove()}>
         <Icon name={icons.trash_2}/>
       </button>
-    }
+    </div>
     else => {
       supplier = field.to_int() else return
       if lane.routes.get(supplier) is some(some(_)) {

@@ -44,7 +44,7 @@ pub view TrafficDialog(start: TrafficForm, on.close) {
               value={edit @entry.sent[at].minutes}
             />
             if desk.month.suppliers.get(at) is some(supplier) {
-              <small class="match">{match_for(supplier, @entry.code)}</small>
+              <small class="match muted">{match_for(supplier, @entry.code)}</small>
             }
           </label>
         }
