@@ -27,6 +27,9 @@ pub live is_unreadable = @store.is_unreadable
 pub live settled = Outlook.of(@month)
 pub live outlook = with_grip(@settled, @grip)
 
+// The month if each destination simply went to its lowest rate. No slider affects it.
+pub live by_rates = @settled.with_plan(@settled.plan_by_rates())
+
 pub live can_undo = @history.can_undo()
 pub live can_redo = @history.can_redo()
 

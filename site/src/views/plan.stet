@@ -23,7 +23,7 @@ pub view PlanScreen() {
 
 view ExampleNote() {
   <p class="example-note">
-    "This example begins halfway through a month, behind on a promise to Northlight and close to a discount from Kestrel. Steer the rest of it, or "
+    "This example begins mid-month, behind on a promise to Northlight and close to a discount from Kestrel. Steer it, or "
     <button class="link" on.click={month_menu.replace_month(Month(), "Start an empty month?")}>
       "start your own"
     </button>

@@ -6,7 +6,7 @@ import ../rules/outlook { Outlook }
 import ../rules/units { Usd }
 import ../words { minutes, money, price }
 
-// This follows the saved month and not a slider that's in hand. Otherwise the list would change
+// The list follows the saved month and not a slider that's in hand. Otherwise it would change
 // height during a drag, and push the slider out from under the pointer.
 pub view Suggestions() {
   live found = dearer_routes(desk.settled)
@@ -24,7 +24,32 @@ pub view Suggestions() {
         <Suggestion outlook={desk.settled} advice={advice}/>
       }
     </ul>
+    <Comparison plan={desk.outlook} by_rates={desk.by_rates}/>
   </section>
+}
+
+view Comparison(plan: Outlook, by_rates: Outlook) {
+  (ours, plain) = (plan.sum_of_bills(plan.loads), by_rates.sum_of_bills(by_rates.loads))
+
+  <footer>
+    <h3>"Your plan, against routing by rates alone"</h3>
+    <dl>
+      <Difference label="Calls" amount={ours.calls - plain.calls}/>
+      <Difference label="Penalties" amount={ours.penalty - plain.penalty}/>
+      <Difference label="Discounts" amount={plain.discount - ours.discount}/>
+      <Difference label="Total" amount={ours.total() - plain.total()}/>
+    </dl>
+  </footer>
+}
+
+// `amount` is what this part adds to the bill, so a larger discount is negative.
+view Difference(label: Str, amount: Usd) {
+  <div>
+    <dt>{label}</dt>
+    <dd class.good={amount < 0} class.bad={amount > 0}>
+      if amount == 0 { "Same" } else if amount > 0 { "+{money(amount)}" } else { {money(amount)} }
+    </dd>
+  </div>
 }
 
 view Suggestion(outlook: Outlook, advice: Advice) {

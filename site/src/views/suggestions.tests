@@ -21,3 +21,11 @@ test "following the suggestions saves what they said, until there are none" {
   expect (uk_shares(tab), total(tab)) == (["300", "600", "100"], "$404.40")
   expect tab.is_visible("No single move to a dearer route would lower it now.")
 }
+
+test "the plan is compared with routing by rates alone" {
+  tab = open_month()
+  expect tab.texts(css(".suggestions dd")) == ["Same", "Same", "Same", "Same"]
+  tab.click("Save $48.00 with Birch")
+  tab.click("Save $55.60 with Cedar")
+  expect tab.texts(css(".suggestions dd")) == ["+$15.00", "−$60.00", "−$58.60", "−$103.60"]
+}

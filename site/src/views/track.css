@@ -86,7 +86,7 @@ input:focus-visible + .rail::after { outline: 2px solid var(--ring); outline-off
   align-items: center;
   gap: 0.25em;
   width: auto;
-  max-width: max(24%, 6rem);
+  max-width: 24%;
   height: 18px;
   min-height: 0;
   padding: 0 0.45em;

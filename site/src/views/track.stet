@@ -104,7 +104,7 @@ fn levels_of(cliffs: [Cliff], span: Minutes) -> List<Int> {
   var last_at: [Int; 3] = [-span; 3]
   var levels = List<Int>()
   for cliff in cliffs {
-    clear = last_at.find_where(at => (cliff.minutes - at) * 3 >= span)
+    clear = last_at.find_where(at => (cliff.minutes - at) * 4 >= span)
     level = clear else last_at.find(last_at.min() else 0) else 0
     last_at[level] = cliff.minutes
     levels.push(level)

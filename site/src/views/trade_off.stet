@@ -6,20 +6,19 @@ import ../words { money, rough_money }
 import ./scale { percent_along }
 
 pub view TradeOff() {
-  // The search starts from a plan that no slider affects, so it runs again only for new figures.
-  live by_rates = desk.settled.with_plan(desk.settled.plan_by_rates())
   var found: Frontier? = none
 
+  // The search starts from a plan that no slider affects, so it runs again only for new figures.
   task search {
-    restart on @by_rates
+    restart on desk.by_rates
 
     @found = none
     await sleep(0s)
-    var frontier = Frontier(@by_rates)
+    var frontier = Frontier(desk.by_rates)
     loop {
       @found = frontier
       await sleep(0s)
-      if not frontier.refine(@by_rates) { break }
+      if not frontier.refine(desk.by_rates) { break }
     }
   }
 
@@ -29,7 +28,7 @@ pub view TradeOff() {
       <p class="muted">"There are no minutes left to steer."</p>
     } else if @found is some(frontier) {
       <Chart outlook={desk.outlook} choices={frontier.choices}/>
-      <Verdict frontier={frontier} by_rates={@by_rates}/>
+      <Verdict frontier={frontier} by_rates={desk.by_rates}/>
     } else {
       <p class="muted">"Searching for the best plans…"</p>
     }
