@@ -1,7 +1,13 @@
 import json
-import test_tabs { css, open_tab, wait }
-import ./helpers { open_month }
-import ./rules/month { Month }
+import random
+import test_tabs { becomes_true, css, open_tab, wait }
+import ./helpers { open_month, total }
+import ./rules/deal { Deal, Discount, Promise }
+import ./rules/rates { Rate, RateList }
+import ./rules/split { Split }
+import ./rules/supplier { Supplier }
+import ./rules/units { FineUsd }
+import ./rules/month { Month, Traffic }
 
 with test_tabs
 
@@ -30,4 +36,48 @@ test "clicking and typing at random leaves a month that keeps the rules" {
   tab = open_month()
   tab.run_random_steps(150)
   expect json.try_decode<Month>(tab.stored(:local, "month") else "") is not none
+}
+
+// Six suppliers with 5,000 rates each, and 150 destinations.
+fn large_month() -> Month {
+  var dice = random.new(7)
+  var month = Month()
+  for at in 0..6 {
+    var rates = RateList()
+    for code in 10_000..15_000 {
+      rates["{code}"] = Rate { price: FineUsd.units(2000 + dice.below(900)) }
+    }
+
+    promise = Promise { minutes: 1_500_000 + at * 700_000, fee: 3000, per_minute: 0.001 }
+    discount = Discount { minutes: 3_000_000 + at * 900_000, percent: 4 }
+    deal = Deal { promise, discount }
+    month.add_supplier(Supplier {
+      name: "Carrier {at}",
+      hue: u8(at),
+      quality: 60 + at * 7,
+      deal,
+      rates,
+    })
+  }
+
+  for code in 10_000..10_150 {
+    sent: Split = List.filled(6, 1000)
+    month.add_destination(Traffic { name: "Area {code}", code: "{code}", sent, forecast: 100_000 })
+  }
+
+  month
+}
+
+test "a large month can be searched and steered" {
+  set_time_limit(180s)
+  tab = open_month(month: large_month())
+  expect becomes_true(1s, () => tab.is_visible("Use the cheapest plan"))
+  before = total(tab)
+  tab.click("Use the cheapest plan")
+  expect tab.is_visible("Yours is the cheapest plan.")
+  tab.click("Undo")
+  expect total(tab) == before
+  tab.click("Suppliers")
+  tab.type("Price a number", "149991")
+  expect tab.count(css("tbody tr")) == 6
 }

@@ -7,6 +7,9 @@ import ./terms { units_per_cent }
 
 const most_choices = 8
 
+// This is enough to try everything for six suppliers that each have a promise and a discount.
+const most_tries = 2000
+
 // At $10,000 for a point of quality on one minute, price hardly counts.
 const priceless = 1_000_000 * units_per_cent
 
@@ -23,14 +26,8 @@ pub type Frontier {
 
 // A frontier starts with just the cheapest plan.
 pub fn Frontier.new(outlook: Outlook) -> Frontier {
-  found = best_plan(outlook, 0, tries_for(outlook))
+  found = best_plan(outlook, 0, most_tries)
   Frontier { choices: [choice_of(outlook, found.plan)], is_cheapest_certain: found.is_exhaustive }
-}
-
-// A try takes longer in a larger month, so that gets fewer, and the page stays responsive.
-fn tries_for(outlook: Outlook) -> Int {
-  size = outlook.lanes.size * outlook.accounts.size
-  (4_000_000 / max(size * size, 1)).clamp(12, 1000)
 }
 
 fn choice_of(outlook: Outlook, plan: [Split]) -> Choice {
@@ -60,7 +57,7 @@ pub fn Frontier.refine(edit self, outlook: Outlook) -> Bool {
 }
 
 fn search(outlook: Outlook, quality_worth: Int) -> Choice {
-  choice_of(outlook, best_plan(outlook, quality_worth, tries_for(outlook)).plan)
+  choice_of(outlook, best_plan(outlook, quality_worth, most_tries).plan)
 }
 
 fn Frontier.widest_gap(self) -> Int? {

@@ -1,4 +1,5 @@
 // A chart of the total against quality, with the present plan and the best ones to switch to.
+import ../best_plans
 import ../desk
 import ../rules/outlook { Outlook }
 import ../search/frontier { Choice, Frontier }
@@ -6,29 +7,15 @@ import ../words { money, rough_money }
 import ./scale { percent_along }
 
 pub view TradeOff() {
-  var found: Frontier? = none
-
-  // The search starts from a plan that no slider affects, so it runs again only for new figures.
-  task search {
-    restart on desk.by_rates
-
-    @found = none
-    await sleep(0s)
-    var frontier = Frontier(desk.by_rates)
-    loop {
-      @found = frontier
-      await sleep(0s)
-      if not frontier.refine(desk.by_rates) { break }
-    }
-  }
-
   <section class="panel trade-off">
     <h2>"Price against quality " <small>"Pick a dot to use its plan"</small></h2>
     if desk.settled.remaining() == 0 {
       <p class="muted">"There are no minutes left to steer."</p>
-    } else if @found is some(frontier) {
+    } else if best_plans.found is some(frontier) {
       <Chart outlook={desk.outlook} choices={frontier.choices}/>
       <Verdict frontier={frontier} by_rates={desk.by_rates}/>
+    } else if best_plans.has_failed {
+      <p class="muted">"The search couldn't start. Reload the page to try again."</p>
     } else {
       <p class="muted">"Searching for the best plans…"</p>
     }

@@ -41,3 +41,17 @@ test "moving minutes doesn't start the search again" {
     () => enter(tab, "Minutes for UK mobile via Birch", "5"),
   )
 }
+
+test "new figures bring new plans" {
+  tab = open_searched()
+  tab.click("Traffic")
+  tab.click("Edit UK mobile")
+  tab.type("Minutes still to come", "0")
+  tab.click("Save")
+  tab.click("Plan")
+  wait(1s)
+
+  // France alone can reach neither threshold, and saves no more penalty on Birch than it costs.
+  expect total(tab) == "$408.00" and tab.is_visible("Yours is the cheapest plan.")
+  expect tab.count(css(".choice")) == 1
+}
