@@ -81,10 +81,18 @@ pub fn Month.assign(edit self, at: Size, take planned: Split) {
   @destinations[at].planned = planned
 }
 
+// Every minute that's been sent has a rate, and so does the forecast with at least one supplier.
+spec fn can_be_priced(suppliers: [Supplier], traffic: Traffic) -> Bool {
+  (every at in 0..suppliers.size {
+    traffic.sent[at] == 0 or suppliers[at].has_rate_for(traffic.code)
+  }) and (traffic.forecast == 0 or suppliers.any(it => it.has_rate_for(traffic.code)))
+}
+
 // Plans a destination's forecast, as near to `wanted` as the suppliers' rates allow. The cheapest
 // makes up any difference, since minutes on a dearer route were put there on purpose.
 fn fitted(suppliers: [Supplier], take traffic: Traffic, wanted: [Minutes]) -> Destination {
   require traffic.sent.size == suppliers.size and wanted.size == suppliers.size
+  claim succeeds == can_be_priced(suppliers, traffic)
   claim if succeeds {
     result.traffic == traffic
       and result.planned.size == suppliers.size
@@ -118,6 +126,8 @@ pub fn Month.add_destination(edit self, take traffic: Traffic) {
   require traffic.sent.size == @suppliers.size
   claim if fails { identical(self, old self) }
   claim if succeeds { @traffic() == old @traffic() + [traffic] }
+  claim succeeds
+    == (can_be_priced(@suppliers, traffic) and old @traffic().all(it => it.code != traffic.code))
 
   @check_code_is_free(traffic.code, none)
   @destinations.push(fitted(@suppliers, traffic, List.filled(@suppliers.size, 0)))
@@ -238,6 +248,10 @@ pub Month is StandIn {
     claim if result is some(month) { month.stand_in() == saved }
 
     var month = Month(saved.suppliers)
+    for at, supplier in month.suppliers {
+      month.check_name_is_free(supplier.name, at) catch _ { return none }
+    }
+
     for destination in saved.destinations {
       traffic = destination.traffic
       if traffic.sent.size != month.suppliers.size { return none }

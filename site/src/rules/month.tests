@@ -100,3 +100,8 @@ test "a supplier can be removed only if it has carried nothing" {
   month.remove_supplier(3)
   expect month == small_month()
 }
+
+test "a saved month isn't loaded if two suppliers or two destinations can't be told apart" {
+  (original, twin) = each(("Birch", "Ash"), (`"code":"33"`, `"code":"447"`))
+  expect json.try_decode<Month>(json.encode(small_month()).replace(original, twin)) is none
+}

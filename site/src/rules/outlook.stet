@@ -86,6 +86,8 @@ pub fn Outlook.loads_if(self, at: Size, planned: Split) -> List<Load> {
 
 pub fn Outlook.replan(edit self, at: Size, take planned: Split) {
   require at < @lanes.size and planned.size == @accounts.size
+  claim @accounts == old @accounts
+  claim @lanes == old @lanes.with_item_at(at, Lane { ..old @lanes[at], planned })
 
   @loads = @loads_if(at, planned)
   @lanes[at].planned = planned
@@ -117,6 +119,9 @@ pub fn Outlook.bill(self, supplier: Size) -> Bill {
 
 // All of the suppliers' bills for these loads, added together.
 pub fn Outlook.sum_of_bills(self, loads: [Load]) -> Bill {
+  require loads.size == @accounts.size
+  claim result.total().units == cents_owed(@accounts, loads)
+
   var sum = Bill { calls: 0, discount: 0, penalty: 0 }
   for at, account in @accounts {
     bill = account.deal.bill(loads[at])
@@ -126,6 +131,10 @@ pub fn Outlook.sum_of_bills(self, loads: [Load]) -> Bill {
   }
 
   sum
+}
+
+spec fn cents_owed(accounts: [Account], loads: [Load]) -> Int {
+  range_list(0, accounts.size).sum(at => accounts[at].deal.bill(loads[at]).total().units)
 }
 
 pub fn Outlook.total(self) -> Usd { @sum_of_bills(@loads).total() }
