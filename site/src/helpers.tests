@@ -44,3 +44,10 @@ pub fn point_along(tab: BrowserTab, slider: Str, fraction: F64) {
   box = tab.bounding_box(slider)
   tab.point_at(slider, 8.0 + (box.width - 16.0) * fraction, box.height - 8.0)
 }
+
+// The second click lands on whatever has taken the target's place. That needs layout, and asking
+// for a box moves the test to Chromium.
+pub fn click_twice_in_place(tab: BrowserTab, target: Str) {
+  _ = tab.bounding_box(target)
+  tab.double_click(target)
+}

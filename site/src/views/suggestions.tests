@@ -1,5 +1,5 @@
 import test_tabs { css }
-import ../helpers { open_month, total, uk_shares }
+import ../helpers { click_twice_in_place, open_month, total, uk_shares }
 
 with test_tabs
 
@@ -28,4 +28,10 @@ test "the plan is compared with routing by rates alone" {
   tab.click("Save $48.00 with Birch")
   tab.click("Save $55.60 with Cedar")
   expect tab.texts(css(".suggestions dd")) == ["+$15.00", "−$60.00", "−$58.60", "−$103.60"]
+}
+
+test "a double click doesn't also take the suggestion that moves up" {
+  tab = open_month()
+  click_twice_in_place(tab, "Save $55.60 with Cedar")
+  expect total(tab) == "$452.40"
 }

@@ -1,4 +1,4 @@
-import test_tabs { open_tab }
+import test_tabs { css, open_tab }
 import ../helpers { enter, open_month, point_along, total, uk_shares }
 
 with test_tabs
@@ -41,4 +41,12 @@ test "two tabs share the month, and neither can undo over the other's work" {
   second.click("Save $55.60 with Cedar")
   expect total(first) == "$404.40" and total(second) == "$404.40"
   expect first.is_disabled("Undo") and second.is_enabled("Undo")
+}
+
+test "the page goes on working if the browser can't save, and says so" {
+  tab = open_month()
+  tab.set_storage_full(true)
+  tab.click("Save $48.00 with Birch")
+  expect total(tab) == "$460.00"
+  expect tab.has_text(css("#notices"), "Your changes couldn't be saved on this device.")
 }

@@ -1,6 +1,6 @@
 import json
 import test_tabs { BrowserTab, css, role }
-import ../helpers { open_month, shares, total }
+import ../helpers { click_twice_in_place, open_month, shares, total }
 import ../rules/month { Month }
 
 with test_tabs
@@ -101,4 +101,15 @@ test "a form isn't saved into a month that another tab has replaced" {
   tab.store(:local, "month", json.encode(Month()))
   tab.click("Save")
   expect tab.is_visible("The suppliers were changed in another tab. Close this and start again.")
+}
+
+test "a double click removes one destination, and not the next one too" {
+  tab = open_traffic()
+  for (name, code) in [("London", "4420"), ("Leeds", "44113")] {
+    fill_in(tab, name, code, "100")
+    tab.click("Save")
+  }
+
+  click_twice_in_place(tab, "Remove London")
+  expect tab.texts(css("tbody td:first-child")) == ["UK mobile", "France", "Leeds"]
 }
