@@ -44,3 +44,8 @@ test "an empty month costs nothing" {
   tab = open_month(month: Month())
   expect tab.texts(css(".total dd")) == ["$0.00", "$0.00", "$0.00", "–"]
 }
+
+test "a broken promise is in red, but a discount that's out of reach isn't" {
+  expect open_month().texts(css(".standing.bad"))
+    == ["600 min short of the 1,000 promised: $60.00 penalty"]
+}

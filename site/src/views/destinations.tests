@@ -82,3 +82,10 @@ test "a long list is in pages" {
   tab.click(css("nav button", text: "2"))
   expect tab.texts(css(".destination h3")) == ["Area 4410 +4410"]
 }
+
+test "each card shows its forecast, and the quality of each route" {
+  tab = open_month()
+  expect tab.texts(css(".destination header p")) == ["1,000 min to come", "500 min to come"]
+  expect tab.texts(css(".route small:last-of-type"))
+    == ["Quality 60", "Quality 80", "Quality 90", "Quality 80", "Quality 90"]
+}

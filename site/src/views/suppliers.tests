@@ -12,6 +12,7 @@ fn open_suppliers() -> BrowserTab {
 fn add_damson(tab: BrowserTab) {
   tab.click("Add supplier")
   tab.type("Name", "Damson")
+  tab.type("Usual quality, 0 to 100", "72")
   tab.type("Minutes promised", "200")
   tab.type("Flat fee if short, $", "7.50")
   tab.type("Each minute short, $", "0.01")
@@ -35,6 +36,7 @@ test "each supplier's deal is put into words" {
 test "a new supplier's promise, discount and rates all reach the bill" {
   tab = open_suppliers()
   add_damson(tab)
+  expect tab.is_visible("2 rates, usually of quality 72")
   expect tab.texts(css(".bill strong")).last() == "$9.50"
   tab.click("Plan")
   enter(tab, "Minutes for France via Damson", "400")

@@ -103,3 +103,21 @@ test "flags that would overlap hang at different levels" {
   cliffs = places.map(at => Cliff { supplier: 0, goal: :promise, minutes: at, missed_at: at + 1 })
   expect levels_of(cliffs, 100) == [0, 1, 0, 2, 1, 0]
 }
+
+test "the shading lies between the curve and the present total" {
+  tab = open_month()
+  tab.type(birch, "1000")
+  side = each("lower", "higher")
+  expect tab.attribute(css("{birch_row} .{side} polygon"), "points")
+    == "0,83.33 0,0 59.9,37.44 60,100 100,83.33 100,83.33"
+  expect style(tab, "{birch_row} .{side}", "--level") == "83.33%"
+}
+
+test "a flag has the icon that the legend gives for its kind of cliff" {
+  tab = open_month()
+  (flag, place) =
+    each(("UK mobile via Birch: The promise", 4), ("UK mobile via Cedar: The discount", 5))
+  drawn = tab.attribute(css("[aria-label^=\"{flag}\"] path"), "d")
+  expect drawn is not none
+  expect drawn == tab.attribute(css(".legend > span:nth-child({place}) path"), "d")
+}

@@ -14,6 +14,8 @@ test "the chart places the best plans and the present one" {
   tab = open_searched()
   expect tab.attribute(css(".plot polyline"), "points") == "50,100 80,98.84 100,50.19"
   expect (style(tab, ".now", "left"), style(tab, ".now", "top")) == (some("0%"), some("0%"))
+  dot = `.choice[aria-label*="$405.60"]`
+  expect (style(tab, dot, "left"), style(tab, dot, "top")) == (some("80%"), some("98.84%"))
   expect tab.texts(css(".y-axis span")) == ["$508", "$404"]
   expect tab.texts(css(".x-axis span")) == ["70.0", "Quality →", "90.0"]
 }
@@ -24,6 +26,8 @@ test "the cheapest plan saves what the page says, and rates alone give it back" 
   tab.click("Use the cheapest plan")
   expect (uk_shares(tab), total(tab)) == (["300", "600", "100"], "$404.40")
   expect tab.is_disabled("Use the cheapest plan")
+  expect tab.attribute("Route by rates alone", "data-tip")
+    == "Give each destination to its lowest rate, for $508.00"
   tab.click("Route by rates alone")
   expect (uk_shares(tab), total(tab)) == (["1,000", "0", "0"], "$508.00")
 }

@@ -25,6 +25,10 @@ test "the table lists what's sent and what's to come" {
   ]
 }
 
+test "each column of sent minutes is headed by its supplier" {
+  expect open_traffic().texts(css("thead th"))[2..5] == ["Sent, Ash", "Sent, Birch", "Sent, Cedar"]
+}
+
 test "a new destination is priced as it's typed, and starts on its cheapest route" {
   tab = open_traffic()
   fill_in(tab, "London", "+44 20", "2,000")
