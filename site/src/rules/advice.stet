@@ -32,7 +32,7 @@ spec fn is_sound(outlook: Outlook, advice: Advice) -> Bool {
 fn best_toward(outlook: Outlook, to: Size) -> Advice? {
   claim if result is some(advice) { is_sound(outlook, advice) }
 
-  now = outlook.total()
+  now = outlook.sum_of_bills(outlook.loads)
   var best: Advice? = none
   for move in moves_toward(outlook, to) {
     lane = outlook.lanes[move.lane]
@@ -40,7 +40,11 @@ fn best_toward(outlook: Outlook, to: Size) -> Advice? {
     var planned = copy lane.planned
     planned[move.from] -= move.minutes
     planned[move.to] += move.minutes
-    saving = now - outlook.total_if(move.lane, planned)
+    after = outlook.sum_of_bills(outlook.loads_if(move.lane, planned))
+
+    // With the same penalties and discounts, any saving is just a cent that's rounded differently.
+    if after.penalty == now.penalty and after.discount == now.discount { continue }
+    saving = now.total() - after.total()
     if saving > (best?.saving else 0) { best = Advice { move, planned, saving } }
   }
 

@@ -1,4 +1,5 @@
-import ./fixtures { Sketch, small_month }
+import ./fixtures { Sketch, small_month, supplier }
+import ./month { Month, Traffic }
 
 test "the advice is to earn the discount, and to keep the promise" {
   expect dearer_routes(Outlook.of(small_month())).map(it => (it.move, it.saving)) == [
@@ -39,4 +40,13 @@ test "no move to a dearer route beats the advice, which can be followed" (sketch
     followed.assign(advice.move.lane, advice.planned)
     expect Outlook.of(followed).total() == outlook.total() - advice.saving
   }
+}
+
+test "a cent that's gained only by rounding isn't advice" {
+  // Ash's $0.006 rounds up. After the move, Ash's $0.004 and Birch's $0.003 both round down.
+  var month = Month([supplier("Ash", 50, [("1", 0.002)]), supplier("Birch", 50, [("1", 0.003)])])
+  month.add_destination(Traffic { name: "USA", code: "1", sent: [2, 0], forecast: 1 })
+  outlook = Outlook.of(month)
+  expect outlook.total_if(0, [0, 1]) < outlook.total()
+  expect dearer_routes(outlook).is_empty()
 }

@@ -86,7 +86,9 @@ fn effects(outlook: Outlook, advice: Advice) -> Text {
     rise_or_fall("discounts", after.discount - before.discount),
   ]
 
-  "Calls cost {money(after.calls - before.calls)} more, but {parts.filter_map(part => part).join(" and ")}."
+  extra = after.calls - before.calls
+  calls = if extra > 0 { "{money(extra)} more" } else { "about the same" }
+  "Calls cost {calls}, but {parts.filter_map(part => part).join(" and ")}."
 }
 
 fn rise_or_fall(subject: Str, difference: Usd) -> Text? {
