@@ -24,7 +24,7 @@ body { background: none; font-variant-numeric: tabular-nums; }
 .tint-1 { --tint: light-dark(#5550d6, #9a97ff); }
 .tint-2 { --tint: light-dark(#c63f8e, #f283bf); }
 .tint-3 { --tint: light-dark(#b97809, #e8b04a); }
-.tint-4 { --tint: light-dark(#5a6b80, #9fb0c5); }
+:root, .tint-4 { --tint: light-dark(#5a6b80, #9fb0c5); }
 .tint-5 { --tint: light-dark(#8a5638, #cf9a7a); }
 .tint-6 { --tint: light-dark(#1f6fe0, #6aa8ff); }
 .tint-7 { --tint: light-dark(#9437c9, #cf8cf5); }
@@ -68,7 +68,15 @@ body { background: none; font-variant-numeric: tabular-nums; }
   background: var(--paper);
 }
 
-.top-bar h1 { display: flex; align-items: center; gap: 0.3em; margin: 0; font-size: 1.1rem; white-space: nowrap; }
+.top-bar h1 {
+  display: flex;
+  align-items: center;
+  gap: 0.3em;
+  margin: 0;
+  font-size: 1.1rem;
+  white-space: nowrap;
+}
+
 .top-bar h1 svg { margin-right: 0.25em; color: var(--primary-text); }
 .top-bar h1 span { font-weight: 400; color: var(--muted-foreground); }
 .top-bar [role="tablist"] { margin: 0; border: 0; box-shadow: none; }
@@ -93,7 +101,14 @@ body { background: none; font-variant-numeric: tabular-nums; }
 @media (width < 860px) {
   .top-bar { position: static; flex-wrap: wrap; gap: 0 0.75rem; padding: 0.6rem 0.75rem 0.3rem; }
   .top-bar h1 { flex-basis: 100%; }
-  .workspace { display: flex; flex-direction: column; align-items: stretch; gap: 0.75rem; padding-inline: 0.75rem; }
+
+  .workspace {
+    display: flex;
+    flex-direction: column;
+    align-items: stretch;
+    gap: 0.75rem;
+    padding-inline: 0.75rem;
+  }
 }
 
 /* Forms */
@@ -102,5 +117,11 @@ body { background: none; font-variant-numeric: tabular-nums; }
 .form-dialog form { max-width: none; }
 .form-dialog legend { font-weight: 600; }
 
-.fields { display: grid; grid-template-columns: repeat(auto-fit, minmax(8.5rem, 1fr)); align-items: start; gap: 0.75rem; }
+.fields {
+  display: grid;
+  grid-template-columns: repeat(auto-fit, minmax(8.5rem, 1fr));
+  align-items: start;
+  gap: 0.75rem;
+}
+
 .fields input { width: 100%; min-width: 0; }

@@ -3,8 +3,9 @@
 import ./rules/deal { Deal, Discount, Promise }
 import ./rules/month { Month, Traffic }
 import ./rules/rates { Rate, RateList }
+import ./rules/split { Split }
 import ./rules/supplier { Supplier }
-import ./rules/units { Prefix, Price, Quality }
+import ./rules/units { Minutes, Name, Prefix, Price, Quality }
 
 pub fn example_month() -> Month {
   var month = Month([tidewire(), northlight(), kestrel(), aurum()])
@@ -15,47 +16,20 @@ pub fn example_month() -> Month {
   month
 }
 
+// Each row has the minutes sent with each supplier, and then the forecast.
 fn traffic() -> List<Traffic> {
-  [
-    Traffic {
-      name: "India mobile",
-      code: "9198",
-      sent: [470_000, 140_000, 60_000, 0],
-      forecast: 680_000,
-    },
-    Traffic {
-      name: "UK mobile",
-      code: "4474",
-      sent: [90_000, 70_000, 370_000, 0],
-      forecast: 540_000,
-    },
-    Traffic { name: "Mexico", code: "52", sent: [410_000, 45_000, 0, 0], forecast: 460_000 },
-    Traffic {
-      name: "Nigeria mobile",
-      code: "23480",
-      sent: [290_000, 20_000, 95_000, 0],
-      forecast: 420_000,
-    },
-    Traffic {
-      name: "São Paulo mobile",
-      code: "55119",
-      sent: [25_000, 230_000, 0, 0],
-      forecast: 260_000,
-    },
-    Traffic {
-      name: "Philippines mobile",
-      code: "639",
-      sent: [0, 15_000, 160_000, 10_000],
-      forecast: 190_000,
-    },
-    Traffic {
-      name: "Germany mobile",
-      code: "4915",
-      sent: [0, 0, 15_000, 150_000],
-      forecast: 180_000,
-    },
-    Traffic { name: "Kenya mobile", code: "2547", sent: [85_000, 0, 0, 0], forecast: 90_000 },
+  rows: List<(Name, Prefix, Split, Minutes)> = [
+    ("India mobile", "9198", [470_000, 140_000, 60_000, 0], 680_000),
+    ("UK mobile", "4474", [90_000, 70_000, 370_000, 0], 540_000),
+    ("Mexico", "52", [410_000, 45_000, 0, 0], 460_000),
+    ("Nigeria mobile", "23480", [290_000, 20_000, 95_000, 0], 420_000),
+    ("São Paulo mobile", "55119", [25_000, 230_000, 0, 0], 260_000),
+    ("Philippines mobile", "639", [0, 15_000, 160_000, 10_000], 190_000),
+    ("Germany mobile", "4915", [0, 0, 15_000, 150_000], 180_000),
+    ("Kenya mobile", "2547", [85_000, 0, 0, 0], 90_000),
   ]
+
+  rows.map(((name, code, sent, forecast)) => Traffic { name, code, sent, forecast })
 }
 
 fn tidewire() -> Supplier {

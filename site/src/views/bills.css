@@ -20,7 +20,15 @@
 }
 
 .total h2 { margin: 0; font-size: 0.85rem; font-weight: 500; color: #b4c2d1; }
-.grand-total { margin: 0 0 0.5rem; font-size: 2.15rem; font-weight: 700; line-height: 1.2; letter-spacing: -0.02em; }
+
+.grand-total {
+  margin: 0 0 0.5rem;
+  font-size: 2.15rem;
+  font-weight: 700;
+  line-height: 1.2;
+  letter-spacing: -0.02em;
+}
+
 .total dl { display: grid; gap: 0.1rem; margin: 0; font-size: 0.875rem; }
 .total dl div { display: flex; justify-content: space-between; gap: 1rem; }
 .total dt { color: #b4c2d1; font-weight: 400; }
@@ -38,7 +46,14 @@
 .standing { display: flex; gap: 0.4rem; min-height: 2.7em; font-weight: 500; }
 .standing :global(svg) { flex: none; margin-top: 0.15em; }
 
-.gauge { position: relative; height: 10px; margin: 2px 0; border-radius: 5px; background: var(--track); }
+.gauge {
+  position: relative;
+  height: 10px;
+  margin: 2px 0;
+  border-radius: 5px;
+  background: var(--track);
+}
+
 .gauge div { position: absolute; inset-block: 0; border-radius: 5px; }
 .gauge .sent { background: var(--tint); }
 
@@ -64,5 +79,12 @@
 
   .by-supplier { display: flex; gap: 0.6rem; overflow-x: auto; }
   .by-supplier:empty { display: none; }
-  .bill { flex: 0 0 18.5rem; align-content: start; border: 1px solid var(--border); border-radius: 14px; background: var(--card); }
+
+  .bill {
+    flex: 0 0 18.5rem;
+    align-content: start;
+    border: 1px solid var(--border);
+    border-radius: 14px;
+    background: var(--card);
+  }
 }

@@ -15,7 +15,17 @@
 .amount { display: grid; grid-template-rows: auto 1.25rem; gap: 0.2rem; align-self: end; }
 .amount input { width: 100%; min-width: 0; text-align: right; }
 
-.saving { justify-self: end; width: auto; min-height: 0; padding: 0; color: var(--good); font-size: 0.8rem; font-weight: 600; white-space: nowrap; }
+.saving {
+  justify-self: end;
+  width: auto;
+  min-height: 0;
+  padding: 0;
+  color: var(--good);
+  font-size: 0.8rem;
+  font-weight: 600;
+  white-space: nowrap;
+}
+
 .saving:hover { text-decoration: underline; }
 
 @media (width < 640px) {

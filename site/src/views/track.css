@@ -62,7 +62,10 @@ input {
   background: var(--card);
 }
 
-input:hover + .rail::after { box-shadow: 0 0 0 4px color-mix(in srgb, var(--tint) 22%, transparent); }
+input:hover + .rail::after {
+  box-shadow: 0 0 0 4px color-mix(in srgb, var(--tint) 22%, transparent);
+}
+
 input:focus-visible + .rail::after { outline: 2px solid var(--ring); outline-offset: 2px; }
 
 .cliff { position: absolute; inset: 0; pointer-events: none; }

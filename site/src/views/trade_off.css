@@ -1,7 +1,21 @@
 .trade-off { display: flex; flex-direction: column; gap: 0.5rem; min-height: 17rem; }
 p { margin: 0; }
-h2 { display: flex; flex-wrap: wrap; align-items: baseline; justify-content: space-between; gap: 0 0.75rem; }
-h2 small { color: var(--muted-foreground); font-size: 0.78rem; font-weight: 400; letter-spacing: 0; }
+
+h2 {
+  display: flex;
+  flex-wrap: wrap;
+  align-items: baseline;
+  justify-content: space-between;
+  gap: 0 0.75rem;
+}
+
+h2 small {
+  color: var(--muted-foreground);
+  font-size: 0.78rem;
+  font-weight: 400;
+  letter-spacing: 0;
+}
+
 .verdict { font-size: 0.83rem; }
 .row { --gap: 0.4rem; }
 
@@ -21,7 +35,14 @@ h2 small { color: var(--muted-foreground); font-size: 0.78rem; font-weight: 400;
 
 .plot { position: relative; border-block: 1px solid var(--track); }
 .plot svg { position: absolute; width: 100%; height: 100%; overflow: visible; }
-polyline { fill: none; stroke: var(--primary-text); stroke-width: 1.5; opacity: 0.45; vector-effect: non-scaling-stroke; }
+
+polyline {
+  fill: none;
+  stroke: var(--primary-text);
+  stroke-width: 1.5;
+  opacity: 0.45;
+  vector-effect: non-scaling-stroke;
+}
 
 /* A dot is drawn small, inside a button that's large enough to press. */
 .choice {
