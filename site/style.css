@@ -116,6 +116,7 @@ body { background: none; font-variant-numeric: tabular-nums; }
 .form-dialog { width: min(42rem, 100vw - 2rem); }
 .form-dialog form { max-width: none; }
 .form-dialog legend { font-weight: 600; }
+.form-dialog footer { scroll-margin-bottom: 1.5rem; }
 
 .fields {
   display: grid;
@@ -124,4 +125,5 @@ body { background: none; font-variant-numeric: tabular-nums; }
   gap: 0.75rem;
 }
 
+.fields label { font-size: 0.875rem; }
 .fields input { width: 100%; min-width: 0; }

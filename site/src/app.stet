@@ -1,6 +1,7 @@
 // A page for steering the rest of a month's international calls among suppliers.
 import icons { Icon }
 import widgets/dialog
+import widgets/floating
 import widgets/shortcuts
 import widgets/tabs
 import widgets/toasts
@@ -52,6 +53,6 @@ view Page() {
     </main>
     <dialog.ConfirmDialog/>
     <toasts.ToastList/>
-    <tooltips.Tooltips/>
+    <tooltips.Tooltips placement={floating.Placement { side: :top, align: :center }}/>
   </div>
 }

@@ -1,10 +1,4 @@
-textarea {
-  field-sizing: fixed;
-  height: 9rem;
-  font-family: ui-monospace, monospace;
-  font-size: 0.875rem;
-  white-space: pre;
-}
+.rates { --code-min-height: 9rem; --code-max-height: 9rem; }
 
 .rates-help {
   display: flex;

@@ -1,5 +1,6 @@
 // The form for a supplier's deal and rate list.
 import uploads
+import extra/code_view { CodeField }
 import ../desk
 import ../forms/supplier_form { SupplierForm }
 import ./form_dialog { FormDialog }
@@ -37,15 +38,15 @@ pub view SupplierDialog(start: SupplierForm, on.close) {
       </label>
     </div>
     <DealFields entry={edit @entry}/>
-    <label>
-      "Rates"
-      <textarea
+    // In this field Escape frees the Tab key, so it mustn't also close the dialog.
+    <fieldset class="rates" on.keydown.escape={event.prevent_default()}>
+      <legend>"Rates"</legend>
+      <CodeField
         aria-label="Rates"
-        spellcheck="false"
         placeholder="44, 0.0040\n447, 0.0125, 85"
         value={edit @entry.rates}
-      ></textarea>
-    </label>
+      />
+    </fieldset>
     <div class="rates-help">
       <small class="muted">
         "One to a line: a prefix, dollars a minute, and its quality if that's not the usual. You can paste from a spreadsheet."

@@ -93,3 +93,12 @@ test "a supplier can be removed unless it has carried minutes" {
   expect tab.texts(css(".supplier h3")) == ["Ash", "Birch", "Cedar"]
   expect total(tab) == "$508.00"
 }
+
+test "the keyboard can leave the rates without losing the form" {
+  tab = open_suppliers()
+  tab.click("Edit Ash")
+  tab.focus("Rates")
+  tab.press("escape")
+  tab.press("tab")
+  expect tab.is_focused("Load a CSV file")
+}
