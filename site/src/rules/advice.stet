@@ -24,7 +24,9 @@ pub fn dearer_routes(outlook: Outlook) -> List<Advice> {
 // The route really is dearer, and the total really falls by the saving.
 spec fn is_sound(outlook: Outlook, advice: Advice) -> Bool {
   Move { lane, from, to, .. } = advice.move
-  outlook.lanes[lane].price(to) > outlook.lanes[lane].price(from)
+  lane < outlook.lanes.size
+    and advice.planned.size == outlook.accounts.size
+    and outlook.lanes[lane].price(to) > outlook.lanes[lane].price(from)
     and advice.saving > 0
     and outlook.total_if(lane, advice.planned) == outlook.total() - advice.saving
 }
