@@ -15,7 +15,7 @@ pub type Slider {
   start: Split,
   partners: List<Size>,
 }
-  claim @supplier < @start.size and @partners.size > 0
+  claim @supplier < @start.size and @partners.size > 0 and @partners.all_distinct(at => at)
   claim every at in @partners { at < @start.size and at != @supplier }
 
 // There's a slider only if the supplier has a route, and someone to trade with. That's `partner`

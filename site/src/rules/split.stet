@@ -10,13 +10,33 @@ pub type Split = List<Minutes>
 pub fn spread(total: Minutes, wanted: [Minutes], order: [Size]) -> Split {
   require order.size > 0 or total == 0
   require every at in order { at < wanted.size }
+  proved require order.all_distinct(at => at)
   claim result.size == wanted.size and result.sum() == total
   claim every at in 0..result.size { order.has(at) or result[at] == 0 }
+
+  // Only the first can get more than it wanted, and nobody gets less while there's enough.
+  claim every at in 0..result.size { result[at] <= wanted[at] or at == order[0] }
+  claim if wanted.sum() <= total {
+    every at in order { result[at] >= wanted[at] }
+  }
 
   var split: Split = List.filled(wanted.size, 0)
   var left: Minutes = total
   for place in reverse 0..order.size {
+    invariant left == total - split.sum() and (place > 0 or left == 0)
+    invariant every at in 0..split.size { split[at] == 0 or order[place..].has(at) }
+    invariant every at in 0..split.size {
+      split[at] <= wanted[at] or (place == 0 and at == order[0])
+    }
+
+    invariant if wanted.sum() <= total {
+      every done in place..order.size { split[order[done]] >= wanted[order[done]] }
+    }
+
     at = order[place]
+    prove split[at] == 0
+    proof sums_in_order(split.with_item_at(at, wanted[at]), wanted)
+    prove if wanted.sum() <= total { left >= wanted[at] }
     share = if place == 0 { left } else { min(wanted[at], left) }
     split[at] += share
     left -= share
@@ -37,6 +57,7 @@ pub fn slide(
   require supplier < split.size and minutes <= total
   require partners.size > 0
   require every at in partners { at < split.size and at != supplier }
+  proved require partners.all_distinct(at => at)
   claim result.size == split.size and result.sum() == total
   claim result[supplier] == minutes
   claim every at in 0..result.size { at == supplier or partners.has(at) or result[at] == 0 }
@@ -44,4 +65,16 @@ pub fn slide(
   var moved = spread(total - minutes, split, partners)
   moved[supplier] = minutes
   moved
+}
+
+// If no share is larger, then nor is the sum, and the sums are equal only if every share is.
+pub proof fn sums_in_order(lower: [Minutes], higher: [Minutes]) {
+  require lower.size == higher.size
+  require every at in 0..lower.size { lower[at] <= higher[at] }
+  claim lower.sum() <= higher.sum()
+  claim if lower.sum() == higher.sum() { lower == higher }
+
+  if lower.size > 0 {
+    sums_in_order(lower[..lower.size - 1], higher[..lower.size - 1])
+  }
 }

@@ -37,12 +37,22 @@ pub fn Supplier.route_to(self, number: Prefix) -> Route? {
   Route { prefix, price: rate.price, quality: rate.quality else @quality }
 }
 
+// This supplier has a route, and no other has one at a lower price.
+pub spec fn is_cheapest(routes: [Route?], supplier: Size) -> Bool {
+  routes.get(supplier) is some(some(own)) and every route in routes {
+    if route is some(other) { own.price <= other.price }
+  }
+}
+
 // The positions of the suppliers that have a route. Of two at one price, the better comes first.
 pub fn cheapest_first(routes: [Route?]) -> List<Size> {
   claim every at in result { at < routes.size and routes[at] is not none }
   claim every at in 0..routes.size {
     if routes[at] is not none { result.has(at) }
   }
+
+  claim result.all_distinct(at => at)
+  claim if result.first() is some(first) { is_cheapest(routes, first) }
 
   var order = List<Size>()
   for at, route in routes {
