@@ -2,8 +2,8 @@
 // here, each of which has to keep the claims on its type.
 import json { Json }
 import unicode
-import ./split { Split, spread }
-import ./supplier { Route, Supplier, cheapest_first }
+import ./split { Split, spread, sums_in_order }
+import ./supplier { Route, Supplier, cheapest_first, is_cheapest }
 import ./units { Minutes, Name, Prefix }
 
 // What the manager knows about a destination. `sent` has the minutes that each supplier has carried
@@ -59,8 +59,7 @@ pub fn Month.allows(self, traffic: Traffic, planned: [Minutes]) -> Bool {
 fn unrated(suppliers: [Supplier], code: Prefix, minutes: [Minutes]) -> Size? {
   require minutes.size == suppliers.size
   claim if result is some(at) { at < suppliers.size }
-  claim (result is none)
-    == (every at in 0..suppliers.size { minutes[at] == 0 or suppliers[at].has_rate_for(code) })
+  claim (result is none) == is_rated(suppliers, code, minutes)
 
   for at, supplier in suppliers {
     if minutes[at] > 0 and not supplier.has_rate_for(code) { return at }
@@ -88,6 +87,29 @@ spec fn can_be_priced(suppliers: [Supplier], traffic: Traffic) -> Bool {
   }) and (traffic.forecast == 0 or suppliers.any(it => it.has_rate_for(traffic.code)))
 }
 
+// The manager's split survives an edit. It's untouched if it still fits. Otherwise only a cheapest
+// route gains minutes, and a route that still has its rate loses some only to a lower forecast.
+spec fn keeps_split(suppliers: [Supplier], before: [Minutes], after: Destination) -> Bool {
+  Traffic { code, forecast, .. } = after.traffic
+  before.size == suppliers.size
+    and after.planned.size == suppliers.size
+    and (if before.sum() == forecast and is_rated(suppliers, code, before) {
+      after.planned == before
+    })
+    and every at in 0..suppliers.size {
+      (if after.planned[at] > before[at] { is_cheapest(routes_to(suppliers, code), at) })
+        and (if after.planned[at] < before[at] {
+          forecast < before.sum() or not suppliers[at].has_rate_for(code)
+        })
+    }
+}
+
+// Each supplier that has some of these minutes has a rate for them.
+spec fn is_rated(suppliers: [Supplier], code: Prefix, minutes: [Minutes]) -> Bool {
+  minutes.size == suppliers.size
+    and every at in 0..suppliers.size { minutes[at] == 0 or suppliers[at].has_rate_for(code) }
+}
+
 // Plans a destination's forecast, as near to `wanted` as the suppliers' rates allow. The cheapest
 // makes up any difference, since minutes on a dearer route were put there on purpose.
 fn fitted(suppliers: [Supplier], take traffic: Traffic, wanted: [Minutes]) -> Destination {
@@ -101,6 +123,8 @@ fn fitted(suppliers: [Supplier], take traffic: Traffic, wanted: [Minutes]) -> De
       and unrated(suppliers, traffic.code, traffic.sent) is none
   }
 
+  claim if succeeds { keeps_split(suppliers, wanted, result) }
+
   if unrated(suppliers, traffic.code, traffic.sent) is some(at) {
     fail Refusal.sent_without_rate(suppliers[at].name, traffic.name)
   }
@@ -108,6 +132,10 @@ fn fitted(suppliers: [Supplier], take traffic: Traffic, wanted: [Minutes]) -> De
   order = cheapest_first(routes_to(suppliers, traffic.code))
   if order.is_empty() and traffic.forecast > 0 { fail Refusal.no_route(traffic.name) }
   planned = spread(traffic.forecast, wanted, order)
+  proof if wanted.sum() == traffic.forecast and is_rated(suppliers, traffic.code, wanted) {
+    sums_in_order(wanted, planned)
+  }
+
   Destination { traffic, planned }
 }
 
@@ -125,6 +153,16 @@ fn Month.check_code_is_free(self, code: Prefix, except: Size?) {
 pub fn Month.add_destination(edit self, take traffic: Traffic) {
   require traffic.sent.size == @suppliers.size
   claim if fails { identical(self, old self) }
+  claim identical(@suppliers, old @suppliers)
+  claim if succeeds {
+    @destinations.last() is some(added)
+      and @destinations == old @destinations + [added]
+      and added.traffic == traffic
+      and every at, minutes in added.planned {
+        minutes == 0 or is_cheapest(routes_to(@suppliers, traffic.code), at)
+      }
+  }
+
   claim if succeeds { @traffic() == old @traffic() + [traffic] }
   claim succeeds
     == (can_be_priced(@suppliers, traffic) and old @traffic().all(it => it.code != traffic.code))
@@ -137,7 +175,10 @@ pub fn Month.add_destination(edit self, take traffic: Traffic) {
 pub fn Month.update_destination(edit self, at: Size, take traffic: Traffic) {
   require at < @destinations.size and traffic.sent.size == @suppliers.size
   claim if fails { identical(self, old self) }
+  claim identical(@suppliers, old @suppliers)
+  claim @destinations == (old @destinations).with_item_at(at, @destinations[at])
   claim if succeeds { @traffic() == old @traffic().with_item_at(at, traffic) }
+  claim keeps_split(@suppliers, old @destinations[at].planned, @destinations[at])
 
   @check_code_is_free(traffic.code, at)
   @destinations[at] = fitted(@suppliers, traffic, @destinations[at].planned)
@@ -147,6 +188,7 @@ pub fn Month.update_destination(edit self, at: Size, take traffic: Traffic) {
 pub fn Month.remove_destination(edit self, at: Size) {
   require at < @destinations.size
   claim succeeds == old @destinations[at].traffic.sent.all(minutes => minutes == 0)
+  claim identical(@suppliers, old @suppliers)
   claim @destinations == if succeeds { old @destinations.without(at) } else { old @destinations }
 
   traffic = @destinations[at].traffic
@@ -181,7 +223,8 @@ pub fn Month.add_supplier(edit self, take supplier: Supplier) {
 }
 
 fn with_new_supplier(destination: Destination) -> Destination {
-  claim result.traffic.sent == destination.traffic.sent + [0]
+  claim result.traffic == Traffic { ..destination.traffic, sent: destination.traffic.sent + [0] }
+  claim result.planned == destination.planned + [0]
 
   var widened = destination
   widened.traffic.sent.push(0)
@@ -196,6 +239,9 @@ pub fn Month.update_supplier(edit self, at: Size, take supplier: Supplier) {
   claim if fails { identical(self, old self) }
   claim if succeeds { @suppliers == old @suppliers.with_item_at(at, supplier) }
   claim @traffic() == old @traffic()
+  claim every place, it in old @destinations {
+    keeps_split(@suppliers, it.planned, @destinations[place])
+  }
 
   @check_name_is_free(supplier.name, at)
   var suppliers = copy @suppliers
@@ -216,7 +262,8 @@ pub fn Month.remove_supplier(edit self, at: Size) {
 
   claim if succeeds {
     @destinations.size == old @destinations.size and every place, it in old @destinations {
-      @destinations[place].traffic.sent == it.traffic.sent.without(at)
+      @destinations[place].traffic == Traffic { ..it.traffic, sent: it.traffic.sent.without(at) }
+        and keeps_split(@suppliers, it.planned.without(at), @destinations[place])
     }
   }
 

@@ -25,6 +25,15 @@ test "a new forecast leaves the minutes on dearer routes while it can" {
   expect month.plan()[0] == [0, 550, 100]
 }
 
+test "adding or correcting a destination leaves the other splits alone" {
+  var month = small_month()
+  month.assign(0, [300, 600, 100])
+  france = copy month.destinations[1].traffic
+  month.update_destination(1, Traffic { ..france, forecast: 700 })
+  month.add_destination(Traffic { name: "Paris", code: "331", sent: [0, 0, 0], forecast: 9 })
+  expect month.plan() == [[300, 600, 100], [0, 0, 700], [0, 0, 9]]
+}
+
 test "traffic that can't be priced is refused" {
   var month = small_month()
   peru = Traffic { name: "Peru", code: "51", sent: [0, 0, 0], forecast: 1 }
@@ -99,6 +108,15 @@ test "a supplier can be removed only if it has carried nothing" {
   expect month.remove_supplier(1) fails :already_sent("Birch", "UK mobile")
   month.remove_supplier(3)
   expect month == small_month()
+}
+
+test "removing a supplier moves only the minutes that were planned with it" {
+  var month = small_month()
+  month.add_supplier(supplier("Damson", 50, [("3", 0.001), ("4", 0.001)]))
+  month.assign(0, [300, 600, 100, 0])
+  month.assign(1, [0, 150, 50, 300])
+  month.remove_supplier(3)
+  expect month.plan() == [[300, 600, 100], [0, 150, 350]]
 }
 
 test "a saved month isn't loaded if two suppliers or two destinations can't be told apart" {
