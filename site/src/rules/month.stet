@@ -19,6 +19,9 @@ pub type Month {
   claim every it in @destinations {
     it.traffic.sent.size == @suppliers.size and it.planned.size == @suppliers.size
   }
+  // The forms find a destination by its prefix and a supplier by its name, so each is unique.
+  claim @destinations.all_distinct(it => it.traffic.code)
+  claim every at, it in @suppliers { is_name_free(@suppliers, it.name, at) }
   // The remaining whole minutes are all assigned.
   claim every it in @destinations { it.planned.sum() == it.traffic.forecast }
   // A supplier with no rate for a destination has none of its traffic.
@@ -41,7 +44,19 @@ pub type Refusal =
 
 // Makes a month that has no traffic yet.
 pub fn Month.new(take suppliers: List<Supplier> = []) -> Month {
+  require has_unique_names(suppliers)
+
   Month { suppliers, destinations: [] }
+}
+
+fn has_unique_names(suppliers: [Supplier]) -> Bool {
+  claim result == every at, it in suppliers { is_name_free(suppliers, it.name, at) }
+
+  for at, supplier in suppliers {
+    check_name_is_free(suppliers, supplier.name, at) catch _ { return false }
+  }
+
+  true
 }
 
 pub fn routes_to(suppliers: [Supplier], code: Prefix) -> List<Route?> {
@@ -50,6 +65,9 @@ pub fn routes_to(suppliers: [Supplier], code: Prefix) -> List<Route?> {
 
 // Whether this assigns all of a destination's remaining minutes, and only to suppliers with a rate.
 pub fn Month.allows(self, traffic: Traffic, planned: [Minutes]) -> Bool {
+  claim result
+    == (planned.sum() == traffic.forecast and is_rated(@suppliers, traffic.code, planned))
+
   planned.size == @suppliers.size
     and planned.sum() == traffic.forecast
     and unrated(@suppliers, traffic.code, planned) is none
@@ -140,6 +158,8 @@ fn fitted(suppliers: [Supplier], take traffic: Traffic, wanted: [Minutes]) -> De
 }
 
 pub fn Month.find_destination(self, code: Str) -> Size? {
+  claim every at, it in @destinations { (result == at) == (it.traffic.code == code) }
+
   @destinations.find_where(it => it.traffic.code == code)
 }
 
@@ -179,6 +199,10 @@ pub fn Month.update_destination(edit self, at: Size, take traffic: Traffic) {
   claim @destinations == (old @destinations).with_item_at(at, @destinations[at])
   claim if succeeds { @traffic() == old @traffic().with_item_at(at, traffic) }
   claim keeps_split(@suppliers, old @destinations[at].planned, @destinations[at])
+  claim succeeds
+    == (can_be_priced(@suppliers, traffic) and every place, other in old @destinations {
+      place == at or other.traffic.code != traffic.code
+    })
 
   @check_code_is_free(traffic.code, at)
   @destinations[at] = fitted(@suppliers, traffic, @destinations[at].planned)
@@ -200,11 +224,22 @@ pub fn Month.remove_destination(edit self, at: Size) {
 }
 
 pub fn Month.find_supplier(self, name: Str) -> Size? {
+  claim every at, it in @suppliers { (result == at) == (it.name == name) }
+
   @suppliers.find_where(it => it.name == name)
 }
 
-fn Month.check_name_is_free(self, name: Name, except: Size?) {
-  for at, other in @suppliers {
+// Names that differ only in case count as the same.
+spec fn is_name_free(suppliers: [Supplier], name: Name, except: Size?) -> Bool {
+  every at, other in suppliers {
+    except == at or unicode.name_key(other.name) != unicode.name_key(name)
+  }
+}
+
+fn check_name_is_free(suppliers: [Supplier], name: Name, except: Size?) {
+  claim succeeds == is_name_free(suppliers, name, except)
+
+  for at, other in suppliers {
     if unicode.name_key(other.name) == unicode.name_key(name) and except != at {
       fail Refusal.name_taken(other.name)
     }
@@ -216,8 +251,9 @@ pub fn Month.add_supplier(edit self, take supplier: Supplier) {
   claim if fails { identical(self, old self) }
   claim if succeeds { @suppliers == old @suppliers + [supplier] }
   claim if succeeds { @destinations == (old @destinations).map(with_new_supplier) }
+  claim succeeds == is_name_free(old @suppliers, supplier.name, none)
 
-  @check_name_is_free(supplier.name, none)
+  check_name_is_free(@suppliers, supplier.name, none)
   @destinations = @destinations.map(with_new_supplier)
   @suppliers.push(supplier)
 }
@@ -243,7 +279,12 @@ pub fn Month.update_supplier(edit self, at: Size, take supplier: Supplier) {
     keeps_split(@suppliers, it.planned, @destinations[place])
   }
 
-  @check_name_is_free(supplier.name, at)
+  claim succeeds
+    == (is_name_free(old @suppliers, supplier.name, at) and every it in old @destinations {
+      can_be_priced((old @suppliers).with_item_at(at, supplier), it.traffic)
+    })
+
+  check_name_is_free(@suppliers, supplier.name, at)
   var suppliers = copy @suppliers
   suppliers[at] = supplier
   var destinations = List<Destination>()
@@ -256,8 +297,10 @@ pub fn Month.remove_supplier(edit self, at: Size) {
   require at < @suppliers.size
   claim if fails { identical(self, old self) }
   claim if succeeds { @suppliers == old @suppliers.without(at) }
-  claim if succeeds {
-    every traffic in old @traffic() { traffic.sent[at] == 0 }
+  claim succeeds == every it in old @destinations {
+    it.traffic.sent[at] == 0
+      and (it.traffic.forecast == 0
+        or (old @suppliers).without(at).any(other => other.has_rate_for(it.traffic.code)))
   }
 
   claim if succeeds {
@@ -285,20 +328,32 @@ spec fn Month.traffic(self) -> [Traffic] { @destinations.map(it => it.traffic) }
 pub data SavedMonth { suppliers: List<Supplier>, destinations: List<Destination> }
 pub SavedMonth is Json
 
+spec fn keeps_the_rules(saved: SavedMonth) -> Bool {
+  SavedMonth { suppliers, destinations } = saved
+  (every at, it in suppliers { is_name_free(suppliers, it.name, at) })
+    and destinations.all_distinct(it => it.traffic.code)
+    and every it in destinations {
+      it.planned.sum() == it.traffic.forecast
+        and is_rated(suppliers, it.traffic.code, it.planned)
+        and is_rated(suppliers, it.traffic.code, it.traffic.sent)
+    }
+}
+
 // A saved month may have been edited by hand, so it's loaded only if it keeps the rules.
 pub Month is StandIn {
   fn stand_in(self) -> SavedMonth {
+    // Whatever the page saves, it can load again.
+    claim keeps_the_rules(result)
+
     SavedMonth { suppliers: @suppliers, destinations: @destinations }
   }
 
   fn from_stand_in(take saved: SavedMonth) -> Month? {
     claim if result is some(month) { month.stand_in() == saved }
+    claim (result is not none) == keeps_the_rules(saved)
 
+    if not has_unique_names(saved.suppliers) { return none }
     var month = Month(saved.suppliers)
-    for at, supplier in month.suppliers {
-      month.check_name_is_free(supplier.name, at) catch _ { return none }
-    }
-
     for destination in saved.destinations {
       traffic = destination.traffic
       if traffic.sent.size != month.suppliers.size { return none }

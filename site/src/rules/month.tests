@@ -62,6 +62,27 @@ test "a destination can be removed only if nothing has been sent to it" {
   expect month == small_month()
 }
 
+test "a month that the first version saved still loads" {
+  saved = """
+    \{"suppliers": [
+      \{"name": "Ash", "hue": 0, "quality": 60, "deal": \{},
+        "rates": \{"44": \{"price": 0.01000}, "447": \{"price": 0.10000}}},
+      \{"name": "Birch", "hue": 0, "quality": 80,
+        "deal": \{"promise": \{"minutes": 1000, "fee": 30.00, "per_minute": 0.05000}},
+        "rates": \{"44": \{"price": 0.12000}, "33": \{"price": 0.25000}}},
+      \{"name": "Cedar", "hue": 0, "quality": 90,
+        "deal": \{"discount": \{"minutes": 1500, "percent": 20.0}},
+        "rates": \{"4": \{"price": 0.13000}, "33": \{"price": 0.20000}}}
+    ], "destinations": [
+      \{"traffic": \{"name": "UK mobile", "code": "447", "sent": [200, 400, 0], "forecast": 1000},
+        "planned": [1000, 0, 0]},
+      \{"traffic": \{"name": "France", "code": "33", "sent": [0, 0, 900], "forecast": 500},
+        "planned": [0, 0, 500]}
+    ]}
+    """
+  expect json.try_decode<Month>(saved) == small_month()
+}
+
 test "a saved month that breaks a rule isn't loaded" {
   saved = json.encode(small_month())
   expect json.try_decode<Month>(saved) == small_month()
