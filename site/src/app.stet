@@ -7,6 +7,7 @@ import widgets/tabs
 import widgets/toasts
 import widgets/tooltips
 import ./desk
+import ./rules/sent { keeps_sent }
 import ./screen { Screen }
 import ./views/bills { Bills }
 import ./views/plan { PlanScreen }
@@ -14,6 +15,15 @@ import ./views/rate_table { RateTable }
 import ./views/suppliers { SuppliersScreen }
 import ./views/toolbar { Toolbar }
 import ./views/traffic { TrafficScreen }
+
+// Minutes already sent never move, whichever control is used. The only ways around `commit` are
+// `replace`, Undo and Redo, and package.stet says who may use those.
+claim before desk.commit(before, after) { keeps_sent(before, after) }
+claim never uses desk.save except [desk.commit, desk.replace]
+claim never uses Storage.set except [desk.save, desk.undo_change, desk.redo_change]
+
+// Whatever isn't an edit to the suppliers or the destinations changes the plan alone.
+claim never uses desk.commit except [desk.assign, desk.assign_all, desk.attempt]
 
 view Page() {
   var listener = shortcuts.Listener()

@@ -2,9 +2,11 @@
 import storage
 import extra/undo
 import ./example { example_month }
+import ./forms/traffic_form { TrafficForm }
 import ./forms/typed { Problem }
 import ./rules/month { Month, Refusal }
 import ./rules/outlook { Outlook }
+import ./rules/sent { only_steers }
 import ./rules/slider { Slider }
 import ./rules/split { Split }
 import ./rules/units { Minutes }
@@ -44,19 +46,49 @@ fn with_grip(take shown: Outlook, held: Grip?) -> Outlook {
   shown
 }
 
-// Every change to the month comes through here. One that fails leaves the month as it was.
-pub fn change<E>(make_change: fn(edit Month) fails E) fails E {
+// Changes the plan, or anything else but the minutes that have been sent. app.stet claims that of
+// every closure that's passed here. One that fails leaves the month as it was.
+fn change<E>(make_change: fn(edit Month) fails E) fails E {
   @grip = none
   var changed = copy @month
   make_change(edit changed)
-  if changed == @month { return }
+  commit(@month, changed)
+}
+
+// The claims about a change are about the calls of this function.
+fn commit(before: Month, after: Month) {
+  proved require before == @month
+
+  if after != before { save(after) }
+}
+
+fn save(changed: Month) {
   @history.record(@month)
   @store.set(changed)
 }
 
+// Puts in a month that may have other sent minutes.
+pub fn replace(other: Month) {
+  @grip = none
+  if other != @month { save(other) }
+}
+
 // Makes a change that may be turned down, and returns the reason if it is.
 pub fn attempt(make_change: fn(edit Month) fails Problem | Refusal) -> Text? {
-  change(make_change) catch failure {
+  why_refused(() => change(make_change))
+}
+
+// The same for a destination's form, which is where sent minutes are entered and corrected.
+pub fn enter_traffic(form: TrafficForm) -> Text? {
+  why_refused(() => {
+    var changed = copy @month
+    form.save(edit changed)
+    replace(changed)
+  })
+}
+
+fn why_refused(work: fn() fails Problem | Refusal) -> Text? {
+  work() catch failure {
     return match failure {
       Problem(problem) => problem.message
       Refusal(refusal) => explain(refusal)
@@ -78,7 +110,11 @@ pub fn redo_change() {
   if @history.redo(edit later) { @store.set(later) }
 }
 
-pub fn assign(lane: Size, planned: Split) { change(it => it.assign(lane, planned)) }
+pub fn assign(lane: Size, planned: Split) {
+  claim before commit(before, after) { only_steers(before, after) }
+
+  change(it => it.assign(lane, planned))
+}
 
 // A slider that's in hand keeps the split that it started from, so sliding back restores that.
 pub fn slider_for(lane: Size, supplier: Size, partner: Size?) -> Slider? {
@@ -102,5 +138,7 @@ pub fn let_go() {
 }
 
 pub fn assign_all(plan: [Split]) {
+  claim before commit(before, after) { only_steers(before, after) }
+
   change(it => for lane, planned in plan { it.assign(lane, planned) })
 }

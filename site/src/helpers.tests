@@ -13,6 +13,10 @@ pub fn open_month(month: Month = small_month(), has_touch: Bool = false) -> Brow
   tab
 }
 
+pub fn saved_month(tab: BrowserTab) -> Month {
+  json.try_decode<Month>(tab.stored(:local, "month") else "") else panic("no month can be loaded")
+}
+
 pub fn total(tab: BrowserTab) -> Text { tab.texts(css(".grand-total")).join("|") }
 
 // The minutes that the page shows for each supplier with a slider for this destination.

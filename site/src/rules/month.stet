@@ -2,6 +2,7 @@
 // here, each of which has to keep the claims on its type.
 import json { Json }
 import unicode
+import ./sent { drops_idle_supplier, keeps_sent }
 import ./split { Split, spread, sums_in_order }
 import ./supplier { Route, Supplier, cheapest_first, is_cheapest }
 import ./units { Minutes, Name, Prefix }
@@ -31,6 +32,8 @@ pub type Month {
         or (it.planned[at] == 0 and it.traffic.sent[at] == 0)
     }
   }
+  // Minutes already sent never move, except where a destination's figures are entered.
+  claim every pub method except [add_destination, update_destination] { keeps_sent(old self, self) }
 
 pub Traffic is Json
 pub Destination is Json
@@ -321,6 +324,9 @@ pub fn Month.remove_supplier(edit self, at: Size) {
   }
 
   self = Month { suppliers, destinations }
+
+  // This names the case of `keeps_sent` that applies.
+  prove drops_idle_supplier(old self, self, at)
 }
 
 spec fn Month.traffic(self) -> [Traffic] { @destinations.map(it => it.traffic) }

@@ -45,7 +45,7 @@ pub action replace_month(other: Month, question: Text) {
     }
   }
 
-  desk.change(month => month = copy other)
+  desk.replace(other)
 }
 
 view OpenBackup(on.close) {
@@ -56,7 +56,7 @@ view OpenBackup(on.close) {
 
     text = await Files.read_text(file) else ""
     if json.try_decode<Month>(text) is some(backup) {
-      desk.change(month => month = copy backup)
+      desk.replace(backup)
       toasts.show("Opened the backup.", kind: :success)
       await on.close()
     } else {

@@ -1,5 +1,6 @@
-import test_tabs { css, open_tab }
-import ../helpers { open_month, total }
+import test_tabs { css, open_tab, wait }
+import ../helpers { enter, open_month, saved_month, total }
+import ../rules/fixtures { small_month }
 
 with test_tabs
 
@@ -46,4 +47,22 @@ test "a saved month that can't be read is reported" {
   expect tab.is_visible(
     "The month that was saved in this browser couldn't be read, so this is the example."
   )
+}
+
+test "each way of steering saves a new plan, and the same figures" {
+  tab = open_month()
+  wait(1s)
+  match each(0..7) {
+    0 => tab.type("UK mobile via Birch", "250")
+    1 => tab.press_in("UK mobile via Birch", "PageUp")
+    2 => enter(tab, "Minutes for France via Birch", "250")
+    3 => tab.click("UK mobile via Ash: The promise to Birch is kept up to 400 min")
+    4 => tab.click("UK mobile via Cedar: save $55.60")
+    5 => tab.click("Save $48.00 with Birch")
+    else => tab.click("Use the plan of $405.60 at quality 86.0")
+  }
+
+  (before, after) = (small_month(), saved_month(tab))
+  expect after != before and after.suppliers == before.suppliers
+  expect after.destinations.map(it => it.traffic) == before.destinations.map(it => it.traffic)
 }

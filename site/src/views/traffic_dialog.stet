@@ -11,8 +11,7 @@ pub view TrafficDialog(start: TrafficForm, on.close) {
   var problem: Text? = none
 
   fn save() {
-    entered = copy @entry
-    @problem = desk.attempt(month => entered.save(edit month))
+    @problem = desk.enter_traffic(@entry)
     if @problem is none { on.close() }
   }
 

@@ -1,0 +1,40 @@
+// What it means for a change to leave the sent minutes alone, for the claims of the month, the desk
+// and the page.
+import ./month { Month }
+import ./split { Split }
+import ./units { Prefix }
+
+// Only the plan differs. The suppliers, prefixes, forecasts and sent minutes are the same.
+pub spec fn only_steers(before: Month, after: Month) -> Bool {
+  after.suppliers == before.suppliers
+    and after.destinations.size == before.destinations.size
+    and every at, it in before.destinations { after.destinations[at].traffic == it.traffic }
+}
+
+// Every minute that's been sent is where it was, and there are no others. A supplier or a
+// destination may have come or gone, but only one that has none.
+pub spec fn keeps_sent(before: Month, after: Month) -> Bool {
+  opaque
+  (was, now) = (sent_in(before), sent_in(after))
+  now == was
+    or now == was.map(((code, sent)) => (code, sent + [0]))
+    or (any at in 0..was.size {
+      was[at].1.all(minutes => minutes == 0) and now == was.without(at)
+    })
+    or any at in 0..before.suppliers.size { drops_idle_supplier(before, after, at) }
+}
+
+spec fn sent_in(month: Month) -> [(Prefix, Split)] {
+  month.destinations.map(it => (it.traffic.code, it.traffic.sent))
+}
+
+pub spec fn drops_idle_supplier(before: Month, after: Month, at: Size) -> Bool {
+  require at < before.suppliers.size
+
+  after.destinations.size == before.destinations.size and every place, it in before.destinations {
+    now = after.destinations[place].traffic
+    it.traffic.sent[at] == 0
+      and now.code == it.traffic.code
+      and now.sent == it.traffic.sent.without(at)
+  }
+}
