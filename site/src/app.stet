@@ -10,20 +10,33 @@ import ./desk
 import ./rules/sent { keeps_sent }
 import ./screen { Screen }
 import ./views/bills { Bills }
+import ./views/month_menu
 import ./views/plan { PlanScreen }
 import ./views/rate_table { RateTable }
 import ./views/suppliers { SuppliersScreen }
 import ./views/toolbar { Toolbar }
 import ./views/traffic { TrafficScreen }
+import ./views/traffic_dialog
 
-// Minutes already sent never move, whichever control is used. The only ways around `commit` are
-// `replace`, Undo and Redo, and package.stet says who may use those.
+// Minutes already sent never move, whichever control is used.
 claim before desk.commit(before, after) { keeps_sent(before, after) }
-claim never uses desk.save except [desk.commit, desk.replace]
-claim never uses Storage.set except [desk.save, desk.undo_change, desk.redo_change]
 
-// Whatever isn't an edit to the suppliers or the destinations changes the plan alone.
-claim never uses desk.commit except [desk.assign, desk.assign_all, desk.attempt]
+// The only ways around `commit` are a destination's form, a whole other month, Undo and Redo.
+claim never uses Storage.set except [desk.save, desk.undo_change, desk.redo_change]
+claim never uses desk.save except [desk.commit, desk.replace]
+
+claim never uses desk.replace except [
+  desk.enter_traffic,
+  month_menu.replace_month,
+  month_menu.OpenBackup,
+]
+
+claim never uses desk.enter_traffic except [traffic_dialog.TrafficDialog]
+claim never uses desk.undo_change except [toolbar.run]
+claim never uses desk.redo_change except [toolbar.run]
+
+// Outside the screens for suppliers and traffic, `commit` only changes the plan.
+claim never uses desk.commit except [desk.assign, desk.assign_all, SuppliersScreen, TrafficScreen]
 
 view Page() {
   var listener = shortcuts.Listener()
