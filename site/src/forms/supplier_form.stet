@@ -9,10 +9,10 @@ import ./typed { Problem, fee_in, minutes_in, name_in, percent_in, price_in, qua
 // The style sheet has this many tints.
 const hue_count: u8 = 8
 
-// `editing` is the name of the supplier that's being changed, or none for a new one. A promise or a
+// `editing` is the supplier as the form found it, or none for a new one. A promise or a
 // discount whose fields are all blank isn't part of the deal.
 pub data SupplierForm {
-  editing: Text? = none,
+  editing: Supplier? = none,
   name: Text = "",
   quality: Text = "80",
   promised: Text = "",
@@ -26,7 +26,7 @@ pub data SupplierForm {
 pub fn SupplierForm.of(supplier: Supplier) -> SupplierForm {
   Deal { promise, discount } = supplier.deal
   SupplierForm {
-    editing: supplier.name,
+    editing: supplier,
     name: supplier.name,
     quality: "{supplier.quality}",
     promised: promise.map(it => it.minutes.with_commas()) else "",
@@ -39,10 +39,19 @@ pub fn SupplierForm.of(supplier: Supplier) -> SupplierForm {
 }
 
 pub fn SupplierForm.save(self, edit month: Month) {
-  name = @editing else return month.add_supplier(@read(least_used_hue(month.suppliers)))
-  at = month.find_supplier(name)
+  // The form replaces only the supplier that it showed, and never rates that were entered since.
+  claim every at, it in old month.suppliers { @editing == it or month.suppliers.get(at) == it }
+
+  shown = @editing else return month.add_supplier(@read(least_used_hue(month.suppliers)))
+  at = month.find_supplier(shown.name)
     else fail Problem { message: "This supplier was renamed or removed in another tab." }
-  month.update_supplier(at, @read(month.suppliers[at].hue))
+  if month.suppliers[at] != shown {
+    fail Problem {
+      message: "This supplier was changed in another tab. Close this and start again.",
+    }
+  }
+
+  month.update_supplier(at, @read(shown.hue))
 }
 
 fn least_used_hue(suppliers: [Supplier]) -> u8 {

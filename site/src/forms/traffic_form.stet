@@ -1,14 +1,13 @@
 // A destination's figures while they're being typed.
 import ../rules/month { Month, Traffic }
 import ../rules/split { Split }
-import ../rules/units { Prefix }
 import ./typed { Problem, minutes_in, name_in, prefix_in }
 
 pub data SentField { supplier: Text, minutes: Text }
 
-// `editing` is the code of the destination that's being changed, or none for a new one.
+// `editing` has the destination's figures as the form found them, or none for a new one.
 pub data TrafficForm {
-  editing: Prefix? = none,
+  editing: Traffic? = none,
   name: Text = "",
   code: Text = "",
   forecast: Text = "",
@@ -21,7 +20,7 @@ pub fn TrafficForm.blank(month: Month) -> TrafficForm {
 
 pub fn TrafficForm.of(month: Month, traffic: Traffic) -> TrafficForm {
   TrafficForm {
-    editing: traffic.code,
+    editing: traffic,
     name: traffic.name,
     code: traffic.code,
     forecast: traffic.forecast.with_commas(),
@@ -33,6 +32,12 @@ pub fn TrafficForm.of(month: Month, traffic: Traffic) -> TrafficForm {
 }
 
 pub fn TrafficForm.save(self, edit month: Month) {
+  // The form replaces only the figures that it showed, and never any that were entered since.
+  claim identical(month.suppliers, old month.suppliers)
+  claim every at, it in old month.destinations {
+    @editing == it.traffic or month.destinations.get(at) == it
+  }
+
   if @sent.map(it => it.supplier) != month.suppliers.map(it => Text(it.name)) {
     fail Problem {
       message: "The suppliers were changed in another tab. Close this and start again.",
@@ -40,9 +45,15 @@ pub fn TrafficForm.save(self, edit month: Month) {
   }
 
   traffic = @read()
-  code = @editing else return month.add_destination(traffic)
-  at = month.find_destination(code)
+  shown = @editing else return month.add_destination(traffic)
+  at = month.find_destination(shown.code)
     else fail Problem { message: "This destination was removed in another tab." }
+  if month.destinations[at].traffic != shown {
+    fail Problem {
+      message: "This destination was changed in another tab. Close this and start again.",
+    }
+  }
+
   month.update_destination(at, traffic)
 }
 

@@ -1,5 +1,7 @@
+import json
 import test_tabs { BrowserTab, css }
 import ../helpers { enter, open_month, shares, total }
+import ../rules/fixtures { small_month }
 
 with test_tabs
 
@@ -101,4 +103,14 @@ test "the keyboard can leave the rates without losing the form" {
   tab.press("escape")
   tab.press("tab")
   expect tab.is_focused("Load a CSV file")
+}
+
+test "a form doesn't put back rates that another tab has since changed" {
+  tab = open_suppliers()
+  tab.click("Edit Ash")
+  tab.store(:local, "month", json.encode(small_month()).replace("0.10000", "0.05000"))
+  tab.type("Usual quality, 0 to 100", "65")
+  tab.click("Save")
+  expect total(tab) == "$448.00"
+  expect tab.is_visible("This supplier was changed in another tab. Close this and start again.")
 }

@@ -1,6 +1,7 @@
 import json
 import test_tabs { BrowserTab, css, role }
-import ../helpers { click_twice_in_place, open_month, shares, total }
+import ../helpers { click_twice_in_place, open_month, saved_month, shares, total }
+import ../rules/fixtures { small_month }
 import ../rules/month { Month }
 
 with test_tabs
@@ -105,6 +106,25 @@ test "a form isn't saved into a month that another tab has replaced" {
   tab.store(:local, "month", json.encode(Month()))
   tab.click("Save")
   expect tab.is_visible("The suppliers were changed in another tab. Close this and start again.")
+}
+
+test "a form doesn't put back sent minutes that another tab has since corrected" {
+  tab = open_traffic()
+  tab.click("Edit France")
+  tab.store(:local, "month", json.encode(small_month()).replace("[0,0,900]", "[0,0,950]"))
+  tab.type("Minutes still to come", "450")
+  tab.click("Save")
+  expect saved_month(tab).destinations[1].traffic.sent == [0, 0, 950]
+  expect tab.is_visible("This destination was changed in another tab. Close this and start again.")
+}
+
+test "a form is still saved after another tab has only steered" {
+  tab = open_traffic()
+  tab.click("Edit France")
+  tab.store(:local, "month", json.encode(small_month()).replace("[0,0,500]", "[0,200,300]"))
+  tab.type("Minutes still to come", "450")
+  tab.click("Save")
+  expect saved_month(tab).destinations[1].planned == [0, 200, 250]
 }
 
 test "a double click removes one destination, and not the next one too" {
