@@ -23,7 +23,11 @@ pub data Load { minutes: Int = 0, cost: FineUsd = 0 } where minutes >= 0 and cos
 
 pub data Bill { calls: Usd, discount: Usd, penalty: Usd }
 
-pub fn Bill.total(self) -> Usd { @calls - @discount + @penalty }
+pub fn Bill.total(self) -> Usd {
+  claim result.units + @discount.units == @calls.units + @penalty.units
+
+  @calls - @discount + @penalty
+}
 
 pub fn Deal.bill(self, load: Load) -> Bill {
   // The calls cost what they're listed at, to the nearest cent.
@@ -69,6 +73,16 @@ pub type Goal = promise | discount
 pub data Threshold { goal: Goal, minutes: Minutes }
 
 pub fn Deal.thresholds(self) -> List<Threshold> {
+  claim every it: Threshold {
+    result.has(it) == match it.goal {
+      :promise => @promise?.minutes == it.minutes
+      :discount => @discount?.minutes == it.minutes
+    }
+  }
+
+  claim if @promise is some(promise) { result.any(it => it.minutes == promise.minutes) }
+  claim if @discount is some(discount) { result.any(it => it.minutes == discount.minutes) }
+
   var found = List<Threshold>()
   if @promise is some(promise) {
     found.push(Threshold { goal: :promise, minutes: promise.minutes })

@@ -1,9 +1,9 @@
 // How the month will end if the plan is followed. An Outlook has already looked up its rates, so
 // it's quick to ask what a different split would cost.
 import ./deal { Bill, Deal, Load }
-import ./month { Month, Traffic, routes_to }
+import ./month { Destination, Month, Traffic, routes_to }
 import ./split { Split, spread }
-import ./supplier { Route, cheapest_first }
+import ./supplier { Route, cheapest_first, is_cheapest }
 import ./units { FineUsd, Minutes, Name, Usd }
 
 // A supplier without its rate list, which may be long.
@@ -12,11 +12,35 @@ pub data Account { name: Name, hue: u8, deal: Deal }
 // A destination, with each supplier's route to it.
 pub data Lane { traffic: Traffic, routes: List<Route?>, planned: Split }
 
+// Whether this assigns all of the remaining minutes, and only to suppliers with a route.
+pub fn Lane.allows(self, planned: [Minutes]) -> Bool {
+  claim result == (planned.sum() == @traffic.forecast and is_routed(@routes, planned))
+
+  if planned.size != @routes.size { return false }
+  for at, minutes in planned {
+    if minutes > 0 and @routes[at] is none { return false }
+  }
+
+  planned.sum() == @traffic.forecast
+}
+
+pub spec fn is_routed(routes: [Route?], split: [Minutes]) -> Bool {
+  split.size == routes.size
+    and every at, minutes in split { minutes == 0 or routes[at] is not none }
+}
+
+// With no route this is 0, which never prices a minute, since an Outlook has none there.
 pub fn Lane.price(self, supplier: Size) -> FineUsd {
+  claim if @routes[supplier] is some(route) { result == route.price }
+
   if @routes[supplier] is some(route) { route.price } else { 0 }
 }
 
-fn Lane.minutes(self, supplier: Size) -> Int { @traffic.sent[supplier] + @planned[supplier] }
+fn Lane.minutes(self, supplier: Size) -> Int {
+  claim result == @traffic.sent[supplier] + @planned[supplier]
+
+  @traffic.sent[supplier] + @planned[supplier]
+}
 
 pub type Outlook {
   pub readonly accounts: List<Account>,
@@ -28,6 +52,12 @@ pub type Outlook {
     lane.routes.size == @accounts.size
       and lane.traffic.sent.size == @accounts.size
       and lane.planned.size == @accounts.size
+  }
+  // Even a plan that's only being tried assigns every minute, and has a price for each.
+  claim every lane in @lanes {
+    lane.planned.sum() == lane.traffic.forecast
+      and is_routed(lane.routes, lane.planned)
+      and is_routed(lane.routes, lane.traffic.sent)
   }
   // A supplier is billed for each minute that's sent or planned, once, at its route's price.
   claim every at in 0..@loads.size { is_load_of(@loads[at], @lanes, at) }
@@ -68,7 +98,7 @@ fn add_up(lanes: [Lane], supplier: Size) -> Load {
 
 // What each supplier would carry if one destination were split in another way.
 pub fn Outlook.loads_if(self, at: Size, planned: Split) -> List<Load> {
-  require at < @lanes.size and planned.size == @accounts.size
+  require at < @lanes.size and @lanes[at].allows(planned)
   claim result.size == @accounts.size
   claim every supplier in 0..result.size {
     is_load_of(result[supplier], @lanes.with_item_at(at, Lane { ..@lanes[at], planned }), supplier)
@@ -85,7 +115,7 @@ pub fn Outlook.loads_if(self, at: Size, planned: Split) -> List<Load> {
 }
 
 pub fn Outlook.replan(edit self, at: Size, take planned: Split) {
-  require at < @lanes.size and planned.size == @accounts.size
+  require at < @lanes.size and @lanes[at].allows(planned)
   claim @accounts == old @accounts
   claim @lanes == old @lanes.with_item_at(at, Lane { ..old @lanes[at], planned })
 
@@ -96,6 +126,8 @@ pub fn Outlook.replan(edit self, at: Size, take planned: Split) {
 // The same month with another plan, which has a split for each destination.
 pub fn Outlook.with_plan(self, plan: [Split]) -> Outlook {
   require plan.size == @lanes.size
+  claim result.accounts == @accounts and result.lanes.size == @lanes.size
+  claim every at, lane in @lanes { result.lanes[at] == Lane { ..lane, planned: plan[at] } }
 
   var changed = self
   for at, planned in plan { changed.replan(at, planned) }
@@ -107,6 +139,12 @@ pub fn Outlook.plan(self) -> List<Split> { @lanes.map(lane => lane.planned) }
 
 // The plan that goes by the rate lists alone, and gives each destination to its cheapest route.
 pub fn Outlook.plan_by_rates(self) -> List<Split> {
+  claim result.size == @lanes.size
+  claim every at, lane in @lanes { lane.allows(result[at]) }
+  claim every at, lane in @lanes {
+    every supplier, minutes in result[at] { minutes == 0 or is_cheapest(lane.routes, supplier) }
+  }
+
   @lanes.map(lane => {
     nothing: Split = List.filled(lane.routes.size, 0)
     spread(lane.traffic.forecast, nothing, cheapest_first(lane.routes))
@@ -137,10 +175,38 @@ spec fn cents_owed(accounts: [Account], loads: [Load]) -> Int {
   range_list(0, accounts.size).sum(at => accounts[at].deal.bill(loads[at]).total().units)
 }
 
-pub fn Outlook.total(self) -> Usd { @sum_of_bills(@loads).total() }
+pub fn Outlook.total(self) -> Usd {
+  claim result.units == cents_owed(@accounts, @loads)
+
+  @sum_of_bills(@loads).total()
+}
 
 pub fn Outlook.total_if(self, at: Size, planned: Split) -> Usd {
+  require at < @lanes.size and @lanes[at].allows(planned)
+
   @sum_of_bills(@loads_if(at, planned)).total()
+}
+
+// A lane allows just the splits that its month does.
+pub proof fn allows_as_the_month_does(month: Month, at: Size, planned: Split) {
+  require at < month.destinations.size
+  claim if Outlook.of(month) returns outlook {
+    if month.allows(month.destinations[at].traffic, planned) returns is_allowed {
+      is_allowed == outlook.lanes[at].allows(planned)
+    }
+  }
+}
+
+// A what-if costs the same as the month does once that change has been made.
+pub proof fn what_if_comes_true(before: Month, after: Month, at: Size, planned: Split) {
+  require at < before.destinations.size and identical(after.suppliers, before.suppliers)
+  require after.destinations
+    == before.destinations.with_item_at(at, Destination { ..before.destinations[at], planned })
+  claim if Outlook.of(before) returns now and Outlook.of(after) returns later {
+    if now.total_if(at, planned) returns foreseen and later.total() returns billed {
+      foreseen == billed
+    }
+  }
 }
 
 pub fn Outlook.sent_with(self, supplier: Size) -> Int {

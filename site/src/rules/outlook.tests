@@ -21,6 +21,14 @@ test "a what-if costs the same as really making the change" {
   expect Outlook.of(month).total() == 404.40
 }
 
+test "a what-if has to assign every minute, and only to suppliers with a route" {
+  france = Outlook.of(small_month()).lanes[1]
+  expect france.allows([0, 200, 300])
+  expect not france.allows([0, 200, 299])
+  expect not france.allows([1, 200, 299])
+  expect not france.allows([0, 500])
+}
+
 test "quality is averaged over the remaining minutes alone" {
   expect Outlook.of(small_month()).quality() == 70.0
   expect Outlook.of(Month()).quality() is none

@@ -1,7 +1,8 @@
 import json
 import test_tabs { css }
 import ../helpers { enter, open_month, point_along, style, total, uk_shares }
-import ../rules/month { Month }
+import ../rules/fixtures { small_month }
+import ../rules/month { Month, Traffic }
 
 with test_tabs
 
@@ -85,6 +86,17 @@ test "another tab's change takes a slider out of the hand" {
   tab.store(:local, "month", json.encode(Month()))
   tab.pointer_up()
   expect total(tab) == "$0.00"
+}
+
+test "another tab's new forecast redraws a slider that's in hand" {
+  tab = open_month()
+  point_along(tab, birch, 0.9)
+  tab.pointer_down()
+  var month = small_month()
+  month.update_destination(0, Traffic { ..month.destinations[0].traffic, forecast: 700 })
+  tab.store(:local, "month", json.encode(month))
+  expect (uk_shares(tab), total(tab)) == (["700", "0", "0"], "$478.00")
+  expect tab.texts(css(".cliff")) == ["Birch", "Birch", "Cedar"]
 }
 
 test "a touch that's canceled leaves the plan as it was" {
