@@ -65,8 +65,7 @@ spec fn is_landmark(outlook: Outlook, move: Move) -> Bool {
 }
 
 spec fn has_threshold_at(deal: Deal, minutes: Int) -> Bool {
-  (deal.promise is some(promise) and promise.minutes == minutes)
-    or (deal.discount is some(discount) and discount.minutes == minutes)
+  deal.target(:promise) == minutes or deal.target(:discount) == minutes
 }
 
 spec fn can_be_made(outlook: Outlook, move: Move) -> Bool {

@@ -72,16 +72,18 @@ pub type Goal = promise | discount
 // A volume at which the bill changes its rule. It's reached at exactly `minutes`.
 pub data Threshold { goal: Goal, minutes: Minutes }
 
-pub fn Deal.thresholds(self) -> List<Threshold> {
-  claim every it: Threshold {
-    result.has(it) == match it.goal {
-      :promise => @promise?.minutes == it.minutes
-      :discount => @discount?.minutes == it.minutes
-    }
+pub spec fn Deal.target(self, goal: Goal) -> Minutes? {
+  match goal {
+    :promise => @promise?.minutes
+    :discount => @discount?.minutes
   }
+}
 
-  claim if @promise is some(promise) { result.any(it => it.minutes == promise.minutes) }
-  claim if @discount is some(discount) { result.any(it => it.minutes == discount.minutes) }
+pub fn Deal.thresholds(self) -> List<Threshold> {
+  claim every it in result { @target(it.goal) == it.minutes }
+  claim every goal: Goal {
+    if @target(goal) is some(minutes) { result.has(Threshold { goal, minutes }) }
+  }
 
   var found = List<Threshold>()
   if @promise is some(promise) {

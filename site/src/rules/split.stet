@@ -13,6 +13,7 @@ pub fn spread(total: Minutes, wanted: [Minutes], order: [Size]) -> Split {
   proved require order.all_distinct(at => at)
   claim result.size == wanted.size and result.sum() == total
   claim every at in 0..result.size { order.has(at) or result[at] == 0 }
+  claim every place, at in order { result[at] == share_at(total, wanted, order, place) }
 
   // Only the first can get more than it wanted, and nobody gets less while there's enough.
   claim every at in 0..result.size { result[at] <= wanted[at] or at == order[0] }
@@ -23,6 +24,11 @@ pub fn spread(total: Minutes, wanted: [Minutes], order: [Size]) -> Split {
   var split: Split = List.filled(wanted.size, 0)
   var left: Minutes = total
   for place in reverse 0..order.size {
+    invariant place == 0 or left == max(total - order[place..].sum(at => wanted[at]), 0)
+    invariant every done in place..order.size {
+      split[order[done]] == share_at(total, wanted, order, done)
+    }
+
     invariant left == total - split.sum() and (place > 0 or left == 0)
     invariant every at in 0..split.size { split[at] == 0 or order[place..].has(at) }
     invariant every at in 0..split.size {
@@ -45,6 +51,14 @@ pub fn spread(total: Minutes, wanted: [Minutes], order: [Size]) -> Split {
   split
 }
 
+// Each place in the order is served from what the later ones leave.
+pub spec fn share_at(total: Int, wanted: [Minutes], order: [Size], place: Size) -> Int {
+  require place < order.size and every at in order { at < wanted.size }
+
+  spare = max(total - order[place + 1..].sum(at => wanted[at]), 0)
+  if place == 0 { spare } else { min(spare, wanted[order[place]]) }
+}
+
 // What a slider does. It sets one supplier's minutes, and `partners` make up the difference in the
 // way that `spread` describes.
 pub fn slide(
@@ -61,6 +75,9 @@ pub fn slide(
   claim result.size == split.size and result.sum() == total
   claim result[supplier] == minutes
   claim every at in 0..result.size { at == supplier or partners.has(at) or result[at] == 0 }
+  claim every place, at in partners {
+    result[at] == share_at(total - minutes, split, partners, place)
+  }
 
   var moved = spread(total - minutes, split, partners)
   moved[supplier] = minutes
