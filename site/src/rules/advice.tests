@@ -1,4 +1,6 @@
+import ./drawn { drawn_month }
 import ./fixtures { Sketch, small_month, supplier }
+import ./model { Model }
 import ./month { Month, Traffic }
 
 test "the advice is to earn the discount, and to keep the promise" {
@@ -49,4 +51,39 @@ test "a cent that's gained only by rounding isn't advice" {
   outlook = Outlook.of(month)
   expect outlook.total_if(0, [0, 1]) < outlook.total()
   expect dearer_routes(outlook).is_empty()
+}
+
+// Rounding moves a bill by up to 1.5 cents. Two moves are compared, each of which changes two bills
+// that are rounded before and after it.
+const rounding_cents = 12
+
+test "with real prices, only rounding lets a move beat the advice" (seed: u32) {
+  set_time_limit(120s)
+  month = drawn_month(seed, [40, 25, 30])
+  (outlook, model) = (Outlook.of(month), Model.of(month))
+  plan = outlook.plan()
+  now = model.outcome(plan).cents
+  var advised = List.filled(month.suppliers.size, 0)
+  for advice in dearer_routes(outlook) {
+    expect advice.saving.units == now - cents_after(model, plan, advice.move)
+    advised[advice.move.to] = advice.saving.units
+  }
+
+  for lane, offers in model.offers {
+    for from, available in plan[lane] {
+      for to, offer in offers {
+        if (offer else continue).price <= (offers[from] else continue).price { continue }
+        for minutes in 1..=available {
+          saving = now - cents_after(model, plan, Move { lane, from, to, minutes })
+          expect saving <= advised[to] + rounding_cents
+        }
+      }
+    }
+  }
+}
+
+fn cents_after(model: Model, take plan: List<Split>, move: Move) -> Int {
+  plan[move.lane][move.from] -= move.minutes
+  plan[move.lane][move.to] += move.minutes
+  model.outcome(plan).cents
 }

@@ -1,5 +1,7 @@
 import ./fixtures { small_month, supplier }
 import ./deal { Discount }
+import ./drawn { drawn_month }
+import ./model { Model }
 import ./units { max_minutes }
 
 test "each bill covers the minutes that are sent and planned" {
@@ -47,4 +49,13 @@ test "a thousand destinations at the highest price and volume still add up" {
   }
 
   expect Outlook.of(month).total() == 20_000_000_000
+}
+
+test "the total and the quality are those of a plain model, to the cent" (seed: u32) {
+  month = drawn_month(seed, [90_001, 777, 12_345])
+  (outlook, model) = (Outlook.of(month), Model.of(month))
+  for plan in [outlook.plan(), outlook.plan_by_rates()] {
+    (trial, expected) = (outlook.with_plan(plan), model.outcome(plan))
+    expect (trial.total().units, trial.quality_points()) == (expected.cents, expected.points)
+  }
 }

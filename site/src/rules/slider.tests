@@ -1,4 +1,6 @@
+import ./drawn { drawn_month }
 import ./fixtures { Sketch, small_month }
+import ./model { Model, Outcome }
 
 fn slider_for(outlook: Outlook, lane: Size, supplier: Size, partner: Size? = none) -> Slider {
   Slider.of(outlook, lane, supplier, partner: partner) else panic("there's no such slider")
@@ -76,6 +78,31 @@ test "the curve passes through the real total at every position" (sketch: Sketch
         expect (Outlook.of(moved).total() - left.total) * (right.minutes - left.minutes)
           == (right.total - left.total) * (minutes - left.minutes)
       }
+    }
+  }
+}
+
+test "with real prices, the curve is straight between its points but for rounding" (
+  seed: u32,
+  partner: u8,
+) {
+  set_time_limit(120s)
+  month = drawn_month(seed, [40, 25])
+  (outlook, model) = (Outlook.of(month), Model.of(month))
+  for slider in sliders_of(outlook, partner % 7) {
+    outcomes: List<Outcome> = List.filled_by(slider.span + 1, minutes => {
+      var plan = outlook.plan()
+      plan[slider.lane] = slider.split_at(minutes)
+      model.outcome(plan)
+    })
+
+    curve = slider.curve(outlook)
+    expect curve[0].minutes == 0 and curve[curve.size - 1].minutes == slider.span
+    expect curve.all(point => point.total.units == outcomes[point.minutes].cents)
+    for minutes in 1..slider.span {
+      if curve.any(point => point.minutes == minutes) { continue }
+      expect outcomes[minutes].exact * 2
+        == outcomes[minutes - 1].exact + outcomes[minutes + 1].exact
     }
   }
 }
