@@ -1,6 +1,7 @@
 // The month's total, worked out plainly from README.md's rules. It shares no code with the page, so
 // that a slip there doesn't change its answers too.
 import ./deal { Deal }
+import ./fixtures { every_plan }
 import ./month { Month }
 import ./split { Split }
 import ./supplier { Supplier }
@@ -67,4 +68,10 @@ pub fn Model.outcome(self, plan: [Split]) -> Outcome {
 
 fn in_thousands(amount: Int) -> Int {
   amount / 1000 + if amount % 1000 >= 500 { 1 } else { 0 }
+}
+
+pub fn every_outcome(month: Month) -> List<Outcome> {
+  model = Model.of(month)
+  shapes = List.filled_by(month.destinations.size, at => (month.destinations[at].traffic.forecast, model.offers[at].map(it => it is not none)))
+  every_plan(shapes).map(plan => model.outcome(plan))
 }

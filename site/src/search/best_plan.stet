@@ -12,16 +12,22 @@ pub data Found { plan: List<Split>, is_exhaustive: Bool }
 
 type Search {
   quality_worth: Int,
+  top_routes_only: Bool,
   tries_left: Int,
   best: Found,
   best_score: i128 = i128.max_value(),
 }
 
 // `quality_worth` is what a point of quality is worth on one minute, in the units of Terms. With 0,
-// this finds the cheapest plan.
-pub fn best_plan(outlook: Outlook, quality_worth: Int, tries: Int) -> Found {
+// this finds the cheapest plan. `top_routes_only` keeps each destination to its best quality.
+pub fn best_plan(
+  outlook: Outlook,
+  quality_worth: Int,
+  tries: Int,
+  top_routes_only: Bool = false,
+) -> Found {
   best = Found { plan: outlook.plan(), is_exhaustive: true }
-  var search = Search { quality_worth, tries_left: tries, best }
+  var search = Search { quality_worth, top_routes_only, tries_left: tries, best }
   search.explore(outlook, outlook.accounts.map(it => Stretch {
     bounds: any_volume,
     terms: best_terms(it.deal),
@@ -37,7 +43,7 @@ fn Search.explore(edit self, outlook: Outlook, assumed: [Stretch]) {
   }
 
   @tries_left -= 1
-  demands = demands_under(outlook, assumed, @quality_worth)
+  demands = @demands_under(outlook, assumed)
   plan = cheapest_within(demands, assumed.map(it => it.bounds)) else return
   trial = outlook.with_plan(plan)
   hoped = score(trial, assumed, @quality_worth)
@@ -56,13 +62,21 @@ fn Search.explore(edit self, outlook: Outlook, assumed: [Stretch]) {
   }
 }
 
-fn demands_under(outlook: Outlook, assumed: [Stretch], quality_worth: Int) -> List<Demand> {
-  outlook.lanes.map(lane => Demand {
-    minutes: lane.traffic.forecast,
-    costs: List.filled_by(assumed.size, at => {
+fn Search.demands_under(self, outlook: Outlook, assumed: [Stretch]) -> List<Demand> {
+  outlook.lanes.map(lane => {
+    least_quality = if @top_routes_only {
+      lane.routes.filter_map(it => it?.quality).max() else 0
+    } else {
+      0
+    }
+
+    costs = List.filled_by(assumed.size, at => {
       route = try lane.routes[at]
-      assumed[at].terms.minute_cost(route.price) - quality_worth * route.quality
-    }),
+      if route.quality < least_quality { return none }
+      assumed[at].terms.minute_cost(route.price) - @quality_worth * route.quality
+    })
+
+    Demand { minutes: lane.traffic.forecast, costs }
   })
 }
 

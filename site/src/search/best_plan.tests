@@ -1,4 +1,6 @@
+import ../rules/drawn { drawn_month }
 import ../rules/fixtures { Sketch, every_plan, small_month }
+import ../rules/model { Model, every_outcome, exact_per_cent }
 import ../rules/month { Month }
 import ./terms { units_per_cent }
 
@@ -33,4 +35,23 @@ test "no plan is better than the one that's found" (sketch: Sketch, worth: Cents
 fn cents_less_quality(outlook: Outlook, plan: [Split], worth: Cents) -> Int {
   trial = outlook.with_plan(plan)
   trial.total().units - worth * trial.quality_points()
+}
+
+type Worth = Int where 0 <= it <= 3000
+
+// If every volume and fee is multiplied, so is the best score, since each corner of the problem is.
+// That lets a month of a real size be checked against trying every plan of a tiny one.
+test "with four to six suppliers, no plan is better before rounding" (seed: u32, worth: Worth) {
+  set_time_limit(120s)
+  quality_worth = worth * exact_per_cent / 1000
+  best = every_outcome(drawn_month(seed, [3, 2, 2]))
+    .map(it => it.exact - quality_worth * it.points)
+    .min()
+  for scale in [1, 100_003] {
+    month = drawn_month(seed, [3, 2, 2], scale: scale)
+    found = best_plan(Outlook.of(month), quality_worth, 2000)
+    outcome = Model.of(month).outcome(found.plan)
+    expect found.is_exhaustive
+    expect outcome.exact - quality_worth * outcome.points == best.map(score => score * scale)
+  }
 }

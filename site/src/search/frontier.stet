@@ -39,7 +39,7 @@ fn choice_of(outlook: Outlook, plan: [Split]) -> Choice {
 pub fn Frontier.refine(edit self, outlook: Outlook) -> Bool {
   if not @has_top {
     @has_top = true
-    @add(search(outlook, priceless))
+    @add(choice_of(outlook, best_plan(outlook, 0, most_tries, top_routes_only: true).plan))
     return true
   }
 

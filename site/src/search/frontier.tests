@@ -1,4 +1,8 @@
-import ../rules/fixtures { Sketch, every_plan, small_month }
+import ../rules/deal { Deal, Promise }
+import ../rules/drawn { drawn_month }
+import ../rules/fixtures { Sketch, every_plan, small_month, supplier }
+import ../rules/model { Model, every_outcome }
+import ../rules/month { Month, Traffic }
 
 fn finished(outlook: Outlook) -> Frontier {
   var frontier = Frontier(outlook)
@@ -28,4 +32,37 @@ test "no plan beats a choice on both price and quality" (sketch: Sketch) {
     expect rivals.has(choice)
     expect rivals.all(rival => not rival.is_as_good_as(choice) or choice.is_as_good_as(rival))
   }
+}
+
+test "with real prices, only rounding lets a plan beat a choice" (seed: u32) {
+  set_time_limit(120s)
+  month = drawn_month(seed, [3, 2, 2])
+  rivals = every_outcome(month)
+  frontier = finished(Outlook.of(month))
+  choices = frontier.choices
+
+  // Rounding moves a supplier's bill by up to 1.5 cents, in each of the two plans.
+  rounding_cents = 3 * month.suppliers.size
+  expect frontier.is_cheapest_certain
+  expect rivals.all(rival => choices[0].total.units <= rival.cents + rounding_cents)
+  expect choices.last()?.points == rivals.map(it => it.points).max()
+  for choice in choices {
+    outcome = Model.of(month).outcome(choice.plan)
+    expect (choice.total.units, choice.points) == (outcome.cents, outcome.points)
+    expect rivals.all(rival => rival.points < outcome.points or rival.exact >= outcome.exact)
+  }
+}
+
+test "there are enough tries for each of six suppliers to take each of three stretches" {
+  expect List.filled_by(7, depth => 3.pow(depth)).sum() <= most_tries
+}
+
+test "the best quality is offered even if a huge fee stands in its way" {
+  promise = Promise { minutes: 1, fee: each(20_000, 100_000_000), per_minute: 100 }
+  var month = Month([
+    supplier("Ash", 80, [("1", 0.01)], deal: Deal { promise }),
+    supplier("Birch", 81, [("1", 0.01)]),
+  ])
+  month.add_destination(Traffic { name: "USA", code: "1", sent: [0, 0], forecast: 100 })
+  expect finished(Outlook.of(month)).choices.map(it => it.plan) == [[[1, 99]], [[0, 100]]]
 }
