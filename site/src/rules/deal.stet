@@ -80,6 +80,7 @@ pub spec fn Deal.target(self, goal: Goal) -> Minutes? {
 }
 
 pub fn Deal.thresholds(self) -> List<Threshold> {
+  claim result.size <= 2
   claim every it in result { @target(it.goal) == it.minutes }
   claim every goal: Goal {
     if @target(goal) is some(minutes) { result.has(Threshold { goal, minutes }) }

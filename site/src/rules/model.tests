@@ -72,6 +72,9 @@ fn in_thousands(amount: Int) -> Int {
 
 pub fn every_outcome(month: Month) -> List<Outcome> {
   model = Model.of(month)
-  shapes = List.filled_by(month.destinations.size, at => (month.destinations[at].traffic.forecast, model.offers[at].map(it => it is not none)))
+  shapes = List.filled_by(
+    month.destinations.size,
+    at => (month.destinations[at].traffic.forecast, model.offers[at].map(it => it is not none)),
+  )
   every_plan(shapes).map(plan => model.outcome(plan))
 }

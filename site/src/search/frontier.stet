@@ -23,6 +23,11 @@ pub type Frontier {
   closed: Set<Int> = Set(),
   has_top: Bool = false,
 }
+  claim every at, choice in @choices {
+    every before in 0..at {
+      @choices[before].total < choice.total and @choices[before].points < choice.points
+    }
+  }
 
 // A frontier starts with just the cheapest plan.
 pub fn Frontier.new(outlook: Outlook) -> Frontier {
@@ -31,6 +36,8 @@ pub fn Frontier.new(outlook: Outlook) -> Frontier {
 }
 
 fn choice_of(outlook: Outlook, plan: [Split]) -> Choice {
+  claim result.plan == plan and result.total == outlook.with_plan(plan).total()
+
   trial = outlook.with_plan(plan)
   Choice { plan, total: trial.total(), points: trial.quality_points() }
 }

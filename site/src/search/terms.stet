@@ -31,6 +31,13 @@ pub fn Terms.cost(self, load: Load) -> i128 {
   calls + i128(promise.fee.units) * units_per_cent + missing * promise.per_minute.units * 1000
 }
 
+// The search compares bills without rounding, and each is within a cent and a half of the real one.
+pub proof fn cost_is_near_the_bill(deal: Deal, load: Load) {
+  claim if deal.bill(load) returns bill and terms_at(deal, load.minutes).cost(load) returns cost {
+    (bill.total().units * units_per_cent - cost).abs() * 2 <= 3 * units_per_cent
+  }
+}
+
 // A range of planned minutes over which a supplier's terms stay the same.
 pub data Stretch { bounds: Bounds, terms: Terms }
 
@@ -38,6 +45,8 @@ pub const any_volume = Bounds { least: 0, most: 1 << 50 }
 
 // The stretches that are still open to a supplier that has carried `sent`, from the highest down.
 pub fn stretches(deal: Deal, sent: Int) -> List<Stretch> {
+  claim result.size <= 3
+
   starts = deal.thresholds().map(it => it.minutes - sent).filter(start => start > 0) + [0]
   var found = List<Stretch>(), most = any_volume.most
   for least in reverse starts.sorted() {
