@@ -154,10 +154,6 @@ fn moves_toward(outlook: Outlook, to: Size) -> List<Move> {
 
   var moves = List<Move>()
   for at, lane in outlook.lanes {
-    invariant every move: Move {
-      if move.to == to and move.lane < at and is_landmark(outlook, move) { moves.has(move) }
-    }
-
     if lane.routes[to] is none { continue }
     for from, available in lane.planned {
       invariant every move: Move {

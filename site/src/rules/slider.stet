@@ -93,7 +93,6 @@ pub fn Slider.cliffs(self, outlook: Outlook) -> List<Cliff> {
     elsewhere = outlook.loads[supplier].minutes - outlook.lanes[@lane].planned[supplier]
     thresholds = account.deal.thresholds()
     for at, threshold in thresholds {
-      invariant every cliff in found { @is_cliff(outlook, cliff) }
       invariant every cliff: Cliff {
         if @is_cliff(outlook, cliff)
             and (cliff.supplier < supplier

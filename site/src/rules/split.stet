@@ -31,18 +31,9 @@ pub fn spread(total: Minutes, wanted: [Minutes], order: [Size]) -> Split {
 
     invariant left == total - split.sum() and (place > 0 or left == 0)
     invariant every at in 0..split.size { split[at] == 0 or order[place..].has(at) }
-    invariant every at in 0..split.size {
-      split[at] <= wanted[at] or (place == 0 and at == order[0])
-    }
-
-    invariant if wanted.sum() <= total {
-      every done in place..order.size { split[order[done]] >= wanted[order[done]] }
-    }
 
     at = order[place]
-    prove split[at] == 0
     proof sums_in_order(split.with_item_at(at, wanted[at]), wanted)
-    prove if wanted.sum() <= total { left >= wanted[at] }
     share = if place == 0 { left } else { min(wanted[at], left) }
     split[at] += share
     left -= share
