@@ -39,6 +39,8 @@ pub fn SupplierForm.of(supplier: Supplier) -> SupplierForm {
 }
 
 pub fn SupplierForm.save(self, edit month: Month) {
+  claim if succeeds { month.suppliers.any(it => it == @read(it.hue)) }
+
   // The form replaces only the supplier that it showed, and never rates that were entered since.
   claim every at, it in old month.suppliers { @editing == it or month.suppliers.get(at) == it }
 

@@ -32,6 +32,8 @@ pub fn TrafficForm.of(month: Month, traffic: Traffic) -> TrafficForm {
 }
 
 pub fn TrafficForm.save(self, edit month: Month) {
+  claim if succeeds { month.destinations.any(it => it.traffic == @read()) }
+
   // The form replaces only the figures that it showed, and never any that were entered since.
   claim identical(month.suppliers, old month.suppliers)
   claim every at, it in old month.destinations {

@@ -63,6 +63,9 @@ fn has_unique_names(suppliers: [Supplier]) -> Bool {
 }
 
 pub fn routes_to(suppliers: [Supplier], code: Prefix) -> List<Route?> {
+  claim result.size == suppliers.size
+  claim every at, supplier in suppliers { result[at] == supplier.route_to(code) }
+
   suppliers.map(supplier => supplier.route_to(code))
 }
 

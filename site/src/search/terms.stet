@@ -47,9 +47,20 @@ pub const any_volume = Bounds { least: 0, most: 1 << 50 }
 pub fn stretches(deal: Deal, sent: Int) -> List<Stretch> {
   claim result.size <= 3
 
+  // No volume is left out of the search.
+  claim every planned in 0..=any_volume.most {
+    result.any(it => it.bounds.least <= planned <= it.bounds.most)
+  }
+
   starts = deal.thresholds().map(it => it.minutes - sent).filter(start => start > 0) + [0]
   var found = List<Stretch>(), most = any_volume.most
-  for least in reverse starts.sorted() {
+  ordered = starts.sorted()
+  for at, least in reverse ordered {
+    invariant every start in ordered[at..] { most < start }
+    invariant every planned in most + 1..=any_volume.most {
+      found.any(it => it.bounds.least <= planned <= it.bounds.most)
+    }
+
     if least > most { continue }
     found.push(Stretch { bounds: Bounds { least, most }, terms: terms_at(deal, sent + least) })
     most = least - 1
