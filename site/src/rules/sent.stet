@@ -2,6 +2,7 @@
 // and the page.
 import ./month { Month }
 import ./split { Split }
+import ./supplier { Supplier }
 import ./units { Prefix }
 
 // Only the plan differs. The suppliers, prefixes, forecasts and sent minutes are the same.
@@ -16,12 +17,20 @@ pub spec fn only_steers(before: Month, after: Month) -> Bool {
 pub spec fn keeps_sent(before: Month, after: Month) -> Bool {
   opaque
   (was, now) = (sent_in(before), sent_in(after))
-  now == was
-    or now == was.map(((code, sent)) => (code, sent + [0]))
-    or (any at in 0..was.size {
+  (now == was and edits_one_at_most(before.suppliers, after.suppliers))
+    or (before.suppliers.is_prefix_of(after.suppliers)
+      and now == was.map(((code, sent)) => (code, sent + [0])))
+    or (after.suppliers == before.suppliers and any at in 0..was.size {
       was[at].1.all(minutes => minutes == 0) and now == was.without(at)
     })
     or any at in 0..before.suppliers.size { drops_idle_supplier(before, after, at) }
+}
+
+// Sent minutes go by a supplier's position, so swapping two suppliers would move them too.
+spec fn edits_one_at_most(before: [Supplier], after: [Supplier]) -> Bool {
+  after == before
+    or (after.size == before.size
+      and any at, edited in after { after == before.with_item_at(at, edited) })
 }
 
 spec fn sent_in(month: Month) -> [(Prefix, Split)] {
@@ -31,10 +40,12 @@ spec fn sent_in(month: Month) -> [(Prefix, Split)] {
 pub spec fn drops_idle_supplier(before: Month, after: Month, at: Size) -> Bool {
   require at < before.suppliers.size
 
-  after.destinations.size == before.destinations.size and every place, it in before.destinations {
-    now = after.destinations[place].traffic
-    it.traffic.sent[at] == 0
-      and now.code == it.traffic.code
-      and now.sent == it.traffic.sent.without(at)
-  }
+  after.suppliers == before.suppliers.without(at)
+    and after.destinations.size == before.destinations.size
+    and every place, it in before.destinations {
+      now = after.destinations[place].traffic
+      it.traffic.sent[at] == 0
+        and now.code == it.traffic.code
+        and now.sent == it.traffic.sent.without(at)
+    }
 }
