@@ -32,25 +32,54 @@ The brief leaves the rest open, and the page decides it like this.
 - **One rate list covers the whole month,** so changing a price also reprices the minutes already sent.
 - **A destination is one prefix, with one price from each supplier.** If a supplier has another price for a longer prefix inside it, the page warns you to enter that as a destination of its own.
 - **Sent minutes** can be corrected in their destination's form. A supplier or a destination that has any can't be removed, and nor can the last rate that prices them.
+- **A form is refused** if another tab has changed its destination's figures or its supplier since it was opened.
 - **A slider trades** with the cheapest other supplier, or the one that you choose, and then with the next cheapest. The cheapest route also takes up a change in the forecast, and planned minutes that lose their rate. A forecast that no supplier has a rate for is refused.
 - **Quality** is a score from 0 to 100, for a supplier or for one of its rates. The page averages it over the minutes still to come, and never counts it as money in a bill.
 
 ## What's proved
 
-These hold for every input, for calls that return. The claims are in site/src/rules.
+These hold for every input, for calls that return. Most of the claims are in site/src/rules. Those about the whole page are in site/src/app.stet and desk.stet, and rely on Stet's experimental model of how a page runs. No claim says what the page draws.
+
+**Prices and bills**
 
 - A route's price is that of the longest matching prefix, and there's a route whenever any prefix matches.
-- Every month has all of its remaining minutes assigned, and none sent or planned with a supplier that has no rate. That includes a month that's loaded from the browser or a backup. A split that a slider, a suggestion or the search proposes is checked against this on every call, before it's stored.
-- Changing the plan, or adding, changing or removing a supplier, leaves the sent minutes as they were. Adding or correcting a destination changes no other's figures, and a destination can be removed just when nothing has been sent there.
-- A new destination is accepted just when its prefix is free and its minutes can be priced. When other edits are accepted is only tested.
 - Each minute that's sent or planned is billed once, at its route's price. Penalties and discounts are as agreed, to the nearest cent, and no bill is negative. The total is the sum of the bills.
-- A suggested route really is dearer, and the suggested split lowers the total by just the saving that's given.
+- A what-if total for one destination's split is the total that the month has once that split is made.
+
+**The month**
+
+- Every month, and every plan that's only being priced, has all of its remaining minutes assigned, and none sent or planned with a supplier that has no rate.
+- No two destinations share a prefix, and no two suppliers share a name.
+- A saved month or a backup is loaded just when it keeps those rules, and every month that's saved does keep them. Writing and reading the JSON is only tested.
+- Adding, correcting or removing a destination changes no supplier, and no other destination's figures or split. Adding, changing or removing a supplier changes no other supplier, and no destination's prefix, forecast or sent minutes.
+- A split that still fits after an edit is untouched. Otherwise only a cheapest route gains minutes, and a route loses some only if it has lost its rate or the forecast is lower.
+- A destination is accepted just when its prefix is free and its minutes can be priced, and a supplier just when its name is free and all minutes can still be priced. Either can be removed just when it has no sent minutes, and every forecast that's left has a rate. A refused edit changes nothing.
+
+**The page**
+
+- No control moves a minute that's been sent, apart from a destination's form, replacing the whole month, and Undo and Redo. Another tab's change is taken as it comes.
+- A slider, a flag, a suggestion or a dot of the chart changes only the plan.
+- A form that's saved stores what it read from its fields. It replaces only the destination or the supplier that it showed, and only if that hasn't changed since. Reading the fields is only tested.
+
+**Steering**
+
+- A route has a slider just when there are minutes to come and another route to trade with. Every position is a split that the month allows.
+- A slider has all of its cliffs, and no others. A pointer within 1% of one lands on the nearest, except at the slider's two ends. A key goes its whole distance, unless a cliff or an end stops it first.
+- A suggestion's split is allowed, and is the present one with just the move that it describes. Its route really is dearer, and it lowers the total by just the saving that's given.
+- No move to a dearer route beats the suggestion for that supplier, if it just reaches a threshold, just keeps one or takes all of a route's minutes. That leaves out a move that changes neither the penalties nor the discounts. Other amounts are only tested.
+- Each dot of the chart is higher in both price and quality than the one before. The search works without rounding, and its figure for a supplier's bill is within 1.5 cents of the real one. That it finds the best plans is only tested.
+
+## What's checked on every call
+
+A split is checked against rules 3 and 4 before it's priced or stored. If it broke one, that call would stop and the month would stay as it was. This is all that guarantees those rules for the search's plans, and for a slider or a suggestion that's out of date.
 
 ## What's only tested
 
-- **Against trying every possibility, on small generated months:** that each slider has all of its cliffs and no others, that its line passes through the real total, that no single move to a dearer route beats the suggestions, that the cheapest plan is the cheapest, and that no plan beats a dot of the chart on both price and quality. The search doesn't round to cents, so with real prices a plan could be a few cents cheaper still. It stops after 2,000 tries, which covers any six suppliers, and then says "cheapest plan found".
+- **Against trying every possibility, with three suppliers and whole dollars:** that a slider's line passes through the real total, that no single move to a dearer route beats the suggestions, that the cheapest plan is the cheapest, and that no plan beats a dot of the chart on both price and quality.
+- **The same with four to six suppliers, nested prefixes and prices that need rounding,** against a plain model that shares no code with the page. Totals agree to the cent. The line and the search are exact before rounding, so a plan could still be up to 3 cents cheaper for each supplier, and a move could save up to 12 cents more than a suggestion. The search is checked on months of three destinations and seven remaining minutes, and on the same months made 100,003 times as large.
+- **The search's limit.** It stops after 2,000 tries, which covers any six suppliers, and then says "cheapest plan found". Nothing checks its answer for seven or more.
 - **By examples:** reading figures and rate lists, who a slider trades with, the quality average, the warning about longer prefixes, and the downloads.
-- **By page tests:** what the page shows and does, including drags, keys, a canceled touch, Undo, two tabs and a phone's width. The largest month tried has 150 destinations and 30,000 rates. A browser stores about 5 MB, and the page says so if it can't save.
+- **By page tests:** what the page shows and does, including that each control applies the split that it offers, drags, keys, a canceled touch, Undo, two tabs and a phone's width. The largest month tried has 150 destinations and 30,000 rates. A browser stores about 5 MB, and the page says so if it can't save.
 
 ## The code
 
