@@ -58,10 +58,12 @@ These hold for every input, for calls that return. Most of the claims are in sit
 **The page**
 
 - No control moves a minute that's been sent, apart from a destination's form, replacing the whole month, and Undo and Redo. Another tab's change is taken as it comes.
-- A slider, a flag, a suggestion or a dot of the chart changes only the plan.
+- Outside the Suppliers and Traffic screens, any other control changes only the plan. That covers the sliders, the flags, the suggestions and the chart's dots.
 - A form that's saved stores what it read from its fields. It replaces only the destination or the supplier that it showed, and only if that hasn't changed since. Reading the fields is only tested.
 
 **Steering**
+
+That the controls pass the right positions and distances to these rules is only tested.
 
 - A route has a slider just when there are minutes to come and another route to trade with. Every position is a split that the month allows.
 - A slider has all of its cliffs, and no others. A pointer within 1% of one lands on the nearest, except at the slider's two ends. A key goes its whole distance, unless a cliff or an end stops it first.
