@@ -1,6 +1,6 @@
 import json
-import test_tabs { BrowserTab }
-import ./helpers { open_month, saved_month }
+import test_tabs { BrowserTab, css, wait }
+import ./helpers { enter, open_month, saved_month, total }
 import ./rules/fixtures { small_month }
 import ./rules/month { Traffic }
 
@@ -35,4 +35,63 @@ test "a tab that once couldn't save doesn't put them back either" {
   tab.store(:local, "month", json.encode(newer_month()))
   tab.click("Save $55.60 with Cedar")
   expect saved_month(tab).destinations[1].traffic.sent == [0, 0, 950]
+}
+
+// Each of the ways in which the page writes a month.
+type Way =
+  | slider
+  | key
+  | field
+  | suggestion
+  | dot
+  | undo
+  | redo
+  | traffic
+  | supplier
+  | removal
+  | empty
+
+fn use(tab: BrowserTab, way: Way) {
+  match way {
+    :slider => tab.type("UK mobile via Birch", "250")
+    :key => tab.press_in("UK mobile via Birch", "PageUp")
+    :field => enter(tab, "Minutes for France via Birch", "250")
+    :suggestion => tab.click("Save $48.00 with Birch")
+    :dot => tab.click("Use the cheapest plan")
+    :undo => tab.click("Undo")
+    :redo => tab.click("Redo")
+    :traffic => edit_form(tab, "Traffic", "Edit UK mobile")
+    :supplier => edit_form(tab, "Suppliers", "Edit Ash")
+    :removal => {
+      tab.click("Traffic")
+      tab.click("Remove London")
+    }
+    :empty => {
+      tab.click("Month")
+      tab.click("Start an empty month…")
+      tab.click("Replace")
+    }
+  }
+}
+
+fn edit_form(tab: BrowserTab, screen: Str, button: Str) {
+  tab.click(screen)
+  tab.click(button)
+  tab.type("Name", "Renamed")
+  tab.click("Save")
+}
+
+test "no control saves over a month that the tab hasn't shown" {
+  var start = small_month()
+  start.add_destination(Traffic { name: "London", code: "4420", sent: [0, 0, 0], forecast: 0 })
+  tab = open_month(month: start)
+  for typed in ["1", "2"] { enter(tab, "Minutes for France via Birch", typed) }
+
+  tab.click("Undo")
+  wait(1s)
+  save_unheard(tab, newer_month())
+  use(tab, each(Way.all))
+  expect saved_month(tab) == newer_month()
+  expect total(tab) == "$518.00" and tab.is_disabled("Undo") and tab.is_disabled("Redo")
+  expect tab.has_text(css("body"), "Another tab had changed the month")
 }
