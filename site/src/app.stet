@@ -21,8 +21,11 @@ import ./views/traffic_dialog
 // Minutes already sent never move, whichever control is used.
 claim before desk.commit(before, after) { keeps_sent(before, after) }
 
+// Every save first looks at what's stored, which may be another tab's work.
+claim never uses Storage.set except [desk.write]
+
 // The only ways around `commit` are a destination's form, a whole other month, Undo and Redo.
-claim never uses Storage.set except [desk.save, desk.undo_change, desk.redo_change]
+claim never uses desk.write except [desk.save, desk.undo_change, desk.redo_change]
 claim never uses desk.save except [desk.commit, desk.replace]
 
 claim never uses desk.replace except [
@@ -36,7 +39,7 @@ claim never uses desk.undo_change except [toolbar.run]
 claim never uses desk.redo_change except [toolbar.run]
 
 // Outside the screens for suppliers and traffic, `commit` only changes the plan.
-claim never uses desk.commit except [desk.assign, desk.assign_all, SuppliersScreen, TrafficScreen]
+claim never uses desk.commit except [desk.steer, SuppliersScreen, TrafficScreen]
 
 view Page() {
   var listener = shortcuts.Listener()

@@ -1,12 +1,13 @@
 // The month that's being worked on, which is saved in the browser, and the slider that's in hand.
 import storage
 import extra/undo
+import widgets/toasts
 import ./example { example_month }
 import ./forms/traffic_form { TrafficForm }
 import ./forms/typed { Problem }
 import ./rules/month { Month, Refusal }
 import ./rules/outlook { Outlook }
-import ./rules/sent { only_steers }
+import ./rules/sent { keeps_sent, only_steers }
 import ./rules/slider { Slider }
 import ./rules/split { Split }
 import ./rules/units { Minutes }
@@ -46,9 +47,9 @@ fn with_grip(take shown: Outlook, held: Grip?) -> Outlook {
   shown
 }
 
-// Changes the plan, or anything else but the minutes that have been sent. app.stet claims that of
+// Changes the suppliers or destinations, but no minute that has been sent. app.stet claims that of
 // every closure that's passed here. One that fails leaves the month as it was.
-fn change<E>(make_change: fn(edit Month) fails E) fails E {
+fn change<E>(make_change: fn(edit Month) fails E) fails E | Problem {
   @grip = none
   var changed = copy @month
   make_change(edit changed)
@@ -63,8 +64,24 @@ fn commit(before: Month, after: Month) {
 }
 
 fn save(changed: Month) {
-  @history.record(@month)
-  @store.set(changed)
+  earlier = copy @month
+  write(changed)
+  @history.record(earlier)
+}
+
+// A tab that was asleep may have missed another's save. It then catches up, and saves nothing,
+// since the change was chosen by figures that are out of date.
+fn write(changed: Month) {
+  shown = copy @month
+  was_current = @store.change(stored => {
+    if stored != shown { return false }
+    stored = changed
+    true
+  })
+
+  if not was_current {
+    fail Problem { message: "Another tab had changed the month, so nothing was saved. Try again." }
+  }
 }
 
 // Puts in a month that may have other sent minutes.
@@ -98,22 +115,37 @@ fn why_refused(work: fn() fails Problem | Refusal) -> Text? {
   none
 }
 
+// This is for a control that has no place of its own to say why.
+pub fn warn(problem: Problem) { toasts.show(problem.message, kind: :warning) }
+
 pub fn undo_change() {
   let_go()
   var earlier = copy @month
-  if @history.undo(edit earlier) { @store.set(earlier) }
+  if @history.undo(edit earlier) {
+    write(earlier) catch problem { warn(problem) }
+  }
 }
 
 pub fn redo_change() {
   let_go()
   var later = copy @month
-  if @history.redo(edit later) { @store.set(later) }
+  if @history.redo(edit later) {
+    write(later) catch problem { warn(problem) }
+  }
+}
+
+fn steer(before: Month, after: Month) {
+  proved require before == @month and only_steers(before, after)
+
+  proof unfold keeps_sent(before, after)
+  commit(before, after) catch problem { warn(problem) }
 }
 
 pub fn assign(lane: Size, planned: Split) {
-  claim before commit(before, after) { only_steers(before, after) }
-
-  change(it => it.assign(lane, planned))
+  @grip = none
+  var changed = copy @month
+  changed.assign(lane, planned)
+  steer(@month, changed)
 }
 
 // A slider that's in hand keeps the split that it started from, so sliding back restores that.
@@ -138,7 +170,9 @@ pub fn let_go() {
 }
 
 pub fn assign_all(plan: [Split]) {
-  claim before commit(before, after) { only_steers(before, after) }
+  @grip = none
+  var changed = copy @month
+  for lane, planned in plan { changed.assign(lane, planned) }
 
-  change(it => for lane, planned in plan { it.assign(lane, planned) })
+  steer(@month, changed)
 }

@@ -50,13 +50,14 @@ type Way =
   | supplier
   | removal
   | empty
+  | backup
 
 fn use(tab: BrowserTab, way: Way) {
   match way {
     :slider => tab.type("UK mobile via Birch", "250")
     :key => tab.press_in("UK mobile via Birch", "PageUp")
     :field => enter(tab, "Minutes for France via Birch", "250")
-    :suggestion => tab.click("Save $48.00 with Birch")
+    :suggestion => tab.click(css(".suggestions li:first-child button"))
     :dot => tab.click("Use the cheapest plan")
     :undo => tab.click("Undo")
     :redo => tab.click("Redo")
@@ -70,6 +71,12 @@ fn use(tab: BrowserTab, way: Way) {
       tab.click("Month")
       tab.click("Start an empty month…")
       tab.click("Replace")
+    }
+    :backup => {
+      tab.click("Month")
+      tab.click("Open a backup…")
+      tab.add_file("month.json", "application/json", json.encode(Month()).bytes)
+      tab.type(css("dialog input[type=file]"), "month.json")
     }
   }
 }
@@ -94,4 +101,13 @@ test "no control saves over a month that the tab hasn't shown" {
   expect saved_month(tab) == newer_month()
   expect total(tab) == "$518.00" and tab.is_disabled("Undo") and tab.is_disabled("Redo")
   expect tab.has_text(css("body"), "Another tab had changed the month")
+}
+
+test "a form that's refused for that keeps its entries, and then saves beside the other's work" {
+  tab = open_month()
+  save_unheard(tab, newer_month())
+  edit_form(tab, "Traffic", "Edit UK mobile")
+  tab.click("Save")
+  expect saved_month(tab).destinations.map(it => (Text(it.traffic.name), it.traffic.sent[2]))
+    == [("Renamed", 0), ("France", 950)]
 }

@@ -45,23 +45,28 @@ pub action replace_month(other: Month, question: Text) {
     }
   }
 
-  desk.replace(other)
+  desk.replace(other) catch problem { desk.warn(problem) }
 }
 
 view OpenBackup(on.close) {
-  var is_refused = false
+  var problem: Text? = none
 
   action open(file: File) {
     restart if running
 
     text = await Files.read_text(file) else ""
-    if json.try_decode<Month>(text) is some(backup) {
-      desk.replace(backup)
-      toasts.show("Opened the backup.", kind: :success)
-      await on.close()
-    } else {
-      @is_refused = true
+    backup = json.try_decode<Month>(text) else {
+      @problem = "That isn't a backup from this page, or it has been damaged."
+      return
     }
+
+    desk.replace(backup) catch refusal {
+      @problem = refusal.message
+      return
+    }
+
+    toasts.show("Opened the backup.", kind: :success)
+    await on.close()
   }
 
   <dialog.Dialog aria-label="Open a backup" on.close={on.close()}>
@@ -78,11 +83,7 @@ view OpenBackup(on.close) {
           "Choose a file"
         </uploads.FileButton>
       </uploads.DropZone>
-      if @is_refused {
-        <p class="alert danger" role="alert">
-          "That isn't a backup from this page, or it has been damaged."
-        </p>
-      }
+      if @problem is some(message) { <p class="alert danger" role="alert">{message}</p> }
       <button class="end" on.click={on.close()}>"Cancel"</button>
     </div>
   </dialog.Dialog>
