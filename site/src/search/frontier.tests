@@ -3,6 +3,7 @@ import ../rules/drawn { drawn_month }
 import ../rules/fixtures { Sketch, every_plan, small_month, supplier }
 import ../rules/model { Model, every_outcome }
 import ../rules/month { Month, Traffic }
+import ../rules/units { FineUsd, Prefix, Price }
 
 fn finished(outlook: Outlook) -> Frontier {
   var frontier = Frontier(outlook)
@@ -65,4 +66,17 @@ test "the best quality is offered even if a huge fee stands in its way" {
   ])
   month.add_destination(Traffic { name: "USA", code: "1", sent: [0, 0], forecast: 100 })
   expect finished(Outlook.of(month)).choices.map(it => it.plan) == [[[1, 99]], [[0, 100]]]
+}
+
+test "the cheapest plan doesn't pick the worse of two routes at one price" {
+  // Birch is better everywhere, and costs no more for the first of twelve destinations.
+  codes: List<Prefix> = List.filled_by(12, at => "{100 + at}")
+  rising: List<(Prefix, Price)> =
+    List.filled_by(12, at => (codes[at], FineUsd.units(1000 + at * at * 10)))
+  var month = Month([supplier("Ash", 60, [("1", 0.01)]), supplier("Birch", 90, rising)])
+  for code in codes {
+    month.add_destination(Traffic { name: "Area", code, sent: [0, 0], forecast: 100_000 })
+  }
+
+  expect finished(Outlook.of(month)).choices[0].plan[0] == [0, 100_000]
 }
