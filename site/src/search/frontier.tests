@@ -80,3 +80,20 @@ test "the cheapest plan doesn't pick the worse of two routes at one price" {
 
   expect finished(Outlook.of(month)).choices[0].plan[0] == [0, 100_000]
 }
+
+// The page offers each choice as it's found, and a large month's chart fills before every gap has
+// been searched. So a choice can't count on a later one to replace it.
+test "no plan beats a choice at any stage of the search" (sketch: Sketch) {
+  set_time_limit(120s)
+  month = sketch.month()
+  (outlook, rivals) = (Outlook.of(month), every_outcome(month))
+  var frontier = Frontier(outlook)
+  loop {
+    for choice in frontier.choices {
+      expect rivals.all(rival => rival.cents > choice.total.units or rival.points <= choice.points)
+      expect rivals.all(rival => rival.points < choice.points or rival.cents >= choice.total.units)
+    }
+
+    if not frontier.refine(outlook) { break }
+  }
+}
