@@ -10,16 +10,20 @@ import ./transport { Demand, cheapest_within }
 // `is_exhaustive` is false if the search ran out of tries before it had ruled out every other plan.
 pub data Found { plan: List<Split>, is_exhaustive: Bool }
 
+// The lower is better. It's a plan's score and then minus its quality, which breaks a tie.
+type Rank = (i128, Int)
+
 type Search {
   quality_worth: Int,
   top_routes_only: Bool,
   tries_left: Int,
   best: Found,
-  best_score: i128 = i128.max_value(),
+  best_rank: Rank = (i128.max_value(), 0),
 }
 
 // `quality_worth` is what a point of quality is worth on one minute, in the units of Terms. With 0,
-// this finds the cheapest plan. `top_routes_only` keeps each destination to its best quality.
+// this finds the cheapest plan, and the best sounding of those. `top_routes_only` keeps each
+// destination to its best quality.
 pub fn best_plan(
   outlook: Outlook,
   quality_worth: Int,
@@ -47,12 +51,13 @@ fn Search.explore(edit self, outlook: Outlook, assumed: [Stretch]) {
   plan = cheapest_within(demands, assumed.map(it => it.bounds)) else return
   trial = outlook.with_plan(plan)
   hoped = score(trial, assumed, @quality_worth)
-  if hoped >= @best_score { return }
+  points = trial.quality_points()
+  if (hoped, -points) >= @best_rank { return }
 
   // These are the amounts by which each real bill is more than was assumed.
   surprises = List.filled_by(assumed.size, at => surprise(trial, at, assumed[at].terms))
   real = hoped + surprises.sum()
-  if real < @best_score { (@best.plan, @best_score) = (plan, real) }
+  if (real, -points) < @best_rank { (@best.plan, @best_rank) = (plan, (real, -points)) }
   if real == hoped { return }
 
   worst = surprises.find(surprises.max() else 0) else panic("some bill was a surprise")
@@ -63,6 +68,14 @@ fn Search.explore(edit self, outlook: Outlook, assumed: [Stretch]) {
 }
 
 fn Search.demands_under(self, outlook: Outlook, assumed: [Stretch]) -> List<Demand> {
+  // Quality that's worth nothing still breaks ties. A chain of moves passes each supplier once, so
+  // with this weight all the quality that it gains counts for less than one unit of cost.
+  (cost_weight, quality_weight) = if @quality_worth == 0 {
+    (100 * assumed.size + 1, 1)
+  } else {
+    (1, @quality_worth)
+  }
+
   outlook.lanes.map(lane => {
     least_quality = if @top_routes_only {
       lane.routes.filter_map(it => it?.quality).max() else 0
@@ -73,7 +86,7 @@ fn Search.demands_under(self, outlook: Outlook, assumed: [Stretch]) -> List<Dema
     costs = List.filled_by(assumed.size, at => {
       route = try lane.routes[at]
       if route.quality < least_quality { return none }
-      assumed[at].terms.minute_cost(route.price) - @quality_worth * route.quality
+      assumed[at].terms.minute_cost(route.price) * cost_weight - quality_weight * route.quality
     })
 
     Demand { minutes: lane.traffic.forecast, costs }
