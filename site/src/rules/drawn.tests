@@ -11,12 +11,13 @@ import ./units { FineUsd, Minutes, Prefix, Usd }
 const codes: List<Prefix> = ["447", "4479", "33"]
 const listable: List<Prefix> = ["4", "44", "447", "4479", "3", "33"]
 
-// There's a destination for each forecast. `scale` multiplies every volume and fee.
-pub fn drawn_month(seed: u32, forecasts: [Minutes], scale: Int = 1) -> Month {
+// There's a destination for each forecast. `scale` multiplies every volume and fee, and `extra`
+// adds suppliers.
+pub fn drawn_month(seed: u32, forecasts: [Minutes], scale: Int = 1, extra: Int = 0) -> Month {
   var dice = random.new(seed)
   usual_price = [800, 20_000, 900_000][dice.below(3)]
   var month = Month()
-  for at in 0..4 + dice.below(3) {
+  for at in 0..4 + extra + dice.below(3) {
     // The first supplier has a rate for everything, so that no forecast is refused.
     var rates = RateList()
     for prefix in listable {

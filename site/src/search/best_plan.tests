@@ -55,3 +55,17 @@ test "with four to six suppliers, no plan is better before rounding" (seed: u32,
     expect outcome.exact - quality_worth * outcome.points == best.map(score => score * scale)
   }
 }
+
+test "with seven to nine suppliers, a plan that's called the cheapest is" (seed: u32) {
+  set_time_limit(120s)
+  month = drawn_month(seed, [2, 2, 1], extra: 3)
+  least = every_outcome(month).map(it => it.exact).min()
+  (outlook, model) = (Outlook.of(month), Model.of(month))
+
+  // The smaller limits cut most searches short, and the last is enough to try everything.
+  for tries in [5, 20, 2000, 30_000] {
+    found = best_plan(outlook, 0, tries)
+    expect found.is_exhaustive or tries < 30_000
+    if found.is_exhaustive { expect model.outcome(found.plan).exact == least }
+  }
+}
