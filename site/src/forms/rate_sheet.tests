@@ -43,3 +43,7 @@ test "a list that's written reads back the same" (lines: List<(u16, Price, Quali
 test "any text is either read or explained" (text: Text) {
   _ = read_rates(text) catch problem { expect problem.message.starts_with("Line ") }
 }
+
+test "half of a price isn't read as a prefix, nor half of a prefix as a price" {
+  expect read_rates(each("447 0,012", "+44 20", "447;+0,012")) fails Problem { .. }
+}
