@@ -47,3 +47,29 @@ test "any text is either read or explained" (text: Text) {
 test "half of a price isn't read as a prefix, nor half of a prefix as a price" {
   expect read_rates(each("447 0,012", "+44 20", "447;+0,012")) fails Problem { .. }
 }
+
+test "however a line is spelled, it's read as it was meant or refused" {
+  prefix = each("4420", "+44 20", "0044-20")
+  separator = each(",", ", ", ";", "\t", " ")
+  (price, meant) = each(
+    ("0.012", "0.0120"),
+    ("0,012", "0.0120"),
+    ("+0,012", "0.0120"),
+    ("$0,05", "0.0500"),
+    ("1,25", "1.2500"),
+    ("2", "2.0000"),
+    ("", "no price"),
+  )
+  quality = each("", "80")
+  line = "{prefix}{separator}{price}" + if quality == "" { "" } else { "{separator}{quality}" }
+  expected = "4420, {meant}" + if quality == "" { "\n" } else { ", {quality}\n" }
+
+  // A prefix and a price with a point are always read, unless a space means two things.
+  is_plain = price == "0.012" and not (separator == " " and prefix.has(' '))
+  rates = read_rates(line) catch _ {
+    expect not is_plain
+    return
+  }
+
+  expect write_rates(rates) == expected
+}
