@@ -19,7 +19,7 @@ pub fn read_rates(text: Str) -> RateList {
       if columns is none and named_columns(reader.row) is some(named) {
         columns = named
       } else {
-        add_rate(edit rates, cells_of(reader.row), columns else Columns {})
+        add_rate(edit rates, reader.row, columns else Columns {})
       }
     }
   } catch failure {
@@ -52,7 +52,8 @@ fn cells_of(row: [Text]) -> List<Text> {
   if row.size == 1 { row[0].words().list().map(word => Text(word)) } else { row }
 }
 
-fn add_rate(edit rates: RateList, cells: [Text], columns: Columns) {
+fn add_rate(edit rates: RateList, row: [Text], columns: Columns) {
+  cells = cells_of(row)
   if cells.size <= max(columns.prefix, columns.price) or cells.size > columns.count {
     fail Problem {
       message: "It needs a prefix, a price and perhaps a quality, as in 447, 0.0125, 80.",
@@ -61,20 +62,21 @@ fn add_rate(edit rates: RateList, cells: [Text], columns: Columns) {
 
   prefix = prefix_in(cells[columns.prefix])
   if rates.has(prefix) { fail Problem { message: "+{prefix} is listed twice." } }
-  rates[prefix] = rate_in(cells, columns)
+  has_spaces = row.size == 1 or cells[columns.prefix].trim().has(' ')
+  rates[prefix] = rate_in(cells, columns, has_spaces)
 }
 
-fn rate_in(cells: [Text], columns: Columns) -> Rate {
+fn rate_in(cells: [Text], columns: Columns, has_spaces: Bool) -> Rate {
   price = price_in(cells[columns.price], "A price")
   score = cells.get(columns.quality else cells.size) else ""
-  if score.is_blank() { return Rate { price } }
 
-  // Otherwise a decimal comma, as in "44,0,12", would be read as a free route of quality 12.
-  if not cells[columns.price].has('.') {
+  // Otherwise "44,0,12" would be a free route of quality 12, "447 0,012" would price +4470 at $12,
+  // and "+44 20" would price +44 at $20.
+  if (has_spaces or not score.is_blank()) and not cells[columns.price].has('.') {
     fail Problem { message: "Write the price with a decimal point, as in 0.0125." }
   }
 
-  Rate { price, quality: quality_in(score) }
+  Rate { price, quality: if score.is_blank() { none } else { quality_in(score) } }
 }
 
 pub fn write_rates(rates: RateList) -> Text {

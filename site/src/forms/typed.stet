@@ -11,8 +11,9 @@ pub data Problem { message: Text }
 fn without_grouping(text: Str) -> Text? {
   groups = text.split(',').list()
   if groups.size == 1 { return text }
-  is_grouped =
-    1 <= groups[0].size <= 3 and groups[0][0] != '0' and groups[1..].all(group => group.size == 3)
+  is_grouped = 1 <= groups[0].size <= 3
+    and groups[0][0] is '1'..='9'
+    and groups[1..].all(group => group.size == 3)
   if is_grouped { groups.join("") } else { none }
 }
 
