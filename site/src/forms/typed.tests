@@ -18,3 +18,8 @@ test "a price is read exactly, or not at all" {
 expect read_fee("$2,500.50") == 2500.50
 expect read_percent("4.5 %") == 4.5
 expect read_percent("4.25") is none
+
+test "a zero at the end of a spreadsheet's exponent counts" {
+  expect read_price(each("1.5E-10", "1.5E+10")) is none
+  expect read_price(each("2.50E+00", "25.0E-01", "2.5000000000000000000000000")) == 2.5
+}
