@@ -29,16 +29,12 @@ pub fn read_prefix(text: Str) -> Prefix? {
   if digits.starts_with("0") { none } else { Prefix.of(digits) }
 }
 
-// Tidies a number such as "$1,250.500" to "1250.5".
+// Tidies a number such as "$1,250.50" to "1250.50".
 fn plain_decimal(text: Str) -> Text? {
   trimmed = text.trim()
   (whole, fraction) = (trimmed.strip_prefix("$") else trimmed).cut('.')
-  var places = fraction else ""
-  while places.strip_suffix("0") is some(shorter) { places = shorter }
-
-  digits = if whole.is_empty() and fraction is some(given) and given != "" { "0" } else { whole }
-  ungrouped = try without_grouping(digits)
-  if places.is_empty() { ungrouped } else { "{ungrouped}.{places}" }
+  ungrouped = try without_grouping(whole)
+  if fraction is some(places) { "{ungrouped}.{places}" } else { ungrouped }
 }
 
 pub fn read_price(text: Str) -> Price? { Price.of(try FineUsd.read(try plain_decimal(text))) }
