@@ -73,3 +73,9 @@ test "however a line is spelled, it's read as it was meant or refused" {
 
   expect write_rates(rates) == expected
 }
+
+test "a range of prefixes isn't read as one long prefix" {
+  expect read_rates("44, 0.01\n4471-4479, 0.20") fails Problem {
+    message: "Line 2 of the rates: That looks like a range or a list. Enter each prefix by itself, in one piece.",
+  }
+}
