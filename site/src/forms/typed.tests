@@ -23,3 +23,26 @@ test "a zero at the end of a spreadsheet's exponent counts" {
   expect read_price(each("1.5E-10", "1.5E+10")) is none
   expect read_price(each("2.50E+00", "25.0E-01", "2.5000000000000000000000000")) == 2.5
 }
+
+type Area = Int where 0 <= it <= 9999
+
+test "two prefixes of one country are never taken for one" (first: Area, second: Area) {
+  country = each("44", "+44", "234", "0044", "120")
+  (inside, between) = each(("", "-"), ("", " - "), ("", " "), (" ", "-"), ("-", " "), ("", ", "))
+  both = "{country}{inside}{first}{between}{country}{inside}{second}"
+  expect prefix_in(both) fails Problem { .. }
+}
+
+test "one prefix may still be written in parts" {
+  (text, digits) = each(
+    ("1-800", "1800"),
+    ("91-98", "9198"),
+    ("234-803", "234803"),
+    ("+1 242 357", "1242357"),
+    ("1242-357", "1242357"),
+    ("0044-7", "447"),
+    ("00234 803", "234803"),
+    ("+55 11 9", "55119"),
+  )
+  expect prefix_in(text) == digits
+}
