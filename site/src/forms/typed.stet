@@ -74,7 +74,21 @@ pub fn minutes_in(text: Str, field: Str) -> Minutes {
     else fail Problem { message: "{field} must be a whole number from 0 to 100,000,000." }
 }
 
+// Whether the first two parts could each be a prefix of one country, as in "4471-4479".
+fn begins_with_two_prefixes(parts: [Str]) -> Bool {
+  numbers = parts.map(part => part.bytes.filter(b => b.is_digit())).filter(it => not it.is_empty())
+  [first, second, ..] = numbers else return false
+  first.size >= 3 and second.size >= 3 and first[0] == second[0]
+}
+
 pub fn prefix_in(text: Str) -> Prefix {
+  if begins_with_two_prefixes(text.split('-').list())
+      or begins_with_two_prefixes(text.words().list()) {
+    fail Problem {
+      message: "That looks like a range or a list. Enter each prefix by itself, in one piece.",
+    }
+  }
+
   read_prefix(text) else fail Problem {
     message: "A prefix must be 1 to 15 digits, starting with the country's code.",
   }
