@@ -79,3 +79,9 @@ test "a range of prefixes isn't read as one long prefix" {
     message: "Line 2 of the rates: That looks like a range or a list. Enter each prefix by itself, in one piece.",
   }
 }
+
+test "a file with a country's code and an area's isn't priced by the country alone" {
+  expect read_rates("Code,Prefix,Rate\n44,7,0.20\n") fails Problem {
+    message: "Line 1 of the rates: Two columns could be the prefix. Rename the one to leave out.",
+  }
+}
