@@ -85,3 +85,21 @@ test "a file with a country's code and an area's isn't priced by the country alo
     message: "Line 1 of the rates: Two columns could be the prefix. Rename the one to leave out.",
   }
 }
+
+test "the order of a file's columns never decides what's read" {
+  extra = each(
+    ("Code", "33"),
+    ("prefix", "33"),
+    ("Price", "0.5"),
+    ("Rate", "0.5"),
+    ("Quality", "10"),
+    ("Note", "7"),
+  )
+  columns = [("Prefix", "44"), ("Rate", "0.1"), ("Quality", "80"), extra]
+  expect read_columns(columns) == read_columns(columns.reversed())
+}
+
+fn read_columns(columns: [(Str, Str)]) -> RateList? {
+  text = "{columns.map(it => it.0).join(",")}\n{columns.map(it => it.1).join(",")}"
+  read_rates(text) catch _ { return none }
+}
