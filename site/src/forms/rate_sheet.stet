@@ -38,13 +38,19 @@ pub fn read_rates(text: Str) -> RateList {
 fn named_columns(row: [Text]) -> Columns? {
   names = row.map(cell => cell.trim().lower_ascii())
   Columns {
-    prefix: try names.find_where(
-      name => name is "prefix" | "code" | "dial code" | "dialing prefix"
-    ),
-    price: try names.find_where(name => name is "price" | "rate"),
-    quality: names.find_where(name => name == "quality"),
+    prefix: try column_for("prefix", names, ["prefix", "code", "dial code", "dialing prefix"]),
+    price: try column_for("price", names, ["price", "rate"]),
+    quality: column_for("quality", names, ["quality"]),
     count: row.size,
   }
+}
+
+fn column_for(purpose: Str, names: [Text], spellings: [Str]) -> Size? {
+  if names.count(name => spellings.has(name)) > 1 {
+    fail Problem { message: "Two columns could be the {purpose}. Rename the one to leave out." }
+  }
+
+  names.find_where(name => spellings.has(name))
 }
 
 // A line that has no separator is split at its spaces.
