@@ -111,3 +111,18 @@ test "a form that's refused for that keeps its entries, and then saves beside th
   expect saved_month(tab).destinations.map(it => (Text(it.traffic.name), it.traffic.sent[2]))
     == [("Renamed", 0), ("France", 950)]
 }
+
+test "the browser asks before a month that couldn't be saved is lost, until a save works" {
+  tab = open_month()
+  tab.set_storage_full(true)
+  tab.click("Save $48.00 with Birch")
+  is_saved_later = each(false, true)
+  if is_saved_later {
+    tab.set_storage_full(false)
+    tab.click("Save $55.60 with Cedar")
+  }
+
+  tab.reload()
+  expect tab.browser_messages() == if is_saved_later { [] } else { ["Leave site?"] }
+  expect total(tab) == if is_saved_later { "$404.40" } else { "$508.00" }
+}
