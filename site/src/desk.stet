@@ -1,4 +1,5 @@
 // The month that's being worked on, which is saved in the browser, and the slider that's in hand.
+import router
 import storage
 import extra/undo
 import widgets/toasts
@@ -35,6 +36,12 @@ pub live by_rates = @settled.with_plan(@settled.plan_by_rates())
 
 pub live can_undo = @history.can_undo()
 pub live can_redo = @history.can_redo()
+
+task guard_unsaved_month {
+  run while @store.has_failed
+
+  await router.ask_before_leaving("The month couldn't be saved. Leave without it?")
+}
 
 // Another tab has changed the month, and going back from here would erase its work.
 fn start_afresh() {

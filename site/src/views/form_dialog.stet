@@ -1,8 +1,19 @@
 // The frame that the page's forms share.
+import router
 import widgets/dialog
 
-// A click outside doesn't close it, since that would lose what has been typed.
-pub view FormDialog(title: Str, problem: Text?, children: view(), on.save, on.close) {
+const question = "Discard what you've entered?"
+
+// So that nothing that's been typed is lost by a slip, a click outside doesn't close it, and Escape
+// and leaving the page ask first.
+pub view FormDialog(
+  title: Str,
+  is_changed: Bool,
+  problem: Text?,
+  children: view(),
+  on.save,
+  on.close,
+) {
   // In a form that's taller than the window, the message could appear out of sight.
   task reveal_problem {
     run while problem is not none
@@ -11,7 +22,27 @@ pub view FormDialog(title: Str, problem: Text?, children: view(), on.save, on.cl
     Window.scroll_into_view("form-buttons")
   }
 
-  <dialog.AlertDialog role="dialog" class="form-dialog" aria-label={title} on.close={on.close()}>
+  task guard_entries {
+    run while is_changed
+
+    await router.ask_before_leaving(question)
+  }
+
+  action dismiss() {
+    skip if running
+
+    if not is_changed
+        or await dialog.confirm(
+          question,
+          accept: "Discard",
+          decline: "Keep editing",
+          is_destructive: true,
+        ) {
+      await on.close()
+    }
+  }
+
+  <dialog.AlertDialog role="dialog" class="form-dialog" aria-label={title} on.close={dismiss()}>
     <form on.submit={on.save()}>
       <h2>{title}</h2>
       children()

@@ -27,6 +27,7 @@ pub view SupplierDialog(start: SupplierForm, on.close) {
 
   <FormDialog
     title={if start.editing is none { "Add a supplier" } else { "Edit {start.name}" }}
+    is_changed={@entry != start}
     problem={@problem}
     on.save={save()}
     on.close={on.close()}

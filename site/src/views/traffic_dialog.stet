@@ -17,6 +17,7 @@ pub view TrafficDialog(start: TrafficForm, on.close) {
 
   <FormDialog
     title={if start.editing is none { "Add a destination" } else { "Edit {start.name}" }}
+    is_changed={@entry != start}
     problem={@problem}
     on.save={save()}
     on.close={on.close()}
