@@ -50,3 +50,17 @@ test "the page goes on working if the browser can't save, and says so" {
   expect total(tab) == "$460.00"
   expect tab.has_text(css("#notices"), "Your changes couldn't be saved on this device.")
 }
+
+test "holding an arrow key across a slider doesn't put an earlier change out of Undo's reach" {
+  tab = open_month()
+  tab.click("Save $55.60 with Cedar")
+  tab.focus("UK mobile via Birch")
+  tab.key_down("right")
+  for _ in 0..100 { tab.key_repeat("right") }
+
+  tab.key_up("right")
+  expect uk_shares(tab) == ["0", "1,000", "0"]
+  while tab.is_enabled("Undo") { tab.press("ctrl+z") }
+
+  expect total(tab) == "$508.00"
+}
