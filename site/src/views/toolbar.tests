@@ -1,5 +1,5 @@
 import test_tabs { css, open_tab }
-import ../helpers { enter, open_month, point_along, total, uk_shares }
+import ../helpers { enter, open_month, point_along, saved_month, total, uk_shares }
 
 with test_tabs
 
@@ -63,4 +63,20 @@ test "holding an arrow key across a slider doesn't put an earlier change out of 
   while tab.is_enabled("Undo") { tab.press("ctrl+z") }
 
   expect total(tab) == "$508.00"
+}
+
+test "a key that's held is one step, which is saved however the hold ends" {
+  (key, is_fine) = (each("right", "up", "left", "down", "PageUp", "PageDown"), each(false, true))
+  tab = open_month()
+  enter(tab, "Minutes for UK mobile via Birch", "700")
+  tab.focus("UK mobile via Birch")
+  if is_fine { tab.key_down("shift") }
+  tab.key_down(key)
+  for _ in 0..3 { tab.key_repeat(key) }
+
+  shown = total(tab)
+  if each(false, true) { tab.key_up(key) } else { tab.focus("Month") }
+  expect saved_month(tab).destinations[0].planned[1] != 700 and total(tab) == shown
+  tab.click("Undo")
+  expect uk_shares(tab) == ["300", "700", "0"]
 }
