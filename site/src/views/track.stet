@@ -30,10 +30,12 @@ pub view Track(outlook: Outlook, slider: Slider, planned: Minutes, label: Str) {
     desk.put_back()
   }
 
+  // A key holds the slider until it's let go, as a pointer does, so its repeats are one step to
+  // undo.
   fn press(key: KeyEvent) {
     distance = distance_for(key, slider.span) else return
     key.prevent_default()
-    desk.assign(slider.lane, slider.split_at(stepped(planned, distance, slider.span, @cliffs)))
+    desk.hold(slider, stepped(planned, distance, slider.span, @cliffs))
   }
 
   <div class="track" style.--filled="{percent_of(planned, slider.span)}%">
@@ -47,6 +49,7 @@ pub view Track(outlook: Outlook, slider: Slider, planned: Minutes, label: Str) {
       value={planned}
       on.input={move_to(value)}
       on.keydown={press(event)}
+      on.keyup={desk.let_go()}
       on.pointerdown={@is_pressed = true}
       on.pointerup={let_go()}
       on.pointercancel={cancel()}
