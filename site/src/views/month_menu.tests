@@ -1,7 +1,8 @@
 import json
 import test_tabs { BrowserTab, css, open_tab }
-import ../helpers { enter, open_month, total }
+import ../helpers { enter, open_month, saved_month, total }
 import ../rules/fixtures { small_month }
+import ../rules/month { Traffic }
 
 with test_tabs
 
@@ -53,4 +54,12 @@ test "a month of one's own is replaced only after a yes, and that can be undone"
   expect total(tab) == "$0.00"
   tab.click("Undo")
   expect total(tab) == "$508.00"
+}
+
+test "destinations that have outlasted their suppliers aren't replaced without a question" {
+  var month = Month()
+  month.add_destination(Traffic { name: "Peru", code: "51", sent: [], forecast: 0 })
+  tab = open_month(month: month)
+  choose(tab, "Load the example…")
+  expect saved_month(tab) == month
 }
