@@ -3,6 +3,7 @@ import test_tabs { BrowserTab, css, open_tab }
 import ../helpers { enter, open_month, saved_month, total }
 import ../rules/fixtures { small_month }
 import ../rules/month { Traffic }
+import ../rules/split { Split }
 
 with test_tabs
 
@@ -62,4 +63,17 @@ test "destinations that have outlasted their suppliers aren't replaced without a
   tab = open_month(month: month)
   choose(tab, "Load the example…")
   expect saved_month(tab) == month
+}
+
+test "a month with anything of one's own in it is kept until there's a yes" {
+  (has_suppliers, has_traffic) = each((true, false), (false, true), (true, true))
+  var month = Month(if has_suppliers { example_month().suppliers } else { [] })
+  if has_traffic {
+    sent: Split = List.filled(month.suppliers.size, 0)
+    month.add_destination(Traffic { name: "Peru", code: "51", sent, forecast: 0 })
+  }
+
+  tab = open_month(month: month)
+  choose(tab, each("Start an empty month…", "Load the example…"))
+  expect saved_month(tab) == month and tab.is_visible("Replace")
 }
