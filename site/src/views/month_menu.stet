@@ -38,7 +38,7 @@ pub view MonthMenu() {
 pub action replace_month(other: Month, question: Text) {
   skip if running
 
-  if not (desk.month.suppliers.is_empty() or desk.month == example_month()) {
+  if not (desk.month == Month() or desk.month == example_month()) {
     detail = "This replaces your suppliers, traffic and plan."
     if not await dialog.confirm(question, detail: detail, accept: "Replace", is_destructive: true) {
       return
