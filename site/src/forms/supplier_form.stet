@@ -41,6 +41,11 @@ pub fn SupplierForm.of(supplier: Supplier) -> SupplierForm {
 pub fn SupplierForm.save(self, edit month: Month) {
   claim if succeeds { month.suppliers.any(it => it == @read(it.hue)) }
 
+  // An edit never leaves the old supplier behind, with its promise billed a second time.
+  claim if succeeds {
+    month.suppliers.size == old month.suppliers.size + if @editing is none { 1 } else { 0 }
+  }
+
   // The form replaces only the supplier that it showed, and never rates that were entered since.
   claim every at, it in old month.suppliers { @editing == it or month.suppliers.get(at) == it }
 

@@ -34,6 +34,13 @@ pub fn TrafficForm.of(month: Month, traffic: Traffic) -> TrafficForm {
 pub fn TrafficForm.save(self, edit month: Month) {
   claim if succeeds { month.destinations.any(it => it.traffic == @read()) }
 
+  // Sent minutes go to the supplier that they were typed under, and aren't left behind as well.
+  claim if succeeds {
+    @sent.map(it => it.supplier) == month.suppliers.map(it => Text(it.name))
+      and month.destinations.size
+        == old month.destinations.size + if @editing is none { 1 } else { 0 }
+  }
+
   // The form replaces only the figures that it showed, and never any that were entered since.
   claim identical(month.suppliers, old month.suppliers)
   claim every at, it in old month.destinations {

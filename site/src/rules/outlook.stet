@@ -69,6 +69,7 @@ spec fn is_load_of(load: Load, lanes: [Lane], supplier: Size) -> Bool {
 
 pub fn Outlook.of(month: Month) -> Outlook {
   claim result.accounts.map(it => it.deal) == month.suppliers.map(it => it.deal)
+  claim every at, it in month.suppliers { result.accounts[at].name == it.name }
   claim result.lanes.size == month.destinations.size
   claim every at, it in month.destinations {
     result.lanes[at].traffic == it.traffic
