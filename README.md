@@ -7,6 +7,15 @@ A page for a wholesale carrier's routing manager. It steers the rest of a month'
     stet prove          # proves the claims
     stet release        # writes the site to site/dist
 
+## Open questions for the owner
+
+1. **May a new price reach minutes that were already sent?** It does now, since one list covers the whole month. So if a supplier changes its rates mid-month, its projected bill is wrong by the difference on every sent minute. The alternative is to keep what sent minutes cost when they're entered.
+2. **Should sent minutes be locked?** A destination's form can lower them, give them to another supplier, or change the prefix that prices them. Undo can also take back such an entry from the Plan screen, without saying what it undid. The alternative is to let them only rise, with a separate step for corrections.
+3. **Is a warning enough when a supplier prices part of a destination differently?** Until that part is entered by itself, its calls are projected at the shorter prefix's price. The alternative is to refuse such a destination.
+4. **How many suppliers must the search cover?** It's sure to finish for six. In trials it finished for ten, and usually not for twelve or fifteen, where its "cheapest plan found" was up to 1.8% above the cheapest. More tries would take longer.
+5. **Do the last cents matter?** The search ignores rounding, so the page can say "Yours is the cheapest plan" while a slider offers to save a cent. That's at most 3 cents a supplier.
+6. **Is the browser's storage safe enough?** A browser that's killed can lose its last minute of saves. A saved month that can't be read is set aside under the key `month.unread` at the next change, and the page has no way to fetch it. Removing a supplier or a destination asks nothing, and relies on Undo. Backups are made only by hand.
+
 ## Using it
 
 The first visit shows a made-up month. To enter your own, choose **Month → Start an empty month**.
@@ -16,7 +25,7 @@ The first visit shows a made-up month. To enter your own, choose **Month → Sta
 - **Plan** has a slider for each route. The line above it is the month's total at each position, green where that's lower than now. Flags mark the cliffs, where any supplier's promise or discount is won or lost. A drag snaps to a cliff, and pressing a flag goes to its good side. The arrow keys move by 1%, or by a minute with Shift, and Page Up and Page Down go to the next cliff.
 - Above the sliders are the dearer routes that would lower the total, and a chart of the best plans, from the cheapest to the highest in quality. Press one to use it.
 
-Changes can be undone until the page is reloaded or another tab changes the month. The Month menu downloads the plan as CSV, and saves and opens backups.
+The last 100 changes can be undone, until the page is reloaded or another tab changes the month. A drag or a held key is one change. The Month menu downloads the plan as CSV, and saves and opens backups.
 
 ## The rules
 
@@ -32,9 +41,11 @@ The brief leaves the rest open, and the page decides it like this.
 - **One rate list covers the whole month,** so changing a price also reprices the minutes already sent.
 - **A destination is one prefix, with one price from each supplier.** If a supplier has another price for a longer prefix inside it, the page warns you to enter that as a destination of its own.
 - **Sent minutes** can be corrected in their destination's form. A supplier or a destination that has any can't be removed, and nor can the last rate that prices them.
-- **A form is refused** if another tab has changed its destination's figures or its supplier since it was opened.
+- **A rate that could mean two things is refused.** That covers a decimal comma, a range or a list of prefixes, two columns of one kind, and a price with no decimal point beside a quality or on a line whose spaces make it doubtful.
+- **A form is refused** if another tab has changed its destination's figures or its supplier since it was opened. A tab that has missed another's save catches up at its next change, and refuses that change.
+- **Unsaved work** is asked about before it's lost: at Escape in a form that's been changed, and on leaving the page with such a form or with a month that couldn't be saved.
 - **A slider trades** with the cheapest other supplier, or the one that you choose, and then with the next cheapest. The cheapest route also takes up a change in the forecast, and planned minutes that lose their rate. A forecast that no supplier has a rate for is refused.
-- **Quality** is a score from 0 to 100, for a supplier or for one of its rates. The page averages it over the minutes still to come, and never counts it as money in a bill.
+- **Quality** is a score from 0 to 100, for a supplier or for one of its rates. The page averages it over the minutes still to come, and never counts it as money in a bill. Of plans that cost the same before rounding, the cheapest plan is the one with the best quality.
 
 ## What's proved
 
@@ -59,7 +70,9 @@ These hold for every input, for calls that return. Most of the claims are in sit
 
 - No control moves a minute that's been sent, apart from a destination's form, replacing the whole month, and Undo and Redo. Another tab's change is taken as it comes.
 - Outside the Suppliers and Traffic screens, any other control changes only the plan. That covers the sliders, the flags, the suggestions and the chart's dots.
-- A form that's saved stores what it read from its fields. It replaces only the destination or the supplier that it showed, and only if that hasn't changed since. Reading the fields is only tested.
+- A form that's accepted puts what it read into the month, with sent minutes under the suppliers that it named. It replaces only the destination or the supplier that it showed, and only if that hasn't changed since, and an edit never adds a second one. Reading the fields, and that a correct form is accepted, are only tested.
+
+These are about the month that a control hands over to be saved. Every save goes through one function, but that it stores that month, and never over another tab's, is only tested. Two tabs that save within a few milliseconds can still lose a change.
 
 **Steering**
 
@@ -77,11 +90,11 @@ A split is checked against rules 3 and 4 before it's priced or stored. If it bro
 
 ## What's only tested
 
-- **Against trying every possibility, with three suppliers and whole dollars:** that a slider's line passes through the real total, that no single move to a dearer route beats the suggestions, that the cheapest plan is the cheapest, and that no plan beats a dot of the chart on both price and quality.
+- **Against trying every possibility, with three suppliers and whole dollars:** that a slider's line passes through the real total, that no single move to a dearer route beats the suggestions, that the cheapest plan is the cheapest, and that at every stage of the search, no plan is as good as a dot of the chart in price and quality and better in one.
 - **The same with four to six suppliers, nested prefixes and prices that need rounding,** against a plain model that shares no code with the page. Totals agree to the cent. The line and the search are exact before rounding, so a plan could still be up to 3 cents cheaper for each supplier, and a move could save up to 12 cents more than a suggestion. The search is checked on months of three destinations and seven remaining minutes, and on the same months made 100,003 times as large.
-- **The search's limit.** It stops after 2,000 tries, which covers any six suppliers, and then says "cheapest plan found". Nothing checks its answer for seven or more.
+- **The search's limit.** It stops after 2,000 tries, which covers any six suppliers, and then says "cheapest plan found". With seven to nine suppliers and five remaining minutes, a plan that it calls the cheapest is checked against every other. Nothing checks one that's only the cheapest found.
 - **By examples:** reading figures and rate lists, who a slider trades with, the quality average, the warning about longer prefixes, and the downloads.
-- **By page tests:** what the page shows and does, including that each control applies the split that it offers, drags, keys, a canceled touch, Undo, two tabs and a phone's width. The largest month tried has 150 destinations and 30,000 rates. A browser stores about 5 MB, and the page says so if it can't save.
+- **By page tests:** what the page shows and does, including that each control applies the split that it offers, drags, keys, a canceled touch, Undo, two tabs, a tab that has slept, unsaved work and a phone's width. The largest month tried has 150 destinations and 30,000 rates. A browser stores about 5 MB, and the page says so if it can't save.
 
 ## The code
 
