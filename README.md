@@ -41,8 +41,8 @@ The brief leaves the rest open, and the page decides it like this.
 - **One rate list covers the whole month,** so changing a price also reprices the minutes already sent.
 - **A destination is one prefix, with one price from each supplier.** If a supplier has another price for a longer prefix inside it, the page warns you to enter that as a destination of its own.
 - **Sent minutes** can be corrected in their destination's form. A supplier or a destination that has any can't be removed, and nor can the last rate that prices them.
-- **A rate that could mean two things is refused.** That covers a decimal comma, a range or a list of prefixes, two columns of one kind, and a price with no decimal point beside a quality or on a line whose spaces make it doubtful.
-- **A form is refused** if another tab has changed its destination's figures or its supplier since it was opened. A tab that has missed another's save catches up at its next change, and refuses that change.
+- **A doubtful rate is refused:** a decimal comma, a range or a list of prefixes, two columns of one kind, or a price with no decimal point beside a quality or on a line with spaces between its digits. Two mistakes can't be told from a good line. A shortened range such as 4471-9 is read as one prefix, and under the heading `Prefix,Price,Note`, the line `44,0,12` is a free route with a note.
+- **A form is refused** if another tab has changed its destination's figures or its supplier since it was opened. A tab that has missed another's save catches up at its next change, and refuses that change. One that couldn't save keeps its own month on the screen, and doesn't save it over another tab's.
 - **Unsaved work** is asked about before it's lost: at Escape in a form that's been changed, and on leaving the page with such a form or with a month that couldn't be saved.
 - **A slider trades** with the cheapest other supplier, or the one that you choose, and then with the next cheapest. The cheapest route also takes up a change in the forecast, and planned minutes that lose their rate. A forecast that no supplier has a rate for is refused.
 - **Quality** is a score from 0 to 100, for a supplier or for one of its rates. The page averages it over the minutes still to come, and never counts it as money in a bill. Of plans that cost the same before rounding, the cheapest plan is the one with the best quality.

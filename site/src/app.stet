@@ -21,7 +21,7 @@ import ./views/traffic_dialog
 // Minutes already sent never move, whichever control is used.
 claim before desk.commit(before, after) { keeps_sent(before, after) }
 
-// Every save first looks at what's stored, which may be another tab's work.
+// Every save goes through the function that looks for another tab's work first.
 claim never uses Storage.set except [desk.write]
 
 // The only ways around `commit` are a destination's form, a whole other month, Undo and Redo.

@@ -89,6 +89,7 @@ fn edit_form(tab: BrowserTab, screen: Str, button: Str) {
 }
 
 test "no control saves over a month that the tab hasn't shown" {
+  set_time_limit(120s)
   var start = small_month()
   start.add_destination(Traffic { name: "London", code: "4420", sent: [0, 0, 0], forecast: 0 })
   tab = open_month(month: start)

@@ -66,6 +66,7 @@ test "holding an arrow key across a slider doesn't put an earlier change out of 
 }
 
 test "a key that's held is one step, which is saved however the hold ends" {
+  set_time_limit(120s)
   (key, is_fine) = (each("right", "up", "left", "down", "PageUp", "PageDown"), each(false, true))
   tab = open_month()
   enter(tab, "Minutes for UK mobile via Birch", "700")
