@@ -1,5 +1,5 @@
 import json
-import test_tabs { BrowserTab, css }
+import test_tabs { BrowserTab, css, open_tab }
 import ../helpers { enter, open_month, shares, total }
 import ../rules/fixtures { small_month }
 
@@ -113,4 +113,19 @@ test "a form doesn't put back rates that another tab has since changed" {
   tab.click("Save")
   expect total(tab) == "$448.00"
   expect tab.is_visible("This supplier was changed in another tab. Close this and start again.")
+}
+
+// Opens the example, and types a higher price for Nigeria into Tidewire's form.
+fn raise_tidewire() -> BrowserTab {
+  tab = open_tab("/")
+  tab.click("Suppliers")
+  tab.click("Edit Tidewire")
+  tab.type("Rates", tab.value("Rates").replace("2348, 0.0790", "2348, 0.0890"))
+  tab
+}
+
+test "a new price doesn't reach the minutes that have already gone" {
+  tab = raise_tidewire()
+  tab.click("Save")
+  expect total(tab) == "$184,371.50"
 }
