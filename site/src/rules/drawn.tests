@@ -75,5 +75,17 @@ pub fn drawn_month(seed: u32, forecasts: [Minutes], scale: Int = 1, extra: Int =
     month.update_supplier(at, Supplier { ..supplier, deal })
   }
 
+  // Some prices have changed since the minutes were sent.
+  for at, supplier in copy month.suppliers {
+    var rates = supplier.rates
+    for _, edit rate in rates {
+      if dice.below(2) == 0 {
+        rate.price = FineUsd.units(usual_price + dice.below(usual_price))
+      }
+    }
+
+    month.update_supplier(at, Supplier { ..supplier, rates })
+  }
+
   month
 }

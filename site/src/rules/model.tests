@@ -1,5 +1,6 @@
 // The month's total, worked out plainly from README.md's rules. It shares no code with the page, so
 // that a slip there doesn't change its answers too.
+import ./batches { Batches }
 import ./deal { Deal }
 import ./fixtures { every_plan }
 import ./month { Month }
@@ -12,8 +13,9 @@ pub const exact_per_cent = 1_000_000
 // A price is in hundred-thousandths of a dollar.
 pub data Offer { price: Int, quality: Int }
 
-// `offers` and `sent` have a row for each destination, and a column for each supplier.
-pub data Model { deals: List<Deal>, offers: List<List<Offer?>>, sent: List<Split> }
+// `offers` and `sent` have a row for each destination, and a column for each supplier. The prices
+// that sent minutes keep are taken as given here, and sent.tests checks those.
+pub data Model { deals: List<Deal>, offers: List<List<Offer?>>, sent: List<List<Batches>> }
 
 // `exact` has no rounding, and `points` is the quality of each planned minute, added up.
 pub data Outcome { cents: Int = 0, exact: Int = 0, points: Int = 0 }
@@ -22,7 +24,7 @@ pub fn Model.of(month: Month) -> Model {
   Model {
     deals: month.suppliers.map(it => it.deal),
     offers: month.destinations.map(it => month.suppliers.map(each => offer(each, it.traffic.code))),
-    sent: month.destinations.map(it => it.traffic.sent),
+    sent: month.destinations.map(it => it.kept),
   }
 }
 
@@ -43,7 +45,12 @@ pub fn Model.outcome(self, plan: [Split]) -> Outcome {
   for supplier, deal in @deals {
     var volume = 0, cost = 0
     for at, split in plan {
-      minutes = @sent[at][supplier] + split[supplier]
+      for batch in @sent[at][supplier] {
+        volume += batch.minutes
+        cost += batch.minutes * batch.price.units
+      }
+
+      minutes = split[supplier]
       if minutes == 0 { continue }
       route = @offers[at][supplier] else panic("these minutes have no rate")
       volume += minutes

@@ -2,6 +2,7 @@
 // here, each of which has to keep the claims on its type.
 import json { Json }
 import unicode
+import ./batches { Batches, each_minute, is_resized, minutes_of, resized }
 import ./sent { drops_idle_supplier, keeps_sent }
 import ./split { Split, spread, sums_in_order }
 import ./supplier { Route, Supplier, cheapest_first, is_cheapest }
@@ -11,7 +12,8 @@ import ./units { Minutes, Name, Prefix }
 // so far, and `forecast` is how many are still to come.
 pub data Traffic { name: Name, code: Prefix, sent: Split, forecast: Minutes }
 
-pub data Destination { traffic: Traffic, planned: Split }
+// `kept` has the prices of each supplier's sent minutes.
+pub data Destination { traffic: Traffic, planned: Split, kept: List<Batches> }
 
 pub type Month {
   pub readonly suppliers: List<Supplier>,
@@ -32,11 +34,13 @@ pub type Month {
         or (it.planned[at] == 0 and it.traffic.sent[at] == 0)
     }
   }
-  // Minutes already sent never move, except where a destination's figures are entered.
+  // Each minute that's been sent has one price.
+  claim every it in @destinations { tallies(it.kept, it.traffic.sent) }
+  // Minutes already sent keep their place and their price, except where a destination's figures are
+  // entered.
   claim every pub method except [add_destination, update_destination] { keeps_sent(old self, self) }
 
 pub Traffic is Json
-pub Destination is Json
 
 pub type Refusal =
   | code_taken(by: Name)
@@ -96,10 +100,8 @@ fn unrated(suppliers: [Supplier], code: Prefix, minutes: [Minutes]) -> Size? {
 pub fn Month.assign(edit self, at: Size, take planned: Split) {
   require at < @destinations.size and @allows(@destinations[at].traffic, planned)
   claim identical(@suppliers, old @suppliers)
-  claim @destinations == old @destinations.with_item_at(at, Destination {
-    traffic: old @destinations[at].traffic,
-    planned,
-  })
+  claim @destinations
+    == old @destinations.with_item_at(at, Destination { ..old @destinations[at], planned })
 
   @destinations[at].planned = planned
 }
@@ -134,13 +136,86 @@ spec fn is_rated(suppliers: [Supplier], code: Prefix, minutes: [Minutes]) -> Boo
     and every at in 0..suppliers.size { minutes[at] == 0 or suppliers[at].has_rate_for(code) }
 }
 
+// These prices are for just the minutes that were sent.
+fn tallies(kept: [Batches], sent: [Minutes]) -> Bool {
+  claim result
+    == (kept.size == sent.size
+      and every at, minutes in sent { each_minute(kept[at]).size == minutes })
+
+  if kept.size != sent.size { return false }
+  for at, minutes in sent {
+    if minutes_of(kept[at]) != minutes { return false }
+  }
+
+  true
+}
+
+// Brings the prices that were kept `earlier` to a destination's new figures.
+fn priced(suppliers: [Supplier], traffic: Traffic, earlier: [Batches]) -> List<Batches> {
+  require traffic.sent.size == suppliers.size and earlier.size == suppliers.size
+  claim succeeds == every at, it in suppliers {
+    traffic.sent[at] <= each_minute(earlier[at]).size or it.has_rate_for(traffic.code)
+  }
+
+  claim if succeeds { is_priced_after(earlier, suppliers, traffic, result) }
+
+  var kept = List<Batches>()
+  for at, it in suppliers {
+    kept.push(
+      resized(earlier[at], traffic.sent[at], it.route_to(traffic.code)?.price)
+        else fail Refusal.sent_without_rate(it.name, traffic.name)
+    )
+  }
+
+  kept
+}
+
+fn priced_afresh(suppliers: [Supplier], traffic: Traffic) -> List<Batches> {
+  require traffic.sent.size == suppliers.size
+  claim succeeds == is_rated(suppliers, traffic.code, traffic.sent)
+  claim if succeeds { is_priced_afresh(suppliers, traffic, result) }
+
+  priced(suppliers, traffic, List.filled(suppliers.size, Batches()))
+}
+
+// The earliest minutes have the prices that they had, and any more have today's.
+spec fn is_priced_after(
+  earlier: [Batches],
+  suppliers: [Supplier],
+  traffic: Traffic,
+  kept: [Batches],
+) -> Bool {
+  earlier.size == suppliers.size
+    and kept.size == suppliers.size
+    and traffic.sent.size == suppliers.size
+    and every at, it in suppliers {
+      present = it.route_to(traffic.code)?.price
+      is_resized(each_minute(earlier[at]), each_minute(kept[at]), traffic.sent[at], present)
+    }
+}
+
+// Every sent minute has today's price.
+spec fn is_priced_afresh(suppliers: [Supplier], traffic: Traffic, kept: [Batches]) -> Bool {
+  kept.size == suppliers.size
+    and traffic.sent.size == suppliers.size
+    and every at, it in suppliers {
+      is_resized([], each_minute(kept[at]), traffic.sent[at], it.route_to(traffic.code)?.price)
+    }
+}
+
 // Plans a destination's forecast, as near to `wanted` as the suppliers' rates allow. The cheapest
 // makes up any difference, since minutes on a dearer route were put there on purpose.
-fn fitted(suppliers: [Supplier], take traffic: Traffic, wanted: [Minutes]) -> Destination {
+fn fitted(
+  suppliers: [Supplier],
+  take traffic: Traffic,
+  wanted: [Minutes],
+  take kept: List<Batches>,
+) -> Destination {
   require traffic.sent.size == suppliers.size and wanted.size == suppliers.size
   claim succeeds == can_be_priced(suppliers, traffic)
   claim if succeeds {
     result.traffic == traffic
+      and result.kept == kept
       and result.planned.size == suppliers.size
       and result.planned.sum() == traffic.forecast
       and unrated(suppliers, traffic.code, result.planned) is none
@@ -160,7 +235,7 @@ fn fitted(suppliers: [Supplier], take traffic: Traffic, wanted: [Minutes]) -> De
     sums_in_order(wanted, planned)
   }
 
-  Destination { traffic, planned }
+  Destination { traffic, planned, kept }
 }
 
 pub fn Month.find_destination(self, code: Str) -> Size? {
@@ -184,6 +259,7 @@ pub fn Month.add_destination(edit self, take traffic: Traffic) {
     @destinations.last() is some(added)
       and @destinations == old @destinations + [added]
       and added.traffic == traffic
+      and is_priced_afresh(@suppliers, traffic, added.kept)
       and every at, minutes in added.planned {
         minutes == 0 or is_cheapest(routes_to(@suppliers, traffic.code), at)
       }
@@ -194,7 +270,8 @@ pub fn Month.add_destination(edit self, take traffic: Traffic) {
     == (can_be_priced(@suppliers, traffic) and old @traffic().all(it => it.code != traffic.code))
 
   @check_code_is_free(traffic.code, none)
-  @destinations.push(fitted(@suppliers, traffic, List.filled(@suppliers.size, 0)))
+  kept = priced_afresh(@suppliers, traffic)
+  @destinations.push(fitted(@suppliers, traffic, List.filled(@suppliers.size, 0), kept))
 }
 
 // Records new figures for a destination. Nothing else changes the minutes that have been sent.
@@ -205,13 +282,28 @@ pub fn Month.update_destination(edit self, at: Size, take traffic: Traffic) {
   claim @destinations == (old @destinations).with_item_at(at, @destinations[at])
   claim if succeeds { @traffic() == old @traffic().with_item_at(at, traffic) }
   claim keeps_split(@suppliers, old @destinations[at].planned, @destinations[at])
+  claim if succeeds {
+    if traffic.code == old @destinations[at].traffic.code {
+      is_priced_after(old @destinations[at].kept, @suppliers, traffic, @destinations[at].kept)
+    } else {
+      is_priced_afresh(@suppliers, traffic, @destinations[at].kept)
+    }
+  }
+
   claim succeeds
     == (can_be_priced(@suppliers, traffic) and every place, other in old @destinations {
       place == at or other.traffic.code != traffic.code
     })
 
   @check_code_is_free(traffic.code, at)
-  @destinations[at] = fitted(@suppliers, traffic, @destinations[at].planned)
+  was = @destinations[at]
+  kept = if traffic.code == was.traffic.code {
+    priced(@suppliers, traffic, was.kept)
+  } else {
+    priced_afresh(@suppliers, traffic)
+  }
+
+  @destinations[at] = fitted(@suppliers, traffic, was.planned, kept)
 }
 
 // Minutes that have been sent are still owed for, so their destination has to stay.
@@ -267,10 +359,12 @@ pub fn Month.add_supplier(edit self, take supplier: Supplier) {
 fn with_new_supplier(destination: Destination) -> Destination {
   claim result.traffic == Traffic { ..destination.traffic, sent: destination.traffic.sent + [0] }
   claim result.planned == destination.planned + [0]
+  claim result.kept == destination.kept + [Batches()]
 
   var widened = destination
   widened.traffic.sent.push(0)
   widened.planned.push(0)
+  widened.kept.push([])
   widened
 }
 
@@ -294,7 +388,10 @@ pub fn Month.update_supplier(edit self, at: Size, take supplier: Supplier) {
   var suppliers = copy @suppliers
   suppliers[at] = supplier
   var destinations = List<Destination>()
-  for it in @destinations { destinations.push(fitted(suppliers, it.traffic, it.planned)) }
+  for it in @destinations {
+    destinations.push(fitted(suppliers, it.traffic, it.planned, it.kept))
+  }
+
   self = Month { suppliers, destinations }
 }
 
@@ -320,10 +417,11 @@ pub fn Month.remove_supplier(edit self, at: Size) {
   leaving = suppliers.remove(at)
   var destinations = List<Destination>()
   for destination in @destinations {
-    var traffic = destination.traffic, wanted = copy destination.planned
+    var traffic = destination.traffic, wanted = copy destination.planned, kept = destination.kept
     if traffic.sent.remove(at) > 0 { fail Refusal.already_sent(leaving.name, traffic.name) }
     wanted.remove(at)
-    destinations.push(fitted(suppliers, traffic, wanted))
+    kept.remove(at)
+    destinations.push(fitted(suppliers, traffic, wanted, kept))
   }
 
   self = Month { suppliers, destinations }
@@ -334,7 +432,10 @@ pub fn Month.remove_supplier(edit self, at: Size) {
 
 spec fn Month.traffic(self) -> [Traffic] { @destinations.map(it => it.traffic) }
 
-pub data SavedMonth { suppliers: List<Supplier>, destinations: List<Destination> }
+// `kept` is none in a month that was saved before sent minutes kept their prices.
+pub data SavedDestination { traffic: Traffic, planned: Split, kept: List<Batches>? = none }
+pub data SavedMonth { suppliers: List<Supplier>, destinations: List<SavedDestination> }
+pub SavedDestination is Json
 pub SavedMonth is Json
 
 spec fn keeps_the_rules(saved: SavedMonth) -> Bool {
@@ -345,6 +446,23 @@ spec fn keeps_the_rules(saved: SavedMonth) -> Bool {
       it.planned.sum() == it.traffic.forecast
         and is_rated(suppliers, it.traffic.code, it.planned)
         and is_rated(suppliers, it.traffic.code, it.traffic.sent)
+        and if it.kept is some(kept) { tallies(kept, it.traffic.sent) }
+    }
+}
+
+// The month is just what was saved. If no prices were kept, its lists priced its sent minutes.
+spec fn is_loaded_from(saved: SavedMonth, month: Month) -> Bool {
+  month.suppliers == saved.suppliers
+    and month.destinations.size == saved.destinations.size
+    and every at, it in saved.destinations {
+      Destination { traffic, planned, kept } = month.destinations[at]
+      traffic == it.traffic
+        and planned == it.planned
+        and if it.kept is none {
+          is_priced_afresh(saved.suppliers, traffic, kept)
+        } else {
+          it.kept == kept
+        }
     }
 }
 
@@ -352,13 +470,20 @@ spec fn keeps_the_rules(saved: SavedMonth) -> Bool {
 pub Month is StandIn {
   fn stand_in(self) -> SavedMonth {
     // Whatever the page saves, it can load again.
-    claim keeps_the_rules(result)
+    claim keeps_the_rules(result) and is_loaded_from(result, self)
+    claim every it in result.destinations { it.kept is not none }
 
-    SavedMonth { suppliers: @suppliers, destinations: @destinations }
+    destinations = @destinations.map(it => SavedDestination {
+      traffic: it.traffic,
+      planned: it.planned,
+      kept: it.kept,
+    })
+
+    SavedMonth { suppliers: @suppliers, destinations }
   }
 
   fn from_stand_in(take saved: SavedMonth) -> Month? {
-    claim if result is some(month) { month.stand_in() == saved }
+    claim if result is some(month) { is_loaded_from(saved, month) }
     claim (result is not none) == keeps_the_rules(saved)
 
     if not has_unique_names(saved.suppliers) { return none }
@@ -369,7 +494,9 @@ pub Month is StandIn {
       if unrated(month.suppliers, traffic.code, traffic.sent) is not none { return none }
       if not month.allows(traffic, destination.planned) { return none }
       month.check_code_is_free(traffic.code, none) catch _ { return none }
-      month.destinations.push(destination)
+      kept = destination.kept else (priced_afresh(month.suppliers, traffic) catch _ { return none })
+      if not tallies(kept, traffic.sent) { return none }
+      month.destinations.push(Destination { traffic, planned: destination.planned, kept })
     }
 
     month

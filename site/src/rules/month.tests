@@ -1,3 +1,4 @@
+import ./batches { Batch }
 import ./fixtures { small_month, supplier }
 
 fn Month.plan(self) -> List<Split> { @destinations.map(it => it.planned) }
@@ -143,4 +144,25 @@ test "removing a supplier moves only the minutes that were planned with it" {
 test "a saved month isn't loaded if two suppliers or two destinations can't be told apart" {
   (original, twin) = each(("Birch", "Ash"), (`"code":"33"`, `"code":"447"`))
   expect json.try_decode<Month>(json.encode(small_month()).replace(original, twin)) is none
+}
+
+test "a saved month isn't loaded unless its kept prices are for just the minutes that were sent" {
+  kept = each(
+    `[[],[],[{"minutes":899,"price":0.2}]]`,
+    `[[],[{"minutes":900,"price":0.2}],[]]`,
+    `[[],[],[{"minutes":900,"price":-0.2}]]`,
+    `[[],[],[{"minutes":900,"price":0.2},{"minutes":0,"price":0.3}]]`,
+    `[[],[],[{"minutes":900,"price":0.2}],[]]`,
+    `[]`,
+  )
+  saved = json.encode(small_month()).replace(`[[],[],[{"minutes":900,"price":0.20000}]]`, kept)
+  expect json.try_decode<Month>(saved) is none
+}
+
+test "kept prices stay with their supplier when one before it is removed" {
+  var month = Month([supplier("Idle", 50, [("1", 3)]), supplier("Ash", 50, [("1", 1)])])
+  month.add_destination(Traffic { name: "USA", code: "1", sent: [0, 7], forecast: 0 })
+  month.update_supplier(1, supplier("Ash", 50, [("1", 2)]))
+  month.remove_supplier(0)
+  expect month.destinations[0].kept == [[Batch { minutes: 7, price: 1 }]]
 }

@@ -1,5 +1,6 @@
 // How the month will end if the plan is followed. An Outlook has already looked up its rates, so
 // it's quick to ask what a different split would cost.
+import ./batches { cost_of }
 import ./deal { Bill, Deal, Load }
 import ./month { Destination, Month, Traffic, routes_to }
 import ./split { Split, spread }
@@ -9,8 +10,9 @@ import ./units { FineUsd, Minutes, Name, Usd }
 // A supplier without its rate list, which may be long.
 pub data Account { name: Name, hue: u8, deal: Deal }
 
-// A destination, with each supplier's route to it.
-pub data Lane { traffic: Traffic, routes: List<Route?>, planned: Split }
+// A destination, with each supplier's route to it, and what the minutes that it has sent there
+// cost.
+pub data Lane { traffic: Traffic, routes: List<Route?>, planned: Split, sent_costs: List<FineUsd> }
 
 // Whether this assigns all of the remaining minutes, and only to suppliers with a route.
 pub fn Lane.allows(self, planned: [Minutes]) -> Bool {
@@ -42,6 +44,10 @@ fn Lane.minutes(self, supplier: Size) -> Int {
   @traffic.sent[supplier] + @planned[supplier]
 }
 
+fn Lane.cost(self, supplier: Size) -> FineUsd {
+  @sent_costs[supplier] + @price(supplier) * @planned[supplier]
+}
+
 pub type Outlook {
   pub readonly accounts: List<Account>,
   pub readonly lanes: List<Lane>,
@@ -52,6 +58,7 @@ pub type Outlook {
     lane.routes.size == @accounts.size
       and lane.traffic.sent.size == @accounts.size
       and lane.planned.size == @accounts.size
+      and lane.sent_costs.size == @accounts.size
   }
   // Even a plan that's only being tried assigns every minute, and has a price for each.
   claim every lane in @lanes {
@@ -59,12 +66,15 @@ pub type Outlook {
       and is_routed(lane.routes, lane.planned)
       and is_routed(lane.routes, lane.traffic.sent)
   }
-  // A supplier is billed for each minute that's sent or planned, once, at its route's price.
+  // A supplier is billed once for each minute: a sent one at the price that it keeps, and a planned
+  // one at its route's.
   claim every at in 0..@loads.size { is_load_of(@loads[at], @lanes, at) }
 
 spec fn is_load_of(load: Load, lanes: [Lane], supplier: Size) -> Bool {
   load.minutes == lanes.sum(lane => lane.minutes(supplier))
-    and load.cost.units == lanes.sum(lane => lane.price(supplier).units * lane.minutes(supplier))
+    and load.cost.units == lanes.sum(
+      lane => lane.sent_costs[supplier].units + lane.price(supplier).units * lane.planned[supplier]
+    )
 }
 
 pub fn Outlook.of(month: Month) -> Outlook {
@@ -74,6 +84,7 @@ pub fn Outlook.of(month: Month) -> Outlook {
   claim every at, it in month.destinations {
     result.lanes[at].traffic == it.traffic
       and result.lanes[at].planned == it.planned
+      and result.lanes[at].sent_costs == it.kept.map(batches => cost_of(batches))
       and result.lanes[at].routes == month.suppliers.map(each => each.route_to(it.traffic.code))
   }
 
@@ -82,6 +93,7 @@ pub fn Outlook.of(month: Month) -> Outlook {
     traffic: it.traffic,
     routes: routes_to(month.suppliers, it.traffic.code),
     planned: it.planned,
+    sent_costs: it.kept.map(batches => cost_of(batches)),
   })
 
   loads = List.filled_by(accounts.size, at => add_up(lanes, at))
@@ -93,7 +105,7 @@ fn add_up(lanes: [Lane], supplier: Size) -> Load {
 
   Load {
     minutes: lanes.sum(lane => lane.minutes(supplier)),
-    cost: FineUsd.units(lanes.sum(lane => lane.price(supplier).units * lane.minutes(supplier))),
+    cost: FineUsd.units(lanes.sum(lane => lane.cost(supplier).units)),
   }
 }
 

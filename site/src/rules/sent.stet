@@ -1,25 +1,29 @@
 // What it means for a change to leave the sent minutes alone, for the claims of the month, the desk
 // and the page.
+import ./batches { Batches }
 import ./month { Month }
 import ./split { Split }
 import ./supplier { Supplier }
 import ./units { Prefix }
 
-// Only the plan differs. The suppliers, prefixes, forecasts and sent minutes are the same.
+// Only the plan differs. The suppliers, prefixes, forecasts, sent minutes and their prices are
+// the same.
 pub spec fn only_steers(before: Month, after: Month) -> Bool {
   after.suppliers == before.suppliers
     and after.destinations.size == before.destinations.size
-    and every at, it in before.destinations { after.destinations[at].traffic == it.traffic }
+    and every at, it in before.destinations {
+      after.destinations[at].traffic == it.traffic and after.destinations[at].kept == it.kept
+    }
 }
 
-// Every minute that's been sent is where it was, and there are no others. A supplier or a
-// destination may have come or gone, but only one that has none.
+// Every minute that's been sent is where it was, at the price that it had, and there are no others.
+// A supplier or a destination may have come or gone, but only one that has none.
 pub spec fn keeps_sent(before: Month, after: Month) -> Bool {
   opaque
   (was, now) = (sent_in(before), sent_in(after))
   (now == was and edits_one_at_most(before.suppliers, after.suppliers))
     or (before.suppliers.is_prefix_of(after.suppliers)
-      and now == was.map(((code, sent)) => (code, sent + [0])))
+      and now == was.map(((code, sent, kept)) => (code, sent + [0], kept + [Batches()])))
     or (after.suppliers == before.suppliers and any at in 0..was.size {
       was[at].1.all(minutes => minutes == 0) and now == was.without(at)
     })
@@ -33,8 +37,8 @@ spec fn edits_one_at_most(before: [Supplier], after: [Supplier]) -> Bool {
       and any at, edited in after { after == before.with_item_at(at, edited) })
 }
 
-spec fn sent_in(month: Month) -> [(Prefix, Split)] {
-  month.destinations.map(it => (it.traffic.code, it.traffic.sent))
+spec fn sent_in(month: Month) -> [(Prefix, Split, List<Batches>)] {
+  month.destinations.map(it => (it.traffic.code, it.traffic.sent, it.kept))
 }
 
 pub spec fn drops_idle_supplier(before: Month, after: Month, at: Size) -> Bool {
@@ -47,5 +51,6 @@ pub spec fn drops_idle_supplier(before: Month, after: Month, at: Size) -> Bool {
       it.traffic.sent[at] == 0
         and now.code == it.traffic.code
         and now.sent == it.traffic.sent.without(at)
+        and after.destinations[place].kept == it.kept.without(at)
     }
 }

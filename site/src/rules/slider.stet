@@ -34,7 +34,7 @@ pub fn Slider.of(outlook: Outlook, lane: Size, supplier: Size, partner: Size? = 
       and slider.is_for(outlook)
   }
 
-  Lane { traffic, routes, planned } = outlook.lanes[lane]
+  Lane { traffic, routes, planned, .. } = outlook.lanes[lane]
   var partners = cheapest_first(routes).filter(at => at != supplier)
   if routes[supplier] is none or partners.is_empty() or traffic.forecast == 0 { return none }
   partners.sort_by(at => partner != at)

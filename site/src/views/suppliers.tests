@@ -45,13 +45,17 @@ test "a new supplier's promise, discount and rates all reach the bill" {
   expect tab.texts(css(".bill strong")).last() == "$39.00"
 }
 
-test "a longer prefix reprices the traffic that it matches" {
-  tab = open_suppliers()
+test "a longer prefix reprices the minutes to come that it matches" {
+  tab = open_month()
+  enter(tab, "Minutes for UK mobile via Birch", "600")
+  tab.click("Suppliers")
   tab.click("Edit Birch")
   expect tab.value("Rates") == "44, 0.1200\n33, 0.2500\n"
   tab.type("Rates", "44, 0.12\n33, 0.25\n447, 0.02")
   tab.click("Save")
-  expect total(tab) == "$468.00"
+
+  // It was $460, and 600 minutes are each 10 cents cheaper.
+  expect total(tab) == "$400.00"
 }
 
 test "a supplier that loses a rate loses that planned traffic" {
@@ -81,7 +85,7 @@ test "rates can be loaded from a file" {
   tab.add_file("ash.csv", "text/csv", "Name,Code,Rate\nUK,44,0.05\n".bytes)
   tab.type(css("dialog input[type=file]"), "ash.csv")
   tab.click("Save")
-  expect total(tab) == "$448.00"
+  expect total(tab) == "$458.00"
 }
 
 test "a supplier can be removed unless it has carried minutes" {

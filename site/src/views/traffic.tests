@@ -2,7 +2,7 @@ import json
 import test_tabs { BrowserTab, css, role }
 import ../helpers { click_twice_in_place, open_month, saved_month, shares, total }
 import ../rules/fixtures { small_month }
-import ../rules/month { Month }
+import ../rules/month { Month, Traffic }
 
 with test_tabs
 
@@ -111,7 +111,9 @@ test "a form isn't saved into a month that another tab has replaced" {
 test "a form doesn't put back sent minutes that another tab has since corrected" {
   tab = open_traffic()
   tab.click("Edit France")
-  tab.store(:local, "month", json.encode(small_month()).replace("[0,0,900]", "[0,0,950]"))
+  var newer = small_month()
+  newer.update_destination(1, Traffic { ..newer.destinations[1].traffic, sent: [0, 0, 950] })
+  tab.store(:local, "month", json.encode(newer))
   tab.type("Minutes still to come", "450")
   tab.click("Save")
   expect saved_month(tab).destinations[1].traffic.sent == [0, 0, 950]

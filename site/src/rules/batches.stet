@@ -1,0 +1,68 @@
+// The minutes that one supplier has carried to one destination, and the prices that they keep.
+import json { Json }
+import ./units { FineUsd, Minutes, Price }
+
+// Minutes that were entered at one price.
+pub data Batch { minutes: Minutes, price: Price } where minutes > 0
+pub Batch is Json
+
+// The earliest to be entered comes first.
+pub type Batches = List<Batch>
+
+// The price of every single minute, in the order that they were entered.
+pub spec fn each_minute(batches: [Batch]) -> [Price] {
+  batches.flat_map(it => List.filled(it.minutes, it.price))
+}
+
+pub fn minutes_of(batches: [Batch]) -> Int {
+  claim result == each_minute(batches).size
+
+  batches.sum(it => it.minutes)
+}
+
+pub fn cost_of(batches: [Batch]) -> FineUsd {
+  claim result.units == each_minute(batches).sum(price => price.units)
+
+  FineUsd.units(batches.sum(it => it.price.units * it.minutes))
+}
+
+// Brings the batches to a new figure. A lower one takes off the latest minutes, and a higher one
+// adds minutes at the present price, so it's none if there's no such price.
+pub fn resized(take batches: Batches, minutes: Minutes, present: Price?) -> Batches? {
+  spec before = each_minute(old batches)
+  claim (result is none) == (minutes > before.size and present is none)
+  claim if result is some(after) { is_resized(before, each_minute(after), minutes, present) }
+
+  more = minutes - minutes_of(batches)
+  if more <= 0 { return earliest(batches, minutes) }
+  price = try present
+  if batches.last() is some(latest) and latest.price == price {
+    batches[batches.size - 1].minutes += more
+  } else {
+    batches.push(Batch { minutes: more, price })
+  }
+
+  batches
+}
+
+pub spec fn is_resized(before: [Price], after: [Price], minutes: Int, present: Price?) -> Bool {
+  after.size == minutes and every at, price in after {
+    if at < before.size { price == before[at] } else { present == price }
+  }
+}
+
+fn earliest(batches: [Batch], minutes: Minutes) -> Batches {
+  claim each_minute(result) == each_minute(batches)[..min(minutes, each_minute(batches).size)]
+
+  var found = Batches(), left = minutes
+  for at, batch in batches {
+    invariant left == max(minutes - each_minute(batches[..at]).size, 0)
+    invariant each_minute(found) == each_minute(batches[..at])[..minutes - left]
+
+    taken = min(batch.minutes, left)
+    if taken > 0 { found.push(Batch { ..batch, minutes: taken }) }
+    left -= taken
+  }
+
+  found
+}
