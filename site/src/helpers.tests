@@ -55,3 +55,23 @@ pub fn click_twice_in_place(tab: BrowserTab, target: Str) {
   _ = tab.bounding_box(target)
   tab.double_click(target)
 }
+
+// Opens a supplier's form, and types a new list into it.
+pub fn type_rates(tab: BrowserTab, supplier: Str, rates: Str) {
+  tab.click("Suppliers")
+  tab.click("Edit {supplier}")
+  tab.type("Rates", rates)
+}
+
+pub fn save_rates(tab: BrowserTab, supplier: Str, rates: Str) {
+  type_rates(tab, supplier, rates)
+  tab.click("Save")
+}
+
+// Opens UK mobile's form, types into one of its fields, and presses Save.
+pub fn edit_uk(tab: BrowserTab, field: Str, text: Str) {
+  tab.click("Traffic")
+  tab.click("Edit UK mobile")
+  tab.type(field, text)
+  tab.click("Save")
+}

@@ -40,6 +40,16 @@ pub fn small_month() -> Month {
   month
 }
 
+// There are no deals, and the total is $200.
+pub fn uk_month() -> Month {
+  var month = Month([
+    supplier("Alpha", 80, [("44", 0.01), ("447", 0.10)]),
+    supplier("Beta", 80, [("44", 0.15)]),
+  ])
+  month.add_destination(Traffic { name: "UK mobile", code: "447", sent: [1000, 0], forecast: 1000 })
+  month
+}
+
 type Few = Int where 0 <= it <= 6
 type Several = Int where 0 <= it <= 20
 

@@ -27,11 +27,10 @@ pub type Month {
   claim every at, it in @suppliers { is_name_free(@suppliers, it.name, at) }
   // The remaining whole minutes are all assigned.
   claim every it in @destinations { it.planned.sum() == it.traffic.forecast }
-  // A supplier with no rate for a destination has none of its traffic.
+  // A supplier with no rate for a destination has none of its remaining minutes.
   claim every it in @destinations {
     every at in 0..@suppliers.size {
-      @suppliers[at].has_rate_for(it.traffic.code)
-        or (it.planned[at] == 0 and it.traffic.sent[at] == 0)
+      @suppliers[at].has_rate_for(it.traffic.code) or it.planned[at] == 0
     }
   }
   // Each minute that's been sent has one price.
@@ -106,11 +105,18 @@ pub fn Month.assign(edit self, at: Size, take planned: Split) {
   @destinations[at].planned = planned
 }
 
-// Every minute that's been sent has a rate, and so does the forecast with at least one supplier.
-spec fn can_be_priced(suppliers: [Supplier], traffic: Traffic) -> Bool {
-  (every at in 0..suppliers.size {
-    traffic.sent[at] == 0 or suppliers[at].has_rate_for(traffic.code)
-  }) and (traffic.forecast == 0 or suppliers.any(it => it.has_rate_for(traffic.code)))
+// If there are minutes to come, at least one supplier has a rate for them.
+spec fn can_be_planned(suppliers: [Supplier], traffic: Traffic) -> Bool {
+  traffic.forecast == 0 or suppliers.any(it => it.has_rate_for(traffic.code))
+}
+
+// Each sent minute that isn't among the figures from before has a rate. Under a new prefix, that's
+// all of them.
+spec fn can_be_priced(suppliers: [Supplier], before: Traffic, after: Traffic) -> Bool {
+  every at, it in suppliers {
+    it.has_rate_for(after.code)
+      or after.sent[at] <= if after.code == before.code { before.sent[at] } else { 0 }
+  }
 }
 
 // The manager's split survives an edit. It's untouched if it still fits. Otherwise only a cheapest
@@ -212,21 +218,16 @@ fn fitted(
   take kept: List<Batches>,
 ) -> Destination {
   require traffic.sent.size == suppliers.size and wanted.size == suppliers.size
-  claim succeeds == can_be_priced(suppliers, traffic)
+  claim succeeds == can_be_planned(suppliers, traffic)
   claim if succeeds {
     result.traffic == traffic
       and result.kept == kept
       and result.planned.size == suppliers.size
       and result.planned.sum() == traffic.forecast
       and unrated(suppliers, traffic.code, result.planned) is none
-      and unrated(suppliers, traffic.code, traffic.sent) is none
   }
 
   claim if succeeds { keeps_split(suppliers, wanted, result) }
-
-  if unrated(suppliers, traffic.code, traffic.sent) is some(at) {
-    fail Refusal.sent_without_rate(suppliers[at].name, traffic.name)
-  }
 
   order = cheapest_first(routes_to(suppliers, traffic.code))
   if order.is_empty() and traffic.forecast > 0 { fail Refusal.no_route(traffic.name) }
@@ -267,7 +268,9 @@ pub fn Month.add_destination(edit self, take traffic: Traffic) {
 
   claim if succeeds { @traffic() == old @traffic() + [traffic] }
   claim succeeds
-    == (can_be_priced(@suppliers, traffic) and old @traffic().all(it => it.code != traffic.code))
+    == (is_rated(@suppliers, traffic.code, traffic.sent)
+      and can_be_planned(@suppliers, traffic)
+      and old @traffic().all(it => it.code != traffic.code))
 
   @check_code_is_free(traffic.code, none)
   kept = priced_afresh(@suppliers, traffic)
@@ -291,9 +294,11 @@ pub fn Month.update_destination(edit self, at: Size, take traffic: Traffic) {
   }
 
   claim succeeds
-    == (can_be_priced(@suppliers, traffic) and every place, other in old @destinations {
-      place == at or other.traffic.code != traffic.code
-    })
+    == (can_be_priced(@suppliers, old @destinations[at].traffic, traffic)
+      and can_be_planned(@suppliers, traffic)
+      and every place, other in old @destinations {
+        place == at or other.traffic.code != traffic.code
+      })
 
   @check_code_is_free(traffic.code, at)
   was = @destinations[at]
@@ -369,7 +374,7 @@ fn with_new_supplier(destination: Destination) -> Destination {
 }
 
 // Changes a supplier's rates or its deal. Planned minutes that lose their rate go to the cheapest
-// other route. The change is refused if there's none, or if sent minutes would lose theirs.
+// other route. The change is refused if there's none. Sent minutes keep their prices.
 pub fn Month.update_supplier(edit self, at: Size, take supplier: Supplier) {
   require at < @suppliers.size
   claim if fails { identical(self, old self) }
@@ -381,7 +386,7 @@ pub fn Month.update_supplier(edit self, at: Size, take supplier: Supplier) {
 
   claim succeeds
     == (is_name_free(old @suppliers, supplier.name, at) and every it in old @destinations {
-      can_be_priced((old @suppliers).with_item_at(at, supplier), it.traffic)
+      can_be_planned((old @suppliers).with_item_at(at, supplier), it.traffic)
     })
 
   check_name_is_free(@suppliers, supplier.name, at)
@@ -445,8 +450,12 @@ spec fn keeps_the_rules(saved: SavedMonth) -> Bool {
     and every it in destinations {
       it.planned.sum() == it.traffic.forecast
         and is_rated(suppliers, it.traffic.code, it.planned)
-        and is_rated(suppliers, it.traffic.code, it.traffic.sent)
-        and if it.kept is some(kept) { tallies(kept, it.traffic.sent) }
+        and it.traffic.sent.size == suppliers.size
+        and if it.kept is some(kept) {
+          tallies(kept, it.traffic.sent)
+        } else {
+          is_rated(suppliers, it.traffic.code, it.traffic.sent)
+        }
     }
 }
 
@@ -491,7 +500,6 @@ pub Month is StandIn {
     for destination in saved.destinations {
       traffic = destination.traffic
       if traffic.sent.size != month.suppliers.size { return none }
-      if unrated(month.suppliers, traffic.code, traffic.sent) is not none { return none }
       if not month.allows(traffic, destination.planned) { return none }
       month.check_code_is_free(traffic.code, none) catch _ { return none }
       kept = destination.kept else (priced_afresh(month.suppliers, traffic) catch _ { return none })

@@ -113,12 +113,11 @@ test "a change of price leaves the plan as it is" {
   expect month.plan() == [[100, 200, 700], [0, 0, 500]]
 }
 
-test "a rate that minutes were sent at, or the last one for a forecast, has to stay" {
+test "a rate that minutes were sent at may go, but the last one for a forecast has to stay" {
   var month = small_month()
-  expect month.update_supplier(0, supplier("Ash", 60, [])) fails :sent_without_rate(
-    "Ash",
-    "UK mobile",
-  )
+  month.update_supplier(0, supplier("Ash", 60, []))
+  expect month.destinations[0].kept[0] == [Batch { minutes: 200, price: 0.10 }]
+  expect month.remove_supplier(0) fails :already_sent("Ash", "UK mobile")
   month.add_destination(Traffic { name: "Germany", code: "49", sent: [0, 0, 0], forecast: 5 })
   expect month.update_supplier(2, supplier("Cedar", 90, [("33", 0.2)])) fails :no_route("Germany")
 }

@@ -31,7 +31,7 @@ pub spec fn is_routed(routes: [Route?], split: [Minutes]) -> Bool {
     and every at, minutes in split { minutes == 0 or routes[at] is not none }
 }
 
-// With no route this is 0, which never prices a minute, since an Outlook has none there.
+// With no route this is 0, which never prices a minute, since an Outlook plans none there.
 pub fn Lane.price(self, supplier: Size) -> FineUsd {
   claim if @routes[supplier] is some(route) { result == route.price }
 
@@ -62,9 +62,7 @@ pub type Outlook {
   }
   // Even a plan that's only being tried assigns every minute, and has a price for each.
   claim every lane in @lanes {
-    lane.planned.sum() == lane.traffic.forecast
-      and is_routed(lane.routes, lane.planned)
-      and is_routed(lane.routes, lane.traffic.sent)
+    lane.planned.sum() == lane.traffic.forecast and is_routed(lane.routes, lane.planned)
   }
   // A supplier is billed once for each minute: a sent one at the price that it keeps, and a planned
   // one at its route's.

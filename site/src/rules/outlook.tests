@@ -1,5 +1,5 @@
 import ./fixtures { small_month, supplier }
-import ./deal { Discount }
+import ./deal { Discount, Promise }
 import ./drawn { drawn_month }
 import ./model { Model }
 import ./units { max_minutes }
@@ -58,4 +58,15 @@ test "the total and the quality are those of a plain model, to the cent" (seed: 
     (trial, expected) = (outlook.with_plan(plan), model.outcome(plan))
     expect (trial.total().units, trial.quality_points()) == (expected.cents, expected.points)
   }
+}
+
+test "sent minutes that have lost their rate still count toward a promise and a discount" {
+  var month = small_month()
+  deal = Deal {
+    promise: Promise { minutes: 500, fee: 0, per_minute: 0.05 },
+    discount: Discount { minutes: 400, percent: 25 },
+  }
+
+  month.update_supplier(1, supplier("Birch", 80, [], deal: deal))
+  expect Outlook.of(month).bill(1) == Bill { calls: 48, discount: 12, penalty: 5 }
 }

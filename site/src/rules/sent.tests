@@ -45,12 +45,7 @@ fn Diary.counted(take self, destination: Int, supplier: Int, minutes: Int) -> Di
 // This is none if the step has to be refused.
 fn Diary.after(take self, step: Step) -> Diary? {
   match step {
-    :list(supplier, prices) => {
-      @lists[supplier] = prices
-      for at, row in @sent {
-        if row[supplier].size > 0 and @price(at, supplier) is none { return none }
-      }
-    }
+    :list(supplier, prices) => @lists[supplier] = prices
     :count(destination, supplier, minutes) => return @counted(destination, supplier, minutes)
     :retype(destination, prefix, sent) => {
       if @codes[1 - destination] == prefixes[prefix] { return none }

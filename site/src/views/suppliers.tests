@@ -1,7 +1,7 @@
 import json
 import test_tabs { BrowserTab, css, open_tab }
-import ../helpers { enter, open_month, shares, total }
-import ../rules/fixtures { small_month }
+import ../helpers { enter, open_month, save_rates, shares, total, type_rates }
+import ../rules/fixtures { small_month, uk_month }
 
 with test_tabs
 
@@ -70,13 +70,22 @@ test "a supplier that loses a rate loses that planned traffic" {
   expect tab.is_visible("No rate from Cedar")
 }
 
-test "a list that drops the rate for sent minutes is refused, and stays in the form" {
-  tab = open_suppliers()
-  tab.click("Edit Cedar")
-  tab.type("Rates", "4, 0.13")
+test "a list may drop the rate for sent minutes, which stay on the bill" {
+  tab = open_month(month: uk_month())
+  save_rates(tab, "Alpha", "33, 0.01")
+  tab.reload()
+  expect tab.texts(css(".bill strong")) == ["$100.00", "$150.00"] and total(tab) == "$250.00"
+  expect tab.is_visible("No rate from Alpha")
+}
+
+test "a discount covers the sent minutes at their price, and the rest at today's" {
+  tab = open_month(month: uk_month())
+  type_rates(tab, "Alpha", "44, 0.01")
+  tab.type("Minutes that earn it", "2,000")
+  tab.type("Percent off all calls", "10")
   tab.click("Save")
-  expect tab.is_visible("Cedar needs a rate for France, to price the minutes already sent.")
-  expect tab.value("Rates") == "4, 0.13" and total(tab) == "$508.00"
+  expect tab.texts(css(".total dd"))[..3] == ["$110.00", "$0.00", "−$11.00"]
+  expect total(tab) == "$99.00"
 }
 
 test "rates can be loaded from a file" {

@@ -97,7 +97,8 @@ view Cell(lane: Lane, field: Str, on.edit, on.remove) {
     </div>
     else => {
       supplier = field.to_int() else return
-      if lane.routes.get(supplier) is some(some(_)) {
+      if lane.routes.get(supplier) is some(route)
+          and (route is not none or traffic.sent[supplier] > 0) {
         {traffic.sent[supplier].with_commas()}
       } else {
         <span class="muted">"no rate"</span>

@@ -1,7 +1,9 @@
 import json
 import test_tabs { BrowserTab, css, role }
-import ../helpers { click_twice_in_place, open_month, saved_month, shares, total }
-import ../rules/fixtures { small_month }
+import ../helpers {
+  click_twice_in_place, edit_uk, open_month, save_rates, saved_month, shares, total,
+}
+import ../rules/fixtures { small_month, uk_month }
 import ../rules/month { Month, Traffic }
 
 with test_tabs
@@ -77,6 +79,19 @@ test "minutes can't have been sent with a supplier that has no rate" {
   tab.type("Sent with Ash", "1")
   tab.click("Save")
   expect tab.is_visible("Ash needs a rate for France, to price the minutes already sent.")
+}
+
+test "sent minutes that have lost their rate stay in sight, and can be lowered but not raised" {
+  tab = open_month(month: uk_month())
+  save_rates(tab, "Alpha", "33, 0.01")
+  edit_uk(tab, "Sent with Alpha", "1,001")
+  expect tab.is_visible("Alpha needs a rate for UK mobile, to price the minutes already sent.")
+  tab.click("Cancel")
+  edit_uk(tab, "Minutes still to come", "800")
+  expect total(tab) == "$220.00"
+  expect tab.texts(css("tbody td"))[..5] == ["UK mobile", "+447", "1,000", "0", "800"]
+  edit_uk(tab, "Sent with Alpha", "0")
+  expect total(tab) == "$120.00" and tab.texts(css("tbody td"))[2] == "no rate"
 }
 
 test "a form that's canceled changes nothing, and starts afresh" {
