@@ -21,7 +21,7 @@ A page for a wholesale carrier's routing manager. It steers the rest of a month'
 The first visit shows a made-up month. To enter your own, choose **Month → Start an empty month**.
 
 - **Suppliers** has each supplier's promise, discount and rate list. Type the rates, paste them from a spreadsheet or load a CSV file. Type a number to see which line of each list prices it.
-- **Traffic** has each destination's minutes sent so far, and how many are still to come.
+- **Traffic** has each destination's minutes sent so far, and how many are still to come. A destination's form shows how many of each supplier's sent minutes are at each price.
 - **Plan** has a slider for each route. The line above it is the month's total at each position, green where that's lower than now. Flags mark the cliffs, where any supplier's promise or discount is won or lost. A drag snaps to a cliff, and pressing a flag goes to its good side. The arrow keys move by 1%, or by a minute with Shift, and Page Up and Page Down go to the next cliff.
 - Above the sliders are the dearer routes that would lower the total, and a chart of the best plans, from the cheapest to the highest in quality. Press one to use it.
 

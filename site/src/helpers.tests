@@ -1,7 +1,7 @@
 // What the page tests share.
 import json
 import test_tabs { BrowserTab, css, open_blank_tab }
-import ./rules/fixtures { small_month }
+import ./rules/fixtures { small_month, uk_month }
 import ./rules/month { Month }
 
 pub fn open_month(month: Month = small_month(), has_touch: Bool = false) -> BrowserTab {
@@ -74,4 +74,20 @@ pub fn edit_uk(tab: BrowserTab, field: Str, text: Str) {
   tab.click("Edit UK mobile")
   tab.type(field, text)
   tab.click("Save")
+}
+
+// UK mobile has 1,000 minutes sent at 10 cents and 400 at 12, and 600 to come at 14.
+pub fn open_after_two_rises() -> BrowserTab {
+  tab = open_month(month: uk_month())
+  save_rates(tab, "Alpha", "44, 0.01\n447, 0.12")
+  expect total(tab) == "$220.00"
+  tab.click("Traffic")
+  tab.click("Edit UK mobile")
+  tab.type("Sent with Alpha", "1,400")
+  tab.type("Minutes still to come", "600")
+  tab.click("Save")
+  expect tab.count(css("dialog[open]")) == 0 and total(tab) == "$220.00"
+  save_rates(tab, "Alpha", "44, 0.01\n447, 0.14")
+  expect total(tab) == "$232.00"
+  tab
 }

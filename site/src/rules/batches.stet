@@ -26,6 +26,18 @@ pub fn cost_of(batches: [Batch]) -> FineUsd {
   FineUsd.units(batches.sum(it => it.price.units * it.minutes))
 }
 
+// How many minutes are at each price, even if that price has come back since another.
+pub fn minutes_by_price(batches: [Batch]) -> Map<Price, Int> {
+  claim every price: Price {
+    (result.get(price) else 0) == each_minute(batches).count(it => it == price)
+  }
+
+  var found = Map<Price, Int>()
+  for batch in batches { found.get_or_insert(batch.price, 0) += batch.minutes }
+
+  found
+}
+
 // Brings the batches to a new figure. A lower one takes off the latest minutes, and a higher one
 // adds minutes at the present price, so it's none if there's no such price.
 pub fn resized(take batches: Batches, minutes: Minutes, present: Price?) -> Batches? {

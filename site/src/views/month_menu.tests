@@ -1,6 +1,6 @@
 import json
 import test_tabs { BrowserTab, css, open_tab }
-import ../helpers { enter, open_month, saved_month, total }
+import ../helpers { enter, open_after_two_rises, open_month, save_rates, saved_month, total }
 import ../rules/fixtures { small_month }
 import ../rules/month { Traffic }
 import ../rules/split { Split }
@@ -36,6 +36,38 @@ test "a backup opens in another browser" {
   other = open_tab("/", browser: "laptop")
   open_backup(other, tab.downloads()[0].text())
   expect total(other) == "$460.00"
+}
+
+test "a backup keeps the prices of sent minutes" {
+  tab = open_after_two_rises()
+  choose(tab, "Save a backup")
+  other = open_tab("/", browser: "laptop")
+  open_backup(other, tab.downloads()[0].text())
+  expect total(other) == "$232.00" and saved_month(other) == saved_month(tab)
+}
+
+test "a month or a backup from before prices were kept opens at its total, and then keeps them" {
+  saved = """
+    \{"suppliers": [
+      \{"name": "Alpha", "hue": 0, "quality": 80, "deal": \{},
+        "rates": \{"44": \{"price": 0.01000}, "447": \{"price": 0.10000}}},
+      \{"name": "Beta", "hue": 1, "quality": 80, "deal": \{}, "rates": \{"44": \{"price": 0.15000}}}
+    ], "destinations": [
+      \{"traffic": \{"name": "UK mobile", "code": "447", "sent": [1000, 0], "forecast": 1000},
+        "planned": [1000, 0]}
+    ]}
+    """
+  tab = open_tab("/")
+  if each(false, true) {
+    open_backup(tab, saved)
+  } else {
+    tab.store(:local, "month", saved)
+    tab.reload()
+  }
+
+  expect total(tab) == "$200.00"
+  save_rates(tab, "Alpha", "44, 0.01\n447, 0.12")
+  expect total(tab) == "$220.00"
 }
 
 test "a backup that breaks a rule is refused" {

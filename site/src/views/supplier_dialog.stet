@@ -61,6 +61,11 @@ pub view SupplierDialog(start: SupplierForm, on.close) {
         "Load a CSV file"
       </uploads.FileButton>
     </div>
+    if start.editing is not none {
+      <p class="alert">
+        "Minutes already sent keep their price. A new list prices only the minutes still to come, and those entered later, so enter the traffic to date first."
+      </p>
+    }
   </FormDialog>
 }
 

@@ -137,8 +137,11 @@ fn raise_tidewire() -> BrowserTab {
   tab
 }
 
-test "a new price doesn't reach the minutes that have already gone" {
+test "a new price doesn't reach the minutes that have already gone, and the form says so" {
   tab = raise_tidewire()
+  expect tab.texts(css("dialog .alert")) == [
+    "Minutes already sent keep their price. A new list prices only the minutes still to come, and those entered later, so enter the traffic to date first.",
+  ]
   tab.click("Save")
   expect total(tab) == "$184,371.50"
 }

@@ -1,10 +1,12 @@
 import json
 import test_tabs { BrowserTab, css, role }
 import ../helpers {
-  click_twice_in_place, edit_uk, open_month, save_rates, saved_month, shares, total,
+  click_twice_in_place, edit_uk, open_after_two_rises, open_month, save_rates, saved_month, shares,
+  total,
 }
-import ../rules/fixtures { small_month, uk_month }
+import ../rules/fixtures { small_month, supplier, uk_month }
 import ../rules/month { Month, Traffic }
+import ../rules/units { FineUsd }
 
 with test_tabs
 
@@ -92,6 +94,29 @@ test "sent minutes that have lost their rate stay in sight, and can be lowered b
   expect tab.texts(css("tbody td"))[..5] == ["UK mobile", "+447", "1,000", "0", "800"]
   edit_uk(tab, "Sent with Alpha", "0")
   expect total(tab) == "$120.00" and tab.texts(css("tbody td"))[2] == "no rate"
+}
+
+test "a destination's form shows how many sent minutes are at each price, even after a reload" {
+  tab = open_after_two_rises()
+  tab.reload()
+  expect total(tab) == "$232.00"
+  tab.click("Traffic")
+  tab.click("Edit UK mobile")
+  expect tab.texts(css(".kept")) == ["1,000 min at $0.1000", "400 min at $0.1200"]
+}
+
+test "each supplier has its own prices, with one line for a price that came back" {
+  var month = uk_month()
+  for (cents, sent) in [(12, 1400), (10, 1450)] {
+    month.update_supplier(0, supplier("Alpha", 80, [("447", FineUsd.units(cents * 1000))]))
+    month.update_destination(0, Traffic { ..month.destinations[0].traffic, sent: [sent, 7] })
+  }
+
+  tab = open_month(month: month)
+  tab.click("Traffic")
+  tab.click("Edit UK mobile")
+  expect tab.texts(css("label:first-child .kept")) == ["1,050 min at $0.1000", "400 min at $0.1200"]
+  expect tab.texts(css("label:last-child .kept")) == ["7 min at $0.1500"]
 }
 
 test "a form that's canceled changes nothing, and starts afresh" {

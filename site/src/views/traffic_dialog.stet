@@ -2,8 +2,9 @@
 import ../desk
 import ../forms/traffic_form { TrafficForm }
 import ../forms/typed { read_prefix }
+import ../rules/batches { minutes_by_price }
 import ../rules/supplier { Supplier }
-import ../words { price }
+import ../words { minutes, price }
 import ./form_dialog { FormDialog }
 
 pub view TrafficDialog(start: TrafficForm, on.close) {
@@ -46,11 +47,22 @@ pub view TrafficDialog(start: TrafficForm, on.close) {
             if desk.month.suppliers.get(at) is some(supplier) {
               <small class="match muted">{match_for(supplier, @entry.code)}</small>
             }
+            if start.editing is some(shown) { <KeptPrices code={shown.code} supplier={field.supplier}/> }
           </label>
         }
       </div>
     </fieldset>
   </FormDialog>
+}
+
+// These are as they were saved, whatever has been typed since.
+view KeptPrices(code: Str, supplier: Str) {
+  destination = desk.month.find_destination(code) else return
+  carrier = desk.month.find_supplier(supplier) else return
+
+  for paid, count in minutes_by_price(desk.month.destinations[destination].kept[carrier]) {
+    <small class="kept">"{minutes(count)} at {price(paid)}"</small>
+  }
 }
 
 fn match_for(supplier: Supplier, typed_code: Str) -> Text {
