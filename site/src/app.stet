@@ -13,28 +13,32 @@ import ./views/bills { Bills }
 import ./views/month_menu
 import ./views/plan { PlanScreen }
 import ./views/rate_table { RateTable }
+import ./views/supplier_dialog
 import ./views/suppliers { SuppliersScreen }
 import ./views/toolbar { Toolbar }
 import ./views/traffic { TrafficScreen }
 import ./views/traffic_dialog
 
-// Minutes already sent never move, whichever control is used.
+// Minutes already sent keep their place and their price, whichever control is used.
 claim before desk.commit(before, after) { keeps_sent(before, after) }
 
 // Every save goes through the function that looks for another tab's work first.
 claim never uses Storage.set except [desk.write]
 
-// The only ways around `commit` are a destination's form, a whole other month, Undo and Redo.
+// The only ways around `commit` are a destination's form, the correction box, a whole other month,
+// Undo and Redo.
 claim never uses desk.write except [desk.save, desk.undo_change, desk.redo_change]
 claim never uses desk.save except [desk.commit, desk.replace]
 
 claim never uses desk.replace except [
   desk.enter_traffic,
+  desk.correct_prices,
   month_menu.replace_month,
   month_menu.OpenBackup,
 ]
 
 claim never uses desk.enter_traffic except [traffic_dialog.TrafficDialog]
+claim never uses desk.correct_prices except [supplier_dialog.SupplierDialog]
 claim never uses desk.undo_change except [toolbar.run]
 claim never uses desk.redo_change except [toolbar.run]
 

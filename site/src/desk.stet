@@ -4,6 +4,7 @@ import storage
 import extra/undo
 import widgets/toasts
 import ./example { example_month }
+import ./forms/supplier_form { SupplierForm }
 import ./forms/traffic_form { TrafficForm }
 import ./forms/typed { Problem }
 import ./rules/month { Month, Refusal }
@@ -104,6 +105,17 @@ pub fn attempt(make_change: fn(edit Month) fails Problem | Refusal) -> Text? {
 
 // The same for a destination's form, which is where sent minutes are entered and corrected.
 pub fn enter_traffic(form: TrafficForm) -> Text? {
+  why_refused(() => {
+    var changed = copy @month
+    form.save(edit changed)
+    replace(changed)
+  })
+}
+
+// The same for a supplier's form whose box is on, which reprices sent minutes.
+pub fn correct_prices(form: SupplierForm) -> Text? {
+  proved require form.corrects_sent
+
   why_refused(() => {
     var changed = copy @month
     form.save(edit changed)

@@ -56,6 +56,8 @@ pub fn click_twice_in_place(tab: BrowserTab, target: Str) {
   tab.double_click(target)
 }
 
+pub const correction_box = "Also correct the price of minutes already sent"
+
 // Opens a supplier's form, and types a new list into it.
 pub fn type_rates(tab: BrowserTab, supplier: Str, rates: Str) {
   tab.click("Suppliers")

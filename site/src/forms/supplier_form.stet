@@ -1,6 +1,7 @@
 // A supplier's deal and rates while they're being typed.
 import ../rules/deal { Deal, Discount, Promise }
 import ../rules/month { Month }
+import ../rules/sent { keeps_sent, only_reprices }
 import ../rules/supplier { Supplier }
 import ../words { price_digits }
 import ./rate_sheet { read_rates, write_rates }
@@ -10,7 +11,8 @@ import ./typed { Problem, fee_in, minutes_in, name_in, percent_in, price_in, qua
 const hue_count: u8 = 8
 
 // `editing` is the supplier as the form found it, or none for a new one. A promise or a
-// discount whose fields are all blank isn't part of the deal.
+// discount whose fields are all blank isn't part of the deal. With `corrects_sent`, the list also
+// prices the minutes that the supplier has already sent.
 pub data SupplierForm {
   editing: Supplier? = none,
   name: Text = "",
@@ -21,6 +23,7 @@ pub data SupplierForm {
   discount_at: Text = "",
   percent: Text = "",
   rates: Text = "",
+  corrects_sent: Bool = false,
 }
 
 pub fn SupplierForm.of(supplier: Supplier) -> SupplierForm {
@@ -49,6 +52,14 @@ pub fn SupplierForm.save(self, edit month: Month) {
   // The form replaces only the supplier that it showed, and never rates that were entered since.
   claim every at, it in old month.suppliers { @editing == it or month.suppliers.get(at) == it }
 
+  // Only the box reprices sent minutes, and then just this supplier's, by the list being saved.
+  claim if not @corrects_sent { keeps_sent(old month, month) }
+  claim every at, it in old month.suppliers {
+    if succeeds and @corrects_sent and @editing == it {
+      only_reprices(old month, month, at) and month.is_priced_by_list(at)
+    }
+  }
+
   shown = @editing else return month.add_supplier(@read(least_used_hue(month.suppliers)))
   at = month.find_supplier(shown.name)
     else fail Problem { message: "This supplier was renamed or removed in another tab." }
@@ -59,6 +70,7 @@ pub fn SupplierForm.save(self, edit month: Month) {
   }
 
   month.update_supplier(at, @read(shown.hue))
+  if @corrects_sent { month.correct_prices(at) }
 }
 
 fn least_used_hue(suppliers: [Supplier]) -> u8 {

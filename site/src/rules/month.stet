@@ -3,7 +3,7 @@
 import json { Json }
 import unicode
 import ./batches { Batches, each_minute, is_resized, minutes_of, resized }
-import ./sent { drops_idle_supplier, keeps_sent }
+import ./sent { drops_idle_supplier, keeps_sent, only_reprices }
 import ./split { Split, spread, sums_in_order }
 import ./supplier { Route, Supplier, cheapest_first, is_cheapest }
 import ./units { Minutes, Name, Prefix }
@@ -36,8 +36,8 @@ pub type Month {
   // Each minute that's been sent has one price.
   claim every it in @destinations { tallies(it.kept, it.traffic.sent) }
   // Minutes already sent keep their place and their price, except where a destination's figures are
-  // entered.
-  claim every pub method except [add_destination, update_destination] { keeps_sent(old self, self) }
+  // entered or a supplier's prices are corrected.
+  claim every pub method except [add_destination, update_destination, correct_prices] { keeps_sent(old self, self) }
 
 pub Traffic is Json
 
@@ -398,6 +398,40 @@ pub fn Month.update_supplier(edit self, at: Size, take supplier: Supplier) {
   }
 
   self = Month { suppliers, destinations }
+}
+
+// Prices all of a supplier's sent minutes by its present list, as when an earlier one was mistyped.
+pub fn Month.correct_prices(edit self, at: Size) {
+  require at < @suppliers.size
+  claim if fails { identical(self, old self) }
+  claim identical(@suppliers, old @suppliers)
+  claim succeeds == every it in old @destinations {
+    it.traffic.sent[at] == 0 or @suppliers[at].has_rate_for(it.traffic.code)
+  }
+
+  claim if succeeds { @is_priced_by_list(at) }
+  claim only_reprices(old self, self, at)
+  claim every place, it in old @destinations { @destinations[place].planned == it.planned }
+
+  supplier = @suppliers[at]
+  var destinations = List<Destination>()
+  for it in @destinations {
+    var corrected = it
+    corrected.kept[at] = resized([], it.traffic.sent[at], supplier.route_to(it.traffic.code)?.price)
+      else fail Refusal.sent_without_rate(supplier.name, it.traffic.name)
+    destinations.push(corrected)
+  }
+
+  @destinations = destinations
+}
+
+// Every minute that this supplier has sent has today's price.
+pub spec fn Month.is_priced_by_list(self, at: Size) -> Bool {
+  at < @suppliers.size and every it in @destinations {
+    every price in each_minute(it.kept[at]) {
+      @suppliers[at].route_to(it.traffic.code)?.price == price
+    }
+  }
 }
 
 // A supplier that has carried minutes still has a bill to send, so it has to stay.

@@ -30,6 +30,15 @@ pub spec fn keeps_sent(before: Month, after: Month) -> Bool {
     or any at in 0..before.suppliers.size { drops_idle_supplier(before, after, at) }
 }
 
+// No sent minute has moved, and only this supplier's may have another price.
+pub spec fn only_reprices(before: Month, after: Month, supplier: Size) -> Bool {
+  after.destinations.size == before.destinations.size and every at, it in before.destinations {
+    now = after.destinations[at]
+    now.traffic == it.traffic
+      and every other, batches in it.kept { other == supplier or now.kept.get(other) == batches }
+  }
+}
+
 // Sent minutes go by a supplier's position, so swapping two suppliers would move them too.
 spec fn edits_one_at_most(before: [Supplier], after: [Supplier]) -> Bool {
   after == before

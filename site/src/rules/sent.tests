@@ -18,6 +18,7 @@ type Step =
   | list(supplier: Either, prices: [Few; 4])
   | count(destination: Either, supplier: Either, minutes: Several)
   | retype(destination: Either, prefix: Few, sent: [Several; 2])
+  | correct(supplier: Either)
   | reload
 
 // `sent` has a row for each destination, and a column for each supplier.
@@ -53,6 +54,11 @@ fn Diary.after(take self, step: Step) -> Diary? {
       @codes[destination] = prefixes[prefix]
       for supplier, minutes in sent { self = try @counted(destination, supplier, minutes) }
     }
+    :correct(supplier) => for destination in 0..2 {
+      minutes = @sent[destination][supplier].size
+      @sent[destination][supplier] = []
+      self = try @counted(destination, supplier, minutes)
+    }
     :reload => {}
   }
 
@@ -79,6 +85,7 @@ fn take_step(edit month: Month, step: Step) {
       code: prefixes[prefix],
       sent: [sent[0], sent[1], 0],
     })
+    :correct(at) => month.correct_prices(at)
     :reload => month = json.try_decode<Month>(json.encode(month)) else panic("it can't be loaded")
   }
 }

@@ -8,10 +8,16 @@ import ./form_dialog { FormDialog }
 pub view SupplierDialog(start: SupplierForm, on.close) {
   var entry = start
   var problem: Text? = none
+  live has_sent = desk.month.find_supplier(start.name) is some(at) and desk.settled.sent_with(at) > 0
 
   fn save() {
     entered = copy @entry
-    @problem = desk.attempt(month => entered.save(edit month))
+    @problem = if entered.corrects_sent {
+      desk.correct_prices(entered)
+    } else {
+      desk.attempt(month => entered.save(edit month))
+    }
+
     if @problem is none { on.close() }
   }
 
@@ -65,6 +71,12 @@ pub view SupplierDialog(start: SupplierForm, on.close) {
       <p class="alert">
         "Minutes already sent keep their price. A new list prices only the minutes still to come, and those entered later, so enter the traffic to date first."
       </p>
+    }
+    if @has_sent {
+      <label>
+        <input type="checkbox" checked={edit @entry.corrects_sent}/>
+        "Also correct the price of minutes already sent"
+      </label>
     }
   </FormDialog>
 }

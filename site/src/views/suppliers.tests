@@ -1,6 +1,9 @@
 import json
 import test_tabs { BrowserTab, css, open_tab }
-import ../helpers { enter, open_month, save_rates, shares, total, type_rates }
+import ../helpers {
+  correction_box, enter, open_after_two_rises, open_month, save_rates, saved_month, shares, total,
+  type_rates,
+}
 import ../rules/fixtures { small_month, uk_month }
 
 with test_tabs
@@ -144,4 +147,43 @@ test "a new price doesn't reach the minutes that have already gone, and the form
   ]
   tab.click("Save")
   expect total(tab) == "$184,371.50"
+}
+
+test "with the box on, it reaches them too, and the box is off again the next time" {
+  tab = raise_tidewire()
+  tab.click(correction_box)
+  tab.click("Save")
+  expect total(tab) == "$187,271.50"
+  tab.click("Edit Tidewire")
+  expect not tab.is_checked(correction_box)
+}
+
+test "the box corrects sent minutes by a list that hasn't changed" {
+  tab = open_after_two_rises()
+  tab.click("Edit Alpha")
+  tab.click(correction_box)
+  tab.click("Save")
+  expect total(tab) == "$280.00"
+}
+
+test "a correction that leaves sent minutes with no rate is refused, and stays in the form" {
+  tab = open_month(month: uk_month())
+  type_rates(tab, "Alpha", "33, 0.01")
+  tab.click(correction_box)
+  tab.click("Save")
+  expect tab.is_visible("Alpha needs a rate for UK mobile, to price the minutes already sent.")
+  expect tab.value("Rates") == "33, 0.01" and saved_month(tab) == uk_month()
+  tab.click(correction_box)
+  tab.click("Save")
+  expect total(tab) == "$250.00"
+}
+
+test "only a supplier that has sent minutes has the box" {
+  tab = open_month(month: uk_month())
+  tab.click("Suppliers")
+  for button in ["Edit Alpha", "Edit Beta", "Add supplier"] {
+    tab.click(button)
+    expect tab.is_visible(correction_box) == (button == "Edit Alpha")
+    tab.click("Cancel")
+  }
 }
