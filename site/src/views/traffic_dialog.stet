@@ -47,7 +47,9 @@ pub view TrafficDialog(start: TrafficForm, on.close) {
             if desk.month.suppliers.get(at) is some(supplier) {
               <small class="match muted">{match_for(supplier, @entry.code)}</small>
             }
-            if start.editing is some(shown) { <KeptPrices code={shown.code} supplier={field.supplier}/> }
+            if start.editing is some(shown) {
+              <KeptPrices code={shown.code} supplier={field.supplier}/>
+            }
           </label>
         }
       </div>
