@@ -40,7 +40,7 @@ The brief leaves the rest open, and the page decides it like this.
 - **Money** is in dollars, and a price has up to five places. A supplier's calls, discount and penalty are each rounded once, to the nearest cent.
 - **Sent minutes keep the price that they had when they were entered.** A new list prices only the minutes still to come, and those entered later, so enter the traffic to date first. Raising a sent figure adds minutes at the present price, and lowering it takes off the latest first. A new prefix prices all of its destination's sent minutes afresh. A month that was saved before prices were kept takes them from its own lists, so it opens with the total that it had.
 - **A destination is one prefix, with one price from each supplier.** If a supplier has another price for a longer prefix inside it, the page warns you to enter that as a destination of its own.
-- **Sent minutes** can be corrected in their destination's form. A supplier or a destination that has any can't be removed.
+- **Sent minutes** can be corrected in their destination's form. It asks before it lowers any, or changes their prefix, and gives the month's total before and after. If another tab saves before the answer, a yes saves nothing. A supplier or a destination that has any can't be removed.
 - **A mistyped list** is put right by the box "Also correct the price of minutes already sent", in the form of a supplier that has any. It's off whenever the form opens. It prices all of that supplier's sent minutes by the list being saved, even an unchanged one, and is refused if any would have no rate.
 - **A list may withdraw a destination.** Its sent minutes stay under Traffic, keep their cost and count toward the promise and the discount. That figure can be lowered, but not raised.
 - **A doubtful rate is refused:** a decimal comma, a range or a list of prefixes, two columns of one kind, or a price with no decimal point beside a quality or on a line with spaces between its digits. Two mistakes can't be told from a good line. A shortened range such as 4471-9 is read as one prefix, and under the heading `Prefix,Price,Note`, the line `44,0,12` is a free route with a note.

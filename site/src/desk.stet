@@ -5,7 +5,6 @@ import extra/undo
 import widgets/toasts
 import ./example { example_month }
 import ./forms/supplier_form { SupplierForm }
-import ./forms/traffic_form { TrafficForm }
 import ./forms/typed { Problem }
 import ./rules/month { Month, Refusal }
 import ./rules/outlook { Outlook }
@@ -14,6 +13,8 @@ import ./rules/slider { Slider }
 import ./rules/split { Split }
 import ./rules/units { Minutes }
 import ./words { explain }
+
+const overtaken = "Another tab had changed the month, so nothing was saved. Try again."
 
 // A slider that's being moved. The page shows its effect at once, and saves it when it's let go.
 data Grip { slider: Slider, minutes: Minutes }
@@ -87,9 +88,7 @@ fn write(changed: Month) {
     true
   })
 
-  if not was_current {
-    fail Problem { message: "Another tab had changed the month, so nothing was saved. Try again." }
-  }
+  if not was_current { fail Problem { message: overtaken } }
 }
 
 // Puts in a month that may have other sent minutes.
@@ -103,13 +102,11 @@ pub fn attempt(make_change: fn(edit Month) fails Problem | Refusal) -> Text? {
   why_refused(() => change(make_change))
 }
 
-// The same for a destination's form, which is where sent minutes are entered and corrected.
-pub fn enter_traffic(form: TrafficForm) -> Text? {
-  why_refused(() => {
-    var changed = copy @month
-    form.save(edit changed)
-    replace(changed)
-  })
+// The same for the month that a destination's form has made from `before`. Another tab may have
+// saved while its question was open.
+pub fn enter_traffic(before: Month, after: Month) -> Text? {
+  if before != @month { return overtaken }
+  why_refused(() => replace(after))
 }
 
 // The same for a supplier's form whose box is on, which reprices sent minutes.
@@ -123,7 +120,7 @@ pub fn correct_prices(form: SupplierForm) -> Text? {
   })
 }
 
-fn why_refused(work: fn() fails Problem | Refusal) -> Text? {
+pub fn why_refused(work: fn() fails Problem | Refusal) -> Text? {
   work() catch failure {
     return match failure {
       Problem(problem) => problem.message

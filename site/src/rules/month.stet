@@ -37,7 +37,9 @@ pub type Month {
   claim every it in @destinations { tallies(it.kept, it.traffic.sent) }
   // Minutes already sent keep their place and their price, except where a destination's figures are
   // entered or a supplier's prices are corrected.
-  claim every pub method except [add_destination, update_destination, correct_prices] { keeps_sent(old self, self) }
+  claim every pub method except [add_destination, update_destination, correct_prices] {
+    keeps_sent(old self, self)
+  }
 
 pub Traffic is Json
 

@@ -1,6 +1,6 @@
 // What it means for a change to leave the sent minutes alone, for the claims of the month, the desk
 // and the page.
-import ./batches { Batches }
+import ./batches { Batches, each_minute }
 import ./month { Month }
 import ./split { Split }
 import ./supplier { Supplier }
@@ -28,6 +28,17 @@ pub spec fn keeps_sent(before: Month, after: Month) -> Bool {
       was[at].1.all(minutes => minutes == 0) and now == was.without(at)
     })
     or any at in 0..before.suppliers.size { drops_idle_supplier(before, after, at) }
+}
+
+// Every minute that had been sent is where it was, at the price that it had, but there may be more.
+pub spec fn only_adds_sent(before: Month, after: Month) -> Bool {
+  after.suppliers == before.suppliers and every at, it in before.destinations {
+    after.destinations.get(at) is some(now) and every supplier, minutes in it.traffic.sent {
+      minutes == 0
+        or (now.traffic.code == it.traffic.code
+          and each_minute(it.kept[supplier]).is_prefix_of(each_minute(now.kept[supplier])))
+    }
+  }
 }
 
 // No sent minute has moved, and only this supplier's may have another price.

@@ -8,7 +8,8 @@ import ./form_dialog { FormDialog }
 pub view SupplierDialog(start: SupplierForm, on.close) {
   var entry = start
   var problem: Text? = none
-  live has_sent = desk.month.find_supplier(start.name) is some(at) and desk.settled.sent_with(at) > 0
+  live has_sent =
+    desk.month.find_supplier(start.name) is some(at) and desk.settled.sent_with(at) > 0
 
   fn save() {
     entered = copy @entry

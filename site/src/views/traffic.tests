@@ -93,6 +93,7 @@ test "sent minutes that have lost their rate stay in sight, and can be lowered b
   expect total(tab) == "$220.00"
   expect tab.texts(css("tbody td"))[..5] == ["UK mobile", "+447", "1,000", "0", "800"]
   edit_uk(tab, "Sent with Alpha", "0")
+  tab.click("Save the change")
   expect total(tab) == "$120.00" and tab.texts(css("tbody td"))[2] == "no rate"
 }
 

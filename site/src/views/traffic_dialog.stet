@@ -1,5 +1,7 @@
 // The form for a destination's minutes sent and its forecast.
+import widgets/dialog
 import ../desk
+import ../forms/correction { describe_correction, find_correction }
 import ../forms/traffic_form { TrafficForm }
 import ../forms/typed { read_prefix }
 import ../rules/batches { minutes_by_price }
@@ -11,9 +13,26 @@ pub view TrafficDialog(start: TrafficForm, on.close) {
   var entry = start
   var problem: Text? = none
 
-  fn save() {
-    @problem = desk.enter_traffic(@entry)
-    if @problem is none { on.close() }
+  action save() {
+    skip if running
+
+    before = copy desk.month
+    var after = copy before
+    @problem = desk.why_refused(() => @entry.save(edit after))
+    if @problem is not none { return }
+    if find_correction(before, after) is some(at) {
+      is_agreed = await dialog.confirm(
+        "Change the minutes already sent to {start.name}?",
+        detail: describe_correction(before, after, at),
+        accept: "Save the change",
+        decline: "Keep editing",
+        is_destructive: true,
+      )
+      if not is_agreed { return }
+    }
+
+    @problem = desk.enter_traffic(before, after)
+    if @problem is none { await on.close() }
   }
 
   <FormDialog
