@@ -1,5 +1,6 @@
 import test_tabs { css, open_tab }
-import ../helpers { enter, open_month, point_along, saved_month, total, uk_shares }
+import ../helpers { edit_uk, enter, open_month, point_along, saved_month, total, uk_shares }
+import ../rules/fixtures { uk_month }
 
 with test_tabs
 
@@ -80,4 +81,13 @@ test "a key that's held is one step, which is saved however the hold ends" {
   expect saved_month(tab).destinations[0].planned[1] != 700 and total(tab) == shown
   tab.click("Undo")
   expect uk_shares(tab) == ["300", "700", "0"]
+}
+
+test "Undo on the Plan screen doesn't take back 500 sent minutes without a word" {
+  tab = open_month(month: uk_month())
+  edit_uk(tab, "Sent with Alpha", "1,500")
+  tab.click("Plan")
+  tab.click("Undo")
+  expect total(tab) == "$200.00"
+  expect tab.is_visible("Undo changed the minutes already sent to UK mobile.")
 }
