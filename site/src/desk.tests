@@ -1,6 +1,8 @@
 import json
 import test_tabs { BrowserTab, css, wait }
-import ./helpers { enter, open_month, saved_month, total }
+import ./helpers {
+  correction_box, edit_uk, enter, open_month, save_rates, saved_month, total, type_rates,
+}
 import ./rules/fixtures { small_month }
 import ./rules/month { Traffic }
 
@@ -126,4 +128,112 @@ test "the browser asks before a month that couldn't be saved is lost, until a sa
   tab.reload()
   expect tab.browser_messages() == if is_saved_later { [] } else { ["Leave site?"] }
   expect total(tab) == if is_saved_later { "$404.40" } else { "$508.00" }
+}
+
+// Undoes the last change and then redoes it, on each screen in turn. `said` is how each of those
+// has to finish its sentence, or none if it has to say nothing.
+fn expect_undo_and_redo(tab: BrowserTab, before: Month, said: (Str, Str)?) {
+  after = saved_month(tab)
+  expect after != before
+  for screen in ["Plan", "Traffic", "Suppliers"] {
+    tab.click(screen)
+    for (command, month, ending) in [("Undo", before, said?.0), ("Redo", after, said?.1)] {
+      wait(10s)
+      tab.click(command)
+      expect saved_month(tab) == month
+      expect tab.texts(css("[data-kind]")).join("|")
+        == (ending.map(it => "{command} {it}.") else "")
+    }
+  }
+}
+
+test "Undo and Redo speak of each kind of change to sent minutes or their cost" {
+  set_time_limit(120s)
+  tab = open_month()
+  (uk, ash) = (
+    "changed the minutes already sent to UK mobile",
+    "changed the price of the minutes already sent with Ash",
+  )
+  said: (Str, Str) = match each(0..6) {
+    0 => {
+      edit_uk(tab, "Sent with Cedar", "1")
+      (uk, uk)
+    }
+    1 => {
+      // The second leaves every price as it was.
+      (field, typed) =
+        each(("Dialing prefix", "44"), ("Dialing prefix", "4479"), ("Sent with Ash", ""))
+      edit_uk(tab, field, typed)
+      tab.click("Save the change")
+      (uk, uk)
+    }
+    2 => {
+      tab.click("Traffic")
+      tab.click("Edit France")
+      tab.type("Name", "Gaul")
+      enter(tab, "Sent with Birch", "5")
+      ("changed the minutes already sent to France", "changed the minutes already sent to Gaul")
+    }
+    3 => {
+      add_paris(tab, "5")
+      ("changed the minutes already sent to Paris", "changed the minutes already sent to Paris")
+    }
+    4 => {
+      type_rates(tab, "Ash", "44, 0.2")
+      tab.click(correction_box)
+      tab.click("Save")
+      (ash, ash)
+    }
+    else => {
+      type_rates(tab, "Cedar", "33, 0.3")
+      tab.click(correction_box)
+      enter(tab, "Name", "Yew")
+      (
+        "changed the price of the minutes already sent with Cedar",
+        "changed the price of the minutes already sent with Yew",
+      )
+    }
+  }
+
+  expect_undo_and_redo(tab, small_month(), said)
+}
+
+fn add_paris(tab: BrowserTab, sent: Str) {
+  tab.click("Traffic")
+  tab.click("Add destination")
+  tab.type("Name", "Paris")
+  tab.type("Dialing prefix", "331")
+  tab.type("Minutes still to come", "9")
+  enter(tab, "Sent with Birch", sent)
+}
+
+test "Undo and Redo say when they replace the whole month" {
+  set_time_limit(120s)
+  tab = open_month()
+  use(tab, each(Way.empty, Way.backup))
+  expect_undo_and_redo(tab, small_month(), ("replaced the whole month", "replaced the whole month"))
+}
+
+test "Undo and Redo say nothing of a change that leaves sent minutes as they were" {
+  set_time_limit(120s)
+  var start = small_month()
+  start.add_destination(Traffic { name: "London", code: "4420", sent: [0, 0, 0], forecast: 0 })
+  tab = open_month(month: start)
+  match each(0..5) {
+    0 => use(tab, each(Way.field, Way.traffic, Way.supplier, Way.removal))
+    1 => save_rates(tab, "Ash", "33, 0.5")
+    2 => add_paris(tab, "")
+    3 => {
+      tab.click("Traffic")
+      tab.click("Edit London")
+      enter(tab, "Dialing prefix", "4421")
+    }
+    else => {
+      type_rates(tab, "Ash", "447, 0.10")
+      tab.click(correction_box)
+      enter(tab, "Name", "Yew")
+    }
+  }
+
+  expect_undo_and_redo(tab, start, none)
 }
