@@ -25,7 +25,7 @@ The first visit shows a made-up month. To enter your own, choose **Month → Sta
 - **Plan** has a slider for each route. The line above it is the month's total at each position, green where that's lower than now. Flags mark the cliffs, where any supplier's promise or discount is won or lost. A drag snaps to a cliff, and pressing a flag goes to its good side. The arrow keys move by 1%, or by a minute with Shift, and Page Up and Page Down go to the next cliff.
 - Above the sliders are the dearer routes that would lower the total, and a chart of the best plans, from the cheapest to the highest in quality. Press one to use it.
 
-The last 100 changes can be undone, until the page is reloaded or another tab changes the month. A drag or a held key is one change. The Month menu downloads the plan as CSV, and saves and opens backups.
+The last 100 changes can be undone, until the page is reloaded or another tab changes the month. A drag or a held key is one change. An Undo or a Redo that changes sent minutes or their cost says so, and names the destination or the supplier, or says that the whole month was replaced. The Month menu downloads the plan as CSV, and saves and opens backups.
 
 ## The rules
 

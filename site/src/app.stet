@@ -32,7 +32,8 @@ claim never uses Storage.set except [desk.write]
 
 // The only ways around `commit` are a destination's form, the correction box, a whole other month,
 // Undo and Redo.
-claim never uses desk.write except [desk.save, desk.undo_change, desk.redo_change]
+claim never uses desk.write except [desk.save, desk.go_to]
+claim never uses desk.go_to except [desk.undo_change, desk.redo_change]
 claim never uses desk.save except [desk.commit, desk.replace]
 
 claim never uses desk.replace except [

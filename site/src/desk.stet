@@ -12,6 +12,7 @@ import ./rules/sent { keeps_sent, only_steers }
 import ./rules/slider { Slider }
 import ./rules/split { Split }
 import ./rules/units { Minutes }
+import ./sent_change { Cause }
 import ./words { explain }
 
 const overtaken = "Another tab had changed the month, so nothing was saved. Try again."
@@ -21,8 +22,13 @@ data Grip { slider: Slider, minutes: Minutes }
 
 var grip: Grip? = none
 
+// `cause` is how this month came from the one before, if sent minutes could have changed by that.
+data Version { month: Month, cause: Cause? }
+
+var latest_cause: Cause? = none
+
 // Each step is a whole month, rate lists and all, so there's a limit on how many are kept.
-var history = undo.History<Month>.new(max_steps: 100)
+var history = undo.History<Version>.new(max_steps: 100)
 
 live store = storage.slot("month", example_month(), on.outside_change: start_afresh())
 
@@ -69,14 +75,17 @@ fn change<E>(make_change: fn(edit Month) fails E) fails E | Problem {
 fn commit(before: Month, after: Month) {
   proved require before == @month
 
-  if after != before { save(after) }
+  if after != before { save(after, none) }
 }
 
-fn save(changed: Month) {
-  earlier = copy @month
+fn save(changed: Month, cause: Cause?) {
+  earlier = present_version()
   write(changed)
   @history.record(earlier)
+  @latest_cause = cause
 }
+
+fn present_version() -> Version { Version { month: @month, cause: @latest_cause } }
 
 // A tab that was asleep may have missed another's save. It then catches up, and saves nothing,
 // since the change was chosen by figures that are out of date.
@@ -92,9 +101,9 @@ fn write(changed: Month) {
 }
 
 // Puts in a month that may have other sent minutes.
-pub fn replace(other: Month) {
+pub fn replace(other: Month, cause: Cause) {
   @grip = none
-  if other != @month { save(other) }
+  if other != @month { save(other, cause) }
 }
 
 // Makes a change that may be turned down, and returns the reason if it is.
@@ -106,7 +115,7 @@ pub fn attempt(make_change: fn(edit Month) fails Problem | Refusal) -> Text? {
 // saved while its question was open.
 pub fn enter_traffic(before: Month, after: Month) -> Text? {
   if before != @month { return overtaken }
-  why_refused(() => replace(after))
+  why_refused(() => replace(after, :destination_form))
 }
 
 // The same for a supplier's form whose box is on, which reprices sent minutes.
@@ -116,7 +125,7 @@ pub fn correct_prices(form: SupplierForm) -> Text? {
   why_refused(() => {
     var changed = copy @month
     form.save(edit changed)
-    replace(changed)
+    replace(changed, :correction_box)
   })
 }
 
@@ -136,18 +145,22 @@ pub fn warn(problem: Problem) { toasts.show(problem.message, kind: :warning) }
 
 pub fn undo_change() {
   let_go()
-  var earlier = copy @month
-  if @history.undo(edit earlier) {
-    write(earlier) catch problem { warn(problem) }
-  }
+  var earlier = present_version()
+  if @history.undo(edit earlier) { go_to(earlier, "Undo", @latest_cause) }
 }
 
 pub fn redo_change() {
   let_go()
-  var later = copy @month
-  if @history.redo(edit later) {
-    write(later) catch problem { warn(problem) }
-  }
+  var later = present_version()
+  if @history.redo(edit later) { go_to(later, "Redo", later.cause) }
+}
+
+// `crossed` is the cause of the change that's being undone or redone.
+fn go_to(version: Version, command: Str, crossed: Cause?) {
+  notice = if crossed is some(cause) { cause.describe(@month, version.month) } else { none }
+  write(version.month) catch problem { return warn(problem) }
+  @latest_cause = version.cause
+  if notice is some(ending) { toasts.show("{command} {ending}.", kind: :warning) }
 }
 
 fn steer(before: Month, after: Month) {

@@ -142,7 +142,7 @@ fn expect_undo_and_redo(tab: BrowserTab, before: Month, said: (Str, Str)?) {
       tab.click(command)
       expect saved_month(tab) == month
       expect tab.texts(css("[data-kind]")).join("|")
-        == (ending.map(it => "{command} {it}.") else "")
+        == (ending.map(it => "{command} {it}. ×") else "")
     }
   }
 }

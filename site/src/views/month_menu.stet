@@ -45,7 +45,7 @@ pub action replace_month(other: Month, question: Text) {
     }
   }
 
-  desk.replace(other) catch problem { desk.warn(problem) }
+  desk.replace(other, :new_month) catch problem { desk.warn(problem) }
 }
 
 view OpenBackup(on.close) {
@@ -60,7 +60,7 @@ view OpenBackup(on.close) {
       return
     }
 
-    desk.replace(backup) catch refusal {
+    desk.replace(backup, :new_month) catch refusal {
       @problem = refusal.message
       return
     }

@@ -1,5 +1,8 @@
-import test_tabs { css, open_tab }
-import ../helpers { edit_uk, enter, open_month, point_along, saved_month, total, uk_shares }
+import test_tabs { css, open_tab, wait }
+import ../helpers {
+  correction_box, edit_uk, enter, open_after_two_rises, open_month, point_along, saved_month, total,
+  uk_shares,
+}
 import ../rules/fixtures { uk_month }
 
 with test_tabs
@@ -90,4 +93,40 @@ test "Undo on the Plan screen doesn't take back 500 sent minutes without a word"
   tab.click("Undo")
   expect total(tab) == "$200.00"
   expect tab.is_visible("Undo changed the minutes already sent to UK mobile.")
+}
+
+test "Undo brings back the kept prices of minutes that were taken off" {
+  tab = open_after_two_rises()
+  edit_uk(tab, "Sent with Alpha", "900")
+  tab.click("Save the change")
+  tab.click("Plan")
+  tab.click("Undo")
+  expect total(tab) == "$232.00"
+  expect tab.is_visible("Undo changed the minutes already sent to UK mobile.")
+}
+
+test "Undo brings back the prices that the box corrected" {
+  tab = open_after_two_rises()
+  tab.click("Edit Alpha")
+  tab.click(correction_box)
+  tab.click("Save")
+  tab.click("Undo")
+  expect total(tab) == "$232.00"
+  expect tab.is_visible("Undo changed the price of the minutes already sent with Alpha.")
+}
+
+test "in a run of steps, the message comes with just the one that changes sent minutes" {
+  tab = open_month(month: uk_month())
+  enter(tab, "Minutes for UK mobile via Beta", "100")
+  edit_uk(tab, "Sent with Alpha", "1,500")
+  tab.click("Plan")
+  enter(tab, "Minutes for UK mobile via Beta", "200")
+  tab.focus("Month")
+  for keys in ["ctrl+z", "ctrl+shift+z", "ctrl+z"] {
+    for messages in [0, 1, 0] {
+      wait(10s)
+      tab.press(keys)
+      expect tab.count(css("[data-kind]")) == messages
+    }
+  }
 }
