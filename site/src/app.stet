@@ -7,7 +7,7 @@ import widgets/tabs
 import widgets/toasts
 import widgets/tooltips
 import ./desk
-import ./rules/sent { keeps_sent, only_adds_sent }
+import ./rules/sent { keeps_sent }
 import ./screen { Screen }
 import ./views/bills { Bills }
 import ./views/month_menu
@@ -21,11 +21,6 @@ import ./views/traffic_dialog
 
 // Minutes already sent keep their place and their price, whichever control is used.
 claim before desk.commit(before, after) { keeps_sent(before, after) }
-
-// A destination's form never takes off a sent minute, moves it or reprices it without a yes.
-claim before desk.enter_traffic(before, after) {
-  only_adds_sent(before, after) or dialog.confirm returned true
-}
 
 // Every save goes through the function that looks for another tab's work first.
 claim never uses Storage.set except [desk.write]

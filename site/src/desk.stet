@@ -8,7 +8,7 @@ import ./forms/supplier_form { SupplierForm }
 import ./forms/typed { Problem }
 import ./rules/month { Month, Refusal }
 import ./rules/outlook { Outlook }
-import ./rules/sent { keeps_sent, only_steers }
+import ./rules/sent { keeps_sent, only_adds_sent, only_steers }
 import ./rules/slider { Slider }
 import ./rules/split { Split }
 import ./rules/units { Minutes }
@@ -113,7 +113,10 @@ pub fn attempt(make_change: fn(edit Month) fails Problem | Refusal) -> Text? {
 
 // The same for the month that a destination's form has made from `before`. Another tab may have
 // saved while its question was open.
-pub fn enter_traffic(before: Month, after: Month) -> Text? {
+pub fn enter_traffic(before: Month, after: Month, is_agreed: Bool) -> Text? {
+  // No sent minute is taken off, moved or repriced without a yes.
+  proved require is_agreed or only_adds_sent(before, after)
+
   if before != @month { return overtaken }
   why_refused(() => replace(after, :destination_form))
 }

@@ -1,12 +1,14 @@
 // The question that a destination's form asks before it takes back minutes that were sent.
 import ../rules/month { Month, Traffic }
 import ../rules/outlook { Outlook }
+import ../rules/sent { has_correction }
 import ../words { money }
 
 // The destination whose sent minutes an edit would lower, or put under another prefix.
 pub fn find_correction(before: Month, after: Month) -> Size? {
   require after.suppliers.size == before.suppliers.size
   require after.destinations.size >= before.destinations.size
+  claim (result is not none) == has_correction(before, after)
 
   for at, it in before.destinations {
     if is_correction(it.traffic, after.destinations[at].traffic) { return at }

@@ -1,5 +1,6 @@
 // A destination's figures while they're being typed.
 import ../rules/month { Month, Traffic }
+import ../rules/sent { has_correction, only_adds_sent }
 import ../rules/split { Split }
 import ./typed { Problem, minutes_in, name_in, prefix_in }
 
@@ -45,6 +46,11 @@ pub fn TrafficForm.save(self, edit month: Month) {
   claim identical(month.suppliers, old month.suppliers)
   claim every at, it in old month.destinations {
     @editing == it.traffic or month.destinations.get(at) == it
+  }
+
+  // Unless it lowers a sent figure or changes its prefix, each sent minute stays as it was.
+  claim if succeeds {
+    has_correction(old month, month) or only_adds_sent(old month, month)
   }
 
   if @sent.map(it => it.supplier) != month.suppliers.map(it => Text(it.name)) {

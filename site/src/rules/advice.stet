@@ -44,7 +44,7 @@ spec fn is_sound(outlook: Outlook, advice: Advice) -> Bool {
     and is_moved(lane.planned, move, planned)
     and lane.allows(planned)
     and saving > 0
-    and outlook.total_if(move.lane, planned) == outlook.total() - saving
+    and outlook.total_if(move.lane, planned) == outlook.sum_of_bills(outlook.loads).total() - saving
 }
 
 spec fn is_moved(before: [Minutes], move: Move, after: [Minutes]) -> Bool {

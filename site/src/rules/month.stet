@@ -34,7 +34,7 @@ pub type Month {
     }
   }
   // Each minute that's been sent has one price.
-  claim every it in @destinations { tallies(it.kept, it.traffic.sent) }
+  claim every it in @destinations { is_tallied(it.kept, it.traffic.sent) }
   // Minutes already sent keep their place and their price, except where a destination's figures are
   // entered or a supplier's prices are corrected.
   claim every pub method except [add_destination, update_destination, correct_prices] {
@@ -145,10 +145,12 @@ spec fn is_rated(suppliers: [Supplier], code: Prefix, minutes: [Minutes]) -> Boo
 }
 
 // These prices are for just the minutes that were sent.
+spec fn is_tallied(kept: [Batches], sent: [Minutes]) -> Bool {
+  kept.size == sent.size and every at, minutes in sent { each_minute(kept[at]).size == minutes }
+}
+
 fn tallies(kept: [Batches], sent: [Minutes]) -> Bool {
-  claim result
-    == (kept.size == sent.size
-      and every at, minutes in sent { each_minute(kept[at]).size == minutes })
+  claim result == is_tallied(kept, sent)
 
   if kept.size != sent.size { return false }
   for at, minutes in sent {
@@ -488,7 +490,7 @@ spec fn keeps_the_rules(saved: SavedMonth) -> Bool {
         and is_rated(suppliers, it.traffic.code, it.planned)
         and it.traffic.sent.size == suppliers.size
         and if it.kept is some(kept) {
-          tallies(kept, it.traffic.sent)
+          is_tallied(kept, it.traffic.sent)
         } else {
           is_rated(suppliers, it.traffic.code, it.traffic.sent)
         }

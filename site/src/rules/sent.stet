@@ -1,7 +1,7 @@
 // What it means for a change to leave the sent minutes alone, for the claims of the month, the desk
 // and the page.
 import ./batches { Batches, each_minute }
-import ./month { Month }
+import ./month { Month, Traffic }
 import ./split { Split }
 import ./supplier { Supplier }
 import ./units { Prefix }
@@ -38,6 +38,19 @@ pub spec fn only_adds_sent(before: Month, after: Month) -> Bool {
         or (now.traffic.code == it.traffic.code
           and each_minute(it.kept[supplier]).is_prefix_of(each_minute(now.kept[supplier])))
     }
+  }
+}
+
+// Some sent figure is lower, or is under another prefix.
+pub spec fn has_correction(before: Month, after: Month) -> Bool {
+  any at, it in before.destinations {
+    after.destinations.get(at) is some(now) and corrects(it.traffic, now.traffic)
+  }
+}
+
+spec fn corrects(was: Traffic, now: Traffic) -> Bool {
+  any at, minutes in was.sent {
+    (now.sent.get(at) is some(left) and left < minutes) or (minutes > 0 and now.code != was.code)
   }
 }
 

@@ -2,7 +2,6 @@
 // was sent. The diary is written from README.md's rules, and shares no code with the page.
 import json
 import ./fixtures { supplier }
-import ./month { Traffic }
 import ./outlook { Outlook }
 import ./rates { Rate, RateList }
 import ./units { FineUsd, Usd }

@@ -20,6 +20,7 @@ pub view TrafficDialog(start: TrafficForm, on.close) {
     var after = copy before
     @problem = desk.why_refused(() => @entry.save(edit after))
     if @problem is not none { return }
+    var is_agreed = false
     if find_correction(before, after) is some(at) {
       is_agreed = await dialog.confirm(
         "Change the minutes already sent to {start.name}?",
@@ -31,7 +32,7 @@ pub view TrafficDialog(start: TrafficForm, on.close) {
       if not is_agreed { return }
     }
 
-    @problem = desk.enter_traffic(before, after)
+    @problem = desk.enter_traffic(before, after, is_agreed)
     if @problem is none { await on.close() }
   }
 
