@@ -1,7 +1,7 @@
 import json
 import random
 import test_tabs { becomes_true, css, open_tab, wait }
-import ./helpers { open_month, total }
+import ./helpers { correction_box, enter, open_month, total }
 import ./rules/deal { Deal, Discount, Promise }
 import ./rules/rates { Rate, RateList }
 import ./rules/split { Split }
@@ -80,4 +80,44 @@ test "a large month can be searched and steered" {
   tab.click("Suppliers")
   tab.type("Price a number", "149991")
   expect tab.count(css("tbody tr")) == 6
+}
+
+test "a large month's prices and sent minutes can be corrected, and that can be undone" {
+  set_time_limit(180s)
+
+  // Every list has changed four times, and more minutes were entered after each.
+  var month = large_month()
+  for week in 2..=5 {
+    for at, supplier in copy month.suppliers {
+      var rates = supplier.rates
+      for _, edit rate in rates { rate.price += 0.001 }
+
+      month.update_supplier(at, Supplier { ..supplier, rates })
+    }
+
+    for at, it in copy month.destinations {
+      sent: Split = List.filled(6, week * 1000)
+      month.update_destination(at, Traffic { ..it.traffic, sent })
+    }
+  }
+
+  tab = open_month(month: month)
+  before = total(tab)
+  tab.click("Suppliers")
+  tab.click("Edit Carrier 5")
+  tab.click(correction_box)
+  tab.click("Save")
+  corrected = total(tab)
+  tab.click("Traffic")
+  tab.click("Edit Area 10000")
+
+  // The corrected supplier has one price, and the others still have five each.
+  expect corrected != before and tab.count(css(".kept")) == 26
+  enter(tab, "Sent with Carrier 0", "1")
+  tab.click("Save the change")
+  expect total(tab) != corrected
+  for earlier in [corrected, before] {
+    tab.click("Undo")
+    expect total(tab) == earlier
+  }
 }
