@@ -7,15 +7,6 @@ A page for a wholesale carrier's routing manager. It steers the rest of a month'
     stet prove          # proves the claims
     stet release        # writes the site to site/dist
 
-## Open questions for the owner
-
-1. **May a new price reach minutes that were already sent?** It does now, since one list covers the whole month. So if a supplier changes its rates mid-month, its projected bill is wrong by the difference on every sent minute. The alternative is to keep what sent minutes cost when they're entered.
-2. **Should sent minutes be locked?** A destination's form can lower them, give them to another supplier, or change the prefix that prices them. Undo can also take back such an entry from the Plan screen, without saying what it undid. The alternative is to let them only rise, with a separate step for corrections.
-3. **Is a warning enough when a supplier prices part of a destination differently?** Until that part is entered by itself, its calls are projected at the shorter prefix's price. The alternative is to refuse such a destination.
-4. **How many suppliers must the search cover?** It's sure to finish for six. In trials it finished for ten, and usually not for twelve or fifteen, where its "cheapest plan found" was up to 1.8% above the cheapest. More tries would take longer.
-5. **Do the last cents matter?** The search ignores rounding, so the page can say "Yours is the cheapest plan" while a slider offers to save a cent. That's at most 3 cents a supplier.
-6. **Is the browser's storage safe enough?** A browser that's killed can lose its last minute of saves. A saved month that can't be read is set aside under the key `month.unread` at the next change, and the page has no way to fetch it. Removing a supplier or a destination asks nothing, and relies on Undo. Backups are made only by hand.
-
 ## Using it
 
 The first visit shows a made-up month. To enter your own, choose **Month → Start an empty month**.
@@ -29,8 +20,8 @@ The last 100 changes can be undone, until the page is reloaded or another tab ch
 
 ## The rules
 
-1. Calls are priced by the longest prefix that matches in that supplier's list.
-2. Minutes already sent never move.
+1. Every minute is billed once, by the longest prefix that matches in its supplier's list. For a sent minute, that's the list as it stood when the minute was entered or last corrected. For a planned one, it's today's.
+2. Minutes already sent never move. They and their cost change only by their destination's form, the correction box, replacing the whole month, Undo or Redo.
 3. The remaining whole minutes are all assigned.
 4. A supplier with no rate for a destination gets none of its remaining minutes.
 
@@ -49,6 +40,14 @@ The brief leaves the rest open, and the page decides it like this.
 - **A slider trades** with the cheapest other supplier, or the one that you choose, and then with the next cheapest. The cheapest route also takes up a change in the forecast, and planned minutes that lose their rate. A forecast that no supplier has a rate for is refused.
 - **Quality** is a score from 0 to 100, for a supplier or for one of its rates. The page averages it over the minutes still to come, and never counts it as money in a bill. Of plans that cost the same before rounding, the cheapest plan is the one with the best quality.
 
+## Limits
+
+- **A longer prefix only gets a warning.** If a supplier prices part of a destination differently, those calls are projected at the shorter prefix's price until that part is entered by itself.
+- **The search is sure to finish for six suppliers.** In trials it finished for ten, and usually not for twelve or fifteen, where its "cheapest plan found" was up to 1.8% above the cheapest.
+- **The search ignores rounding,** so the page can say "Yours is the cheapest plan" while a slider offers to save a cent. That's at most 3 cents a supplier.
+- **The month is kept only in the browser,** and backups are made by hand. A browser that's killed can lose its last minute of saves. A saved month that can't be read is set aside under the key `month.unread` at the next change, and the page has no way to fetch it. Removing a supplier or a destination asks nothing, and relies on Undo.
+- **A version of the page from before prices were kept** drops them when it saves, and can't read a month whose sent minutes have lost their rate. So reload any tab that still has one.
+
 ## What's proved
 
 These hold for every input, for calls that return. Most of the claims are in site/src/rules. Those about the whole page are in site/src/app.stet and desk.stet, and rely on Stet's experimental model of how a page runs. No claim says what the page draws.
@@ -56,21 +55,25 @@ These hold for every input, for calls that return. Most of the claims are in sit
 **Prices and bills**
 
 - A route's price is that of the longest matching prefix, and there's a route whenever any prefix matches.
-- Each minute that's sent or planned is billed once, at its route's price. Penalties and discounts are as agreed, to the nearest cent, and no bill is negative. The total is the sum of the bills.
+- Each minute is billed once: a sent one at the price that it keeps, and a planned one at its route's. Penalties and discounts are as agreed, to the nearest cent, and no bill is negative. The total is the sum of the bills.
 - A what-if total for one destination's split is the total that the month has once that split is made.
 
 **The month**
 
-- Every month, and every plan that's only being priced, has all of its remaining minutes assigned, and none sent or planned with a supplier that has no rate.
+- Every month, and every plan that's only being priced, has all of its remaining minutes assigned, and none of them to a supplier that has no rate.
+- Each sent minute has one price. Raising a figure adds minutes at today's price and leaves the rest, lowering it takes off the latest, and a new destination or prefix has today's price for all. The count of minutes at each price is right.
+- Correcting a supplier's prices gives all of its sent minutes today's price, and changes no figure, no plan and no other supplier's prices. It's refused just when one of them has no rate.
 - No two destinations share a prefix, and no two suppliers share a name.
-- A saved month or a backup is loaded just when it keeps those rules, and every month that's saved does keep them. Writing and reading the JSON is only tested.
-- Adding, correcting or removing a destination changes no supplier, and no other destination's figures or split. Adding, changing or removing a supplier changes no other supplier, and no destination's prefix, forecast or sent minutes.
+- A saved month or a backup is loaded just when it keeps those rules, and every month that's saved does keep them. It loads with the prices that it kept, or with its own lists' if it kept none. Writing and reading the JSON is only tested.
+- Adding, correcting or removing a destination changes no supplier, and no other destination's figures or split. Adding, changing or removing a supplier changes no other supplier, and no destination's prefix, forecast, sent minutes or kept prices.
 - A split that still fits after an edit is untouched. Otherwise only a cheapest route gains minutes, and a route loses some only if it has lost its rate or the forecast is lower.
-- A destination is accepted just when its prefix is free and its minutes can be priced, and a supplier just when its name is free and all minutes can still be priced. Either can be removed just when it has no sent minutes, and every forecast that's left has a rate. A refused edit changes nothing.
+- A destination is accepted just when its prefix is free, and its forecast and any sent minutes that need a price have a rate. A supplier is accepted just when its name is free and every forecast still has a rate. Either can be removed just when it has no sent minutes, and every forecast that's left has a rate. A refused edit changes nothing.
 
 **The page**
 
-- No control moves a minute that's been sent, apart from a destination's form, replacing the whole month, and Undo and Redo. Another tab's change is taken as it comes.
+- No control moves or reprices a minute that's been sent, apart from a destination's form, a supplier's form with its box on, replacing the whole month, and Undo and Redo. Another tab's change is taken as it comes.
+- With the box on, a supplier's form reprices just that supplier's sent minutes, by the list being saved, and moves none.
+- A destination's form takes off, moves or reprices a sent minute only in a save that's marked as agreed. That the mark is your answer, what the question says, and that other edits ask nothing, are only tested.
 - Outside the Suppliers and Traffic screens, any other control changes only the plan. That covers the sliders, the flags, the suggestions and the chart's dots.
 - A form that's accepted puts what it read into the month, with sent minutes under the suppliers that it named. It replaces only the destination or the supplier that it showed, and only if that hasn't changed since, and an edit never adds a second one. Reading the fields, and that a correct form is accepted, are only tested.
 
@@ -93,10 +96,11 @@ A split is checked against rules 3 and 4 before it's priced or stored. If it bro
 ## What's only tested
 
 - **Against trying every possibility, with three suppliers and whole dollars:** that a slider's line passes through the real total, that no single move to a dearer route beats the suggestions, that the cheapest plan is the cheapest, and that at every stage of the search, no plan is as good as a dot of the chart in price and quality and better in one.
-- **The same with four to six suppliers, nested prefixes and prices that need rounding,** against a plain model that shares no code with the page. Totals agree to the cent. The line and the search are exact before rounding, so a plan could still be up to 3 cents cheaper for each supplier, and a move could save up to 12 cents more than a suggestion. The search is checked on months of three destinations and seven remaining minutes, and on the same months made 100,003 times as large.
+- **The same with four to six suppliers, nested prefixes, and prices that need rounding and have changed since minutes were sent,** against a plain model that shares no code with the page. Totals agree to the cent. The line and the search are exact before rounding, so a plan could still be up to 3 cents cheaper for each supplier, and a move could save up to 12 cents more than a suggestion. The search is checked on months of three destinations and seven remaining minutes, and on the same months made 100,003 times as large.
+- **Against a diary of every sent minute:** that the bills and refusals are right through any run of new lists, figures, prefixes, corrections and reloads.
 - **The search's limit.** It stops after 2,000 tries, which covers any six suppliers, and then says "cheapest plan found". With seven to nine suppliers and five remaining minutes, a plan that it calls the cheapest is checked against every other. Nothing checks one that's only the cheapest found.
 - **By examples:** reading figures and rate lists, who a slider trades with, the quality average, the warning about longer prefixes, and the downloads.
-- **By page tests:** what the page shows and does, including that each control applies the split that it offers, drags, keys, a canceled touch, Undo, two tabs, a tab that has slept, unsaved work and a phone's width. The largest month tried has 150 destinations and 30,000 rates. A browser stores about 5 MB, and the page says so if it can't save.
+- **By page tests:** what the page shows and does, including that each control applies the split that it offers, drags, keys, a canceled touch, Undo and its messages, two tabs, a tab that has slept, unsaved work and a phone's width. The largest month tried has 150 destinations, 30,000 rates and 4,500 kept prices. A browser stores about 5 MB, and the page says so if it can't save.
 
 ## The code
 
