@@ -12,18 +12,21 @@ A page for a wholesale carrier's routing manager. It steers the rest of a month'
 The first visit shows a made-up month. To enter your own, choose **Month → Start an empty month**.
 
 - **Suppliers** has each supplier's promise, discount and rate list. Type the rates, paste them from a spreadsheet or load a CSV file. Type a number to see which line of each list prices it.
-- **Traffic** has each destination's minutes sent so far, and how many are still to come. A destination's form shows how many of each supplier's sent minutes are at each price.
-- **Plan** has a slider for each route. The line above it is the month's total at each position, green where that's lower than now. Flags mark the cliffs, where any supplier's promise or discount is won or lost. A drag snaps to a cliff, and pressing a flag goes to its good side. The arrow keys move by 1%, or by a minute with Shift, and Page Up and Page Down go to the next cliff.
+- **Traffic** has each destination's minutes sent so far, and how many are still to come. A destination's form shows how many of each supplier's sent minutes are at each price. **Load a report** takes all of the figures from the switch's report, pasted or as a CSV file.
+- **Plan** has a slider for each route. The line above it is the month's total at each position, green where that's lower than now. Flags mark the cliffs, where any supplier's promise or discount is won or lost. A drag snaps to a cliff, and pressing a flag goes to its good side. The arrow keys move by 1%, or by a minute with Shift, and Page Up and Page Down go to the next cliff. The destinations can be ordered by most minutes to come, which steering never changes.
 - Above the sliders are the dearer routes that would lower the total, and a chart of the best plans, from the cheapest to the highest in quality. Press one to use it.
 
-The last 100 changes can be undone, until the page is reloaded or another tab changes the month. A drag or a held key is one change. An Undo or a Redo that changes sent minutes or their cost says so, and names the destination or the supplier, or says that the whole month was replaced. The Month menu downloads the plan as CSV, and saves and opens backups.
+The last 100 changes can be undone, until the page is reloaded or another tab changes the month. A drag or a held key is one change. An Undo or a Redo that changes sent minutes or their cost says so, and names the destination or the supplier, or says that the whole month was replaced. One that crosses a report always says that. The Month menu downloads the plan as CSV, saves and opens backups, and starts next month.
 
 ## The rules
 
 1. Every minute is billed once, by the longest prefix that matches in its supplier's list. For a sent minute, that's the list as it stood when the minute was entered or last corrected. For a planned one, it's today's.
-2. Minutes already sent never move. They and their cost change only by their destination's form, the correction box, replacing the whole month, Undo or Redo.
+2. Minutes already sent never move. They and their cost change only by their destination's form, a report, the correction box, replacing the whole month, Undo or Redo.
 3. The remaining whole minutes are all assigned.
 4. A supplier with no rate for a destination gets none of its remaining minutes.
+5. After a report is loaded, the sent minutes are exactly the report's, and loading it again the same way changes nothing. A refused report changes nothing.
+6. A report never reprices a sent minute, and lowers none without its box.
+7. If a report lowers nothing, and each route's new minutes are within its planned ones, keeping the month's minutes leaves every bill as it was.
 
 The brief leaves the rest open, and the page decides it like this.
 
@@ -38,7 +41,18 @@ The brief leaves the rest open, and the page decides it like this.
 - **A form is refused** if another tab has changed its destination's figures or its supplier since it was opened. A tab that has missed another's save catches up at its next change, and refuses that change. One that couldn't save keeps its own month on the screen, and doesn't save it over another tab's.
 - **Unsaved work** is asked about before it's lost: at Escape in a form that's been changed, and on leaving the page with such a form or with a month that couldn't be saved.
 - **A slider trades** with the cheapest other supplier, or the one that you choose, and then with the next cheapest. The cheapest route also takes up a change in the forecast, and planned minutes that lose their rate. A forecast that no supplier has a rate for is refused.
+- **New minutes use up their own supplier's plan first,** stopping at zero, and the cheapest route takes up only what's left. That's so for every report, and for a destination's form that lowers the forecast and keeps the prefix.
+- **Start next month** always asks first. It keeps the suppliers, deals, lists and destinations, and clears the sent minutes and their prices. Each forecast becomes its destination's sent and remaining minutes together, up to 100,000,000, on the cheapest route, or zero if there's none.
 - **Quality** is a score from 0 to 100, for a supplier or for one of its rates. The page averages it over the minutes still to come, and never counts it as money in a bill. Of plans that cost the same before rounding, the cheapest plan is the one with the best quality.
+
+### A report
+
+- **Its first line has the headings** Supplier, Prefix, Minutes and perhaps Destination, in any order or case. Other columns are ignored, and separators are as for rate lists. Suppliers match in any case. Minutes may have decimals, and lines with the same supplier and prefix are added exactly, and then rounded once, halves up.
+- **It's the whole month to date,** so a figure that it leaves out is zero. New minutes take today's price. Lowering takes off the latest, and needs the box "Also lower minutes already sent", which goes off whenever the text changes.
+- **Each prefix is one destination.** An unknown one that has minutes after rounding is added, named by its first Destination cell that isn't blank, or else like "+4474". Existing names stay.
+- **The minutes to come** are set in one of two ways. "Keep the month's minutes" lowers them by as much as the destination's sent minutes rose, stopping at zero, or raises them by as much as those fell. "Follow the pace so far", through day D of a month of N days (28 to 31), makes them its sent minutes × (N − D) ÷ D, halves up. A destination that has no sent minutes before the report and none after it is left alone, and one that nobody has a rate for gets none to come.
+- **It's refused as a whole** for an unknown supplier, a bad or doubtful figure, more cells than headings, new minutes with no rate, a result over the page's limits, or having no lines. The first 20 bad lines are listed by number, with reasons.
+- **A preview** gives each supplier's new minutes, the new destinations, each lowered figure, each promise or discount that would be won or lost, and the total before and after. Loading is one change. If another tab saves meanwhile, only a fresh preview can be loaded.
 
 ## Limits
 
