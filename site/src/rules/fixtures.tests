@@ -50,6 +50,18 @@ pub fn uk_month() -> Month {
   month
 }
 
+// Beta was promised 600 minutes, and the plan just keeps that. The total is $250.
+pub fn promised_month() -> Month {
+  promise = Promise { minutes: 600, fee: 50, per_minute: 0 }
+  var month = Month([
+    supplier("Alpha", 80, [("44", 0.01), ("447", 0.10)]),
+    supplier("Beta", 80, [("33", 0.02), ("44", 0.15)], deal: Deal { promise }),
+  ])
+  month.add_destination(Traffic { name: "UK mobile", code: "447", sent: [1000, 200], forecast: 1000 })
+  month.assign(0, [600, 400])
+  month
+}
+
 type Few = Int where 0 <= it <= 6
 type Several = Int where 0 <= it <= 20
 

@@ -4,7 +4,7 @@ import json { Json }
 import unicode
 import ./batches { Batches, each_minute, is_resized, minutes_of, resized }
 import ./sent { drops_idle_supplier, keeps_sent, only_reprices }
-import ./split { Split, spread, sums_in_order }
+import ./split { Split, left_to_send, spread, sums_in_order }
 import ./supplier { Route, Supplier, cheapest_first, is_cheapest }
 import ./units { Minutes, Name, Prefix }
 
@@ -136,6 +136,14 @@ spec fn keeps_split(suppliers: [Supplier], before: [Minutes], after: Destination
           forecast < before.sum() or not suppliers[at].has_rate_for(code)
         })
     }
+}
+
+// The split that survives is what's left once the new minutes have come off their own suppliers.
+pub spec fn follows_plan(suppliers: [Supplier], before: Destination, after: Destination) -> Bool {
+  (was, now) = (before.traffic.sent, after.traffic.sent)
+  was.size == before.planned.size
+    and now.size == before.planned.size
+    and keeps_split(suppliers, left_to_send(before.planned, was, now), after)
 }
 
 // Each supplier that has some of these minutes has a rate for them.
@@ -288,7 +296,15 @@ pub fn Month.update_destination(edit self, at: Size, take traffic: Traffic) {
   claim identical(@suppliers, old @suppliers)
   claim @destinations == (old @destinations).with_item_at(at, @destinations[at])
   claim if succeeds { @traffic() == old @traffic().with_item_at(at, traffic) }
-  claim keeps_split(@suppliers, old @destinations[at].planned, @destinations[at])
+  claim if succeeds {
+    earlier = old @destinations[at]
+    if traffic.code == earlier.traffic.code and traffic.forecast < earlier.traffic.forecast {
+      follows_plan(@suppliers, earlier, @destinations[at])
+    } else {
+      keeps_split(@suppliers, earlier.planned, @destinations[at])
+    }
+  }
+
   claim if succeeds {
     if traffic.code == old @destinations[at].traffic.code {
       is_priced_after(old @destinations[at].kept, @suppliers, traffic, @destinations[at].kept)
@@ -312,7 +328,13 @@ pub fn Month.update_destination(edit self, at: Size, take traffic: Traffic) {
     priced_afresh(@suppliers, traffic)
   }
 
-  @destinations[at] = fitted(@suppliers, traffic, was.planned, kept)
+  wanted = if traffic.code == was.traffic.code and traffic.forecast < was.traffic.forecast {
+    left_to_send(was.planned, was.traffic.sent, traffic.sent)
+  } else {
+    was.planned
+  }
+
+  @destinations[at] = fitted(@suppliers, traffic, wanted, kept)
 }
 
 // Minutes that have been sent are still owed for, so their destination has to stay.

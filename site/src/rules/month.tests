@@ -1,5 +1,5 @@
 import ./batches { Batch }
-import ./fixtures { small_month, supplier }
+import ./fixtures { promised_month, small_month, supplier }
 
 fn Month.plan(self) -> List<Split> { @destinations.map(it => it.planned) }
 
@@ -24,6 +24,22 @@ test "a new forecast leaves the minutes on dearer routes while it can" {
   expect month.plan()[0] == [500, 600, 100]
   month.update_destination(0, Traffic { ..uk, forecast: 650 })
   expect month.plan()[0] == [0, 550, 100]
+}
+
+test "new minutes come off their own supplier's plan, if the forecast falls and the prefix stays" {
+  cases: List<(Prefix, Split, Minutes, Split)> = [
+    ("447", [1300, 300], 600, [300, 300]),
+    ("447", [1700, 200], 300, [0, 300]),
+    ("447", [1000, 500], 900, [800, 100]),
+    ("447", [900, 300], 800, [500, 300]),
+    ("447", [1300, 300], 1000, [600, 400]),
+    ("447", [1300, 300], 1100, [700, 400]),
+    ("4479", [1300, 300], 600, [200, 400]),
+  ]
+  (code, sent, forecast, planned) = each(cases)
+  var month = promised_month()
+  month.update_destination(0, Traffic { name: "UK mobile", code, sent, forecast })
+  expect month.plan() == [planned]
 }
 
 test "adding or correcting a destination leaves the other splits alone" {

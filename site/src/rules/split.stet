@@ -50,6 +50,18 @@ pub spec fn share_at(total: Int, wanted: [Minutes], order: [Size], place: Size) 
   if place == 0 { spare } else { min(spare, wanted[order[place]]) }
 }
 
+// What's left of a plan once the sent figures have gone from `was` to `now`. Each supplier's new
+// minutes come off its own share, stopping at zero.
+pub fn left_to_send(planned: [Minutes], was: [Minutes], now: [Minutes]) -> Split {
+  require was.size == planned.size and now.size == planned.size
+  claim result.size == planned.size
+  claim every at, left in result {
+    if now[at] <= was[at] { left == planned[at] } else { left == max(planned[at] + was[at] - now[at], 0) }
+  }
+
+  List.filled_by(planned.size, at => max(planned[at] - max(now[at] - was[at], 0), 0))
+}
+
 // What a slider does. It sets one supplier's minutes, and `partners` make up the difference in the
 // way that `spread` describes.
 pub fn slide(

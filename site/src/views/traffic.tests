@@ -4,7 +4,7 @@ import ../helpers {
   click_twice_in_place, edit_uk, open_after_two_rises, open_month, save_rates, saved_month, shares,
   total,
 }
-import ../rules/fixtures { small_month, supplier, uk_month }
+import ../rules/fixtures { promised_month, small_month, supplier, uk_month }
 import ../rules/month { Month, Traffic }
 import ../rules/units { FineUsd }
 
@@ -53,6 +53,18 @@ test "new figures for a destination change its bills" {
   tab.type("Minutes still to come", "400")
   tab.click("Save")
   expect tab.texts(css(".bill strong")) == ["$60.00", "$120.00", "$280.00"]
+}
+
+test "typing in a day that went as planned keeps the promise" {
+  tab = open_month(month: promised_month())
+  tab.click("Traffic")
+  tab.click("Edit UK mobile")
+  tab.type("Sent with Alpha", "1,300")
+  tab.type("Sent with Beta", "300")
+  tab.type("Minutes still to come", "600")
+  tab.click("Save")
+  tab.click("Plan")
+  expect (shares(tab, "UK mobile", ["Alpha", "Beta"]), total(tab)) == (["300", "300"], "$250.00")
 }
 
 test "a mistake is explained, and keeps the form open" {
