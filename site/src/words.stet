@@ -39,6 +39,8 @@ pub fn explain(refusal: Refusal) -> Text {
       "{supplier} needs a rate for {destination}, to price the minutes already sent."
     :already_sent(supplier, destination) =>
       "{supplier} has already carried minutes to {destination}, and those stay on its bill."
+    :too_many_to_come(destination) =>
+      "{destination} would have more than 100,000,000 minutes still to come."
   }
 }
 

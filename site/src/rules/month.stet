@@ -37,7 +37,7 @@ pub type Month {
   claim every it in @destinations { is_tallied(it.kept, it.traffic.sent) }
   // Minutes already sent keep their place and their price, except where a destination's figures are
   // entered or a supplier's prices are corrected.
-  claim every pub method except [add_destination, update_destination, correct_prices] {
+  claim every pub method except [add_destination, update_destination, record_sent, correct_prices] {
     keeps_sent(old self, self)
   }
 
@@ -49,6 +49,7 @@ pub type Refusal =
   | no_route(destination: Name)
   | sent_without_rate(supplier: Name, destination: Name)
   | already_sent(supplier: Name, destination: Name)
+  | too_many_to_come(destination: Name)
 
 // Makes a month that has no traffic yet.
 pub fn Month.new(take suppliers: List<Supplier> = []) -> Month {
@@ -289,7 +290,7 @@ pub fn Month.add_destination(edit self, take traffic: Traffic) {
   @destinations.push(fitted(@suppliers, traffic, List.filled(@suppliers.size, 0), kept))
 }
 
-// Records new figures for a destination. Nothing else changes the minutes that have been sent.
+// Records the figures from a destination's form.
 pub fn Month.update_destination(edit self, at: Size, take traffic: Traffic) {
   require at < @destinations.size and traffic.sent.size == @suppliers.size
   claim if fails { identical(self, old self) }
@@ -335,6 +336,30 @@ pub fn Month.update_destination(edit self, at: Size, take traffic: Traffic) {
   }
 
   @destinations[at] = fitted(@suppliers, traffic, wanted, kept)
+}
+
+// Records a destination's figures from a report, whose new minutes always use up their own plan.
+pub fn Month.record_sent(edit self, at: Size, sent: Split, forecast: Minutes) {
+  require at < @destinations.size and sent.size == @suppliers.size
+  spec earlier = old @destinations[at]
+  spec wanted = Traffic { ..earlier.traffic, sent, forecast }
+  claim if fails { identical(self, old self) }
+  claim identical(@suppliers, old @suppliers)
+  claim @destinations == (old @destinations).with_item_at(at, @destinations[at])
+  claim if succeeds {
+    @destinations[at].traffic == wanted
+      and is_priced_after(earlier.kept, @suppliers, wanted, @destinations[at].kept)
+      and follows_plan(@suppliers, earlier, @destinations[at])
+  }
+
+  claim succeeds
+    == (can_be_priced(@suppliers, earlier.traffic, wanted) and can_be_planned(@suppliers, wanted))
+
+  was = @destinations[at]
+  traffic = Traffic { ..was.traffic, sent, forecast }
+  kept = priced(@suppliers, traffic, was.kept)
+  left = left_to_send(was.planned, was.traffic.sent, traffic.sent)
+  @destinations[at] = fitted(@suppliers, traffic, left, kept)
 }
 
 // Minutes that have been sent are still owed for, so their destination has to stay.
