@@ -45,7 +45,7 @@ fn named_columns(row: [Text]) -> Columns? {
   }
 }
 
-fn column_for(purpose: Str, names: [Text], spellings: [Str]) -> Size? {
+pub fn column_for(purpose: Str, names: [Text], spellings: [Str]) -> Size? {
   if names.count(name => spellings.has(name)) > 1 {
     fail Problem { message: "Two columns could be the {purpose}. Rename the one to leave out." }
   }
@@ -54,7 +54,7 @@ fn column_for(purpose: Str, names: [Text], spellings: [Str]) -> Size? {
 }
 
 // A line that has no separator is split at its spaces.
-fn cells_of(row: [Text]) -> List<Text> {
+pub fn cells_of(row: [Text]) -> List<Text> {
   if row.size == 1 { row[0].words().list().map(word => Text(word)) } else { row }
 }
 
