@@ -1,0 +1,85 @@
+// The switch's report as text, whose lines are added up and checked against the month.
+import ../rules/month { Month }
+import ../rules/report { Figures, Report }
+import ../rules/split { Split }
+import ../rules/units { Minutes, Name, Prefix, max_minutes }
+import ./report_lines { BadLine, Line, Lines, read_lines }
+import ./tally { Tally }
+
+const max_listed = 20
+
+// Why a report can't be loaded, in sentences.
+pub data Rejection { reasons: List<Text> }
+
+// All of the lines for one prefix. `naming` is the first of them that names its destination.
+data Group { sums: List<Tally>, naming: Line? = none }
+
+pub fn read_report(text: Str, month: Month) -> Report {
+  Lines { good, bad } = read_lines(text, month.suppliers)
+  if good.is_empty() and bad.is_empty() {
+    fail Rejection { reasons: ["The report has no lines of minutes."] }
+  }
+
+  var groups = Map<Prefix, Group>()
+  for line in good {
+    edit group =
+      groups.get_or_insert(line.code, Group { sums: List.filled(month.suppliers.size, Tally()) })
+    group.sums[line.supplier].add(line.minutes)
+    if group.naming is none and not line.destination.is_empty() { group.naming = line }
+  }
+
+  var faults = bad
+  for line in good {
+    group = groups.get(line.code) else panic("every line has its group")
+    if fault_of(line, group, month) is some(reason) {
+      faults.push(BadLine { number: line.number, reason })
+    }
+  }
+
+  if not faults.is_empty() { fail Rejection { reasons: listed(faults) } }
+  var report = Report()
+  for code, group in groups { report[code] = group.figures(code) }
+
+  report
+}
+
+// What's wrong with a line that reads well, now that it has been added to the others.
+fn fault_of(line: Line, group: Group, month: Month) -> Text? {
+  known = month.find_destination(line.code)
+  if known is none
+      and group.naming?.number == line.number
+      and Name.of(line.destination) is none
+      and group.sums.any(sum => sum.rounded() > 0) {
+    return "The destination's name is too long."
+  }
+
+  if line.minutes.is_zero() { return none }
+  supplier = month.suppliers[line.supplier]
+  sum = group.sums[line.supplier].rounded()
+  if sum > max_minutes {
+    return "{supplier.name}'s minutes to +{line.code} come to more than 100,000,000."
+  }
+
+  earlier = known.map(at => month.destinations[at].traffic.sent[line.supplier]) else 0
+  if sum > earlier and not supplier.has_rate_for(line.code) {
+    return "{supplier.name} has no rate for +{line.code}, to price its new minutes."
+  }
+
+  none
+}
+
+// A name that's too long has been refused by now, unless it won't be used.
+fn Group.figures(self, code: Prefix) -> Figures {
+  sent: Split = @sums.map(sum => Minutes(sum.rounded()))
+  Figures { name: Name.of(@naming?.destination else "") else "+{code}", sent }
+}
+
+fn listed(take faults: List<BadLine>) -> List<Text> {
+  faults.sort_by(it => it.number)
+  var reasons = faults[..min(faults.size, max_listed)].map(it => "Line {it.number}: {it.reason}")
+  if faults.size > max_listed {
+    reasons.push("And {(faults.size - max_listed).with_noun("more bad line", "more bad lines")}.")
+  }
+
+  reasons
+}
