@@ -1,0 +1,75 @@
+// What a report would change. It keeps a month's suppliers, and adds any destinations at the end.
+import ../rules/deal { Goal }
+import ../rules/month { Month, Traffic }
+import ../rules/outlook { Outlook }
+import ../rules/units { Minutes, Name, Prefix, Usd }
+
+pub data Lowered { destination: Name, code: Prefix, supplier: Name, from: Minutes, to: Minutes }
+
+// A promise or a discount that the month would now reach, or would now miss.
+pub data Crossing { supplier: Name, goal: Goal, is_won: Bool }
+
+// `new_minutes` has an entry for each supplier. `to_come` and `total` are before and after.
+pub data Preview {
+  new_minutes: List<(Name, Int)>,
+  added: List<Traffic>,
+  lowered: List<Lowered>,
+  crossings: List<Crossing>,
+  to_come: (Int, Int),
+  total: (Usd, Usd),
+}
+
+pub fn Preview.of(before: Month, after: Month) -> Preview {
+  (was, now) = (Outlook.of(before), Outlook.of(after))
+  Preview {
+    new_minutes: List.filled_by(
+      before.suppliers.size,
+      at => (before.suppliers[at].name, new_minutes_with(at, before, after)),
+    ),
+    added: after.destinations[before.destinations.size..].map(it => it.traffic),
+    lowered: lowered_figures(before, after),
+    crossings: crossings(was, now),
+    to_come: (was.remaining(), now.remaining()),
+    total: (was.total(), now.total()),
+  }
+}
+
+// A figure that falls is listed by itself, and isn't set against those that rise.
+fn new_minutes_with(supplier: Size, before: Month, after: Month) -> Int {
+  var sum = 0
+  for at, it in after.destinations {
+    earlier = before.destinations.get(at).map(was => was.traffic.sent[supplier]) else 0
+    sum += max(it.traffic.sent[supplier] - earlier, 0)
+  }
+
+  sum
+}
+
+pub fn lowered_figures(before: Month, after: Month) -> List<Lowered> {
+  var found = List<Lowered>()
+  for at, it in before.destinations {
+    Traffic { name, code, sent, .. } = it.traffic
+    for carrier, from in sent {
+      to = after.destinations[at].traffic.sent[carrier]
+      if to < from {
+        found.push(Lowered { destination: name, code, supplier: before.suppliers[carrier].name, from, to })
+      }
+    }
+  }
+
+  found
+}
+
+fn crossings(was: Outlook, now: Outlook) -> List<Crossing> {
+  var found = List<Crossing>()
+  for at, account in was.accounts {
+    for threshold in account.deal.thresholds() {
+      is_won = now.loads[at].minutes >= threshold.minutes
+      if is_won != (was.loads[at].minutes >= threshold.minutes) {
+        found.push(Crossing { supplier: account.name, goal: threshold.goal, is_won })
+      }
+    }
+  }
+
+  found
+}
