@@ -13,6 +13,7 @@ import ./views/bills { Bills }
 import ./views/month_menu
 import ./views/plan { PlanScreen }
 import ./views/rate_table { RateTable }
+import ./views/report_dialog
 import ./views/supplier_dialog
 import ./views/suppliers { SuppliersScreen }
 import ./views/toolbar { Toolbar }
@@ -25,20 +26,22 @@ claim before desk.commit(before, after) { keeps_sent(before, after) }
 // Every save goes through the function that looks for another tab's work first.
 claim never uses Storage.set except [desk.write]
 
-// The only ways around `commit` are a destination's form, the correction box, a whole other month,
-// Undo and Redo.
-claim never uses desk.write except [desk.save, desk.go_to]
+// The only ways around `commit` are a destination's form, a report, the correction box, a whole
+// other month, Undo and Redo.
+claim never uses desk.write except [desk.save, desk.go_to, desk.load_report]
 claim never uses desk.go_to except [desk.undo_change, desk.redo_change]
 claim never uses desk.save except [desk.commit, desk.replace]
 
 claim never uses desk.replace except [
   desk.enter_traffic,
+  desk.load_report,
   desk.correct_prices,
   month_menu.replace_month,
   month_menu.OpenBackup,
 ]
 
 claim never uses desk.enter_traffic except [traffic_dialog.TrafficDialog]
+claim never uses desk.load_report except [report_dialog.ReportDialog]
 claim never uses desk.correct_prices except [supplier_dialog.SupplierDialog]
 claim never uses desk.undo_change except [toolbar.run]
 claim never uses desk.redo_change except [toolbar.run]

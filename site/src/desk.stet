@@ -4,6 +4,7 @@ import storage
 import extra/undo
 import widgets/toasts
 import ./example { example_month }
+import ./forms/report_form { ReportForm }
 import ./forms/supplier_form { SupplierForm }
 import ./forms/typed { Problem }
 import ./rules/month { Month, Refusal }
@@ -12,7 +13,7 @@ import ./rules/sent { keeps_sent, only_adds_sent, only_steers }
 import ./rules/slider { Slider }
 import ./rules/split { Split }
 import ./rules/units { Minutes }
-import ./sent_change { Cause }
+import ./sent_change { Cause, Direction }
 import ./words { explain }
 
 const overtaken = "Another tab had changed the month, so nothing was saved. Try again."
@@ -132,6 +133,16 @@ pub fn correct_prices(form: SupplierForm) -> Text? {
   })
 }
 
+// The same for a report, whose preview was made from `previewed`.
+pub fn load_report(previewed: Month, form: ReportForm) -> Text? {
+  if previewed != @month { return overtaken }
+  var changed = copy @month
+  form.save(edit changed) catch rejection { return rejection.reasons.join(" ") }
+
+  // A report that changes nothing here isn't a step, but the tab may have slept through a save.
+  why_refused(() => if changed == @month { write(changed) } else { replace(changed, :report) })
+}
+
 pub fn why_refused(work: fn() fails Problem | Refusal) -> Text? {
   work() catch failure {
     return match failure {
@@ -149,21 +160,21 @@ pub fn warn(problem: Problem) { toasts.show(problem.message, kind: :warning) }
 pub fn undo_change() {
   let_go()
   var earlier = present_version()
-  if @history.undo(edit earlier) { go_to(earlier, "Undo", @latest_cause) }
+  if @history.undo(edit earlier) { go_to(earlier, :back, @latest_cause) }
 }
 
 pub fn redo_change() {
   let_go()
   var later = present_version()
-  if @history.redo(edit later) { go_to(later, "Redo", later.cause) }
+  if @history.redo(edit later) { go_to(later, :forward, later.cause) }
 }
 
 // `crossed` is the cause of the change that's being undone or redone.
-fn go_to(version: Version, command: Str, crossed: Cause?) {
-  notice = if crossed is some(cause) { cause.describe(@month, version.month) } else { none }
+fn go_to(version: Version, direction: Direction, crossed: Cause?) {
+  notice = if crossed is some(cause) { cause.describe(@month, version.month, direction) } else { none }
   write(version.month) catch problem { return warn(problem) }
   @latest_cause = version.cause
-  if notice is some(ending) { toasts.show("{command} {ending}.", kind: :warning) }
+  if notice is some(ending) { toasts.show("{direction.command} {ending}.", kind: :warning) }
 }
 
 fn steer(before: Month, after: Month) {

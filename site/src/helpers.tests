@@ -93,3 +93,9 @@ pub fn open_after_two_rises() -> BrowserTab {
   expect total(tab) == "$232.00"
   tab
 }
+
+pub fn paste_report(tab: BrowserTab, text: Str) {
+  tab.click("Traffic")
+  tab.click("Load a report")
+  tab.type("Report", text)
+}

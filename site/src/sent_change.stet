@@ -4,16 +4,25 @@ import ./rules/month { Month }
 import ./rules/units { Name, Prefix }
 
 // The only ways in which sent minutes or their cost can change.
-pub type Cause = destination_form | correction_box | new_month
+pub type Cause = destination_form | report | correction_box | new_month
 
-// Finishes a sentence about a step between two months, in either direction. It's none if the sent
+pub table Direction | command: Str {
+  back | "Undo"
+  forward | "Redo"
+}
+
+// Finishes a sentence about a step between two months. Except for a report, it's none if the sent
 // minutes and their prices stay as they were. A name is the one that the page shows afterward.
-pub fn Cause.describe(self, from: Month, to: Month) -> Text? {
+pub fn Cause.describe(self, from: Month, to: Month, direction: Direction) -> Text? {
   match self {
     :destination_form => {
       at = try changed_destination(from, to)
       destination = to.destinations.get(at) else from.destinations[at]
       "changed the minutes already sent to {destination.traffic.name}"
+    }
+    :report => match direction {
+      :back => "took back a traffic report"
+      :forward => "loaded a traffic report again"
     }
     :correction_box => {
       at = try repriced_supplier(from, to)

@@ -10,6 +10,8 @@ pub view FormDialog(
   title: Str,
   is_changed: Bool,
   problem: Text?,
+  accept: Str = "Save",
+  can_save: Bool = true,
   children: view(),
   on.save,
   on.close,
@@ -49,7 +51,7 @@ pub view FormDialog(
       if problem is some(message) { <p class="alert danger" role="alert">{message}</p> }
       <footer id="form-buttons">
         <button type="button" on.click={on.close()}>"Cancel"</button>
-        <button class="primary">"Save"</button>
+        <button class="primary" disabled={not can_save}>{accept}</button>
       </footer>
     </form>
   </dialog.AlertDialog>

@@ -6,6 +6,7 @@ import widgets/toasts
 import ../desk
 import ../forms/traffic_form { TrafficForm }
 import ../rules/outlook { Lane }
+import ./report_dialog { ReportDialog }
 import ./traffic_dialog { TrafficDialog }
 
 // `at` is the destination's position in the month.
@@ -14,6 +15,7 @@ pub TrafficRow is fields.Fields
 
 pub view TrafficScreen() {
   var opened: TrafficForm? = none
+  var is_loading_report = false
 
   live lanes = desk.settled.lanes
   live rows = List.filled_by(@lanes.size, at => {
@@ -31,6 +33,9 @@ pub view TrafficScreen() {
         <p>"The minutes sent so far, and the forecast for the rest of the month."</p>
       </hgroup>
       <data_table.Search table={@table} label="Search destinations"/>
+      <button disabled={desk.month.suppliers.is_empty()} on.click={@is_loading_report = true}>
+        <Icon name={icons.file_up}/>"Load a report"
+      </button>
       <button
         class="primary"
         disabled={desk.month.suppliers.is_empty()}
@@ -63,6 +68,7 @@ pub view TrafficScreen() {
     <data_table.Footer table={@table}/>
   </section>
   if @opened is some(form) { <TrafficDialog start={form} on.close={@opened = none}/> }
+  if @is_loading_report { <ReportDialog on.close={@is_loading_report = false}/> }
 }
 
 // A supplier's column is named by its position.

@@ -1,0 +1,19 @@
+.report { --code-min-height: 7rem; --code-max-height: 7rem; }
+
+.report-help, .stale { display: flex; align-items: start; justify-content: space-between; gap: 1rem; }
+.report-help { margin-top: -0.5rem; }
+.report-help :global(button), .stale button { flex: none; }
+
+.row { column-gap: 1.5rem; }
+.reasons { display: block; }
+
+.preview { padding: 0.75rem 1rem; border-radius: 10px; background: var(--paper); }
+.preview p, .stale p { margin: 0; }
+.preview h3 { margin: 0.6rem 0 0.1rem; font-size: 0.875rem; }
+.totals { font-weight: 600; }
+.crossing { display: flex; align-items: center; gap: 0.4rem; font-weight: 500; }
+
+ul { margin: 0; padding: 0; list-style: none; font-size: 0.875rem; overflow-wrap: anywhere; }
+li { margin: 0; }
+.new-minutes { columns: 11rem; }
+.added, .lowered { max-height: 8rem; overflow-y: auto; }

@@ -1,0 +1,206 @@
+// The form for loading the switch's report, with a preview of what it would change.
+import uploads
+import extra/code_view { CodeField }
+import widgets/toasts
+import ../desk
+import ../forms/report_form { ReportForm }
+import ../forms/report_preview { Crossing, Preview }
+import ../rules/month { Month }
+import ../words { minutes, money }
+import ./bills { GoalIcon }
+import ./form_dialog { FormDialog }
+
+type Verdict = blank | refused(reasons: List<Text>) | ready(Preview)
+
+fn verdict_on(form: ReportForm, month: Month) -> Verdict {
+  if form.text.is_blank() { return :blank }
+  after = form.outcome(month) catch rejection { return :refused(rejection.reasons) }
+  :ready(Preview.of(month, after))
+}
+
+pub view ReportDialog(on.close) {
+  var entry = ReportForm {}
+  var problem: Text? = none
+
+  // The month that the preview was made from. It doesn't follow another tab's save by itself, or
+  // the figures could change between being read and being loaded.
+  var previewed = desk.month
+
+  live is_stale = @previewed != desk.month and not @entry.text.is_blank()
+  live verdict = verdict_on(@entry, @previewed)
+  live can_load = not @is_stale
+    and @verdict is :ready(preview)
+    and (@entry.lowers_sent or preview.lowered.is_empty())
+
+  // The box was ticked for the figures that were listed then.
+  fn preview_afresh() {
+    @previewed = desk.month
+    @entry.lowers_sent = false
+    @problem = none
+  }
+
+  task follow_text {
+    restart on @entry.text
+
+    preview_afresh()
+  }
+
+  fn load() {
+    @problem = desk.load_report(@previewed, @entry)
+    if @problem is not none { return }
+    toasts.show(
+      if desk.month == @previewed { "The report changed nothing." } else { "Loaded the report." },
+      kind: :success,
+    )
+    on.close()
+  }
+
+  action open(file: File) {
+    restart if running
+
+    if await Files.read_text(file) is some(text) {
+      (@entry.text, @problem) = (text, none)
+    } else {
+      @problem = "That file isn't text. Save the report as CSV in UTF-8, and try again."
+    }
+  }
+
+  <FormDialog
+    title="Load a report"
+    accept="Load"
+    can_save={@can_load}
+    is_changed={@entry != ReportForm {}}
+    problem={@problem}
+    on.save={load()}
+    on.close={on.close()}
+  >
+    // In this field Escape frees the Tab key, so it mustn't also close the dialog.
+    <fieldset class="report" on.keydown.escape={event.prevent_default()}>
+      <legend>"The month to date"</legend>
+      <CodeField
+        autofocus
+        aria-label="Report"
+        placeholder="Supplier,Prefix,Minutes\nTidewire,9198,512000"
+        value={edit @entry.text}
+      />
+    </fieldset>
+    <div class="report-help">
+      <small class="muted">
+        "Paste it with its headings: Supplier, Prefix, Minutes and perhaps Destination. A figure that it leaves out is zero."
+      </small>
+      <uploads.FileButton
+        class="small"
+        accept=".csv,.tsv,.txt"
+        multiple={false}
+        on.files={for file in value { open(file) }}
+      >
+        "Choose a CSV file"
+      </uploads.FileButton>
+    </div>
+    <ForecastFields entry={edit @entry}/>
+    if @is_stale {
+      <div class="alert warning stale" role="status">
+        <p>"The month has changed since this preview was made."</p>
+        <button type="button" class="small" on.click={preview_afresh()}>"Preview again"</button>
+      </div>
+    } else {
+      match @verdict {
+        :blank => {}
+        :refused(reasons) => <Reasons reasons={reasons}/>
+        :ready(preview) => <Changes preview={preview}/>
+      }
+    }
+    <label>
+      <input type="checkbox" checked={edit @entry.lowers_sent}/>
+      "Also lower minutes already sent"
+    </label>
+  </FormDialog>
+}
+
+view ForecastFields(edit entry: ReportForm) {
+  <fieldset>
+    <legend>"Minutes still to come"</legend>
+    <div class="row">
+      for (follows_pace, label) in [
+        (false, "Keep the month's minutes"),
+        (true, "Follow the pace so far"),
+      ]
+          key label {
+        <label>
+          <input
+            type="radio"
+            name="forecasting"
+            checked={@entry.follows_pace == follows_pace}
+            on.change={@entry.follows_pace = follows_pace}
+          />
+          {label}
+        </label>
+      }
+    </div>
+    if @entry.follows_pace {
+      <div class="fields">
+        <label>"Through day" <input inputmode="numeric" value={edit @entry.day}/></label>
+        <label>"Days in the month" <input inputmode="numeric" value={edit @entry.days}/></label>
+      </div>
+    }
+  </fieldset>
+}
+
+view Reasons(reasons: [Text]) {
+  <div class="alert danger reasons" role="status">
+    <strong>"This report can't be loaded."</strong>
+    <ul>
+      for at, reason in reasons key at { <li>{reason}</li> }
+    </ul>
+  </div>
+}
+
+view Changes(preview: Preview) {
+  <section class="preview" aria-label="Preview">
+    <p class="totals">
+      "The month's total is {money(preview.total.0)}, and would be {money(preview.total.1)}."
+    </p>
+    <p class="to-come">
+      "The minutes still to come are {preview.to_come.0.with_commas()}, and would be {preview.to_come.1.with_commas()}."
+    </p>
+    for it in preview.crossings key (it.supplier, it.goal) {
+      <p class="crossing" class.good={it.is_won} class.bad={not it.is_won}>
+        <GoalIcon goal={it.goal}/>{describe(it)}
+      </p>
+    }
+    <h3>"New minutes"</h3>
+    <ul class="new-minutes">
+      for (name, count) in preview.new_minutes key name { <li>"{name}: {minutes(count)}"</li> }
+    </ul>
+    if not preview.added.is_empty() {
+      <h3>{preview.added.size.with_noun("new destination", "new destinations")}</h3>
+      <ul class="added">
+        for it in preview.added key it.code {
+          <li>
+            "{it.name} (+{it.code}): {minutes(it.sent.sum())} sent, {it.forecast.with_commas()} to come"
+          </li>
+        }
+      </ul>
+    }
+    if not preview.lowered.is_empty() {
+      <h3 class="warning">
+        "{preview.lowered.size.with_noun("figure", "figures")} would be lowered, which needs the box below"
+      </h3>
+      <ul class="lowered">
+        for it in preview.lowered key (it.code, it.supplier) {
+          <li>
+            "{it.supplier} to {it.destination} (+{it.code}): from {it.from.with_commas()} to {it.to.with_commas()}"
+          </li>
+        }
+      </ul>
+    }
+  </section>
+}
+
+fn describe(crossing: Crossing) -> Text {
+  outcome = if crossing.is_won { "won" } else { "lost" }
+  match crossing.goal {
+    :promise => "The promise to {crossing.supplier} would be {outcome}."
+    :discount => "The discount from {crossing.supplier} would be {outcome}."
+  }
+}
