@@ -37,6 +37,7 @@ claim never uses desk.replace except [
   desk.load_report,
   desk.correct_prices,
   month_menu.replace_month,
+  month_menu.start_next_month,
   month_menu.OpenBackup,
 ]
 

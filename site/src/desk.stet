@@ -16,7 +16,7 @@ import ./rules/units { Minutes }
 import ./sent_change { Cause, Direction }
 import ./words { explain }
 
-const overtaken = "Another tab had changed the month, so nothing was saved. Try again."
+pub const overtaken = "Another tab had changed the month, so nothing was saved. Try again."
 
 // A slider that's being moved. The page shows its effect at once, and saves it when it's let go.
 data Grip { slider: Slider, minutes: Minutes }

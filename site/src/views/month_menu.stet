@@ -9,7 +9,9 @@ import widgets/toasts
 import ../desk
 import ../example { example_month }
 import ../forms/plan_sheet { write_plan }
+import ../forms/typed { Problem }
 import ../rules/month { Month }
+import ../rules/next_month { next_month }
 
 pub view MonthMenu() {
   var is_opening = false
@@ -23,6 +25,7 @@ pub view MonthMenu() {
       "Save a backup"
     </menus.MenuItem>
     <menus.MenuItem on.click={@is_opening = true}>"Open a backup…"</menus.MenuItem>
+    <menus.MenuItem on.click={start_next_month()}>"Start next month…"</menus.MenuItem>
     <menus.MenuItem on.click={replace_month(Month(), "Start an empty month?")}>
       "Start an empty month…"
     </menus.MenuItem>
@@ -46,6 +49,25 @@ pub action replace_month(other: Month, question: Text) {
   }
 
   desk.replace(other, :new_month) catch problem { desk.warn(problem) }
+}
+
+// Another tab may save while the question is open, and a yes isn't meant for its sent minutes.
+action start_next_month() {
+  skip if running
+
+  asked_about = copy desk.month
+  detail = "This clears the minutes already sent and their prices, and keeps your suppliers and destinations. Each forecast becomes this month's sent and remaining minutes, on the cheapest route."
+  if not await dialog.confirm(
+    "Start next month?",
+    detail: detail,
+    accept: "Start",
+    is_destructive: true,
+  ) {
+    return
+  }
+
+  if desk.month != asked_about { return desk.warn(Problem { message: desk.overtaken }) }
+  desk.replace(next_month(asked_about), :new_month) catch problem { desk.warn(problem) }
 }
 
 view OpenBackup(on.close) {

@@ -1,7 +1,7 @@
 import json
 import test_tabs { BrowserTab, css, open_tab }
 import ../helpers { enter, open_after_two_rises, open_month, save_rates, saved_month, total }
-import ../rules/fixtures { small_month }
+import ../rules/fixtures { promised_month, small_month }
 import ../rules/month { Traffic }
 import ../rules/split { Split }
 
@@ -108,4 +108,34 @@ test "a month with anything of one's own in it is kept until there's a yes" {
   tab = open_month(month: month)
   choose(tab, each("Start an empty month…", "Load the example…"))
   expect saved_month(tab) == month and tab.is_visible("Replace")
+}
+
+test "next month starts with nothing sent, and Undo brings this one back" {
+  tab = open_month(month: promised_month())
+  save_rates(tab, "Alpha", "44, 0.01\n447, 0.12")
+  choose(tab, "Start next month…")
+  tab.click("Start")
+  uk = saved_month(tab).destinations[0]
+  expect uk.traffic == Traffic { name: "UK mobile", code: "447", sent: [0, 0], forecast: 2200 }
+  expect uk.planned == [2200, 0] and total(tab) == "$314.00"
+  tab.click("Undo")
+  expect total(tab) == "$262.00" and tab.is_visible("Undo replaced the whole month.")
+}
+
+test "starting next month asks first, even on the example" {
+  tab = open_tab("/")
+  choose(tab, "Start next month…")
+  tab.click("Cancel")
+  expect tab.is_disabled("Undo")
+}
+
+test "a yes to next month doesn't clear what another tab has saved since the question" {
+  tab = open_month()
+  choose(tab, "Start next month…")
+  tab.hide()
+  tab.store(:local, "month", json.encode(promised_month()), is_heard: each(false, true))
+  tab.show()
+  tab.click("Start")
+  expect saved_month(tab) == promised_month()
+  expect tab.is_visible("Another tab had changed the month, so nothing was saved. Try again.")
 }
