@@ -6,6 +6,7 @@ import ../rules/stops { snapped, stepped }
 import ../rules/units { Minutes, Usd }
 import ../words { minutes, change }
 import ./bills { GoalIcon }
+import ./heights { Heights }
 import ./scale { percent_along, percent_of }
 
 pub view Track(outlook: Outlook, slider: Slider, planned: Minutes, label: Str) {
@@ -39,7 +40,7 @@ pub view Track(outlook: Outlook, slider: Slider, planned: Minutes, label: Str) {
   }
 
   <div class="track" style.--filled="{percent_of(planned, slider.span)}%">
-    <Graph curve={@curve} span={slider.span} now={outlook.total()}/>
+    <Graph curve={@curve} cliffs={@cliffs} span={slider.span} now={outlook.total()}/>
     <input
       type="range"
       aria-label={label}
@@ -76,9 +77,11 @@ fn distance_for(key: KeyEvent, span: Minutes) -> Int? {
 }
 
 // The graph is green where the total would be lower than it is now, and red where it's higher.
-view Graph(curve: [Point], span: Minutes, now: Usd) {
-  level = height_of(now, curve)
-  line = curve.map(it => "{percent_of(it.minutes, span)},{height_of(it.total, curve)}").join(" ")
+view Graph(curve: [Point], cliffs: [Cliff], span: Minutes, now: Usd) {
+  heights = Heights(curve, cliffs, now)
+  level = heights.of(now)
+  line =
+    heights.line(curve, now).map(((x, y)) => "{percent_along(x, 0.0, F64(span))},{y}").join(" ")
   area = "0,{level} {line} 100,{level}"
 
   <div class="graph" aria-hidden="true">
@@ -91,14 +94,6 @@ view Graph(curve: [Point], span: Minutes, now: Usd) {
     <svg viewBox="0 0 100 100" preserveAspectRatio="none"><polyline points={line}/></svg>
     <div class="here" style.top="{level}%"></div>
   </div>
-}
-
-// Measures down from the top of the graph. The graph is at least a hundredth of the bill high, so
-// that a few dollars don't look like a hill.
-fn height_of(total: Usd, curve: [Point]) -> F64 {
-  low = F64(curve.map(it => it.total).min() else total)
-  high = F64(curve.map(it => it.total).max() else total)
-  percent_along(F64(total), max(high, low * 1.01), low)
 }
 
 // Flags that are close together hang at different levels, so that each can be read and pressed.

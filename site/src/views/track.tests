@@ -44,6 +44,20 @@ test "the graph draws the total at each position" {
   expect style(tab, "{birch_row} .lower", "--level") == "83.33%"
 }
 
+test "the graph keeps its shape on a month of $3 million" {
+  var month = small_month()
+  month.add_destination(Traffic {
+    name: "Rest",
+    code: "4479",
+    sent: [30_000_000, 0, 0],
+    forecast: 0,
+  })
+
+  tab = open_month(month: month)
+  expect total(tab) == "$3,000,508.00"
+  expect tab.attribute(css("{birch_row} polyline"), "points") == "0,0 59.9,37.44 60,100 100,83.33"
+}
+
 test "a drag snaps to a cliff, and is saved when it's let go" {
   tab = open_month()
   point_along(tab, birch, 0.0)
