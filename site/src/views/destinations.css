@@ -8,7 +8,8 @@
 }
 
 .list-head h2 { margin: 0; font-size: 1rem; }
-.list-head input { width: 12rem; background-color: var(--card); }
+.finder { display: flex; flex-wrap: wrap; gap: 0.5rem; }
+.finder :is(input, select) { width: 13rem; background-color: var(--card); }
 
 .legend {
   display: flex;
@@ -64,5 +65,5 @@
 .breakout :global(svg) { flex: none; margin-top: 0.25em; }
 
 @media (width < 640px) {
-  .list-head input { width: 100%; }
+  .finder, .finder :is(input, select) { width: 100%; }
 }

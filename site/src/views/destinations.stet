@@ -16,11 +16,19 @@ import ./share { Share }
 // Every slider on the screen is redrawn as one moves, so a long list is shown a page at a time.
 const page_size = 12
 
+table Order    | label: Str {
+  as_entered   | "In the order entered"
+  most_to_come | "Most minutes to come"
+}
+
+// This outlasts a visit to another screen.
+var order = Order.as_entered
+
 pub view Destinations() {
   var search = ""
   var chosen_page = 1
   live finer = breakouts(desk.month)
-  live found = matching(desk.settled.lanes, @search)
+  live found = matching(desk.settled.lanes, @search, @order)
   live page_count = max(@found.size.ceil_div(page_size), 1)
   live page = min(@chosen_page, @page_count)
   live shown = @found[(@page - 1) * page_size..min(@page * page_size, @found.size)]
@@ -33,13 +41,18 @@ pub view Destinations() {
   <section id="remaining" aria-label="Remaining traffic">
     <header class="list-head">
       <Legend/>
-      <input
-        type="search"
-        aria-label="Find a destination"
-        placeholder="Find a destination"
-        value={edit @search}
-        on.input={@chosen_page = 1}
-      />
+      <div class="finder">
+        <select aria-label="Order of destinations" value={edit @order} on.change={@chosen_page = 1}>
+          for choice in Order.all { <option value={choice.name}>{choice.label}</option> }
+        </select>
+        <input
+          type="search"
+          aria-label="Find a destination"
+          placeholder="Find a destination"
+          value={edit @search}
+          on.input={@chosen_page = 1}
+        />
+      </div>
     </header>
     if @shown.is_empty() { <p class="empty">"No destination matches that."</p> }
     for (at, code) in @shown key code {
@@ -52,7 +65,7 @@ pub view Destinations() {
 }
 
 // The position and code of each destination that has this in its name, or begins with these digits.
-fn matching(lanes: [Lane], search: Str) -> List<(Size, Prefix)> {
+fn matching(lanes: [Lane], search: Str, chosen: Order) -> List<(Size, Prefix)> {
   digits = read_prefix(search)
   var found = List<(Size, Prefix)>()
   for at, lane in lanes {
@@ -63,6 +76,8 @@ fn matching(lanes: [Lane], search: Str) -> List<(Size, Prefix)> {
     }
   }
 
+  // Steering never changes a forecast, and ties keep their order, so no card jumps.
+  if chosen == :most_to_come { found.sort_by(((at, _)) => -lanes[at].traffic.forecast) }
   found
 }
 

@@ -1,5 +1,5 @@
 import test_tabs { css }
-import ../helpers { enter, open_month, total, uk_shares }
+import ../helpers { enter, open_month, saved_month, total, uk_shares }
 import ../rules/fixtures { small_month }
 import ../rules/month { Traffic }
 import ../rules/rates { Rate }
@@ -88,4 +88,31 @@ test "each card shows its forecast, and the quality of each route" {
   expect tab.texts(css(".destination header p")) == ["1,000 min to come", "500 min to come"]
   expect tab.texts(css(".route small:last-of-type"))
     == ["Quality 60", "Quality 80", "Quality 90", "Quality 80", "Quality 90"]
+}
+
+test "destinations can be ordered by most minutes to come, and stay put while they're steered" {
+  var month = small_month()
+  for code in 4400..4411 {
+    forecast = if code == 4410 { 5000 } else { 500 }
+    month.add_destination(Traffic {
+      name: "Area {code}",
+      code: "{code}",
+      sent: [0, 0, 0],
+      forecast,
+    })
+  }
+
+  tab = open_month(month: month)
+  tab.click(css("nav button", text: "2"))
+  tab.type("Order of destinations", "Most minutes to come")
+  ordered = tab.texts(css(".destination h3"))
+  expect ordered[..4] == ["Area 4410 +4410", "UK mobile +447", "France +33", "Area 4400 +4400"]
+  enter(tab, "Minutes for Area 4410 via Cedar", "4,900")
+  expect saved_month(tab).destinations[12].planned == [100, 0, 4900]
+  expect tab.texts(css(".destination h3")) == ordered
+  for screen in ["Suppliers", "Plan"] { tab.click(screen) }
+
+  expect tab.texts(css(".destination h3")) == ordered
+  tab.type("Order of destinations", "In the order entered")
+  expect tab.texts(css(".destination h3"))[..2] == ["UK mobile +447", "France +33"]
 }
