@@ -67,6 +67,15 @@
 
 .gauge .notch { inset-block: -4px; width: 2px; margin-left: -1px; background: var(--foreground); }
 
+/* A promise's notch rises to its flag and a discount's hangs to its sign, so neither hides the other. */
+.notch :global(svg) { position: absolute; width: 12px; height: 12px; stroke-width: 2.5; }
+.gauge .promise { bottom: 0; }
+.gauge .discount { top: 0; background: repeating-linear-gradient(var(--foreground) 0 2px, var(--card) 0 4px); }
+.promise :global(svg) { bottom: calc(100% - 2px); left: -1px; fill: currentColor; }
+.discount :global(svg) { top: 100%; left: -5px; }
+.gauge:has(.promise) { margin-top: 10px; }
+.gauge:has(.discount) { margin-bottom: 12px; }
+
 /* On a narrow screen only the total stays in view, and the suppliers' bills are a row to swipe. */
 @media (width < 860px) {
   .bills { display: contents; }

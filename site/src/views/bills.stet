@@ -62,7 +62,9 @@ view Gauge(sent: Int, projected: Int, thresholds: [Threshold]) {
     <div class="planned" style.width="{percent_of(projected, scale)}%"></div>
     <div class="sent" style.width="{percent_of(sent, scale)}%"></div>
     for threshold in thresholds key threshold.goal {
-      <div class="notch" style.left="{percent_of(threshold.minutes, scale)}%"></div>
+      <div class="notch {threshold.goal.name}" style.left="{percent_of(threshold.minutes, scale)}%">
+        <GoalIcon goal={threshold.goal}/>
+      </div>
     }
   </div>
 }

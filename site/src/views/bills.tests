@@ -49,3 +49,15 @@ test "a broken promise is in red, but a discount that's out of reach isn't" {
   expect open_month().texts(css(".standing.bad"))
     == ["600 min short of the 1,000 promised: $60.00 penalty"]
 }
+
+test "a gauge's notch has the icon of its own promise or discount" {
+  tab = open_month()
+  icons = [(2, "promise"), (3, "discount")].map(((place, goal)) => {
+    bill = ".bill:nth-child({place})"
+    drawn = tab.attribute(css("{bill} .notch.{goal} path"), "d")
+    expect drawn is not none and drawn == tab.attribute(css("{bill} .standing path"), "d")
+    drawn
+  })
+
+  expect icons[0] != icons[1]
+}
