@@ -14,7 +14,7 @@ polyline {
   vector-effect: non-scaling-stroke;
 }
 
-.here {
+.here, .best {
   position: absolute;
   left: var(--filled);
   width: 6px;
@@ -23,6 +23,8 @@ polyline {
   border-radius: 50%;
   background: var(--foreground);
 }
+
+.best { width: 8px; height: 8px; margin: -4px; background: var(--good); }
 
 /* The browser's own slider lies unseen over the drawing. It overhangs by half a thumb at each end,
    so that its values line up with the graph, and is padded so that its thumb is on the rail. */

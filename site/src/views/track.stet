@@ -2,7 +2,7 @@
 import ../desk
 import ../rules/outlook { Outlook }
 import ../rules/slider { Cliff, Point, Slider }
-import ../rules/stops { snapped, stepped }
+import ../rules/stops { lowest, snapped, stepped }
 import ../rules/units { Minutes, Usd }
 import ../words { minutes, change }
 import ./bills { GoalIcon }
@@ -40,7 +40,13 @@ pub view Track(outlook: Outlook, slider: Slider, planned: Minutes, label: Str) {
   }
 
   <div class="track" style.--filled="{percent_of(planned, slider.span)}%">
-    <Graph curve={@curve} cliffs={@cliffs} span={slider.span} now={outlook.total()}/>
+    <Graph
+      curve={@curve}
+      cliffs={@cliffs}
+      span={slider.span}
+      planned={planned}
+      now={outlook.total()}
+    />
     <input
       type="range"
       aria-label={label}
@@ -77,7 +83,7 @@ fn distance_for(key: KeyEvent, span: Minutes) -> Int? {
 }
 
 // The graph is green where the total would be lower than it is now, and red where it's higher.
-view Graph(curve: [Point], cliffs: [Cliff], span: Minutes, now: Usd) {
+view Graph(curve: [Point], cliffs: [Cliff], span: Minutes, planned: Minutes, now: Usd) {
   heights = Heights(curve, cliffs, now)
   level = heights.of(now)
   line =
@@ -92,6 +98,14 @@ view Graph(curve: [Point], cliffs: [Cliff], span: Minutes, now: Usd) {
       <polygon points={area}/>
     </svg>
     <svg viewBox="0 0 100 100" preserveAspectRatio="none"><polyline points={line}/></svg>
+    // A saving at the very edge of a cliff has too little width to be shaded.
+    if lowest(curve, planned) is some(best) and best.total < now {
+      <div
+        class="best"
+        style.left="{percent_of(best.minutes, span)}%"
+        style.top="{heights.of(best.total)}%"
+      ></div>
+    }
     <div class="here" style.top="{level}%"></div>
   </div>
 }

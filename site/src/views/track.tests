@@ -58,6 +58,13 @@ test "the graph keeps its shape on a month of $3 million" {
   expect tab.attribute(css("{birch_row} polyline"), "points") == "0,0 59.9,37.44 60,100 100,83.33"
 }
 
+test "a green dot marks the lowest total, until the slider is there" {
+  tab = open_month()
+  expect ["left", "top"].map(side => style(tab, "{birch_row} .best", side)) == ["60%", "100%"]
+  tab.type(birch, "600")
+  expect tab.count(css("{birch_row} .best")) == 0
+}
+
 test "a drag snaps to a cliff, and is saved when it's let go" {
   tab = open_month()
   point_along(tab, birch, 0.0)
