@@ -1,7 +1,7 @@
 import json
 import random
 import test_tabs { becomes_true, css, open_tab, wait }
-import ./helpers { correction_box, enter, open_month, total }
+import ./helpers { correction_box, enter, open_month, paste_report, saved_month, total }
 import ./rules/deal { Deal, Discount, Promise }
 import ./rules/rates { Rate, RateList }
 import ./rules/split { Split }
@@ -120,4 +120,26 @@ test "a large month's prices and sent minutes can be corrected, and that can be 
     tab.click("Undo")
     expect total(tab) == earlier
   }
+}
+
+test "a report of 900 figures can be loaded into a large month, and next month started" {
+  set_time_limit(180s)
+  var text = "Supplier,Prefix,Minutes\n"
+  for code in 10_000..10_150 {
+    for at in 0..6 { text.add("Carrier {at},{code},{code + at}.5\n") }
+  }
+
+  tab = open_month(month: large_month())
+  before = total(tab)
+  paste_report(tab, text)
+  tab.click("Load")
+  last = saved_month(tab).destinations[149].traffic
+  expect last.sent == [10_150, 10_151, 10_152, 10_153, 10_154, 10_155] and last.forecast == 45_085
+  tab.click("Month")
+  tab.click("Start next month…")
+  tab.click("Start")
+  expect saved_month(tab).destinations.all(it => it.traffic.forecast == 106_000)
+  for _ in 0..2 { tab.click("Undo") }
+
+  expect total(tab) == before
 }

@@ -97,5 +97,5 @@ pub fn open_after_two_rises() -> BrowserTab {
 pub fn paste_report(tab: BrowserTab, text: Str) {
   tab.click("Traffic")
   tab.click("Load a report")
-  tab.type("Report", text)
+  tab.paste("Report", text)
 }

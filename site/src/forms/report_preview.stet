@@ -38,7 +38,7 @@ pub fn Preview.of(before: Month, after: Month) -> Preview {
 fn new_minutes_with(supplier: Size, before: Month, after: Month) -> Int {
   var sum = 0
   for at, it in after.destinations {
-    earlier = before.destinations.get(at).map(was => was.traffic.sent[supplier]) else 0
+    earlier = if before.destinations.get(at) is some(was) { was.traffic.sent[supplier] } else { 0 }
     sum += max(it.traffic.sent[supplier] - earlier, 0)
   }
 
