@@ -28,13 +28,13 @@ claim never uses Storage.set except [desk.write]
 
 // The only ways around `commit` are a destination's form, a report, the correction box, a whole
 // other month, Undo and Redo.
-claim never uses desk.write except [desk.save, desk.go_to, desk.load_report]
+claim never uses desk.write except [desk.save, desk.go_to, desk.commit_report]
 claim never uses desk.go_to except [desk.undo_change, desk.redo_change]
 claim never uses desk.save except [desk.commit, desk.replace]
 
 claim never uses desk.replace except [
   desk.enter_traffic,
-  desk.load_report,
+  desk.commit_report,
   desk.correct_prices,
   month_menu.replace_month,
   month_menu.start_next_month,
@@ -42,6 +42,7 @@ claim never uses desk.replace except [
 ]
 
 claim never uses desk.enter_traffic except [traffic_dialog.TrafficDialog]
+claim never uses desk.commit_report except [desk.load_report]
 claim never uses desk.load_report except [report_dialog.ReportDialog]
 claim never uses desk.correct_prices except [supplier_dialog.SupplierDialog]
 claim never uses desk.undo_change except [toolbar.run]

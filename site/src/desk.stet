@@ -9,7 +9,7 @@ import ./forms/supplier_form { SupplierForm }
 import ./forms/typed { Problem }
 import ./rules/month { Month, Refusal }
 import ./rules/outlook { Outlook }
-import ./rules/sent { keeps_sent, only_adds_sent, only_steers }
+import ./rules/sent { keeps_sent, only_adds_sent, only_steers, reprices_nothing }
 import ./rules/slider { Slider }
 import ./rules/split { Split }
 import ./rules/units { Minutes }
@@ -138,9 +138,16 @@ pub fn load_report(previewed: Month, form: ReportForm) -> Text? {
   if previewed != @month { return overtaken }
   var changed = copy @month
   form.save(edit changed) catch rejection { return rejection.reasons.join(" ") }
+  why_refused(() => commit_report(@month, changed, form.lowers_sent))
+}
+
+fn commit_report(before: Month, after: Month, may_lower: Bool) {
+  // No sent minute is repriced, and none is taken off without the box.
+  proved require before == @month and reprices_nothing(before, after)
+  proved require may_lower or only_adds_sent(before, after)
 
   // A report that changes nothing here isn't a step, but the tab may have slept through a save.
-  why_refused(() => if changed == @month { write(changed) } else { replace(changed, :report) })
+  if after == before { write(after) } else { replace(after, :report) }
 }
 
 pub fn why_refused(work: fn() fails Problem | Refusal) -> Text? {
@@ -171,7 +178,12 @@ pub fn redo_change() {
 
 // `crossed` is the cause of the change that's being undone or redone.
 fn go_to(version: Version, direction: Direction, crossed: Cause?) {
-  notice = if crossed is some(cause) { cause.describe(@month, version.month, direction) } else { none }
+  notice = if crossed is some(cause) {
+    cause.describe(@month, version.month, direction)
+  } else {
+    none
+  }
+
   write(version.month) catch problem { return warn(problem) }
   @latest_cause = version.cause
   if notice is some(ending) { toasts.show("{direction.command} {ending}.", kind: :warning) }

@@ -7,8 +7,8 @@ import ./rules/units { Name, Prefix }
 pub type Cause = destination_form | report | correction_box | new_month
 
 pub table Direction | command: Str {
-  back | "Undo"
-  forward | "Redo"
+  back              | "Undo"
+  forward           | "Redo"
 }
 
 // Finishes a sentence about a step between two months. Except for a report, it's none if the sent

@@ -46,13 +46,25 @@ fn new_minutes_with(supplier: Size, before: Month, after: Month) -> Int {
 }
 
 pub fn lowered_figures(before: Month, after: Month) -> List<Lowered> {
+  require after.suppliers.size == before.suppliers.size
+  require after.destinations.size >= before.destinations.size
+  claim result.is_empty() == every at, it in before.destinations {
+    every carrier, from in it.traffic.sent { after.destinations[at].traffic.sent[carrier] >= from }
+  }
+
   var found = List<Lowered>()
   for at, it in before.destinations {
     Traffic { name, code, sent, .. } = it.traffic
     for carrier, from in sent {
       to = after.destinations[at].traffic.sent[carrier]
       if to < from {
-        found.push(Lowered { destination: name, code, supplier: before.suppliers[carrier].name, from, to })
+        found.push(Lowered {
+          destination: name,
+          code,
+          supplier: before.suppliers[carrier].name,
+          from,
+          to,
+        })
       }
     }
   }

@@ -44,6 +44,7 @@ pub fn resized(take batches: Batches, minutes: Minutes, present: Price?) -> Batc
   spec before = each_minute(old batches)
   claim (result is none) == (minutes > before.size and present is none)
   claim if result is some(after) { is_resized(before, each_minute(after), minutes, present) }
+  claim if minutes == before.size { result == old batches }
 
   more = minutes - minutes_of(batches)
   if more <= 0 { return earliest(batches, minutes) }
@@ -65,11 +66,13 @@ pub spec fn is_resized(before: [Price], after: [Price], minutes: Int, present: P
 
 fn earliest(batches: [Batch], minutes: Minutes) -> Batches {
   claim each_minute(result) == each_minute(batches)[..min(minutes, each_minute(batches).size)]
+  claim if minutes >= each_minute(batches).size { result == batches }
 
   var found = Batches(), left = minutes
   for at, batch in batches {
     invariant left == max(minutes - each_minute(batches[..at]).size, 0)
     invariant each_minute(found) == each_minute(batches[..at])[..minutes - left]
+    invariant if minutes >= each_minute(batches).size { found == batches[..at] }
 
     taken = min(batch.minutes, left)
     if taken > 0 { found.push(Batch { ..batch, minutes: taken }) }

@@ -57,7 +57,13 @@ pub fn promised_month() -> Month {
     supplier("Alpha", 80, [("44", 0.01), ("447", 0.10)]),
     supplier("Beta", 80, [("33", 0.02), ("44", 0.15)], deal: Deal { promise }),
   ])
-  month.add_destination(Traffic { name: "UK mobile", code: "447", sent: [1000, 200], forecast: 1000 })
+  month.add_destination(Traffic {
+    name: "UK mobile",
+    code: "447",
+    sent: [1000, 200],
+    forecast: 1000,
+  })
+
   month.assign(0, [600, 400])
   month
 }

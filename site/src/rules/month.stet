@@ -177,6 +177,7 @@ fn priced(suppliers: [Supplier], traffic: Traffic, earlier: [Batches]) -> List<B
   }
 
   claim if succeeds { is_priced_after(earlier, suppliers, traffic, result) }
+  claim if succeeds and is_tallied(earlier, traffic.sent) { result == earlier }
 
   var kept = List<Batches>()
   for at, it in suppliers {
@@ -198,7 +199,7 @@ fn priced_afresh(suppliers: [Supplier], traffic: Traffic) -> List<Batches> {
 }
 
 // The earliest minutes have the prices that they had, and any more have today's.
-spec fn is_priced_after(
+pub spec fn is_priced_after(
   earlier: [Batches],
   suppliers: [Supplier],
   traffic: Traffic,
@@ -354,6 +355,7 @@ pub fn Month.record_sent(edit self, at: Size, sent: Split, forecast: Minutes) {
 
   claim succeeds
     == (can_be_priced(@suppliers, earlier.traffic, wanted) and can_be_planned(@suppliers, wanted))
+  claim if wanted == earlier.traffic { succeeds and @destinations == old @destinations }
 
   was = @destinations[at]
   traffic = Traffic { ..was.traffic, sent, forecast }

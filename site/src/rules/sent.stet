@@ -41,6 +41,18 @@ pub spec fn only_adds_sent(before: Month, after: Month) -> Bool {
   }
 }
 
+// Each minute that's been sent both before and after has the price that it had.
+pub spec fn reprices_nothing(before: Month, after: Month) -> Bool {
+  after.suppliers == before.suppliers and every at, it in before.destinations {
+    after.destinations.get(at) is some(now)
+      and now.traffic.code == it.traffic.code
+      and every supplier, batches in it.kept {
+        (was, is_now) = (each_minute(batches), each_minute(now.kept[supplier]))
+        every minute in 0..min(was.size, is_now.size) { is_now[minute] == was[minute] }
+      }
+  }
+}
+
 // Some sent figure is lower, or is under another prefix.
 pub spec fn has_correction(before: Month, after: Month) -> Bool {
   any at, it in before.destinations {

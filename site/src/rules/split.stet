@@ -56,7 +56,11 @@ pub fn left_to_send(planned: [Minutes], was: [Minutes], now: [Minutes]) -> Split
   require was.size == planned.size and now.size == planned.size
   claim result.size == planned.size
   claim every at, left in result {
-    if now[at] <= was[at] { left == planned[at] } else { left == max(planned[at] + was[at] - now[at], 0) }
+    if now[at] <= was[at] {
+      left == planned[at]
+    } else {
+      left == max(planned[at] + was[at] - now[at], 0)
+    }
   }
 
   List.filled_by(planned.size, at => max(planned[at] - max(now[at] - was[at], 0), 0))
