@@ -48,6 +48,7 @@ spec fn costs_the_same(supplier: Supplier, at: Size, was: Destination, now: Dest
       == each_minute(was.kept[at]).sum(it => it.units) + price * was.planned[at]
 }
 
+// What's left of the plan is exactly the new forecast, so no minute changes its supplier.
 proof fn keeps_each_route(before: Month, report: Report, after: Month, place: Size, at: Size) {
   require place < before.destinations.size and place < after.destinations.size
   require identical(after.suppliers, before.suppliers) and at < before.suppliers.size
@@ -79,17 +80,14 @@ proof fn sums_agree(a: [Minutes], b: [Minutes], c: [Minutes], d: [Minutes]) {
   if a.size > 0 { sums_agree(a[1..], b[1..], c[1..], d[1..]) }
 }
 
+// The new minutes cost what they were planned to, since both have today's price.
 proof fn adds_at_one_price(before: [Price], after: [Price], present: Price?) {
   require after.size >= before.size and is_resized(before, after, after.size, present)
   claim after.sum(it => it.units)
     == before.sum(it => it.units)
       + (present.map(it => it.units) else 0) * (after.size - before.size)
 
-  if after.size > before.size {
-    adds_at_one_price(before, after[..after.size - 1], present)
-  } else {
-    prove after == before
-  }
+  if after.size > before.size { adds_at_one_price(before, after[..after.size - 1], present) }
 }
 
 proof fn adds_up_the_same(was: [Lane], now: [Lane], at: Size) {
