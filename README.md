@@ -13,7 +13,8 @@ The first visit shows a made-up month. To enter your own, choose **Month → Sta
 
 - **Suppliers** has each supplier's promise, discount and rate list. Type the rates, paste them from a spreadsheet or load a CSV file. Type a number to see which line of each list prices it.
 - **Traffic** has each destination's minutes sent so far, and how many are still to come. A destination's form shows how many of each supplier's sent minutes are at each price. **Load a report** takes all of the figures from the switch's report, pasted or as a CSV file.
-- **Plan** has a slider for each route. The line above it is the month's total at each position, green where that's lower than now. Flags mark the cliffs, where any supplier's promise or discount is won or lost. A drag snaps to a cliff, and pressing a flag goes to its good side. The arrow keys move by 1%, or by a minute with Shift, and Page Up and Page Down go to the next cliff. The destinations can be ordered by most minutes to come, which steering never changes.
+- **Plan** has a slider for each route. The line above it is the month's total at each position, green where that's lower than now, with a green dot at its lowest. Each line has its own scale, on which a saving or a cliff of a dollar or more is stretched if it would be too small to see. Flags mark the cliffs, where any supplier's promise or discount is won or lost. A drag snaps to a cliff, and pressing a flag goes to its good side. The arrow keys move by 1%, or by a minute with Shift, and Page Up and Page Down go to the next cliff. The destinations can be ordered by most minutes to come, which steering never changes.
+- Each supplier's gauge has a solid notch with a flag for its promise, and a dotted one with a percent sign for its discount.
 - Above the sliders are the dearer routes that would lower the total, and a chart of the best plans, from the cheapest to the highest in quality. Press one to use it.
 
 The last 100 changes can be undone, until the page is reloaded or another tab changes the month. A drag or a held key is one change. An Undo or a Redo that changes sent minutes or their cost says so, and names the destination or the supplier, or says that the whole month was replaced. One that crosses a report always says that. The Month menu downloads the plan as CSV, saves and opens backups, and starts next month.
@@ -42,7 +43,7 @@ The brief leaves the rest open, and the page decides it like this.
 - **Unsaved work** is asked about before it's lost: at Escape in a form that's been changed, and on leaving the page with such a form or with a month that couldn't be saved.
 - **A slider trades** with the cheapest other supplier, or the one that you choose, and then with the next cheapest. The cheapest route also takes up a change in the forecast, and planned minutes that lose their rate. A forecast that no supplier has a rate for is refused.
 - **New minutes use up their own supplier's plan first,** stopping at zero, and the cheapest route takes up only what's left. That's so for every report, and for a destination's form that lowers the forecast and keeps the prefix.
-- **Start next month** always asks first. It keeps the suppliers, deals, lists and destinations, and clears the sent minutes and their prices. Each forecast becomes its destination's sent and remaining minutes together, up to 100,000,000, on the cheapest route, or zero if there's none.
+- **Start next month** always asks first. It keeps the suppliers, deals, lists and destinations, and clears the sent minutes and their prices. Each forecast becomes its destination's sent and remaining minutes together, up to 100,000,000, on the cheapest route, or zero if there's none. If another tab saves before the answer, a yes saves nothing.
 - **Quality** is a score from 0 to 100, for a supplier or for one of its rates. The page averages it over the minutes still to come, and never counts it as money in a bill. Of plans that cost the same before rounding, the cheapest plan is the one with the best quality.
 
 ### A report
@@ -51,8 +52,9 @@ The brief leaves the rest open, and the page decides it like this.
 - **It's the whole month to date,** so a figure that it leaves out is zero. New minutes take today's price. Lowering takes off the latest, and needs the box "Also lower minutes already sent", which goes off whenever the text changes.
 - **Each prefix is one destination.** An unknown one that has minutes after rounding is added, named by its first Destination cell that isn't blank, or else like "+4474". Existing names stay.
 - **The minutes to come** are set in one of two ways. "Keep the month's minutes" lowers them by as much as the destination's sent minutes rose, stopping at zero, or raises them by as much as those fell. "Follow the pace so far", through day D of a month of N days (28 to 31), makes them its sent minutes × (N − D) ÷ D, halves up. A destination that has no sent minutes before the report and none after it is left alone, and one that nobody has a rate for gets none to come.
-- **It's refused as a whole** for an unknown supplier, a bad or doubtful figure, more cells than headings, new minutes with no rate, a result over the page's limits, or having no lines. The first 20 bad lines are listed by number, with reasons.
-- **A preview** gives each supplier's new minutes, the new destinations, each lowered figure, each promise or discount that would be won or lost, and the total before and after. Loading is one change. If another tab saves meanwhile, only a fresh preview can be loaded.
+- **It's refused as a whole** for an unknown supplier, a bad or doubtful figure, more cells than headings, new minutes with no rate, a result over the page's limits, or having no lines. The first 20 bad lines are listed by number, with reasons. A forecast that would pass 100,000,000 is named by its destination.
+- **A doubtful figure** is one with a sign, an exponent or a decimal comma, a range or a list of prefixes, or two columns of one kind. So are whole minutes that seem to run on into a Destination cell or one with no heading, as in `Beta,447,1,400`. Between semicolons, so are `1.300` and `1,300`, unless another figure has a point that can only be a decimal one. One mistake can't be told from a good line: under the headings `Supplier,Prefix,Minutes,Calls`, the line `Beta,447,1,400` is 1 minute and 400 calls.
+- **A preview** gives each supplier's new minutes, the new destinations, each lowered figure, each promise or discount that would be won or lost, and the total before and after. Loading is one change. If another tab saves meanwhile, only a fresh preview can be loaded, and making one turns the box off.
 
 ## Limits
 
@@ -80,12 +82,23 @@ These hold for every input, for calls that return. Most of the claims are in sit
 - No two destinations share a prefix, and no two suppliers share a name.
 - A saved month or a backup is loaded just when it keeps those rules, and every month that's saved does keep them. It loads with the prices that it kept, or with its own lists' if it kept none. Writing and reading the JSON is only tested.
 - Adding, correcting or removing a destination changes no supplier, and no other destination's figures or split. Adding, changing or removing a supplier changes no other supplier, and no destination's prefix, forecast, sent minutes or kept prices.
-- A split that still fits after an edit is untouched. Otherwise only a cheapest route gains minutes, and a route loses some only if it has lost its rate or the forecast is lower.
+- A split that still fits after an edit is untouched. Otherwise only a cheapest route gains minutes, and a route loses some only if it has lost its rate or the forecast is lower. For a report, and for a form that lowers the forecast and keeps the prefix, that's said of the split that's left once the new minutes have come off their own suppliers.
 - A destination is accepted just when its prefix is free, and its forecast and any sent minutes that need a price have a rate. A supplier is accepted just when its name is free and every forecast still has a rate. Either can be removed just when it has no sent minutes, and every forecast that's left has a rate. A refused edit changes nothing.
+- Next month has the same suppliers and destinations, nothing sent, and the forecasts that are described above, on a cheapest route.
+
+**Reports**
+
+These begin with the figures that were read. Reading and adding up the lines, which reports are refused, and what the preview says are only tested.
+
+- After a report, the sent minutes are exactly its figures, and zero where it has none. Destinations keep their names and prefixes, just the unknown prefixes that have minutes are added, and no supplier changes.
+- Each destination's minutes to come are as the chosen way gives them. New minutes have today's price, and lowering takes off the latest.
+- The same figures, loaded again in the same way, are accepted and change nothing. A refused report changes nothing.
+- If a report adds no destination and lowers nothing, and each route's new minutes are within its planned ones, keeping the month's minutes leaves every supplier's bill as it was.
 
 **The page**
 
-- No control moves or reprices a minute that's been sent, apart from a destination's form, a supplier's form with its box on, replacing the whole month, and Undo and Redo. Another tab's change is taken as it comes.
+- No control moves or reprices a minute that's been sent, apart from a destination's form, a report, a supplier's form with its box on, replacing the whole month, and Undo and Redo. Another tab's change is taken as it comes.
+- A report never reprices a sent minute, and lowers none unless its form has the box on. That the box goes off with new text, and that a stale preview isn't loaded, are only tested.
 - With the box on, a supplier's form reprices just that supplier's sent minutes, by the list being saved, and moves none.
 - A destination's form takes off, moves or reprices a sent minute only in a save that's marked as agreed. That the mark is your answer, what the question says, and that other edits ask nothing, are only tested.
 - Outside the Suppliers and Traffic screens, any other control changes only the plan. That covers the sliders, the flags, the suggestions and the chart's dots.
@@ -112,9 +125,10 @@ A split is checked against rules 3 and 4 before it's priced or stored. If it bro
 - **Against trying every possibility, with three suppliers and whole dollars:** that a slider's line passes through the real total, that no single move to a dearer route beats the suggestions, that the cheapest plan is the cheapest, and that at every stage of the search, no plan is as good as a dot of the chart in price and quality and better in one.
 - **The same with four to six suppliers, nested prefixes, and prices that need rounding and have changed since minutes were sent,** against a plain model that shares no code with the page. Totals agree to the cent. The line and the search are exact before rounding, so a plan could still be up to 3 cents cheaper for each supplier, and a move could save up to 12 cents more than a suggestion. The search is checked on months of three destinations and seven remaining minutes, and on the same months made 100,003 times as large.
 - **Against a diary of every sent minute:** that the bills and refusals are right through any run of new lists, figures, prefixes, corrections and reloads.
+- **Against a report worked out a minute at a time:** the figures, prices, plan and refusals through a run of reports and changes of list.
 - **The search's limit.** It stops after 2,000 tries, which covers any six suppliers, and then says "cheapest plan found". With seven to nine suppliers and five remaining minutes, a plan that it calls the cheapest is checked against every other. Nothing checks one that's only the cheapest found.
-- **By examples:** reading figures and rate lists, who a slider trades with, the quality average, the warning about longer prefixes, and the downloads.
-- **By page tests:** what the page shows and does, including that each control applies the split that it offers, drags, keys, a canceled touch, Undo and its messages, two tabs, a tab that has slept, unsaved work and a phone's width. The largest month tried has 150 destinations, 30,000 rates and 4,500 kept prices. A browser stores about 5 MB, and the page says so if it can't save.
+- **By examples:** reading figures, rate lists and reports, the scale of a slider's line, who a slider trades with, the quality average, the warning about longer prefixes, and the downloads.
+- **By page tests:** what the page shows and does, including that each control applies the split that it offers, drags, keys, a canceled touch, Undo and its messages, two tabs, a tab that has slept, unsaved work and a phone's width. The largest month tried has 150 destinations, 30,000 rates and 4,500 kept prices, and the largest report has 900 lines. One of 30,000 lines and 5,000 destinations has been loaded once, by hand. A browser stores about 5 MB, and the page says so if it can't save.
 
 ## The code
 
