@@ -12,7 +12,7 @@ A page for a wholesale carrier's routing manager. It steers the rest of a month'
 The first visit shows a made-up month. To enter your own, choose **Month → Start an empty month**.
 
 - **Suppliers** has each supplier's promise, discount and rate list. Type the rates, paste them from a spreadsheet or load a CSV file. Type a number to see which line of each list prices it.
-- **Traffic** has each destination's minutes sent so far, and how many are still to come. A destination's form shows how many of each supplier's sent minutes are at each price. **Load a report** takes all of the figures from the switch's report, pasted or as a CSV file.
+- **Traffic** has each destination's minutes sent so far, and how many are still to come. A destination's form shows how many of each supplier's sent minutes are at each price. **Load a report** takes all of the figures from the switch's report, pasted or as a CSV file, and can count the switch's longer dial codes under your destinations.
 - **Plan** has a slider for each route. The line above it is the month's total at each position, green where that's lower than now, with a green dot at its lowest. Each line has its own scale, on which a saving or a cliff of a dollar or more is stretched if it would be too small to see. Flags mark the cliffs, where any supplier's promise or discount is won or lost. A drag snaps to a cliff, and pressing a flag goes to its good side. The arrow keys move by 1%, or by a minute with Shift, and Page Up and Page Down go to the next cliff. The destinations can be ordered by most minutes to come, which steering never changes.
 - Each supplier's gauge has a solid notch with a flag for its promise, and a dotted one with a percent sign for its discount.
 - Above the sliders are the dearer routes that would lower the total, and a chart of the best plans, from the cheapest to the highest in quality. Press one to use it.
@@ -28,6 +28,7 @@ The last 100 changes can be undone, until the page is reloaded or another tab ch
 5. After a report is loaded, the sent minutes are exactly the report's, and loading it again the same way changes nothing. A refused report changes nothing.
 6. A report never reprices a sent minute, and lowers none without its box.
 7. If a report lowers nothing, and each route's new minutes are within its planned ones, keeping the month's minutes leaves every bill as it was.
+8. Every line of a loaded report is counted once, for its own supplier.
 
 The brief leaves the rest open, and the page decides it like this.
 
@@ -49,12 +50,15 @@ The brief leaves the rest open, and the page decides it like this.
 ### A report
 
 - **Its first line has the headings** Supplier, Prefix, Minutes and perhaps Destination, in any order or case. Other columns are ignored, and separators are as for rate lists. Suppliers match in any case. Minutes may have decimals, and lines with the same supplier and prefix are added exactly, and then rounded once, halves up.
-- **It's the whole month to date,** so a figure that it leaves out is zero. New minutes take today's price. Lowering takes off the latest, and needs the box "Also lower minutes already sent", which goes off whenever the text changes.
-- **Each prefix is one destination.** An unknown one that has minutes after rounding is added, named by its first Destination cell that isn't blank, or else like "+4474". Existing names stay.
+- **It's the whole month to date,** so a figure that it leaves out is zero. New minutes take today's price. Lowering takes off the latest, and needs the box "Also lower minutes already sent", which goes off whenever the text changes, or the box for longer prefixes is turned on or off.
+- **Each prefix is one destination,** unless it's counted under another. An unknown one that has minutes after rounding is added, named by its first Destination cell that isn't blank, or else like "+4474". Existing names stay.
+- **"Count longer prefixes under my destinations"** is a box that's off when the form opens, and that new text leaves as it is. With it on, a line whose prefix isn't a destination is counted under the longest destination that it begins with, which keeps its name and prefix. A supplier's lines under one destination are added and then rounded once, and the limit on minutes applies to that sum. Any other line is handled as it is with the box off, so a report's own +331 and +3315 are both added. Rules 1 and 5 make two exceptions.
+  - **A line isn't counted under a destination that would change its price.** If Alpha's list has one price for 447, or none, and another for 4471, Alpha's line for 4471 is handled as it is with the box off. That goes by today's list, so a new list can take a prefix out of a destination, which the preview shows as a lowered figure.
+  - **If a second load would give other figures, the first gives those.** So once Alpha's line adds +4471, the other suppliers' lines for 4471 and 44712 are counted there, and not under +447. And 0.4 minutes to 3315, too few to be added, are counted under a new +331 if that changes its figure.
 - **The minutes to come** are set in one of two ways. "Keep the month's minutes" lowers them by as much as the destination's sent minutes rose, stopping at zero, or raises them by as much as those fell. "Follow the pace so far", through day D of a month of N days (28 to 31), makes them its sent minutes × (N − D) ÷ D, halves up. A destination that has no sent minutes before the report and none after it is left alone, and one that nobody has a rate for gets none to come.
 - **It's refused as a whole** for an unknown supplier, a bad or doubtful figure, more cells than headings, new minutes with no rate, a result over the page's limits, or having no lines. The first 20 bad lines are listed by number, with reasons. A forecast that would pass 100,000,000 is named by its destination.
 - **A doubtful figure** is one with a sign, an exponent or a decimal comma, a range or a list of prefixes, or two columns of one kind. So are whole minutes that seem to run on into a Destination cell or one with no heading, as in `Beta,447,1,400`. Between semicolons, so are `1.300` and `1,300`, unless another figure has a point that can only be a decimal one. One mistake can't be told from a good line: under the headings `Supplier,Prefix,Minutes,Calls`, the line `Beta,447,1,400` is 1 minute and 400 calls.
-- **A preview** gives each supplier's new minutes, the new destinations, each lowered figure, each promise or discount that would be won or lost, and the total before and after. Loading is one change. If another tab saves meanwhile, only a fresh preview can be loaded, and making one turns the box off.
+- **A preview** gives each supplier's new minutes, each destination that took in longer prefixes and how many different ones, the new destinations, each lowered figure, each promise or discount that would be won or lost, and the total before and after. Loading is one change. If another tab saves meanwhile, only a fresh preview can be loaded, and making one turns the box off.
 
 ## Limits
 
