@@ -177,7 +177,7 @@ view Changes(preview: Preview) {
       <ul class="added">
         for it in preview.added key it.code {
           <li>
-            "{it.name} (+{it.code}): {minutes(it.sent.sum())} sent, {it.forecast.with_commas()} to come"
+            "{name_and_prefix(it.name, it.code)}: {minutes(it.sent.sum())} sent, {it.forecast.with_commas()} to come"
           </li>
         }
       </ul>
@@ -189,12 +189,17 @@ view Changes(preview: Preview) {
       <ul class="lowered">
         for it in preview.lowered key (it.code, it.supplier) {
           <li>
-            "{it.supplier} to {it.destination} (+{it.code}): from {it.from.with_commas()} to {it.to.with_commas()}"
+            "{it.supplier} to {name_and_prefix(it.destination, it.code)}: from {it.from.with_commas()} to {it.to.with_commas()}"
           </li>
         }
       </ul>
     }
   </section>
+}
+
+// A destination that came with no name is named by its prefix, which needn't be said twice.
+fn name_and_prefix(name: Str, code: Str) -> Text {
+  if name == "+{code}" { name } else { "{name} (+{code})" }
 }
 
 fn describe(crossing: Crossing) -> Text {

@@ -153,7 +153,7 @@ test "unknown prefixes that have minutes are added, and known ones keep their na
   tab = open_small()
   paste_report(tab, untidy)
   expect tab.texts(css(".added li"))
-    == ["Paris (+331): 41 min sent, 0 to come", "+4474 (+4474): 10 min sent, 0 to come"]
+    == ["Paris (+331): 41 min sent, 0 to come", "+4474: 10 min sent, 0 to come"]
   tab.click("Load")
   expect saved_month(tab).destinations.map(it => it.traffic) == [
     Traffic { name: "UK mobile", code: "447", sent: [1101, 200], forecast: 899 },
@@ -162,6 +162,9 @@ test "unknown prefixes that have minutes are added, and known ones keep their na
   ]
   expect saved_month(tab).destinations[2].kept[0] == [Batch { minutes: 10, price: 0.10 }]
   expect standing(tab) == (899, [499, 400], "$251.82")
+  paste_report(tab, report(1101, 200))
+  expect tab.texts(css(".lowered li"))
+    == ["Beta to Paris (+331): from 41 to 0", "Alpha to +4474: from 10 to 0"]
 }
 
 test "a report can fill a month that has no destinations" {
@@ -231,4 +234,13 @@ test "Escape asks before it throws away a report" {
   tab.press_in(box, "escape")
   tab.click("Keep editing")
   expect tab.value("Report") == report(1300, 300)
+}
+
+test "on a phone, the help text has the form's whole width" {
+  tab = open_small()
+  tab.resize(390, 800)
+  paste_report(tab, report(1300, 300))
+  help = tab.bounding_box(css(".report-help small"))
+  expect help.width == tab.bounding_box(css("dialog form")).width
+  expect tab.bounding_box(css(".report-help button")).y >= help.y + help.height
 }
