@@ -18,12 +18,13 @@ pub data ReportForm {
 // The month that loading would give, if the box allowed it.
 pub fn ReportForm.outcome(self, month: Month) -> Month {
   claim if succeeds {
-    @forecasting() is some(chosen) and is_loaded(month, read_report(@text, month), chosen, result)
+    @forecasting() is some(chosen)
+      and is_loaded(month, read_report(@text, month, false).report, chosen, result)
   }
 
   claim if succeeds { reprices_nothing(month, result) }
 
-  report = read_report(@text, month)
+  report = read_report(@text, month, false).report
   forecasting = @forecasting() else fail Rejection {
     reasons: ["Enter the days in the month, from 28 to 31, and a day from 1 to that number."],
   }

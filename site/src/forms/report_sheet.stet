@@ -3,6 +3,7 @@ import ../rules/month { Month }
 import ../rules/report { Figures, Report }
 import ../rules/split { Split }
 import ../rules/units { Minutes, Name, Prefix, max_minutes }
+import ./longer_prefixes { counted_under }
 import ./report_lines { BadLine, Line, Lines, read_lines }
 import ./tally { Tally }
 
@@ -14,22 +15,19 @@ pub data Rejection { reasons: List<Text> }
 // All of the lines for one prefix. `naming` is the first of them that names its destination.
 data Group { sums: List<Tally>, naming: Line? = none }
 
-pub fn read_report(text: Str, month: Month) -> Report {
+// `longer` has each destination that took in longer prefixes, and how many different ones.
+pub data Sheet { report: Report, longer: Map<Prefix, Size> }
+
+pub fn read_report(text: Str, month: Month, counts_longer: Bool) -> Sheet {
   Lines { good, bad } = read_lines(text, month.suppliers)
   if good.is_empty() and bad.is_empty() {
     fail Rejection { reasons: ["The report has no lines of minutes."] }
   }
 
-  var groups = Map<Prefix, Group>()
-  for line in good {
-    edit group =
-      groups.get_or_insert(line.code, Group { sums: List.filled(month.suppliers.size, Tally()) })
-    group.sums[line.supplier].add(line.minutes)
-    if group.naming is none and not line.destination.is_empty() { group.naming = line }
-  }
-
+  counted: [Line] = if counts_longer { under_destinations(good, month) } else { good }
+  groups = added_up(counted, month.suppliers.size)
   var faults = bad
-  for line in good {
+  for line in counted {
     group = groups.get(line.code) else panic("every line has its group")
     if fault_of(line, group, month) is some(reason) {
       faults.push(BadLine { number: line.number, reason })
@@ -40,7 +38,33 @@ pub fn read_report(text: Str, month: Month) -> Report {
   var report = Report()
   for code, group in groups { report[code] = group.figures(code) }
 
-  report
+  Sheet { report, longer: count_longer(good, counted) }
+}
+
+fn under_destinations(lines: [Line], month: Month) -> List<Line> {
+  counted_under(Map.of(month.destinations, it => (it.traffic.code, true)), lines, month.suppliers)
+}
+
+fn added_up(lines: [Line], supplier_count: Size) -> Map<Prefix, Group> {
+  var groups = Map<Prefix, Group>()
+  for line in lines {
+    edit group =
+      groups.get_or_insert(line.code, Group { sums: List.filled(supplier_count, Tally()) })
+    group.sums[line.supplier].add(line.minutes)
+    if group.naming is none and not line.destination.is_empty() { group.naming = line }
+  }
+
+  groups
+}
+
+fn count_longer(written: [Line], counted: [Line]) -> Map<Prefix, Size> {
+  var longer = Map<Prefix, Set<Prefix>>()
+  for at, line in written {
+    home = counted[at].code
+    if home != line.code { longer.get_or_insert(home, Set()).add(line.code) }
+  }
+
+  Map.of(longer.keys(), home => (home, longer[home].size))
 }
 
 // What's wrong with a line that reads well, now that it has been added to the others.

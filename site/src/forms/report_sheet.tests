@@ -2,12 +2,20 @@ import ../rules/fixtures { promised_month, supplier }
 
 const headings = "Supplier,Prefix,Minutes,Destination\n"
 
-fn figures(lines: Str, month: Month = promised_month()) -> List<(Text, Text, Split)> {
-  read_report(headings + lines, month).map((code, it) => (Text(code), Text(it.name), it.sent))
+fn figures(
+  lines: Str,
+  month: Month = promised_month(),
+  counts_longer: Bool = false,
+) -> List<(Text, Text, Split)> {
+  read_report(headings + lines, month, counts_longer).report
+    .map((code, it) => (Text(code), Text(it.name), it.sent))
 }
 
-fn reasons(lines: Str, month: Month = promised_month()) -> List<Text> {
-  _ = read_report(headings + lines, month) catch rejection { return rejection.reasons }
+fn reasons(lines: Str, month: Month = promised_month(), counts_longer: Bool = false) -> List<Text> {
+  _ = read_report(headings + lines, month, counts_longer) catch rejection {
+    return rejection.reasons
+  }
+
   []
 }
 
@@ -54,4 +62,48 @@ test "the first 20 bad lines are listed in order, whatever is wrong with them" {
   expect found[..20].map(it => Text(it.cut(':').0)) == List.filled_by(20, at => "Line {at + 2}")
   expect found[20..] == ["And 4 more bad lines."]
   expect reasons("Gamma,33,5\n".repeat(20)).size == 20
+}
+
+fn longer(lines: Str, month: Month = promised_month()) -> List<(Text, Int)> {
+  read_report(headings + lines, month, true).longer.map((code, count) => (Text(code), Int(count)))
+}
+
+test "a supplier's lines under one destination are added before they're rounded" {
+  lines = "Alpha,447,0.3\nAlpha,4471,0.3\nBeta,4471,0.5\nBeta,+4471,0.5\nBeta,44712,0"
+  expect figures(lines, counts_longer: true) == [("447", "+447", [1, 1])]
+  expect longer(lines) == [("447", 2)]
+  expect figures(lines)
+    == [("447", "+447", [0, 0]), ("4471", "+4471", [0, 1]), ("44712", "+44712", [0, 0])]
+}
+
+test "the limit applies to the sum under a destination" {
+  expect reasons("Alpha,4471,60000000\nAlpha,4472,40000000.4", counts_longer: true).is_empty()
+  expect reasons(
+    "Alpha,4471,60000000\nBeta,4471,60000000\nAlpha,4472,40000000.5",
+    counts_longer: true,
+  )
+    == [
+      "Line 2: Alpha's minutes to +447 come to more than 100,000,000.",
+      "Line 4: Alpha's minutes to +447 come to more than 100,000,000.",
+    ]
+}
+
+test "under a destination, only the sum's new minutes need a rate, and no line's name is used" {
+  var month = promised_month()
+  month.update_supplier(0, supplier("Alpha", 80, [("33", 0.01)]))
+  lines = "Alpha,4471,1000,{"x".repeat(121)}"
+  expect reasons(lines, month: month, counts_longer: true).is_empty()
+  expect reasons("{lines}\nAlpha,4472,1", month: month, counts_longer: true) == [
+    "Line 2: Alpha has no rate for +447, to price its new minutes.",
+    "Line 3: Alpha has no rate for +447, to price its new minutes.",
+  ]
+}
+
+test "a line that its supplier prices differently is handled as it is without the box" {
+  var month = promised_month()
+  month.update_supplier(0, supplier("Alpha", 80, [("447", 0.10), ("4471", 0.30)]))
+  lines = "Alpha,4471,700,Premium\nAlpha,4472,600"
+  expect figures(lines, month: month, counts_longer: true)
+    == [("4471", "Premium", [700, 0]), ("447", "+447", [600, 0])]
+  expect longer(lines, month: month) == [("447", 1)]
 }
