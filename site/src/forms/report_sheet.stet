@@ -41,8 +41,31 @@ pub fn read_report(text: Str, month: Month, counts_longer: Bool) -> Sheet {
   Sheet { report, longer: count_longer(good, counted) }
 }
 
+// A second load would also count lines under the destinations that this one adds, and it mustn't
+// change anything. So wherever it would give other figures, those are taken now.
 fn under_destinations(lines: [Line], month: Month) -> List<Line> {
-  counted_under(Map.of(month.destinations, it => (it.traffic.code, true)), lines, month.suppliers)
+  var codes = Map.of(month.destinations, it => (it.traffic.code, true))
+  var counted = counted_under(codes, lines, month.suppliers)
+  loop {
+    sent = whole_minutes(counted, month.suppliers.size)
+    if sent.all((code, _) => codes.has(code)) { return counted }
+    for code, _ in sent { codes[code] = true }
+
+    again = counted_under(codes, lines, month.suppliers)
+    if whole_minutes(again, month.suppliers.size) == sent { return counted }
+    counted = again
+  }
+}
+
+// Each supplier's figure, for just the prefixes that have minutes after rounding.
+fn whole_minutes(lines: [Line], supplier_count: Size) -> Map<Prefix, List<Int>> {
+  var sent = Map<Prefix, List<Int>>()
+  for code, group in added_up(lines, supplier_count) {
+    figures = group.sums.map(sum => sum.rounded())
+    if figures.any(it => it > 0) { sent[code] = figures }
+  }
+
+  sent
 }
 
 fn added_up(lines: [Line], supplier_count: Size) -> Map<Prefix, Group> {

@@ -1,4 +1,5 @@
 import ../rules/fixtures { promised_month, supplier }
+import ../rules/report { with_report }
 
 const headings = "Supplier,Prefix,Minutes,Destination\n"
 
@@ -106,4 +107,35 @@ test "a line that its supplier prices differently is handled as it is without th
   expect figures(lines, month: month, counts_longer: true)
     == [("4471", "Premium", [700, 0]), ("447", "+447", [600, 0])]
   expect longer(lines, month: month) == [("447", 1)]
+}
+
+// Each destination's name and sent minutes after a load with the box on, which a second has to
+// keep.
+fn loaded_twice(lines: Str, month: Month = promised_month()) -> List<(Text, Split)> {
+  once = with_report(month, read_report(headings + lines, month, true).report, :keep_minutes)
+  expect with_report(once, read_report(headings + lines, once, true).report, :keep_minutes) == once
+  once.destinations.map(it => (Text(it.traffic.name), it.traffic.sent))
+}
+
+test "a destination that one supplier's price adds takes the other suppliers' lines at once" {
+  var month = promised_month()
+  month.update_supplier(0, supplier("Alpha", 80, [("447", 0.10), ("4471", 0.30)]))
+  lines = "Beta,44712,20,Deep\nBeta,4471,300,Premium\nAlpha,4471,700\nAlpha,44713,5\nBeta,4472,9"
+  expect loaded_twice(lines, month: month)
+    == [("UK mobile", [0, 9]), ("Premium", [700, 320]), ("+44713", [5, 0])]
+  expect longer(lines, month: month) == [("4471", 1), ("447", 1)]
+
+  // Now 44712 has the price of 447, but not of the nearer destination that's being added.
+  month.update_supplier(1, supplier("Beta", 80, [("44", 0.15), ("4471", 0.40), ("44712", 0.15)]))
+  expect loaded_twice(
+    "Alpha,4471,700\nBeta,44712,20\nAlpha,447123,0.3\nAlpha,447124,0.3",
+    month: month,
+  ) == [("UK mobile", [0, 0]), ("+4471", [700, 0]), ("+44712", [1, 20])]
+}
+
+test "minutes too few to be added go under a new destination only if they'd change its figure" {
+  lines = "Beta,3315,0.4,Lyon\nBeta,331,40"
+  expect loaded_twice(lines)[1..] == [("+331", [0, 40])] and longer(lines).is_empty()
+  expect loaded_twice("{lines}.1")[1..] == [("+331", [0, 41])]
+    and longer("{lines}.1") == [("331", 1)]
 }
