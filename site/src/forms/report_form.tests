@@ -5,7 +5,10 @@ import ./report_preview { Crossing, Lowered, Preview }
 
 fn form_of(lines: Str) -> ReportForm { ReportForm { text: "Supplier,Prefix,Minutes\n{lines}" } }
 
-fn preview(month: Month, lines: Str) -> Preview { Preview.of(month, form_of(lines).outcome(month)) }
+fn preview(month: Month, lines: Str) -> Preview {
+  outcome = form_of(lines).outcome(month)
+  Preview.of(month, outcome.month, outcome.longer)
+}
 
 test "a report that lowers a figure is saved only with the box on" {
   form = form_of(each("Alpha,447,999\nBeta,447,900", "Alpha,447,1500"))
@@ -13,7 +16,7 @@ test "a report that lowers a figure is saved only with the box on" {
   expect form.save(edit month) fails Rejection { .. }
   expect month == promised_month()
   ReportForm { ..form, lowers_sent: true }.save(edit month)
-  expect month == form.outcome(promised_month())
+  expect month == form.outcome(promised_month()).month
 }
 
 test "the pace needs a day within a month of 28 to 31" {

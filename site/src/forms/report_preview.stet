@@ -6,12 +6,16 @@ import ../rules/units { Minutes, Name, Prefix, Usd }
 
 pub data Lowered { destination: Name, code: Prefix, supplier: Name, from: Minutes, to: Minutes }
 
+// A destination that took in `count` different longer prefixes.
+pub data Longer { destination: Name, code: Prefix, count: Size }
+
 // A promise or a discount that the month would now reach, or would now miss.
 pub data Crossing { supplier: Name, goal: Goal, is_won: Bool }
 
 // `new_minutes` has an entry for each supplier. `to_come` and `total` are before and after.
 pub data Preview {
   new_minutes: List<(Name, Int)>,
+  longer: List<Longer>,
   added: List<Traffic>,
   lowered: List<Lowered>,
   crossings: List<Crossing>,
@@ -19,13 +23,17 @@ pub data Preview {
   total: (Usd, Usd),
 }
 
-pub fn Preview.of(before: Month, after: Month) -> Preview {
+pub fn Preview.of(before: Month, after: Month, longer: Map<Prefix, Size>) -> Preview {
   (was, now) = (Outlook.of(before), Outlook.of(after))
   Preview {
     new_minutes: List.filled_by(
       before.suppliers.size,
       at => (before.suppliers[at].name, new_minutes_with(at, before, after)),
     ),
+    longer: after.destinations.filter_map(it => {
+      Traffic { name, code, .. } = it.traffic
+      Longer { destination: name, code, count: try longer.get(code) }
+    }),
     added: after.destinations[before.destinations.size..].map(it => it.traffic),
     lowered: lowered_figures(before, after),
     crossings: crossings(was, now),

@@ -5,6 +5,7 @@
 .report-help small { flex: 1 1 20rem; }
 .report-help :global(button), .stale button { flex: none; }
 
+.counting { display: grid; gap: 0.2rem; }
 .row { column-gap: 1.5rem; }
 .reasons { display: block; }
 
@@ -17,4 +18,4 @@
 ul { margin: 0; padding: 0; list-style: none; font-size: 0.875rem; overflow-wrap: anywhere; }
 li { margin: 0; }
 .new-minutes { columns: 11rem; }
-.added, .lowered { max-height: 8rem; overflow-y: auto; }
+.longer, .added, .lowered { max-height: 8rem; overflow-y: auto; }

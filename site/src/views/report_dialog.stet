@@ -14,8 +14,8 @@ type Verdict = blank | refused(reasons: List<Text>) | ready(Preview)
 
 fn verdict_on(form: ReportForm, month: Month) -> Verdict {
   if form.text.is_blank() { return :blank }
-  after = form.outcome(month) catch rejection { return :refused(rejection.reasons) }
-  :ready(Preview.of(month, after))
+  outcome = form.outcome(month) catch rejection { return :refused(rejection.reasons) }
+  :ready(Preview.of(month, outcome.month, outcome.longer))
 }
 
 pub view ReportDialog(on.close) {
@@ -32,15 +32,15 @@ pub view ReportDialog(on.close) {
     and @verdict is :ready(preview)
     and (@entry.lowers_sent or preview.lowered.is_empty())
 
-  // The box was ticked for the figures that were listed then.
+  // The box for lowering was ticked for the figures that were listed then.
   fn preview_afresh() {
     @previewed = desk.month
     @entry.lowers_sent = false
     @problem = none
   }
 
-  task follow_text {
-    restart on @entry.text
+  task follow_figures {
+    restart on @entry.text, @entry.counts_longer
 
     preview_afresh()
   }
@@ -96,6 +96,15 @@ pub view ReportDialog(on.close) {
       >
         "Choose a CSV file"
       </uploads.FileButton>
+    </div>
+    <div class="counting">
+      <label>
+        <input type="checkbox" checked={edit @entry.counts_longer}/>
+        "Count longer prefixes under my destinations"
+      </label>
+      if @entry.counts_longer {
+        <small class="muted">"A prefix that its supplier prices differently is kept apart."</small>
+      }
     </div>
     <ForecastFields entry={edit @entry}/>
     if @is_stale {
@@ -172,6 +181,16 @@ view Changes(preview: Preview) {
     <ul class="new-minutes">
       for (name, count) in preview.new_minutes key name { <li>"{name}: {minutes(count)}"</li> }
     </ul>
+    if not preview.longer.is_empty() {
+      <h3>"Counted under a destination"</h3>
+      <ul class="longer">
+        for it in preview.longer key it.code {
+          <li>
+            "{name_and_prefix(it.destination, it.code)}: {it.count.with_noun("longer prefix", "longer prefixes")}"
+          </li>
+        }
+      </ul>
+    }
     if not preview.added.is_empty() {
       <h3>{preview.added.size.with_noun("new destination", "new destinations")}</h3>
       <ul class="added">
