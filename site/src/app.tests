@@ -143,3 +143,21 @@ test "a report of 900 figures can be loaded into a large month, and next month s
 
   expect total(tab) == before
 }
+
+test "a report of 2,700 lines can be counted under a large month's destinations" {
+  set_time_limit(180s)
+  var text = "Supplier,Prefix,Minutes\n"
+  for code in 100_000..101_500 {
+    if code % 10 >= 3 { continue }
+    for at in 0..6 { text.add("Carrier {at},{code},{4000 + at}.5\n") }
+  }
+
+  tab = open_month(month: large_month())
+  paste_report(tab, text)
+  tab.click("Count longer prefixes under my destinations")
+  expect tab.texts(css(".longer li")).count(it => it.ends_with(": 3 longer prefixes")) == 150
+  tab.click("Load")
+  loaded = saved_month(tab).destinations
+  expect loaded.size == 150
+    and loaded.all(it => it.traffic.sent == [12_002, 12_005, 12_008, 12_011, 12_014, 12_017])
+}

@@ -1,6 +1,9 @@
+import random
 import ../example { example_month }
-import ../rules/fixtures { promised_month, small_month }
+import ../rules/fixtures { promised_month, small_month, supplier }
+import ../rules/month { Traffic }
 import ../rules/outlook { Outlook }
+import ../rules/units { Price }
 import ./report_preview { Crossing, Lowered, Preview }
 
 fn form_of(lines: Str) -> ReportForm { ReportForm { text: "Supplier,Prefix,Minutes\n{lines}" } }
@@ -64,4 +67,111 @@ test "on the example, a day that went as planned keeps Aurum's promise" {
   expect Outlook.of(month).loads[3].minutes == 300_000
   shown = preview(month, lines)
   expect shown.crossings.is_empty() and shown.total.0 == shown.total.1
+}
+
+const nested: List<Prefix> = ["4", "44", "447", "4471", "44712", "4472", "33", "331", "3315"]
+
+data Entry { supplier: Size, code: Prefix, tenths: Int }
+
+// A month with nothing sent, and a report whose lines all have a rate. Their prefixes lie inside
+// each other, and there are only two prices, so that many are the same. Each line's minutes are a
+// multiple of `step` tenths.
+fn drawn_report(seed: u32, step: Int) -> (Month, List<Entry>) {
+  var dice = random.new(seed), month = Month()
+  for at in 0..3 {
+    var prices = List<(Prefix, Price)>()
+    for code in nested {
+      if dice.below(2) == 0 {
+        prices.push((code, if dice.below(3) == 0 { 0.30 } else { 0.10 }))
+      }
+    }
+
+    month.add_supplier(supplier("S{at}", 80, prices))
+  }
+
+  for code in nested {
+    if dice.below(4) == 0 {
+      month.add_destination(Traffic { name: "Land {code}", code, sent: [0, 0, 0], forecast: 0 })
+    }
+  }
+
+  // The first line is there so that the report is never empty.
+  var entries: List<Entry> = [Entry { supplier: 0, code: "1", tenths: 0 }]
+  for _ in 0..dice.below(20) {
+    entry = Entry {
+      supplier: dice.below(3),
+      code: nested[dice.below(nested.size)],
+      tenths: dice.below(9) * step,
+    }
+
+    if listed_price(month, entry.supplier, entry.code) is not none { entries.push(entry) }
+  }
+
+  (month, entries)
+}
+
+fn loaded_with(month: Month, entries: [Entry], counts_longer: Bool) -> Month {
+  lines = entries.map(it => "S{it.supplier},{it.code},{it.tenths / 10}.{it.tenths % 10}").join("\n")
+  ReportForm { ..form_of(lines), counts_longer }.outcome(month).month
+}
+
+fn listed_price(month: Month, at: Size, code: Prefix) -> Price? {
+  rates = month.suppliers[at].rates
+  rates[try rates.keys().filter(it => code.starts_with(it)).max_by(it => it.size)].price
+}
+
+// The figures that aren't zero, by prefix and supplier.
+type Sent = Map<(Prefix, Size), Int>
+
+fn sent_in(month: Month) -> Sent {
+  var sent = Sent()
+  for it in month.destinations {
+    for at, minutes in it.traffic.sent {
+      if minutes > 0 { sent[(it.traffic.code, at)] = minutes }
+    }
+  }
+
+  sent
+}
+
+// The ticket's rules and the exception for prices, if `codes` were the destinations.
+fn sent_by_hand(month: Month, entries: [Entry], codes: [Prefix]) -> Sent {
+  var sent = Sent()
+  for it in entries {
+    fit = codes.filter(code => it.code.starts_with(code)).max_by(code => code.size) else it.code
+    keeps_price = listed_price(month, it.supplier, fit) == listed_price(month, it.supplier, it.code)
+    sent.get_or_insert((if keeps_price { fit } else { it.code }, it.supplier), 0) += it.tenths
+  }
+
+  for _, edit figure in sent { figure = (figure + 5) / 10 }
+
+  sent.retain((_, figure) => figure > 0)
+  sent
+}
+
+test "reports of nested prefixes are counted as they are by hand, and a second load changes nothing" (
+  seed: u32,
+) {
+  (month, entries) = drawn_report(seed, each(1, 7))
+  expect sent_in(loaded_with(month, entries, false)) == sent_by_hand(month, entries, [])
+  loaded = loaded_with(month, entries, true)
+  expect loaded_with(loaded, entries, true) == loaded
+  expect sent_in(loaded)
+    == sent_by_hand(month, entries, loaded.destinations.map(it => it.traffic.code))
+
+  // Only a report that would change at its second load departs from the ticket.
+  codes = month.destinations.map(it => it.traffic.code)
+  first = sent_by_hand(month, entries, codes)
+  second = sent_by_hand(month, entries, codes + first.keys().map(it => it.0))
+  expect (sent_in(loaded) == first) == (second == first)
+}
+
+test "counting longer prefixes loses no supplier a whole minute, and changes no bill" (seed: u32) {
+  (month, entries) = drawn_report(seed, 10)
+  (on, off) = (loaded_with(month, entries, true), loaded_with(month, entries, false))
+  for at in 0..3 {
+    tenths = entries.filter(it => it.supplier == at).sum(it => it.tenths)
+    expect Outlook.of(on).sent_with(at) * 10 == tenths
+    expect Outlook.of(on).bill(at) == Outlook.of(off).bill(at)
+  }
 }
