@@ -9,10 +9,39 @@ pub type Codes = Map<Prefix, Bool>
 
 // Gives each line the prefix that it's counted under. One that moves no longer names a destination.
 pub fn counted_under(codes: Codes, lines: [Line], suppliers: [Supplier]) -> List<Line> {
+  require lines.all(it => it.supplier < suppliers.size)
+  claim counts_each_once(lines, result, suppliers)
+  claim every at, line in lines {
+    is_home(line.code, codes, suppliers[line.supplier], result[at].code)
+  }
+
   lines.map(line => {
     code = home_of(line.code, codes, suppliers[line.supplier])
     if code == line.code { line } else { Line { ..line, code, destination: "" } }
   })
+}
+
+// Each line is there once, with its own supplier and minutes, and under a prefix that it begins
+// with and that has the same price in that supplier's list.
+pub spec fn counts_each_once(written: [Line], counted: [Line], suppliers: [Supplier]) -> Bool {
+  counted.size == written.size and every at, was in written {
+    now = counted[at]
+    now.supplier == was.supplier
+      and now.minutes == was.minutes
+      and was.code.starts_with(now.code)
+      and suppliers.get(was.supplier) is some(supplier)
+      and supplier.route_to(now.code)?.price == supplier.route_to(was.code)?.price
+  }
+}
+
+// It's the longest destination that fits, unless there's none or that has another price.
+spec fn is_home(code: Prefix, codes: Codes, supplier: Supplier, home: Prefix) -> Bool {
+  if longest_prefix(codes, code) is some(longest)
+      and supplier.route_to(longest)?.price == supplier.route_to(code)?.price {
+    home == longest
+  } else {
+    home == code
+  }
 }
 
 // A destination's minutes all have its own prefix's price, so it can't take in a prefix for which

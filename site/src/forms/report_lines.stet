@@ -20,6 +20,8 @@ data Row { number: Int, cells: List<Text> }
 data Columns { names: List<Text>, supplier: Size, prefix: Size, minutes: Size, destination: Size? }
 
 pub fn read_lines(text: Str, suppliers: [Supplier]) -> Lines {
+  claim result.good.all(it => it.supplier < suppliers.size)
+
   var lines = Lines {}
   separator = csv.guess_separator(text)
   rows = rows_of(text, separator, edit lines.bad)

@@ -3,7 +3,7 @@ import ../rules/month { Month }
 import ../rules/report { Figures, Report }
 import ../rules/split { Split }
 import ../rules/units { Minutes, Name, Prefix, max_minutes }
-import ./longer_prefixes { counted_under }
+import ./longer_prefixes { counted_under, counts_each_once }
 import ./report_lines { BadLine, Line, Lines, read_lines }
 import ./tally { Tally }
 
@@ -19,6 +19,13 @@ data Group { sums: List<Tally>, naming: Line? = none }
 pub data Sheet { report: Report, longer: Map<Prefix, Size> }
 
 pub fn read_report(text: Str, month: Month, counts_longer: Bool) -> Sheet {
+  spec written = read_lines(text, month.suppliers).good
+  claim if succeeds and not counts_longer {
+    adds_up(written, result.report) and result.longer.is_empty()
+  }
+
+  claim if succeeds and counts_longer { adds_up(under_destinations(written, month), result.report) }
+
   Lines { good, bad } = read_lines(text, month.suppliers)
   if good.is_empty() and bad.is_empty() {
     fail Rejection { reasons: ["The report has no lines of minutes."] }
@@ -35,18 +42,49 @@ pub fn read_report(text: Str, month: Month, counts_longer: Bool) -> Sheet {
   }
 
   if not faults.is_empty() { fail Rejection { reasons: listed(faults) } }
-  var report = Report()
-  for code, group in groups { report[code] = group.figures(code) }
+  Sheet { report: report_from(groups), longer: count_longer(good, counted) }
+}
 
-  Sheet { report, longer: count_longer(good, counted) }
+// Every line has its prefix in the report, and each figure is the sum of its own supplier's lines,
+// rounded once.
+spec fn adds_up(lines: [Line], report: Report) -> Bool {
+  lines.all(it => report.has(it.code)) and every code, figures in report {
+    every supplier, minutes in figures.sent { minutes == sum_of(lines, code, supplier).rounded() }
+  }
+}
+
+spec fn sum_of(lines: [Line], code: Prefix, supplier: Size) -> Tally {
+  claim if lines.all(it => it.code != code) { result == Tally() }
+
+  last = lines.last() else return Tally()
+  earlier = sum_of(lines[..lines.size - 1], code, supplier)
+  if last.code == code and last.supplier == supplier { earlier.plus(last.minutes) } else { earlier }
 }
 
 // A second load would also count lines under the destinations that this one adds, and it mustn't
 // change anything. So wherever it would give other figures, those are taken now.
 fn under_destinations(lines: [Line], month: Month) -> List<Line> {
+  require lines.all(it => it.supplier < month.suppliers.size)
+  claim counts_each_once(lines, result, month.suppliers)
+
+  // No line is counted under a shorter prefix than that of a destination that it begins with.
+  claim every at, line in lines {
+    every it in month.destinations {
+      if line.code.starts_with(it.traffic.code) { result[at].code.starts_with(it.traffic.code) }
+    }
+  }
+
   var codes = Map.of(month.destinations, it => (it.traffic.code, true))
   var counted = counted_under(codes, lines, month.suppliers)
   loop {
+    invariant month.destinations.all(it => codes.has(it.traffic.code))
+    invariant counts_each_once(lines, counted, month.suppliers)
+    invariant every at, line in lines {
+      every it in month.destinations {
+        if line.code.starts_with(it.traffic.code) { counted[at].code.starts_with(it.traffic.code) }
+      }
+    }
+
     sent = whole_minutes(counted, month.suppliers.size)
     if sent.all((code, _) => codes.has(code)) { return counted }
     for code, _ in sent { codes[code] = true }
@@ -69,8 +107,21 @@ fn whole_minutes(lines: [Line], supplier_count: Size) -> Map<Prefix, List<Int>> 
 }
 
 fn added_up(lines: [Line], supplier_count: Size) -> Map<Prefix, Group> {
+  require lines.all(it => it.supplier < supplier_count)
+  claim lines.all(it => result.has(it.code))
+  claim every code, group in result {
+    group.sums.size == supplier_count
+      and every supplier, sum in group.sums { sum == sum_of(lines, code, supplier) }
+  }
+
   var groups = Map<Prefix, Group>()
-  for line in lines {
+  for at, line in lines {
+    invariant lines[..at].all(it => groups.has(it.code))
+    invariant every code, group in groups {
+      group.sums.size == supplier_count
+        and every supplier, sum in group.sums { sum == sum_of(lines[..at], code, supplier) }
+    }
+
     edit group =
       groups.get_or_insert(line.code, Group { sums: List.filled(supplier_count, Tally()) })
     group.sums[line.supplier].add(line.minutes)
@@ -81,6 +132,8 @@ fn added_up(lines: [Line], supplier_count: Size) -> Map<Prefix, Group> {
 }
 
 fn count_longer(written: [Line], counted: [Line]) -> Map<Prefix, Size> {
+  claim if counted == written { result.is_empty() }
+
   var longer = Map<Prefix, Set<Prefix>>()
   for at, line in written {
     home = counted[at].code
@@ -113,6 +166,20 @@ fn fault_of(line: Line, group: Group, month: Month) -> Text? {
   }
 
   none
+}
+
+fn report_from(groups: Map<Prefix, Group>) -> Report {
+  claim every code, _ in groups { result.has(code) }
+  claim every code, figures in result {
+    groups.get(code) is some(group)
+      and figures.sent.size == group.sums.size
+      and every supplier, minutes in figures.sent { minutes == group.sums[supplier].rounded() }
+  }
+
+  var report = Report()
+  for code, group in groups { report[code] = group.figures(code) }
+
+  report
 }
 
 // A name that's too long has been refused by now, unless it won't be used.

@@ -32,6 +32,13 @@ pub fn Tally.add(edit self, other: Tally) {
   @whole += other.whole + carry
 }
 
+// This is for claims, which can't edit a value.
+pub fn Tally.plus(self, other: Tally) -> Tally {
+  var sum = self
+  sum.add(other)
+  sum
+}
+
 pub fn Tally.is_zero(self) -> Bool { @whole == 0 and @places.all(digit => digit == 0) }
 
 // Half a minute goes up.
