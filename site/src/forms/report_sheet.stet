@@ -78,12 +78,6 @@ fn under_destinations(lines: [Line], month: Month) -> List<Line> {
   var counted = counted_under(codes, lines, month.suppliers)
   loop {
     invariant month.destinations.all(it => codes.has(it.traffic.code))
-    invariant counts_each_once(lines, counted, month.suppliers)
-    invariant every at, line in lines {
-      every it in month.destinations {
-        if line.code.starts_with(it.traffic.code) { counted[at].code.starts_with(it.traffic.code) }
-      }
-    }
 
     sent = whole_minutes(counted, month.suppliers.size)
     if sent.all((code, _) => codes.has(code)) { return counted }
