@@ -62,7 +62,7 @@ The brief leaves the rest open, and the page decides it like this.
 
 ## Limits
 
-- **A longer prefix only gets a warning.** If a supplier prices part of a destination differently, those calls are projected at the shorter prefix's price until that part is entered by itself.
+- **A longer prefix in a rate list only gets a warning.** If a supplier prices part of a destination differently, those calls are projected at the shorter prefix's price until that part is entered by itself.
 - **The search is sure to finish for six suppliers.** In trials it finished for ten, and usually not for twelve or fifteen, where its "cheapest plan found" was up to 1.8% above the cheapest.
 - **The search ignores rounding,** so the page can say "Yours is the cheapest plan" while a slider offers to save a cent. That's at most 3 cents a supplier.
 - **The month is kept only in the browser,** and backups are made by hand. A browser that's killed can lose its last minute of saves. A saved month that can't be read is set aside under the key `month.unread` at the next change, and the page has no way to fetch it. Removing a supplier or a destination asks nothing, and relies on Undo.
@@ -92,8 +92,10 @@ These hold for every input, for calls that return. Most of the claims are in sit
 
 **Reports**
 
-These begin with the figures that were read. Reading and adding up the lines, which reports are refused, and what the preview says are only tested.
+These begin with the lines that were read. Reading them, the arithmetic of adding and rounding decimals, which reports are refused, and what the preview says are only tested.
 
+- Each line goes into just one figure, which is its own supplier's, and each figure is the sum of its lines, rounded once. With the box for longer prefixes off, that's the figure for the line's own prefix.
+- With that box on, a line is counted under a prefix that it begins with and that has the same price in its supplier's list, and never under a shorter one than a destination that fits it. Which lines keep their own prefix, and that the same text loaded again changes nothing, are only tested.
 - After a report, the sent minutes are exactly its figures, and zero where it has none. Destinations keep their names and prefixes, just the unknown prefixes that have minutes are added, and no supplier changes.
 - Each destination's minutes to come are as the chosen way gives them. New minutes have today's price, and lowering takes off the latest.
 - The same figures, loaded again in the same way, are accepted and change nothing. A refused report changes nothing.
@@ -102,7 +104,7 @@ These begin with the figures that were read. Reading and adding up the lines, wh
 **The page**
 
 - No control moves or reprices a minute that's been sent, apart from a destination's form, a report, a supplier's form with its box on, replacing the whole month, and Undo and Redo. Another tab's change is taken as it comes.
-- A report never reprices a sent minute, and lowers none unless its form has the box on. That the box goes off with new text, and that a stale preview isn't loaded, are only tested.
+- A report never reprices a sent minute, and lowers none unless its form has the box for that on. That this box goes off with new text or when the other is turned, and that a stale preview isn't loaded, are only tested.
 - With the box on, a supplier's form reprices just that supplier's sent minutes, by the list being saved, and moves none.
 - A destination's form takes off, moves or reprices a sent minute only in a save that's marked as agreed. That the mark is your answer, what the question says, and that other edits ask nothing, are only tested.
 - Outside the Suppliers and Traffic screens, any other control changes only the plan. That covers the sliders, the flags, the suggestions and the chart's dots.
@@ -130,9 +132,10 @@ A split is checked against rules 3 and 4 before it's priced or stored. If it bro
 - **The same with four to six suppliers, nested prefixes, and prices that need rounding and have changed since minutes were sent,** against a plain model that shares no code with the page. Totals agree to the cent. The line and the search are exact before rounding, so a plan could still be up to 3 cents cheaper for each supplier, and a move could save up to 12 cents more than a suggestion. The search is checked on months of three destinations and seven remaining minutes, and on the same months made 100,003 times as large.
 - **Against a diary of every sent minute:** that the bills and refusals are right through any run of new lists, figures, prefixes, corrections and reloads.
 - **Against a report worked out a minute at a time:** the figures, prices, plan and refusals through a run of reports and changes of list.
+- **Against reports of nested prefixes counted by hand:** the figures with the box for longer prefixes on and off, that a second load changes nothing, and that when whole minutes are loaded into a month with none, the box changes no bill.
 - **The search's limit.** It stops after 2,000 tries, which covers any six suppliers, and then says "cheapest plan found". With seven to nine suppliers and five remaining minutes, a plan that it calls the cheapest is checked against every other. Nothing checks one that's only the cheapest found.
 - **By examples:** reading figures, rate lists and reports, the scale of a slider's line, who a slider trades with, the quality average, the warning about longer prefixes, and the downloads.
-- **By page tests:** what the page shows and does, including that each control applies the split that it offers, drags, keys, a canceled touch, Undo and its messages, two tabs, a tab that has slept, unsaved work and a phone's width. The largest month tried has 150 destinations, 30,000 rates and 4,500 kept prices, and the largest report has 900 lines. One of 30,000 lines and 5,000 destinations has been loaded once, by hand. A browser stores about 5 MB, and the page says so if it can't save.
+- **By page tests:** what the page shows and does, including that each control applies the split that it offers, drags, keys, a canceled touch, Undo and its messages, two tabs, a tab that has slept, unsaved work and a phone's width. The largest month tried has 150 destinations, 30,000 rates and 4,500 kept prices, and the largest report has 2,700 lines. One of 30,000 lines and 5,000 prefixes has been loaded by hand, once with the box for longer prefixes off and once with it on. A browser stores about 5 MB, and the page says so if it can't save.
 
 ## The code
 
