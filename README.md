@@ -72,6 +72,8 @@ The brief leaves the rest open, and the page decides it like this.
 
 These hold for every input, for calls that return. Most of the claims are in site/src/rules. Those about the whole page are in site/src/app.stet and desk.stet, and rely on Stet's experimental model of how a page runs. No claim says what the page draws.
 
+**One gap runs through rules 1, 6 and 7.** The proofs follow each supplier's sent minutes to each of your destinations, and the month doesn't remember which longer prefixes those came from. So with the box for longer prefixes on, a later report can count old minutes under another destination, as if they were new. They then take today's price, the forecast can be too high, and the preview may show no lowered figure. REVIEWS.md has the cases.
+
 **Prices and bills**
 
 - A route's price is that of the longest matching prefix, and there's a route whenever any prefix matches.
@@ -95,18 +97,19 @@ These hold for every input, for calls that return. Most of the claims are in sit
 These begin with the lines that were read. Reading them, the arithmetic of adding and rounding decimals, which reports are refused, and what the preview says are only tested.
 
 - Each line goes into just one figure, which is its own supplier's, and each figure is the sum of its lines, rounded once. With the box for longer prefixes off, that's the figure for the line's own prefix.
-- With that box on, a line is counted under a prefix that it begins with and that has the same price in its supplier's list, and never under a shorter one than a destination that fits it. Which lines keep their own prefix, and that the same text loaded again changes nothing, are only tested.
+- With that box on, a line is counted under its own prefix, or under a shorter one that has the same price in its supplier's list today. It never passes over a destination that fits it for a shorter one. That it's counted under your destination whenever it should be is only tested.
 - After a report, the sent minutes are exactly its figures, and zero where it has none. Destinations keep their names and prefixes, just the unknown prefixes that have minutes are added, and no supplier changes.
 - Each destination's minutes to come are as the chosen way gives them. New minutes have today's price, and lowering takes off the latest.
-- The same figures, loaded again in the same way, are accepted and change nothing. A refused report changes nothing.
+- The same figures, loaded again in the same way, are accepted and change nothing. With the box for longer prefixes on, that the same text gives the same figures again is only tested.
+- A refused report changes nothing.
 - If a report adds no destination and lowers nothing, and each route's new minutes are within its planned ones, keeping the month's minutes leaves every supplier's bill as it was.
 
 **The page**
 
-- No control moves or reprices a minute that's been sent, apart from a destination's form, a report, a supplier's form with its box on, replacing the whole month, and Undo and Redo. Another tab's change is taken as it comes.
-- A report never reprices a sent minute, and lowers none unless its form has the box for that on. That this box goes off with new text or when the other is turned, and that a stale preview isn't loaded, are only tested.
-- With the box on, a supplier's form reprices just that supplier's sent minutes, by the list being saved, and moves none.
-- A destination's form takes off, moves or reprices a sent minute only in a save that's marked as agreed. That the mark is your answer, what the question says, and that other edits ask nothing, are only tested.
+- No control moves or reprices a minute that's been sent, apart from a destination's form, a report, the correction box, replacing the whole month, and Undo and Redo. Another tab's change is taken as it comes.
+- A report never reprices a sent minute that stays under its destination, and lowers no sent figure unless "Also lower minutes already sent" is on. When that box turns itself off, and that an out-of-date preview isn't loaded, are only tested.
+- With the correction box on, a supplier's form reprices just that supplier's sent minutes, by the list being saved, and moves none.
+- A destination's form takes off, moves or reprices a sent minute only after a yes. That the yes is the answer that you gave, what the question says, and that other edits ask nothing, are only tested.
 - Outside the Suppliers and Traffic screens, any other control changes only the plan. That covers the sliders, the flags, the suggestions and the chart's dots.
 - A form that's accepted puts what it read into the month, with sent minutes under the suppliers that it named. It replaces only the destination or the supplier that it showed, and only if that hasn't changed since, and an edit never adds a second one. Reading the fields, and that a correct form is accepted, are only tested.
 
@@ -119,7 +122,7 @@ That the controls pass the right positions and distances to these rules is only 
 - A route has a slider just when there are minutes to come and another route to trade with. Every position is a split that the month allows.
 - A slider has all of its cliffs, and no others. A pointer within 1% of one lands on the nearest, except at the slider's two ends. A key goes its whole distance, unless a cliff or an end stops it first.
 - A suggestion's split is allowed, and is the present one with just the move that it describes. Its route really is dearer, and it lowers the total by just the saving that's given.
-- No move to a dearer route beats the suggestion for that supplier, if it just reaches a threshold, just keeps one or takes all of a route's minutes. That leaves out a move that changes neither the penalties nor the discounts. Other amounts are only tested.
+- The suggestion for a supplier saves at least as much as any move to it, as a dearer route, that just reaches a promise or a discount, just keeps one, or takes all of a route's minutes. That leaves out a move that changes neither the penalties nor the discounts. Moves of other sizes are only tested.
 - Each dot of the chart is higher in both price and quality than the one before. The search works without rounding, and its figure for a supplier's bill is within 1.5 cents of the real one. That it finds the best plans is only tested.
 
 ## What's checked on every call
