@@ -56,3 +56,52 @@ README.md names or implies most of these. Each was tried, and could hurt.
 - **Bills and the search:** 300 generated months with many ties, against a model written for this review. Every total agreed to the cent, and in the 150 small ones the cheapest plan was the cheapest of all. A total of $2 trillion was exact. The cheapest plan took up to 7 seconds for 1,000 to 2,000 destinations and six suppliers, and 15 for 5,000 and four.
 - **Saved work:** a backup saved, replaced, cut short and opened again, next month and its Undo, a report in two tabs, full and unreadable storage, and odd names in the plan's CSV.
 - **Controls:** keys, drags and bad figures on a slider, Ctrl+Z behind a dialog, and the report's form at 390 pixels.
+
+## 2027-01-09, a second review, at 8de9ac3
+
+This one looked where the first didn't: rate lists, the search when every supplier has a deal, what the sliders draw, the tables, and long runs of mixed changes. It found four bugs, and the last two are small. Each was seen in the built page, in Chromium. The code hasn't changed since the first review, so its three bugs are still open. "The small month" is the one given above.
+
+### Bugs, worst first
+
+**1. Ditto marks in a rate list drop a rate, and its calls are priced by a shorter prefix.** In the small month, paste this as Alpha's rates, with tabs between the cells, and save.
+
+    Destination  Prefix  Price
+    UK           44      0.01
+    "            447     0.10
+    "            4480    0.05
+
+- **Right:** $250.00, as with `UK` in place of each mark, or else a refusal. The list has 447, and SPEC.md prices a call by the longest prefix that matches. README.md says that other doubtful rates are refused, and this isn't one of its two exceptions.
+- **Seen:** it's saved with no warning, Alpha has "2 rates", and the total is $196.00. UK mobile's minutes to come are priced by +44, at a tenth of their price. Commas do the same, and so do ditto marks in a Note column, where every second line is lost. The first review asked about the same marks in a report.
+
+**2. With six suppliers and 5,000 destinations, the cheapest plan takes over three minutes.** Destination `d`, from 0 to 4,999, has the prefix 200000 + `d`, nothing sent and 1,000 minutes to come. Each supplier prices it at $0.1000 + $0.0002 × (`d` mod `p`), where `p` is 37, 41, 43, 47, 53 or 59, one for each. Each is promised 900,000 minutes, with a fee of $3,000 and $0.002 for each minute short, and gives 4% off at 1,600,000.
+
+- **Right:** $503,053.91, in seconds. A short exact solver in JavaScript, written for this review, found that total in under 2 seconds on the same machine. README.md gives six suppliers as the size that the search covers, and has loaded a report of 5,000 prefixes.
+- **Seen:** the same total, after 204 seconds of "Searching for the best plans…", with no chart and no "Use the cheapest plan". The rest of the page still works. Even renaming a destination starts the wait again.
+- With random prices and deals, six suppliers took 54 seconds for 3,000 destinations and 266 for 5,000. For 1,000 destinations, eight suppliers took 73 seconds, and ten took 112.
+
+**3. One cliff's flag can hide another's completely.** Alpha lists 44 at 0.10, is promised 480,000 minutes and gives its discount at 490,000. Northlight lists 44 at 0.11, is promised 500,000 and gives its discount at 510,000. Each fee is $500, and each discount is 5%. UK, +44, has nothing sent and 1,000,000 to come.
+
+- **Right:** Alpha's slider shows four flags, and each can be pressed. SPEC.md has the cliffs marked on every slider.
+- **Seen:** three, at 1,400 pixels and at 390. The flag for Alpha's own promise lies wholly under the one for Northlight's, so it can't be seen or clicked. A stub of its dashed line is all that shows.
+
+**4. Traffic's search doesn't find a prefix as the table shows it.** In the small month, type `+447` in "Search destinations".
+
+- **Right:** UK mobile, whose Prefix cell reads "+447". Plan's search accepts the plus sign.
+- **Seen:** "No results". A prefix is found only without its plus sign.
+
+### For the owner to decide
+
+- **Should following the pace clear a forecast that has had no calls?** README.md leaves it alone, even on the last day. In the small month, plan all of UK mobile with Alpha, and add France, +33, with 500 to come. Load `Alpha,447,2000` and `Beta,447,200` through day 30 of 30. France keeps its 500, so the page gives $240.00 and "Promise of 600 kept", though Beta has ended on 200 and the bill is $280.00.
+- **Should a range that follows its country code be refused?** `447400-447499` is, but `+44 7400-7499` is read as the one prefix +4474007499. In a rate list, +447400 then takes the price of +44, and in a report it adds a destination. README.md's only example of a shortened range is `4471-9`.
+- **Should a rate list's other columns be mentioned when they're ignored?** Under `Prefix,Rate,Status`, the line `447,0,Blocked` is a free route. A Currency of EUR is taken as dollars, and a rate that takes effect next month is used today.
+- **Should the warning about longer prefixes name the worst one?** If Alpha lists 4471 at 0.1001 and Beta at 2.00, UK mobile's card gives only Alpha's price, and counts Beta's as "1 other longer prefix". A supplier that lists 4471 and 4472, but neither 447 nor 44, gets "No rate" and no warning.
+- **Should Ctrl+Z in a slider's minutes field undo the change?** In the small month, enter 500 for Alpha, and press Enter and then Ctrl+Z. Only the text goes back, so the fields read 600 and 500 of 1,000 minutes, and the total stays at $255.00 until the field is left.
+- **Should the sliders be wider in a half-screen window?** They're 461 pixels wide in a window of 859, but 98 in one of 860, where the flags lose their names, and 198 in one of 960.
+
+### Also tried, with nothing found
+
+- **About 3,000 random steps on the page,** among suppliers, destinations, reports, drags, keys, flags, suggestions, dots, next month, Undo and Redo. After each, the total matched a separate model, and the sliders and the Traffic table matched what was saved. Each preview and offered saving came true, and each Undo and Redo gave back the exact month.
+- **Rate lists:** some 60 odd ones, and one of 250,000 rates. That was too large to store, which the page said, and its 7 MB backup opened again.
+- **A report of 40,000 new destinations** took 10 seconds to load, and was also too large to store. One of 20,000 took 3, and was kept.
+- **Controls:** a figure left half entered before a drag or a press, a touch that scrolls, sliders of 1 to 100,000,000 minutes, double clicks, repeated Escape, 105 Undos, and long names at 320 pixels.
+- **Saved work:** names with control characters or half an emoji, going Back after another tab's save, cleared storage, and Undo in a tab that couldn't save while another could.
