@@ -99,3 +99,10 @@ pub fn paste_report(tab: BrowserTab, text: Str) {
   tab.click("Load a report")
   tab.paste("Report", text)
 }
+
+pub fn open_backup(tab: BrowserTab, text: Str) {
+  tab.click("Month")
+  tab.click("Open a backup…")
+  tab.add_file("month.json", "application/json", text.bytes)
+  tab.type(css("dialog input[type=file]"), "month.json")
+}

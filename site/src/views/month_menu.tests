@@ -1,6 +1,6 @@
 import json
 import test_tabs { BrowserTab, css, open_tab }
-import ../helpers { enter, open_after_two_rises, open_month, save_rates, saved_month, total }
+import ../helpers { enter, open_after_two_rises, open_backup, open_month, save_rates, saved_month, total }
 import ../rules/fixtures { promised_month, small_month }
 import ../rules/month { Traffic }
 import ../rules/split { Split }
@@ -10,12 +10,6 @@ with test_tabs
 fn choose(tab: BrowserTab, item: Str) {
   tab.click("Month")
   tab.click(item)
-}
-
-fn open_backup(tab: BrowserTab, text: Str) {
-  choose(tab, "Open a backup…")
-  tab.add_file("month.json", "application/json", text.bytes)
-  tab.type(css("dialog input[type=file]"), "month.json")
 }
 
 test "the plan is downloaded with a row for each route in use" {

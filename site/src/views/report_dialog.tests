@@ -1,10 +1,11 @@
 import json
-import test_tabs { BrowserTab, css, wait }
-import ../helpers { open_month, paste_report, save_rates, saved_month, total }
-import ../rules/batches { Batch }
+import test_tabs { BrowserTab, css, open_tab, wait }
+import ../helpers { open_backup, open_month, paste_report, save_rates, saved_month, total }
+import ../rules/batches { Batch, minutes_by_price }
 import ../rules/fixtures { promised_month, small_month }
 import ../rules/month { Traffic }
 import ../rules/split { Split }
+import ../rules/units { Price }
 
 with test_tabs
 
@@ -375,4 +376,107 @@ test "a longer prefix that has a price of its own is billed at that price" {
   expect tab.texts(css(".added li")) == ["+4479: 100 min sent, 0 to come"]
   tab.click("Load")
   expect standing(tab) == (1000, [600, 400], "$280.00")
+}
+
+const prices_4471_apart = "44, 0.01\n447, 0.10\n4471, 0.30"
+const first_day = "Alpha,4471,100\nAlpha,4472,900\nBeta,4472,200"
+const second_day = "Alpha,4471,100\nAlpha,4472,1200\nBeta,4472,300"
+
+fn load_with_longer(tab: BrowserTab, lines: Str) {
+  paste_with_longer(tab, lines)
+  tab.click("Load")
+}
+
+// How many of a supplier's sent minutes are at each price, whichever destinations show them.
+fn sent_by_price(tab: BrowserTab, supplier: Size) -> List<(Price, Int)> {
+  batches = saved_month(tab).destinations.flat_map(it => it.kept[supplier])
+  minutes_by_price(batches).map((price, count) => (price, count))
+}
+
+fn to_come(tab: BrowserTab) -> Int { saved_month(tab).destinations.sum(it => it.traffic.forecast) }
+
+test "a dial code that gets its own price has it only for the minutes sent since" {
+  set_time_limit(120s)
+  var tab = open_small()
+  load_with_longer(tab, first_day)
+  save_rates(tab, "Alpha", prices_4471_apart)
+  match each("reload", "backup", "undo") {
+    "reload" => tab.reload()
+    "backup" => {
+      tab.click("Month")
+      tab.click("Save a backup")
+      backup = tab.downloads()[0].text()
+      tab = open_tab("/", browser: "laptop")
+      open_backup(tab, backup)
+    }
+    else => {
+      load_with_longer(tab, second_day.replace("4471,100", "4471,500"))
+      tab.click("Undo")
+    }
+  }
+
+  load_with_longer(tab, second_day)
+  expect standing(tab) == (600, [300, 300], "$250.00") and to_come(tab) == 600
+  load_with_longer(tab, second_day.replace("4471,100", "4471,150"))
+  expect sent_by_price(tab, 0) == [(0.10, 1300), (0.30, 50)]
+}
+
+test "a destination that's added by hand doesn't make old minutes new" {
+  tab = open_small()
+  load_with_longer(tab, first_day)
+  save_rates(tab, "Alpha", "44, 0.01\n447, 0.30")
+  tab.click("Traffic")
+  tab.click("Add destination")
+  tab.type("Name", "London")
+  tab.type("Dialing prefix", "4471")
+  tab.type("Minutes still to come", "0")
+  tab.click("Save")
+  expect total(tab) == "$370.00"
+  load_with_longer(tab, second_day)
+  expect (total(tab), to_come(tab)) == ("$370.00", 600)
+}
+
+test "one supplier's first minute to a dial code doesn't win another's promise" {
+  tab = open_small()
+  save_rates(tab, "Alpha", prices_4471_apart)
+  tab.click("Edit Beta")
+  tab.type("Minutes promised", "700")
+  tab.click("Save")
+  load_with_longer(tab, "Alpha,4472,1000\nBeta,4471,100\nBeta,4472,100")
+  expect total(tab) == "$300.00"
+  paste_with_longer(tab, "Alpha,4472,1000\nAlpha,4471,1\nBeta,4471,100\nBeta,4472,200")
+  expect tab.texts(css(".crossing, .new-minutes li")) == ["Alpha: 1 min", "Beta: 100 min"]
+  tab.click("Load")
+  expect sent_by_price(tab, 1) == [(0.15, 300)] and standing(tab) == (900, [600, 300], "$300.30")
+}
+
+test "a dial code's old minutes need no rate" {
+  tab = open_small()
+  save_rates(tab, "Alpha", prices_4471_apart)
+  load_with_longer(tab, "Alpha,4472,1000\nBeta,4471,200")
+  save_rates(tab, "Beta", "33, 0.02")
+  expect total(tab) == "$280.00"
+  load_with_longer(tab, "Alpha,4472,1000\nBeta,4471,200\nAlpha,4471,5")
+  expect total(tab) == "$281.50"
+  paste_with_longer(tab, "Alpha,4472,1000\nBeta,4471,201\nAlpha,4471,5")
+  expect tab.is_disabled("Load")
+    and tab.texts(css(".reasons li"))
+      == ["Line 3: Beta has no rate for +4471, to price its new minutes."]
+}
+
+test "after a new list, the same report changes nothing, whichever boxes are on" {
+  set_time_limit(120s)
+  tab = open_small()
+  load_with_longer(tab, dial_codes)
+  save_rates(tab, "Alpha", prices_4471_apart)
+  before = saved_month(tab)
+  paste_report(tab, headings + dial_codes)
+  for label in [longer_box, box] {
+    if each(true, false) { tab.click(label) }
+  }
+
+  expect tab.count(css(".lowered")) == 0
+  tab.click("Load")
+  expect saved_month(tab) == before and tab.is_visible("The report changed nothing.")
+  expect standing(tab) == (600, [300, 300], "$250.00")
 }
