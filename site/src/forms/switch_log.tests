@@ -1,0 +1,134 @@
+// Follows a month through its reports, beside a log that has the price of every single minute to
+// each dial code. The log is written from README.md's rules, and knows nothing of destinations.
+import json
+import random
+import ../rules/fixtures { supplier }
+import ../rules/month { Month, Traffic }
+import ../rules/units { FineUsd, Prefix, Price }
+import ./report_form { ReportForm }
+
+const dial_codes: List<Prefix> = ["4471", "44712", "4472", "4480", "331"]
+const prefixes: List<Prefix> = ["44", "447", "4471", "44712", "4472", "33"]
+
+// What the switch has counted, in tenths of a minute, by supplier and dial code.
+type Counts = Map<(Size, Prefix), Int>
+
+// The price of each minute that a report has given, the earliest first.
+type Log = Map<(Size, Prefix), List<Price>>
+
+// There are few prices, so that a dial code often has its destination's.
+fn change_list(edit month: Month, at: Size, edit dice: random.Rng) {
+  var prices = List<(Prefix, Price)>()
+  if dice.below(6) > 0 { prices = [("4", 1), ("3", 1)] }
+  for prefix in prefixes {
+    if dice.below(4) == 0 { prices.push((prefix, FineUsd(1 + dice.below(3)))) }
+  }
+
+  month.update_supplier(at, supplier("S{at}", 80, prices))
+}
+
+fn add_destination(edit month: Month, code: Prefix) {
+  if month.find_destination(code) is not none { return }
+  month.add_destination(Traffic { name: "Land", code, sent: [0, 0, 0], forecast: 500 })
+}
+
+// The last supplier has a rate for everything, so that no forecast is refused.
+fn first_month(edit dice: random.Rng) -> Month {
+  var month = Month(List.filled_by(3, at => supplier("S{at}", 80, [("4", 9), ("3", 9)])))
+  for at in 0..2 { change_list(edit month, at, edit dice) }
+
+  add_destination(edit month, "447")
+  month
+}
+
+// Something that may happen between two reports.
+fn pass_time(edit month: Month, edit dice: random.Rng) {
+  match dice.below(4) {
+    0 => add_destination(edit month, prefixes[dice.below(prefixes.size)])
+    1 => month = json.try_decode<Month>(json.encode(month)) else panic("it can't be loaded")
+    else => change_list(edit month, dice.below(2), edit dice)
+  }
+}
+
+fn listed_price(month: Month, at: Size, code: Prefix) -> Price? {
+  rates = month.suppliers[at].rates
+  rates[try rates.keys().filter(it => code.starts_with(it)).max_by(it => it.size)].price
+}
+
+// Each count may rise by some tenths, which `rise` draws. A few of those calls have no rate.
+fn after_calls(
+  take counts: Counts,
+  month: Month,
+  edit dice: random.Rng,
+  rise: fn(edit random.Rng) -> Int,
+) -> Counts {
+  for at in 0..2 {
+    for code in dial_codes {
+      odds = if listed_price(month, at, code) is none { 30 } else { 2 }
+      if dice.below(odds) == 0 { counts.get_or_insert((at, code), 0) += rise(edit dice) }
+    }
+  }
+
+  counts
+}
+
+// The first line is there so that the report is never empty.
+fn form_of(counts: Counts, counts_longer: Bool, lowers_sent: Bool) -> ReportForm {
+  lines = counts.map((key, tenths) => "S{key.0},{key.1},{tenths / 10}.{tenths % 10}")
+  text = "Supplier,Prefix,Minutes\nS0,1,0\n{lines.join("\n")}"
+  ReportForm { text, counts_longer, lowers_sent }
+}
+
+fn loaded(take month: Month, form: ReportForm) -> Month? {
+  form.save(edit month) catch _ { return none }
+  month
+}
+
+// This is none if a new minute has no rate.
+fn logged(take log: Log, counts: Counts, month: Month) -> Log? {
+  for key, tenths in counts {
+    edit prices = log.get_or_insert(key, [])
+    while prices.size < tenths / 10 { prices.push(try listed_price(month, key.0, key.1)) }
+  }
+
+  log
+}
+
+fn prices_logged(log: Log, at: Size) -> List<Price> {
+  log.keys().filter(key => key.0 == at).flat_map(key => log[key]).sorted()
+}
+
+fn prices_billed(month: Month, at: Size) -> List<Price> {
+  batches = month.destinations.flat_map(it => it.kept[at])
+  batches.flat_map(it => List.filled(it.minutes, it.price)).sorted()
+}
+
+test "through any run of reports, each minute has the price of the day when it was first given" (
+  seed: u32,
+) {
+  var dice = random.new(seed), counts = Counts(), log = Log()
+  var month = first_month(edit dice)
+  for _ in 0..8 {
+    later = after_calls(counts, month, edit dice, it => it.below(6) * 10)
+    expected = logged(log, later, month)
+    next = loaded(month, form_of(later, dice.below(4) > 0, dice.below(2) == 0))
+    expect (next is none) == (expected is none)
+    (month, log, counts) = (next else continue, expected else continue, later)
+    for at in 0..2 { expect prices_billed(month, at) == prices_logged(log, at) }
+
+    pass_time(edit month, edit dice)
+  }
+}
+
+test "a report that has been loaded changes nothing later, whatever else has changed" (seed: u32) {
+  var dice = random.new(seed), counts = Counts()
+  var month = first_month(edit dice)
+  for _ in 0..6 {
+    later = after_calls(counts, month, edit dice, it => 5 + it.below(40))
+    month = loaded(month, form_of(later, dice.below(4) > 0, false)) else continue
+    counts = later
+    for _ in 0..2 { pass_time(edit month, edit dice) }
+
+    expect loaded(month, form_of(counts, dice.below(2) == 0, dice.below(2) == 0)) == month
+  }
+}
