@@ -2,10 +2,10 @@
 import csv
 import unicode
 import ../rules/supplier { Supplier }
+import ../rules/tally { Tally }
 import ../rules/units { Prefix }
 import ./rate_sheet { cells_of, column_for }
-import ./tally { Tally }
-import ./typed { Problem, prefix_in }
+import ./typed { Problem, prefix_in, read_tally }
 
 // `supplier` is a position, and `destination` is empty if the line names none.
 pub data Line { number: Int, supplier: Size, code: Prefix, minutes: Tally, destination: Text }
@@ -96,7 +96,7 @@ fn read_line(row: Row, columns: Columns, keys: [Text]) -> Line {
     supplier: keys.find(unicode.name_key(name))
       else fail Problem { message: "There's no supplier called {name}." },
     code: prefix_in(cells[columns.prefix]),
-    minutes: Tally.read(cells[columns.minutes]) else fail Problem {
+    minutes: read_tally(cells[columns.minutes]) else fail Problem {
       message: "The minutes must be a number from 0 to 100,000,000, with a point before any decimals.",
     },
     destination: unicode.trim(cells.get(columns.destination else cells.size) else ""),
@@ -125,7 +125,7 @@ fn check_doubts(
   if (separator == ',' or row.cells.size == 1)
       and columns.names[columns.minutes + 1] is "destination" | ""
       and not figure.has('.')
-      and Tally.read(next) is not none
+      and read_tally(next) is not none
       and next != code {
     fail Problem { message: "Its minutes seem to run on into the next cell, which has {next}." }
   }
@@ -141,5 +141,5 @@ fn has_one_group(figure: Str) -> Bool {
 
 // Whether it has a point that can't be there to mark the thousands.
 fn has_decimal_point(cell: Str) -> Bool {
-  cell.has('.') and Tally.read(cell) is not none and not has_one_group(cell.trim())
+  cell.has('.') and read_tally(cell) is not none and not has_one_group(cell.trim())
 }

@@ -2,10 +2,10 @@
 import ../rules/month { Month }
 import ../rules/report { Figures, Report }
 import ../rules/split { Split }
+import ../rules/tally { Tally }
 import ../rules/units { Minutes, Name, Prefix, max_minutes }
 import ./longer_prefixes { counted_under, counts_each_once }
 import ./report_lines { BadLine, Line, Lines, read_lines }
-import ./tally { Tally }
 
 const max_listed = 20
 

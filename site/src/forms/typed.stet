@@ -1,6 +1,7 @@
 // Reads figures as people type them. Anything that could mean two things is refused.
 import unicode
 import ../rules/deal { Fee, Percent, Tenths }
+import ../rules/tally { Tally }
 import ../rules/units { FineUsd, Minutes, Name, Prefix, Price, Quality, Usd }
 
 // What's wrong with an entry, as a sentence for the person who made it.
@@ -20,6 +21,12 @@ fn without_grouping(text: Str) -> Text? {
 pub fn read_minutes(text: Str) -> Minutes? {
   digits = try without_grouping(text.trim())
   Minutes.of(try digits.to_int())
+}
+
+// Minutes with decimals. A sign, an exponent or a decimal comma is refused.
+pub fn read_tally(text: Str) -> Tally? {
+  (whole, fraction) = text.trim().cut('.')
+  Tally.read("{try without_grouping(whole)}.{fraction else ""}")
 }
 
 // A prefix may be written as "+44 7" or "0044-7". No country's code begins with 0.
