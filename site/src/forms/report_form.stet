@@ -29,15 +29,16 @@ pub fn ReportForm.outcome(self, month: Month) -> Outcome {
 
   claim if succeeds { reprices_nothing(month, result.month) }
 
-  Sheet { report, longer } = read_report(@text, month, @counts_longer)
+  Sheet { report, longer, dialed } = read_report(@text, month, @counts_longer)
   forecasting = @forecasting() else fail Rejection {
     reasons: ["Enter the days in the month, from 28 to 31, and a day from 1 to that number."],
   }
 
-  loaded = with_report(month, report, forecasting) catch refusal {
+  var loaded = with_report(month, report, forecasting) catch refusal {
     fail Rejection { reasons: [explain(refusal)] }
   }
 
+  loaded.record_dial_codes(dialed)
   Outcome { month: loaded, longer }
 }
 

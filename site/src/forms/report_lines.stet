@@ -7,8 +7,16 @@ import ../rules/units { Prefix }
 import ./rate_sheet { cells_of, column_for }
 import ./typed { Problem, prefix_in, read_tally }
 
-// `supplier` is a position, and `destination` is empty if the line names none.
-pub data Line { number: Int, supplier: Size, code: Prefix, minutes: Tally, destination: Text }
+// `supplier` is a position, and `destination` is empty if the line names none. `dialed` is its
+// prefix as written, and `code` is the one that it's counted under, which starts out the same.
+pub data Line {
+  number: Int,
+  supplier: Size,
+  dialed: Prefix,
+  code: Prefix,
+  minutes: Tally,
+  destination: Text,
+}
 
 pub data BadLine { number: Int, reason: Text }
 
@@ -20,7 +28,7 @@ data Row { number: Int, cells: List<Text> }
 data Columns { names: List<Text>, supplier: Size, prefix: Size, minutes: Size, destination: Size? }
 
 pub fn read_lines(text: Str, suppliers: [Supplier]) -> Lines {
-  claim result.good.all(it => it.supplier < suppliers.size)
+  claim result.good.all(it => it.supplier < suppliers.size and it.code == it.dialed)
 
   var lines = Lines {}
   separator = csv.guess_separator(text)
@@ -91,11 +99,14 @@ fn read_line(row: Row, columns: Columns, keys: [Text]) -> Line {
   }
 
   name = unicode.trim(cells[columns.supplier])
+  supplier = keys.find(unicode.name_key(name))
+    else fail Problem { message: "There's no supplier called {name}." }
+  code = prefix_in(cells[columns.prefix])
   Line {
     number: row.number,
-    supplier: keys.find(unicode.name_key(name))
-      else fail Problem { message: "There's no supplier called {name}." },
-    code: prefix_in(cells[columns.prefix]),
+    supplier,
+    dialed: code,
+    code,
     minutes: read_tally(cells[columns.minutes]) else fail Problem {
       message: "The minutes must be a number from 0 to 100,000,000, with a point before any decimals.",
     },

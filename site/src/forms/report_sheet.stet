@@ -1,10 +1,12 @@
 // The switch's report as text, whose lines are added up and checked against the month.
+import ../rules/dial_codes { Dialed }
 import ../rules/month { Month }
 import ../rules/report { Figures, Report }
 import ../rules/split { Split }
 import ../rules/tally { Tally }
 import ../rules/units { Minutes, Name, Prefix, max_minutes }
 import ./longer_prefixes { counted_under, counts_each_once }
+import ./old_minutes { Parted, dialed_by, part_from_old }
 import ./report_lines { BadLine, Line, Lines, read_lines }
 
 const max_listed = 20
@@ -16,25 +18,42 @@ pub data Rejection { reasons: List<Text> }
 data Group { sums: List<Tally>, naming: Line? = none }
 
 // `longer` has each destination that took in longer prefixes, and how many different ones.
-pub data Sheet { report: Report, longer: Map<Prefix, Size> }
+pub data Sheet { report: Report, longer: Map<Prefix, Size>, dialed: Dialed }
+
+// `next_time` is where a second load would count the same lines, and has the same figures.
+data Counted { lines: List<Line>, next_time: List<Line> }
 
 pub fn read_report(text: Str, month: Month, counts_longer: Bool) -> Sheet {
   spec written = read_lines(text, month.suppliers).good
-  claim if succeeds and not counts_longer {
+  spec parted = part_from_old(written, month)
+  claim if succeeds and not counts_longer and not month.has_dial_codes() {
     adds_up(written, result.report) and result.longer.is_empty()
   }
 
-  claim if succeeds and counts_longer { adds_up(under_destinations(written, month), result.report) }
+  claim if succeeds and not counts_longer { adds_up(parted.given + parted.rest, result.report) }
+  claim if succeeds and counts_longer {
+    adds_up(
+      parted.given + under_destinations(parted.rest, parted.given, month).lines,
+      result.report,
+    )
+  }
 
   Lines { good, bad } = read_lines(text, month.suppliers)
   if good.is_empty() and bad.is_empty() {
     fail Rejection { reasons: ["The report has no lines of minutes."] }
   }
 
-  counted: [Line] = if counts_longer { under_destinations(good, month) } else { good }
+  Parted { given, rest } = part_from_old(good, month)
+  Counted { lines, next_time } = if counts_longer {
+    under_destinations(rest, given, month)
+  } else {
+    Counted { lines: rest, next_time: rest }
+  }
+
+  counted = given + lines
   groups = added_up(counted, month.suppliers.size)
   var faults = bad
-  for line in counted {
+  for line in lines {
     group = groups.get(line.code) else panic("every line has its group")
     if fault_of(line, group, month) is some(reason) {
       faults.push(BadLine { number: line.number, reason })
@@ -42,7 +61,11 @@ pub fn read_report(text: Str, month: Month, counts_longer: Bool) -> Sheet {
   }
 
   if not faults.is_empty() { fail Rejection { reasons: listed(faults) } }
-  Sheet { report: report_from(groups), longer: count_longer(good, counted) }
+  Sheet {
+    report: report_from(groups),
+    longer: count_longer(counted),
+    dialed: dialed_by(given + next_time, month),
+  }
 }
 
 // Every line has its prefix in the report, and each figure is the sum of its own supplier's lines,
@@ -63,14 +86,17 @@ spec fn sum_of(lines: [Line], code: Prefix, supplier: Size) -> Tally {
 
 // A second load would also count lines under the destinations that this one adds, and it mustn't
 // change anything. So wherever it would give other figures, those are taken now.
-fn under_destinations(lines: [Line], month: Month) -> List<Line> {
+fn under_destinations(lines: [Line], given: [Line], month: Month) -> Counted {
   require lines.all(it => it.supplier < month.suppliers.size)
-  claim counts_each_once(lines, result, month.suppliers)
+  require given.all(it => it.supplier < month.suppliers.size)
+  claim counts_each_once(lines, result.lines, month.suppliers)
 
   // No line is counted under a shorter prefix than that of a destination that it begins with.
   claim every at, line in lines {
     every it in month.destinations {
-      if line.code.starts_with(it.traffic.code) { result[at].code.starts_with(it.traffic.code) }
+      if line.code.starts_with(it.traffic.code) {
+        result.lines[at].code.starts_with(it.traffic.code)
+      }
     }
   }
 
@@ -79,20 +105,26 @@ fn under_destinations(lines: [Line], month: Month) -> List<Line> {
   loop {
     invariant month.destinations.all(it => codes.has(it.traffic.code))
 
-    sent = whole_minutes(counted, month.suppliers.size)
-    if sent.all((code, _) => codes.has(code)) { return counted }
+    sent = whole_minutes(given, counted, month.suppliers.size)
+    if sent.all((code, _) => codes.has(code)) {
+      return Counted { lines: counted, next_time: counted }
+    }
+
     for code, _ in sent { codes[code] = true }
 
     again = counted_under(codes, lines, month.suppliers)
-    if whole_minutes(again, month.suppliers.size) == sent { return counted }
+    if whole_minutes(given, again, month.suppliers.size) == sent {
+      return Counted { lines: counted, next_time: again }
+    }
+
     counted = again
   }
 }
 
 // Each supplier's figure, for just the prefixes that have minutes after rounding.
-fn whole_minutes(lines: [Line], supplier_count: Size) -> Map<Prefix, List<Int>> {
+fn whole_minutes(given: [Line], lines: [Line], supplier_count: Size) -> Map<Prefix, List<Int>> {
   var sent = Map<Prefix, List<Int>>()
-  for code, group in added_up(lines, supplier_count) {
+  for code, group in added_up(given + lines, supplier_count) {
     figures = group.sums.map(sum => sum.rounded())
     if figures.any(it => it > 0) { sent[code] = figures }
   }
@@ -125,13 +157,12 @@ fn added_up(lines: [Line], supplier_count: Size) -> Map<Prefix, Group> {
   groups
 }
 
-fn count_longer(written: [Line], counted: [Line]) -> Map<Prefix, Size> {
-  claim if counted == written { result.is_empty() }
+fn count_longer(counted: [Line]) -> Map<Prefix, Size> {
+  claim if counted.all(it => it.code == it.dialed) { result.is_empty() }
 
   var longer = Map<Prefix, Set<Prefix>>()
-  for at, line in written {
-    home = counted[at].code
-    if home != line.code { longer.get_or_insert(home, Set()).add(line.code) }
+  for line in counted {
+    if line.code != line.dialed { longer.get_or_insert(line.code, Set()).add(line.dialed) }
   }
 
   Map.of(longer.keys(), home => (home, longer[home].size))

@@ -1,9 +1,14 @@
 // The minutes that one supplier has carried to one destination, and the prices that they keep.
 import json { Json }
-import ./units { FineUsd, Minutes, Price }
+import ./tally { Tally }
+import ./units { FineUsd, Minutes, Prefix, Price }
 
-// Minutes that were entered at one price.
-pub data Batch { minutes: Minutes, price: Price } where minutes > 0
+// Minutes by the prefix that a report had for them, before any rounding.
+pub type DialCodes = Map<Prefix, Tally>
+
+// Minutes that were entered at one price. `dialed` is none unless a report has counted longer
+// prefixes in their figure.
+pub data Batch { minutes: Minutes, price: Price, dialed: DialCodes? = none } where minutes > 0
 pub Batch is Json
 
 // The earliest to be entered comes first.
@@ -12,6 +17,11 @@ pub type Batches = List<Batch>
 // The price of every single minute, in the order that they were entered.
 pub spec fn each_minute(batches: [Batch]) -> [Price] {
   batches.flat_map(it => List.filled(it.minutes, it.price))
+}
+
+// They differ in their dial codes at most.
+pub spec fn has_same_prices(before: [Batch], after: [Batch]) -> Bool {
+  each_minute(after) == each_minute(before)
 }
 
 pub fn minutes_of(batches: [Batch]) -> Int {

@@ -3,7 +3,8 @@
 import json { Json }
 import unicode
 import ./batches { Batches, each_minute, is_resized, minutes_of, resized }
-import ./sent { drops_idle_supplier, keeps_sent, only_reprices }
+import ./dial_codes { Dialed, parts_in, with_dial_codes }
+import ./sent { drops_idle_supplier, keeps_sent, only_notes_codes, only_reprices }
 import ./split { Split, left_to_send, spread, sums_in_order }
 import ./supplier { Route, Supplier, cheapest_first, is_cheapest }
 import ./units { Minutes, Name, Prefix }
@@ -35,11 +36,15 @@ pub type Month {
   }
   // Each minute that's been sent has one price.
   claim every it in @destinations { is_tallied(it.kept, it.traffic.sent) }
-  // Minutes already sent keep their place and their price, except where a destination's figures are
-  // entered or a supplier's prices are corrected.
-  claim every pub method except [add_destination, update_destination, record_sent, correct_prices] {
-    keeps_sent(old self, self)
-  }
+  // Minutes already sent keep their place, their price and their dial code, except where a
+  // destination's figures are entered or a supplier's prices are corrected.
+  claim every pub method except [
+    add_destination,
+    update_destination,
+    record_sent,
+    record_dial_codes,
+    correct_prices,
+  ] { keeps_sent(old self, self) }
 
 pub Traffic is Json
 
@@ -364,6 +369,29 @@ pub fn Month.record_sent(edit self, at: Size, sent: Split, forecast: Minutes) {
   @destinations[at] = fitted(@suppliers, traffic, left, kept)
 }
 
+// Records which dial codes a report's figures came from.
+pub fn Month.record_dial_codes(edit self, dialed: Dialed) {
+  claim only_notes_codes(old self, self)
+
+  var destinations = List<Destination>()
+  for it in @destinations {
+    var noted = it
+    for at, batches in it.kept {
+      if dialed.get((it.traffic.code, at)) is some(parts) {
+        noted.kept[at] = with_dial_codes(batches, it.traffic.code, parts)
+      }
+    }
+
+    destinations.push(noted)
+  }
+
+  @destinations = destinations
+}
+
+pub fn Month.has_dial_codes(self) -> Bool {
+  @destinations.any(it => it.kept.any(batches => batches.any(batch => batch.dialed is not none)))
+}
+
 // Minutes that have been sent are still owed for, so their destination has to stay.
 pub fn Month.remove_destination(edit self, at: Size) {
   require at < @destinations.size
@@ -469,9 +497,11 @@ pub fn Month.correct_prices(edit self, at: Size) {
   supplier = @suppliers[at]
   var destinations = List<Destination>()
   for it in @destinations {
+    Traffic { name, code, sent, .. } = it.traffic
+    afresh = resized([], sent[at], supplier.route_to(code)?.price)
+      else fail Refusal.sent_without_rate(supplier.name, name)
     var corrected = it
-    corrected.kept[at] = resized([], it.traffic.sent[at], supplier.route_to(it.traffic.code)?.price)
-      else fail Refusal.sent_without_rate(supplier.name, it.traffic.name)
+    corrected.kept[at] = with_dial_codes(afresh, code, parts_in(it.kept[at], code))
     destinations.push(corrected)
   }
 

@@ -1,6 +1,6 @@
 // What it means for a change to leave the sent minutes alone, for the claims of the month, the desk
 // and the page.
-import ./batches { Batches, each_minute }
+import ./batches { Batches, each_minute, has_same_prices }
 import ./month { Month, Traffic }
 import ./split { Split }
 import ./supplier { Supplier }
@@ -73,6 +73,19 @@ pub spec fn only_reprices(before: Month, after: Month, supplier: Size) -> Bool {
     now.traffic == it.traffic
       and every other, batches in it.kept { other == supplier or now.kept.get(other) == batches }
   }
+}
+
+// Only the dial codes of sent minutes differ.
+pub spec fn only_notes_codes(before: Month, after: Month) -> Bool {
+  identical(after.suppliers, before.suppliers)
+    and after.destinations.size == before.destinations.size
+    and every at, it in before.destinations {
+      now = after.destinations[at]
+      now.traffic == it.traffic
+        and now.planned == it.planned
+        and now.kept.size == it.kept.size
+        and every supplier, batches in it.kept { has_same_prices(batches, now.kept[supplier]) }
+    }
 }
 
 // Sent minutes go by a supplier's position, so swapping two suppliers would move them too.

@@ -1,10 +1,11 @@
 import json
 import test_tabs { BrowserTab, css, open_tab, wait }
 import ../helpers { open_backup, open_month, paste_report, save_rates, saved_month, total }
-import ../rules/batches { Batch, minutes_by_price }
+import ../rules/batches { Batch, DialCodes, minutes_by_price }
 import ../rules/fixtures { promised_month, small_month }
-import ../rules/month { Traffic }
+import ../rules/month { Destination, Traffic }
 import ../rules/split { Split }
+import ../rules/tally { Tally }
 import ../rules/units { Price }
 
 with test_tabs
@@ -333,6 +334,18 @@ test "a supplier's lines under one destination are rounded once" {
   expect standing(tab) == (898, [499, 399], "$250.00")
 }
 
+// The same destination, once a report has said that these suppliers' minutes all went to 4471.
+fn with_4471(take destination: Destination, suppliers: [Size]) -> Destination {
+  for at in suppliers {
+    edit batch = destination.kept[at][0]
+    var dialed = DialCodes()
+    dialed["4471"] = Tally(batch.minutes)
+    batch.dialed = dialed
+  }
+
+  destination
+}
+
 test "of two destinations that fit, the longer takes the line" {
   var month = promised_month()
   month.add_destination(Traffic { name: "UK fixed", code: "44", sent: [0, 0], forecast: 500 })
@@ -343,7 +356,7 @@ test "of two destinations that fit, the longer takes the line" {
     == ["UK mobile (+447): 1 longer prefix", "UK fixed (+44): 1 longer prefix"]
   tab.click("Load")
   loaded = saved_month(tab).destinations
-  expect loaded[0] == month.destinations[0] and total(tab) == "$255.00"
+  expect loaded[0] == with_4471(month.destinations[0], [0]) and total(tab) == "$255.00"
   expect loaded[1..].map(it => it.traffic)
     == [Traffic { name: "UK fixed", code: "44", sent: [150, 0], forecast: 350 }]
 }
@@ -353,7 +366,8 @@ test "prefixes that fit no destination are each added, even one inside another" 
   paste_with_longer(tab, "Alpha,4471,1000\nBeta,4471,200\nAlpha,44,100\nBeta,331,40\nBeta,3315,10")
   tab.click("Load")
   loaded = saved_month(tab).destinations
-  expect loaded[0] == promised_month().destinations[0] and total(tab) == "$252.00"
+  expect loaded[0] == with_4471(promised_month().destinations[0], [0, 1])
+    and total(tab) == "$252.00"
   expect loaded[1..].map(it => (Text(it.traffic.name), it.traffic.sent))
     == [("+44", [100, 0]), ("+331", [0, 40]), ("+3315", [0, 10])]
 }

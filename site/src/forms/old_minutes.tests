@@ -1,0 +1,114 @@
+import json
+import ../rules/batches { minutes_by_price }
+import ../rules/fixtures { promised_month, supplier }
+import ../rules/month { Traffic }
+import ../rules/units { Minutes, Price }
+import ./report_form { ReportForm }
+
+const first_day = "Alpha,4471,100\nAlpha,4472,900"
+
+// Beta's figure stays as it is.
+fn form_of(lines: Str) -> ReportForm {
+  ReportForm { text: "Supplier,Prefix,Minutes\nBeta,447,200\n{lines}", counts_longer: true }
+}
+
+fn after_first_day() -> Month {
+  var month = promised_month()
+  form_of(first_day).save(edit month)
+  month
+}
+
+fn price_4471_apart(edit month: Month) {
+  month.update_supplier(0, supplier("Alpha", 80, [("447", 0.10), ("4471", 0.30)]))
+}
+
+fn type_sent(edit month: Month, minutes: Minutes) {
+  month.update_destination(0, Traffic { ..month.destinations[0].traffic, sent: [minutes, 200] })
+}
+
+// Alpha's sent minutes, by destination and price.
+fn sent(month: Month) -> List<(Text, Price, Int)> {
+  month.destinations.flat_map(
+    it => minutes_by_price(it.kept[0]).map((price, count) => (Text(it.traffic.code), price, count))
+  )
+}
+
+test "with the box off, old minutes stay where they are, and new ones get their own destination" {
+  var month = after_first_day()
+  ReportForm { ..form_of("Alpha,4471,130\nAlpha,4472,900"), counts_longer: false }.save(edit month)
+  expect sent(month) == [("447", 0.10, 1000), ("4471", 0.10, 30)]
+}
+
+test "a month whose reports never had the box on keeps no dial codes" {
+  var month = promised_month()
+  ReportForm { ..form_of("Alpha,447,1000.4\n{first_day}"), counts_longer: false }.save(edit month)
+  expect not json.encode(month).contains("dialed")
+  expect json.encode(after_first_day()).contains(`"dialed":{"4471":"100","4472":"900"}`)
+}
+
+test "typed minutes take the dial codes that the next report counts under their destination" {
+  var month = after_first_day()
+  type_sent(edit month, 1050)
+  lines = "Alpha,4471,150\nAlpha,4472,900"
+  form_of(lines).save(edit month)
+  price_4471_apart(edit month)
+  form_of(lines).save(edit month)
+  expect sent(month) == [("447", 0.10, 1050)]
+}
+
+test "typed minutes aren't taken for those of a dial code that's kept apart" {
+  var month = promised_month()
+  price_4471_apart(edit month)
+  expect form_of(first_day).save(edit month) fails _
+  ReportForm { ..form_of(first_day), lowers_sent: true }.save(edit month)
+  expect sent(month) == [("447", 0.10, 900), ("4471", 0.30, 100)]
+}
+
+test "minutes that were taken off by hand come back as new, and the others stay old" {
+  var month = after_first_day()
+  type_sent(edit month, 60)
+  price_4471_apart(edit month)
+  form_of(first_day).save(edit month)
+  expect sent(month) == [("447", 0.10, 960), ("4471", 0.30, 40)]
+}
+
+test "dial codes outlast a correction of prices, and a supplier that comes and goes" {
+  var month = after_first_day()
+  month.update_supplier(0, supplier("Alpha", 80, [("447", 0.20)]))
+  second_day = "Alpha,4471,150\nAlpha,4472,900"
+  form_of(second_day).save(edit month)
+  month.correct_prices(0)
+  month.add_supplier(supplier("Gamma", 80, []))
+  month.remove_supplier(2)
+  price_4471_apart(edit month)
+  form_of(second_day).save(edit month)
+  expect sent(month) == [("447", 0.20, 1050)]
+}
+
+test "a line for the whole destination takes in its dial codes, which are still remembered" {
+  var month = after_first_day()
+  ReportForm { ..form_of("Alpha,447,1300"), counts_longer: each(false, true) }.save(edit month)
+  price_4471_apart(edit month)
+  form_of("Alpha,4471,100\nAlpha,4472,1200").save(edit month)
+  expect sent(month) == [("447", 0.10, 1300)] and month.destinations[0].traffic.forecast == 700
+}
+
+test "minutes aren't new if the switch splits their dial code, or joins it to others" {
+  var month = promised_month()
+  split = "Alpha,44711,60\nAlpha,44712,40\nAlpha,4472,900"
+  (before, after) = each((first_day, split), (split, first_day))
+  form_of(before).save(edit month)
+  month.update_supplier(0, supplier("Alpha", 80, [("447", 0.20)]))
+  form_of(after).save(edit month)
+  price_4471_apart(edit month)
+  form_of(after).save(edit month)
+  expect sent(month) == [("447", 0.10, 1000)]
+}
+
+test "old minutes with decimals aren't rounded again when their dial codes part" {
+  var month = promised_month()
+  form = form_of("Alpha,4471,100.5\nAlpha,4472,899.5")
+  form.save(edit month)
+  price_4471_apart(edit month)
+  expect form.outcome(month).month == month
+}
