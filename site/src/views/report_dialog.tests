@@ -494,3 +494,27 @@ test "after a new list, the same report changes nothing, whichever boxes are on"
   expect saved_month(tab) == before and tab.is_visible("The report changed nothing.")
   expect standing(tab) == (600, [300, 300], "$250.00")
 }
+
+test "a dial code that falls needs the box, even while its destination's figure rises" {
+  tab = open_small()
+  load_with_longer(tab, first_day)
+  paste_with_longer(tab, second_day.replace("4471,100", "4471,40"))
+  expect tab.texts(css(".new-minutes li, .lowered li"))
+    == ["Alpha: 300 min", "Beta: 100 min", "Alpha to UK mobile (+4471): from 100 to 40"]
+  expect tab.is_disabled("Load")
+  tab.click(box)
+  tab.click("Load")
+  expect standing(tab) == (660, [360, 300], "$250.00")
+}
+
+test "lowering one dial code leaves the cost of another's minutes" {
+  tab = open_small()
+  load_with_longer(tab, first_day)
+  save_rates(tab, "Alpha", "447, 0.30")
+  load_with_longer(tab, second_day)
+  paste_with_longer(tab, second_day.replace("4471,100", "4471,40"))
+  expect tab.texts(css(".lowered li")) == ["Alpha to UK mobile (+447): from 1,300 to 1,240"]
+  tab.click(box)
+  tab.click("Load")
+  expect sent_by_price(tab, 0) == [(0.10, 940), (0.30, 300)]
+}
