@@ -7,7 +7,7 @@ import ../rules/month { Month, Traffic }
 import ../rules/units { FineUsd, Prefix, Price }
 import ./report_form { ReportForm }
 
-const dial_codes: List<Prefix> = ["4471", "44712", "4472", "4480", "331"]
+const dial_codes: List<Prefix> = ["4471", "44712", "4472", "4473", "4480", "331"]
 const prefixes: List<Prefix> = ["44", "447", "4471", "44712", "4472", "33"]
 
 // What the switch has counted, in tenths of a minute, by supplier and dial code.
@@ -72,6 +72,17 @@ fn after_calls(
   counts
 }
 
+// One count may be corrected to a lower one. 4471 and 44712 are left alone, since a fall in one
+// and a rise in the other are taken to be the same calls.
+fn after_correction(take counts: Counts, edit dice: random.Rng) -> Counts {
+  code = dial_codes[dice.below(dial_codes.size)]
+  if not code.starts_with("4471") and edit counts.get((dice.below(2), code)) is some(tenths) {
+    tenths = dice.below(tenths / 10 + 1) * 10
+  }
+
+  counts
+}
+
 // The first line is there so that the report is never empty.
 fn form_of(counts: Counts, counts_longer: Bool, lowers_sent: Bool) -> ReportForm {
   lines = counts.map((key, tenths) => "S{key.0},{key.1},{tenths / 10}.{tenths % 10}")
@@ -84,10 +95,12 @@ fn loaded(take month: Month, form: ReportForm) -> Month? {
   month
 }
 
-// This is none if a new minute has no rate.
-fn logged(take log: Log, counts: Counts, month: Month) -> Log? {
+// This is none if a new minute has no rate, or if an old one is taken off without the box.
+fn logged(take log: Log, counts: Counts, month: Month, lowers_sent: Bool) -> Log? {
   for key, tenths in counts {
     edit prices = log.get_or_insert(key, [])
+    if prices.size > tenths / 10 and not lowers_sent { return none }
+    prices.truncate(tenths / 10)
     while prices.size < tenths / 10 { prices.push(try listed_price(month, key.0, key.1)) }
   }
 
@@ -109,9 +122,10 @@ test "through any run of reports, each minute has the price of the day when it w
   var dice = random.new(seed), counts = Counts(), log = Log()
   var month = first_month(edit dice)
   for _ in 0..8 {
-    later = after_calls(counts, month, edit dice, it => it.below(6) * 10)
-    expected = logged(log, later, month)
-    next = loaded(month, form_of(later, dice.below(4) > 0, dice.below(2) == 0))
+    later =
+      after_calls(after_correction(counts, edit dice), month, edit dice, it => it.below(6) * 10)
+    form = form_of(later, dice.below(4) > 0, dice.below(3) > 0)
+    (next, expected) = (loaded(month, form), logged(log, later, month, form.lowers_sent))
     expect (next is none) == (expected is none)
     (month, log, counts) = (next else continue, expected else continue, later)
     for at in 0..2 { expect prices_billed(month, at) == prices_logged(log, at) }
@@ -124,8 +138,9 @@ test "a report that has been loaded changes nothing later, whatever else has cha
   var dice = random.new(seed), counts = Counts()
   var month = first_month(edit dice)
   for _ in 0..6 {
-    later = after_calls(counts, month, edit dice, it => 5 + it.below(40))
-    month = loaded(month, form_of(later, dice.below(4) > 0, false)) else continue
+    later =
+      after_calls(after_correction(counts, edit dice), month, edit dice, it => 5 + it.below(40))
+    month = loaded(month, form_of(later, dice.below(4) > 0, true)) else continue
     counts = later
     for _ in 0..2 { pass_time(edit month, edit dice) }
 
