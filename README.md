@@ -56,17 +56,19 @@ The brief leaves the rest open, and the page decides it like this.
 - **"Count longer prefixes under my destinations"** is a box that's off when the form opens, and that new text leaves as it is. With it on, a line whose prefix isn't a destination is counted under the longest destination that it begins with, which keeps its name and prefix. A supplier's lines under one destination are added and then rounded once, and the limit on minutes applies to that sum. Any other line is handled as it is with the box off, so a report's own +331 and +3315 are both added. Rules 1 and 5 make two exceptions.
   - **A line isn't counted under a destination that would change its price.** If Alpha's list has one price for 447, or none, and another for 4471, Alpha's line for 4471 is handled as it is with the box off. That goes by today's list, so a new list can send a prefix's new minutes to a destination of their own.
   - **If a second load would give other figures, the first gives those.** So once Alpha's line adds +4471, the other suppliers' lines for 4471 and 44712 are counted there, and not under +447. And 0.4 minutes to 3315, too few to be added, are counted under a new +331 if that changes its figure.
-- **Old minutes stay where they were counted.** A destination remembers how many of each supplier's minutes came from each longer prefix, or *dial code*, with their decimals. Whichever boxes are on, that many of a later line's minutes stay there, keep their cost and need no rate. Only the rest are counted as above. So one dial code can have old minutes under +447 and new ones under +4471. If a code's figure falls while a shorter or a longer form of it rises under the same destination, as from 4471 to 44712 or to a line for all of 447, those are taken to be the same calls.
+- **Old minutes stay where they were counted.** A destination remembers how many of each supplier's minutes came from each longer prefix, or *dial code*, with their decimals. Whichever boxes are on, that many of a later line's minutes stay there, keep their cost and need no rate. Only the rest are counted as above. So one dial code can have old minutes under +447 and new ones under +4471.
+- **A dial code that falls** by a whole minute or more loses its own latest minutes, and needs the box for lowering, even if its destination's figure rises. But if a shorter or a longer form of it rises under the same destination, as from 4471 to 44712 or to a line for all of 447, those are taken to be the same calls. The minutes to come and the plan go by the destination's figures, after both falls and rises.
 - **Some minutes have no dial code:** those typed by hand, saved before dial codes were kept, or reported only under their destination's own prefix, and all of a destination's once its prefix is changed. They're taken to be among whichever lines the next report counts under their destination, and get those lines' codes.
 - **The minutes to come** are set in one of two ways. "Keep the month's minutes" lowers them by as much as the destination's sent minutes rose, stopping at zero, or raises them by as much as those fell. "Follow the pace so far", through day D of a month of N days (28 to 31), makes them its sent minutes × (N − D) ÷ D, halves up. A destination that has no sent minutes before the report and none after it is left alone, and one that nobody has a rate for gets none to come.
 - **It's refused as a whole** for an unknown supplier, a bad or doubtful figure, more cells than headings, new minutes with no rate, a result over the page's limits, or having no lines. The first 20 bad lines are listed by number, with reasons. A forecast that would pass 100,000,000 is named by its destination.
 - **A doubtful figure** is one with a sign, an exponent or a decimal comma, a range or a list of prefixes, or two columns of one kind. So are whole minutes that seem to run on into a Destination cell or one with no heading, as in `Beta,447,1,400`. Between semicolons, so are `1.300` and `1,300`, unless another figure has a point that can only be a decimal one. One mistake can't be told from a good line: under the headings `Supplier,Prefix,Minutes,Calls`, the line `Beta,447,1,400` is 1 minute and 400 calls.
-- **A preview** gives each supplier's new minutes, each destination that took in longer prefixes and how many different ones, the new destinations, each lowered figure, each promise or discount that would be won or lost, and the total before and after. Loading is one change. If another tab saves meanwhile, only a fresh preview can be loaded, and making one turns the box off.
+- **A preview** gives each supplier's new minutes, each destination that took in longer prefixes and how many different ones, the new destinations, each lowered figure, each lowered dial code that new minutes would hide, each promise or discount that would be won or lost, and the total before and after. Loading is one change. If another tab saves meanwhile, only a fresh preview can be loaded, and making one turns the box off.
 
 ## Limits
 
 - **A longer prefix in a rate list only gets a warning.** If a supplier prices part of a destination differently, those calls are projected at the shorter prefix's price until that part is entered by itself.
 - **Minutes with no dial code can't be followed out of their destination.** If a report counts some of those calls elsewhere, as when 4471 already has its own price, they're new there, at today's price. That shows as a lowered figure only if the old destination's figure falls. So load a report with the box for longer prefixes on before you change a list or add a destination inside another. The same goes for a dial code that the switch splits or joins after it has left its destination.
+- **Prices are kept for whole minutes.** So when a dial code with decimals falls, one of the minutes may come off at another of its destination's prices.
 - **Forms don't go by dial codes.** The correction box prices a minute by its destination's prefix, even if its dial code has another price by then. Lowering a figure by hand takes off the latest price's minutes, whatever their dial codes, and a report that still has them brings them back as new.
 - **The search is sure to finish for six suppliers.** In trials it finished for ten, and usually not for twelve or fifteen, where its "cheapest plan found" was up to 1.8% above the cheapest.
 - **The search ignores rounding,** so the page can say "Yours is the cheapest plan" while a slider offers to save a cent. That's at most 3 cents a supplier.
@@ -104,15 +106,15 @@ These begin with the lines that were read. Reading them, the arithmetic of addin
 - Once a line's old minutes have been set apart, the rest goes into just one figure, which is its own supplier's. Each figure is the sum of its old minutes and those lines, rounded once. With the box for longer prefixes off, that's the figure for the line's own prefix. In a month that has no dial codes, nothing is set apart. In any other, that the parts add up to the line is only tested.
 - With that box on, the rest of a line is counted under its own prefix, or under a shorter one that has the same price in its supplier's list today. It never passes over a destination that fits it for a shorter one. That it's counted under your destination whenever it should be is only tested.
 - After a report, the sent minutes are exactly its figures, and zero where it has none. Destinations keep their names and prefixes, just the unknown prefixes that have minutes are added, and no supplier changes.
-- Each destination's minutes to come are as the chosen way gives them. New minutes have today's price, and lowering takes off the latest.
-- The same figures, loaded again in the same way, are accepted and change nothing. With the box for longer prefixes on, that the same text gives the same figures again is only tested.
+- Each destination's minutes to come are as the chosen way gives them. New minutes have today's price. Lowering takes off the minutes that a dial code was found to have lost, and then the latest. Finding those is only tested, and a month that has no dial codes has none.
+- The same figures, loaded again in the same way with no dial code lowered, are accepted and change no figure, price or plan. Once longer prefixes are counted, that the same text gives the same figures and dial codes again is only tested.
 - A refused report changes nothing.
-- If a report adds no destination and lowers nothing, and each route's new minutes are within its planned ones, keeping the month's minutes leaves every supplier's bill as it was.
+- If a report adds no destination and lowers no figure or dial code, and each route's new minutes are within its planned ones, keeping the month's minutes leaves every supplier's bill as it was.
 
 **The page**
 
 - No control moves or reprices a minute that's been sent, apart from a destination's form, a report, the correction box, replacing the whole month, and Undo and Redo. Another tab's change is taken as it comes.
-- A report never reprices a sent minute that stays under its destination, and lowers no sent figure unless "Also lower minutes already sent" is on. When that box turns itself off, and that an out-of-date preview isn't loaded, are only tested.
+- A report never reprices a sent minute that stays under its destination, and takes off no sent minute unless "Also lower minutes already sent" is on. When that box turns itself off, and that an out-of-date preview isn't loaded, are only tested.
 - With the correction box on, a supplier's form reprices just that supplier's sent minutes, by the list being saved, and moves none.
 - A destination's form takes off, moves or reprices a sent minute only after a yes. That the yes is the answer that you gave, what the question says, and that other edits ask nothing, are only tested.
 - Outside the Suppliers and Traffic screens, any other control changes only the plan. That covers the sliders, the flags, the suggestions and the chart's dots.
@@ -140,7 +142,7 @@ A split is checked against rules 3 and 4 before it's priced or stored. If it bro
 - **The same with four to six suppliers, nested prefixes, and prices that need rounding and have changed since minutes were sent,** against a plain model that shares no code with the page. Totals agree to the cent. The line and the search are exact before rounding, so a plan could still be up to 3 cents cheaper for each supplier, and a move could save up to 12 cents more than a suggestion. The search is checked on months of three destinations and seven remaining minutes, and on the same months made 100,003 times as large.
 - **Against a diary of every sent minute:** that the bills and refusals are right through any run of new lists, figures, prefixes, corrections and reloads.
 - **Against a report worked out a minute at a time:** the figures, prices, plan and refusals through a run of reports and changes of list.
-- **Against a log of every minute to each dial code:** that through any run of reports, new lists, new destinations and reloads, with either box on or off, each minute keeps its first price, only new ones need a rate, and a report that has been loaded changes nothing later.
+- **Against a log of every minute to each dial code:** that through any run of reports, new lists, new destinations and reloads, with either box on or off, each minute keeps its first price, only new ones need a rate, a fall needs the box and takes off just that code's latest, and a report that has been loaded changes nothing later.
 - **Against reports of nested prefixes counted by hand:** the figures with the box for longer prefixes on and off, that a second load changes nothing, and that when whole minutes are loaded into a month with none, the box changes no bill.
 - **The search's limit.** It stops after 2,000 tries, which covers any six suppliers, and then says "cheapest plan found". With seven to nine suppliers and five remaining minutes, a plan that it calls the cheapest is checked against every other. Nothing checks one that's only the cheapest found.
 - **By examples:** reading figures, rate lists and reports, the scale of a slider's line, who a slider trades with, the quality average, the warning about longer prefixes, and the downloads.

@@ -138,13 +138,13 @@ pub fn load_report(previewed: Month, form: ReportForm) -> Text? {
   if previewed != @month { return overtaken }
   var changed = copy @month
   form.save(edit changed) catch rejection { return rejection.reasons.join(" ") }
-  why_refused(() => commit_report(@month, changed, form.lowers_sent))
+  why_refused(() => commit_report(@month, changed, form))
 }
 
-fn commit_report(before: Month, after: Month, may_lower: Bool) {
+fn commit_report(before: Month, after: Month, form: ReportForm) {
   // No sent minute is repriced, and none is taken off without the box.
-  proved require before == @month and reprices_nothing(before, after)
-  proved require may_lower or only_adds_sent(before, after)
+  proved require before == @month and reprices_nothing(before, after, form.outcome(before).falls)
+  proved require form.lowers_sent or only_adds_sent(before, after)
 
   // A report that changes nothing here isn't a step, but the tab may have slept through a save.
   if after == before { write(after) } else { replace(after, :report) }

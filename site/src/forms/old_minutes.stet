@@ -1,6 +1,6 @@
 // Tells the minutes that an earlier report gave from those that have been sent since.
 import ../rules/batches { Batch, DialCodes }
-import ../rules/dial_codes { Dialed, parts_in, recount }
+import ../rules/dial_codes { Dialed, Falls, Recount, parts_in, recount }
 import ../rules/month { Month }
 import ../rules/tally { Tally, take_common }
 import ../rules/units { Prefix }
@@ -64,15 +64,18 @@ fn places_in(month: Month) -> Map<(Prefix, Size), List<Place>> {
   places
 }
 
-// The dial codes that the month is to remember, once these lines have been counted.
-pub fn dialed_by(lines: [Line], month: Month) -> Dialed {
+// The dial codes that the month is to remember once these lines have been counted, and the minutes
+// that it has and they don't.
+pub fn recount_all(lines: [Line], month: Month) -> (Dialed, Falls) {
+  claim month.has_dial_codes() or result.1.is_empty()
+
   var reported = Map<(Prefix, Size), DialCodes>()
   for line in lines {
     edit figure = reported.get_or_insert((line.code, line.supplier), DialCodes())
     figure.get_or_insert(line.dialed, Tally()).add(line.minutes)
   }
 
-  var dialed = Dialed()
+  var dialed = Dialed(), all_falls = Falls()
   for figure, codes in take reported {
     (home, supplier) = figure
     batches: [Batch] = if month.find_destination(home) is some(at) {
@@ -81,8 +84,10 @@ pub fn dialed_by(lines: [Line], month: Month) -> Dialed {
       []
     }
 
-    dialed[figure] = recount(batches, home, codes)
+    Recount { parts, falls } = recount(batches, home, codes)
+    dialed[figure] = parts
+    if not falls.is_empty() { all_falls[figure] = falls }
   }
 
-  dialed
+  (dialed, all_falls)
 }

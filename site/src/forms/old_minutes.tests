@@ -4,6 +4,7 @@ import ../rules/fixtures { promised_month, supplier }
 import ../rules/month { Traffic }
 import ../rules/units { Minutes, Price }
 import ./report_form { ReportForm }
+import ./report_sheet { Rejection }
 
 const first_day = "Alpha,4471,100\nAlpha,4472,900"
 
@@ -59,7 +60,7 @@ test "typed minutes take the dial codes that the next report counts under their 
 test "typed minutes aren't taken for those of a dial code that's kept apart" {
   var month = promised_month()
   price_4471_apart(edit month)
-  expect form_of(first_day).save(edit month) fails _
+  expect form_of(first_day).save(edit month) fails Rejection { .. }
   ReportForm { ..form_of(first_day), lowers_sent: true }.save(edit month)
   expect sent(month) == [("447", 0.10, 900), ("4471", 0.30, 100)]
 }
@@ -111,4 +112,27 @@ test "old minutes with decimals aren't rounded again when their dial codes part"
   form.save(edit month)
   price_4471_apart(edit month)
   expect form.outcome(month).month == month
+}
+
+test "a dial code that's lowered loses its latest minutes, in whichever destination they are" {
+  var month = after_first_day()
+  price_4471_apart(edit month)
+  form_of("Alpha,4471,150\nAlpha,4472,900").save(edit month)
+  cases: List<(Int, List<(Text, Price, Int)>)> = [
+    (120, [("447", 0.10, 1000), ("4471", 0.30, 20)]),
+    (80, [("447", 0.10, 980)]),
+  ]
+  (minutes, expected) = each(cases)
+  ReportForm { ..form_of("Alpha,4471,{minutes}\nAlpha,4472,900"), lowers_sent: true }.save(
+    edit month
+  )
+  expect sent(month) == expected
+}
+
+test "a fall in one dial code doesn't stand in for the rate that another's new minutes need" {
+  var month = after_first_day()
+  month.update_supplier(0, supplier("Alpha", 80, []))
+  expect form_of("Alpha,4471,50\nAlpha,4472,950").outcome(month) fails Rejection {
+    reasons: ["Line 4: Alpha has no rate for +447, to price its new minutes."],
+  }
 }

@@ -1,4 +1,5 @@
 // A report and the choices that go with it, while they're being entered.
+import ../rules/dial_codes { Falls }
 import ../rules/month { Month }
 import ../rules/report { Forecasting, Pace, is_loaded, with_report }
 import ../rules/sent { only_adds_sent, reprices_nothing }
@@ -18,38 +19,48 @@ pub data ReportForm {
 }
 
 // `longer` is how many longer prefixes each destination took in, if it took any.
-pub data Outcome { month: Month, longer: Map<Prefix, Size> }
+pub data Outcome { month: Month, longer: Map<Prefix, Size>, falls: Falls }
 
 // What loading would give, if it were allowed to lower sent minutes.
 pub fn ReportForm.outcome(self, month: Month) -> Outcome {
   claim if succeeds {
     @forecasting() is some(chosen)
-      and is_loaded(month, read_report(@text, month, @counts_longer).report, chosen, result.month)
+      and is_loaded(
+        month,
+        read_report(@text, month, @counts_longer).report,
+        chosen,
+        result.falls,
+        result.month,
+      )
   }
 
-  claim if succeeds { reprices_nothing(month, result.month) }
+  claim if succeeds { reprices_nothing(month, result.month, result.falls) }
+  claim if succeeds { month.has_dial_codes() or result.falls.is_empty() }
 
-  Sheet { report, longer, dialed } = read_report(@text, month, @counts_longer)
+  Sheet { report, longer, dialed, falls } = read_report(@text, month, @counts_longer)
   forecasting = @forecasting() else fail Rejection {
     reasons: ["Enter the days in the month, from 28 to 31, and a day from 1 to that number."],
   }
 
-  var loaded = with_report(month, report, forecasting) catch refusal {
+  var loaded = with_report(month, report, forecasting, falls: falls) catch refusal {
     fail Rejection { reasons: [explain(refusal)] }
   }
 
   loaded.record_dial_codes(dialed)
-  Outcome { month: loaded, longer }
+  Outcome { month: loaded, longer, falls }
 }
 
 pub fn ReportForm.save(self, edit month: Month) {
   claim if fails { identical(month, old month) }
   claim if succeeds { month == @outcome(old month).month }
-  claim reprices_nothing(old month, month)
+  claim if succeeds {
+    reprices_nothing(old month, month, @outcome(old month).falls)
+  }
+
   claim @lowers_sent or only_adds_sent(old month, month)
 
-  loaded = @outcome(month).month
-  if not @lowers_sent and not lowered_figures(month, loaded).is_empty() {
+  Outcome { month: loaded, falls, .. } = @outcome(month)
+  if not @lowers_sent and not (falls.is_empty() and lowered_figures(month, loaded).is_empty()) {
     fail Rejection { reasons: ["This report lowers minutes already sent, which needs the box."] }
   }
 

@@ -10,7 +10,7 @@ fn form_of(lines: Str) -> ReportForm { ReportForm { text: "Supplier,Prefix,Minut
 
 fn preview(month: Month, lines: Str) -> Preview {
   outcome = form_of(lines).outcome(month)
-  Preview.of(month, outcome.month, outcome.longer)
+  Preview.of(month, outcome.month, outcome.longer, outcome.falls)
 }
 
 test "a report that lowers a figure is saved only with the box on" {

@@ -1,7 +1,9 @@
 // What a report would change. It keeps a month's suppliers, and adds any destinations at the end.
 import ../rules/deal { Goal }
+import ../rules/dial_codes { Falls, fallen_from, parts_in }
 import ../rules/month { Month, Traffic }
 import ../rules/outlook { Outlook }
+import ../rules/tally { Tally }
 import ../rules/units { Minutes, Name, Prefix, Usd }
 
 pub data Lowered { destination: Name, code: Prefix, supplier: Name, from: Minutes, to: Minutes }
@@ -23,31 +25,34 @@ pub data Preview {
   total: (Usd, Usd),
 }
 
-pub fn Preview.of(before: Month, after: Month, longer: Map<Prefix, Size>) -> Preview {
+pub fn Preview.of(before: Month, after: Month, longer: Map<Prefix, Size>, falls: Falls) -> Preview {
   (was, now) = (Outlook.of(before), Outlook.of(after))
   Preview {
     new_minutes: List.filled_by(
       before.suppliers.size,
-      at => (before.suppliers[at].name, new_minutes_with(at, before, after)),
+      at => (before.suppliers[at].name, new_minutes_with(at, before, after, falls)),
     ),
     longer: after.destinations.filter_map(it => {
       Traffic { name, code, .. } = it.traffic
       Longer { destination: name, code, count: try longer.get(code) }
     }),
     added: after.destinations[before.destinations.size..].map(it => it.traffic),
-    lowered: lowered_figures(before, after),
+    lowered: lowered_figures(before, after) + lowered_codes(before, after, falls),
     crossings: crossings(was, now),
     to_come: (was.remaining(), now.remaining()),
     total: (was.total(), now.total()),
   }
 }
 
-// A figure that falls is listed by itself, and isn't set against those that rise.
-fn new_minutes_with(supplier: Size, before: Month, after: Month) -> Int {
+// A figure or a dial code that falls is listed by itself, and isn't set against those that rise.
+fn new_minutes_with(supplier: Size, before: Month, after: Month, falls: Falls) -> Int {
   var sum = 0
   for at, it in after.destinations {
     earlier = if before.destinations.get(at) is some(was) { was.traffic.sent[supplier] } else { 0 }
-    sum += max(it.traffic.sent[supplier] - earlier, 0)
+    sum += max(
+      it.traffic.sent[supplier] - earlier + fallen_from(it.traffic.code, supplier, falls),
+      0,
+    )
   }
 
   sum
@@ -72,6 +77,37 @@ pub fn lowered_figures(before: Month, after: Month) -> List<Lowered> {
           supplier: before.suppliers[carrier].name,
           from,
           to,
+        })
+      }
+    }
+  }
+
+  found
+}
+
+// A dial code is listed too if its figure has new minutes, which would hide how far it falls.
+fn lowered_codes(before: Month, after: Month, falls: Falls) -> List<Lowered> {
+  var found = List<Lowered>()
+  for at, it in before.destinations {
+    Traffic { name, code: home, sent, .. } = it.traffic
+    for carrier, supplier in before.suppliers {
+      own = falls.get((home, carrier)) else continue
+      left = sent[carrier] - fallen_from(home, carrier, falls)
+      if after.destinations[at].traffic.sent[carrier] <= left { continue }
+      var had = Map<Prefix, Tally>(), lost = Map<Prefix, Int>()
+      for part in parts_in(it.kept[carrier], home) {
+        had.get_or_insert(part.code, Tally()).add(part.minutes)
+      }
+
+      for fall in own { lost.get_or_insert(fall.code, 0) += fall.minutes }
+      for code, minutes in lost {
+        from = had[code].rounded()
+        found.push(Lowered {
+          destination: name,
+          code,
+          supplier: supplier.name,
+          from,
+          to: from - minutes,
         })
       }
     }

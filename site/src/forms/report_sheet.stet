@@ -1,12 +1,12 @@
 // The switch's report as text, whose lines are added up and checked against the month.
-import ../rules/dial_codes { Dialed }
+import ../rules/dial_codes { Dialed, Falls, fallen_from }
 import ../rules/month { Month }
 import ../rules/report { Figures, Report }
 import ../rules/split { Split }
 import ../rules/tally { Tally }
 import ../rules/units { Minutes, Name, Prefix, max_minutes }
 import ./longer_prefixes { counted_under, counts_each_once }
-import ./old_minutes { Parted, dialed_by, part_from_old }
+import ./old_minutes { Parted, part_from_old, recount_all }
 import ./report_lines { BadLine, Line, Lines, read_lines }
 
 const max_listed = 20
@@ -18,7 +18,7 @@ pub data Rejection { reasons: List<Text> }
 data Group { sums: List<Tally>, naming: Line? = none }
 
 // `longer` has each destination that took in longer prefixes, and how many different ones.
-pub data Sheet { report: Report, longer: Map<Prefix, Size>, dialed: Dialed }
+pub data Sheet { report: Report, longer: Map<Prefix, Size>, dialed: Dialed, falls: Falls }
 
 // `next_time` is where a second load would count the same lines, and has the same figures.
 data Counted { lines: List<Line>, next_time: List<Line> }
@@ -26,6 +26,7 @@ data Counted { lines: List<Line>, next_time: List<Line> }
 pub fn read_report(text: Str, month: Month, counts_longer: Bool) -> Sheet {
   spec written = read_lines(text, month.suppliers).good
   spec parted = part_from_old(written, month)
+  claim if succeeds { month.has_dial_codes() or result.falls.is_empty() }
   claim if succeeds and not counts_longer and not month.has_dial_codes() {
     adds_up(written, result.report) and result.longer.is_empty()
   }
@@ -52,20 +53,17 @@ pub fn read_report(text: Str, month: Month, counts_longer: Bool) -> Sheet {
 
   counted = given + lines
   groups = added_up(counted, month.suppliers.size)
+  (dialed, falls) = recount_all(given + next_time, month)
   var faults = bad
   for line in lines {
     group = groups.get(line.code) else panic("every line has its group")
-    if fault_of(line, group, month) is some(reason) {
+    if fault_of(line, group, month, falls) is some(reason) {
       faults.push(BadLine { number: line.number, reason })
     }
   }
 
   if not faults.is_empty() { fail Rejection { reasons: listed(faults) } }
-  Sheet {
-    report: report_from(groups),
-    longer: count_longer(counted),
-    dialed: dialed_by(given + next_time, month),
-  }
+  Sheet { report: report_from(groups), longer: count_longer(counted), dialed, falls }
 }
 
 // Every line has its prefix in the report, and each figure is the sum of its own supplier's lines,
@@ -169,7 +167,7 @@ fn count_longer(counted: [Line]) -> Map<Prefix, Size> {
 }
 
 // What's wrong with a line that reads well, now that it has been added to the others.
-fn fault_of(line: Line, group: Group, month: Month) -> Text? {
+fn fault_of(line: Line, group: Group, month: Month, falls: Falls) -> Text? {
   known = month.find_destination(line.code)
   if known is none
       and group.naming?.number == line.number
@@ -186,7 +184,8 @@ fn fault_of(line: Line, group: Group, month: Month) -> Text? {
   }
 
   earlier = known.map(at => month.destinations[at].traffic.sent[line.supplier]) else 0
-  if sum > earlier and not supplier.has_rate_for(line.code) {
+  if sum > earlier - fallen_from(line.code, line.supplier, falls)
+      and not supplier.has_rate_for(line.code) {
     return "{supplier.name} has no rate for +{line.code}, to price its new minutes."
   }
 

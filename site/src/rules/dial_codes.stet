@@ -1,13 +1,19 @@
 // Which of the switch's dial codes a destination's sent minutes came from. `home` is always that
 // destination's prefix, which stands for the minutes that have no dial code.
-import ./batches { Batch, Batches, DialCodes, has_same_prices }
+import ./batches { Batch, Batches, DialCodes, each_minute, has_same_prices }
 import ./tally { Tally, take_common }
-import ./units { Prefix }
+import ./units { Minutes, Prefix, Price }
 
 pub data Part { code: Prefix, minutes: Tally }
 
 // The parts of each figure, the earliest first, by its destination's prefix and its supplier.
 pub type Dialed = Map<(Prefix, Size), List<Part>>
+
+// Whole minutes that a report no longer has for a dial code, and the position of their batch.
+pub data Fall { batch: Size, code: Prefix, minutes: Minutes }
+
+// Only the figures that have some are here, by their destination's prefix and their supplier.
+pub type Falls = Map<(Prefix, Size), List<Fall>>
 
 // The destination's form may have raised or lowered a batch since a report gave its dial codes.
 fn parts_of(batch: Batch, home: Prefix) -> List<Part> {
@@ -53,23 +59,42 @@ pub fn with_dial_codes(take batches: Batches, home: Prefix, take parts: List<Par
   batches
 }
 
+// `parts` has all that a report gives for a figure, and `falls` what it no longer does.
+pub data Recount { parts: List<Part>, falls: List<Fall> }
+
 // Finds a figure's sent minutes among those that a report has for it. The rest are new, and come
 // last.
-pub fn recount(batches: [Batch], home: Prefix, take reported: DialCodes) -> List<Part> {
-  var missing = parts_in(batches, home), found = List<Tally>()
-  for edit part in missing {
-    found.push(take_common(edit part.minutes, edit reported.get_or_insert(part.code, Tally())))
+pub fn recount(batches: [Batch], home: Prefix, take reported: DialCodes) -> Recount {
+  claim batches.any(it => it.dialed is not none) or result.falls.is_empty()
+
+  // Each dial code has the first call on its own line.
+  var sought = List<Sought>()
+  for batch, it in batches {
+    for part in parts_of(it, home) {
+      var missing = part
+      found = take_common(edit missing.minutes, edit reported.get_or_insert(part.code, Tally()))
+      sought.push(Sought { batch, found: Part { ..part, minutes: found }, missing })
+    }
   }
 
   reported.retain((_, minutes) => not minutes.is_zero())
-  var parts = List<Part>()
-  for at, edit part in missing {
-    parts.push(Part { ..part, minutes: found[at] })
-    find_under_other_codes(edit part, home, edit reported, edit parts)
+  var parts = List<Part>(), falls = List<Fall>()
+  for edit it in sought {
+    parts.push(it.found)
+    find_under_other_codes(edit it.missing, home, edit reported, edit parts)
+
+    // A batch that has no dial codes is among the latest, which a lower figure takes off anyway.
+    minutes = it.missing.minutes.rounded_down()
+    if minutes > 0 and batches[it.batch].dialed is not none {
+      falls.push(Fall { batch: it.batch, code: it.missing.code, minutes })
+    }
   }
 
-  parts + reported.map((code, minutes) => Part { code, minutes })
+  Recount { parts: parts + reported.map((code, minutes) => Part { code, minutes }), falls }
 }
+
+// One of a batch's parts, while it's being looked for in a report.
+data Sought { batch: Size, found: Part, missing: Part }
 
 // The same calls may be reported by a shorter or a longer code than before. A line for the
 // destination's own prefix names no dial code, so the minutes keep the one that they have.
@@ -88,4 +113,44 @@ fn find_under_other_codes(
       })
     }
   }
+}
+
+// Each supplier's sent minutes to a destination, without those that have fallen away.
+pub fn staying(kept: [Batches], home: Prefix, falls: Falls) -> List<Batches> {
+  claim result.size == kept.size
+  claim every at, batches in kept {
+    if falls.get((home, at)) is some(own) {
+      result[at] == without(batches, own)
+    } else {
+      result[at] == batches
+    }
+  }
+
+  claim if falls.is_empty() { result == kept }
+
+  List.filled_by(kept.size, at => if falls.get((home, at)) is some(own) {
+    without(kept[at], own)
+  } else {
+    kept[at]
+  })
+}
+
+fn without(batches: [Batch], falls: [Fall]) -> Batches {
+  // No minute is added, or given another price.
+  claim every price: Price {
+    each_minute(result).count(it => it == price) <= each_minute(batches).count(it => it == price)
+  }
+
+  var left = Batches()
+  for at, batch in batches {
+    minutes = batch.minutes - falls.filter(it => it.batch == at).sum(it => it.minutes)
+    if minutes > 0 { left.push(Batch { ..batch, minutes }) }
+  }
+
+  left
+}
+
+// How many whole minutes a figure loses.
+pub fn fallen_from(home: Prefix, supplier: Size, falls: Falls) -> Int {
+  if falls.get((home, supplier)) is some(own) { own.sum(it => it.minutes) } else { 0 }
 }

@@ -3,7 +3,7 @@
 import json { Json }
 import unicode
 import ./batches { Batches, each_minute, is_resized, minutes_of, resized }
-import ./dial_codes { Dialed, parts_in, with_dial_codes }
+import ./dial_codes { Dialed, Falls, parts_in, staying, with_dial_codes }
 import ./sent { drops_idle_supplier, keeps_sent, only_notes_codes, only_reprices }
 import ./split { Split, left_to_send, spread, sums_in_order }
 import ./supplier { Route, Supplier, cheapest_first, is_cheapest }
@@ -345,7 +345,7 @@ pub fn Month.update_destination(edit self, at: Size, take traffic: Traffic) {
 }
 
 // Records a destination's figures from a report, whose new minutes always use up their own plan.
-pub fn Month.record_sent(edit self, at: Size, sent: Split, forecast: Minutes) {
+pub fn Month.record_sent(edit self, at: Size, sent: Split, forecast: Minutes, falls: Falls) {
   require at < @destinations.size and sent.size == @suppliers.size
   spec earlier = old @destinations[at]
   spec wanted = Traffic { ..earlier.traffic, sent, forecast }
@@ -354,17 +354,27 @@ pub fn Month.record_sent(edit self, at: Size, sent: Split, forecast: Minutes) {
   claim @destinations == (old @destinations).with_item_at(at, @destinations[at])
   claim if succeeds {
     @destinations[at].traffic == wanted
-      and is_priced_after(earlier.kept, @suppliers, wanted, @destinations[at].kept)
+      and is_priced_after(
+        staying(earlier.kept, wanted.code, falls),
+        @suppliers,
+        wanted,
+        @destinations[at].kept,
+      )
       and follows_plan(@suppliers, earlier, @destinations[at])
   }
 
-  claim succeeds
-    == (can_be_priced(@suppliers, earlier.traffic, wanted) and can_be_planned(@suppliers, wanted))
-  claim if wanted == earlier.traffic { succeeds and @destinations == old @destinations }
+  claim if falls.is_empty() {
+    succeeds
+      == (can_be_priced(@suppliers, earlier.traffic, wanted) and can_be_planned(@suppliers, wanted))
+  }
+
+  claim if falls.is_empty() and wanted == earlier.traffic {
+    succeeds and @destinations == old @destinations
+  }
 
   was = @destinations[at]
   traffic = Traffic { ..was.traffic, sent, forecast }
-  kept = priced(@suppliers, traffic, was.kept)
+  kept = priced(@suppliers, traffic, staying(was.kept, traffic.code, falls))
   left = left_to_send(was.planned, was.traffic.sent, traffic.sent)
   @destinations[at] = fitted(@suppliers, traffic, left, kept)
 }

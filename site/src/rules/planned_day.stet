@@ -1,5 +1,6 @@
 // The proof that a day that went as planned leaves every bill as it was.
 import ./batches { each_minute, is_resized }
+import ./dial_codes { Falls }
 import ./month { Destination, Month }
 import ./outlook { Lane, Outlook }
 import ./report { Report, is_loaded, is_updated }
@@ -18,7 +19,8 @@ spec fn went_as_planned(was: Destination, now: Destination) -> Bool {
 
 // A destination that the report added would have had new minutes and no planned ones.
 pub proof fn keeps_every_bill(before: Month, report: Report, after: Month, supplier: Size) {
-  require is_loaded(before, report, :keep_minutes, after) and supplier < before.suppliers.size
+  require is_loaded(before, report, :keep_minutes, Falls(), after)
+    and supplier < before.suppliers.size
   require after.destinations.size == before.destinations.size
   require every at, it in before.destinations { went_as_planned(it, after.destinations[at]) }
   claim if Outlook.of(before) returns was and Outlook.of(after) returns now {
@@ -56,7 +58,7 @@ proof fn keeps_each_route(before: Month, report: Report, after: Month, place: Si
   spec was = before.destinations[place]
   spec now = after.destinations[place]
 
-  require is_updated(before.suppliers, report, :keep_minutes, was, now)
+  require is_updated(before.suppliers, report, :keep_minutes, Falls(), was, now)
     and went_as_planned(was, now)
 
   claim costs_the_same(before.suppliers[at], at, was, now)

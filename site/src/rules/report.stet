@@ -1,5 +1,6 @@
 // What the switch's report does to a month.
 import ./batches { Batches }
+import ./dial_codes { Falls, staying }
 import ./month { Destination, Month, Refusal, Traffic, follows_plan, is_priced_after }
 import ./split { Split }
 import ./supplier { Supplier }
@@ -51,6 +52,7 @@ pub spec fn is_updated(
   suppliers: [Supplier],
   report: Report,
   forecasting: Forecasting,
+  falls: Falls,
   was: Destination,
   now: Destination,
 ) -> Bool {
@@ -64,18 +66,24 @@ pub spec fn is_updated(
       suppliers.any(it => it.has_rate_for(code)),
       forecast,
     )
-    and is_priced_after(was.kept, suppliers, now.traffic, now.kept)
+    and is_priced_after(staying(was.kept, code, falls), suppliers, now.traffic, now.kept)
     and follows_plan(suppliers, was, now)
 }
 
-// This may lower sent minutes. Whether that's allowed is for the caller to say.
-pub fn with_report(month: Month, report: Report, forecasting: Forecasting) -> Month {
+// This may lower sent minutes: first those in `falls`, and then the latest. Whether that's allowed
+// is for the caller to say.
+pub fn with_report(
+  month: Month,
+  report: Report,
+  forecasting: Forecasting,
+  falls: Falls = Falls(),
+) -> Month {
   require every _, figures in report { figures.sent.size == month.suppliers.size }
-  claim if succeeds { is_loaded(month, report, forecasting, result) }
+  claim if succeeds { is_loaded(month, report, forecasting, falls, result) }
 
   // Loading it again in the same way changes nothing.
   claim if succeeds { is_up_to_date(result, report, forecasting) }
-  claim if is_up_to_date(month, report, forecasting) {
+  claim if falls.is_empty() and is_up_to_date(month, report, forecasting) {
     succeeds and result.destinations == month.destinations
   }
 
@@ -86,13 +94,13 @@ pub fn with_report(month: Month, report: Report, forecasting: Forecasting) -> Mo
     invariant loaded.destinations.size == start.destinations.size
     invariant every place, it in start.destinations {
       if place < at {
-        is_updated(month.suppliers, report, forecasting, it, loaded.destinations[place])
+        is_updated(month.suppliers, report, forecasting, falls, it, loaded.destinations[place])
       } else {
         loaded.destinations[place] == it
       }
     }
 
-    invariant if is_up_to_date(month, report, forecasting) {
+    invariant if falls.is_empty() and is_up_to_date(month, report, forecasting) {
       loaded.destinations == month.destinations
     }
 
@@ -101,7 +109,7 @@ pub fn with_report(month: Month, report: Report, forecasting: Forecasting) -> Mo
     has_route = month.suppliers.any(it => it.has_rate_for(was.code))
     forecast = Minutes.of(forecasting.to_come(was, sent.sum(), has_route))
       else fail Refusal.too_many_to_come(was.name)
-    loaded.record_sent(at, sent, forecast)
+    loaded.record_sent(at, sent, forecast, falls)
   }
 
   loaded
@@ -113,6 +121,7 @@ pub spec fn is_loaded(
   before: Month,
   report: Report,
   forecasting: Forecasting,
+  falls: Falls,
   after: Month,
 ) -> Bool {
   identical(after.suppliers, before.suppliers)
@@ -120,10 +129,10 @@ pub spec fn is_loaded(
     and has_all_of(report, after)
     and every at, now in after.destinations {
       if at < before.destinations.size {
-        is_updated(before.suppliers, report, forecasting, before.destinations[at], now)
+        is_updated(before.suppliers, report, forecasting, falls, before.destinations[at], now)
       } else {
         is_named_by(report, now.traffic)
-          and is_updated(before.suppliers, report, forecasting, emptied(now), now)
+          and is_updated(before.suppliers, report, forecasting, falls, emptied(now), now)
       }
     }
 }

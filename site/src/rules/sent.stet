@@ -1,6 +1,7 @@
 // What it means for a change to leave the sent minutes alone, for the claims of the month, the desk
 // and the page.
 import ./batches { Batches, each_minute, has_same_prices }
+import ./dial_codes { Falls, staying }
 import ./month { Month, Traffic }
 import ./split { Split }
 import ./supplier { Supplier }
@@ -41,12 +42,13 @@ pub spec fn only_adds_sent(before: Month, after: Month) -> Bool {
   }
 }
 
-// Each minute that's been sent both before and after has the price that it had.
-pub spec fn reprices_nothing(before: Month, after: Month) -> Bool {
+// Each minute that's been sent both before and after has the price that it had. Those in `falls`
+// are gone.
+pub spec fn reprices_nothing(before: Month, after: Month, falls: Falls) -> Bool {
   after.suppliers == before.suppliers and every at, it in before.destinations {
     after.destinations.get(at) is some(now)
       and now.traffic.code == it.traffic.code
-      and every supplier, batches in it.kept {
+      and every supplier, batches in staying(it.kept, it.traffic.code, falls) {
         (was, is_now) = (each_minute(batches), each_minute(now.kept[supplier]))
         every minute in 0..min(was.size, is_now.size) { is_now[minute] == was[minute] }
       }

@@ -70,6 +70,8 @@ pub fn Tally.plus(self, other: Tally) -> Tally {
 
 pub fn Tally.is_zero(self) -> Bool { @whole == 0 and @places.is_empty() }
 
+pub fn Tally.rounded_down(self) -> Int { @whole }
+
 // Half a minute goes up.
 pub fn Tally.rounded(self) -> Int {
   if @places.first() is some(tenths) and tenths >= 5 { @whole + 1 } else { @whole }

@@ -1,6 +1,8 @@
 import json
 import test_tabs { BrowserTab, css, open_tab }
-import ../helpers { enter, open_after_two_rises, open_backup, open_month, save_rates, saved_month, total }
+import ../helpers {
+  enter, open_after_two_rises, open_backup, open_month, save_rates, saved_month, total,
+}
 import ../rules/fixtures { promised_month, small_month }
 import ../rules/month { Traffic }
 import ../rules/split { Split }

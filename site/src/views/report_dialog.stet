@@ -15,7 +15,7 @@ type Verdict = blank | refused(reasons: List<Text>) | ready(Preview)
 fn verdict_on(form: ReportForm, month: Month) -> Verdict {
   if form.text.is_blank() { return :blank }
   outcome = form.outcome(month) catch rejection { return :refused(rejection.reasons) }
-  :ready(Preview.of(month, outcome.month, outcome.longer))
+  :ready(Preview.of(month, outcome.month, outcome.longer, outcome.falls))
 }
 
 pub view ReportDialog(on.close) {
@@ -206,7 +206,7 @@ view Changes(preview: Preview) {
         "{preview.lowered.size.with_noun("figure", "figures")} would be lowered, which needs the box below"
       </h3>
       <ul class="lowered">
-        for it in preview.lowered key (it.code, it.supplier) {
+        for at, it in preview.lowered key at {
           <li>
             "{it.supplier} to {name_and_prefix(it.destination, it.code)}: from {it.from.with_commas()} to {it.to.with_commas()}"
           </li>
