@@ -136,3 +136,20 @@ test "a fall in one dial code doesn't stand in for the rate that another's new m
     reasons: ["Line 4: Alpha has no rate for +447, to price its new minutes."],
   }
 }
+
+test "a fraction that was rounded away isn't new later, and needs no rate" {
+  var month = promised_month()
+  price_4471_apart(edit month)
+  form = form_of("Alpha,4471,0.4\nAlpha,4472,1000.2")
+  form.save(edit month)
+  month.update_supplier(0, supplier("Alpha", 80, each([("447", 0.20)], [])))
+  expect form.outcome(month).month == month
+}
+
+test "the last fraction of a figure that falls to nothing isn't new at a second load" {
+  var month = after_first_day()
+  month.add_destination(Traffic { name: "London", code: "4471", sent: [0, 0], forecast: 0 })
+  form = ReportForm { ..form_of("Alpha,4471,0.4\nAlpha,44712,0.3"), lowers_sent: true }
+  form.save(edit month)
+  expect form.outcome(month).month == month
+}
