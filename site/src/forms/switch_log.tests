@@ -137,13 +137,69 @@ test "through any run of reports, each minute has the price of the day when it w
 test "a report that has been loaded changes nothing later, whatever else has changed" (seed: u32) {
   var dice = random.new(seed), counts = Counts()
   var month = first_month(edit dice)
+  (least, spread) = each((5, 40), (1, 4))
   for _ in 0..6 {
-    later =
-      after_calls(after_correction(counts, edit dice), month, edit dice, it => 5 + it.below(40))
-    month = loaded(month, form_of(later, dice.below(4) > 0, true)) else continue
+    later = after_calls(
+      after_correction(counts, edit dice),
+      month,
+      edit dice,
+      it => least + it.below(spread),
+    )
+
+    // Until the box has been used, a figure that rounds to nothing leaves no trace.
+    needs_box = least < 5 and not month.has_dial_codes()
+    month = loaded(month, form_of(later, needs_box or dice.below(4) > 0, true)) else continue
     counts = later
     for _ in 0..2 { pass_time(edit month, edit dice) }
 
     expect loaded(month, form_of(counts, dice.below(2) == 0, dice.below(2) == 0)) == month
+  }
+}
+
+// One sent figure is typed over, or a supplier's prices are corrected. Either may be refused.
+fn edit_by_hand(edit month: Month, edit dice: random.Rng) {
+  at = dice.below(month.destinations.size)
+  var traffic = month.destinations[at].traffic
+  traffic.sent[dice.below(2)] = dice.below(12)
+  if dice.below(3) == 0 {
+    month.correct_prices(dice.below(2)) catch _ {}
+  } else {
+    month.update_destination(at, traffic) catch _ {}
+  }
+}
+
+// Its lines have nothing to do with the last report's, and may be for a destination's own prefix.
+fn any_counts(month: Month, step: Int, edit dice: random.Rng) -> Counts {
+  var counts = Counts()
+  for _ in 0..dice.below(12) {
+    code = (dial_codes + prefixes)[dice.below(dial_codes.size + prefixes.size)]
+    at = dice.below(2)
+    if listed_price(month, at, code) is not none { counts[(at, code)] = dice.below(14) * step }
+  }
+
+  counts
+}
+
+test "whatever came before, each line is counted once, and a second load changes nothing" (
+  seed: u32,
+) {
+  var dice = random.new(seed)
+  var month = first_month(edit dice)
+  step = each(1, 7, 10)
+  for _ in 0..8 {
+    counts = any_counts(month, step, edit dice)
+    form = form_of(counts, dice.below(4) > 0, true)
+    month = loaded(month, form) else panic("every line has a rate")
+    expect loaded(month, ReportForm { ..form, lowers_sent: false }) == month
+    for at in 0..2 {
+      tenths = counts.keys().filter(key => key.0 == at).sum(key => counts[key])
+
+      // Each figure is rounded once, and is for a destination or for a prefix that wasn't added.
+      rounding = if step == 10 { 0 } else { 5 * (month.destinations.size + counts.size) }
+      expect (month.destinations.sum(it => it.traffic.sent[at]) * 10 - tenths).abs() <= rounding
+    }
+
+    pass_time(edit month, edit dice)
+    edit_by_hand(edit month, edit dice)
   }
 }
