@@ -53,10 +53,10 @@ The brief leaves the rest open, and the page decides it like this.
 - **Its first line has the headings** Supplier, Prefix, Minutes and perhaps Destination, in any order or case. Other columns are ignored, and separators are as for rate lists. Suppliers match in any case. Minutes may have decimals, and lines with the same supplier and prefix are added exactly, and then rounded once, halves up.
 - **It's the whole month to date,** so a figure that it leaves out is zero. New minutes take today's price. Lowering takes off the latest, and needs the box "Also lower minutes already sent", which goes off whenever the text changes, or the box for longer prefixes is turned on or off.
 - **Each prefix is one destination,** unless it's counted under another. An unknown one that has minutes after rounding is added, named by its first Destination cell that isn't blank, or else like "+4474". Existing names stay.
-- **"Count longer prefixes under my destinations"** is a box that's off when the form opens, and that new text leaves as it is. With it on, a line whose prefix isn't a destination is counted under the longest destination that it begins with, which keeps its name and prefix. A supplier's lines under one destination are added and then rounded once, and the limit on minutes applies to that sum. Any other line is handled as it is with the box off, so a report's own +331 and +3315 are both added. Rules 1 and 5 make two exceptions.
+- **"Count longer prefixes under my destinations"** is a box that's off when the form opens, and that new text leaves as it is. With it on, a line whose prefix isn't a destination is counted under the longest destination that it begins with, which keeps its name and prefix. A supplier's lines under one destination are added and then rounded once, and the limit on minutes applies to that sum. Any other line is handled as it is with the box off, so a report's own +331 and +3315 are both added. There are two exceptions.
   - **A line isn't counted under a destination that would change its price.** If Alpha's list has one price for 447, or none, and another for 4471, Alpha's line for 4471 is handled as it is with the box off. That goes by today's list, so a new list can send a prefix's new minutes to a destination of their own.
-  - **If a second load would give other figures, the first gives those.** So once Alpha's line adds +4471, the other suppliers' lines for 4471 and 44712 are counted there, and not under +447. And 0.4 minutes to 3315, too few to be added, are counted under a new +331 if that changes its figure.
-- **Old minutes stay where they were counted.** A destination remembers how many of each supplier's minutes came from each longer prefix, or *dial code*, with their decimals. Whichever boxes are on, that many of a later line's minutes stay there, keep their cost and need no rate. Only the rest are counted as above. So one dial code can have old minutes under +447 and new ones under +4471.
+  - **The destinations that a report adds take in its other lines, if that gives other figures.** So once Alpha's line adds +4471, the other suppliers' new minutes to 4471 and 44712 are counted there, and not under +447. And 0.4 minutes to 3315, too few to be added, are counted under a new +331 if that changes its figure.
+- **Old minutes stay where they were counted.** A destination remembers how many of each supplier's minutes came from each longer prefix, or *dial code*, with their decimals, even in a figure that rounds to nothing. Whichever boxes are on, that many of a later line's minutes stay there, keep their cost and need no rate. Only the rest are counted as above. So one dial code can have old minutes under +447 and new ones under +4471.
 - **A dial code that falls** by a whole minute or more loses its own latest minutes, and needs the box for lowering, even if its destination's figure rises. But if a shorter or a longer form of it rises under the same destination, as from 4471 to 44712 or to a line for all of 447, those are taken to be the same calls. The minutes to come and the plan go by the destination's figures, after both falls and rises.
 - **Some minutes have no dial code:** those typed by hand, saved before dial codes were kept, or reported only under their destination's own prefix, and all of a destination's once its prefix is changed. They're taken to be among whichever lines the next report counts under their destination, and get those lines' codes.
 - **The minutes to come** are set in one of two ways. "Keep the month's minutes" lowers them by as much as the destination's sent minutes rose, stopping at zero, or raises them by as much as those fell. "Follow the pace so far", through day D of a month of N days (28 to 31), makes them its sent minutes × (N − D) ÷ D, halves up. A destination that has no sent minutes before the report and none after it is left alone, and one that nobody has a rate for gets none to come.
@@ -143,6 +143,7 @@ A split is checked against rules 3 and 4 before it's priced or stored. If it bro
 - **Against a diary of every sent minute:** that the bills and refusals are right through any run of new lists, figures, prefixes, corrections and reloads.
 - **Against a report worked out a minute at a time:** the figures, prices, plan and refusals through a run of reports and changes of list.
 - **Against a log of every minute to each dial code:** that through any run of reports, new lists, new destinations and reloads, with either box on or off, each minute keeps its first price, only new ones need a rate, a fall needs the box and takes off just that code's latest, and a report that has been loaded changes nothing later.
+- **Through unrelated reports and figures typed by hand:** that each line is counted once, and that a second load changes nothing.
 - **Against reports of nested prefixes counted by hand:** the figures with the box for longer prefixes on and off, that a second load changes nothing, and that when whole minutes are loaded into a month with none, the box changes no bill.
 - **The search's limit.** It stops after 2,000 tries, which covers any six suppliers, and then says "cheapest plan found". With seven to nine suppliers and five remaining minutes, a plan that it calls the cheapest is checked against every other. Nothing checks one that's only the cheapest found.
 - **By examples:** reading figures, rate lists and reports, the scale of a slider's line, who a slider trades with, the quality average, the warning about longer prefixes, and the downloads.

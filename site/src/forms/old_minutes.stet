@@ -1,13 +1,13 @@
 // Tells the minutes that an earlier report gave from those that have been sent since.
 import ../rules/batches { Batch, DialCodes }
-import ../rules/dial_codes { Dialed, Falls, Recount, parts_in, recount }
+import ../rules/dial_codes { Dialed, Falls, Origin, Recount, parts_in, recount }
 import ../rules/month { Month }
 import ../rules/tally { Tally, take_common }
 import ../rules/units { Prefix }
 import ./report_lines { Line }
 
-// `given` has the minutes that are already counted under a shorter prefix, as lines for that
-// prefix. `rest` has every line of the report, without those minutes.
+// `given` has the minutes that the month knows by their dial codes, as lines for the prefixes that
+// they're counted under. `rest` has every line of the report, without those minutes.
 pub data Parted { given: List<Line>, rest: List<Line> }
 
 // Some of a dial code's minutes, and the destination that has them.
@@ -42,8 +42,8 @@ pub fn part_from_old(lines: [Line], month: Month) -> Parted {
   Parted { given, rest }
 }
 
-// Where each supplier's minutes to each dial code are. A code's new minutes only ever go to a
-// longer prefix than its old ones, so the shortest, which comes first, has the earliest.
+// Where each supplier's minutes to each dial code are. A code's new minutes never go to a shorter
+// destination than its old ones, so the shortest, which comes first, has the earliest.
 fn places_in(month: Month) -> Map<(Prefix, Size), List<Place>> {
   claim month.has_dial_codes() or result.is_empty()
 
@@ -57,6 +57,11 @@ fn places_in(month: Month) -> Map<(Prefix, Size), List<Place>> {
         places.get_or_insert((part.code, supplier), []).push(Place { home, minutes: part.minutes })
       }
     }
+  }
+
+  for origin, minutes in month.fractions {
+    places.get_or_insert((origin.code, origin.supplier), [])
+      .push(Place { home: origin.home, minutes })
   }
 
   for _, edit known in places { known.sort_by(it => it.home.size) }
@@ -75,9 +80,19 @@ pub fn recount_all(lines: [Line], month: Month) -> (Dialed, Falls) {
     figure.get_or_insert(line.dialed, Tally()).add(line.minutes)
   }
 
-  var dialed = Dialed(), all_falls = Falls()
+  var dialed = Dialed {}, all_falls = Falls()
   for figure, codes in take reported {
     (home, supplier) = figure
+    var sum = Tally()
+    for _, minutes in codes { sum.add(minutes) }
+    if sum.rounded() == 0 {
+      for code, minutes in codes {
+        if not minutes.is_zero() { dialed.fractions[Origin { home, supplier, code }] = minutes }
+      }
+
+      continue
+    }
+
     batches: [Batch] = if month.find_destination(home) is some(at) {
       month.destinations[at].kept[supplier]
     } else {
@@ -85,7 +100,7 @@ pub fn recount_all(lines: [Line], month: Month) -> (Dialed, Falls) {
     }
 
     Recount { parts, falls } = recount(batches, home, codes)
-    dialed[figure] = parts
+    dialed.parts[figure] = parts
     if not falls.is_empty() { all_falls[figure] = falls }
   }
 

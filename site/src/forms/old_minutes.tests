@@ -153,3 +153,14 @@ test "the last fraction of a figure that falls to nothing isn't new at a second 
   form.save(edit month)
   expect form.outcome(month).month == month
 }
+
+test "a fraction stays with its supplier when one before it is removed, and through a backup" {
+  var month = Month([supplier("Idle", 80, [])] + promised_month().suppliers)
+  month.add_destination(Traffic { name: "UK mobile", code: "447", sent: [0, 0, 0], forecast: 0 })
+  form_of("Idle,4472,0.2\nAlpha,4471,0.4").save(edit month)
+  month.remove_supplier(0)
+  month = json.decode<Month>(json.encode(month))
+  price_4471_apart(edit month)
+  form_of("Alpha,4471,0.8").save(edit month)
+  expect sent(month).is_empty() and month.fractions.size == 2
+}

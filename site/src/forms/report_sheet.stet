@@ -20,9 +20,6 @@ data Group { sums: List<Tally>, naming: Line? = none }
 // `longer` has each destination that took in longer prefixes, and how many different ones.
 pub data Sheet { report: Report, longer: Map<Prefix, Size>, dialed: Dialed, falls: Falls }
 
-// `next_time` is where a second load would count the same lines, and has the same figures.
-data Counted { lines: List<Line>, next_time: List<Line> }
-
 pub fn read_report(text: Str, month: Month, counts_longer: Bool) -> Sheet {
   spec written = read_lines(text, month.suppliers).good
   spec parted = part_from_old(written, month)
@@ -33,10 +30,7 @@ pub fn read_report(text: Str, month: Month, counts_longer: Bool) -> Sheet {
 
   claim if succeeds and not counts_longer { adds_up(parted.given + parted.rest, result.report) }
   claim if succeeds and counts_longer {
-    adds_up(
-      parted.given + under_destinations(parted.rest, parted.given, month).lines,
-      result.report,
-    )
+    adds_up(parted.given + under_destinations(parted.rest, month), result.report)
   }
 
   Lines { good, bad } = read_lines(text, month.suppliers)
@@ -45,15 +39,15 @@ pub fn read_report(text: Str, month: Month, counts_longer: Bool) -> Sheet {
   }
 
   Parted { given, rest } = part_from_old(good, month)
-  Counted { lines, next_time } = if counts_longer {
-    under_destinations(rest, given, month)
-  } else {
-    Counted { lines: rest, next_time: rest }
-  }
-
+  lines = if counts_longer { under_destinations(rest, month) } else { rest }
   counted = given + lines
   groups = added_up(counted, month.suppliers.size)
-  (dialed, falls) = recount_all(given + next_time, month)
+  (dialed, falls) = if counts_longer or month.has_dial_codes() {
+    recount_all(counted, month)
+  } else {
+    (Dialed {}, Falls())
+  }
+
   var faults = bad
   for line in lines {
     group = groups.get(line.code) else panic("every line has its group")
@@ -82,19 +76,16 @@ spec fn sum_of(lines: [Line], code: Prefix, supplier: Size) -> Tally {
   if last.code == code and last.supplier == supplier { earlier.plus(last.minutes) } else { earlier }
 }
 
-// A second load would also count lines under the destinations that this one adds, and it mustn't
-// change anything. So wherever it would give other figures, those are taken now.
-fn under_destinations(lines: [Line], given: [Line], month: Month) -> Counted {
+// Lines are also counted under the destinations that this report adds, wherever that gives other
+// figures.
+fn under_destinations(lines: [Line], month: Month) -> List<Line> {
   require lines.all(it => it.supplier < month.suppliers.size)
-  require given.all(it => it.supplier < month.suppliers.size)
-  claim counts_each_once(lines, result.lines, month.suppliers)
+  claim counts_each_once(lines, result, month.suppliers)
 
   // No line is counted under a shorter prefix than that of a destination that it begins with.
   claim every at, line in lines {
     every it in month.destinations {
-      if line.code.starts_with(it.traffic.code) {
-        result.lines[at].code.starts_with(it.traffic.code)
-      }
+      if line.code.starts_with(it.traffic.code) { result[at].code.starts_with(it.traffic.code) }
     }
   }
 
@@ -103,26 +94,20 @@ fn under_destinations(lines: [Line], given: [Line], month: Month) -> Counted {
   loop {
     invariant month.destinations.all(it => codes.has(it.traffic.code))
 
-    sent = whole_minutes(given, counted, month.suppliers.size)
-    if sent.all((code, _) => codes.has(code)) {
-      return Counted { lines: counted, next_time: counted }
-    }
-
+    sent = whole_minutes(counted, month.suppliers.size)
+    if sent.all((code, _) => codes.has(code)) { return counted }
     for code, _ in sent { codes[code] = true }
 
     again = counted_under(codes, lines, month.suppliers)
-    if whole_minutes(given, again, month.suppliers.size) == sent {
-      return Counted { lines: counted, next_time: again }
-    }
-
+    if whole_minutes(again, month.suppliers.size) == sent { return counted }
     counted = again
   }
 }
 
 // Each supplier's figure, for just the prefixes that have minutes after rounding.
-fn whole_minutes(given: [Line], lines: [Line], supplier_count: Size) -> Map<Prefix, List<Int>> {
+fn whole_minutes(lines: [Line], supplier_count: Size) -> Map<Prefix, List<Int>> {
   var sent = Map<Prefix, List<Int>>()
-  for code, group in added_up(given + lines, supplier_count) {
+  for code, group in added_up(lines, supplier_count) {
     figures = group.sums.map(sum => sum.rounded())
     if figures.any(it => it > 0) { sent[code] = figures }
   }

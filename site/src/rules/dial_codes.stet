@@ -1,13 +1,24 @@
 // Which of the switch's dial codes a destination's sent minutes came from. `home` is always that
 // destination's prefix, which stands for the minutes that have no dial code.
+import json { Json }
 import ./batches { Batch, Batches, DialCodes, each_minute, has_same_prices }
 import ./tally { Tally, take_common }
 import ./units { Minutes, Prefix, Price }
 
 pub data Part { code: Prefix, minutes: Tally }
 
-// The parts of each figure, the earliest first, by its destination's prefix and its supplier.
-pub type Dialed = Map<(Prefix, Size), List<Part>>
+pub data Origin { home: Prefix, supplier: Size, code: Prefix }
+pub Origin is Json
+
+// A figure that rounds to nothing has no batch to keep its dial codes, and perhaps no destination.
+pub type Fractions = Map<Origin, Tally>
+
+// All that a report says of dial codes. `parts` has each figure's, the earliest first, by its
+// destination's prefix and its supplier.
+pub data Dialed {
+  parts: Map<(Prefix, Size), List<Part>> = Map(),
+  fractions: Fractions = Fractions(),
+}
 
 // Whole minutes that a report no longer has for a dial code, and the position of their batch.
 pub data Fall { batch: Size, code: Prefix, minutes: Minutes }
@@ -153,4 +164,17 @@ fn without(batches: [Batch], falls: [Fall]) -> Batches {
 // How many whole minutes a figure loses.
 pub fn fallen_from(home: Prefix, supplier: Size, falls: Falls) -> Int {
   if falls.get((home, supplier)) is some(own) { own.sum(it => it.minutes) } else { 0 }
+}
+
+// The suppliers after one that's removed each move up a place.
+pub fn without_supplier(fractions: Fractions, leaving: Size) -> Fractions {
+  var left = Fractions()
+  for origin, minutes in fractions {
+    if origin.supplier < leaving { left[origin] = minutes }
+    if origin.supplier > leaving {
+      left[Origin { ..origin, supplier: origin.supplier - 1 }] = minutes
+    }
+  }
+
+  left
 }

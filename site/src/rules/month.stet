@@ -3,7 +3,9 @@
 import json { Json }
 import unicode
 import ./batches { Batches, each_minute, is_resized, minutes_of, resized }
-import ./dial_codes { Dialed, Falls, parts_in, staying, with_dial_codes }
+import ./dial_codes {
+  Dialed, Falls, Fractions, parts_in, staying, with_dial_codes, without_supplier,
+}
 import ./sent { drops_idle_supplier, keeps_sent, only_notes_codes, only_reprices }
 import ./split { Split, left_to_send, spread, sums_in_order }
 import ./supplier { Route, Supplier, cheapest_first, is_cheapest }
@@ -19,6 +21,7 @@ pub data Destination { traffic: Traffic, planned: Split, kept: List<Batches> }
 pub type Month {
   pub readonly suppliers: List<Supplier>,
   pub readonly destinations: List<Destination>,
+  pub readonly fractions: Fractions,
 }
   claim every it in @destinations {
     it.traffic.sent.size == @suppliers.size and it.planned.size == @suppliers.size
@@ -60,7 +63,7 @@ pub type Refusal =
 pub fn Month.new(take suppliers: List<Supplier> = []) -> Month {
   require has_unique_names(suppliers)
 
-  Month { suppliers, destinations: [] }
+  Month { suppliers, destinations: [], fractions: Fractions() }
 }
 
 fn has_unique_names(suppliers: [Supplier]) -> Bool {
@@ -106,7 +109,7 @@ fn unrated(suppliers: [Supplier], code: Prefix, minutes: [Minutes]) -> Size? {
 // Changes where one destination's remaining minutes go, and nothing else.
 pub fn Month.assign(edit self, at: Size, take planned: Split) {
   require at < @destinations.size and @allows(@destinations[at].traffic, planned)
-  claim identical(@suppliers, old @suppliers)
+  claim identical(@suppliers, old @suppliers) and @fractions == old @fractions
   claim @destinations
     == old @destinations.with_item_at(at, Destination { ..old @destinations[at], planned })
 
@@ -387,7 +390,7 @@ pub fn Month.record_dial_codes(edit self, dialed: Dialed) {
   for it in @destinations {
     var noted = it
     for at, batches in it.kept {
-      if dialed.get((it.traffic.code, at)) is some(parts) {
+      if dialed.parts.get((it.traffic.code, at)) is some(parts) {
         noted.kept[at] = with_dial_codes(batches, it.traffic.code, parts)
       }
     }
@@ -395,11 +398,14 @@ pub fn Month.record_dial_codes(edit self, dialed: Dialed) {
     destinations.push(noted)
   }
 
-  @destinations = destinations
+  (@destinations, @fractions) = (destinations, dialed.fractions)
 }
 
 pub fn Month.has_dial_codes(self) -> Bool {
-  @destinations.any(it => it.kept.any(batches => batches.any(batch => batch.dialed is not none)))
+  not @fractions.is_empty()
+    or @destinations.any(
+      it => it.kept.any(batches => batches.any(batch => batch.dialed is not none))
+    )
 }
 
 // Minutes that have been sent are still owed for, so their destination has to stay.
@@ -488,7 +494,7 @@ pub fn Month.update_supplier(edit self, at: Size, take supplier: Supplier) {
     destinations.push(fitted(suppliers, it.traffic, it.planned, it.kept))
   }
 
-  self = Month { suppliers, destinations }
+  self = Month { suppliers, destinations, fractions: @fractions }
 }
 
 // Prices all of a supplier's sent minutes by its present list, as when an earlier one was mistyped.
@@ -556,7 +562,7 @@ pub fn Month.remove_supplier(edit self, at: Size) {
     destinations.push(fitted(suppliers, traffic, wanted, kept))
   }
 
-  self = Month { suppliers, destinations }
+  self = Month { suppliers, destinations, fractions: without_supplier(@fractions, at) }
 
   // This names the case of `keeps_sent` that applies.
   prove drops_idle_supplier(old self, self, at)
@@ -566,12 +572,18 @@ spec fn Month.traffic(self) -> [Traffic] { @destinations.map(it => it.traffic) }
 
 // `kept` is none in a month that was saved before sent minutes kept their prices.
 pub data SavedDestination { traffic: Traffic, planned: Split, kept: List<Batches>? = none }
-pub data SavedMonth { suppliers: List<Supplier>, destinations: List<SavedDestination> }
+
+pub data SavedMonth {
+  suppliers: List<Supplier>,
+  destinations: List<SavedDestination>,
+  fractions: Fractions? = none,
+}
+
 pub SavedDestination is Json
 pub SavedMonth is Json
 
 spec fn keeps_the_rules(saved: SavedMonth) -> Bool {
-  SavedMonth { suppliers, destinations } = saved
+  SavedMonth { suppliers, destinations, .. } = saved
   (every at, it in suppliers { is_name_free(suppliers, it.name, at) })
     and destinations.all_distinct(it => it.traffic.code)
     and every it in destinations {
@@ -589,6 +601,11 @@ spec fn keeps_the_rules(saved: SavedMonth) -> Bool {
 // The month is just what was saved. If no prices were kept, its lists priced its sent minutes.
 spec fn is_loaded_from(saved: SavedMonth, month: Month) -> Bool {
   month.suppliers == saved.suppliers
+    and (if saved.fractions is some(kept) {
+      month.fractions == kept
+    } else {
+      month.fractions.is_empty()
+    })
     and month.destinations.size == saved.destinations.size
     and every at, it in saved.destinations {
       Destination { traffic, planned, kept } = month.destinations[at]
@@ -615,7 +632,11 @@ pub Month is StandIn {
       kept: it.kept,
     })
 
-    SavedMonth { suppliers: @suppliers, destinations }
+    SavedMonth {
+      suppliers: @suppliers,
+      destinations,
+      fractions: if @fractions.is_empty() { none } else { @fractions },
+    }
   }
 
   fn from_stand_in(take saved: SavedMonth) -> Month? {
@@ -624,6 +645,7 @@ pub Month is StandIn {
 
     if not has_unique_names(saved.suppliers) { return none }
     var month = Month(saved.suppliers)
+    month.fractions = saved.fractions else Fractions()
     for destination in saved.destinations {
       traffic = destination.traffic
       if traffic.sent.size != month.suppliers.size { return none }

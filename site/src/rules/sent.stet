@@ -11,6 +11,7 @@ import ./units { Prefix }
 // the same.
 pub spec fn only_steers(before: Month, after: Month) -> Bool {
   after.suppliers == before.suppliers
+    and after.fractions == before.fractions
     and after.destinations.size == before.destinations.size
     and every at, it in before.destinations {
       after.destinations[at].traffic == it.traffic and after.destinations[at].kept == it.kept
