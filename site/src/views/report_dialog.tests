@@ -195,6 +195,13 @@ test "a report with bad lines, or with none at all, is refused" {
   expect saved_month(tab) == promised_month()
 }
 
+test "ditto marks on neighboring lines of a report are refused" {
+  tab = open_small()
+  paste_with_longer(tab, "Alpha,447,1000,UK mobile\nBeta,447,200,\"\nBeta,447,100,\"")
+  expect tab.is_disabled("Load")
+    and tab.texts(css(".reasons li")) == ["Line 3: It can't be read. Check its quotation marks."]
+}
+
 test "a figure that has lost its rate may stay, but not rise" {
   tab = open_small()
   save_rates(tab, "Alpha", "33, 0.01")

@@ -4,7 +4,7 @@ import ../helpers {
   correction_box, enter, open_after_two_rises, open_month, save_rates, saved_month, shares, total,
   type_rates,
 }
-import ../rules/fixtures { small_month, uk_month }
+import ../rules/fixtures { promised_month, small_month, uk_month }
 
 with test_tabs
 
@@ -186,4 +186,34 @@ test "only a supplier that has sent minutes has the box" {
     expect tab.is_visible(correction_box) == (button == "Edit Alpha")
     tab.click("Cancel")
   }
+}
+
+// Alpha's list is refused with this reason, and nothing is saved.
+fn expect_refused(rates: Str, reason: Str) {
+  tab = open_month(month: promised_month())
+  save_rates(tab, "Alpha", rates)
+  expect tab.texts(css("dialog .alert.danger")) == [Text(reason)]
+  expect saved_month(tab) == promised_month()
+}
+
+// The month's total once Alpha has this list, which has two rates.
+fn total_with(rates: Str) -> Text {
+  tab = open_month(month: promised_month())
+  save_rates(tab, "Alpha", rates)
+  expect tab.count(css("dialog[open]")) == 0 and saved_month(tab).suppliers[0].rates.size == 2
+  total(tab)
+}
+
+test "ditto marks on neighboring lines of a list are refused" {
+  rates = "Destination,Prefix,Price\nUK,44,0.01\n\",447,0.10\n\",4480,0.05"
+  expect_refused(
+    rates.replace(",", each(",", "\t")),
+    "Line 3 of the rates can't be read. Check its quotation marks.",
+  )
+}
+
+test "a list's quoted names may hold a comma or a line break" {
+  name = each("UK mobile", "UK\nmobile")
+  expect total_with("Destination,Prefix,Price\n\"UK, fixed\",44,0.01\n\"{name}\",447,0.10")
+    == "$250.00"
 }
