@@ -1,0 +1,71 @@
+import random
+import ../rules/fixtures { promised_month }
+import ./rate_sheet { read_rates }
+import ./report_lines { read_lines }
+
+// "|" stands for the separator.
+const sound_names: List<Text> = [
+  "UK", "", "\"UK\"", "\"UK| fixed\"", "\"UK\nmobile\"", "\"UK|\n3| O2\"", "\"UK\n\"", "\"\nUK\"",
+  "\"UK|\"", "\"5\"\" UK\"",
+]
+
+const stray_names: List<Text> = ["\"", "\"", "\"", "\" ", "\"\"\"", "\"UK", "UK\""]
+
+data Sheet { text: Text, is_sound: Bool }
+
+// Four lines, for the prefixes 440 to 443, whose columns are in any order. Two of those hold names.
+fn drawn_sheet(seed: u32, headings: [Str], cells: fn(Int) -> List<Text>) -> Sheet {
+  var dice = random.new(seed), order = List.filled_by(headings.size + 2, at => at)
+  dice.shuffle(edit order)
+  var rows: List<List<Text>> = [headings.map(it => Text(it)) + ["Destination", "Note"]]
+  var is_sound = true
+  for line in 0..4 {
+    var row = cells(line)
+    for _ in 0..2 {
+      is_stray = dice.below(4) == 0
+      names = if is_stray { stray_names } else { sound_names[..1 + dice.below(sound_names.size)] }
+      row.push(names[dice.below(names.size)])
+      is_sound = is_sound and not is_stray
+    }
+
+    rows.push(row)
+  }
+
+  text = rows.map(row => order.map(at => row[at]).join("|")).join("\n")
+  Sheet {
+    text: text
+      .replace("|", [",", "\t", ";"][dice.below(3)])
+      .replace("\n", ["\n", "\r\n", "\r"][dice.below(3)]),
+    is_sound,
+  }
+}
+
+test "whatever quotation marks a list has, it's refused or has every line's rate" (seed: u32) {
+  for round in 0..20 {
+    sheet = drawn_sheet(seed +% u32(round), ["Prefix", "Price"], line => ["44{line}", "0.1{line}"])
+    rates = read_rates(sheet.text) catch _ {
+      expect not sheet.is_sound
+      continue
+    }
+
+    expect rates.map((code, rate) => "{code} {rate.price}")
+      == List.filled_by(4, line => "44{line} 0.1{line}000")
+  }
+}
+
+test "whatever quotation marks a report has, it's refused or has every line's minutes" (seed: u32) {
+  for round in 0..20 {
+    sheet = drawn_sheet(seed +% u32(round), ["Supplier", "Prefix", "Minutes"], line => [
+      "Beta",
+      "44{line}",
+      "1{line}",
+    ])
+    lines = read_lines(sheet.text, promised_month().suppliers)
+    if lines.bad.is_empty() {
+      expect lines.good.map(it => "{it.code} {it.minutes.rounded()}")
+        == List.filled_by(4, line => "44{line} 1{line}")
+    } else {
+      expect not sheet.is_sound
+    }
+  }
+}
