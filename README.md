@@ -30,6 +30,7 @@ The last 100 changes can be undone, until the page is reloaded or another tab ch
 7. If a report lowers nothing, and each route's new minutes are within its planned ones, keeping the month's minutes leaves every bill as it was.
 8. Every line of a loaded report is counted once, for its own supplier.
 9. A minute that a report has given keeps its cost through later reports, and is new only once.
+10. No line of a rate list or a report is lost without a word.
 
 The brief leaves the rest open, and the page decides it like this.
 
@@ -41,6 +42,7 @@ The brief leaves the rest open, and the page decides it like this.
 - **A mistyped list** is put right by the box "Also correct the price of minutes already sent", in the form of a supplier that has any. It's off whenever the form opens. It prices all of that supplier's sent minutes by the list being saved, even an unchanged one, and is refused if any would have no rate.
 - **A list may withdraw a destination.** Its sent minutes stay under Traffic, keep their cost and count toward the promise and the discount. That figure can be lowered, but not raised.
 - **A doubtful rate is refused:** a decimal comma, a range or a list of prefixes, two columns of one kind, or a price with no decimal point beside a quality or on a line with spaces between its digits. Two mistakes can't be told from a good line. A shortened range such as 4471-9 is read as one prefix, and under the heading `Prefix,Price,Note`, the line `44,0,12` is a free route with a note.
+- **Stray quotation marks** refuse a list or a report, at the line of the first. That covers ditto marks, and any pair that would join two lines that each have a prefix and a figure. A quoted name may hold a separator or a line break, unless it both begins and ends with one, as two ditto marks would.
 - **A form is refused** if another tab has changed its destination's figures or its supplier since it was opened. A tab that has missed another's save catches up at its next change, and refuses that change. One that couldn't save keeps its own month on the screen, and doesn't save it over another tab's.
 - **Unsaved work** is asked about before it's lost: at Escape in a form that's been changed, and on leaving the page with such a form or with a month that couldn't be saved.
 - **A slider trades** with the cheapest other supplier, or the one that you choose, and then with the next cheapest. The cheapest route also takes up a change in the forecast, and planned minutes that lose their rate. A forecast that no supplier has a rate for is refused.
@@ -145,6 +147,7 @@ A split is checked against rules 3 and 4 before it's priced or stored. If it bro
 - **Against a log of every minute to each dial code:** that through any run of reports, new lists, new destinations and reloads, with either box on or off, each minute keeps its first price, only new ones need a rate, a fall needs the box and takes off just that code's latest, and a report that has been loaded changes nothing later.
 - **Through unrelated reports and figures typed by hand:** that each line is counted once, and that a second load changes nothing.
 - **Against reports of nested prefixes counted by hand:** the figures with the box for longer prefixes on and off, that a second load changes nothing, and that when whole minutes are loaded into a month with none, the box changes no bill.
+- **On lists and reports with stray quotation marks in any column:** that each is refused or gives every line, and that sound quoted names are read.
 - **The search's limit.** It stops after 2,000 tries, which covers any six suppliers, and then says "cheapest plan found". With seven to nine suppliers and five remaining minutes, a plan that it calls the cheapest is checked against every other. Nothing checks one that's only the cheapest found.
 - **By examples:** reading figures, rate lists and reports, the scale of a slider's line, who a slider trades with, the quality average, the warning about longer prefixes, and the downloads.
 - **By page tests:** what the page shows and does, including that each control applies the split that it offers, drags, keys, a canceled touch, Undo and its messages, two tabs, a tab that has slept, unsaved work and a phone's width. The largest month tried has 150 destinations, 30,000 rates and 4,500 kept prices, and the largest report has 2,700 lines. One of 30,000 lines and 5,000 prefixes has been loaded by hand, once with the box for longer prefixes off and once with it on. A browser stores about 5 MB, and the page says so if it can't save.

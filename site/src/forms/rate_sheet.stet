@@ -5,7 +5,8 @@
 import csv
 import ../rules/rates { Rate, RateList }
 import ../words { price_digits }
-import ./typed { Problem, prefix_in, price_in, quality_in }
+import ./stray_quotes { has_stray_quotes }
+import ./typed { Problem, prefix_in, price_in, quality_in, read_prefix, read_price }
 
 data Columns { prefix: Size = 0, price: Size = 1, quality: Size? = 2, count: Size = 3 }
 
@@ -16,11 +17,13 @@ pub fn read_rates(text: Str) -> RateList {
   {
     while reader.next() {
       if reader.row.all(cell => cell.is_blank()) { continue }
-      if columns is none and named_columns(reader.row) is some(named) {
-        columns = named
-      } else {
-        add_rate(edit rates, reader.row, columns else Columns {})
+      named = if columns is none { named_columns(reader.row) } else { none }
+      present = named else columns else Columns {}
+      if has_stray_quotes(reader.row, separator, named is not none, it => present.has_rate(it)) {
+        fail csv.ParseError { line: reader.line, kind: :bare_quote }
       }
+
+      if named is none { add_rate(edit rates, reader.row, present) } else { columns = named }
     }
   } catch failure {
     message = match failure {
@@ -43,6 +46,12 @@ fn named_columns(row: [Text]) -> Columns? {
     quality: column_for("quality", names, ["quality"]),
     count: row.size,
   }
+}
+
+fn Columns.has_rate(self, row: [Text]) -> Bool {
+  cells = cells_of(row)
+  read_prefix(cells.get(@prefix) else "") is not none
+    and read_price(cells.get(@price) else "") is not none
 }
 
 pub fn column_for(purpose: Str, names: [Text], spellings: [Str]) -> Size? {

@@ -5,7 +5,8 @@ import ../rules/supplier { Supplier }
 import ../rules/tally { Tally }
 import ../rules/units { Prefix }
 import ./rate_sheet { cells_of, column_for }
-import ./typed { Problem, prefix_in, read_tally }
+import ./stray_quotes { has_stray_quotes }
+import ./typed { Problem, prefix_in, read_prefix, read_tally }
 
 // `supplier` is a position, and `destination` is empty if the line names none. `dialed` is its
 // prefix as written, and `code` is the one that it's counted under, which starts out the same.
@@ -27,6 +28,8 @@ data Row { number: Int, cells: List<Text> }
 // `names` has every heading, in lower case.
 data Columns { names: List<Text>, supplier: Size, prefix: Size, minutes: Size, destination: Size? }
 
+const bad_quotes = "It can't be read. Check its quotation marks."
+
 pub fn read_lines(text: Str, suppliers: [Supplier]) -> Lines {
   claim result.good.all(it => it.supplier < suppliers.size and it.code == it.dialed)
 
@@ -43,8 +46,13 @@ pub fn read_lines(text: Str, suppliers: [Supplier]) -> Lines {
   is_point_unsure = separator == ';'
     and not rows.any(row => has_decimal_point(row.cells.get(columns.minutes) else ""))
   keys = suppliers.map(it => unicode.name_key(it.name))
-  for row in rows[1..] {
+  for at, row in rows {
     {
+      if has_stray_quotes(row.cells, separator, at == 0, it => columns.has_minutes(it)) {
+        fail Problem { message: bad_quotes }
+      }
+
+      if at == 0 { continue }
       line = read_line(row, columns, keys)
       check_doubts(row, columns, line.code, separator, is_point_unsure)
       lines.good.push(line)
@@ -58,7 +66,7 @@ pub fn read_lines(text: Str, suppliers: [Supplier]) -> Lines {
 
 // Leaves out the blank rows, and goes on past one that can't be read.
 fn rows_of(text: Str, separator: csv.Separator, edit bad: List<BadLine>) -> List<Row> {
-  reason = "It can't be read. Check its quotation marks."
+  reason = bad_quotes
   var reader = csv.line_reader(separator), rows = List<Row>()
   for line in csv.repair(text, separator).split('\n') {
     match reader.add_line("{line}\n") {
@@ -84,6 +92,12 @@ fn columns_of(cells: [Text]) -> Columns {
     destination: column_for("destination", names, ["destination"]),
     names,
   }
+}
+
+fn Columns.has_minutes(self, row: [Text]) -> Bool {
+  cells = cells_of(row)
+  read_prefix(cells.get(@prefix) else "") is not none
+    and read_tally(cells.get(@minutes) else "") is not none
 }
 
 // `keys` has the suppliers' names, without their case.

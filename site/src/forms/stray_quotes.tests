@@ -2,6 +2,7 @@ import random
 import ../rules/fixtures { promised_month }
 import ./rate_sheet { read_rates }
 import ./report_lines { read_lines }
+import ./typed { Problem }
 
 // "|" stands for the separator.
 const sound_names: List<Text> = [
@@ -67,5 +68,16 @@ test "whatever quotation marks a report has, it's refused or has every line's mi
     } else {
       expect not sheet.is_sound
     }
+  }
+}
+
+test "stray marks can't hide a line that's bad, shift a line's cells, or reach up into the headings" {
+  (text, line) = each(
+    ("Note,Prefix,Price\n\",447,free\n\",448,0.10", 2),
+    ("Country,Note,Prefix,Price,Days\n\",\",447,1,30", 2),
+    ("Prefix,Price,\"Note\n44,0.01,UK\"\n447,0.10,UK", 1),
+  )
+  expect read_rates(text) fails Problem {
+    message: "Line {line} of the rates can't be read. Check its quotation marks.",
   }
 }
