@@ -217,3 +217,15 @@ test "a list's quoted names may hold a comma or a line break" {
   expect total_with("Destination,Prefix,Price\n\"UK, fixed\",44,0.01\n\"{name}\",447,0.10")
     == "$250.00"
 }
+
+test "a list with a blocked prefix is refused" {
+  (price, status) = each(("0.00", "Blocked"), ("0.10", "BARRED"))
+  expect_refused(
+    "Prefix,Rate,Status\n44,0.01,Active\n447,{price},{status}",
+    "Line 3 of the rates: It says \"{status}\", and this page can't bar a prefix. Deleting the line would let a shorter prefix price those calls.",
+  )
+}
+
+test "a list may have a free route" {
+  expect total_with("Prefix,Rate,Status\n44,0.01,Active\n447,0.00,Active") == "$190.00"
+}
