@@ -1,3 +1,4 @@
+import unicode
 import ../rules/units { Price, Quality }
 
 test "rates are read with any common separator, and with blank lines" {
@@ -102,4 +103,20 @@ test "the order of a file's columns never decides what's read" {
 fn read_columns(columns: [(Str, Str)]) -> RateList? {
   text = "{columns.map(it => it.0).join(",")}\n{columns.map(it => it.1).join(",")}"
   read_rates(text) catch _ { return none }
+}
+
+test "a list is refused if any cell at all says just that a prefix is blocked" {
+  word = each("Blocked", "blocked", " BARRED ", "bArReD\u{a0}", "\"Barred\"")
+  (line, column) = (each(0..3), each(0..4))
+  var rows: List<List<Text>> = [
+    ["Name", "Prefix", "Rate", "Status"],
+    ["UK", "44", "0.01", "Unblocked"],
+    ["Barred-Owl", "447", "0.00", "Active"],
+  ]
+  separator = each(",", ";", "\t")
+  expect read_rates(rows.map(row => row.join(separator)).join("\n")).size == 2
+  rows[line][column] = word
+  expect read_rates(rows.map(row => row.join(separator)).join("\n")) fails Problem {
+    message: "Line {line + 1} of the rates: It says \"{unicode.trim(word).replace("\"", "")}\", and this page can't bar a prefix. Deleting the line would let a shorter prefix price those calls.",
+  }
 }
