@@ -3,6 +3,7 @@
 // Each line has a prefix, a price and perhaps a quality. If the first line names the columns, they
 // may be in any order, and others are ignored.
 import csv
+import unicode
 import ../rules/rates { Rate, RateList }
 import ../words { price_digits }
 import ./stray_quotes { has_stray_quotes }
@@ -23,6 +24,7 @@ pub fn read_rates(text: Str) -> RateList {
         fail csv.ParseError { line: reader.line, kind: :bare_quote }
       }
 
+      check_not_blocked(cells_of(reader.row))
       if named is none { add_rate(edit rates, reader.row, present) } else { columns = named }
     }
   } catch failure {
@@ -65,6 +67,17 @@ pub fn column_for(purpose: Str, names: [Text], spellings: [Str]) -> Size? {
 // A line that has no separator is split at its spaces.
 pub fn cells_of(row: [Text]) -> List<Text> {
   if row.size == 1 { row[0].words().list().map(word => Text(word)) } else { row }
+}
+
+fn check_not_blocked(cells: [Text]) {
+  for cell in cells {
+    word = unicode.trim(cell)
+    if word.lower_ascii() is "blocked" | "barred" {
+      fail Problem {
+        message: "It says \"{word}\", and this page can't bar a prefix. Deleting the line would let a shorter prefix price those calls.",
+      }
+    }
+  }
 }
 
 fn add_rate(edit rates: RateList, row: [Text], columns: Columns) {
