@@ -229,3 +229,14 @@ test "a list with a blocked prefix is refused" {
 test "a list may have a free route" {
   expect total_with("Prefix,Rate,Status\n44,0.01,Active\n447,0.00,Active") == "$190.00"
 }
+
+test "a list whose prefix lacks its country code is refused" {
+  expect_refused(
+    "Country code,Code,Rate\n44,7,0.10",
+    "Line 2 of the rates: +7 doesn't begin with its country code, 44. Write each prefix in full.",
+  )
+}
+
+test "a list whose prefixes begin with their country codes is saved" {
+  expect total_with("Country code,Code,Rate\n44,44,0.01\n44,447,0.10") == "$250.00"
+}
