@@ -120,3 +120,22 @@ test "a list is refused if any cell at all says just that a prefix is blocked" {
     message: "Line {line + 1} of the rates: It says \"{unicode.trim(word).replace("\"", "")}\", and this page can't bar a prefix. Deleting the line would let a shorter prefix price those calls.",
   }
 }
+
+type Digits = Int where 1 <= it <= 999
+
+test "a rate is never saved for a prefix outside its line's country" (
+  country: Digits,
+  area: Digits,
+) {
+  prefix = each("{area}", "{country}{area}", "{country}")
+  heading = each("Country code", " COUNTRY CODE ")
+  written = each("{country}", "+{country}", " 00{country}")
+  columns = [(Text(heading), written), ("Prefix", prefix), ("Rate", "0.1")]
+  order = each([0, 1, 2], [2, 1, 0])
+  text = "{order.map(at => columns[at].0).join(",")}\n{order.map(at => columns[at].1).join(",")}"
+  if prefix.starts_with("{country}") {
+    expect write_rates(read_rates(text)) == "{prefix}, 0.1000\n"
+  } else {
+    expect read_rates(text) fails Problem { .. }
+  }
+}
