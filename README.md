@@ -43,6 +43,7 @@ The brief leaves the rest open, and the page decides it like this.
 - **A list may withdraw a destination.** Its sent minutes stay under Traffic, keep their cost and count toward the promise and the discount. That figure can be lowered, but not raised.
 - **A doubtful rate is refused:** a decimal comma, a range or a list of prefixes, two columns of one kind, or a price with no decimal point beside a quality or on a line with spaces between its digits. Two mistakes can't be told from a good line. A shortened range such as 4471-9 is read as one prefix, and under the heading `Prefix,Price,Note`, the line `44,0,12` is a free route with a note.
 - **A blocked prefix is refused:** that's a list in which any cell, even a heading, says just "Blocked" or "Barred", in any case. The page can't bar a prefix, so if you delete that line, a shorter prefix will price its calls.
+- **A list with a "Country code" column** is refused if a prefix doesn't begin with its line's country code, which a code in letters never fits. The two are never joined.
 - **Stray quotation marks** refuse a list or a report, at the line of the first. That covers ditto marks, and any pair that would join two lines that each have a prefix and a figure. A quoted name may hold a separator or a line break, unless it both begins and ends with one, as two ditto marks would.
 - **A form is refused** if another tab has changed its destination's figures or its supplier since it was opened. A tab that has missed another's save catches up at its next change, and refuses that change. One that couldn't save keeps its own month on the screen, and doesn't save it over another tab's.
 - **Unsaved work** is asked about before it's lost: at Escape in a form that's been changed, and on leaving the page with such a form or with a month that couldn't be saved.
@@ -71,6 +72,7 @@ The brief leaves the rest open, and the page decides it like this.
 
 - **A longer prefix in a rate list only gets a warning.** If a supplier prices part of a destination differently, those calls are projected at the shorter prefix's price until that part is entered by itself.
 - **A rate list's other statuses, its currencies and its effective dates aren't read.** Every rate is taken to be open, in dollars and in force today.
+- **A prefix without its country code isn't always caught.** An area code that happens to begin with its country's, as in `33,3355,0.10`, is read as a whole prefix, +3355. Nor is a line checked whose country code is blank, or a list whose column has another heading.
 - **Minutes with no dial code can't be followed out of their destination.** If a report counts some of those calls elsewhere, as when 4471 already has its own price, they're new there, at today's price. That shows as a lowered figure only if the old destination's figure falls. So load a report with the box for longer prefixes on before you change a list or add a destination inside another. The same goes for a dial code that the switch splits or joins after it has left its destination.
 - **Prices are kept for whole minutes.** So when a dial code with decimals falls, one of the minutes may come off at another of its destination's prices.
 - **Forms don't go by dial codes.** The correction box prices a minute by its destination's prefix, even if its dial code has another price by then. Lowering a figure by hand takes off the latest price's minutes, whatever their dial codes, and a report that still has them brings them back as new.

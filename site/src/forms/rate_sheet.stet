@@ -5,11 +5,18 @@
 import csv
 import unicode
 import ../rules/rates { Rate, RateList }
+import ../rules/units { Prefix }
 import ../words { price_digits }
 import ./stray_quotes { has_stray_quotes }
 import ./typed { Problem, prefix_in, price_in, quality_in, read_prefix, read_price }
 
-data Columns { prefix: Size = 0, price: Size = 1, quality: Size? = 2, count: Size = 3 }
+data Columns {
+  prefix: Size = 0,
+  price: Size = 1,
+  quality: Size? = 2,
+  country: Size? = none,
+  count: Size = 3,
+}
 
 pub fn read_rates(text: Str) -> RateList {
   separator = csv.guess_separator(text)
@@ -46,6 +53,7 @@ fn named_columns(row: [Text]) -> Columns? {
     prefix: try column_for("prefix", names, ["prefix", "code", "dial code", "dialing prefix"]),
     price: try column_for("price", names, ["price", "rate"]),
     quality: column_for("quality", names, ["quality"]),
+    country: column_for("country code", names, ["country code"]),
     count: row.size,
   }
 }
@@ -89,9 +97,22 @@ fn add_rate(edit rates: RateList, row: [Text], columns: Columns) {
   }
 
   prefix = prefix_in(cells[columns.prefix])
+  check_country(prefix, unicode.trim(cells.get(columns.country else cells.size) else ""))
   if rates.has(prefix) { fail Problem { message: "+{prefix} is listed twice." } }
   has_spaces = row.size == 1 or cells[columns.prefix].trim().has(' ')
   rates[prefix] = rate_in(cells, columns, has_spaces)
+}
+
+// Some lists give only the digits after the country's code. A line with no such code can't be
+// checked.
+fn check_country(prefix: Prefix, country: Str) {
+  if country.is_empty() or (read_prefix(country) is some(code) and prefix.starts_with(code)) {
+    return
+  }
+
+  fail Problem {
+    message: "+{prefix} doesn't begin with its country code, {country}. Write each prefix in full.",
+  }
 }
 
 fn rate_in(cells: [Text], columns: Columns, has_spaces: Bool) -> Rate {

@@ -139,3 +139,9 @@ test "a rate is never saved for a prefix outside its line's country" (
     expect read_rates(text) fails Problem { .. }
   }
 }
+
+test "a blank country code isn't checked, and one that isn't a number fits no prefix" {
+  start = "Prefix,Rate,Country code\n447,0.10"
+  expect read_rates(start + each("", ",", ", ")).size == 1
+  expect read_rates("{start},GB") fails Problem { .. }
+}
