@@ -1,8 +1,10 @@
 import json
-import test_tabs { css }
+import test_tabs { BrowserTab, css }
 import ../helpers { enter, open_month, point_along, style, total, uk_shares }
-import ../rules/fixtures { small_month }
+import ../rules/deal { Deal, Discount, Promise }
+import ../rules/fixtures { small_month, supplier }
 import ../rules/month { Month, Traffic }
+import ../rules/units { FineUsd, Name }
 
 with test_tabs
 
@@ -153,4 +155,59 @@ test "a flag has the icon that the legend gives for its kind of cliff" {
   drawn = tab.attribute(css("[aria-label^=\"{flag}\"] path"), "d")
   expect drawn is not none
   expect drawn == tab.attribute(css(".legend > span:nth-child({place}) path"), "d")
+}
+
+// Each supplier has a promise and a discount at these minutes, and UK has 1,000,000 to come.
+fn month_with_deals(deals: [(Name, Minutes, Minutes)]) -> Month {
+  var month = Month()
+  for at, (name, promised, discount_at) in deals {
+    month.add_supplier(supplier(name, 80, [("44", FineUsd.units(10_000 + at * 1000))], deal: Deal {
+      promise: Promise { minutes: promised, fee: 500, per_minute: 0 },
+      discount: Discount { minutes: discount_at, percent: 5 },
+    }))
+  }
+
+  month.add_destination(Traffic {
+    name: "UK",
+    code: "44",
+    sent: List.filled(deals.size, 0),
+    forecast: 1_000_000,
+  })
+
+  month
+}
+
+// Nothing on the page's sliders lies over the middle of a flag.
+fn shows_every_flag(tab: BrowserTab) -> Bool {
+  boxes = tab.bounding_boxes(css(".cliff > button"))
+  boxes.all(it => {
+    (x, y) = (it.x + it.width / 2.0, it.y + it.height / 2.0)
+    boxes.count(
+      other => other.x <= x <= other.x + other.width and other.y <= y <= other.y + other.height
+    ) == 1
+  })
+}
+
+test "each of four cliffs that are close together can be seen and pressed" {
+  set_time_limit(120s)
+  tab = open_month(month: month_with_deals([
+    ("Alpha", 480_000, 490_000), ("Northlight", 500_000, 510_000),
+  ]))
+  tab.resize(each(1400, 390), 900)
+  expect shows_every_flag(tab)
+  for (name, meaning, position) in [
+    ("Alpha", "The promise to Alpha is kept from", "480,000"),
+    ("Alpha", "The discount from Alpha is earned from", "490,000"),
+    ("Alpha", "The promise to Northlight is kept up to", "500,000"),
+    ("Alpha", "The discount from Northlight is earned up to", "490,000"),
+    ("Northlight", "The promise to Alpha is kept up to", "520,000"),
+    ("Northlight", "The discount from Northlight is earned from", "510,000"),
+    ("Northlight", "The promise to Northlight is kept from", "500,000"),
+    ("Northlight", "The discount from Alpha is earned up to", "510,000"),
+  ] {
+    flag = "UK via {name}: {meaning} {position} min"
+    if not tab.is_visible(flag) { tab.click(css("[aria-label^=\"UK via {name}: 2 cliffs\"]")) }
+    tab.click(flag)
+    expect tab.value("Minutes for UK via {name}") == position
+  }
 }
