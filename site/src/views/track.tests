@@ -1,4 +1,5 @@
 import json
+import random
 import test_tabs { BrowserTab, css }
 import ../helpers { enter, open_month, point_along, style, total, uk_shares }
 import ../rules/deal { Deal, Discount, Promise }
@@ -209,5 +210,35 @@ test "each of four cliffs that are close together can be seen and pressed" {
     if not tab.is_visible(flag) { tab.click(css("[aria-label^=\"UK via {name}: 2 cliffs\"]")) }
     tab.click(flag)
     expect tab.value("Minutes for UK via {name}") == position
+  }
+}
+
+test "however many cliffs crowd a slider, each has a flag in view or is counted in one" {
+  set_time_limit(180s)
+  var dice = random.new(each(1, 2, 3))
+  places: List<Minutes> = [1, 200_000, 480_000, 480_001, 500_000, 700_000, 1_000_000]
+  month = month_with_deals(
+    List.filled_by(
+      4 + dice.below(3),
+      at => (
+        Name("Worldwide Carrier {at}"),
+        places[dice.below(places.size)],
+        places[dice.below(places.size)],
+      ),
+    )
+  )
+  outlook = Outlook.of(month)
+  cliffs = List.filled_by(
+    month.suppliers.size,
+    at => Slider.of(outlook, 0, at).map(it => it.cliffs(outlook).size) else 0,
+  )
+  tab = open_month(month: month)
+  for width in [1400, 860, 390] {
+    tab.resize(width, 900)
+    expect shows_every_flag(tab)
+    for at, count in cliffs {
+      flags = tab.texts(css(".share:nth-of-type({at + 1}) .cliff > button"))
+      expect flags.sum(text => text.cut(' ').0.to_int() else 1) == count
+    }
   }
 }
