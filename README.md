@@ -13,7 +13,7 @@ The first visit shows a made-up month. To enter your own, choose **Month → Sta
 
 - **Suppliers** has each supplier's promise, discount and rate list. Type the rates, paste them from a spreadsheet or load a CSV file. Type a number to see which line of each list prices it.
 - **Traffic** has each destination's minutes sent so far, and how many are still to come. A destination's form shows how many of each supplier's sent minutes are at each price. **Load a report** takes all of the figures from the switch's report, pasted or as a CSV file, and can count the switch's longer dial codes under your destinations.
-- **Plan** has a slider for each route. The line above it is the month's total at each position, green where that's lower than now, with a green dot at its lowest. Each line has its own scale, on which a saving or a cliff of a dollar or more is stretched if it would be too small to see. Flags mark the cliffs, where any supplier's promise or discount is won or lost. A drag snaps to a cliff, and pressing a flag goes to its good side. The arrow keys move by 1%, or by a minute with Shift, and Page Up and Page Down go to the next cliff. The destinations can be ordered by most minutes to come, which steering never changes.
+- **Plan** has a slider for each route. The line above it is the month's total at each position, green where that's lower than now, with a green dot at its lowest. Each line has its own scale, on which a saving or a cliff of a dollar or more is stretched if it would be too small to see. Flags mark the cliffs, where any supplier's promise or discount is won or lost. A drag snaps to a cliff, and pressing a flag goes to its good side. Cliffs that are too crowded for their own flags share one, which says how many there are and opens a menu of them. The arrow keys move by 1%, or by a minute with Shift, and Page Up and Page Down go to the next cliff. The destinations can be ordered by most minutes to come, which steering never changes.
 - Each supplier's gauge has a solid notch with a flag for its promise, and a dotted one with a percent sign for its discount.
 - Above the sliders are the dearer routes that would lower the total, and a chart of the best plans, from the cheapest to the highest in quality. Press one to use it.
 
@@ -31,6 +31,7 @@ The last 100 changes can be undone, until the page is reloaded or another tab ch
 8. Every line of a loaded report is counted once, for its own supplier.
 9. A minute that a report has given keeps its cost through later reports, and is new only once.
 10. No line of a rate list or a report is lost without a word.
+11. Every cliff on a slider can be seen and pressed.
 
 The brief leaves the rest open, and the page decides it like this.
 
@@ -77,6 +78,7 @@ The brief leaves the rest open, and the page decides it like this.
 - **Prices are kept for whole minutes.** So when a dial code with decimals falls, one of the minutes may come off at another of its destination's prices.
 - **Forms don't go by dial codes.** The correction box prices a minute by its destination's prefix, even if its dial code has another price by then. Lowering a figure by hand takes off the latest price's minutes, whatever their dial codes, and a report that still has them brings them back as new.
 - **The search is sure to finish for six suppliers.** In trials it finished for ten, and usually not for twelve or fifteen, where its "cheapest plan found" was up to 1.8% above the cheapest.
+- **The cheapest plan can take minutes for thousands of destinations,** and the search starts again after a change to them. The rest of the page works meanwhile.
 - **The search ignores rounding,** so the page can say "Yours is the cheapest plan" while a slider offers to save a cent. That's at most 3 cents a supplier.
 - **The month is kept only in the browser,** and backups are made by hand. A browser that's killed can lose its last minute of saves. A saved month that can't be read is set aside under the key `month.unread` at the next change, and the page has no way to fetch it. Removing a supplier or a destination asks nothing, and relies on Undo.
 - **A version of the page from before prices were kept** drops them when it saves, and can't read a month whose sent minutes have lost their rate. One from before dial codes were kept drops those. So reload any tab that still has either.
@@ -133,7 +135,7 @@ These are about the month that a control hands over to be saved. Every save goes
 That the controls pass the right positions and distances to these rules is only tested.
 
 - A route has a slider just when there are minutes to come and another route to trade with. Every position is a split that the month allows.
-- A slider has all of its cliffs, and no others. A pointer within 1% of one lands on the nearest, except at the slider's two ends. A key goes its whole distance, unless a cliff or an end stops it first.
+- A slider has all of its cliffs, and no others. Each is given to just one flag, and no two flags at one level are within a quarter of the slider. That the flags are then in view and can be pressed is only tested. A pointer within 1% of one lands on the nearest, except at the slider's two ends. A key goes its whole distance, unless a cliff or an end stops it first.
 - A suggestion's split is allowed, and is the present one with just the move that it describes. Its route really is dearer, and it lowers the total by just the saving that's given.
 - The suggestion for a supplier saves at least as much as any move to it, as a dearer route, that just reaches a promise or a discount, just keeps one, or takes all of a route's minutes. That leaves out a move that changes neither the penalties nor the discounts. Moves of other sizes are only tested.
 - Each dot of the chart is higher in both price and quality than the one before. The search works without rounding, and its figure for a supplier's bill is within 1.5 cents of the real one. That it finds the best plans is only tested.

@@ -81,7 +81,7 @@ input:focus-visible + .rail::after { outline: 2px solid var(--ring); outline-off
 }
 
 /* A flag shifts left by as much of its width as it is along the track, so it never sticks out. */
-.cliff button {
+.cliff > :global(button) {
   position: absolute;
   top: calc(var(--level) * 19px);
   left: var(--at);
@@ -103,6 +103,14 @@ input:focus-visible + .rail::after { outline: 2px solid var(--ring); outline-off
   pointer-events: auto;
 }
 
-.cliff button:hover { background: var(--tint); color: var(--card); }
-.cliff button span { overflow: hidden; text-overflow: ellipsis; white-space: nowrap; }
-.cliff button :global(svg) { flex: none; }
+.cliff > :global(button:hover) { background: var(--tint); color: var(--card); }
+.cliff span { overflow: hidden; text-overflow: ellipsis; white-space: nowrap; }
+.cliff :global(svg) { flex: none; }
+
+/* A flag that several cliffs share has no one supplier's color, and opens a menu of them. */
+.cliff > :global(.shared) { --tint: var(--muted-foreground); }
+.cliff :global(.floating-panel) { pointer-events: auto; }
+.cliff :global([role="menuitem"]) { flex: none; height: auto; padding-block: 0.35rem; }
+.cliff :global([role="menuitem"] svg) { color: var(--tint); }
+.cliff .meaning { line-height: 1.3; white-space: normal; overflow-wrap: anywhere; }
+.cliff small { display: block; }

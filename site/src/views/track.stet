@@ -1,4 +1,5 @@
 // A slider, drawn over a graph of the month's total and marked with its cliffs.
+import widgets/menus
 import ../desk
 import ../rules/outlook { Outlook }
 import ../rules/slider { Cliff, Point, Slider }
@@ -7,12 +8,13 @@ import ../rules/units { Minutes, Usd }
 import ../words { minutes, change }
 import ./bills { GoalIcon }
 import ./heights { Heights }
+import ./marks { Mark, marks_of }
 import ./scale { percent_along, percent_of }
 
 pub view Track(outlook: Outlook, slider: Slider, planned: Minutes, label: Str) {
   var is_pressed = false
   live cliffs = slider.cliffs(outlook)
-  live levels = levels_of(@cliffs, slider.span)
+  live marks = marks_of(@cliffs, slider.span)
   live curve = slider.curve(outlook)
 
   fn move_to(position: Minutes) {
@@ -64,8 +66,8 @@ pub view Track(outlook: Outlook, slider: Slider, planned: Minutes, label: Str) {
       on.blur={let_go()}
     />
     <div class="rail"></div>
-    for at, cliff in @cliffs key (cliff.supplier, cliff.goal) {
-      <Flag outlook={outlook} slider={slider} cliff={cliff} level={@levels[at]} label={label}/>
+    for mark in @marks key (mark.cliffs[0].supplier, mark.cliffs[0].goal) {
+      <Flag outlook={outlook} slider={slider} mark={mark} label={label}/>
     }
   </div>
 }
@@ -110,41 +112,61 @@ view Graph(curve: [Point], cliffs: [Cliff], span: Minutes, planned: Minutes, now
   </div>
 }
 
-// Flags that are close together hang at different levels, so that each can be read and pressed.
-// Three levels fit above the rail. If all are crowded, a flag takes the one with the most room.
-fn levels_of(cliffs: [Cliff], span: Minutes) -> List<Int> {
-  var last_at: [Int; 3] = [-span; 3]
-  var levels = List<Int>()
-  for cliff in cliffs {
-    clear = last_at.find_where(at => (cliff.minutes - at) * 4 >= span)
-    level = clear else last_at.find(last_at.min() else 0) else 0
-    last_at[level] = cliff.minutes
-    levels.push(level)
+// Each cliff has its dashed line, and the first has the flag.
+view Flag(outlook: Outlook, slider: Slider, mark: Mark, label: Str) {
+  for at, cliff in mark.cliffs key (cliff.supplier, cliff.goal) {
+    account = outlook.accounts.get(cliff.supplier) else continue
+    <div
+      class="cliff tint-{account.hue}"
+      style.--at="{percent_of(cliff.minutes, slider.span)}%"
+      style.--level={mark.level}
+    >
+      if mark.cliffs.size == 1 {
+        meaning = describe(cliff, account.name)
+        <button
+          class="plain"
+          aria-label="{label}: {meaning}"
+          data-tip="{meaning}. {worth(outlook, slider, cliff)}"
+          on.click={go_to(slider, cliff)}
+        >
+          <GoalIcon goal={cliff.goal}/>
+          <span>{account.name}</span>
+        </button>
+      } else if at == 0 {
+        <SharedFlag outlook={outlook} slider={slider} cliffs={mark.cliffs} label={label}/>
+      }
+    </div>
   }
-
-  levels
 }
 
-view Flag(outlook: Outlook, slider: Slider, cliff: Cliff, level: Int, label: Str) {
-  account = outlook.accounts.get(cliff.supplier) else return
-  split = slider.split_at(cliff.minutes)
-  meaning = describe(cliff, account.name)
-
-  <div
-    class="cliff tint-{account.hue}"
-    style.--at="{percent_of(cliff.minutes, slider.span)}%"
-    style.--level={level}
+view SharedFlag(outlook: Outlook, slider: Slider, cliffs: [Cliff], label: Str) {
+  <menus.Menu
+    class="plain shared"
+    aria-label="{label}: {cliffs.size} cliffs from {minutes(cliffs[0].minutes)}"
   >
-    <button
-      class="plain"
-      aria-label="{label}: {meaning}"
-      data-tip="{meaning}. Going there {change(outlook.total_if(slider.lane, split) - outlook.total())}."
-      on.click={desk.assign(slider.lane, split)}
-    >
-      <GoalIcon goal={cliff.goal}/>
-      <span>{account.name}</span>
-    </button>
-  </div>
+    view label() { "{cliffs.size} " <span>"cliffs"</span> }
+    for cliff in cliffs key (cliff.supplier, cliff.goal) {
+      account = outlook.accounts.get(cliff.supplier) else continue
+      meaning = describe(cliff, account.name)
+      <menus.MenuItem
+        class="tint-{account.hue}"
+        aria-label="{label}: {meaning}"
+        on.click={go_to(slider, cliff)}
+      >
+        <GoalIcon goal={cliff.goal}/>
+        <span class="meaning">
+          {meaning} <small class="muted">{worth(outlook, slider, cliff)}</small>
+        </span>
+      </menus.MenuItem>
+    }
+  </menus.Menu>
+}
+
+fn go_to(slider: Slider, cliff: Cliff) { desk.assign(slider.lane, slider.split_at(cliff.minutes)) }
+
+fn worth(outlook: Outlook, slider: Slider, cliff: Cliff) -> Text {
+  total = outlook.total_if(slider.lane, slider.split_at(cliff.minutes))
+  "Going there {change(total - outlook.total())}."
 }
 
 fn describe(cliff: Cliff, name: Str) -> Text {

@@ -134,10 +134,11 @@ test "a touch that's canceled leaves the plan as it was" {
   expect uk_shares(tab) == ["1,000", "0", "0"] and tab.is_disabled("Undo")
 }
 
-test "flags that would overlap hang at different levels" {
+test "flags that would overlap hang at different levels, and then share the last" {
   places: List<Minutes> = [0, 20, 40, 41, 42, 100]
   cliffs = places.map(at => Cliff { supplier: 0, goal: :promise, minutes: at, missed_at: at + 1 })
-  expect levels_of(cliffs, 100) == [0, 1, 0, 2, 1, 0]
+  expect marks_of(cliffs, 100).map(it => (it.level, it.cliffs.size))
+    == [(0, 1), (1, 1), (0, 1), (2, 2), (0, 1)]
 }
 
 test "the shading lies between the curve and the present total" {
