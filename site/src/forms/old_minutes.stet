@@ -80,6 +80,9 @@ pub fn recount_all(lines: [Line], month: Month) -> (Dialed, Falls) {
     figure.get_or_insert(line.dialed, Tally()).add(line.minutes)
   }
 
+  var positions = Map<Prefix, Size>()
+  for at, it in month.destinations { positions[it.traffic.code] = at }
+
   var dialed = Dialed {}, all_falls = Falls()
   for figure, codes in take reported {
     (home, supplier) = figure
@@ -93,7 +96,7 @@ pub fn recount_all(lines: [Line], month: Month) -> (Dialed, Falls) {
       continue
     }
 
-    batches: [Batch] = if month.find_destination(home) is some(at) {
+    batches: [Batch] = if positions.get(home) is some(at) {
       month.destinations[at].kept[supplier]
     } else {
       []

@@ -21,9 +21,9 @@ pub fn has_stray_quotes(
 
 // Each of its marks stands alone, with the end of a cell or a line on its inner side.
 fn is_between_dittos(cell: Str, separator: csv.Separator) -> Bool {
+  if not cell.has(separator) { return false }
   inside = cell.bytes.filter(b => b != ' ')
-  inside.has(separator)
-    and [inside[0], inside[inside.size - 1]].all(b => b == separator or b is '\n' | '\r')
+  [inside[0], inside[inside.size - 1]].all(b => b == separator or b is '\n' | '\r')
 }
 
 // The lines that a row would be if this one cell weren't quoted.
