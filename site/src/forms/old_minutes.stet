@@ -1,6 +1,6 @@
 // Tells the minutes that an earlier report gave from those that have been sent since.
-import ../rules/batches { Batch, DialCodes }
-import ../rules/dial_codes { Dialed, Falls, Origin, Recount, parts_in, recount }
+import ../rules/batches { Batch }
+import ../rules/dial_codes { DialCodes, Dialed, Falls, Origin, Recount, parts_in, recount }
 import ../rules/month { Month }
 import ../rules/tally { Tally, take_common }
 import ../rules/units { Prefix }

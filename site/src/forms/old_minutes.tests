@@ -44,7 +44,7 @@ test "a month whose reports never had the box on keeps no dial codes" {
   var month = promised_month()
   ReportForm { ..form_of("Alpha,447,1000.4\n{first_day}"), counts_longer: false }.save(edit month)
   expect not json.encode(month).contains("dialed")
-  expect json.encode(after_first_day()).contains(`"dialed":{"4471":"100","4472":"900"}`)
+  expect json.encode(after_first_day()).contains(`"dialed":[["4471","100"],["4472","900"]]`)
 }
 
 test "typed minutes take the dial codes that the next report counts under their destination" {

@@ -3,12 +3,19 @@ import json { Json }
 import ./tally { Tally }
 import ./units { FineUsd, Minutes, Prefix, Price }
 
-// Minutes by the prefix that a report had for them, before any rounding.
-pub type DialCodes = Map<Prefix, Tally>
+// Some minutes, before any rounding, and the prefix that a report had for them.
+pub data Part { code: Prefix, minutes: Tally }
+
+// A month may have tens of thousands, so each is saved as a bare pair.
+pub Part is StandIn {
+  fn stand_in(self) -> (Prefix, Tally) { (@code, @minutes) }
+
+  fn from_stand_in(take pair: (Prefix, Tally)) -> Part? { Part { code: pair.0, minutes: pair.1 } }
+}
 
 // Minutes that were entered at one price. `dialed` is none unless a report has counted longer
 // prefixes in their figure.
-pub data Batch { minutes: Minutes, price: Price, dialed: DialCodes? = none } where minutes > 0
+pub data Batch { minutes: Minutes, price: Price, dialed: List<Part>? = none } where minutes > 0
 pub Batch is Json
 
 // The earliest to be entered comes first.

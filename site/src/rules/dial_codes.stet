@@ -1,11 +1,11 @@
 // Which of the switch's dial codes a destination's sent minutes came from. `home` is always that
 // destination's prefix, which stands for the minutes that have no dial code.
 import json { Json }
-import ./batches { Batch, Batches, DialCodes, each_minute, has_same_prices }
+import ./batches { Batch, Batches, Part, each_minute, has_same_prices }
 import ./tally { Tally, take_common }
 import ./units { Minutes, Prefix, Price }
 
-pub data Part { code: Prefix, minutes: Tally }
+pub type DialCodes = Map<Prefix, Tally>
 
 pub data Origin { home: Prefix, supplier: Size, code: Prefix }
 pub Origin is Json
@@ -28,11 +28,8 @@ pub type Falls = Map<(Prefix, Size), List<Fall>>
 
 // The destination's form may have raised or lowered a batch since a report gave its dial codes.
 fn parts_of(batch: Batch, home: Prefix) -> List<Part> {
-  var parts = List<Part>(), sum = Tally()
-  for code, minutes in batch.dialed else DialCodes() {
-    parts.push(Part { code, minutes })
-    sum.add(minutes)
-  }
+  var parts: List<Part> = batch.dialed else [], sum = Tally()
+  for part in parts { sum.add(part.minutes) }
 
   typed = batch.minutes - sum.rounded()
   if typed > 0 { parts.push(Part { code: home, minutes: Tally(typed) }) }
@@ -44,19 +41,23 @@ fn parts_of(batch: Batch, home: Prefix) -> List<Part> {
   parts
 }
 
+fn as_parts(codes: DialCodes) -> List<Part> { codes.map((code, minutes) => Part { code, minutes }) }
+
 pub fn parts_in(batches: [Batch], home: Prefix) -> List<Part> {
   batches.flat_map(it => parts_of(it, home))
 }
 
 // Gives each batch its share of the parts, in order. The last also takes what was rounded off.
-pub fn with_dial_codes(take batches: Batches, home: Prefix, take parts: List<Part>) -> Batches {
-  claim has_same_prices(old batches, result)
+pub fn with_dial_codes(batches: [Batch], home: Prefix, take parts: List<Part>) -> Batches {
+  claim has_same_prices(batches, result)
 
   parts.retain(it => not it.minutes.is_zero())
   has_longer = parts.any(it => it.code != home)
-  var next = 0
-  for at in 0..batches.size {
-    var room = Tally(batches[at].minutes), dialed = DialCodes()
+  var noted = Batches(), next = 0
+  for at, batch in batches {
+    invariant has_same_prices(batches[..at], noted)
+
+    var room = Tally(batch.minutes), dialed = DialCodes()
     if at == batches.size - 1 { room.add(Tally(1)) }
     while next < parts.size and not room.is_zero() {
       edit part = parts[next]
@@ -64,10 +65,10 @@ pub fn with_dial_codes(take batches: Batches, home: Prefix, take parts: List<Par
       if part.minutes.is_zero() { next += 1 }
     }
 
-    batches[at].dialed = if has_longer { dialed } else { none }
+    noted.push(Batch { ..batch, dialed: if has_longer { as_parts(dialed) } else { none } })
   }
 
-  batches
+  noted
 }
 
 // `parts` has all that a report gives for a figure, and `falls` what it no longer does.
@@ -101,7 +102,7 @@ pub fn recount(batches: [Batch], home: Prefix, take reported: DialCodes) -> Reco
     }
   }
 
-  Recount { parts: parts + reported.map((code, minutes) => Part { code, minutes }), falls }
+  Recount { parts: parts + as_parts(reported), falls }
 }
 
 // One of a batch's parts, while it's being looked for in a report.

@@ -17,7 +17,9 @@ pub fn marks_of(cliffs: [Cliff], span: Minutes) -> List<Mark> {
   }
 
   var marks = List<Mark>()
-  for cliff in cliffs {
+  for at, cliff in cliffs {
+    invariant marks.flat_map(it => it.cliffs) == cliffs[..at]
+
     free = List.filled_by(level_count, level => level)
       .first_where(level => marks.all(it => it.leaves_room(cliff.minutes, level, span)))
     if free is some(level) {

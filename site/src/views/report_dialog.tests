@@ -1,7 +1,7 @@
 import json
 import test_tabs { BrowserTab, css, open_tab, wait }
 import ../helpers { open_backup, open_month, paste_report, save_rates, saved_month, total }
-import ../rules/batches { Batch, DialCodes, minutes_by_price }
+import ../rules/batches { Batch, Part, minutes_by_price }
 import ../rules/fixtures { promised_month, small_month }
 import ../rules/month { Destination, Traffic }
 import ../rules/split { Split }
@@ -345,9 +345,7 @@ test "a supplier's lines under one destination are rounded once" {
 fn with_4471(take destination: Destination, suppliers: [Size]) -> Destination {
   for at in suppliers {
     edit batch = destination.kept[at][0]
-    var dialed = DialCodes()
-    dialed["4471"] = Tally(batch.minutes)
-    batch.dialed = dialed
+    batch.dialed = [Part { code: "4471", minutes: Tally(batch.minutes) }]
   }
 
   destination
