@@ -114,7 +114,7 @@ These begin with the lines that were read. Reading them, the arithmetic of addin
 - Once a line's old minutes have been set apart, the rest goes into just one figure, which is its own supplier's. Each figure is the sum of its old minutes and those lines, rounded once. With the box for longer prefixes off, that's the figure for the line's own prefix. In a month that has no dial codes, nothing is set apart. In any other, that the parts add up to the line is only tested.
 - With that box on, the rest of a line is counted under its own prefix, or under a shorter one that has the same price in its supplier's list today. It never passes over a destination that fits it for a shorter one. That it's counted under your destination whenever it should be is only tested.
 - After a report, the sent minutes are exactly its figures, and zero where it has none. Destinations keep their names and prefixes, just the unknown prefixes that have minutes are added, and no supplier changes.
-- Each destination's minutes to come are as the chosen way gives them. New minutes have today's price. Lowering takes off the minutes that a dial code was found to have lost, and then the latest. Finding those is only tested, and a month that has no dial codes has none.
+- Each destination's minutes to come are as the chosen way gives them. New minutes have today's price. Lowering takes off the latest, apart from minutes that a dial code has lost. That just the right ones of those come off is only tested, and a month that has no dial codes has none.
 - The same figures, loaded again in the same way with no dial code lowered, are accepted and change no figure, price or plan. Once longer prefixes are counted, that the same text gives the same figures and dial codes again is only tested.
 - A refused report changes nothing.
 - If a report adds no destination and lowers no figure or dial code, and each route's new minutes are within its planned ones, keeping the month's minutes leaves every supplier's bill as it was.
@@ -122,7 +122,7 @@ These begin with the lines that were read. Reading them, the arithmetic of addin
 **The page**
 
 - No control moves or reprices a minute that's been sent, apart from a destination's form, a report, the correction box, replacing the whole month, and Undo and Redo. Another tab's change is taken as it comes.
-- A report never reprices a sent minute that stays under its destination, and takes off no sent minute unless "Also lower minutes already sent" is on. When that box turns itself off, and that an out-of-date preview isn't loaded, are only tested.
+- A report never reprices a sent minute that it doesn't take off, and takes none off unless "Also lower minutes already sent" is on. When that box turns itself off, and that an out-of-date preview isn't loaded, are only tested.
 - With the correction box on, a supplier's form reprices just that supplier's sent minutes, by the list being saved, and moves none.
 - A destination's form takes off, moves or reprices a sent minute only after a yes. That the yes is the answer that you gave, what the question says, and that other edits ask nothing, are only tested.
 - Outside the Suppliers and Traffic screens, any other control changes only the plan. That covers the sliders, the flags, the suggestions and the chart's dots.
@@ -156,7 +156,7 @@ A split is checked against rules 3 and 4 before it's priced or stored. If it bro
 - **On lists and reports with stray quotation marks in any column:** that each is refused or gives every line, and that sound quoted names are read.
 - **The search's limit.** It stops after 2,000 tries, which covers any six suppliers, and then says "cheapest plan found". With seven to nine suppliers and five remaining minutes, a plan that it calls the cheapest is checked against every other. Nothing checks one that's only the cheapest found.
 - **By examples:** reading figures, rate lists and reports, the scale of a slider's line, who a slider trades with, the quality average, the warning about longer prefixes, and the downloads.
-- **By page tests:** what the page shows and does, including that each control applies the split that it offers, drags, keys, a canceled touch, Undo and its messages, two tabs, a tab that has slept, unsaved work and a phone's width. The largest month tried has 150 destinations, 30,000 rates and 4,500 kept prices, and the largest report has 2,700 lines. One of 30,000 lines and 5,000 prefixes has been loaded by hand, once with the box for longer prefixes off and once with it on. A browser stores about 5 MB, and the page says so if it can't save.
+- **By page tests:** what the page shows and does, including that each control applies the split that it offers, drags, keys, a canceled touch, Undo and its messages, two tabs, a tab that has slept, unsaved work and a phone's width. The largest month tried has 150 destinations, 30,000 rates and 4,500 kept prices, and the largest report has 2,700 lines. One of 30,000 lines and 5,000 prefixes has been loaded by hand, once with the box for longer prefixes off and once with it on. Its dial codes took 0.6 MB. A browser stores about 5 MB, and the page says so if it can't save.
 
 ## The code
 

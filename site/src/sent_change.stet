@@ -1,5 +1,5 @@
 // What Undo and Redo say when they change sent minutes or their cost.
-import ./rules/batches { Batches }
+import ./rules/batches { Batches, minutes_by_price }
 import ./rules/month { Month }
 import ./rules/units { Name, Prefix }
 
@@ -56,7 +56,9 @@ fn sent_to(month: Month, at: Size) -> List<(Prefix, Name, Batches)> {
 fn repriced_supplier(from: Month, to: Month) -> Size? {
   for at, destination in from.destinations {
     for carrier, batches in destination.kept {
-      if to.destinations[at].kept[carrier] != batches { return carrier }
+      if minutes_by_price(to.destinations[at].kept[carrier]) != minutes_by_price(batches) {
+        return carrier
+      }
     }
   }
 

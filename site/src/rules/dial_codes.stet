@@ -153,6 +153,9 @@ fn without(batches: [Batch], falls: [Fall]) -> Batches {
     each_minute(result).count(it => it == price) <= each_minute(batches).count(it => it == price)
   }
 
+  // A batch that has no falls stays whole.
+  claim every at, batch in batches { falls.any(it => it.batch == at) or result.has(batch) }
+
   var left = Batches()
   for at, batch in batches {
     minutes = batch.minutes - falls.filter(it => it.batch == at).sum(it => it.minutes)

@@ -13,14 +13,17 @@ pub data Mark { minutes: Minutes, level: Int, cliffs: List<Cliff> }
 pub fn marks_of(cliffs: [Cliff], span: Minutes) -> List<Mark> {
   claim result.flat_map(it => it.cliffs) == cliffs
   claim every at, mark in result {
-    0 <= mark.level < level_count and every other in result[..at] { other.level != mark.level or (other.minutes - mark.minutes).abs() * 4 >= span }
+    0 <= mark.level < level_count and every other in result[..at] {
+      other.level != mark.level or (other.minutes - mark.minutes).abs() * 4 >= span
+    }
   }
 
   var marks = List<Mark>()
   for at, cliff in cliffs {
     invariant marks.flat_map(it => it.cliffs) == cliffs[..at]
 
-    free = List.filled_by(level_count, level => level)
+    free = List
+      .filled_by(level_count, level => level)
       .first_where(level => marks.all(it => it.leaves_room(cliff.minutes, level, span)))
     if free is some(level) {
       marks.push(Mark { minutes: cliff.minutes, level, cliffs: [cliff] })

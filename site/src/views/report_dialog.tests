@@ -1,6 +1,9 @@
 import json
 import test_tabs { BrowserTab, css, open_tab, wait }
-import ../helpers { open_backup, open_month, paste_report, save_rates, saved_month, total }
+import ../helpers {
+  correction_box, edit_uk, open_backup, open_month, paste_report, save_rates, saved_month, total,
+  type_rates,
+}
 import ../rules/batches { Batch, Part, minutes_by_price }
 import ../rules/fixtures { promised_month, small_month }
 import ../rules/month { Destination, Traffic }
@@ -522,4 +525,16 @@ test "lowering one dial code leaves the cost of another's minutes" {
   tab.click(box)
   tab.click("Load")
   expect sent_by_price(tab, 0) == [(0.10, 940), (0.30, 300)]
+}
+
+test "Undo doesn't speak of prices if a correction changed none" {
+  tab = open_small()
+  load_with_longer(tab, first_day)
+  edit_uk(tab, "Sent with Alpha", "1,050")
+  type_rates(tab, "Alpha", "44, 0.02\n447, 0.10")
+  tab.click(correction_box)
+  tab.click("Save")
+  wait(10s)
+  tab.click("Undo")
+  expect notices(tab).is_empty() and saved_month(tab).suppliers == promised_month().suppliers
 }
