@@ -66,7 +66,6 @@ pub fn read_lines(text: Str, suppliers: [Supplier]) -> Lines {
 
 // Leaves out the blank rows, and goes on past one that can't be read.
 fn rows_of(text: Str, separator: csv.Separator, edit bad: List<BadLine>) -> List<Row> {
-  reason = bad_quotes
   var reader = csv.line_reader(separator), rows = List<Row>()
   for line in csv.repair(text, separator).split('\n') {
     match reader.add_line("{line}\n") {
@@ -74,11 +73,14 @@ fn rows_of(text: Str, separator: csv.Separator, edit bad: List<BadLine>) -> List
         rows.push(Row { number: reader.line, cells: reader.row })
       }
       :need_input => {}
-      :invalid(_) => bad.push(BadLine { number: reader.line, reason })
+      :invalid(_) => bad.push(BadLine { number: reader.line, reason: bad_quotes })
     }
   }
 
-  if reader.end() is :invalid(_) { bad.push(BadLine { number: reader.line, reason }) }
+  if reader.end() is :invalid(_) {
+    bad.push(BadLine { number: reader.line, reason: bad_quotes })
+  }
+
   rows
 }
 
