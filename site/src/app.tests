@@ -1,7 +1,9 @@
 import json
 import random
 import test_tabs { becomes_true, css, open_tab, wait }
-import ./helpers { correction_box, enter, open_month, paste_report, saved_month, total }
+import ./helpers {
+  correction_box, enter, open_month, paste_report, saved_month, start_next_month, total,
+}
 import ./rules/deal { Deal, Discount, Promise }
 import ./rules/rates { Rate, RateList }
 import ./rules/split { Split }
@@ -135,9 +137,7 @@ test "a report of 900 figures can be loaded into a large month, and next month s
   tab.click("Load")
   last = saved_month(tab).destinations[149].traffic
   expect last.sent == [10_150, 10_151, 10_152, 10_153, 10_154, 10_155] and last.forecast == 45_085
-  tab.click("Month")
-  tab.click("Start next month…")
-  tab.click("Start")
+  start_next_month(tab)
   expect saved_month(tab).destinations.all(it => it.traffic.forecast == 106_000)
   for _ in 0..2 { tab.click("Undo") }
 

@@ -1,7 +1,8 @@
 import json
 import test_tabs { BrowserTab, css, wait }
 import ./helpers {
-  correction_box, edit_uk, enter, open_month, save_rates, saved_month, total, type_rates,
+  choose_in_menu, correction_box, edit_uk, enter, notices, open_backup, open_month,
+  save_in_other_tab, save_rates, saved_month, total, type_destination, type_rates,
 }
 import ./rules/fixtures { small_month }
 import ./rules/month { Traffic }
@@ -15,16 +16,9 @@ fn newer_month() -> Month {
   newer
 }
 
-// A tab that's frozen, or in the back/forward cache, isn't told what the others save.
-fn save_unheard(tab: BrowserTab, saved: Month) {
-  tab.hide()
-  tab.store(:local, "month", json.encode(saved), is_heard: false)
-  tab.show()
-}
-
 test "steering in a tab that slept doesn't put back the sent minutes that it last saw" {
   tab = open_month()
-  save_unheard(tab, newer_month())
+  save_in_other_tab(tab, newer_month(), false)
   tab.click("Save $48.00 with Birch")
   expect saved_month(tab).destinations[1].traffic.sent == [0, 0, 950]
 }
@@ -70,16 +64,10 @@ fn use(tab: BrowserTab, way: Way) {
       tab.click("Remove London")
     }
     :empty => {
-      tab.click("Month")
-      tab.click("Start an empty month…")
+      choose_in_menu(tab, "Start an empty month…")
       tab.click("Replace")
     }
-    :backup => {
-      tab.click("Month")
-      tab.click("Open a backup…")
-      tab.add_file("month.json", "application/json", json.encode(Month()).bytes)
-      tab.type(css("dialog input[type=file]"), "month.json")
-    }
+    :backup => open_backup(tab, json.encode(Month()))
   }
 }
 
@@ -99,7 +87,7 @@ test "no control saves over a month that the tab hasn't shown" {
 
   tab.click("Undo")
   wait(1s)
-  save_unheard(tab, newer_month())
+  save_in_other_tab(tab, newer_month(), false)
   use(tab, each(Way.all))
   expect saved_month(tab) == newer_month()
   expect total(tab) == "$518.00" and tab.is_disabled("Undo") and tab.is_disabled("Redo")
@@ -108,7 +96,7 @@ test "no control saves over a month that the tab hasn't shown" {
 
 test "a form that's refused for that keeps its entries, and then saves beside the other's work" {
   tab = open_month()
-  save_unheard(tab, newer_month())
+  save_in_other_tab(tab, newer_month(), false)
   edit_form(tab, "Traffic", "Edit UK mobile")
   tab.click("Save")
   expect saved_month(tab).destinations.map(it => (Text(it.traffic.name), it.traffic.sent[2]))
@@ -141,8 +129,7 @@ fn expect_undo_and_redo(tab: BrowserTab, before: Month, said: (Str, Str)?) {
       wait(10s)
       tab.click(command)
       expect saved_month(tab) == month
-      expect tab.texts(css("[data-kind]")).join("|")
-        == (ending.map(it => "{command} {it}. ×") else "")
+      expect notices(tab).join("|") == (ending.map(it => "{command} {it}. ×") else "")
     }
   }
 }
@@ -200,10 +187,7 @@ test "Undo and Redo speak of each kind of change to sent minutes or their cost" 
 
 fn add_paris(tab: BrowserTab, sent: Str) {
   tab.click("Traffic")
-  tab.click("Add destination")
-  tab.type("Name", "Paris")
-  tab.type("Dialing prefix", "331")
-  tab.type("Minutes still to come", "9")
+  type_destination(tab, "Paris", "331", "9")
   enter(tab, "Sent with Birch", sent)
 }
 

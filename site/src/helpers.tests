@@ -19,6 +19,8 @@ pub fn saved_month(tab: BrowserTab) -> Month {
 
 pub fn total(tab: BrowserTab) -> Text { tab.texts(css(".grand-total")).join("|") }
 
+pub fn notices(tab: BrowserTab) -> List<Text> { tab.texts(css("[data-kind]")) }
+
 // The minutes that the page shows for each supplier with a slider for this destination.
 pub fn shares(tab: BrowserTab, destination: Str, suppliers: [Str]) -> List<Text> {
   suppliers.map(name => tab.value("Minutes for {destination} via {name}"))
@@ -70,6 +72,19 @@ pub fn save_rates(tab: BrowserTab, supplier: Str, rates: Str) {
   tab.click("Save")
 }
 
+// Opens the form for a new destination, from the Traffic screen, and fills it in.
+pub fn type_destination(tab: BrowserTab, name: Str, code: Str, forecast: Str) {
+  tab.click("Add destination")
+  tab.type("Name", name)
+  tab.type("Dialing prefix", code)
+  tab.type("Minutes still to come", forecast)
+}
+
+pub fn add_destination(tab: BrowserTab, name: Str, code: Str, forecast: Str) {
+  type_destination(tab, name, code, forecast)
+  tab.click("Save")
+}
+
 // Opens UK mobile's form, types into one of its fields, and presses Save.
 pub fn edit_uk(tab: BrowserTab, field: Str, text: Str) {
   tab.click("Traffic")
@@ -100,9 +115,30 @@ pub fn paste_report(tab: BrowserTab, text: Str) {
   tab.paste("Report", text)
 }
 
-pub fn open_backup(tab: BrowserTab, text: Str) {
+// Picks a file with the file button of the dialog that's open.
+pub fn choose_file(tab: BrowserTab, name: Str, bytes: [u8]) {
+  tab.add_file(name, if name.ends_with(".json") { "application/json" } else { "text/csv" }, bytes)
+  tab.type(css("dialog input[type=file]"), name)
+}
+
+pub fn choose_in_menu(tab: BrowserTab, item: Str) {
   tab.click("Month")
-  tab.click("Open a backup…")
-  tab.add_file("month.json", "application/json", text.bytes)
-  tab.type(css("dialog input[type=file]"), "month.json")
+  tab.click(item)
+}
+
+pub fn open_backup(tab: BrowserTab, text: Str) {
+  choose_in_menu(tab, "Open a backup…")
+  choose_file(tab, "month.json", text.bytes)
+}
+
+pub fn start_next_month(tab: BrowserTab) {
+  choose_in_menu(tab, "Start next month…")
+  tab.click("Start")
+}
+
+// A tab that's frozen, or in the back/forward cache, doesn't hear what the others save.
+pub fn save_in_other_tab(tab: BrowserTab, saved: Month, is_heard: Bool) {
+  tab.hide()
+  tab.store(:local, "month", json.encode(saved), is_heard: is_heard)
+  tab.show()
 }

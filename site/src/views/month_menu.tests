@@ -1,7 +1,8 @@
 import json
 import test_tabs { BrowserTab, css, open_tab }
 import ../helpers {
-  enter, open_after_two_rises, open_backup, open_month, save_rates, saved_month, total,
+  choose_in_menu, enter, open_after_two_rises, open_backup, open_month, save_in_other_tab,
+  save_rates, saved_month, total,
 }
 import ../rules/fixtures { promised_month, small_month }
 import ../rules/month { Traffic }
@@ -9,15 +10,10 @@ import ../rules/split { Split }
 
 with test_tabs
 
-fn choose(tab: BrowserTab, item: Str) {
-  tab.click("Month")
-  tab.click(item)
-}
-
 test "the plan is downloaded with a row for each route in use" {
   tab = open_month()
   enter(tab, "Minutes for UK mobile via Birch", "625")
-  choose(tab, "Download the plan as CSV")
+  choose_in_menu(tab, "Download the plan as CSV")
   expect tab.downloads()[0].text().lines()[1..] == [
     "UK mobile,447,Ash,375,37.50,447,0.1000",
     "UK mobile,447,Birch,625,62.50,44,0.1200",
@@ -28,7 +24,7 @@ test "the plan is downloaded with a row for each route in use" {
 test "a backup opens in another browser" {
   tab = open_month()
   tab.click("Save $48.00 with Birch")
-  choose(tab, "Save a backup")
+  choose_in_menu(tab, "Save a backup")
   other = open_tab("/", browser: "laptop")
   open_backup(other, tab.downloads()[0].text())
   expect total(other) == "$460.00"
@@ -36,7 +32,7 @@ test "a backup opens in another browser" {
 
 test "a backup keeps the prices of sent minutes" {
   tab = open_after_two_rises()
-  choose(tab, "Save a backup")
+  choose_in_menu(tab, "Save a backup")
   other = open_tab("/", browser: "laptop")
   open_backup(other, tab.downloads()[0].text())
   expect total(other) == "$232.00" and saved_month(other) == saved_month(tab)
@@ -75,10 +71,10 @@ test "a backup that breaks a rule is refused" {
 
 test "a month of one's own is replaced only after a yes, and that can be undone" {
   tab = open_month()
-  choose(tab, "Start an empty month…")
+  choose_in_menu(tab, "Start an empty month…")
   tab.click("Cancel")
   expect total(tab) == "$508.00"
-  choose(tab, "Start an empty month…")
+  choose_in_menu(tab, "Start an empty month…")
   tab.click("Replace")
   expect total(tab) == "$0.00"
   tab.click("Undo")
@@ -89,7 +85,7 @@ test "destinations that have outlasted their suppliers aren't replaced without a
   var month = Month()
   month.add_destination(Traffic { name: "Peru", code: "51", sent: [], forecast: 0 })
   tab = open_month(month: month)
-  choose(tab, "Load the example…")
+  choose_in_menu(tab, "Load the example…")
   expect saved_month(tab) == month
 }
 
@@ -102,15 +98,14 @@ test "a month with anything of one's own in it is kept until there's a yes" {
   }
 
   tab = open_month(month: month)
-  choose(tab, each("Start an empty month…", "Load the example…"))
+  choose_in_menu(tab, each("Start an empty month…", "Load the example…"))
   expect saved_month(tab) == month and tab.is_visible("Replace")
 }
 
 test "next month starts with nothing sent, and Undo brings this one back" {
   tab = open_month(month: promised_month())
   save_rates(tab, "Alpha", "44, 0.01\n447, 0.12")
-  choose(tab, "Start next month…")
-  tab.click("Start")
+  helpers.start_next_month(tab)
   uk = saved_month(tab).destinations[0]
   expect uk.traffic == Traffic { name: "UK mobile", code: "447", sent: [0, 0], forecast: 2200 }
   expect uk.planned == [2200, 0] and total(tab) == "$314.00"
@@ -120,17 +115,15 @@ test "next month starts with nothing sent, and Undo brings this one back" {
 
 test "starting next month asks first, even on the example" {
   tab = open_tab("/")
-  choose(tab, "Start next month…")
+  choose_in_menu(tab, "Start next month…")
   tab.click("Cancel")
   expect tab.is_disabled("Undo")
 }
 
 test "a yes to next month doesn't clear what another tab has saved since the question" {
   tab = open_month()
-  choose(tab, "Start next month…")
-  tab.hide()
-  tab.store(:local, "month", json.encode(promised_month()), is_heard: each(false, true))
-  tab.show()
+  choose_in_menu(tab, "Start next month…")
+  save_in_other_tab(tab, promised_month(), each(false, true))
   tab.click("Start")
   expect saved_month(tab) == promised_month()
   expect tab.is_visible("Another tab had changed the month, so nothing was saved. Try again.")

@@ -1,5 +1,5 @@
 import test_tabs { css, open_tab, wait }
-import ../helpers { enter, open_month, saved_month, total }
+import ../helpers { add_destination, enter, open_month, saved_month, total }
 import ../rules/fixtures { small_month }
 
 with test_tabs
@@ -15,11 +15,7 @@ test "a month can be built from nothing by following the page's steps" {
   tab.click("Save")
   tab.click("Plan")
   tab.click("2. Enter traffic")
-  tab.click("Add destination")
-  tab.type("Name", "Peru")
-  tab.type("Dialing prefix", "519")
-  tab.type("Minutes still to come", "1004")
-  tab.click("Save")
+  add_destination(tab, "Peru", "519", "1004")
   tab.click("Plan")
   expect total(tab) == "$1.26"
   expect tab.is_visible("The only route, so it carries all 1,004 min.")

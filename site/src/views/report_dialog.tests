@@ -1,8 +1,7 @@
-import json
 import test_tabs { BrowserTab, css, open_tab, wait }
 import ../helpers {
-  correction_box, edit_uk, open_backup, open_month, paste_report, save_rates, saved_month, total,
-  type_rates,
+  add_destination, choose_file, choose_in_menu, correction_box, edit_uk, notices, open_backup,
+  open_month, paste_report, save_in_other_tab, save_rates, saved_month, total, type_rates,
 }
 import ../rules/batches { Batch, Part, minutes_by_price }
 import ../rules/fixtures { promised_month, small_month }
@@ -37,8 +36,6 @@ fn standing(tab: BrowserTab) -> (Int, Split, Text) {
   uk = saved_month(tab).destinations[0]
   (uk.traffic.forecast, uk.planned, total(tab))
 }
-
-fn notices(tab: BrowserTab) -> List<Text> { tab.texts(css("[data-kind]")) }
 
 test "a report is one change, and loading it again is none" {
   tab = open_small()
@@ -134,8 +131,7 @@ test "the box goes off whenever the text changes, and only then" {
   if each(false, true) {
     tab.type("Report", report(90, 200))
   } else {
-    tab.add_file("day.csv", "text/csv", report(90, 200).bytes)
-    tab.type(css("dialog input[type=file]"), "day.csv")
+    choose_file(tab, "day.csv", report(90, 200).bytes)
   }
 
   expect tab.value("Report") == report(90, 200)
@@ -226,9 +222,7 @@ test "after another tab's save, only a fresh preview can be loaded" {
   var newer = promised_month()
   newer.update_destination(0, Traffic { ..newer.destinations[0].traffic, sent: [1000, 250] })
   is_heard = each(false, true)
-  tab.hide()
-  tab.store(:local, "month", json.encode(newer), is_heard: is_heard)
-  tab.show()
+  save_in_other_tab(tab, newer, is_heard)
   if not is_heard { tab.click("Load") }
   expect saved_month(tab) == newer and tab.is_disabled("Load")
   expect tab.is_visible("The month has changed since this preview was made.")
@@ -317,8 +311,7 @@ test "new text leaves the box for longer prefixes on" {
   if each(false, true) {
     tab.type("Report", headings + dial_codes)
   } else {
-    tab.add_file("day.csv", "text/csv", (headings + dial_codes).bytes)
-    tab.type(css("dialog input[type=file]"), "day.csv")
+    choose_file(tab, "day.csv", (headings + dial_codes).bytes)
   }
 
   expect tab.is_checked(longer_box) and preview(tab) == dial_code_preview
@@ -425,8 +418,7 @@ test "a dial code that gets its own price has it only for the minutes sent since
   match each("reload", "backup", "undo") {
     "reload" => tab.reload()
     "backup" => {
-      tab.click("Month")
-      tab.click("Save a backup")
+      choose_in_menu(tab, "Save a backup")
       backup = tab.downloads()[0].text()
       tab = open_tab("/", browser: "laptop")
       open_backup(tab, backup)
@@ -448,11 +440,7 @@ test "a destination that's added by hand doesn't make old minutes new" {
   load_with_longer(tab, first_day)
   save_rates(tab, "Alpha", "44, 0.01\n447, 0.30")
   tab.click("Traffic")
-  tab.click("Add destination")
-  tab.type("Name", "London")
-  tab.type("Dialing prefix", "4471")
-  tab.type("Minutes still to come", "0")
-  tab.click("Save")
+  add_destination(tab, "London", "4471", "0")
   expect total(tab) == "$370.00"
   load_with_longer(tab, second_day)
   expect (total(tab), to_come(tab)) == ("$370.00", 600)

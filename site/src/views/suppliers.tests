@@ -1,8 +1,8 @@
 import json
 import test_tabs { BrowserTab, css, open_tab }
 import ../helpers {
-  correction_box, enter, open_after_two_rises, open_month, save_rates, saved_month, shares, total,
-  type_rates,
+  choose_file, correction_box, enter, open_after_two_rises, open_month, save_rates, saved_month,
+  shares, total, type_rates,
 }
 import ../rules/fixtures { promised_month, small_month, uk_month }
 
@@ -94,8 +94,7 @@ test "a discount covers the sent minutes at their price, and the rest at today's
 test "rates can be loaded from a file" {
   tab = open_suppliers()
   tab.click("Edit Ash")
-  tab.add_file("ash.csv", "text/csv", "Name,Code,Rate\nUK,44,0.05\n".bytes)
-  tab.type(css("dialog input[type=file]"), "ash.csv")
+  choose_file(tab, "ash.csv", "Name,Code,Rate\nUK,44,0.05\n".bytes)
   tab.click("Save")
   expect total(tab) == "$458.00"
 }

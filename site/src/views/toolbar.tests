@@ -1,7 +1,7 @@
 import test_tabs { css, open_tab, wait }
 import ../helpers {
-  correction_box, edit_uk, enter, open_after_two_rises, open_month, point_along, saved_month, total,
-  uk_shares,
+  correction_box, edit_uk, enter, notices, open_after_two_rises, open_month, point_along,
+  saved_month, total, uk_shares,
 }
 import ../rules/fixtures { uk_month }
 
@@ -126,7 +126,7 @@ test "in a run of steps, the message comes with just the one that changes sent m
     for messages in [0, 1, 0] {
       wait(10s)
       tab.press(keys)
-      expect tab.count(css("[data-kind]")) == messages
+      expect notices(tab).size == messages
     }
   }
 }

@@ -1,8 +1,8 @@
 import json
 import test_tabs { BrowserTab, css, role }
 import ../helpers {
-  click_twice_in_place, edit_uk, open_after_two_rises, open_month, save_rates, saved_month, shares,
-  total,
+  add_destination, click_twice_in_place, edit_uk, open_after_two_rises, open_month, save_rates,
+  saved_month, shares, total, type_destination,
 }
 import ../rules/fixtures { promised_month, small_month, supplier, uk_month }
 import ../rules/month { Month, Traffic }
@@ -14,13 +14,6 @@ fn open_traffic() -> BrowserTab {
   tab = open_month()
   tab.click("Traffic")
   tab
-}
-
-fn fill_in(tab: BrowserTab, name: Str, code: Str, forecast: Str) {
-  tab.click("Add destination")
-  tab.type("Name", name)
-  tab.type("Dialing prefix", code)
-  tab.type("Minutes still to come", forecast)
 }
 
 test "the table lists what's sent and what's to come" {
@@ -36,7 +29,7 @@ test "each column of sent minutes is headed by its supplier" {
 
 test "a new destination is priced as it's typed, and starts on its cheapest route" {
   tab = open_traffic()
-  fill_in(tab, "London", "+44 20", "2,000")
+  type_destination(tab, "London", "+44 20", "2,000")
   expect tab.texts(css(".match")) == ["$0.0100 by +44", "$0.1200 by +44", "$0.1300 by +4"]
   tab.type("Sent with Cedar", "10")
   tab.click("Save")
@@ -81,8 +74,7 @@ test "a mistake is explained, and keeps the form open" {
     ("Peru", "33", "5", "France already has that prefix."),
   )
   tab = open_traffic()
-  fill_in(tab, name, code, forecast)
-  tab.click("Save")
+  add_destination(tab, name, code, forecast)
   expect tab.texts(css("dialog .alert")) == [message]
   expect tab.value("Dialing prefix") == code and total(tab) == "$508.00"
 }
@@ -134,7 +126,7 @@ test "each supplier has its own prices, with one line for a price that came back
 
 test "a form that's canceled changes nothing, and starts afresh" {
   tab = open_traffic()
-  fill_in(tab, "London", "4420", "5")
+  type_destination(tab, "London", "4420", "5")
   tab.click("Cancel")
   tab.click("Add destination")
   expect tab.value("Name") == "" and total(tab) == "$508.00"
@@ -142,8 +134,7 @@ test "a form that's canceled changes nothing, and starts afresh" {
 
 test "a destination can be removed unless minutes have gone there" {
   tab = open_traffic()
-  fill_in(tab, "London", "4420", "100")
-  tab.click("Save")
+  add_destination(tab, "London", "4420", "100")
   tab.click("Remove France")
   expect total(tab) == "$509.00"
   expect tab.is_visible(
@@ -185,8 +176,7 @@ test "a form is still saved after another tab has only steered" {
 test "a double click removes one destination, and not the next one too" {
   tab = open_traffic()
   for (name, code) in [("London", "4420"), ("Leeds", "44113")] {
-    fill_in(tab, name, code, "100")
-    tab.click("Save")
+    add_destination(tab, name, code, "100")
   }
 
   click_twice_in_place(tab, "Remove London")

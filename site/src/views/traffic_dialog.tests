@@ -1,6 +1,8 @@
 import json
 import test_tabs { BrowserTab, css }
-import ../helpers { edit_uk, open_after_two_rises, open_month, saved_month, total }
+import ../helpers {
+  edit_uk, open_after_two_rises, open_month, save_in_other_tab, saved_month, total,
+}
 import ../rules/fixtures { uk_month }
 import ../rules/month { Traffic }
 
@@ -93,9 +95,7 @@ test "a yes to totals that another tab has since changed saves nothing" {
   edit_uk(tab, "Sent with Alpha", "100")
   var newer = uk_month()
   newer.assign(0, [0, 1000])
-  tab.hide()
-  tab.store(:local, "month", json.encode(newer), is_heard: each(false, true))
-  tab.show()
+  save_in_other_tab(tab, newer, each(false, true))
   tab.click("Save the change")
   expect saved_month(tab) == newer
   expect tab.is_visible("Another tab had changed the month, so nothing was saved. Try again.")
