@@ -1,15 +1,14 @@
 import json
 import random
 import test_tabs { becomes_true, css, open_tab, wait }
-import ./helpers {
-  correction_box, enter, open_month, paste_report, saved_month, start_next_month, total,
-}
+import ./helpers { correction_box, enter, open_month, saved_month, start_next_month, total }
 import ./rules/deal { Deal, Discount, Promise }
 import ./rules/rates { Rate, RateList }
 import ./rules/split { Split }
 import ./rules/supplier { Supplier }
 import ./rules/units { FineUsd }
 import ./rules/month { Month, Traffic }
+import ./views/report_helpers { load_report, longer_box, paste_report }
 
 with test_tabs
 
@@ -133,8 +132,7 @@ test "a report of 900 figures can be loaded into a large month, and next month s
 
   tab = open_month(month: large_month())
   before = total(tab)
-  paste_report(tab, text)
-  tab.click("Load")
+  load_report(tab, text)
   last = saved_month(tab).destinations[149].traffic
   expect last.sent == [10_150, 10_151, 10_152, 10_153, 10_154, 10_155] and last.forecast == 45_085
   start_next_month(tab)
@@ -154,7 +152,7 @@ test "a report of 2,700 lines can be counted under a large month's destinations"
 
   tab = open_month(month: large_month())
   paste_report(tab, text)
-  tab.click("Count longer prefixes under my destinations")
+  tab.click(longer_box)
   expect tab.texts(css(".longer li")).count(it => it.ends_with(": 3 longer prefixes")) == 150
   tab.click("Load")
   loaded = saved_month(tab).destinations

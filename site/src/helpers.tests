@@ -109,12 +109,6 @@ pub fn open_after_two_rises() -> BrowserTab {
   tab
 }
 
-pub fn paste_report(tab: BrowserTab, text: Str) {
-  tab.click("Traffic")
-  tab.click("Load a report")
-  tab.paste("Report", text)
-}
-
 // Picks a file with the file button of the dialog that's open.
 pub fn choose_file(tab: BrowserTab, name: Str, bytes: [u8]) {
   tab.add_file(name, if name.ends_with(".json") { "application/json" } else { "text/csv" }, bytes)
