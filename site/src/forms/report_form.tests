@@ -4,9 +4,8 @@ import ../rules/fixtures { promised_month, small_month, supplier }
 import ../rules/month { Traffic }
 import ../rules/outlook { Outlook }
 import ../rules/units { Price }
+import ./report_fixtures { form_of, listed_price }
 import ./report_preview { Crossing, Lowered, Preview }
-
-fn form_of(lines: Str) -> ReportForm { ReportForm { text: "Supplier,Prefix,Minutes\n{lines}" } }
 
 fn preview(month: Month, lines: Str) -> Preview {
   outcome = form_of(lines).outcome(month)
@@ -112,12 +111,7 @@ fn drawn_report(seed: u32, step: Int) -> (Month, List<Entry>) {
 
 fn loaded_with(month: Month, entries: [Entry], counts_longer: Bool) -> Month {
   lines = entries.map(it => "S{it.supplier},{it.code},{it.tenths / 10}.{it.tenths % 10}").join("\n")
-  ReportForm { ..form_of(lines), counts_longer }.outcome(month).month
-}
-
-fn listed_price(month: Month, at: Size, code: Prefix) -> Price? {
-  rates = month.suppliers[at].rates
-  rates[try rates.keys().filter(it => code.starts_with(it)).max_by(it => it.size)].price
+  form_of(lines, counts_longer: counts_longer).outcome(month).month
 }
 
 // The figures that aren't zero, by prefix and supplier.
@@ -134,7 +128,8 @@ fn sent_in(month: Month) -> Sent {
   sent
 }
 
-// The ticket's rules and the exception for prices, if `codes` were the destinations.
+// Counts each line under the longest of `codes` that it begins with, unless that would change its
+// price, and rounds each figure once.
 fn sent_by_hand(month: Month, entries: [Entry], codes: [Prefix]) -> Sent {
   var sent = Sent()
   for it in entries {
@@ -159,7 +154,8 @@ test "reports of nested prefixes are counted as they are by hand, and a second l
   expect sent_in(loaded)
     == sent_by_hand(month, entries, loaded.destinations.map(it => it.traffic.code))
 
-  // Only a report that would change at its second load departs from the ticket.
+  // The destinations that a report adds take in its other lines only if a second load would
+  // otherwise change a figure.
   codes = month.destinations.map(it => it.traffic.code)
   first = sent_by_hand(month, entries, codes)
   second = sent_by_hand(month, entries, codes + first.keys().map(it => it.0))

@@ -5,6 +5,7 @@ import random
 import ../rules/fixtures { supplier }
 import ../rules/month { Month, Traffic }
 import ../rules/units { FineUsd, Prefix, Price }
+import ./report_fixtures { form_of, listed_price }
 import ./report_form { ReportForm }
 
 const dial_codes: List<Prefix> = ["4471", "44712", "4472", "4473", "4480", "331"]
@@ -50,11 +51,6 @@ fn pass_time(edit month: Month, edit dice: random.Rng) {
   }
 }
 
-fn listed_price(month: Month, at: Size, code: Prefix) -> Price? {
-  rates = month.suppliers[at].rates
-  rates[try rates.keys().filter(it => code.starts_with(it)).max_by(it => it.size)].price
-}
-
 // Each count may rise by some tenths, which `rise` draws. A few of those calls have no rate.
 fn after_calls(
   take counts: Counts,
@@ -84,10 +80,9 @@ fn after_correction(take counts: Counts, edit dice: random.Rng) -> Counts {
 }
 
 // The first line is there so that the report is never empty.
-fn form_of(counts: Counts, counts_longer: Bool, lowers_sent: Bool) -> ReportForm {
+fn switch_report(counts: Counts, counts_longer: Bool, lowers_sent: Bool) -> ReportForm {
   lines = counts.map((key, tenths) => "S{key.0},{key.1},{tenths / 10}.{tenths % 10}")
-  text = "Supplier,Prefix,Minutes\nS0,1,0\n{lines.join("\n")}"
-  ReportForm { text, counts_longer, lowers_sent }
+  form_of("S0,1,0\n{lines.join("\n")}", counts_longer: counts_longer, lowers_sent: lowers_sent)
 }
 
 fn loaded(take month: Month, form: ReportForm) -> Month? {
@@ -124,7 +119,7 @@ test "through any run of reports, each minute has the price of the day when it w
   for _ in 0..8 {
     later =
       after_calls(after_correction(counts, edit dice), month, edit dice, it => it.below(6) * 10)
-    form = form_of(later, dice.below(4) > 0, dice.below(3) > 0)
+    form = switch_report(later, dice.below(4) > 0, dice.below(3) > 0)
     (next, expected) = (loaded(month, form), logged(log, later, month, form.lowers_sent))
     expect (next is none) == (expected is none)
     (month, log, counts) = (next else continue, expected else continue, later)
@@ -148,11 +143,11 @@ test "a report that has been loaded changes nothing later, whatever else has cha
 
     // Until the box has been used, a figure that rounds to nothing leaves no trace.
     needs_box = least < 5 and not month.has_dial_codes()
-    month = loaded(month, form_of(later, needs_box or dice.below(4) > 0, true)) else continue
+    month = loaded(month, switch_report(later, needs_box or dice.below(4) > 0, true)) else continue
     counts = later
     for _ in 0..2 { pass_time(edit month, edit dice) }
 
-    expect loaded(month, form_of(counts, dice.below(2) == 0, dice.below(2) == 0)) == month
+    expect loaded(month, switch_report(counts, dice.below(2) == 0, dice.below(2) == 0)) == month
   }
 }
 
@@ -188,7 +183,7 @@ test "whatever came before, each line is counted once, and a second load changes
   step = each(1, 7, 10)
   for _ in 0..8 {
     counts = any_counts(month, step, edit dice)
-    form = form_of(counts, dice.below(4) > 0, true)
+    form = switch_report(counts, dice.below(4) > 0, true)
     month = loaded(month, form) else panic("every line has a rate")
     expect loaded(month, ReportForm { ..form, lowers_sent: false }) == month
     for at in 0..2 {

@@ -68,7 +68,7 @@ fn ledgers_of(month: Month) -> List<Ledger> {
   })
 }
 
-// The ticket's rules, a minute at a time. This is none if the report has to be refused.
+// README.md's rules for a report, a minute at a time. This is none if the report has to be refused.
 fn by_hand(month: Month, report: Report, forecasting: Forecasting) -> List<Ledger>? {
   count = month.suppliers.size
   var ledgers = ledgers_of(month)
