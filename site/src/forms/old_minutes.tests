@@ -167,3 +167,15 @@ test "a fraction stays with its supplier when one before it is removed, and thro
   alpha_report("Alpha,4471,0.8").save(edit month)
   expect sent(month).is_empty() and month.fractions.size == 2
 }
+
+test "dial codes and fractions are saved and read under the names that backups already have" {
+  var month = promised_month()
+  lines = "Alpha,4471,100.25\nAlpha,4472,900\nBeta,4473,0.4"
+  form_of(lines, counts_longer: true, lowers_sent: true).save(edit month)
+  saved = json.encode(month)
+  expect saved.contains(
+    `"kept":[[{"minutes":1000,"price":0.10000,"dialed":[["4471","100.25"],["4472","900"]]}],[]]`
+  )
+  expect saved.ends_with(`"fractions":[[{"home":"447","supplier":1,"code":"4473"},"0.4"]]}`)
+  expect json.try_decode<Month>(saved) == month
+}

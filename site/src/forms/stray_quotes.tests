@@ -81,3 +81,12 @@ test "stray marks can't hide a line that's bad, shift a line's cells, or reach u
     message: "Line {line} of the rates can't be read. Check its quotation marks.",
   }
 }
+
+test "in a row of several lines, a list names the line of a bad mark, and a report the row's first" {
+  expect read_rates("Name,Prefix,Price\n\"UK\nfixed\"x,44,0.01") fails Problem {
+    message: "Line 3 of the rates can't be read. Check its quotation marks.",
+  }
+
+  report = "Name,Supplier,Prefix,Minutes\n\"UK\nfixed\"x,Beta,44,1"
+  expect read_lines(report, promised_month().suppliers).bad.map(it => it.number) == [2]
+}

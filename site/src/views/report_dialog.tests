@@ -175,6 +175,27 @@ test "a report with bad lines, or with none at all, is refused" {
   expect saved_month(tab) == promised_month()
 }
 
+test "a report is refused for each bad line, counting blank lines and those in a quoted name" {
+  tab = open_promised_month()
+  paste_with_longer(tab, "Alpha,447,1000,\"UK\nmobile\"\n\nGamma,447,5\nBeta,447,x")
+  expect tab.is_disabled("Load")
+    and tab.texts(css(".reasons li")) == [
+      "Line 5: There's no supplier called Gamma.",
+      "Line 6: The minutes must be a number from 0 to 100,000,000, with a point before any decimals.",
+    ]
+}
+
+test "a file that isn't text leaves the report as it was, until a good one is chosen" {
+  tab = open_promised_month()
+  paste_report(tab, uk_report(1300, 300))
+  choose_file(tab, "bad.csv", [0x80, 0xFF, 0xFE])
+  expect tab.texts(css("dialog .alert.danger"))
+    == ["That file isn't text. Save the report as CSV in UTF-8, and try again."]
+  expect tab.value("Report") == uk_report(1300, 300)
+  choose_file(tab, "good.csv", uk_report(1400, 300).bytes)
+  expect tab.value("Report") == uk_report(1400, 300) and tab.count(css("dialog .alert.danger")) == 0
+}
+
 test "ditto marks on neighboring lines of a report are refused" {
   tab = open_promised_month()
   paste_with_longer(tab, "Alpha,447,1000,UK mobile\nBeta,447,200,\"\nBeta,447,100,\"")
@@ -221,6 +242,16 @@ test "Escape asks before it throws away a report" {
   tab.press_in(lowering_box, "escape")
   tab.click("Keep editing")
   expect tab.value("Report") == uk_report(1300, 300)
+}
+
+test "the keyboard starts in the report, and can leave it without losing the form" {
+  tab = open_promised_month()
+  tab.click("Traffic")
+  tab.click("Load a report")
+  expect tab.is_focused("Report")
+  tab.press("escape")
+  tab.press("tab")
+  expect tab.is_focused("Choose a CSV file")
 }
 
 test "on a phone, the help text has the form's whole width" {

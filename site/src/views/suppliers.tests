@@ -99,6 +99,18 @@ test "rates can be loaded from a file" {
   expect total(tab) == "$458.00"
 }
 
+test "a file that isn't text leaves the rates as they were, until a good one is chosen" {
+  tab = open_month(month: promised_month())
+  tab.click("Suppliers")
+  tab.click("Edit Alpha")
+  choose_file(tab, "bad.csv", [0x80, 0xFF, 0xFE])
+  expect tab.texts(css("dialog .alert.danger"))
+    == ["That file isn't text. Save the rates as CSV in UTF-8, and try again."]
+  expect tab.value("Rates") == "44, 0.0100\n447, 0.1000\n"
+  choose_file(tab, "good.csv", "44,0.05".bytes)
+  expect tab.value("Rates") == "44,0.05" and tab.count(css("dialog .alert.danger")) == 0
+}
+
 test "a supplier can be removed unless it has carried minutes" {
   tab = open_suppliers()
   add_damson(tab)
@@ -215,6 +227,13 @@ test "a list's quoted names may hold a comma or a line break" {
   name = each("UK mobile", "UK\nmobile")
   expect total_with("Destination,Prefix,Price\n\"UK, fixed\",44,0.01\n\"{name}\",447,0.10")
     == "$250.00"
+}
+
+test "a list is refused for its first bad line, counting blank lines and those in a quoted name" {
+  expect_refused(
+    "Destination,Prefix,Price\n\"UK\nfixed\",44,0.01\n\nMobile,447,x\nOther,448,y",
+    "Line 5 of the rates: A price must be from 0 to 100 dollars, with up to five places after a decimal point.",
+  )
 }
 
 test "a list with a blocked prefix is refused" {
