@@ -12,11 +12,11 @@ pub fn counted_under(codes: Codes, lines: [Line], suppliers: [Supplier]) -> List
   require lines.all(it => it.supplier < suppliers.size)
   claim counts_each_once(lines, result, suppliers)
   claim every at, line in lines {
-    is_home(line.code, codes, suppliers[line.supplier], result[at].code)
+    is_code_for(line.code, codes, suppliers[line.supplier], result[at].code)
   }
 
   lines.map(line => {
-    code = home_of(line.code, codes, suppliers[line.supplier])
+    code = code_for(line.code, codes, suppliers[line.supplier])
     if code == line.code { line } else { Line { ..line, code, destination: "" } }
   })
 }
@@ -35,20 +35,20 @@ pub spec fn counts_each_once(written: [Line], counted: [Line], suppliers: [Suppl
 }
 
 // It's the longest destination that fits, unless there's none or that has another price.
-spec fn is_home(code: Prefix, codes: Codes, supplier: Supplier, home: Prefix) -> Bool {
-  if longest_prefix(codes, code) is some(longest)
-      and supplier.route_to(longest)?.price == supplier.route_to(code)?.price {
-    home == longest
+spec fn is_code_for(dial_code: Prefix, codes: Codes, supplier: Supplier, code: Prefix) -> Bool {
+  if longest_prefix(codes, dial_code) is some(longest)
+      and supplier.route_to(longest)?.price == supplier.route_to(dial_code)?.price {
+    code == longest
   } else {
-    home == code
+    code == dial_code
   }
 }
 
-// A destination's minutes all have its own prefix's price, so it can't take in a prefix for which
-// the supplier has another.
-fn home_of(code: Prefix, codes: Codes, supplier: Supplier) -> Prefix {
-  longest = longest_prefix(codes, code) else return code
-  if price_of(longest, supplier) == price_of(code, supplier) { longest } else { code }
+// A destination's minutes all have its own prefix's price, so it can't take in a dial code for
+// which the supplier has another.
+fn code_for(dial_code: Prefix, codes: Codes, supplier: Supplier) -> Prefix {
+  longest = longest_prefix(codes, dial_code) else return dial_code
+  if price_of(longest, supplier) == price_of(dial_code, supplier) { longest } else { dial_code }
 }
 
-fn price_of(code: Prefix, supplier: Supplier) -> Price? { supplier.route_to(code)?.price }
+fn price_of(prefix: Prefix, supplier: Supplier) -> Price? { supplier.route_to(prefix)?.price }

@@ -1,6 +1,8 @@
 // Tells the minutes that an earlier report gave from those that have been sent since.
 import ../rules/batches { Batch }
-import ../rules/dial_codes { DialCodes, Dialed, Falls, Origin, Recount, parts_in, recount }
+import ../rules/dial_codes {
+  Breakdown, ByDialCode, Falls, FigureKey, Origin, Recount, parts_in, recount,
+}
 import ../rules/month { Month }
 import ../rules/tally { Tally, take_common }
 import ../rules/units { Prefix }
@@ -10,8 +12,11 @@ import ./report_lines { Line }
 // they're counted under. `rest` has every line of the report, without those minutes.
 pub data Parted { given: List<Line>, rest: List<Line> }
 
-// Some of a dial code's minutes, and the destination that has them.
-data Place { home: Prefix, minutes: Tally }
+// One supplier's calls to one dial code, in whichever destinations they're counted.
+data Calls { dial_code: Prefix, supplier: Size }
+
+// Some of those calls' minutes, and the destination that has them.
+data Place { code: Prefix, minutes: Tally }
 
 pub fn part_from_old(lines: [Line], month: Month) -> Parted {
   claim result.rest.size == lines.size
@@ -20,7 +25,7 @@ pub fn part_from_old(lines: [Line], month: Month) -> Parted {
   }
 
   claim every it in result.given {
-    lines.any(line => line.supplier == it.supplier and line.dialed == it.dialed)
+    lines.any(line => line.supplier == it.supplier and line.dial_code == it.dial_code)
   }
 
   claim if not month.has_dial_codes() { result.given.is_empty() and result.rest == lines }
@@ -28,11 +33,12 @@ pub fn part_from_old(lines: [Line], month: Month) -> Parted {
   var places = places_in(month), given = List<Line>(), rest = List<Line>()
   for line in lines {
     var left = line.minutes
-    if edit places.get((line.dialed, line.supplier)) is some(known) {
+    if edit places.get(Calls { dial_code: line.dial_code, supplier: line.supplier })
+        is some(known) {
       for edit place in known {
         minutes = take_common(edit place.minutes, edit left)
         if minutes.is_zero() { continue }
-        given.push(Line { ..line, code: place.home, minutes, destination: "" })
+        given.push(Line { ..line, code: place.code, minutes, destination: "" })
       }
     }
 
@@ -42,70 +48,74 @@ pub fn part_from_old(lines: [Line], month: Month) -> Parted {
   Parted { given, rest }
 }
 
-// Where each supplier's minutes to each dial code are. A code's new minutes never go to a shorter
-// destination than its old ones, so the shortest, which comes first, has the earliest.
-fn places_in(month: Month) -> Map<(Prefix, Size), List<Place>> {
+// Where each supplier's minutes to each dial code are. A dial code's new minutes never go to a
+// shorter destination than its old ones, so the shortest, which comes first, has the earliest.
+fn places_in(month: Month) -> Map<Calls, List<Place>> {
   claim month.has_dial_codes() or result.is_empty()
 
-  var places = Map<(Prefix, Size), List<Place>>()
+  var places = Map<Calls, List<Place>>()
   if not month.has_dial_codes() { return places }
   for it in month.destinations {
-    home = it.traffic.code
+    code = it.traffic.code
     for supplier, batches in it.kept {
-      for part in parts_in(batches, home) {
-        if part.code == home { continue }
-        places.get_or_insert((part.code, supplier), []).push(Place { home, minutes: part.minutes })
+      for part in parts_in(batches, code) {
+        if part.dial_code == code { continue }
+        places.get_or_insert(Calls { dial_code: part.dial_code, supplier }, [])
+          .push(Place { code, minutes: part.minutes })
       }
     }
   }
 
   for origin, minutes in month.fractions {
-    places.get_or_insert((origin.code, origin.supplier), [])
-      .push(Place { home: origin.home, minutes })
+    places.get_or_insert(Calls { dial_code: origin.dial_code, supplier: origin.supplier }, [])
+      .push(Place { code: origin.destination_code, minutes })
   }
 
-  for _, edit known in places { known.sort_by(it => it.home.size) }
+  for _, edit known in places { known.sort_by(it => it.code.size) }
 
   places
 }
 
 // The dial codes that the month is to remember once these lines have been counted, and the minutes
 // that it has and they don't.
-pub fn recount_all(lines: [Line], month: Month) -> (Dialed, Falls) {
+pub fn recount_all(lines: [Line], month: Month) -> (Breakdown, Falls) {
   claim month.has_dial_codes() or result.1.is_empty()
 
-  var reported = Map<(Prefix, Size), DialCodes>()
+  var reported = Map<FigureKey, ByDialCode>()
   for line in lines {
-    edit figure = reported.get_or_insert((line.code, line.supplier), DialCodes())
-    figure.get_or_insert(line.dialed, Tally()).add(line.minutes)
+    edit figure =
+      reported.get_or_insert(FigureKey { code: line.code, supplier: line.supplier }, ByDialCode())
+    figure.get_or_insert(line.dial_code, Tally()).add(line.minutes)
   }
 
   var positions = Map<Prefix, Size>()
   for at, it in month.destinations { positions[it.traffic.code] = at }
 
-  var dialed = Dialed {}, all_falls = Falls()
-  for figure, codes in take reported {
-    (home, supplier) = figure
+  var breakdown = Breakdown {}, all_falls = Falls()
+  for figure, by_dial_code in take reported {
+    FigureKey { code, supplier } = figure
     var sum = Tally()
-    for _, minutes in codes { sum.add(minutes) }
+    for _, minutes in by_dial_code { sum.add(minutes) }
     if sum.rounded() == 0 {
-      for code, minutes in codes {
-        if not minutes.is_zero() { dialed.fractions[Origin { home, supplier, code }] = minutes }
+      for dial_code, minutes in by_dial_code {
+        if not minutes.is_zero() {
+          breakdown.fractions[Origin { destination_code: code, supplier, dial_code }] = minutes
+        }
       }
 
       continue
     }
 
-    batches: [Batch] = if positions.get(home) is some(at) {
+    batches: [Batch] = if positions.get(code) is some(at) {
       month.destinations[at].kept[supplier]
     } else {
       []
     }
 
-    Recount { parts, falls } = recount(batches, home, codes)
-    dialed.parts[figure] = parts
+    Recount { parts, falls } = recount(batches, code, by_dial_code)
+    breakdown.parts[figure] = parts
     if not falls.is_empty() { all_falls[figure] = falls }
   }
 
-  (dialed, all_falls)
+  (breakdown, all_falls)
 }

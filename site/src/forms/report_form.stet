@@ -37,7 +37,7 @@ pub fn ReportForm.outcome(self, month: Month) -> Outcome {
   claim if succeeds { reprices_nothing(month, result.month, result.falls) }
   claim if succeeds { month.has_dial_codes() or result.falls.is_empty() }
 
-  Sheet { report, longer, dialed, falls } = read_report(@text, month, @counts_longer)
+  Sheet { report, longer, breakdown, falls } = read_report(@text, month, @counts_longer)
   forecasting = @forecasting() else fail Rejection {
     reasons: ["Enter the days in the month, from 28 to 31, and a day from 1 to that number."],
   }
@@ -46,7 +46,7 @@ pub fn ReportForm.outcome(self, month: Month) -> Outcome {
     fail Rejection { reasons: [explain(refusal)] }
   }
 
-  loaded.record_dial_codes(dialed)
+  loaded.record_dial_codes(breakdown)
   Outcome { month: loaded, longer, falls }
 }
 

@@ -8,12 +8,12 @@ import ./rate_sheet { cells_of, column_for }
 import ./stray_quotes { has_stray_quotes }
 import ./typed { Problem, prefix_in, read_prefix, read_tally }
 
-// `supplier` is a position, and `destination` is empty if the line names none. `dialed` is its
-// prefix as written, and `code` is the one that it's counted under, which starts out the same.
+// `supplier` is a position, and `destination` is empty if the line names none. `dial_code` is its
+// prefix as written. `code` is that of the destination it's counted under, and starts out the same.
 pub data Line {
   number: Int,
   supplier: Size,
-  dialed: Prefix,
+  dial_code: Prefix,
   code: Prefix,
   minutes: Tally,
   destination: Text,
@@ -31,7 +31,7 @@ data Columns { names: List<Text>, supplier: Size, prefix: Size, minutes: Size, d
 const bad_quotes = "It can't be read. Check its quotation marks."
 
 pub fn read_lines(text: Str, suppliers: [Supplier]) -> Lines {
-  claim result.good.all(it => it.supplier < suppliers.size and it.code == it.dialed)
+  claim result.good.all(it => it.supplier < suppliers.size and it.code == it.dial_code)
 
   var lines = Lines {}
   separator = csv.guess_separator(text)
@@ -54,7 +54,7 @@ pub fn read_lines(text: Str, suppliers: [Supplier]) -> Lines {
 
       if at == 0 { continue }
       line = read_line(row, columns, keys)
-      check_doubts(row, columns, line.code, separator, is_point_unsure)
+      check_doubts(row, columns, line.dial_code, separator, is_point_unsure)
       lines.good.push(line)
     } catch problem {
       lines.bad.push(BadLine { number: row.number, reason: problem.message })
@@ -117,12 +117,12 @@ fn read_line(row: Row, columns: Columns, keys: [Text]) -> Line {
   name = unicode.trim(cells[columns.supplier])
   supplier = keys.find(unicode.name_key(name))
     else fail Problem { message: "There's no supplier called {name}." }
-  code = prefix_in(cells[columns.prefix])
+  dial_code = prefix_in(cells[columns.prefix])
   Line {
     number: row.number,
     supplier,
-    dialed: code,
-    code,
+    dial_code,
+    code: dial_code,
     minutes: read_tally(cells[columns.minutes]) else fail Problem {
       message: "The minutes must be a number from 0 to 100,000,000, with a point before any decimals.",
     },
@@ -134,7 +134,7 @@ fn read_line(row: Row, columns: Columns, keys: [Text]) -> Line {
 fn check_doubts(
   row: Row,
   columns: Columns,
-  code: Prefix,
+  dial_code: Prefix,
   separator: csv.Separator,
   is_point_unsure: Bool,
 ) {
@@ -153,7 +153,7 @@ fn check_doubts(
       and columns.names[columns.minutes + 1] is "destination" | ""
       and not figure.has('.')
       and read_tally(next) is not none
-      and next != code {
+      and next != dial_code {
     fail Problem { message: "Its minutes seem to run on into the next cell, which has {next}." }
   }
 }

@@ -1,12 +1,20 @@
 // What a report would change. It keeps a month's suppliers, and adds any destinations at the end.
 import ../rules/deal { Goal }
-import ../rules/dial_codes { Falls, fallen_from, parts_in }
+import ../rules/dial_codes { Falls, FigureKey, fallen_from, parts_in }
 import ../rules/month { Month, Traffic }
 import ../rules/outlook { Outlook }
 import ../rules/tally { Tally }
 import ../rules/units { Minutes, Name, Prefix, Usd }
 
-pub data Lowered { destination: Name, code: Prefix, supplier: Name, from: Minutes, to: Minutes }
+// A figure that would be lower, or with a `dial_code`, just that part of one.
+pub data Lowered {
+  destination: Name,
+  code: Prefix,
+  dial_code: Prefix? = none,
+  supplier: Name,
+  from: Minutes,
+  to: Minutes,
+}
 
 // A destination that took in `count` different longer prefixes.
 pub data Longer { destination: Name, code: Prefix, count: Size }
@@ -37,7 +45,7 @@ pub fn Preview.of(before: Month, after: Month, longer: Map<Prefix, Size>, falls:
       Longer { destination: name, code, count: try longer.get(code) }
     }),
     added: after.destinations[before.destinations.size..].map(it => it.traffic),
-    lowered: lowered_figures(before, after) + lowered_codes(before, after, falls),
+    lowered: lowered_figures(before, after) + lowered_dial_codes(before, after, falls),
     crossings: crossings(was, now),
     to_come: (was.remaining(), now.remaining()),
     total: (was.total(), now.total()),
@@ -86,25 +94,26 @@ pub fn lowered_figures(before: Month, after: Month) -> List<Lowered> {
 }
 
 // A dial code is listed too if its figure has new minutes, which would hide how far it falls.
-fn lowered_codes(before: Month, after: Month, falls: Falls) -> List<Lowered> {
+fn lowered_dial_codes(before: Month, after: Month, falls: Falls) -> List<Lowered> {
   var found = List<Lowered>()
   for at, it in before.destinations {
-    Traffic { name, code: home, sent, .. } = it.traffic
+    Traffic { name, code, sent, .. } = it.traffic
     for carrier, supplier in before.suppliers {
-      own = falls.get((home, carrier)) else continue
-      left = sent[carrier] - fallen_from(home, carrier, falls)
+      own = falls.get(FigureKey { code, supplier: carrier }) else continue
+      left = sent[carrier] - fallen_from(code, carrier, falls)
       if after.destinations[at].traffic.sent[carrier] <= left { continue }
       var had = Map<Prefix, Tally>(), lost = Map<Prefix, Int>()
-      for part in parts_in(it.kept[carrier], home) {
-        had.get_or_insert(part.code, Tally()).add(part.minutes)
+      for part in parts_in(it.kept[carrier], code) {
+        had.get_or_insert(part.dial_code, Tally()).add(part.minutes)
       }
 
-      for fall in own { lost.get_or_insert(fall.code, 0) += fall.minutes }
-      for code, minutes in lost {
-        from = had[code].rounded()
+      for fall in own { lost.get_or_insert(fall.dial_code, 0) += fall.minutes }
+      for dial_code, minutes in lost {
+        from = had[dial_code].rounded()
         found.push(Lowered {
           destination: name,
           code,
+          dial_code,
           supplier: supplier.name,
           from,
           to: from - minutes,

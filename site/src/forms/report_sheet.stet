@@ -1,5 +1,5 @@
 // The switch's report as text, whose lines are added up and checked against the month.
-import ../rules/dial_codes { Dialed, Falls, fallen_from }
+import ../rules/dial_codes { Breakdown, Falls, fallen_from }
 import ../rules/month { Month }
 import ../rules/report { Figures, Report }
 import ../rules/split { Split }
@@ -18,7 +18,7 @@ pub data Rejection { reasons: List<Text> }
 data Group { sums: List<Tally>, naming: Line? = none }
 
 // `longer` has each destination that took in longer prefixes, and how many different ones.
-pub data Sheet { report: Report, longer: Map<Prefix, Size>, dialed: Dialed, falls: Falls }
+pub data Sheet { report: Report, longer: Map<Prefix, Size>, breakdown: Breakdown, falls: Falls }
 
 pub fn read_report(text: Str, month: Month, counts_longer: Bool) -> Sheet {
   spec written = read_lines(text, month.suppliers).good
@@ -42,10 +42,10 @@ pub fn read_report(text: Str, month: Month, counts_longer: Bool) -> Sheet {
   lines = if counts_longer { under_destinations(rest, month) } else { rest }
   counted = given + lines
   groups = added_up(counted, month.suppliers.size)
-  (dialed, falls) = if counts_longer or month.has_dial_codes() {
+  (breakdown, falls) = if counts_longer or month.has_dial_codes() {
     recount_all(counted, month)
   } else {
-    (Dialed {}, Falls())
+    (Breakdown {}, Falls())
   }
 
   var faults = bad
@@ -57,7 +57,7 @@ pub fn read_report(text: Str, month: Month, counts_longer: Bool) -> Sheet {
   }
 
   if not faults.is_empty() { fail Rejection { reasons: listed(faults) } }
-  Sheet { report: report_from(groups), longer: count_longer(counted), dialed, falls }
+  Sheet { report: report_from(groups), longer: count_longer(counted), breakdown, falls }
 }
 
 // Every line has its prefix in the report, and each figure is the sum of its own supplier's lines,
@@ -141,14 +141,14 @@ fn added_up(lines: [Line], supplier_count: Size) -> Map<Prefix, Group> {
 }
 
 fn count_longer(counted: [Line]) -> Map<Prefix, Size> {
-  claim if counted.all(it => it.code == it.dialed) { result.is_empty() }
+  claim if counted.all(it => it.code == it.dial_code) { result.is_empty() }
 
   var longer = Map<Prefix, Set<Prefix>>()
   for line in counted {
-    if line.code != line.dialed { longer.get_or_insert(line.code, Set()).add(line.dialed) }
+    if line.code != line.dial_code { longer.get_or_insert(line.code, Set()).add(line.dial_code) }
   }
 
-  Map.of(longer.keys(), home => (home, longer[home].size))
+  Map.of(longer.keys(), code => (code, longer[code].size))
 }
 
 // What's wrong with a line that reads well, now that it has been added to the others.

@@ -3,20 +3,22 @@ import json { Json }
 import ./tally { Tally }
 import ./units { FineUsd, Minutes, Prefix, Price }
 
-// Some minutes, before any rounding, and the prefix that a report had for them.
-pub data Part { code: Prefix, minutes: Tally }
+// Some minutes, before any rounding, and the dial code that a report had for them.
+pub data Part { dial_code: Prefix, minutes: Tally }
 
 // A month may have tens of thousands, so each is saved as a bare pair.
 pub Part is StandIn {
-  fn stand_in(self) -> (Prefix, Tally) { (@code, @minutes) }
+  fn stand_in(self) -> (Prefix, Tally) { (@dial_code, @minutes) }
 
-  fn from_stand_in(take pair: (Prefix, Tally)) -> Part? { Part { code: pair.0, minutes: pair.1 } }
+  fn from_stand_in(take pair: (Prefix, Tally)) -> Part? {
+    Part { dial_code: pair.0, minutes: pair.1 }
+  }
 }
 
-// Minutes that were entered at one price. `dialed` is none unless a report has counted longer
+// Minutes that were entered at one price. `parts` is none unless a report has counted longer
 // prefixes in their figure.
-pub data Batch { minutes: Minutes, price: Price, dialed: List<Part>? = none } where minutes > 0
-pub Batch is Json
+pub data Batch { minutes: Minutes, price: Price, parts: List<Part>? = none } where minutes > 0
+pub Batch is Json { parts as "dialed" }
 
 // The earliest to be entered comes first.
 pub type Batches = List<Batch>

@@ -1,38 +1,45 @@
-// Which of the switch's dial codes a destination's sent minutes came from. `home` is always that
-// destination's prefix, which stands for the minutes that have no dial code.
+// Which of the switch's dial codes a destination's sent minutes came from.
+//
+// A `code` is always a destination's prefix, and a `dial_code` is a prefix as a report wrote it.
+// Minutes that have no dial code have their destination's `code` in its place.
 import json { Json }
 import ./batches { Batch, Batches, Part, each_minute, has_same_prices }
 import ./tally { Tally, take_common }
 import ./units { Minutes, Prefix, Price }
 
-pub type DialCodes = Map<Prefix, Tally>
+pub type ByDialCode = Map<Prefix, Tally>
 
-pub data Origin { home: Prefix, supplier: Size, code: Prefix }
-pub Origin is Json
+// Names a figure, which is the minutes that one supplier has sent to one destination.
+pub data FigureKey { code: Prefix, supplier: Size }
+
+// Names one dial code's share of a figure.
+pub data Origin { destination_code: Prefix, supplier: Size, dial_code: Prefix }
+
+// Saved months and backups have these older names.
+pub Origin is Json {
+  destination_code as "home"
+  dial_code as "code"
+}
 
 // A figure that rounds to nothing has no batch to keep its dial codes, and perhaps no destination.
 pub type Fractions = Map<Origin, Tally>
 
-// All that a report says of dial codes. `parts` has each figure's, the earliest first, by its
-// destination's prefix and its supplier.
-pub data Dialed {
-  parts: Map<(Prefix, Size), List<Part>> = Map(),
-  fractions: Fractions = Fractions(),
-}
+// All that a report says of dial codes. Each figure's parts have the earliest first.
+pub data Breakdown { parts: Map<FigureKey, List<Part>> = Map(), fractions: Fractions = Fractions() }
 
 // Whole minutes that a report no longer has for a dial code, and the position of their batch.
-pub data Fall { batch: Size, code: Prefix, minutes: Minutes }
+pub data Fall { batch: Size, dial_code: Prefix, minutes: Minutes }
 
-// Only the figures that have some are here, by their destination's prefix and their supplier.
-pub type Falls = Map<(Prefix, Size), List<Fall>>
+// Only the figures that have some are here.
+pub type Falls = Map<FigureKey, List<Fall>>
 
 // The destination's form may have raised or lowered a batch since a report gave its dial codes.
-fn parts_of(batch: Batch, home: Prefix) -> List<Part> {
-  var parts: List<Part> = batch.dialed else [], sum = Tally()
+fn parts_of(batch: Batch, code: Prefix) -> List<Part> {
+  var parts: List<Part> = batch.parts else [], sum = Tally()
   for part in parts { sum.add(part.minutes) }
 
   typed = batch.minutes - sum.rounded()
-  if typed > 0 { parts.push(Part { code: home, minutes: Tally(typed) }) }
+  if typed > 0 { parts.push(Part { dial_code: code, minutes: Tally(typed) }) }
   if typed < 0 {
     var room = Tally(batch.minutes)
     for edit part in parts { part.minutes = take_common(edit room, edit part.minutes) }
@@ -41,31 +48,33 @@ fn parts_of(batch: Batch, home: Prefix) -> List<Part> {
   parts
 }
 
-fn as_parts(codes: DialCodes) -> List<Part> { codes.map((code, minutes) => Part { code, minutes }) }
+fn as_parts(tallies: ByDialCode) -> List<Part> {
+  tallies.map((dial_code, minutes) => Part { dial_code, minutes })
+}
 
-pub fn parts_in(batches: [Batch], home: Prefix) -> List<Part> {
-  batches.flat_map(it => parts_of(it, home))
+pub fn parts_in(batches: [Batch], code: Prefix) -> List<Part> {
+  batches.flat_map(it => parts_of(it, code))
 }
 
 // Gives each batch its share of the parts, in order. The last also takes what was rounded off.
-pub fn with_dial_codes(batches: [Batch], home: Prefix, take parts: List<Part>) -> Batches {
+pub fn with_dial_codes(batches: [Batch], code: Prefix, take parts: List<Part>) -> Batches {
   claim has_same_prices(batches, result)
 
   parts.retain(it => not it.minutes.is_zero())
-  has_longer = parts.any(it => it.code != home)
+  has_longer = parts.any(it => it.dial_code != code)
   var noted = Batches(), next = 0
   for at, batch in batches {
     invariant has_same_prices(batches[..at], noted)
 
-    var room = Tally(batch.minutes), dialed = DialCodes()
+    var room = Tally(batch.minutes), share = ByDialCode()
     if at == batches.size - 1 { room.add(Tally(1)) }
     while next < parts.size and not room.is_zero() {
       edit part = parts[next]
-      dialed.get_or_insert(part.code, Tally()).add(take_common(edit room, edit part.minutes))
+      share.get_or_insert(part.dial_code, Tally()).add(take_common(edit room, edit part.minutes))
       if part.minutes.is_zero() { next += 1 }
     }
 
-    noted.push(Batch { ..batch, dialed: if has_longer { as_parts(dialed) } else { none } })
+    noted.push(Batch { ..batch, parts: if has_longer { as_parts(share) } else { none } })
   }
 
   noted
@@ -76,15 +85,16 @@ pub data Recount { parts: List<Part>, falls: List<Fall> }
 
 // Finds a figure's sent minutes among those that a report has for it. The rest are new, and come
 // last.
-pub fn recount(batches: [Batch], home: Prefix, take reported: DialCodes) -> Recount {
-  claim batches.any(it => it.dialed is not none) or result.falls.is_empty()
+pub fn recount(batches: [Batch], code: Prefix, take reported: ByDialCode) -> Recount {
+  claim batches.any(it => it.parts is not none) or result.falls.is_empty()
 
   // Each dial code has the first call on its own line.
   var sought = List<Sought>()
   for batch, it in batches {
-    for part in parts_of(it, home) {
+    for part in parts_of(it, code) {
       var missing = part
-      found = take_common(edit missing.minutes, edit reported.get_or_insert(part.code, Tally()))
+      found =
+        take_common(edit missing.minutes, edit reported.get_or_insert(part.dial_code, Tally()))
       sought.push(Sought { batch, found: Part { ..part, minutes: found }, missing })
     }
   }
@@ -93,12 +103,12 @@ pub fn recount(batches: [Batch], home: Prefix, take reported: DialCodes) -> Reco
   var parts = List<Part>(), falls = List<Fall>()
   for edit it in sought {
     parts.push(it.found)
-    find_under_other_codes(edit it.missing, home, edit reported, edit parts)
+    find_under_other_dial_codes(edit it.missing, code, edit reported, edit parts)
 
     // A batch that has no dial codes is among the latest, which a lower figure takes off anyway.
     minutes = it.missing.minutes.rounded_down()
-    if minutes > 0 and batches[it.batch].dialed is not none {
-      falls.push(Fall { batch: it.batch, code: it.missing.code, minutes })
+    if minutes > 0 and batches[it.batch].parts is not none {
+      falls.push(Fall { batch: it.batch, dial_code: it.missing.dial_code, minutes })
     }
   }
 
@@ -108,19 +118,19 @@ pub fn recount(batches: [Batch], home: Prefix, take reported: DialCodes) -> Reco
 // One of a batch's parts, while it's being looked for in a report.
 data Sought { batch: Size, found: Part, missing: Part }
 
-// The same calls may be reported by a shorter or a longer code than before. A line for the
+// The same calls may be reported by a shorter or a longer dial code than before. A line for the
 // destination's own prefix names no dial code, so the minutes keep the one that they have.
-fn find_under_other_codes(
+fn find_under_other_dial_codes(
   edit missing: Part,
-  home: Prefix,
-  edit reported: DialCodes,
+  code: Prefix,
+  edit reported: ByDialCode,
   edit found: List<Part>,
 ) {
-  for code, edit minutes in reported {
+  for dial_code, edit minutes in reported {
     if missing.minutes.is_zero() { return }
-    if code.starts_with(missing.code) or missing.code.starts_with(code) {
+    if dial_code.starts_with(missing.dial_code) or missing.dial_code.starts_with(dial_code) {
       found.push(Part {
-        code: if code == home { missing.code } else { code },
+        dial_code: if dial_code == code { missing.dial_code } else { dial_code },
         minutes: take_common(edit missing.minutes, edit minutes),
       })
     }
@@ -128,10 +138,10 @@ fn find_under_other_codes(
 }
 
 // Each supplier's sent minutes to a destination, without those that have fallen away.
-pub fn staying(kept: [Batches], home: Prefix, falls: Falls) -> List<Batches> {
+pub fn staying(kept: [Batches], code: Prefix, falls: Falls) -> List<Batches> {
   claim result.size == kept.size
   claim every at, batches in kept {
-    if falls.get((home, at)) is some(own) {
+    if falls.get(FigureKey { code, supplier: at }) is some(own) {
       result[at] == without(batches, own)
     } else {
       result[at] == batches
@@ -140,7 +150,7 @@ pub fn staying(kept: [Batches], home: Prefix, falls: Falls) -> List<Batches> {
 
   claim if falls.is_empty() { result == kept }
 
-  List.filled_by(kept.size, at => if falls.get((home, at)) is some(own) {
+  List.filled_by(kept.size, at => if falls.get(FigureKey { code, supplier: at }) is some(own) {
     without(kept[at], own)
   } else {
     kept[at]
@@ -166,8 +176,8 @@ fn without(batches: [Batch], falls: [Fall]) -> Batches {
 }
 
 // How many whole minutes a figure loses.
-pub fn fallen_from(home: Prefix, supplier: Size, falls: Falls) -> Int {
-  if falls.get((home, supplier)) is some(own) { own.sum(it => it.minutes) } else { 0 }
+pub fn fallen_from(code: Prefix, supplier: Size, falls: Falls) -> Int {
+  if falls.get(FigureKey { code, supplier }) is some(own) { own.sum(it => it.minutes) } else { 0 }
 }
 
 // The suppliers after one that's removed each move up a place.

@@ -4,9 +4,9 @@ import json { Json }
 import unicode
 import ./batches { Batches, each_minute, is_resized, minutes_of, resized }
 import ./dial_codes {
-  Dialed, Falls, Fractions, parts_in, staying, with_dial_codes, without_supplier,
+  Breakdown, Falls, FigureKey, Fractions, parts_in, staying, with_dial_codes, without_supplier,
 }
-import ./sent { drops_idle_supplier, keeps_sent, only_notes_codes, only_reprices }
+import ./sent { drops_idle_supplier, keeps_sent, only_notes_dial_codes, only_reprices }
 import ./split { Split, left_to_send, spread, sums_in_order }
 import ./supplier { Route, Supplier, cheapest_first, is_cheapest }
 import ./units { Minutes, Name, Prefix }
@@ -383,14 +383,14 @@ pub fn Month.record_sent(edit self, at: Size, sent: Split, forecast: Minutes, fa
 }
 
 // Records which dial codes a report's figures came from.
-pub fn Month.record_dial_codes(edit self, dialed: Dialed) {
-  claim only_notes_codes(old self, self)
+pub fn Month.record_dial_codes(edit self, breakdown: Breakdown) {
+  claim only_notes_dial_codes(old self, self)
 
   var destinations = List<Destination>()
   for it in @destinations {
     var noted = it
     for at, batches in it.kept {
-      if dialed.parts.get((it.traffic.code, at)) is some(parts) {
+      if breakdown.parts.get(FigureKey { code: it.traffic.code, supplier: at }) is some(parts) {
         noted.kept[at] = with_dial_codes(batches, it.traffic.code, parts)
       }
     }
@@ -398,13 +398,13 @@ pub fn Month.record_dial_codes(edit self, dialed: Dialed) {
     destinations.push(noted)
   }
 
-  (@destinations, @fractions) = (destinations, dialed.fractions)
+  (@destinations, @fractions) = (destinations, breakdown.fractions)
 }
 
 pub fn Month.has_dial_codes(self) -> Bool {
   not @fractions.is_empty()
     or @destinations.any(
-      it => it.kept.any(batches => batches.any(batch => batch.dialed is not none))
+      it => it.kept.any(batches => batches.any(batch => batch.parts is not none))
     )
 }
 

@@ -79,7 +79,7 @@ pub spec fn only_reprices(before: Month, after: Month, supplier: Size) -> Bool {
 }
 
 // Only the dial codes of sent minutes differ.
-pub spec fn only_notes_codes(before: Month, after: Month) -> Bool {
+pub spec fn only_notes_dial_codes(before: Month, after: Month) -> Bool {
   identical(after.suppliers, before.suppliers)
     and after.destinations.size == before.destinations.size
     and every at, it in before.destinations {

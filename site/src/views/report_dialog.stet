@@ -208,7 +208,7 @@ view Changes(preview: Preview) {
       <ul class="lowered">
         for at, it in preview.lowered key at {
           <li>
-            "{it.supplier} to {name_and_prefix(it.destination, it.code)}: from {it.from.with_commas()} to {it.to.with_commas()}"
+            "{it.supplier} to {name_and_prefix(it.destination, it.dial_code else it.code)}: from {it.from.with_commas()} to {it.to.with_commas()}"
           </li>
         }
       </ul>
@@ -217,8 +217,8 @@ view Changes(preview: Preview) {
 }
 
 // A destination that came with no name is named by its prefix, which needn't be said twice.
-fn name_and_prefix(name: Str, code: Str) -> Text {
-  if name == "+{code}" { name } else { "{name} (+{code})" }
+fn name_and_prefix(name: Str, prefix: Str) -> Text {
+  if name == "+{prefix}" { name } else { "{name} (+{prefix})" }
 }
 
 fn describe(crossing: Crossing) -> Text {

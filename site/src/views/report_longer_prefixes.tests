@@ -28,7 +28,7 @@ const longer_preview: List<Text> = [
 fn with_4471(take destination: Destination, suppliers: [Size]) -> Destination {
   for at in suppliers {
     edit batch = destination.kept[at][0]
-    batch.dialed = [Part { code: "4471", minutes: Tally(batch.minutes) }]
+    batch.parts = [Part { dial_code: "4471", minutes: Tally(batch.minutes) }]
   }
 
   destination
