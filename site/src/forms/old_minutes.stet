@@ -8,9 +8,9 @@ import ../rules/tally { Tally, take_common }
 import ../rules/units { Prefix }
 import ./report_lines { Line }
 
-// `given` has the minutes that the month knows by their dial codes, as lines for the prefixes that
-// they're counted under. `rest` has every line of the report, without those minutes.
-pub data Parted { given: List<Line>, rest: List<Line> }
+// `old_minutes` has those that the month knows by their dial codes, as lines for the destinations
+// that have them. `others` has every line of the report, without those minutes.
+pub data Parted { old_minutes: List<Line>, others: List<Line> }
 
 // One supplier's calls to one dial code, in whichever destinations they're counted.
 data Calls { dial_code: Prefix, supplier: Size }
@@ -18,34 +18,34 @@ data Calls { dial_code: Prefix, supplier: Size }
 // Some of those calls' minutes, and the destination that has them.
 data Place { code: Prefix, minutes: Tally }
 
-pub fn part_from_old(lines: [Line], month: Month) -> Parted {
-  claim result.rest.size == lines.size
+pub fn set_old_apart(lines: [Line], month: Month) -> Parted {
+  claim result.others.size == lines.size
   claim every at, line in lines {
-    result.rest[at] == Line { ..line, minutes: result.rest[at].minutes }
+    result.others[at] == Line { ..line, minutes: result.others[at].minutes }
   }
 
-  claim every it in result.given {
+  claim every it in result.old_minutes {
     lines.any(line => line.supplier == it.supplier and line.dial_code == it.dial_code)
   }
 
-  claim if not month.has_dial_codes() { result.given.is_empty() and result.rest == lines }
+  claim if not month.has_dial_codes() { result.old_minutes.is_empty() and result.others == lines }
 
-  var places = places_in(month), given = List<Line>(), rest = List<Line>()
+  var places = places_in(month), old_minutes = List<Line>(), others = List<Line>()
   for line in lines {
     var left = line.minutes
-    if edit places.get(Calls { dial_code: line.dial_code, supplier: line.supplier })
-        is some(known) {
+    calls = Calls { dial_code: line.dial_code, supplier: line.supplier }
+    if edit places.get(calls) is some(known) {
       for edit place in known {
         minutes = take_common(edit place.minutes, edit left)
         if minutes.is_zero() { continue }
-        given.push(Line { ..line, code: place.code, minutes, destination: "" })
+        old_minutes.push(Line { ..line, code: place.code, minutes, destination: "" })
       }
     }
 
-    rest.push(Line { ..line, minutes: left })
+    others.push(Line { ..line, minutes: left })
   }
 
-  Parted { given, rest }
+  Parted { old_minutes, others }
 }
 
 // Where each supplier's minutes to each dial code are. A dial code's new minutes never go to a
@@ -81,18 +81,11 @@ fn places_in(month: Month) -> Map<Calls, List<Place>> {
 pub fn recount_all(lines: [Line], month: Month) -> (Breakdown, Falls) {
   claim month.has_dial_codes() or result.1.is_empty()
 
-  var reported = Map<FigureKey, ByDialCode>()
-  for line in lines {
-    edit figure =
-      reported.get_or_insert(FigureKey { code: line.code, supplier: line.supplier }, ByDialCode())
-    figure.get_or_insert(line.dial_code, Tally()).add(line.minutes)
-  }
-
   var positions = Map<Prefix, Size>()
   for at, it in month.destinations { positions[it.traffic.code] = at }
 
   var breakdown = Breakdown {}, all_falls = Falls()
-  for figure, by_dial_code in take reported {
+  for figure, by_dial_code in take by_figure(lines) {
     FigureKey { code, supplier } = figure
     var sum = Tally()
     for _, minutes in by_dial_code { sum.add(minutes) }
@@ -118,4 +111,15 @@ pub fn recount_all(lines: [Line], month: Month) -> (Breakdown, Falls) {
   }
 
   (breakdown, all_falls)
+}
+
+fn by_figure(lines: [Line]) -> Map<FigureKey, ByDialCode> {
+  var reported = Map<FigureKey, ByDialCode>()
+  for line in lines {
+    edit figure =
+      reported.get_or_insert(FigureKey { code: line.code, supplier: line.supplier }, ByDialCode())
+    figure.get_or_insert(line.dial_code, Tally()).add(line.minutes)
+  }
+
+  reported
 }

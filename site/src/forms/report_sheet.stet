@@ -1,154 +1,79 @@
-// The switch's report as text, whose lines are added up and checked against the month.
+// The steps from the text of the switch's report to its figures, or to the reasons for refusing it.
 import ../rules/dial_codes { Breakdown, Falls, fallen_from }
 import ../rules/month { Month }
-import ../rules/report { Figures, Report }
-import ../rules/split { Split }
-import ../rules/tally { Tally }
-import ../rules/units { Minutes, Name, Prefix, max_minutes }
-import ./longer_prefixes { counted_under, counts_each_once }
-import ./old_minutes { Parted, part_from_old, recount_all }
-import ./report_lines { BadLine, Line, Lines, read_lines }
+import ../rules/report { Report }
+import ../rules/units { Name, Prefix, max_minutes }
+import ./longer_prefixes { count_longer, under_destinations }
+import ./old_minutes { recount_all, set_old_apart }
+import ./report_lines { BadLine, Line, read_lines }
+import ./report_sums { Group, added_up, adds_up, report_from }
 
 const max_listed = 20
 
 // Why a report can't be loaded, in sentences.
 pub data Rejection { reasons: List<Text> }
 
-// All of the lines for one prefix. `naming` is the first of them that names its destination.
-data Group { sums: List<Tally>, naming: Line? = none }
-
 // `longer` has each destination that took in longer prefixes, and how many different ones.
 pub data Sheet { report: Report, longer: Map<Prefix, Size>, breakdown: Breakdown, falls: Falls }
 
 pub fn read_report(text: Str, month: Month, counts_longer: Bool) -> Sheet {
-  spec written = read_lines(text, month.suppliers).good
-  spec parted = part_from_old(written, month)
+  spec as_written = read_lines(text, month.suppliers).good
+  spec as_parted = set_old_apart(as_written, month)
   claim if succeeds { month.has_dial_codes() or result.falls.is_empty() }
   claim if succeeds and not counts_longer and not month.has_dial_codes() {
-    adds_up(written, result.report) and result.longer.is_empty()
+    adds_up(as_written, result.report) and result.longer.is_empty()
   }
 
-  claim if succeeds and not counts_longer { adds_up(parted.given + parted.rest, result.report) }
+  claim if succeeds and not counts_longer {
+    adds_up(as_parted.old_minutes + as_parted.others, result.report)
+  }
+
   claim if succeeds and counts_longer {
-    adds_up(parted.given + under_destinations(parted.rest, month), result.report)
+    adds_up(as_parted.old_minutes + under_destinations(as_parted.others, month), result.report)
   }
 
-  Lines { good, bad } = read_lines(text, month.suppliers)
-  if good.is_empty() and bad.is_empty() {
+  // 1. Read each line by itself.
+  written = read_lines(text, month.suppliers)
+  if written.good.is_empty() and written.bad.is_empty() {
     fail Rejection { reasons: ["The report has no lines of minutes."] }
   }
 
-  Parted { given, rest } = part_from_old(good, month)
-  lines = if counts_longer { under_destinations(rest, month) } else { rest }
-  counted = given + lines
+  // 2. Find each minute's destination. Old minutes stay in the one that has them.
+  var parted = set_old_apart(written.good, month)
+  if counts_longer { parted.others = under_destinations(parted.others, month) }
+  counted = parted.old_minutes + parted.others
+
+  // 3. Add up each figure, and compare its dial codes with those that the month remembers.
   groups = added_up(counted, month.suppliers.size)
-  (breakdown, falls) = if counts_longer or month.has_dial_codes() {
-    recount_all(counted, month)
-  } else {
-    (Breakdown {}, Falls())
-  }
+  (breakdown, falls) = recount_if_needed(counted, month, counts_longer)
 
-  var faults = bad
-  for line in lines {
-    group = groups.get(line.code) else panic("every line has its group")
-    if fault_of(line, group, month, falls) is some(reason) {
-      faults.push(BadLine { number: line.number, reason })
-    }
-  }
-
+  // 4. Refuse the whole report if any line is bad.
+  faults = written.bad + faults_in(parted.others, groups, month, falls)
   if not faults.is_empty() { fail Rejection { reasons: listed(faults) } }
   Sheet { report: report_from(groups), longer: count_longer(counted), breakdown, falls }
 }
 
-// Every line has its prefix in the report, and each figure is the sum of its own supplier's lines,
-// rounded once.
-spec fn adds_up(lines: [Line], report: Report) -> Bool {
-  lines.all(it => report.has(it.code)) and every code, figures in report {
-    every supplier, minutes in figures.sent { minutes == sum_of(lines, code, supplier).rounded() }
+// A month begins to remember dial codes with the box for longer prefixes. Without it, and with none
+// remembered, every line is under its own prefix, so there's no dial code to keep and none to fall.
+// A recount would still keep the figures that round to nothing, and tie later reports to them.
+fn recount_if_needed(counted: [Line], month: Month, counts_longer: Bool) -> (Breakdown, Falls) {
+  if counts_longer or month.has_dial_codes() {
+    recount_all(counted, month)
+  } else {
+    (Breakdown {}, Falls())
   }
 }
 
-spec fn sum_of(lines: [Line], code: Prefix, supplier: Size) -> Tally {
-  claim if lines.all(it => it.code != code) { result == Tally() }
-
-  last = lines.last() else return Tally()
-  earlier = sum_of(lines[..lines.size - 1], code, supplier)
-  if last.code == code and last.supplier == supplier { earlier.plus(last.minutes) } else { earlier }
-}
-
-// Lines are also counted under the destinations that this report adds, wherever that gives other
-// figures.
-fn under_destinations(lines: [Line], month: Month) -> List<Line> {
-  require lines.all(it => it.supplier < month.suppliers.size)
-  claim counts_each_once(lines, result, month.suppliers)
-
-  // No line is counted under a shorter prefix than that of a destination that it begins with.
-  claim every at, line in lines {
-    every it in month.destinations {
-      if line.code.starts_with(it.traffic.code) { result[at].code.starts_with(it.traffic.code) }
-    }
-  }
-
-  var codes = Map.of(month.destinations, it => (it.traffic.code, true))
-  var counted = counted_under(codes, lines, month.suppliers)
-  loop {
-    invariant month.destinations.all(it => codes.has(it.traffic.code))
-
-    sent = whole_minutes(counted, month.suppliers.size)
-    if sent.all((code, _) => codes.has(code)) { return counted }
-    for code, _ in sent { codes[code] = true }
-
-    again = counted_under(codes, lines, month.suppliers)
-    if whole_minutes(again, month.suppliers.size) == sent { return counted }
-    counted = again
-  }
-}
-
-// Each supplier's figure, for just the prefixes that have minutes after rounding.
-fn whole_minutes(lines: [Line], supplier_count: Size) -> Map<Prefix, List<Int>> {
-  var sent = Map<Prefix, List<Int>>()
-  for code, group in added_up(lines, supplier_count) {
-    figures = group.sums.map(sum => sum.rounded())
-    if figures.any(it => it > 0) { sent[code] = figures }
-  }
-
-  sent
-}
-
-fn added_up(lines: [Line], supplier_count: Size) -> Map<Prefix, Group> {
-  require lines.all(it => it.supplier < supplier_count)
-  claim lines.all(it => result.has(it.code))
-  claim every code, group in result {
-    group.sums.size == supplier_count
-      and every supplier, sum in group.sums { sum == sum_of(lines, code, supplier) }
-  }
-
-  var groups = Map<Prefix, Group>()
-  for at, line in lines {
-    invariant lines[..at].all(it => groups.has(it.code))
-    invariant every code, group in groups {
-      group.sums.size == supplier_count
-        and every supplier, sum in group.sums { sum == sum_of(lines[..at], code, supplier) }
-    }
-
-    edit group =
-      groups.get_or_insert(line.code, Group { sums: List.filled(supplier_count, Tally()) })
-    group.sums[line.supplier].add(line.minutes)
-    if group.naming is none and not line.destination.is_empty() { group.naming = line }
-  }
-
-  groups
-}
-
-fn count_longer(counted: [Line]) -> Map<Prefix, Size> {
-  claim if counted.all(it => it.code == it.dial_code) { result.is_empty() }
-
-  var longer = Map<Prefix, Set<Prefix>>()
-  for line in counted {
-    if line.code != line.dial_code { longer.get_or_insert(line.code, Set()).add(line.dial_code) }
-  }
-
-  Map.of(longer.keys(), code => (code, longer[code].size))
+fn faults_in(
+  lines: [Line],
+  groups: Map<Prefix, Group>,
+  month: Month,
+  falls: Falls,
+) -> List<BadLine> {
+  lines.filter_map(line => {
+    group = groups.get(line.code) else panic("every line has its group")
+    BadLine { number: line.number, reason: try fault_of(line, group, month, falls) }
+  })
 }
 
 // What's wrong with a line that reads well, now that it has been added to the others.
@@ -175,26 +100,6 @@ fn fault_of(line: Line, group: Group, month: Month, falls: Falls) -> Text? {
   }
 
   none
-}
-
-fn report_from(groups: Map<Prefix, Group>) -> Report {
-  claim every code, _ in groups { result.has(code) }
-  claim every code, figures in result {
-    groups.get(code) is some(group)
-      and figures.sent.size == group.sums.size
-      and every supplier, minutes in figures.sent { minutes == group.sums[supplier].rounded() }
-  }
-
-  var report = Report()
-  for code, group in groups { report[code] = group.figures(code) }
-
-  report
-}
-
-// A name that's too long has been refused by now, unless it won't be used.
-fn Group.figures(self, code: Prefix) -> Figures {
-  sent: Split = @sums.map(sum => Minutes(sum.rounded()))
-  Figures { name: Name.of(@naming?.destination else "") else "+{code}", sent }
 }
 
 fn listed(take faults: List<BadLine>) -> List<Text> {

@@ -1,5 +1,6 @@
 import ../rules/fixtures { promised_month, supplier }
 import ../rules/report { with_report }
+import ../rules/split { Split }
 
 const headings = "Supplier,Prefix,Minutes,Destination\n"
 
