@@ -5,7 +5,7 @@ import ../rules/report { Forecasting, Pace, is_loaded, with_report }
 import ../rules/sent { only_adds_sent, reprices_nothing }
 import ../rules/units { Prefix }
 import ../words { explain }
-import ./report_preview { lowered_figures }
+import ./report_preview { needs_lowering_box }
 import ./report_sheet { Rejection, Sheet, read_report }
 
 // `day` and `days` count only with `follows_pace`. `counts_longer` and `lowers_sent` are the boxes.
@@ -60,7 +60,7 @@ pub fn ReportForm.save(self, edit month: Month) {
   claim @lowers_sent or only_adds_sent(old month, month)
 
   Outcome { month: loaded, falls, .. } = @outcome(month)
-  if not @lowers_sent and not (falls.is_empty() and lowered_figures(month, loaded).is_empty()) {
+  if not @lowers_sent and needs_lowering_box(month, loaded, falls) {
     fail Rejection { reasons: ["This report lowers minutes already sent, which needs the box."] }
   }
 

@@ -28,6 +28,7 @@ pub data Preview {
   longer: List<Longer>,
   added: List<Traffic>,
   lowered: List<Lowered>,
+  needs_lowering_box: Bool,
   crossings: List<Crossing>,
   to_come: (Int, Int),
   total: (Usd, Usd),
@@ -46,6 +47,7 @@ pub fn Preview.of(before: Month, after: Month, longer: Map<Prefix, Size>, falls:
     }),
     added: after.destinations[before.destinations.size..].map(it => it.traffic),
     lowered: lowered_figures(before, after) + lowered_dial_codes(before, after, falls),
+    needs_lowering_box: needs_lowering_box(before, after, falls),
     crossings: crossings(was, now),
     to_come: (was.remaining(), now.remaining()),
     total: (was.total(), now.total()),
@@ -66,7 +68,12 @@ fn new_minutes_with(supplier: Size, before: Month, after: Month, falls: Falls) -
   sum
 }
 
-pub fn lowered_figures(before: Month, after: Month) -> List<Lowered> {
+// The form's Load button and its save both go by this.
+pub fn needs_lowering_box(before: Month, after: Month, falls: Falls) -> Bool {
+  not falls.is_empty() or not lowered_figures(before, after).is_empty()
+}
+
+fn lowered_figures(before: Month, after: Month) -> List<Lowered> {
   require after.suppliers.size == before.suppliers.size
   require after.destinations.size >= before.destinations.size
   claim result.is_empty() == every at, it in before.destinations {

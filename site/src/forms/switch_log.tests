@@ -7,6 +7,7 @@ import ../rules/month { Month, Traffic }
 import ../rules/units { FineUsd, Prefix, Price }
 import ./report_fixtures { form_of, listed_price }
 import ./report_form { ReportForm }
+import ./report_preview { Preview }
 
 const dial_codes: List<Prefix> = ["4471", "44712", "4472", "4473", "4480", "331"]
 const prefixes: List<Prefix> = ["44", "447", "4471", "44712", "4472", "33"]
@@ -196,5 +197,21 @@ test "whatever came before, each line is counted once, and a second load changes
 
     pass_time(edit month, edit dice)
     edit_by_hand(edit month, edit dice)
+  }
+}
+
+test "a report needs the box for lowering just when its preview lists something lowered" (
+  seed: u32,
+) {
+  var dice = random.new(seed)
+  var month = first_month(edit dice)
+  for _ in 0..8 {
+    form = switch_report(any_counts(month, 7, edit dice), dice.below(4) > 0, false)
+    outcome = form.outcome(month)
+    preview = Preview.of(month, outcome.month, outcome.longer, outcome.falls)
+    expect preview.lowered.is_empty() == not preview.needs_lowering_box
+    expect preview.lowered.is_empty() == (loaded(month, form) is not none)
+    month = outcome.month
+    pass_time(edit month, edit dice)
   }
 }

@@ -30,7 +30,7 @@ pub view ReportDialog(on.close) {
   live verdict = verdict_on(@entry, @previewed)
   live can_load = not @is_stale
     and @verdict is :ready(preview)
-    and (@entry.lowers_sent or preview.lowered.is_empty())
+    and (@entry.lowers_sent or not preview.needs_lowering_box)
 
   // The box for lowering was ticked for the figures that were listed then.
   fn preview_afresh() {
