@@ -2,12 +2,11 @@
 //
 // Each line has a prefix, a price and perhaps a quality. If the first line names the columns, they
 // may be in any order, and others are ignored.
-import csv
 import unicode
 import ../rules/rates { Rate, RateList }
 import ../rules/units { Prefix }
 import ../words { price_digits }
-import ./stray_quotes { has_stray_quotes }
+import ./rows { Row, cell_at, column_for, walk_rows }
 import ./typed { Problem, prefix_in, price_in, quality_in, read_prefix, read_price }
 
 data Columns {
@@ -18,63 +17,60 @@ data Columns {
   count: Size = 3,
 }
 
+// A list is refused at its first bad line.
 pub fn read_rates(text: Str) -> RateList {
-  separator = csv.guess_separator(text)
-  var reader = csv.reader(csv.repair(text, separator), separator)
   var rates = RateList(), columns: Columns? = none
-  {
-    while reader.next() {
-      if reader.row.all(cell => cell.is_blank()) { continue }
-      named = if columns is none { named_columns(reader.row) } else { none }
-      present = named else columns else Columns {}
-      if has_stray_quotes(reader.row, separator, named is not none, it => present.has_rate(it)) {
-        fail csv.ParseError { line: reader.line, kind: :bare_quote }
-      }
-
-      check_not_blocked(cells_of(reader.row))
-      if named is none { add_rate(edit rates, reader.row, present) } else { columns = named }
-    }
-  } catch failure {
-    message = match failure {
-      Problem(problem) => "Line {reader.line} of the rates: {problem.message}"
-      csv.ParseError(error) =>
-        "Line {error.line} of the rates can't be read. Check its quotation marks."
-    }
-
-    fail Problem { message }
-  }
+  walk_rows(text, found => match found {
+    :row(row) => read_row(row, edit columns, edit rates)
+    :unreadable(_, bad_line) => fail bad_quotes(bad_line)
+  })
 
   rates
 }
 
-fn named_columns(row: [Text]) -> Columns? {
-  names = row.map(cell => cell.trim().lower_ascii())
+// `columns` is none until a row has named them.
+fn read_row(row: Row, edit columns: Columns?, edit rates: RateList) {
+  named = if columns is none {
+    named_columns(row.fields) catch problem { fail on_line(row.number, problem) }
+  } else {
+    none
+  }
+
+  present = named else columns else Columns {}
+  if row.has_stray_quotes(named is not none, it => present.has_rate(it)) {
+    fail bad_quotes(row.number)
+  }
+
+  {
+    check_not_blocked(row.cells())
+    if named is none { add_rate(edit rates, row, present) } else { columns = named }
+  } catch problem {
+    fail on_line(row.number, problem)
+  }
+}
+
+fn on_line(number: Int, problem: Problem) -> Problem {
+  Problem { message: "Line {number} of the rates: {problem.message}" }
+}
+
+fn bad_quotes(number: Int) -> Problem {
+  Problem { message: "Line {number} of the rates can't be read. Check its quotation marks." }
+}
+
+fn named_columns(fields: [Text]) -> Columns? {
+  names = fields.map(field => field.trim().lower_ascii())
   Columns {
     prefix: try column_for("prefix", names, ["prefix", "code", "dial code", "dialing prefix"]),
     price: try column_for("price", names, ["price", "rate"]),
     quality: column_for("quality", names, ["quality"]),
     country: column_for("country code", names, ["country code"]),
-    count: row.size,
+    count: fields.size,
   }
 }
 
-fn Columns.has_rate(self, row: [Text]) -> Bool {
-  cells = cells_of(row)
-  read_prefix(cells.get(@prefix) else "") is not none
-    and read_price(cells.get(@price) else "") is not none
-}
-
-pub fn column_for(purpose: Str, names: [Text], spellings: [Str]) -> Size? {
-  if names.count(name => spellings.has(name)) > 1 {
-    fail Problem { message: "Two columns could be the {purpose}. Rename the one to leave out." }
-  }
-
-  names.find_where(name => spellings.has(name))
-}
-
-// A line that has no separator is split at its spaces.
-pub fn cells_of(row: [Text]) -> List<Text> {
-  if row.size == 1 { row[0].words().list().map(word => Text(word)) } else { row }
+fn Columns.has_rate(self, cells: [Text]) -> Bool {
+  read_prefix(cell_at(cells, @prefix)) is not none
+    and read_price(cell_at(cells, @price)) is not none
 }
 
 fn check_not_blocked(cells: [Text]) {
@@ -88,8 +84,8 @@ fn check_not_blocked(cells: [Text]) {
   }
 }
 
-fn add_rate(edit rates: RateList, row: [Text], columns: Columns) {
-  cells = cells_of(row)
+fn add_rate(edit rates: RateList, row: Row, columns: Columns) {
+  cells = row.cells()
   if cells.size <= max(columns.prefix, columns.price) or cells.size > columns.count {
     fail Problem {
       message: "It needs a prefix, a price and perhaps a quality, as in 447, 0.0125, 80.",
@@ -97,9 +93,9 @@ fn add_rate(edit rates: RateList, row: [Text], columns: Columns) {
   }
 
   prefix = prefix_in(cells[columns.prefix])
-  check_country(prefix, unicode.trim(cells.get(columns.country else cells.size) else ""))
+  check_country(prefix, unicode.trim(cell_at(cells, columns.country)))
   if rates.has(prefix) { fail Problem { message: "+{prefix} is listed twice." } }
-  has_spaces = row.size == 1 or cells[columns.prefix].trim().has(' ')
+  has_spaces = not row.has_separator() or cells[columns.prefix].trim().has(' ')
   rates[prefix] = rate_in(cells, columns, has_spaces)
 }
 
@@ -117,7 +113,7 @@ fn check_country(prefix: Prefix, country: Str) {
 
 fn rate_in(cells: [Text], columns: Columns, has_spaces: Bool) -> Rate {
   price = price_in(cells[columns.price], "A price")
-  score = cells.get(columns.quality else cells.size) else ""
+  score = cell_at(cells, columns.quality)
 
   // Otherwise "44,0,12" would be a free route of quality 12, "447 0,012" would price +4470 at $12,
   // and "+44 20" would price +44 at $20.

@@ -145,3 +145,7 @@ test "a blank country code isn't checked, and one that isn't a number fits no pr
   expect read_rates(start + each("", ",", ", ")).size == 1
   expect read_rates("{start},GB") fails Problem { .. }
 }
+
+test "a list's row may be of any length" {
+  expect read_rates("Prefix,Price,Note\n44,0.01,{"x".repeat(1_100_000)}").size == 1
+}

@@ -1,11 +1,9 @@
 // The lines of the switch's report, each read by itself.
-import csv
 import unicode
 import ../rules/supplier { Supplier }
 import ../rules/tally { Tally }
 import ../rules/units { Prefix }
-import ./rate_sheet { cells_of, column_for }
-import ./stray_quotes { has_stray_quotes }
+import ./rows { Row, cell_at, column_for, walk_rows }
 import ./typed { Problem, prefix_in, read_prefix, read_tally }
 
 // `supplier` is a position, and `destination` is empty if the line names none. `dial_code` is its
@@ -23,38 +21,39 @@ pub data BadLine { number: Int, reason: Text }
 
 pub data Lines { good: List<Line> = [], bad: List<BadLine> = [] }
 
-data Row { number: Int, cells: List<Text> }
-
 // `names` has every heading, in lower case.
 data Columns { names: List<Text>, supplier: Size, prefix: Size, minutes: Size, destination: Size? }
 
 const bad_quotes = "It can't be read. Check its quotation marks."
 
+// A longer row, as after a quotation that's never closed, can't be read.
+const max_row_bytes = 1 << 20
+
+// Every bad line is given, unless the headings are bad.
 pub fn read_lines(text: Str, suppliers: [Supplier]) -> Lines {
   claim result.good.all(it => it.supplier < suppliers.size and it.code == it.dial_code)
 
   var lines = Lines {}
-  separator = csv.guess_separator(text)
-  rows = rows_of(text, separator, edit lines.bad)
+  rows = readable_rows(text, edit lines.bad)
   headings = rows.first() else return lines
-  columns = columns_of(cells_of(headings.cells)) catch problem {
+  columns = columns_of(headings.cells()) catch problem {
     lines.bad.push(BadLine { number: headings.number, reason: problem.message })
     return lines
   }
 
   // Semicolons come from countries where 1.300 is over a thousand, and 1,300 is less than two.
-  is_point_unsure = separator == ';'
-    and not rows.any(row => has_decimal_point(row.cells.get(columns.minutes) else ""))
+  is_point_unsure = headings.separator == ';'
+    and not rows.any(row => has_decimal_point(cell_at(row.fields, columns.minutes)))
   keys = suppliers.map(it => unicode.name_key(it.name))
   for at, row in rows {
     {
-      if has_stray_quotes(row.cells, separator, at == 0, it => columns.has_minutes(it)) {
+      if row.has_stray_quotes(at == 0, it => columns.has_minutes(it)) {
         fail Problem { message: bad_quotes }
       }
 
       if at == 0 { continue }
       line = read_line(row, columns, keys)
-      check_doubts(row, columns, line.dial_code, separator, is_point_unsure)
+      check_doubts(row, columns, line.dial_code, is_point_unsure)
       lines.good.push(line)
     } catch problem {
       lines.bad.push(BadLine { number: row.number, reason: problem.message })
@@ -64,22 +63,16 @@ pub fn read_lines(text: Str, suppliers: [Supplier]) -> Lines {
   lines
 }
 
-// Leaves out the blank rows, and goes on past one that can't be read.
-fn rows_of(text: Str, separator: csv.Separator, edit bad: List<BadLine>) -> List<Row> {
-  var reader = csv.line_reader(separator), rows = List<Row>()
-  for line in csv.repair(text, separator).split('\n') {
-    match reader.add_line("{line}\n") {
-      :row => if not reader.row.all(cell => cell.is_blank()) {
-        rows.push(Row { number: reader.line, cells: reader.row })
-      }
-      :need_input => {}
-      :invalid(_) => bad.push(BadLine { number: reader.line, reason: bad_quotes })
-    }
-  }
-
-  if reader.end() is :invalid(_) {
-    bad.push(BadLine { number: reader.line, reason: bad_quotes })
-  }
+fn readable_rows(text: Str, edit bad: List<BadLine>) -> List<Row> {
+  var rows = List<Row>()
+  walk_rows(
+    text,
+    found => match take found {
+      :row(row) => rows.push(row)
+      :unreadable(number, _) => bad.push(BadLine { number, reason: bad_quotes })
+    },
+    max_row_bytes: max_row_bytes,
+  )
 
   rows
 }
@@ -96,15 +89,14 @@ fn columns_of(cells: [Text]) -> Columns {
   }
 }
 
-fn Columns.has_minutes(self, row: [Text]) -> Bool {
-  cells = cells_of(row)
-  read_prefix(cells.get(@prefix) else "") is not none
-    and read_tally(cells.get(@minutes) else "") is not none
+fn Columns.has_minutes(self, cells: [Text]) -> Bool {
+  read_prefix(cell_at(cells, @prefix)) is not none
+    and read_tally(cell_at(cells, @minutes)) is not none
 }
 
 // `keys` has the suppliers' names, without their case.
 fn read_line(row: Row, columns: Columns, keys: [Text]) -> Line {
-  cells = cells_of(row.cells)
+  cells = row.cells()
   if cells.size > columns.names.size {
     fail Problem { message: "It has more cells than there are headings." }
   }
@@ -126,19 +118,13 @@ fn read_line(row: Row, columns: Columns, keys: [Text]) -> Line {
     minutes: read_tally(cells[columns.minutes]) else fail Problem {
       message: "The minutes must be a number from 0 to 100,000,000, with a point before any decimals.",
     },
-    destination: unicode.trim(cells.get(columns.destination else cells.size) else ""),
+    destination: unicode.trim(cell_at(cells, columns.destination)),
   }
 }
 
 // Refuses minutes that read well, but may have been meant as another figure.
-fn check_doubts(
-  row: Row,
-  columns: Columns,
-  dial_code: Prefix,
-  separator: csv.Separator,
-  is_point_unsure: Bool,
-) {
-  cells = cells_of(row.cells)
+fn check_doubts(row: Row, columns: Columns, dial_code: Prefix, is_point_unsure: Bool) {
+  cells = row.cells()
   figure = cells[columns.minutes].trim()
   if is_point_unsure and has_one_group(figure) {
     fail Problem {
@@ -149,7 +135,7 @@ fn check_doubts(
   // A line may leave off its last cell, so "Beta,447,1,400" could be 1 minute to a place
   // called 400.
   next = (cells.get(columns.minutes + 1) else return).trim()
-  if (separator == ',' or row.cells.size == 1)
+  if (row.separator == ',' or not row.has_separator())
       and columns.names[columns.minutes + 1] is "destination" | ""
       and not figure.has('.')
       and read_tally(next) is not none

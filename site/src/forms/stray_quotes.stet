@@ -2,7 +2,7 @@
 // them. That's good CSV, so the reader doesn't notice.
 import csv
 
-// `is_line` says whether some cells would make a line of the list or the report.
+// `is_line` says whether some fields would make a line of the list or the report.
 pub fn has_stray_quotes(
   row: [Text],
   separator: csv.Separator,
