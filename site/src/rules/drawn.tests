@@ -2,10 +2,10 @@
 // prices and discounts that have to be rounded.
 import random
 import ./deal { Deal, Discount, Promise, Tenths }
-import ./month { Month, Traffic, routes_to }
+import ./month { Month, Traffic }
 import ./rates { Rate, RateList }
 import ./split { Split, spread }
-import ./supplier { Supplier, cheapest_first }
+import ./supplier { Supplier, cheapest_first, routes_to }
 import ./units { FineUsd, Minutes, Prefix, Usd }
 
 const codes: List<Prefix> = ["447", "4479", "33"]

@@ -1,9 +1,9 @@
 // Months for the tests: a small one that is easy to work out by hand, and generated ones.
 import ./deal { Deal, Discount, Promise, Tenths }
-import ./month { Month, Traffic, routes_to }
+import ./month { Month, Traffic }
 import ./rates { Rate, RateList }
 import ./split { Split, spread }
-import ./supplier { Supplier, cheapest_first }
+import ./supplier { Supplier, cheapest_first, routes_to }
 import ./units { FineUsd, Minutes, Name, Prefix, Price, Quality, Usd }
 
 pub fn supplier(

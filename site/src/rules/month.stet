@@ -2,13 +2,18 @@
 // here, each of which has to keep the claims on its type.
 import json { Json }
 import unicode
-import ./batches { Batches, each_minute, is_resized, minutes_of, resized }
+import ./batches { Batches, each_minute, resized }
 import ./dial_codes {
   Breakdown, Falls, FigureKey, Fractions, parts_in, staying, with_dial_codes, without_supplier,
 }
+import ./fitting { can_be_planned, fitted, follows_plan, keeps_split }
 import ./sent { drops_idle_supplier, keeps_sent, only_notes_dial_codes, only_reprices }
-import ./split { Split, left_to_send, spread, sums_in_order }
-import ./supplier { Route, Supplier, cheapest_first, is_cheapest }
+import ./sent_prices {
+  can_be_priced, is_each_priced, is_priced_afresh, is_priced_after, priced, priced_afresh,
+  prices_each,
+}
+import ./split { Split, left_to_send }
+import ./supplier { Supplier, is_cheapest, is_rated, routes_to, unrated }
 import ./units { Minutes, Name, Prefix }
 
 // What the manager knows about a destination. `sent` has the minutes that each supplier has carried
@@ -38,7 +43,7 @@ pub type Month {
     }
   }
   // Each minute that's been sent has one price.
-  claim every it in @destinations { is_tallied(it.kept, it.traffic.sent) }
+  claim every it in @destinations { is_each_priced(it.kept, it.traffic.sent) }
   // Minutes already sent keep their place, their price and their dial code, except where a
   // destination's figures are entered or a supplier's prices are corrected.
   claim every pub method except [
@@ -76,13 +81,6 @@ fn has_unique_names(suppliers: [Supplier]) -> Bool {
   true
 }
 
-pub fn routes_to(suppliers: [Supplier], code: Prefix) -> List<Route?> {
-  claim result.size == suppliers.size
-  claim every at, supplier in suppliers { result[at] == supplier.route_to(code) }
-
-  suppliers.map(supplier => supplier.route_to(code))
-}
-
 // Whether this assigns all of a destination's remaining minutes, and only to suppliers with a rate.
 pub fn Month.allows(self, traffic: Traffic, planned: [Minutes]) -> Bool {
   claim result
@@ -93,19 +91,6 @@ pub fn Month.allows(self, traffic: Traffic, planned: [Minutes]) -> Bool {
     and unrated(@suppliers, traffic.code, planned) is none
 }
 
-// Finds a supplier that has some of these minutes, and no rate for them.
-fn unrated(suppliers: [Supplier], code: Prefix, minutes: [Minutes]) -> Size? {
-  require minutes.size == suppliers.size
-  claim if result is some(at) { at < suppliers.size }
-  claim (result is none) == is_rated(suppliers, code, minutes)
-
-  for at, supplier in suppliers {
-    if minutes[at] > 0 and not supplier.has_rate_for(code) { return at }
-  }
-
-  none
-}
-
 // Changes where one destination's remaining minutes go, and nothing else.
 pub fn Month.assign(edit self, at: Size, take planned: Split) {
   require at < @destinations.size and @allows(@destinations[at].traffic, planned)
@@ -114,151 +99,6 @@ pub fn Month.assign(edit self, at: Size, take planned: Split) {
     == old @destinations.with_item_at(at, Destination { ..old @destinations[at], planned })
 
   @destinations[at].planned = planned
-}
-
-// If there are minutes to come, at least one supplier has a rate for them.
-spec fn can_be_planned(suppliers: [Supplier], traffic: Traffic) -> Bool {
-  traffic.forecast == 0 or suppliers.any(it => it.has_rate_for(traffic.code))
-}
-
-// Each sent minute that isn't among the figures from before has a rate. Under a new prefix, that's
-// all of them.
-spec fn can_be_priced(suppliers: [Supplier], before: Traffic, after: Traffic) -> Bool {
-  every at, it in suppliers {
-    it.has_rate_for(after.code)
-      or after.sent[at] <= if after.code == before.code { before.sent[at] } else { 0 }
-  }
-}
-
-// The manager's split survives an edit. It's untouched if it still fits. Otherwise only a cheapest
-// route gains minutes, and a route that still has its rate loses some only to a lower forecast.
-spec fn keeps_split(suppliers: [Supplier], before: [Minutes], after: Destination) -> Bool {
-  Traffic { code, forecast, .. } = after.traffic
-  before.size == suppliers.size
-    and after.planned.size == suppliers.size
-    and (if before.sum() == forecast and is_rated(suppliers, code, before) {
-      after.planned == before
-    })
-    and every at in 0..suppliers.size {
-      (if after.planned[at] > before[at] { is_cheapest(routes_to(suppliers, code), at) })
-        and (if after.planned[at] < before[at] {
-          forecast < before.sum() or not suppliers[at].has_rate_for(code)
-        })
-    }
-}
-
-// The split that survives is what's left once the new minutes have come off their own suppliers.
-pub spec fn follows_plan(suppliers: [Supplier], before: Destination, after: Destination) -> Bool {
-  (was, now) = (before.traffic.sent, after.traffic.sent)
-  was.size == before.planned.size
-    and now.size == before.planned.size
-    and keeps_split(suppliers, left_to_send(before.planned, was, now), after)
-}
-
-// Each supplier that has some of these minutes has a rate for them.
-spec fn is_rated(suppliers: [Supplier], code: Prefix, minutes: [Minutes]) -> Bool {
-  minutes.size == suppliers.size
-    and every at in 0..suppliers.size { minutes[at] == 0 or suppliers[at].has_rate_for(code) }
-}
-
-// These prices are for just the minutes that were sent.
-spec fn is_tallied(kept: [Batches], sent: [Minutes]) -> Bool {
-  kept.size == sent.size and every at, minutes in sent { each_minute(kept[at]).size == minutes }
-}
-
-fn tallies(kept: [Batches], sent: [Minutes]) -> Bool {
-  claim result == is_tallied(kept, sent)
-
-  if kept.size != sent.size { return false }
-  for at, minutes in sent {
-    if minutes_of(kept[at]) != minutes { return false }
-  }
-
-  true
-}
-
-// Brings the prices that were kept `earlier` to a destination's new figures.
-fn priced(suppliers: [Supplier], traffic: Traffic, earlier: [Batches]) -> List<Batches> {
-  require traffic.sent.size == suppliers.size and earlier.size == suppliers.size
-  claim succeeds == every at, it in suppliers {
-    traffic.sent[at] <= each_minute(earlier[at]).size or it.has_rate_for(traffic.code)
-  }
-
-  claim if succeeds { is_priced_after(earlier, suppliers, traffic, result) }
-  claim if succeeds and is_tallied(earlier, traffic.sent) { result == earlier }
-
-  var kept = List<Batches>()
-  for at, it in suppliers {
-    kept.push(
-      resized(earlier[at], traffic.sent[at], it.route_to(traffic.code)?.price)
-        else fail Refusal.sent_without_rate(it.name, traffic.name)
-    )
-  }
-
-  kept
-}
-
-fn priced_afresh(suppliers: [Supplier], traffic: Traffic) -> List<Batches> {
-  require traffic.sent.size == suppliers.size
-  claim succeeds == is_rated(suppliers, traffic.code, traffic.sent)
-  claim if succeeds { is_priced_afresh(suppliers, traffic, result) }
-
-  priced(suppliers, traffic, List.filled(suppliers.size, Batches()))
-}
-
-// The earliest minutes have the prices that they had, and any more have today's.
-pub spec fn is_priced_after(
-  earlier: [Batches],
-  suppliers: [Supplier],
-  traffic: Traffic,
-  kept: [Batches],
-) -> Bool {
-  earlier.size == suppliers.size
-    and kept.size == suppliers.size
-    and traffic.sent.size == suppliers.size
-    and every at, it in suppliers {
-      present = it.route_to(traffic.code)?.price
-      is_resized(each_minute(earlier[at]), each_minute(kept[at]), traffic.sent[at], present)
-    }
-}
-
-// Every sent minute has today's price.
-spec fn is_priced_afresh(suppliers: [Supplier], traffic: Traffic, kept: [Batches]) -> Bool {
-  kept.size == suppliers.size
-    and traffic.sent.size == suppliers.size
-    and every at, it in suppliers {
-      is_resized([], each_minute(kept[at]), traffic.sent[at], it.route_to(traffic.code)?.price)
-    }
-}
-
-// Plans a destination's forecast, as near to `wanted` as the suppliers' rates allow. The cheapest
-// makes up any difference, since minutes on a dearer route were put there on purpose.
-fn fitted(
-  suppliers: [Supplier],
-  take traffic: Traffic,
-  wanted: [Minutes],
-  take kept: List<Batches>,
-) -> Destination {
-  require traffic.sent.size == suppliers.size and wanted.size == suppliers.size
-  claim succeeds == can_be_planned(suppliers, traffic)
-  claim if succeeds {
-    result.traffic == traffic
-      and result.kept == kept
-      and result.planned.size == suppliers.size
-      and result.planned.sum() == traffic.forecast
-      and unrated(suppliers, traffic.code, result.planned) is none
-  }
-
-  claim if succeeds { keeps_split(suppliers, wanted, result) }
-
-  order = cheapest_first(routes_to(suppliers, traffic.code))
-  if order.is_empty() and traffic.forecast > 0 { fail Refusal.no_route(traffic.name) }
-  planned = spread(traffic.forecast, wanted, order)
-  proof if wanted.sum() == traffic.forecast and is_rated(suppliers, traffic.code, wanted) {
-    sums_in_order(wanted, planned)
-  }
-
-  Destination { traffic, planned, kept }
 }
 
 pub fn Month.find_destination(self, code: Str) -> Size? {
@@ -591,7 +431,7 @@ spec fn keeps_the_rules(saved: SavedMonth) -> Bool {
         and is_rated(suppliers, it.traffic.code, it.planned)
         and it.traffic.sent.size == suppliers.size
         and if it.kept is some(kept) {
-          is_tallied(kept, it.traffic.sent)
+          is_each_priced(kept, it.traffic.sent)
         } else {
           is_rated(suppliers, it.traffic.code, it.traffic.sent)
         }
@@ -652,7 +492,7 @@ pub Month is StandIn {
       if not month.allows(traffic, destination.planned) { return none }
       month.check_code_is_free(traffic.code, none) catch _ { return none }
       kept = destination.kept else (priced_afresh(month.suppliers, traffic) catch _ { return none })
-      if not tallies(kept, traffic.sent) { return none }
+      if not prices_each(kept, traffic.sent) { return none }
       month.destinations.push(Destination { traffic, planned: destination.planned, kept })
     }
 

@@ -1,7 +1,7 @@
 // The month that follows this one.
-import ./month { Month, Traffic, routes_to }
+import ./month { Month, Traffic }
 import ./split { Split }
-import ./supplier { is_cheapest }
+import ./supplier { is_cheapest, routes_to }
 import ./units { max_minutes }
 
 // Nothing has been sent yet, and each destination expects as much again, on its cheapest route.

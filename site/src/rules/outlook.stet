@@ -2,9 +2,9 @@
 // it's quick to ask what a different split would cost.
 import ./batches { cost_of }
 import ./deal { Bill, Deal, Load }
-import ./month { Destination, Month, Traffic, routes_to }
+import ./month { Destination, Month, Traffic }
 import ./split { Split, spread }
-import ./supplier { Route, cheapest_first, is_cheapest }
+import ./supplier { Route, cheapest_first, is_cheapest, routes_to }
 import ./units { FineUsd, Minutes, Name, Usd }
 
 // A supplier without its rate list, which may be long.

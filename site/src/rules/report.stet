@@ -1,7 +1,9 @@
 // What the switch's report does to a month.
 import ./batches { Batches }
 import ./dial_codes { Falls, staying }
-import ./month { Destination, Month, Refusal, Traffic, follows_plan, is_priced_after }
+import ./fitting { follows_plan }
+import ./month { Destination, Month, Refusal, Traffic }
+import ./sent_prices { is_priced_after }
 import ./split { Split }
 import ./supplier { Supplier }
 import ./units { Minutes, Name, Prefix }

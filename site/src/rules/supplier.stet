@@ -2,7 +2,7 @@
 import json { Json }
 import ./deal { Deal }
 import ./rates { RateList, longest_prefix }
-import ./units { Name, Prefix, Price, Quality }
+import ./units { Minutes, Name, Prefix, Price, Quality }
 
 // `hue` picks the supplier's color, which it keeps when others come and go.
 pub data Supplier { name: Name, hue: u8 = 0, quality: Quality, deal: Deal, rates: RateList }
@@ -61,4 +61,30 @@ pub fn cheapest_first(routes: [Route?]) -> List<Size> {
 
   order.sort_by(at => routes[at].map(route => (route.price.units, -route.quality)) else (0, 0))
   order
+}
+
+pub fn routes_to(suppliers: [Supplier], code: Prefix) -> List<Route?> {
+  claim result.size == suppliers.size
+  claim every at, supplier in suppliers { result[at] == supplier.route_to(code) }
+
+  suppliers.map(supplier => supplier.route_to(code))
+}
+
+// Each supplier that has some of these minutes has a rate for them.
+pub spec fn is_rated(suppliers: [Supplier], code: Prefix, minutes: [Minutes]) -> Bool {
+  minutes.size == suppliers.size
+    and every at in 0..suppliers.size { minutes[at] == 0 or suppliers[at].has_rate_for(code) }
+}
+
+// Finds a supplier that has some of these minutes, and no rate for them.
+pub fn unrated(suppliers: [Supplier], code: Prefix, minutes: [Minutes]) -> Size? {
+  require minutes.size == suppliers.size
+  claim if result is some(at) { at < suppliers.size }
+  claim (result is none) == is_rated(suppliers, code, minutes)
+
+  for at, supplier in suppliers {
+    if minutes[at] > 0 and not supplier.has_rate_for(code) { return at }
+  }
+
+  none
 }
