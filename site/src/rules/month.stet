@@ -1,5 +1,8 @@
-// A month's suppliers, traffic and plan. Other files can change one only through the functions
-// here, each of which has to keep the claims on its type.
+// A month's suppliers, traffic and plan, the rules that it always keeps, and its edits. Other
+// modules can change one only through the functions here and in its parts, each of which has to
+// keep the claims on its type.
+part month_dial_codes, month_saved
+
 import json { Json }
 import unicode
 import ./batches { Batches, each_minute, resized }
@@ -19,10 +22,15 @@ import ./units { Minutes, Name, Prefix }
 // What the manager knows about a destination. `sent` has the minutes that each supplier has carried
 // so far, and `forecast` is how many are still to come.
 pub data Traffic { name: Name, code: Prefix, sent: Split, forecast: Minutes }
+pub Traffic is Json
 
 // `kept` has the prices of each supplier's sent minutes.
 pub data Destination { traffic: Traffic, planned: Split, kept: List<Batches> }
 
+// Each list of minutes or prices has an entry for every supplier, in the order of `suppliers`.
+//
+// `fractions` has the dial codes of reported figures that were under half a minute. Those round to
+// nothing and are never billed, but a later report mustn't take them for new calls.
 pub type Month {
   pub readonly suppliers: List<Supplier>,
   pub readonly destinations: List<Destination>,
@@ -54,8 +62,6 @@ pub type Month {
     correct_prices,
   ] { keeps_sent(old self, self) }
 
-pub Traffic is Json
-
 pub type Refusal =
   | code_taken(by: Name)
   | name_taken(Name)
@@ -69,16 +75,6 @@ pub fn Month.new(take suppliers: List<Supplier> = []) -> Month {
   require has_unique_names(suppliers)
 
   Month { suppliers, destinations: [], fractions: Fractions() }
-}
-
-fn has_unique_names(suppliers: [Supplier]) -> Bool {
-  claim result == every at, it in suppliers { is_name_free(suppliers, it.name, at) }
-
-  for at, supplier in suppliers {
-    check_name_is_free(suppliers, supplier.name, at) catch _ { return false }
-  }
-
-  true
 }
 
 // Whether this assigns all of a destination's remaining minutes, and only to suppliers with a rate.
@@ -222,32 +218,6 @@ pub fn Month.record_sent(edit self, at: Size, sent: Split, forecast: Minutes, fa
   @destinations[at] = fitted(@suppliers, traffic, left, kept)
 }
 
-// Records which dial codes a report's figures came from.
-pub fn Month.record_dial_codes(edit self, breakdown: Breakdown) {
-  claim only_notes_dial_codes(old self, self)
-
-  var destinations = List<Destination>()
-  for it in @destinations {
-    var noted = it
-    for at, batches in it.kept {
-      if breakdown.parts.get(FigureKey { code: it.traffic.code, supplier: at }) is some(parts) {
-        noted.kept[at] = with_dial_codes(batches, it.traffic.code, parts)
-      }
-    }
-
-    destinations.push(noted)
-  }
-
-  (@destinations, @fractions) = (destinations, breakdown.fractions)
-}
-
-pub fn Month.has_dial_codes(self) -> Bool {
-  not @fractions.is_empty()
-    or @destinations.any(
-      it => it.kept.any(batches => batches.any(batch => batch.parts is not none))
-    )
-}
-
 // Minutes that have been sent are still owed for, so their destination has to stay.
 pub fn Month.remove_destination(edit self, at: Size) {
   require at < @destinations.size
@@ -284,6 +254,16 @@ fn check_name_is_free(suppliers: [Supplier], name: Name, except: Size?) {
       fail Refusal.name_taken(other.name)
     }
   }
+}
+
+fn has_unique_names(suppliers: [Supplier]) -> Bool {
+  claim result == every at, it in suppliers { is_name_free(suppliers, it.name, at) }
+
+  for at, supplier in suppliers {
+    check_name_is_free(suppliers, supplier.name, at) catch _ { return false }
+  }
+
+  true
 }
 
 // A new supplier comes last, and starts with no traffic.
@@ -409,93 +389,3 @@ pub fn Month.remove_supplier(edit self, at: Size) {
 }
 
 spec fn Month.traffic(self) -> [Traffic] { @destinations.map(it => it.traffic) }
-
-// `kept` is none in a month that was saved before sent minutes kept their prices.
-pub data SavedDestination { traffic: Traffic, planned: Split, kept: List<Batches>? = none }
-
-pub data SavedMonth {
-  suppliers: List<Supplier>,
-  destinations: List<SavedDestination>,
-  fractions: Fractions? = none,
-}
-
-pub SavedDestination is Json
-pub SavedMonth is Json
-
-spec fn keeps_the_rules(saved: SavedMonth) -> Bool {
-  SavedMonth { suppliers, destinations, .. } = saved
-  (every at, it in suppliers { is_name_free(suppliers, it.name, at) })
-    and destinations.all_distinct(it => it.traffic.code)
-    and every it in destinations {
-      it.planned.sum() == it.traffic.forecast
-        and is_rated(suppliers, it.traffic.code, it.planned)
-        and it.traffic.sent.size == suppliers.size
-        and if it.kept is some(kept) {
-          is_each_priced(kept, it.traffic.sent)
-        } else {
-          is_rated(suppliers, it.traffic.code, it.traffic.sent)
-        }
-    }
-}
-
-// The month is just what was saved. If no prices were kept, its lists priced its sent minutes.
-spec fn is_loaded_from(saved: SavedMonth, month: Month) -> Bool {
-  month.suppliers == saved.suppliers
-    and (if saved.fractions is some(kept) {
-      month.fractions == kept
-    } else {
-      month.fractions.is_empty()
-    })
-    and month.destinations.size == saved.destinations.size
-    and every at, it in saved.destinations {
-      Destination { traffic, planned, kept } = month.destinations[at]
-      traffic == it.traffic
-        and planned == it.planned
-        and if it.kept is none {
-          is_priced_afresh(saved.suppliers, traffic, kept)
-        } else {
-          it.kept == kept
-        }
-    }
-}
-
-// A saved month may have been edited by hand, so it's loaded only if it keeps the rules.
-pub Month is StandIn {
-  fn stand_in(self) -> SavedMonth {
-    // Whatever the page saves, it can load again.
-    claim keeps_the_rules(result) and is_loaded_from(result, self)
-    claim every it in result.destinations { it.kept is not none }
-
-    destinations = @destinations.map(it => SavedDestination {
-      traffic: it.traffic,
-      planned: it.planned,
-      kept: it.kept,
-    })
-
-    SavedMonth {
-      suppliers: @suppliers,
-      destinations,
-      fractions: if @fractions.is_empty() { none } else { @fractions },
-    }
-  }
-
-  fn from_stand_in(take saved: SavedMonth) -> Month? {
-    claim if result is some(month) { is_loaded_from(saved, month) }
-    claim (result is not none) == keeps_the_rules(saved)
-
-    if not has_unique_names(saved.suppliers) { return none }
-    var month = Month(saved.suppliers)
-    month.fractions = saved.fractions else Fractions()
-    for destination in saved.destinations {
-      traffic = destination.traffic
-      if traffic.sent.size != month.suppliers.size { return none }
-      if not month.allows(traffic, destination.planned) { return none }
-      month.check_code_is_free(traffic.code, none) catch _ { return none }
-      kept = destination.kept else (priced_afresh(month.suppliers, traffic) catch _ { return none })
-      if not prices_each(kept, traffic.sent) { return none }
-      month.destinations.push(Destination { traffic, planned: destination.planned, kept })
-    }
-
-    month
-  }
-}
