@@ -1,9 +1,5 @@
-.report { --code-min-height: 7rem; --code-max-height: 7rem; }
-
-.report-help, .stale { display: flex; align-items: start; justify-content: space-between; gap: 1rem; }
-.report-help { flex-wrap: wrap; row-gap: 0.5rem; margin-top: -0.5rem; }
-.report-help small { flex: 1 1 20rem; }
-.report-help :global(button), .stale button { flex: none; }
+.stale { display: flex; align-items: start; justify-content: space-between; gap: 1rem; }
+.stale button { flex: none; }
 
 .counting { display: grid; gap: 0.2rem; }
 .row { column-gap: 1.5rem; }

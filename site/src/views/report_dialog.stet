@@ -1,6 +1,4 @@
 // The form for loading the switch's report, with a preview of what it would change.
-import uploads
-import extra/code_view { CodeField }
 import widgets/toasts
 import ../desk
 import ../forms/report_form { ReportForm }
@@ -9,6 +7,7 @@ import ../rules/month { Month }
 import ../words { minutes, money }
 import ./bills { GoalIcon }
 import ./form_dialog { FormDialog }
+import ./sheet_field { SheetField }
 
 type Verdict = blank | refused(reasons: List<Text>) | ready(Preview)
 
@@ -55,16 +54,6 @@ pub view ReportDialog(on.close) {
     on.close()
   }
 
-  action open(file: File) {
-    restart if running
-
-    if await Files.read_text(file) is some(text) {
-      (@entry.text, @problem) = (text, none)
-    } else {
-      @problem = "That file isn't text. Save the report as CSV in UTF-8, and try again."
-    }
-  }
-
   <FormDialog
     title="Load a report"
     accept="Load"
@@ -74,29 +63,19 @@ pub view ReportDialog(on.close) {
     on.save={load()}
     on.close={on.close()}
   >
-    // In this field Escape frees the Tab key, so it mustn't also close the dialog.
-    <fieldset class="report" on.keydown.escape={event.prevent_default()}>
-      <legend>"The month to date"</legend>
-      <CodeField
-        autofocus
-        aria-label="Report"
-        placeholder="Supplier,Prefix,Minutes\nTidewire,9198,512000"
-        value={edit @entry.text}
-      />
-    </fieldset>
-    <div class="report-help">
-      <small class="muted">
-        "Paste it with its headings: Supplier, Prefix, Minutes and perhaps Destination. A figure that it leaves out is zero."
-      </small>
-      <uploads.FileButton
-        class="small"
-        accept=".csv,.tsv,.txt"
-        multiple={false}
-        on.files={for file in value { open(file) }}
-      >
-        "Choose a CSV file"
-      </uploads.FileButton>
-    </div>
+    <SheetField
+      autofocus
+      legend="The month to date"
+      label="Report"
+      placeholder="Supplier,Prefix,Minutes\nTidewire,9198,512000"
+      file_button="Choose a CSV file"
+      contents="report"
+      height={7}
+      text={edit @entry.text}
+      problem={edit @problem}
+    >
+      "Paste it with its headings: Supplier, Prefix, Minutes and perhaps Destination. A figure that it leaves out is zero."
+    </SheetField>
     <div class="counting">
       <label>
         <input type="checkbox" checked={edit @entry.counts_longer}/>

@@ -258,7 +258,7 @@ test "on a phone, the help text has the form's whole width" {
   tab = open_promised_month()
   tab.resize(390, 800)
   paste_report(tab, uk_report(1300, 300))
-  help = tab.bounding_box(css(".report-help small"))
+  help = tab.bounding_box(css(".sheet-help small"))
   expect help.width == tab.bounding_box(css("dialog form")).width
-  expect tab.bounding_box(css(".report-help button")).y >= help.y + help.height
+  expect tab.bounding_box(css(".sheet-help button")).y >= help.y + help.height
 }

@@ -1,9 +1,8 @@
 // The form for a supplier's deal and rate list.
-import uploads
-import extra/code_view { CodeField }
 import ../desk
 import ../forms/supplier_form { SupplierForm }
 import ./form_dialog { FormDialog }
+import ./sheet_field { SheetField }
 
 pub view SupplierDialog(start: SupplierForm, on.close) {
   var entry = start
@@ -22,16 +21,6 @@ pub view SupplierDialog(start: SupplierForm, on.close) {
     if @problem is none { on.close() }
   }
 
-  action load_rates(file: File) {
-    restart if running
-
-    if await Files.read_text(file) is some(text) {
-      (@entry.rates, @problem) = (text, none)
-    } else {
-      @problem = "That file isn't text. Save the rates as CSV in UTF-8, and try again."
-    }
-  }
-
   <FormDialog
     title={if start.editing is none { "Add a supplier" } else { "Edit {start.name}" }}
     is_changed={@entry != start}
@@ -46,28 +35,18 @@ pub view SupplierDialog(start: SupplierForm, on.close) {
       </label>
     </div>
     <DealFields entry={edit @entry}/>
-    // In this field Escape frees the Tab key, so it mustn't also close the dialog.
-    <fieldset class="rates" on.keydown.escape={event.prevent_default()}>
-      <legend>"Rates"</legend>
-      <CodeField
-        aria-label="Rates"
-        placeholder="44, 0.0040\n447, 0.0125, 85"
-        value={edit @entry.rates}
-      />
-    </fieldset>
-    <div class="rates-help">
-      <small class="muted">
-        "One to a line: a prefix, dollars a minute, and its quality if that's not the usual. You can paste from a spreadsheet."
-      </small>
-      <uploads.FileButton
-        class="small"
-        accept=".csv,.tsv,.txt"
-        multiple={false}
-        on.files={for file in value { load_rates(file) }}
-      >
-        "Load a CSV file"
-      </uploads.FileButton>
-    </div>
+    <SheetField
+      legend="Rates"
+      label="Rates"
+      placeholder="44, 0.0040\n447, 0.0125, 85"
+      file_button="Load a CSV file"
+      contents="rates"
+      height={9}
+      text={edit @entry.rates}
+      problem={edit @problem}
+    >
+      "One to a line: a prefix, dollars a minute, and its quality if that's not the usual. You can paste from a spreadsheet."
+    </SheetField>
     if start.editing is not none {
       <p class="alert">
         "Minutes already sent keep their price. A new list prices only the minutes still to come, and those entered later, so enter the traffic to date first."

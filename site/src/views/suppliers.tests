@@ -132,6 +132,15 @@ test "the keyboard can leave the rates without losing the form" {
   expect tab.is_focused("Load a CSV file")
 }
 
+test "on a phone, the help for the rates has the form's whole width" {
+  tab = open_suppliers()
+  tab.resize(390, 800)
+  tab.click("Edit Ash")
+  help = tab.bounding_box(css(".sheet-help small"))
+  expect help.width == tab.bounding_box(css("dialog form")).width
+  expect tab.bounding_box(css(".sheet-help button")).y >= help.y + help.height
+}
+
 test "a form doesn't put back rates that another tab has since changed" {
   tab = open_suppliers()
   tab.click("Edit Ash")
