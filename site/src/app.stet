@@ -21,20 +21,20 @@ import ./views/traffic { TrafficScreen }
 import ./views/traffic_dialog
 
 // Minutes already sent keep their place and their price, whichever control is used.
-claim before desk.commit(before, after) { keeps_sent(before, after) }
+claim before desk.save_keeping_sent(before, after) { keeps_sent(before, after) }
 
 // Every save goes through the function that looks for another tab's work first.
 claim never uses Storage.set except [desk.write]
 
-// The only ways around `commit` are a destination's form, a report, the correction box, a whole
-// other month, Undo and Redo.
-claim never uses desk.write except [desk.save, desk.go_to, desk.commit_report]
+// The only ways around `save_keeping_sent` are a destination's form, a report, the correction box,
+// a whole other month, Undo and Redo.
+claim never uses desk.write except [desk.save, desk.go_to, desk.save_report]
 claim never uses desk.go_to except [desk.undo_change, desk.redo_change]
-claim never uses desk.save except [desk.commit, desk.replace]
+claim never uses desk.save except [desk.save_keeping_sent, desk.save_changing_sent]
 
-claim never uses desk.replace except [
+claim never uses desk.save_changing_sent except [
   desk.enter_traffic,
-  desk.commit_report,
+  desk.save_report,
   desk.correct_prices,
   month_menu.replace_month,
   month_menu.start_next_month,
@@ -42,14 +42,14 @@ claim never uses desk.replace except [
 ]
 
 claim never uses desk.enter_traffic except [traffic_dialog.TrafficDialog]
-claim never uses desk.commit_report except [desk.load_report]
+claim never uses desk.save_report except [desk.load_report]
 claim never uses desk.load_report except [report_dialog.ReportDialog]
 claim never uses desk.correct_prices except [supplier_dialog.SupplierDialog]
 claim never uses desk.undo_change except [toolbar.run]
 claim never uses desk.redo_change except [toolbar.run]
 
-// Outside the screens for suppliers and traffic, `commit` only changes the plan.
-claim never uses desk.commit except [desk.steer, SuppliersScreen, TrafficScreen]
+// Outside the screens for suppliers and traffic, `save_keeping_sent` only changes the plan.
+claim never uses desk.save_keeping_sent except [desk.save_plan, SuppliersScreen, TrafficScreen]
 
 view Page() {
   var listener = shortcuts.Listener()

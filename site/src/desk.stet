@@ -1,4 +1,11 @@
-// The month that's being worked on, which is saved in the browser, and the slider that's in hand.
+// The month that's being worked on, and every way in which the page saves it.
+//
+// A change goes down through three layers, and app.stet claims what may call each of them.
+// 1. It's saved by `save_keeping_sent` if it leaves the sent minutes alone, and otherwise by
+//    `save_changing_sent`.
+// 2. Both of those call `save`, which makes it a step that can be undone.
+// 3. That calls `write`, which alone stores a month. Undo, Redo and a report that changes nothing
+//    aren't steps, so they call `write` themselves.
 import router
 import storage
 import extra/undo
@@ -18,33 +25,18 @@ import ./words { explain }
 
 pub const overtaken = "Another tab had changed the month, so nothing was saved. Try again."
 
-// A slider that's being moved. The page shows its effect at once, and saves it when it's let go.
-data Grip { slider: Slider, minutes: Minutes }
-
-var grip: Grip? = none
-
-// `cause` is how this month came from the one before, if sent minutes could have changed by that.
-data Version { month: Month, cause: Cause? }
-
-var latest_cause: Cause? = none
-
-// Each step is a whole month, rate lists and all, so there's a limit on how many are kept.
-var history = undo.History<Version>.new(max_steps: 100)
+// The month
 
 live store = storage.slot("month", example_month(), on.outside_change: start_afresh())
 
 pub live month = @store.value
 pub live is_unreadable = @store.is_unreadable
 
-// `settled` is the month as it's saved, and `outlook` also follows the slider that's in hand.
+// How the month will end, as it's saved.
 pub live settled = Outlook.of(@month)
-pub live outlook = with_grip(@settled, @grip)
 
 // The month if each destination simply went to its lowest rate. No slider affects it.
 pub live by_rates = @settled.with_plan(@settled.plan_by_rates())
-
-pub live can_undo = @history.can_undo()
-pub live can_redo = @history.can_redo()
 
 task guard_unsaved_month {
   run while @store.has_failed
@@ -54,39 +46,32 @@ task guard_unsaved_month {
 
 // Another tab has changed the month, and going back from here would erase its work.
 fn start_afresh() {
-  @grip = none
+  put_back()
   @history.clear()
 }
 
-fn with_grip(take shown: Outlook, held: Grip?) -> Outlook {
-  if held is some(it) { shown.replan(it.slider.lane, it.slider.split_at(it.minutes)) }
-  shown
-}
+// The layers of saving
 
-// Changes the suppliers or destinations, but no minute that has been sent. app.stet claims that of
-// every closure that's passed here. One that fails leaves the month as it was.
-fn change<E>(make_change: fn(edit Month) fails E) fails E | Problem {
-  @grip = none
-  var changed = copy @month
-  make_change(edit changed)
-  commit(@month, changed)
-}
-
-// The claims about a change are about the calls of this function.
-fn commit(before: Month, after: Month) {
+// app.stet claims of every call that no sent minute has moved or has another price.
+fn save_keeping_sent(before: Month, after: Month) {
   proved require before == @month
 
-  if after != before { save(after, none) }
+  save(after, none)
+}
+
+// `cause` is what Undo and Redo will speak of.
+pub fn save_changing_sent(changed: Month, cause: Cause) {
+  put_back()
+  save(changed, cause)
 }
 
 fn save(changed: Month, cause: Cause?) {
+  if changed == @month { return }
   earlier = present_version()
   write(changed)
   @history.record(earlier)
   @latest_cause = cause
 }
-
-fn present_version() -> Version { Version { month: @month, cause: @latest_cause } }
 
 // A tab that was asleep may have missed another's save. It then catches up, and saves nothing,
 // since the change was chosen by figures that are out of date.
@@ -101,53 +86,79 @@ fn write(changed: Month) {
   if not was_current { fail Problem { message: overtaken } }
 }
 
-// Puts in a month that may have other sent minutes.
-pub fn replace(other: Month, cause: Cause) {
-  @grip = none
-  if other != @month { save(other, cause) }
+// Steering, which changes only the plan
+
+pub fn assign(lane: Size, planned: Split) {
+  put_back()
+  var changed = copy @month
+  changed.assign(lane, planned)
+  save_plan(@month, changed)
 }
 
-// Makes a change that may be turned down, and returns the reason if it is.
-pub fn attempt(make_change: fn(edit Month) fails Problem | Refusal) -> Text? {
-  why_refused(() => change(make_change))
+pub fn assign_all(plan: [Split]) {
+  put_back()
+  var changed = copy @month
+  for lane, planned in plan { changed.assign(lane, planned) }
+
+  save_plan(@month, changed)
 }
 
-// The same for the month that a destination's form has made from `before`. Another tab may have
-// saved while its question was open.
+fn save_plan(before: Month, after: Month) {
+  proved require before == @month and only_steers(before, after)
+
+  proof unfold keeps_sent(before, after)
+  save_keeping_sent(before, after) catch problem { warn(problem) }
+}
+
+// The forms' changes, each of which returns the reason if it's refused
+
+// Changes the suppliers or destinations, but no minute that has been sent. app.stet claims that of
+// every closure that's passed here. One that fails leaves the month as it was.
+pub fn edit_keeping_sent(make_edit: fn(edit Month) fails Problem | Refusal) -> Text? {
+  put_back()
+  why_refused(() => {
+    var changed = copy @month
+    make_edit(edit changed)
+    save_keeping_sent(@month, changed)
+  })
+}
+
+// A destination's form has made `after` from `before`. Another tab may have saved while its
+// question was open.
 pub fn enter_traffic(before: Month, after: Month, is_agreed: Bool) -> Text? {
   // No sent minute is taken off, moved or repriced without a yes.
   proved require is_agreed or only_adds_sent(before, after)
 
   if before != @month { return overtaken }
-  why_refused(() => replace(after, :destination_form))
+  why_refused(() => save_changing_sent(after, :destination_form))
 }
 
-// The same for a supplier's form whose box is on, which reprices sent minutes.
+// A supplier's form reprices sent minutes when its correction box is on.
 pub fn correct_prices(form: SupplierForm) -> Text? {
   proved require form.corrects_sent
 
   why_refused(() => {
     var changed = copy @month
     form.save(edit changed)
-    replace(changed, :correction_box)
+    save_changing_sent(changed, :correction_box)
   })
 }
 
-// The same for a report, whose preview was made from `previewed`.
+// A report is loaded only into the month that its preview was made from.
 pub fn load_report(previewed: Month, form: ReportForm) -> Text? {
   if previewed != @month { return overtaken }
   var changed = copy @month
   form.save(edit changed) catch rejection { return rejection.reasons.join(" ") }
-  why_refused(() => commit_report(@month, changed, form))
+  why_refused(() => save_report(@month, changed, form))
 }
 
-fn commit_report(before: Month, after: Month, form: ReportForm) {
+fn save_report(before: Month, after: Month, form: ReportForm) {
   // No sent minute is repriced, and none is taken off without the box.
   proved require before == @month and reprices_nothing(before, after, form.outcome(before).falls)
   proved require form.lowers_sent or only_adds_sent(before, after)
 
   // A report that changes nothing here isn't a step, but the tab may have slept through a save.
-  if after == before { write(after) } else { replace(after, :report) }
+  if after == before { write(after) } else { save_changing_sent(after, :report) }
 }
 
 pub fn why_refused(work: fn() fails Problem | Refusal) -> Text? {
@@ -163,6 +174,21 @@ pub fn why_refused(work: fn() fails Problem | Refusal) -> Text? {
 
 // This is for a control that has no place of its own to say why.
 pub fn warn(problem: Problem) { toasts.show(problem.message, kind: :warning) }
+
+// Undo and Redo
+
+// `cause` is how this month came from the one before, if sent minutes could have changed by that.
+data Version { month: Month, cause: Cause? }
+
+var latest_cause: Cause? = none
+
+// Each step is a whole month, rate lists and all, so there's a limit on how many are kept.
+var history = undo.History<Version>.new(max_steps: 100)
+
+pub live can_undo = @history.can_undo()
+pub live can_redo = @history.can_redo()
+
+fn present_version() -> Version { Version { month: @month, cause: @latest_cause } }
 
 pub fn undo_change() {
   let_go()
@@ -189,18 +215,19 @@ fn go_to(version: Version, direction: Direction, crossed: Cause?) {
   if notice is some(ending) { toasts.show("{direction.command} {ending}.", kind: :warning) }
 }
 
-fn steer(before: Month, after: Month) {
-  proved require before == @month and only_steers(before, after)
+// The slider in hand
 
-  proof unfold keeps_sent(before, after)
-  commit(before, after) catch problem { warn(problem) }
-}
+// A slider that's being moved. The page shows its effect at once, and saves it when it's let go.
+data Grip { slider: Slider, minutes: Minutes }
 
-pub fn assign(lane: Size, planned: Split) {
-  @grip = none
-  var changed = copy @month
-  changed.assign(lane, planned)
-  steer(@month, changed)
+var grip: Grip? = none
+
+// This is `settled` as it would be if the slider were let go.
+pub live outlook = with_grip(@settled, @grip)
+
+fn with_grip(take shown: Outlook, held: Grip?) -> Outlook {
+  if held is some(it) { shown.replan(it.slider.lane, it.slider.split_at(it.minutes)) }
+  shown
 }
 
 // A slider that's in hand keeps the split that it started from, so sliding back restores that.
@@ -217,17 +244,10 @@ pub fn hold(slider: Slider, minutes: Minutes) {
   @grip = Grip { slider, minutes }
 }
 
+// Drops the slider without saving it.
 pub fn put_back() { @grip = none }
 
 pub fn let_go() {
   Grip { slider, minutes } = @grip.take() else return
   assign(slider.lane, slider.split_at(minutes))
-}
-
-pub fn assign_all(plan: [Split]) {
-  @grip = none
-  var changed = copy @month
-  for lane, planned in plan { changed.assign(lane, planned) }
-
-  steer(@month, changed)
 }

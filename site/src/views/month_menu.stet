@@ -48,7 +48,7 @@ pub action replace_month(other: Month, question: Text) {
     }
   }
 
-  desk.replace(other, :new_month) catch problem { desk.warn(problem) }
+  desk.save_changing_sent(other, :new_month) catch problem { desk.warn(problem) }
 }
 
 // Another tab may save while the question is open, and a yes isn't meant for its sent minutes.
@@ -67,7 +67,7 @@ action start_next_month() {
   }
 
   if desk.month != asked_about { return desk.warn(Problem { message: desk.overtaken }) }
-  desk.replace(next_month(asked_about), :new_month) catch problem { desk.warn(problem) }
+  desk.save_changing_sent(next_month(asked_about), :new_month) catch problem { desk.warn(problem) }
 }
 
 view OpenBackup(on.close) {
@@ -82,7 +82,7 @@ view OpenBackup(on.close) {
       return
     }
 
-    desk.replace(backup, :new_month) catch refusal {
+    desk.save_changing_sent(backup, :new_month) catch refusal {
       @problem = refusal.message
       return
     }

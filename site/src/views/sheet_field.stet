@@ -33,7 +33,12 @@ pub view SheetField(
     on.keydown.escape={event.prevent_default()}
   >
     <legend>{legend}</legend>
-    <CodeField autofocus={autofocus} aria-label={label} placeholder={placeholder} value={edit @text}/>
+    <CodeField
+      autofocus={autofocus}
+      aria-label={label}
+      placeholder={placeholder}
+      value={edit @text}
+    />
   </fieldset>
   <div class="sheet-help">
     <small class="muted">children()</small>

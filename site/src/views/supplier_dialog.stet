@@ -15,7 +15,7 @@ pub view SupplierDialog(start: SupplierForm, on.close) {
     @problem = if entered.corrects_sent {
       desk.correct_prices(entered)
     } else {
-      desk.attempt(month => entered.save(edit month))
+      desk.edit_keeping_sent(month => entered.save(edit month))
     }
 
     if @problem is none { on.close() }

@@ -78,7 +78,7 @@ fn describe_discount(discount: Discount) -> Text {
 
 fn remove(name: Str) {
   at = desk.month.find_supplier(name) else return
-  match desk.attempt(month => month.remove_supplier(at)) {
+  match desk.edit_keeping_sent(month => month.remove_supplier(at)) {
     some(problem) => toasts.show("{name} can't be removed. {problem}", kind: :warning)
     none => toasts.show("Removed {name}.")
   }

@@ -115,7 +115,7 @@ view Cell(lane: Lane, field: Str, on.edit, on.remove) {
 
 fn remove(lane: Lane) {
   at = desk.month.find_destination(lane.traffic.code) else return
-  match desk.attempt(month => month.remove_destination(at)) {
+  match desk.edit_keeping_sent(month => month.remove_destination(at)) {
     some(problem) => toasts.show("{lane.traffic.name} can't be removed. {problem}", kind: :warning)
     none => toasts.show("Removed {lane.traffic.name}.")
   }
