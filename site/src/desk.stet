@@ -106,7 +106,6 @@ pub fn assign_all(plan: [Split]) {
 fn save_plan(before: Month, after: Month) {
   proved require before == @month and only_steers(before, after)
 
-  proof unfold keeps_sent(before, after)
   save_keeping_sent(before, after) catch problem { warn(problem) }
 }
 

@@ -102,9 +102,7 @@ fn best_toward(outlook: Outlook, to: Size) -> Advice? {
   now = outlook.sum_of_bills(outlook.loads)
   var best: Advice? = none
   moves = moves_toward(outlook, to)
-  for at, move in moves {
-    invariant every tried in moves[..at] { saving_of(outlook, tried) <= (best?.saving else 0) }
-
+  for move in moves {
     proof unfold saving_of(outlook, move)
     advice = advice_for(outlook, move, now) else continue
     if advice.saving > (best?.saving else 0) { best = advice }

@@ -33,7 +33,6 @@ pub fn spread(total: Minutes, wanted: [Minutes], order: [Size]) -> Split {
     invariant every at in 0..split.size { split[at] == 0 or order[place..].has(at) }
 
     at = order[place]
-    proof sums_in_order(split.with_item_at(at, wanted[at]), wanted)
     share = if place == 0 { left } else { min(wanted[at], left) }
     split[at] += share
     left -= share

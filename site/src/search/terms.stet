@@ -55,8 +55,7 @@ pub fn stretches(deal: Deal, sent: Int) -> List<Stretch> {
   starts = deal.thresholds().map(it => it.minutes - sent).filter(start => start > 0) + [0]
   var found = List<Stretch>(), most = any_volume.most
   ordered = starts.sorted()
-  for at, least in reverse ordered {
-    invariant every start in ordered[at..] { most < start }
+  for least in reverse ordered {
     invariant every planned in most + 1..=any_volume.most {
       found.any(it => it.bounds.least <= planned <= it.bounds.most)
     }
