@@ -1,15 +1,54 @@
 # Call Minutes and Commitments
 
-A page for a wholesale carrier's routing manager. It steers the rest of a month's international calls among suppliers, trading cheap rates and call quality against volume promises and discounts. It runs in the browser with no server, and saves the month there. It's written in Stet, whose pages are experimental, and has been tried only in Chromium.
+This page is for the routing manager of a wholesale phone carrier. Partway through a month, she has to decide which suppliers will carry the rest of its international calls. The cheapest rate isn't always best, because a missed volume promise costs a penalty and enough volume earns a discount. The page projects each supplier's bill, and shows where a dearer route lowers the total.
 
-    stet run --watch    # serves it at http://127.0.0.1:8080 (needs Node 22.15 or later)
+It runs in the browser with no server, and saves the month there. It's written in Stet, whose pages are experimental, and has been tried only in Chromium. To start it, run the first of these commands, which needs Node 22.15 or later, and open http://127.0.0.1:8080.
+
+    stet run --watch    # serves the page
     stet test           # runs the tests, some of them in Chromium
     stet prove          # proves the claims
     stet release        # writes the site to site/dist
 
-## Using it
+## A worked example
 
-The first visit shows a made-up month. To enter your own, choose **Month → Start an empty month**.
+Your first visit shows a made-up month. If you've changed it, choose **Month → Load the example**. site/src/readme.tests follows these steps and checks their figures.
+
+1. **Read the bill.** The month is projected to cost $180,171.50. Every destination is on its cheapest route, which leaves Northlight 420,000 minutes short of its promise, for a penalty of $3,680.00.
+
+2. **Take a dearer route.** On the Plan screen, the first suggestion is to move 420,000 minutes of UK mobile to Northlight, at $0.0139 a minute against $0.0112 with Kestrel. The calls cost $1,134.00 more, but the penalty goes. Press **Save $2,546.00**, and the total falls to $177,625.50.
+
+3. **Load a day's report.** The next morning, your phone switch reports the minutes that it has sent so far this month. Open **Traffic**, press **Load a report**, and paste all of this.
+
+```
+Supplier,Prefix,Minutes
+Tidewire,9198,515000
+Tidewire,4474,90000
+Tidewire,52,420000
+Tidewire,23480,318000
+Tidewire,55119,25000
+Tidewire,2547,91000
+Northlight,9198,140000
+Northlight,4474,98000
+Northlight,52,65000
+Northlight,23480,20000
+Northlight,55119,247000
+Northlight,639,15000
+Kestrel,9198,60000
+Kestrel,4474,378000
+Kestrel,23480,95000
+Kestrel,639,173000
+Kestrel,4915,15000
+Aurum,639,10000
+Aurum,4915,162000
+```
+
+4. **Check the preview.** It shows 89,000 new minutes for Tidewire, 65,000 for Northlight, 21,000 for Kestrel and 12,000 for Aurum. The minutes still to come would fall from 2,820,000 to 2,633,000. The day went as planned, except that 20,000 minutes to Mexico went with Northlight and not Tidewire, which costs $54.00 more.
+
+5. **Press Load.** The total is now $177,679.50, and Northlight's promise is kept with 20,000 minutes to spare.
+
+To enter your own month, choose **Month → Start an empty month**. Add your suppliers and their rates under Suppliers, and then your destinations under Traffic.
+
+## Using it
 
 - **Suppliers** has each supplier's promise, discount and rate list. Type the rates, paste them from a spreadsheet or load a CSV file. Type a number to see which line of each list prices it.
 - **Traffic** has each destination's minutes sent so far, and how many are still to come. A destination's form shows how many of each supplier's sent minutes are at each price. **Load a report** takes all of the figures from the switch's report, pasted or as a CSV file, and can count the switch's longer dial codes under your destinations.
