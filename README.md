@@ -160,17 +160,24 @@ SPEC.md leaves these open, and the page decides them like this.
 
 ## Limits
 
-- **A longer prefix in a rate list only gets a warning.** If a supplier prices part of a destination differently, those calls are projected at the shorter prefix's price until that part is entered by itself.
+The first two are open questions for the owner.
+
+- **The correction box prices by the destination's prefix,** even if a minute's dial code has another price by then.
+- **Minutes with no dial code can't be followed out of their destination.** If a report counts some of those calls elsewhere, as when 4471 has its own price, they're new there, at today's price. That shows as a lowered figure only if the old destination's figure falls. So load a report with the box for longer prefixes on before you change a list or add a destination inside another. The same goes for a dial code that the switch splits or joins after it has left its destination.
+- **Lowering a figure by hand** takes off the latest price's minutes, whatever their dial codes, and a report that still has them brings them back as new. Prices are kept for whole minutes, so when a dial code with decimals falls, one minute may come off at another of its destination's prices.
+- **A longer prefix in a rate list only gets a warning,** and its calls are projected at the destination's price until you enter it by itself. The warning names the first such prefix, which may not be the dearest. There's none from a supplier that has no rate for the destination itself.
 - **A rate list's other statuses, its currencies and its effective dates aren't read.** Every rate is taken to be open, in dollars and in force today.
-- **A prefix without its country code isn't always caught.** An area code that happens to begin with its country's, as in `33,3355,0.10`, is read as a whole prefix, +3355. Nor is a line checked whose country code is blank, or a list whose column has another heading.
-- **Minutes with no dial code can't be followed out of their destination.** If a report counts some of those calls elsewhere, as when 4471 already has its own price, they're new there, at today's price. That shows as a lowered figure only if the old destination's figure falls. So load a report with the box for longer prefixes on before you change a list or add a destination inside another. The same goes for a dial code that the switch splits or joins after it has left its destination.
-- **Prices are kept for whole minutes.** So when a dial code with decimals falls, one of the minutes may come off at another of its destination's prices.
-- **Forms don't go by dial codes.** The correction box prices a minute by its destination's prefix, even if its dial code has another price by then. Lowering a figure by hand takes off the latest price's minutes, whatever their dial codes, and a report that still has them brings them back as new.
-- **The search is sure to finish for six suppliers.** In trials it finished for ten, and usually not for twelve or fifteen, where its "cheapest plan found" was up to 1.8% above the cheapest.
-- **The cheapest plan can take minutes for thousands of destinations,** and the search starts again after a change to them. The rest of the page works meanwhile.
-- **The search ignores rounding,** so the page can say "Yours is the cheapest plan" while a slider offers to save a cent. That's at most 3 cents a supplier.
-- **The month is kept only in the browser,** and backups are made by hand. A browser that's killed can lose its last minute of saves. A saved month that can't be read is set aside under the key `month.unread` at the next change, and the page has no way to fetch it. Removing a supplier or a destination asks nothing, and relies on Undo.
-- **A version of the page from before prices were kept** drops them when it saves, and can't read a month whose sent minutes have lost their rate. One from before dial codes were kept drops those. So reload any tab that still has either.
+- **Some mistakes can't be told from a good line.** `4471-9`, `44-45`, `44 33` and `+44 7400-7499` are each read as one prefix. Under `Prefix,Price,Note`, the line `44,0,12` is a free route, and under `Supplier,Prefix,Minutes,Calls`, the line `Beta,447,1,400` is 1 minute. Between tabs, `1.300` is 1 minute and `250,125` is 250,125. A fee of `2.000` is $2.00.
+- **A prefix without its country code isn't always caught.** `33,3355,0.10` is read as +3355. Nor is a line checked whose country code is blank, or a list whose column has another heading.
+- **A corrected report doesn't restore the forecast.** If a slip of 13,000 for 1,300 uses up the minutes to come, correcting it leaves 11,700 to come. Undo the first report instead, before you reload.
+- **Following the pace keeps a forecast that has had no calls,** even on the last day, so a missed promise can still show as kept.
+- **The search stops after 2,000 tries,** which covers any six suppliers, and then says "cheapest plan found". In trials it finished for ten, and usually not for twelve or fifteen, where it was up to 1.8% above the cheapest.
+- **The cheapest plan can take minutes for thousands of destinations,** and the search starts again after any change to them, even of a name. The rest of the page works meanwhile.
+- **The search ignores rounding,** so another plan may be up to 3 cents a supplier cheaper than "the cheapest", and a move may save up to 12 cents more than a suggestion.
+- **Some controls have rough edges.** Traffic's search finds "447" but not "+447". Ctrl+Z in a slider's minutes field undoes only the text. The sliders are narrow in a window of 860 to about 960 pixels.
+- **The month is kept only in the browser,** and backups are made by hand. A browser stores about 5 MB, which 250,000 rates or 40,000 destinations exceed, and the page says so if it can't save. One that's killed can lose its last minute of saves. A saved month that can't be read is set aside under the key `month.unread` at the next change, and the page has no way to fetch it.
+- **Some changes rely on Undo.** Removing a supplier or a destination asks nothing. "Start an empty month" and "Load the example" replace whatever another tab saves while they ask.
+- **Two tabs that save within a few milliseconds can lose a change.** A tab with an older version of the page drops the dial codes when it saves. One from before prices were kept drops those too, and can't read a month whose sent minutes have lost their rate. So reload such tabs.
 
 ## The code
 
