@@ -54,12 +54,12 @@ A rule that's *proved* holds for every input, in any call that returns. One that
 
 **1. Every minute is billed once, by the longest prefix that matches in its supplier's list.** A planned minute goes by today's list, and a sent one by the list as it stood when the minute was entered or last corrected.
 
-- It's proved that each minute is billed once, at its destination's price, and that the total is the sum of the bills. Penalties and discounts are proved to be as agreed, to the nearest cent, and no bill is negative.
+- It's proved that a route's price is that of the longest prefix that its destination matches, that a minute takes that price when it's entered, that each is billed once, and that the total is the sum of the bills. Penalties and discounts are proved to be as agreed, to the nearest cent, and no bill is negative.
 - Reading a rate list is only tested. So is telling a report's old minutes from its new ones, as rule 2 says.
 
 **2. Minutes already sent never move, and they keep their cost.** Only their destination's form, a report, the correction box, replacing the whole month, Undo and Redo can change them. A report never reprices one, never counts one as new twice, and lowers none without its box for lowering.
 
-- It's proved that no other control moves or reprices a sent minute. A destination's form does so only after a yes. The correction box moves none, and reprices just its own supplier's, by the list being saved. A report takes none out of a destination without the box for lowering, and reprices none that it leaves there.
+- It's proved that no other control in this tab moves or reprices a sent minute. A destination's form does so only after a yes. The correction box moves none, and reprices just its own supplier's, by the list being saved. A report takes none out of a destination without the box for lowering, and reprices none that it leaves there.
 - Following a minute by the switch's longer prefixes is only tested. That covers which of them are old, where they stay, and which come off when they fall. It's also only tested that the yes is the answer you gave, and when the box turns itself off.
 
 **3. The remaining whole minutes are all assigned, and none goes to a supplier that has no rate for them.**
@@ -82,7 +82,7 @@ A rule that's *proved* holds for every input, in any call that returns. One that
 
 **7. Every cliff on a slider can be seen and pressed.** A cliff is a position where a supplier's promise or discount is won or lost.
 
-- It's proved that a slider has all of its cliffs and no others, that each belongs to one flag, and that flags at one level are a quarter of the slider apart.
+- It's proved that a slider has all of its cliffs and no others, that each belongs to one flag, and that flags at one level are at least a quarter of the slider apart.
 - That the flags are then in view and can be pressed is only tested.
 
 ### What else is proved
@@ -90,13 +90,13 @@ A rule that's *proved* holds for every input, in any call that returns. One that
 - **A suggestion** is a dearer route, makes just the move that it describes, and saves just what it says. It saves at least as much as any dearer move to that supplier that changes a penalty or a discount, and that just reaches one, just keeps one or takes all of a route's minutes. Moves of other sizes are only tested.
 - **A slider** is there just when a route has minutes to come and another to trade with. A what-if total is the total that the month then has. A pointer within 1% of a cliff lands on the nearest, except at the two ends, and a key goes its whole distance unless a cliff or an end stops it. Outside Suppliers and Traffic, a control changes only the plan, apart from the Month menu, Undo and Redo. That the controls pass on the right positions is only tested.
 - **Each dot of the chart** is higher in both price and quality than the one before, and the search's figure for a bill is within 1.5 cents of the real one. That the search finds the best plans is only tested.
-- **An edit** changes no other supplier and no other destination's figures, and leaves a split alone if it still fits. Otherwise only a cheapest route gains minutes. A form replaces only what it showed, and only if that hasn't changed since. Reading its fields, and that a correct form is accepted, are only tested.
+- **An edit** to a supplier or a destination is refused just when it would break one of the month's rules, and then changes nothing. Otherwise it changes no other supplier and no other destination's figures, and leaves a split alone if that still fits. If not, only a cheapest route gains minutes. A form replaces only what it showed, and only if that hasn't changed since. Reading its fields, and that a correct form is accepted, are only tested.
 - **The minutes to come** after a report, and next month's figures, are as they're described below. A longer prefix's new minutes are counted only under a destination that has their price. That they're counted there whenever they should be is only tested.
 - **A saved month** is loaded just when it keeps the month's rules, as every month that the page saves does. Its JSON is only tested, and so is not saving over another tab's work.
 
 ### How the rest is tested
 
-Slow, plain models share no code with the page. They work out the bills, keep a diary of every sent minute, load reports a minute at a time, and log each minute to each of the switch's prefixes. On small months, the sliders' lines, the suggestions, the cheapest plan and the chart are compared with trying every possibility, for three to six suppliers, and the cheapest plan for up to nine.
+The page is compared with slow, plain models, which work out the bills, keep a diary of every sent minute, load reports a minute at a time, and log each minute to each of the switch's prefixes. On small months, the sliders' lines, the suggestions, the cheapest plan and the chart are compared with trying every possibility, for three to six suppliers, and the cheapest plan for up to nine. Nothing checks a plan that's only called the "cheapest plan found".
 
 Page tests read back what the page shows, through drags, keys, Undo, two tabs and a phone's width. Their largest month has 150 destinations and 30,000 rates, and their largest report has 2,700 lines. A report of 30,000 lines has been loaded by hand.
 
@@ -127,7 +127,7 @@ SPEC.md leaves these open, and the page decides them like this.
 - **Raising a figure** adds minutes at today's price, so enter the traffic to date before a new list. Lowering it takes off the latest first, and a new prefix prices them all afresh. A month that was saved before prices were kept takes them from its own lists.
 - **A destination's form asks** before it lowers sent minutes or changes their prefix, and gives the total before and after. A supplier or a destination that has any can't be removed.
 - **The correction box,** "Also correct the price of minutes already sent", puts right a mistyped list. It's in the form of a supplier that has sent minutes, and starts off. It prices them all by the list being saved, even an unchanged one, and is refused if any would have no rate.
-- **A list may withdraw a destination.** Its sent minutes keep their cost and count toward the promise and the discount. That figure can be lowered, but not raised.
+- **A list may withdraw a destination.** Its sent minutes stay under Traffic, keep their cost and count toward the promise and the discount. That figure can be lowered, but not raised.
 
 ### Rate lists
 
