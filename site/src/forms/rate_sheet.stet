@@ -76,7 +76,7 @@ fn Columns.has_rate(self, cells: [Text]) -> Bool {
 fn check_not_blocked(cells: [Text]) {
   for cell in cells {
     word = unicode.trim(cell)
-    if word.lower_ascii() is "blocked" | "barred" {
+    if word.equals_no_case_ascii("blocked") or word.equals_no_case_ascii("barred") {
       fail Problem {
         message: "It says \"{word}\", and this page can't bar a prefix. Deleting the line would let a shorter prefix price those calls.",
       }

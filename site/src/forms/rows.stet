@@ -32,8 +32,9 @@ pub fn walk_rows<E>(text: Str, visit: fn(take Found) fails E, max_row_bytes: Siz
   separator = csv.guess_separator(text)
   var reader = csv.line_reader(separator)
   reader.max_row_bytes = max_row_bytes
-  for line in csv.repair(text, separator).split('\n') {
-    match reader.add_line("{line}\n") {
+  repaired = csv.repair(text, separator) + "\n"
+  for line in repaired.split_inclusive('\n') {
+    match reader.add_line(line) {
       :row => if not reader.row.all(field => field.is_blank()) {
         visit(:row(Row(reader.line, separator, reader.row)))
       }

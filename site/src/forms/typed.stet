@@ -83,6 +83,7 @@ pub fn minutes_in(text: Str, field: Str) -> Minutes {
 
 // Whether the first two parts could each be a prefix of one country, as in "4471-4479".
 fn begins_with_two_prefixes(parts: [Str]) -> Bool {
+  if parts.size < 2 { return false }
   numbers = parts.map(part => part.bytes.filter(b => b.is_digit())).filter(it => not it.is_empty())
   [first, second, ..] = numbers else return false
   first.size >= 3 and second.size >= 3 and first[0] == second[0]
